@@ -1,0 +1,140 @@
+// A message's text and placeholders, as each platform spells them: `%1$s` on Android is `%1$@` on
+// iOS. Both write a percent sign as `%%`, so that stays in the text as it is.
+import scan
+import ./platform { Both, Platform }
+
+pub type Kind = text | integer | decimal
+
+// The letters that can end a placeholder. The first is the one that's written by default.
+table conversions(platform: Platform, kind: Kind) -> Str {
+  :android | :text    => "s"
+  :android | :integer => "d"
+  :android | :decimal => "f"
+  :ios     | :text    => "@"
+  :ios     | :integer => "lld ld d lli li i llu lu u zd zu"
+  :ios     | :decimal => "f lf"
+}
+
+// What only one platform can say, and so isn't part of the wording: Android's comma for thousands,
+// and the size of an integer on iOS.
+data Spelling { is_grouped: Bool = false, conversion: Text }
+
+data Placeholder {
+  position: Int,  // Which argument it shows, counting from 1.
+  kind: Kind,
+  layout: Text,  // Its sign, width and precision, such as "+08.2".
+  spelling: Spelling,
+}
+
+type Part = text(Text) | placeholder(Placeholder)
+
+pub type Message { parts: List<Part> }
+
+pub table Problem     | reason: Str {
+  unknown_placeholder | "it has a placeholder that the two platforms don't share"
+  mixed_numbering     | "only some of its placeholders are numbered"
+  mixed_kinds         | "it uses one argument as two kinds of value"
+  lone_percent        | "it has placeholders, and a % that isn't doubled"
+}
+
+const digits = ascii_set("0123456789")
+
+// All that either platform allows between a % and its letter. A space is left out, so that
+// "100% free" is plain text.
+const modifiers = ascii_set("0123456789$-+#,.(<*'")
+
+pub fn Message.parse(source: Str, platform: Platform) -> Message {
+  var scanner = scan.new(source), parts = List<Part>(), text = ""
+  var numbered = 0, unnumbered = 0, has_lone_percent = false
+  loop {
+    text.add(scanner.eat_until('%'))
+    if scanner.eat("%%") {
+      text.add("%%")
+      continue
+    }
+
+    if not scanner.eat("%") { break }
+    between = scanner.eat_while(modifiers)
+    if not (scanner.peek() is some('a'..='z' | 'A'..='Z' | '@')) {
+      has_lone_percent = true
+      text.add("%{between}")
+      continue
+    }
+
+    (position, flags) = match between.cut('$') {
+      (number, some(after)) => {
+        numbered += 1
+        (parse_position(number) else fail Problem.unknown_placeholder, after)
+      }
+      (all, none) => {
+        unnumbered += 1
+        (unnumbered, all)
+      }
+    }
+
+    placeholder = read_placeholder(edit scanner, platform, position, flags)
+      else fail Problem.unknown_placeholder
+    parts.push(:text(replace(edit text, "")))
+    parts.push(:placeholder(placeholder))
+  }
+
+  parts.push(:text(text))
+  if numbered > 0 and unnumbered > 0 { fail Problem.mixed_numbering }
+  if has_lone_percent and numbered + unnumbered > 0 { fail Problem.lone_percent }
+
+  message = Message { parts }
+  kinds = message.arguments()
+  if message.placeholders().any(each => kinds.get(each.position) != each.kind) {
+    fail Problem.mixed_kinds
+  }
+
+  message
+}
+
+fn parse_position(number: Str) -> Int? {
+  position = try number.parse_digits(10)
+  if position >= 1 { position } else { none }
+}
+
+fn read_placeholder(
+  edit scanner: scan.Scanner,
+  platform: Platform,
+  position: Int,
+  flags: Str,
+) -> Placeholder? {
+  for kind in Kind.all {
+    for conversion in conversions(platform, kind).words() {
+      if not scanner.eat(conversion) { continue }
+
+      is_grouped = platform is :android and kind is not :text and flags.has(',')
+      layout: Text = if is_grouped { flags.replace_first(",", "") } else { flags }
+      if not is_shared_layout(layout, kind) { return none }
+      return Placeholder { position, kind, layout, spelling: Spelling { is_grouped, conversion } }
+    }
+  }
+
+  none
+}
+
+// Whether a layout means the same on both platforms. Java throws on some that C allows, such as
+// `%.2d` and `%-d`.
+fn is_shared_layout(layout: Str, kind: Kind) -> Bool {
+  if kind is :text { return layout.is_empty() }
+
+  var scanner = scan.new(layout)
+  _ = scanner.eat("+")
+  needs_width = scanner.eat("-") or scanner.eat("0")
+  width = scanner.eat_while(digits)
+  if width.starts_with("0") or (needs_width and width.is_empty()) { return false }
+  if kind is :decimal and scanner.eat(".") and scanner.eat_while(digits).is_empty() { return false }
+  scanner.is_at_end()
+}
+
+fn Message.placeholders(self) -> List<Placeholder> {
+  @parts.filter_map(part => if part is :placeholder(each) { each } else { none })
+}
+
+// The kind of value that the app's code has to pass at each position.
+pub fn Message.arguments(self) -> Map<Int, Kind> {
+  Map.of(@placeholders(), each => (each.position, each.kind))
+}
