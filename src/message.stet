@@ -1,7 +1,8 @@
 // A message's text and placeholders, as each platform spells them: `%1$s` on Android is `%1$@` on
 // iOS. Both write a percent sign as `%%`, so that stays in the text as it is.
 import scan
-import ./platform { Both, Platform }
+import unicode
+import ./platform { Platform }
 
 pub type Kind = text | integer | decimal
 
@@ -137,4 +138,47 @@ fn Message.placeholders(self) -> List<Placeholder> {
 // The kind of value that the app's code has to pass at each position.
 pub fn Message.arguments(self) -> Map<Int, Kind> {
   Map.of(@placeholders(), each => (each.position, each.kind))
+}
+
+// What a message says, in a form that's the same for both platforms, for comparing and recording.
+// Keyboards type a tone mark either as part of its letter or after it, so this is in NFC.
+pub fn Message.wording(self) -> Text {
+  @joined(unicode.nfc, each => each.written(default_spelling(:android, each.kind)))
+}
+
+// Returns the message as the platform writes it, with every placeholder numbered. `like` is a
+// message that the app already has for the same arguments. Its spellings are kept, since `%d` in
+// place of `%lld` would cut a large amount short.
+pub fn Message.written_for(self, platform: Platform, like: Message? = none) -> Text {
+  var spellings = Map<(Int, Kind), Spelling>()
+  if like is some(model) {
+    spellings = Map.of(model.placeholders(), each => ((each.position, each.kind), each.spelling))
+  }
+
+  @joined(
+    text => text,
+    each => {
+      spelling =
+        spellings.get((each.position, each.kind)) else default_spelling(platform, each.kind)
+      each.written(spelling)
+    },
+  )
+}
+
+fn Message.joined(self, of_text: fn(Str) -> Text, of_placeholder: fn(Placeholder) -> Text) -> Text {
+  pieces = @parts.map(part => match part {
+    :text(text) => of_text(text)
+    :placeholder(each) => of_placeholder(each)
+  })
+
+  pieces.join("")
+}
+
+fn default_spelling(platform: Platform, kind: Kind) -> Spelling {
+  Spelling { conversion: conversions(platform, kind).cut(' ').0 }
+}
+
+fn Placeholder.written(self, spelling: Spelling) -> Text {
+  comma = if spelling.is_grouped { "," } else { "" }
+  "%{@position}${comma}{@layout}{spelling.conversion}"
 }

@@ -31,3 +31,65 @@ test "a message that could crash an app is refused" {
   expect Message.parse("%1$s %1$d", :android) fails Problem.mixed_kinds
   expect Message.parse("%s gets 5% back", :android) fails Problem.lone_percent
 }
+
+fn converted(source: Str, from: Platform, like: Str? = none) -> Text {
+  to = from.other()
+  model: Message? = if like is some(text) { Message.parse(text, to) } else { none }
+  Message.parse(source, from).written_for(to, model)
+}
+
+fn wording(source: Str, platform: Platform) -> Text { Message.parse(source, platform).wording() }
+
+test "placeholders are translated and numbered" {
+  expect converted("%s ya aika ₦%.2f sau %d", :android) == "%1$@ ya aika ₦%2$.2f sau %3$lld"
+  expect converted("%2$@ zigara %1$02lu, 5%%", :ios) == "%2$s zigara %1$02d, 5%%"
+  expect converted("5% or 10%%", each(Platform.all)) == "5% or 10%%"
+}
+
+test "an app keeps its own spelling of each argument" {
+  expect converted("%2$d of %1$d", :android, like: "%d/%lu") == "%2$lu of %1$d"
+  expect converted("Owó: %.2f", :ios, like: "%,.0f") == "Owó: %1$,.2f"
+}
+
+test "spelling isn't wording" {
+  expect wording("%s: %,d", :android) == "%1$s: %2$d"
+  expect wording("%1$@: %2$ld", :ios) == "%1$s: %2$d"
+  expect wording("e\u{323}\u{301}", :ios) == wording("\u{1eb9}\u{301}", :android)
+}
+
+test "a tone mark, a position or a precision is wording" {
+  expect wording("owó", :ios) != wording("òwò", :ios)
+  expect wording("%1$@ %2$@", :ios) != wording("%2$@ %1$@", :ios)
+  expect wording("%.2f", :ios) != wording("%.0f", :ios)
+  expect wording("%@\u{301}", :ios) == "%1$s\u{301}"
+}
+
+// Pieces of a message, with each platform's spelling written out by hand.
+table Piece  | android: Str      | ios: Str {
+  hooked     | "ƙuɗi ƴ"          | "ƙuɗi ƴ"
+  composed   | "\u{1ecd}\u{300}" | "\u{1ecd}\u{300}"
+  decomposed | "o\u{323}\u{300}" | "o\u{323}\u{300}"
+  tone_mark  | "\u{301}"         | "\u{301}"
+  lookalike  | "1$s@ld"          | "1$s@ld"
+  percent    | "%%"              | "%%"
+  name       | "%1$s"            | "%1$@"
+  count      | "%2$03d"          | "%2$03lld"
+  amount     | "%3$+.2f"         | "%3$+.2f"
+  tenth      | "%10$s"           | "%10$@"
+}
+
+test "there and back keeps letters, tone marks and positions" (pieces: List<Piece>) {
+  android = pieces.map(piece => piece.android).join("")
+  ios = pieces.map(piece => piece.ios).join("")
+  expect converted(android, :android) == ios
+  expect converted(ios, :ios) == android
+}
+
+const scraps: List<Text> = ["%", "%", "s", "@", "d", "f", "l", "1$", "2", ".", ",", "0", " ", "é"]
+
+test "whatever one platform accepts, the other reads alike" (picks: List<u8>, from: Platform) {
+  source = picks.map(pick => scraps[Int(pick) % scraps.size]).join("")
+  message = Message.parse(source, from) catch _ { return }
+  there = Message.parse(message.written_for(from.other()), from.other())
+  expect there.wording() == message.wording() and there.arguments() == message.arguments()
+}
