@@ -1,0 +1,98 @@
+"""The Python side of formats.stet."""
+import plistlib
+from xml.etree import ElementTree
+from xml.parsers import expat
+
+from stet import Entry, Shape
+
+XLIFF_NOTE = "{urn:oasis:names:tc:xliff:document:1.2}g"
+
+
+def read_resources(file):
+    root = parse_xml(file)
+    if root.tag != "resources":
+        raise ValueError("its root element isn't <resources>")
+
+    return [
+        Entry(element.get("name"), text_of(element), shape_of(element), element.get("translatable") != "false")
+        for element in root
+        if is_string_resource(element)
+    ]
+
+
+def read_plist(file):
+    entries = load_plist(file).entries
+    if is_binary(file):
+        shapes = [Shape.plain] * len(entries)
+    else:
+        # plistlib drops part of a string that has tags inside, and doesn't say so.
+        shapes = [shape_of(value) for value in elements_of(top_dict(parse_xml(file)))[1::2]]
+
+    return [
+        Entry(key, value, shape) if isinstance(value, str) else Entry(key, "", Shape.other)
+        for (key, value), shape in zip(entries, shapes, strict=True)
+    ]
+
+
+def parse_xml(file):
+    builder = ElementTree.TreeBuilder(insert_comments=True)
+    return ElementTree.fromstring(file, ElementTree.XMLParser(target=builder))
+
+
+def is_string_resource(element):
+    is_string = element.tag == "string" or (element.tag == "item" and element.get("type") == "string")
+    return is_string and "name" in element.attrib
+
+
+def elements_of(parent):
+    return [child for child in parent if child.tag is not ElementTree.Comment]
+
+
+def text_of(element):
+    if element.tag is ElementTree.Comment:
+        return ""
+    return (element.text or "") + "".join(text_of(child) + (child.tail or "") for child in element)
+
+
+def shape_of(element):
+    inside = {inner.tag for child in element for inner in child.iter()}
+    if not inside:
+        return Shape.plain
+    return Shape.annotated if inside <= {ElementTree.Comment, XLIFF_NOTE} else Shape.other
+
+
+class RecordingDict(dict):
+    """Keeps every entry that plistlib reads, where a dict would hide a repeated key."""
+
+    def __init__(self):
+        super().__init__()
+        self.entries = []
+
+    def __setitem__(self, key, value):
+        if not isinstance(key, str):
+            raise ValueError("it has a key that isn't a string")
+        super().__setitem__(key, value)
+        self.entries.append((key, value))
+
+
+def is_binary(file):
+    return file.startswith(b"bplist00")
+
+
+def load_plist(file):
+    fmt = plistlib.FMT_BINARY if is_binary(file) else plistlib.FMT_XML
+    try:
+        root = plistlib.loads(file, fmt=fmt, dict_type=RecordingDict)
+    except (expat.ExpatError, plistlib.InvalidFileException) as error:
+        raise ValueError(f"it isn't an XML or binary property list ({error})") from error
+
+    if not isinstance(root, dict):
+        raise ValueError("it isn't a property list that holds a dictionary")
+    return root
+
+
+def top_dict(root):
+    inside = elements_of(root)
+    if root.tag != "plist" or [child.tag for child in inside] != ["dict"]:
+        raise ValueError("it isn't a property list that holds one dictionary")
+    return inside[0]
