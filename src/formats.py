@@ -1,9 +1,12 @@
 """The Python side of formats.stet."""
 import plistlib
+import re
 from xml.etree import ElementTree
 from xml.parsers import expat
+from xml.sax.saxutils import escape, quoteattr
 
 from stet import Entry, Shape
+from xml_editor import XmlEditor
 
 XLIFF_NOTE = "{urn:oasis:names:tc:xliff:document:1.2}g"
 
@@ -32,6 +35,54 @@ def read_plist(file):
         Entry(key, value, shape) if isinstance(value, str) else Entry(key, "", Shape.other)
         for (key, value), shape in zip(entries, shapes, strict=True)
     ]
+
+
+def edit_resources(file, edits):
+    root = parse_xml(file)
+    editor = XmlEditor(file, root)
+    elements = {element.get("name"): element for element in root if is_string_resource(element)}
+    added = []
+    for name, text in edits:
+        if name in elements:
+            editor.replace(elements[name], xml_text(text))
+            if has_lone_percent(text):
+                editor.set_attribute(elements[name], "formatted", "false")
+        else:
+            formatted = ' formatted="false"' if has_lone_percent(text) else ""
+            added.append(f"<string name={quoteattr(name)}{formatted}>{xml_text(text)}</string>")
+
+    editor.append(root, added, default_indent="    ")
+    return editor.result()
+
+
+def edit_plist(file, edits):
+    values = load_plist(file)
+    if is_binary(file):
+        return plistlib.dumps({**values, **dict(edits)}, fmt=plistlib.FMT_BINARY, sort_keys=False)
+
+    root = parse_xml(file)
+    editor = XmlEditor(file, root)
+    parent = top_dict(root)
+    elements = dict(zip((key for key, _ in values.entries), elements_of(parent)[1::2], strict=True))
+    added = []
+    for name, text in edits:
+        if name in elements:
+            editor.replace(elements[name], xml_text(text))
+        else:
+            added += [f"<key>{xml_text(name)}</key>", f"<string>{xml_text(text)}</string>"]
+
+    editor.append(parent, added, default_indent="\t")
+    return editor.result()
+
+
+def has_lone_percent(text):
+    """Android's build refuses "5% or 10%" unless it's told that those aren't placeholders."""
+    return re.search(r"%(?![0-9]+\$)", text.replace("%%", "")) is not None
+
+
+def xml_text(text):
+    """A parser would read a bare carriage return as a line feed."""
+    return escape(text, {"\r": "&#13;"})
 
 
 def parse_xml(file):

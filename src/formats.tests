@@ -64,3 +64,84 @@ test "a file of the wrong kind is refused" {
   expect Formats.read_resources(file) fails glue.LibraryError { .. }
   expect Formats.read_plist(file) fails glue.LibraryError { .. }
 }
+
+fn edits(pairs: [(Text, Text)]) -> List<Edit> { pairs.map(((name, text)) => Edit { name, text }) }
+
+fn edited_resources(file: Str, pairs: [(Text, Text)]) -> Text {
+  Formats.edit_resources(file, edits(pairs)).utf8_lossy()
+}
+
+test "an edit keeps the rest of a resource file, byte for byte" {
+  before = """
+    <?xml version='1.0' encoding='utf-8'?>
+    <!-- Ẹ kú iṣẹ́ -->
+    <resources xmlns:tools="http://schemas.android.com/tools">
+      <string name='a' tools:ignore="x>/y">Old</string> <!-- a note -->
+
+      <string name="b"><![CDATA[&]]> &#x1ecd;</string>
+      <string name="c" />
+    </resources>
+    """
+  after = before
+    .replace("Old", "ƙ &amp; &lt;")
+    .replace(`"c" />`, "\"c\" >C</string>\n  <string name=\"d\">D</string>")
+
+  (start, end) = each(("", "\n"), ("\u{feff}", "\r\n"))
+  expect edited_resources(start + before.replace("\n", end), [
+    ("d", "D"),
+    ("a", "ƙ & <"),
+    ("c", "C"),
+  ]) == start + after.replace("\n", end)
+}
+
+test "an entry is added to a file that has none" {
+  expect edited_resources(each("<resources/>", "<resources>\n</resources>"), [("a", "A")])
+    == "<resources>\n    <string name=\"a\">A</string>\n</resources>"
+}
+
+test "text with a lone percent sign is marked as having no placeholders" {
+  file = resources([`<string name="a"/>`, `<string formatted='true' name="b">B</string>`])
+  expect edited_resources(file, [("a", "5%"), ("b", "6%"), ("c", "7%"), ("d", "%1$d%%")])
+    == resources([
+      `<string name="a" formatted="false">5%</string>`,
+      `<string formatted="false" name="b">6%</string>`,
+      `<string name="c" formatted="false">7%</string>`,
+      `<string name="d">%1$d%%</string>`,
+    ])
+}
+
+test "a file keeps its encoding" {
+  latin = `<?xml version="1.0" encoding="ISO-8859-1"?><resources><string name="a">`
+  expect Formats.edit_resources("{latin}A</string></resources>", edits([("a", "óọ")]))
+    == concat([latin, [0xf3], "&#7885;</string></resources>"])
+
+  expect Formats.edit_plist(utf16(plist(["<key>a</key><string>A</string>"])), edits([("a", "ọ")]))
+    == utf16(plist(["<key>a</key><string>ọ</string>"]))
+}
+
+fn utf16(text: Str) -> List<u8> {
+  var bytes = List<u8>()
+  for unit in "\u{feff}{text}".to_utf16() { bytes.put_le16(unit) }
+  bytes
+}
+
+test "an edit keeps the rest of a property list" {
+  kept = "<!-- a note --><key>in</key><dict><key>a</key><string>inner</string></dict>"
+  file = plist(["<key>a</key><string>A</string>", kept])
+  expect Formats.edit_plist(file, edits([("a", "1\r\n2"), ("b & c", "<")])).utf8_lossy() == plist([
+    "<key>a</key><string>1&#13;\n2</string>",
+    kept,
+    "<key>b &amp; c</key>",
+    "<string>&lt;</string>",
+  ])
+}
+
+test "a binary property list stays binary" {
+  file = Formats.edit_plist(binary_plist(), edits([("new", "Tuntun"), ("pay", "San")]))
+  expect file.starts_with("bplist00")
+  expect Formats.read_plist(file) == [
+    Entry { name: "pay", text: "San" },
+    Entry { name: "n", text: "", shape: :other },
+    Entry { name: "new", text: "Tuntun" },
+  ]
+}
