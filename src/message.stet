@@ -146,6 +146,17 @@ pub fn Message.wording(self) -> Text {
   @joined(unicode.nfc, each => each.written(default_spelling(:android, each.kind)))
 }
 
+// Whether two messages have the very same characters, and the same placeholders between them.
+pub fn Message.matches(self, other: Message) -> Bool { @unspelled() == other.unspelled() }
+
+fn Message.unspelled(self) -> List<Part> {
+  @parts.map(part => match part {
+    :text(text) => Part.text(text)
+    :placeholder(each) =>
+      :placeholder(Placeholder { ..each, spelling: Spelling { conversion: "" } })
+  })
+}
+
 // Returns the message as the platform writes it, with every placeholder numbered. `like` is a
 // message that the app already has for the same arguments. Its spellings are kept, since `%d` in
 // place of `%lld` would cut a large amount short.

@@ -93,3 +93,9 @@ test "whatever one platform accepts, the other reads alike" (picks: List<u8>, fr
   there = Message.parse(message.written_for(from.other()), from.other())
   expect there.wording() == message.wording() and there.arguments() == message.arguments()
 }
+
+test "a match is exact, apart from how placeholders are spelled" {
+  message = Message.parse("%s \u{f3} %,d", :android)
+  expect message.matches(Message.parse("%1$@ \u{f3} %2$ld", :ios))
+  expect not message.matches(Message.parse(each("%@ o\u{301} %d", "%2$@ \u{f3} %1$d"), :ios))
+}
