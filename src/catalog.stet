@@ -1,0 +1,114 @@
+// One app's file for one language. Nothing can be proved about the Python that edits it, so each
+// edited file is read again here, and has to hold exactly the entries that it should.
+import ./formats { Edit, Entry, Formats }
+import ./phrase { Phrase }
+import ./platform { Platform }
+
+// What a file has under a name.
+pub type Slot =
+  | absent
+  | plain(Phrase)
+  | annotated(Phrase)  // It can be copied from, but rewriting it would lose the notes inside it.
+  | unusable(text: Text, reason: Text)
+
+pub fn Slot.phrase(self) -> Phrase? {
+  match self {
+    :plain(phrase) | :annotated(phrase) => phrase
+    :absent | :unusable(_, _) => none
+  }
+}
+
+pub type Catalog {
+  pub readonly platform: Platform,
+  pub readonly file: List<u8>,
+  pub readonly translatable_names: List<Text>,
+  slots: Map<Text, Slot>,
+}
+
+pub data WrongEdit {}
+
+pub fn Catalog.parse(platform: Platform, file: [u8]) -> Catalog {
+  entries = match platform {
+    :android => Formats.read_resources(file)
+    :ios => Formats.read_plist(file)
+  }
+
+  var slots = Map<Text, Slot>(), translatable_names = List<Text>()
+  for entry in entries {
+    if slots.has(entry.name) {
+      slots[entry.name] = :unusable(entry.text, "it's in the file more than once")
+    } else {
+      slots[entry.name] = slot_of(entry, platform)
+      if entry.is_translatable { translatable_names.push(entry.name) }
+    }
+  }
+
+  Catalog { platform, file, translatable_names, slots }
+}
+
+fn slot_of(entry: Entry, platform: Platform) -> Slot {
+  if entry.shape is :other {
+    return :unusable(entry.text, "it has markup, or isn't a string")
+  }
+
+  phrase = Phrase.parse(entry.text, platform) catch e { return :unusable(entry.text, e.reason) }
+  if entry.shape is :annotated { :annotated(phrase) } else { :plain(phrase) }
+}
+
+// The start of a file for a language that the app doesn't have yet.
+pub table empty_file(platform: Platform) -> Str {
+  :android => empty_resources
+  :ios     => empty_plist
+}
+
+const empty_resources = """
+  <?xml version="1.0" encoding="utf-8"?>
+  <resources>
+  </resources>
+
+  """
+
+const empty_plist = """
+  <?xml version="1.0" encoding="UTF-8"?>
+  <!DOCTYPE plist PUBLIC "-//Apple//DTD PLIST 1.0//EN" "http://www.apple.com/DTDs/PropertyList-1.0.dtd">
+  <plist version="1.0">
+  <dict>
+  </dict>
+  </plist>
+
+  """
+
+pub fn Catalog.get(self, name: Str) -> Slot { @slots.get(name) else :absent }
+
+pub fn Catalog.edited(self, changes: Map<Text, Phrase>) -> Catalog {
+  // The changes are made, and every other entry is as it was.
+  claim if succeeds {
+    every name: Text {
+      result.get(name) == if changes.get(name) is some(new) { :plain(new) } else { @get(name) }
+    }
+  }
+
+  claim if changes.is_empty() { succeeds and result.file == @file }
+
+  if changes.is_empty() { return self }
+
+  edits = changes.map((name, new) => Edit { name, text: new.text })
+  file = match @platform {
+    :android => Formats.edit_resources(@file, edits)
+    :ios => Formats.edit_plist(@file, edits)
+  }
+
+  after = Catalog.parse(@platform, file)
+  if after.slots != with_changes(@slots, changes) { fail WrongEdit {} }
+  after
+}
+
+fn with_changes(slots: Map<Text, Slot>, changes: Map<Text, Phrase>) -> Map<Text, Slot> {
+  claim every name: Text {
+    result.get(name) == if changes.get(name) is some(new) { :plain(new) } else { slots.get(name) }
+  }
+
+  var changed = copy slots
+  for name, new in changes { changed[name] = :plain(new) }
+  changed
+}

@@ -1,0 +1,46 @@
+import ./samples { resources }
+
+fn catalog(lines: [Text]) -> Catalog { Catalog.parse(:android, resources(lines)) }
+
+fn change(name: Str, text: Str, platform: Platform = :android) -> Map<Text, Phrase> {
+  var changes = Map<Text, Phrase>()
+  changes[name] = Phrase.parse(text, platform)
+  changes
+}
+
+test "an entry that can't be synced doesn't spoil the others" {
+  strings = catalog([
+    `<string name="plain">It\'s %s</string>`,
+    `<string name="noted"><xliff:g id="n">%d</xliff:g></string>`,
+    `<string name="bold"><b>Pay</b></string>`,
+    `<string name="link" translatable="false">@string/plain</string>`,
+    `<string name="twice">A</string>`,
+    `<string name="twice" product="tablet">B</string>`,
+  ])
+
+  expect strings.get("plain") is :plain(phrase) and phrase.wording == "It's %1$s"
+  expect strings.get("noted") is :annotated(_)
+  expect strings.get("bold") == :unusable("Pay", "it has markup, or isn't a string")
+  expect strings.get("link") == :unusable("@string/plain", "it refers to another resource")
+  expect strings.get("twice") == :unusable("B", "it's in the file more than once")
+  expect strings.get("other") == :absent
+  expect strings.translatable_names == ["plain", "noted", "bold", "twice"]
+}
+
+const scraps: List<Text> = ["ɗ", "o\u{323}\u{300}", " ", "\n", "\r", "\t", "&amp;", "]]>", "<", "'"]
+
+test "any text survives being written to either file" (picks: List<u8>, to: Platform) {
+  text = picks.map(pick => scraps[Int(pick) % scraps.size]).join("")
+  phrase = Phrase.parse(text, :ios).converted(to) else panic("XML can hold these")
+  after = Catalog.parse(to, empty_file(to)).edited(change("a", phrase.text, to))
+  expect after.get("a").phrase()?.converted(:ios)?.text == text
+}
+
+// `answer_next` stands in for a bug in the Python.
+test "an edit that loses, changes or adds an entry is refused" {
+  (a, b, new_a) =
+    (`<string name="a">A</string>`, `<string name="b">B</string>`, `<string name="a">N</string>`)
+  wrong = each(new_a, a + b, new_a + b.replace("B", "C"), new_a + b + `<string name="c"/>`)
+  Formats.edit_resources.answer_next(copy resources([wrong]).bytes)
+  expect catalog([a, b]).edited(change("a", "N")) fails WrongEdit {}
+}
