@@ -1,0 +1,113 @@
+// What a sync does with one pair of entries in one language.
+import ./catalog { Slot }
+import ./merge { Disagreement }
+import ./phrase { Phrase }
+import ./platform { Both, Platform }
+
+pub data Standing {
+  slots: Both<Slot>,
+  agreed: Text?,
+  // For a translation, the pair's English entries, which show what each app's code passes.
+  english: Both<Slot>? = none,
+}
+
+pub type Conflict =
+  | disagreement(Disagreement)
+  | unusable(Platform, reason: Text)
+  | blocked(Platform, Obstacle)  // Only the other side changed, but this one can't take the copy.
+
+pub type Obstacle = other_arguments | no_english | annotations | control_character
+
+pub type Outcome = in_step | write(Platform, Phrase) | conflict(Conflict)
+
+pub fn Standing.wording(self, platform: Platform) -> Text? { @slots.on(platform).phrase()?.wording }
+
+// Whether an entry is just as the last sync left it, so that replacing it loses nobody's work.
+pub spec fn is_untouched(slot: Slot, agreed: Text?) -> Bool {
+  match slot {
+    :absent => agreed is none
+    :plain(phrase) => agreed == phrase.wording
+    :annotated(_) | :unusable(_, _) => false
+  }
+}
+
+pub fn Standing.outcome(self) -> Outcome {
+  // Only an untouched entry is written, and it gets the other side's new wording.
+  claim if result is :write(to, new) {
+    is_untouched(@slots.on(to), @agreed)
+      and @wording(to.other()) == new.wording
+      and @agreed != new.wording
+  }
+
+  // Anything that's neither copied nor a conflict already reads the same in both apps.
+  claim (result is :in_step)
+    == (@slots.android is not :unusable(_, _)
+      and @slots.ios is not :unusable(_, _)
+      and @wording(:android) == @wording(:ios))
+
+  // An app's code already passes the arguments of what's written, unless it's a new message.
+  claim if result is :write(to, _) and @slots.on(to.other()).phrase() is some(source) {
+    takes_same_arguments(@slots.on(to), source)
+      or (@english is some(english) and takes_same_arguments(english.on(to), source))
+      or (@english is none and @slots.on(to) is :absent)
+  }
+
+  if @slots.android is :unusable(_, reason) { return :conflict(:unusable(:android, reason)) }
+  if @slots.ios is :unusable(_, reason) { return :conflict(:unusable(:ios, reason)) }
+
+  match merge.decide(Both { android: @wording(:android), ios: @wording(:ios) }, @agreed) {
+    :in_step => :in_step
+    :conflict(why) => :conflict(:disagreement(why))
+    :copy_to(to) =>
+      :write(to, @copy_for(to) catch obstacle { return :conflict(:blocked(to, obstacle)) })
+  }
+}
+
+fn Standing.copy_for(self, to: Platform) -> Phrase {
+  source = @slots.on(to.other()).phrase() else panic("the side that changed has an entry")
+  if @slots.on(to) is :annotated(_) { fail Obstacle.annotations }
+  source.converted(to, like: @model_for(to, source)) else fail Obstacle.control_character
+}
+
+// Returns a message that the app already has for the source's arguments, or none for a new English
+// message, which no code uses yet.
+fn Standing.model_for(self, to: Platform, source: Phrase) -> Phrase? {
+  current = @slots.on(to)
+  if takes_same_arguments(current, source) { return current.phrase() }
+
+  if @english is some(english) {
+    if takes_same_arguments(english.on(to), source) { return english.on(to).phrase() }
+    if english.on(to).phrase() is none { fail Obstacle.no_english }
+  } else if current is :absent {
+    return none
+  }
+
+  fail Obstacle.other_arguments
+}
+
+fn takes_same_arguments(slot: Slot, source: Phrase) -> Bool {
+  slot.phrase() is some(phrase) and phrase.arguments() == source.arguments()
+}
+
+// What the next run compares both sides with.
+pub fn Standing.agreed_after(self, outcome: Outcome) -> Text? {
+  match outcome {
+    :in_step => @wording(:android)
+    :write(_, new) => new.wording
+    :conflict(_) => @agreed
+  }
+}
+
+// `second` is any standing that a sync of `first` could leave.
+pub proof fn a_second_run_changes_nothing(first: Standing, second: Standing) {
+  require second.english == first.english, second.agreed == first.agreed_after(first.outcome())
+  require match first.outcome() {
+    :write(to, new) => second.slots.on(to) == :plain(new)
+      and second.slots.on(to.other()) == first.slots.on(to.other())
+    :in_step | :conflict(_) => second.slots == first.slots
+  }
+
+  claim second.outcome()
+    == if first.outcome() is :conflict(why) { :conflict(why) } else { :in_step }
+  claim second.agreed_after(second.outcome()) == second.agreed
+}

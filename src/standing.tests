@@ -1,0 +1,61 @@
+fn slots(android: Str?, ios: Str?) -> Both<Slot> {
+  Both { android: slot(android, :android), ios: slot(ios, :ios) }
+}
+
+fn slot(text: Str?, platform: Platform) -> Slot {
+  :plain(Phrase.parse(text else return :absent, platform) catch _ { panic("a valid sample") })
+}
+
+fn Standing.written(self) -> (Platform, Text)? {
+  if @outcome() is :write(to, new) { (to, new.text) } else { none }
+}
+
+test "a change is converted, and keeps the app's size of integer" {
+  standing = Standing { slots: slots(`You\'ve %d`, "Got %u"), agreed: "Got %1$d" }
+  expect standing.written() == (:ios, "You've %1$u")
+  expect standing.agreed_after(standing.outcome()) == "You've %1$d"
+}
+
+test "arguments may be reordered" {
+  standing = Standing { slots: slots("%s %d", "%2$ld %1$@"), agreed: "%1$s %2$d" }
+  expect standing.written() == (:android, "%2$d %1$s")
+}
+
+test "an argument isn't added, dropped or changed behind the code's back" {
+  edited = each("To %s, %s", "To you", "To %d", "To %2$s")
+  standing = Standing { slots: slots(edited, "To %@"), agreed: "To %1$s" }
+  expect standing.outcome() == :conflict(:blocked(:ios, :other_arguments))
+  expect standing.agreed_after(standing.outcome()) == "To %1$s"
+}
+
+test "a translation may take the arguments that the app's English does" {
+  english = slots("%s: %d", "%@: %i")
+  changed = Standing { slots: slots("Ga %s: %d", "Ga %@"), agreed: "Ga %1$s", english }
+  added = Standing { slots: slots("Ga %s: %d", none), agreed: none, english }
+  expect each(changed, added).written() == (:ios, "Ga %1$@: %2$i")
+}
+
+test "a new translation has to fit the app's English" {
+  standing = Standing { slots: slots(none, "Ga %@"), agreed: none, english: slots("To", "To") }
+  expect standing.outcome() == :conflict(:blocked(:android, :other_arguments))
+  expect Standing { ..standing, english: slots(none, "To %@") }.outcome()
+    == :conflict(:blocked(:android, :no_english))
+  expect Standing { ..standing, english: none }.written() == (:android, "Ga %1$s")
+}
+
+test "an annotated entry is copied from, but not over" {
+  sides = Both<Slot> { ..slots(none, "B"), android: :annotated(Phrase.parse("A", :android)) }
+  expect Standing { slots: sides, agreed: "B" }.written() == (:ios, "A")
+  expect Standing { slots: sides, agreed: "A" }.outcome()
+    == :conflict(:blocked(:android, :annotations))
+}
+
+test "an entry that can't be read isn't taken for a missing one" {
+  sides = Both<Slot> { ..slots("A", none), ios: :unusable("%s", "why") }
+  expect Standing { slots: sides, agreed: none }.outcome() == :conflict(:unusable(:ios, "why"))
+}
+
+test "a control character is a conflict" {
+  expect Standing { slots: slots(`\u0007`, none), agreed: none }.outcome()
+    == :conflict(:blocked(:ios, :control_character))
+}
