@@ -1,0 +1,85 @@
+// Syncs one language.
+import ./agreed { Agreed }
+import ./catalog { Catalog, Slot }
+import ./pairs { Pairs }
+import ./phrase { Phrase }
+import ./platform { Both, Platform }
+import ./standing { Outcome, Standing, is_untouched }
+
+// Both apps' entries in one language, and what they last agreed on.
+pub data Edition { catalogs: Both<Catalog>, agreed: Agreed }
+
+pub data Step { pair: Both<Text>, standing: Standing, outcome: Outcome }
+
+pub data Synced { after: Edition, steps: List<Step> }
+
+// For a translation, `english` is the English catalogs after their own sync. With the ones from
+// before it, a second run could accept a translation that the first had refused.
+pub fn Edition.synced(self, pairs: Pairs, english: Both<Catalog>?) -> Synced {
+  // An entry that has changed since the last sync stays as it is.
+  claim if succeeds {
+    every to: Platform {
+      every pair in pairs.list {
+        is_untouched(@catalogs.on(to).get(pair.on(to)), @agreed.wordings.get(pair))
+          or result.after.catalogs.on(to).get(pair.on(to)) == @catalogs.on(to).get(pair.on(to))
+      }
+    }
+  }
+
+  // So does an entry that isn't in a pair, and none is removed.
+  claim if succeeds {
+    every to: Platform, name: Text {
+      result.after.catalogs.on(to).get(name) == @catalogs.on(to).get(name)
+        or (result.after.catalogs.on(to).get(name) is :plain(_)
+          and pairs.list.any(pair => pair.on(to) == name))
+    }
+  }
+
+  steps = pairs.list.map(pair => @step(pair, english))
+  catalogs = Both {
+    android: @catalogs.android.edited(changes(steps, :android)),
+    ios: @catalogs.ios.edited(changes(steps, :ios)),
+  }
+
+  Synced { after: Edition { catalogs, agreed: agreed_after(steps) }, steps }
+}
+
+fn Edition.step(self, pair: Both<Text>, english: Both<Catalog>?) -> Step {
+  standing = Standing {
+    slots: slots(@catalogs, pair),
+    agreed: @agreed.wordings.get(pair),
+    english: english.map(catalogs => slots(catalogs, pair)),
+  }
+
+  Step { pair, outcome: standing.outcome(), standing }
+}
+
+fn slots(catalogs: Both<Catalog>, pair: Both<Text>) -> Both<Slot> {
+  Both { android: catalogs.android.get(pair.android), ios: catalogs.ios.get(pair.ios) }
+}
+
+pub fn Step.writes_to(self, platform: Platform) -> Bool {
+  @outcome is :write(to, _) and to == platform
+}
+
+fn changes(steps: [Step], platform: Platform) -> Map<Text, Phrase> {
+  claim every name, _ in result {
+    steps.any(step => step.writes_to(platform) and step.pair.on(platform) == name)
+  }
+
+  var by_name = Map<Text, Phrase>()
+  for step in steps {
+    if step.outcome is :write(to, new) and to == platform { by_name[step.pair.on(to)] = new }
+  }
+
+  by_name
+}
+
+fn agreed_after(steps: [Step]) -> Agreed {
+  var agreed = Agreed {}
+  for step in steps {
+    agreed.wordings[step.pair] = step.standing.agreed_after(step.outcome) else continue
+  }
+
+  agreed
+}

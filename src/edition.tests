@@ -1,0 +1,88 @@
+import ./samples { plist, resources }
+
+table Name | android: Str | ios: Str {
+  pay      | "pay"        | "button.pay"
+  send     | "send"       | "pay"
+}
+
+// The same few messages, written by hand for each platform.
+table Sample     | android: Str   | ios: Str {
+  plain          | "Biya"         | "Biya"
+  toned          | "Sanwo\u{301}" | "Sanwo\u{301}"
+  with_name      | `\'%1$s\'`     | "'%1$@'"
+  also_with_name | "Ziga %1$s"    | "Ziga %1$@"
+}
+
+type Action = set(Platform, Name, Sample?) | sync
+
+// A slow and obvious account of one pair.
+data Model { android: Sample? = none, ios: Sample? = none, agreed: Sample? = none }
+
+fn can_replace(before: Sample?, after: Sample) -> Bool {
+  has_name = after is :with_name | :also_with_name
+  before is none or has_name == (before is some(:with_name | :also_with_name))
+}
+
+// Returns whether the pair is left in conflict.
+fn Model.sync(edit self) -> Bool {
+  if @ios == @agreed and @android is some(new) and can_replace(@ios, new) {
+    @ios = new
+  } else if @android == @agreed and @ios is some(new) and can_replace(@android, new) {
+    @android = new
+  }
+
+  if @android == @ios { @agreed = @android }
+  @android != @ios
+}
+
+fn catalogs_of(models: [Model]) -> Both<Catalog> {
+  var android = List<Text>(), ios = List<Text>()
+  for name in Name.all {
+    if models[Int(name)].android is some(sample) {
+      android.push("<string name=\"{name.android}\">{sample.android}</string>")
+    }
+
+    if models[Int(name)].ios is some(sample) {
+      ios.push("<key>{name.ios}</key><string>{sample.ios}</string>")
+    }
+  }
+
+  Both {
+    android: Catalog.parse(:android, resources(android)),
+    ios: Catalog.parse(:ios, plist(ios)),
+  }
+}
+
+test "any history of edits and syncs matches a simple model" (actions: List<Action>) {
+  pairs = Pairs.parse("pay = button.pay\nsend = pay")
+  var models = [Model {}, Model {}], agreed = Agreed {}
+  for action in actions + [Action.sync] {
+    match action {
+      :set(:android, name, sample) => models[Int(name)].android = sample
+      :set(:ios, name, sample) => models[Int(name)].ios = sample
+      :sync => {
+        synced = Edition { catalogs: catalogs_of(models), agreed }.synced(pairs, none)
+        for at, step in synced.steps {
+          expect (step.outcome is :conflict(_)) == models[at].sync()
+          expect slots(synced.after.catalogs, step.pair) == slots(catalogs_of(models), step.pair)
+        }
+
+        expect synced.after.synced(pairs, none).after == synced.after
+        agreed = synced.after.agreed
+      }
+    }
+  }
+}
+
+test "an entry with a new partner has no history" {
+  catalogs = Both {
+    android: Catalog.parse(:android, resources([`<string name="a">A</string>`])),
+    ios: Catalog.parse(:ios, plist([
+      "<key>x</key><string>A</string><key>y</key><string>B</string>",
+    ])),
+  }
+
+  first = Edition { catalogs, agreed: Agreed {} }.synced(Pairs.parse("a = x"), none)
+  second = first.after.synced(Pairs.parse("a = y"), none)
+  expect second.steps[0].outcome == :conflict(:disagreement(:never_agreed))
+}
