@@ -1,0 +1,80 @@
+// What the engineers read. A list describes only what's left to do, and not the run that wrote it,
+// so that a second run writes the same one.
+import json
+import ./catalog { Catalog, Slot }
+import ./edition { Step }
+import ./language { Language }
+import ./pairs { Pairs }
+import ./platform { Both, Platform }
+import ./standing { Conflict, Obstacle }
+
+pub fn conflict_count(steps: [Step]) -> Int { steps.count(step => step.outcome is :conflict(_)) }
+
+fn heading(language: Language, steps: [Step]) -> Text {
+  "{language.title}: {conflict_count(steps).with_noun("conflict", "conflicts")}"
+}
+
+pub fn summary(language: Language, steps: [Step]) -> Text {
+  to_android = steps.count(step => step.writes_to(:android))
+  to_ios = steps.count(step => step.writes_to(:ios))
+  "{heading(language, steps)}, {to_android} copied to Android, {to_ios} copied to iOS\n"
+}
+
+pub fn conflict_list(language: Language, steps: [Step]) -> Text {
+  var list = "{heading(language, steps)}\n"
+  for step in steps {
+    :conflict(conflict) = step.outcome else continue
+    list.add("\n{step.pair.android} = {step.pair.ios}\n")
+    list.add("  {explanation(conflict)}\n")
+    list.add("  Android: {shown(step.standing.slots.android)}\n")
+    list.add("  iOS:     {shown(step.standing.slots.ios)}\n")
+    if step.standing.agreed is some(wording) { list.add("  Agreed:  {json.quote(wording)}\n") }
+  }
+
+  list
+}
+
+fn explanation(conflict: Conflict) -> Text {
+  match conflict {
+    :disagreement(:both_changed) => "Both apps changed it. Make them match, or undo one change."
+    :disagreement(:never_agreed) => "The apps have never agreed on it. Make them match."
+    :disagreement(:removed_from(side)) =>
+      "It was removed from {side.title}. Remove it from {side.other().title} too, or put it back."
+    :unusable(side, reason) => "The {side.title} entry can't be synced: {reason}."
+    :blocked(side, obstacle) => "It wasn't copied to {side.title}: {describe(obstacle)}."
+  }
+}
+
+table describe(obstacle: Obstacle) -> Str {
+  :other_arguments   => "that app's code passes other arguments"
+  :no_english        => "that app has no English entry to check its arguments against"
+  :annotations       => "that would lose the notes inside the entry, so edit it by hand"
+  :control_character => "a property list can't hold one of its characters"
+}
+
+fn shown(slot: Slot) -> Text {
+  match slot {
+    :absent => "(no entry)"
+    :plain(phrase) | :annotated(phrase) => json.quote(phrase.wording)
+    :unusable(text, _) => json.quote(text)
+  }
+}
+
+// Lists the English entries that have no partner, as lines that can be finished in pairs.txt.
+pub fn unpaired_list(pairs: Pairs, english: Both<Catalog>) -> Text {
+  var list = "# These entries have no partner, and aren't synced. Give each a line in pairs.txt.\n"
+  for side in Platform.all {
+    for name in pairs.unpaired(side, english.on(side).translatable_names) {
+      list.add("\n# {shown(english.on(side).get(name))}\n")
+      list.add(if side is :android { "{name} =\n" } else { "= {name}\n" })
+    }
+  }
+
+  list
+}
+
+pub fn unpaired_summary(pairs: Pairs, english: Both<Catalog>) -> Text {
+  android = pairs.unpaired(:android, english.android.translatable_names).size
+  ios = pairs.unpaired(:ios, english.ios.translatable_names).size
+  if android + ios == 0 { "" } else { "Unpaired: {android} on Android, {ios} on iOS\n" }
+}
