@@ -15,7 +15,7 @@ pub data Synced { after: Edition, steps: List<Step> }
 
 // For a translation, `english` is the English catalogs after their own sync. With the ones from
 // before it, a second run could accept a translation that the first had refused.
-pub fn Edition.synced(self, pairs: Pairs, english: Both<Catalog>?) -> Synced {
+pub fn Edition.synced(self, pairs: Pairs, english: read Both<Catalog>?) -> Synced {
   // An entry that has changed since the last sync stays as it is.
   claim if succeeds {
     every to: Platform {
@@ -44,7 +44,7 @@ pub fn Edition.synced(self, pairs: Pairs, english: Both<Catalog>?) -> Synced {
   Synced { after: Edition { catalogs, agreed: agreed_after(steps) }, steps }
 }
 
-fn Edition.step(self, pair: Both<Text>, english: Both<Catalog>?) -> Step {
+fn Edition.step(self, pair: Both<Text>, english: read Both<Catalog>?) -> Step {
   standing = Standing {
     slots: slots(@catalogs, pair),
     agreed: @agreed.wordings.get(pair),

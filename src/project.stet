@@ -1,0 +1,97 @@
+// Where the files are, and how they're read and saved.
+import file_changes { Snapshot }
+import io
+import ./agreed { Agreed }
+import ./catalog { Catalog }
+import ./edition { Edition }
+import ./language { Language }
+import ./pairs { Pairs }
+import ./platform { Both, Platform }
+
+pub data Project {
+  android: Path,
+  ios: Path,
+  sync: Path,  // The folder for pairs.txt, and for the command's own files.
+  file_names: Both<Text>,
+}
+
+pub data BadFile { message: Text }
+
+fn Project.app_folder(self, platform: Platform, language: Language) -> Path {
+  match platform {
+    :android => "{@android}/{language.android_folder}"
+    :ios => "{@ios}/{language.code}.lproj"
+  }
+}
+
+fn Project.app_file(self, platform: Platform, language: Language) -> Path {
+  "{@app_folder(platform, language)}/{@file_names.on(platform)}"
+}
+
+fn Project.agreed_file(self, language: Language) -> Path { "{@sync}/agreed/{language.code}.json" }
+
+// The file has to exist, even if it's empty, so that a mistyped folder isn't taken for a first run.
+pub fn Project.read_pairs(self) -> Pairs {
+  path: Path = "{@sync}/pairs.txt"
+  Pairs.parse(io.read_text(path)) catch pairs.BadLine(bad) {
+    fail BadFile { message: "{path}: line {bad.line_number}: {bad.problem.reason}" }
+  }
+}
+
+// One language's files as they were read. An app's is none if it has no such file yet.
+pub data Loaded { language: Language, edition: Edition, snapshots: Both<Snapshot> }
+
+pub fn Project.load(self, language: Language) -> Loaded {
+  (android, android_snapshot) = @read_catalog(:android, language)
+  (ios, ios_snapshot) = @read_catalog(:ios, language)
+  edition = Edition { catalogs: Both { android, ios }, agreed: @read_agreed(language) }
+  Loaded { language, edition, snapshots: Both { android: android_snapshot, ios: ios_snapshot } }
+}
+
+fn Project.read_catalog(self, platform: Platform, language: Language) -> (Catalog, Snapshot) {
+  path = @app_file(platform, language)
+  snapshot = file_changes.snapshot(path)
+  if snapshot.bytes is none and language is :english { fail io.error(path, :missing) }
+
+  parsed = Catalog.parse(platform, snapshot.bytes else catalog.empty_file(platform).bytes) catch e {
+    fail BadFile { message: "{path}: {e.message}" }
+  }
+
+  (parsed, snapshot)
+}
+
+fn Project.read_agreed(self, language: Language) -> Agreed {
+  path = @agreed_file(language)
+  file = io.read(path) catch io.Error { reason: :missing, .. } { return Agreed {} }
+  Agreed.parse(file) catch e { fail BadFile { message: "{path}: {e.reason}" } }
+}
+
+// The record is saved last. If it said that both apps had new wording while one still had the old,
+// the next run would take the old wording for an edit, and copy it over the new.
+pub fn Project.save(self, before: Loaded, after: Edition) {
+  for platform in Platform.all {
+    file = after.catalogs.on(platform).file
+    if file == before.edition.catalogs.on(platform).file { continue }
+
+    io.make_folders(@app_folder(platform, before.language))
+    before.snapshots.on(platform).replace_if_unchanged(@app_file(platform, before.language), file)
+  }
+
+  if after.agreed != before.edition.agreed {
+    io.make_folders("{@sync}/agreed")
+    io.save(@agreed_file(before.language), after.agreed.file())
+  }
+}
+
+pub fn Project.save_conflicts(self, language: Language, list: Str) {
+  io.make_folders("{@sync}/conflicts")
+  save_if_different("{@sync}/conflicts/{language.code}.txt", list)
+}
+
+pub fn Project.save_unpaired(self, list: Str) { save_if_different("{@sync}/unpaired.txt", list) }
+
+fn save_if_different(path: Path, text: Str) {
+  if not (file_changes.snapshot(path).bytes is some(saved) and saved == text.bytes) {
+    io.save(path, text)
+  }
+}
