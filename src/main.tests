@@ -1,5 +1,8 @@
 // These tests run the real main, and the real Python, on a simulated machine.
-import server/scenarios { CommandResult, read_file, remove_file, run_command, write_file }
+import sim
+import server/scenarios {
+  CommandResult, check_concurrent, power_loss, read_file, remove_file, run_command, write_file,
+}
 import ./samples { plist, resources }
 
 const sync = "res ios sync"
@@ -112,5 +115,72 @@ test "the files can have other names, and unpaired entries are counted" with sce
     expect run_command("res ios cards --xml cards.xml --plist Cards.plist")
       == CommandResult { stdout: summary() + "Unpaired: 1 on Android, 0 on iOS\n" }
     expect read_file("cards/unpaired.txt") is some(list) and list.ends_with("\ncard =\n")
+  })
+}
+
+fn edit_both_apps() {
+  write_file(android_ha, android_file("Biya yanzu", "An tura wa %s"))
+  write_file(ios_ha, ios_file("Biya", "Ga %1$@"))
+}
+
+test "whatever interrupts a run, both edits reach both apps" with scenarios {
+  set_time_limit(180s)
+  with_apps(() => {
+    edit_both_apps()
+    simulate(() => { _ = run_command(sync) })
+    expect run_command(sync).exit_code == 0
+
+    // The record mustn't outlast a copy that the interrupted run left unsynced.
+    power_loss()
+    expect run_command(sync).exit_code == 0
+    expect read_file(android_ha) == android_file("Biya yanzu", "Ga %1$s")
+    expect read_file(ios_ha) == ios_file("Biya yanzu", "Ga %1$@")
+  })
+}
+
+test "two runs at once act as if one ran after the other" with scenarios {
+  set_time_limit(180s)
+  with_apps(() => {
+    edit_both_apps()
+    check_concurrent(sync, sync)
+  })
+}
+
+type Fate = conflict | run_stopped | overwritten | kept
+
+test "an edit during a run is noticed, until the last check before the file is replaced"
+    with scenarios {
+  with_apps(() => {
+    edited = ios_file("Tura", "An tura wa %@")
+    record = read_file("sync/agreed/ha.json") else panic("the first sync wrote it")
+    write_file(android_ha, android_file("Biya yanzu", "An tura wa %s"))
+
+    // Makes the edit just before each of the run's file operations in turn.
+    var fates = List<Fate>()
+    loop {
+      write_file(ios_ha, ios_file("Biya", "An tura wa %@"))
+      write_file("sync/agreed/ha.json", record)
+      (result, some(_)) = sim.pause_at_file_operation(
+        fates.size + 1,
+        1m,
+        () => run_command(sync),
+        _ => write_file(ios_ha, edited),
+      ) else break
+
+      if result.exit_code != 0 { expect read_file("sync/agreed/ha.json") == record }
+      fates.push(match (result.exit_code, read_file(ios_ha) == edited) {
+        (1, true) => :conflict
+        (3, true) => :run_stopped
+        (0, false) => :overwritten
+        (0, true) => :kept
+        else => panic("exit code {result.exit_code}")
+      })
+    }
+
+    // A file can't be checked and replaced in one step. `replace_if_unchanged` takes five
+    // operations from its check to its rename, and misses an edit that comes between them.
+    expect fates.count(fate => fate is :overwritten) == 5
+    fates.dedup()
+    expect fates == [:conflict, :run_stopped, :overwritten, :kept]
   })
 }

@@ -66,8 +66,6 @@ fn Project.read_agreed(self, language: Language) -> Agreed {
   Agreed.parse(file) catch e { fail BadFile { message: "{path}: {e.reason}" } }
 }
 
-// The record is saved last. If it said that both apps had new wording while one still had the old,
-// the next run would take the old wording for an edit, and copy it over the new.
 pub fn Project.save(self, before: Loaded, after: Edition) {
   for platform in Platform.all {
     file = after.catalogs.on(platform).file
@@ -77,10 +75,21 @@ pub fn Project.save(self, before: Loaded, after: Edition) {
     before.snapshots.on(platform).replace_if_unchanged(@app_file(platform, before.language), file)
   }
 
-  if after.agreed != before.edition.agreed {
-    io.make_folders("{@sync}/agreed")
-    io.save(@agreed_file(before.language), after.agreed.file())
+  if after.agreed != before.edition.agreed { @save_agreed(before.language, after.agreed) }
+}
+
+// If the record had the new wording while an app still had the old, the next run would take the old
+// wording for an edit, and copy it over the new. So the apps' files have to be on the disk first,
+// even those that an editor or an interrupted run wrote.
+fn Project.save_agreed(self, language: Language, agreed: Agreed) {
+  for platform in Platform.all {
+    io.sync(@app_file(platform, language))
+    io.sync(@app_folder(platform, language))
+    io.sync(if platform is :android { @android } else { @ios })
   }
+
+  io.make_folders("{@sync}/agreed")
+  io.save(@agreed_file(language), agreed.file())
 }
 
 pub fn Project.save_conflicts(self, language: Language, list: Str) {
