@@ -15,8 +15,8 @@ fn heading(language: Language, steps: [Step]) -> Text {
 }
 
 pub fn summary(language: Language, steps: [Step]) -> Text {
-  to_android = steps.count(step => step.writes_to(:android))
-  to_ios = steps.count(step => step.writes_to(:ios))
+  to_android = steps.count(step => step.writes_to(:android)).with_commas()
+  to_ios = steps.count(step => step.writes_to(:ios)).with_commas()
   "{heading(language, steps)}, {to_android} copied to Android, {to_ios} copied to iOS\n"
 }
 
@@ -76,5 +76,6 @@ pub fn unpaired_list(pairs: Pairs, english: Both<Catalog>) -> Text {
 pub fn unpaired_summary(pairs: Pairs, english: Both<Catalog>) -> Text {
   android = pairs.unpaired(:android, english.android.translatable_names).size
   ios = pairs.unpaired(:ios, english.ios.translatable_names).size
-  if android + ios == 0 { "" } else { "Unpaired: {android} on Android, {ios} on iOS\n" }
+  if android + ios == 0 { return "" }
+  "Unpaired: {android.with_commas()} on Android, {ios.with_commas()} on iOS\n"
 }
