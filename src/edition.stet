@@ -44,6 +44,13 @@ pub fn Edition.synced(self, pairs: Pairs, english: read Both<Catalog>?) -> Synce
   Synced { after: Edition { catalogs, agreed: agreed_after(steps) }, steps }
 }
 
+// The pairs on record that either app still has.
+pub fn Edition.surviving_pairs(self) -> List<Both<Text>> {
+  @agreed.wordings.keys().filter(pair => {
+    slots(@catalogs, pair) is not Both { android: :absent, ios: :absent }
+  })
+}
+
 fn Edition.step(self, pair: Both<Text>, english: read Both<Catalog>?) -> Step {
   standing = Standing {
     slots: slots(@catalogs, pair),

@@ -40,6 +40,7 @@ fn make_plan(project: Project) -> Plan {
   var pairs = project.read_pairs()
   original = project.load(:english)
   catalogs = original.edition.catalogs
+  pairs.keep_lookalikes(original.edition.surviving_pairs())
   pairs.add_lookalikes(catalogs.android.translatable_names, catalogs.ios.translatable_names)
 
   var changes: List<Change> = [change_of(original, pairs, none)]

@@ -87,6 +87,22 @@ test "a new message reaches a new language in one run" with scenarios {
   })
 }
 
+test "a removal is a conflict until it's made in both apps" with scenarios {
+  with_apps(() => {
+    write_file(ios_en, plist(["<key>done</key><string>Sent to %@</string>"]))
+    stdout = summary(english: "1 conflict, 0 copied to Android, 0 copied to iOS")
+    for _ in 0..2 {
+      expect run_command(sync) == CommandResult { exit_code: 1, stdout }
+    }
+
+    expect read_file(android_en) == android_file("Pay", "Sent to %s")
+
+    write_file(android_en, resources([`<string name="sent">Sent to %s</string>`]))
+    expect run_command(sync) == CommandResult { stdout: summary() }
+    expect read_file("sync/agreed/en.json") is some(record) and not record.contains("pay_now")
+  })
+}
+
 test "a file that can't be read stops the run before anything is saved" with scenarios {
   with_apps(() => {
     write_file(android_en, android_file("Pay now", "Sent to %s"))

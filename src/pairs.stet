@@ -84,6 +84,14 @@ pub fn Pairs.add_lookalikes(edit self, android_names: [Text], ios_keys: [Text]) 
   }
 }
 
+// Keeps the look-alikes that were synced before, so that one that has lost a side is a conflict and
+// isn't just forgotten.
+pub fn Pairs.keep_lookalikes(edit self, earlier: [Both<Text>]) {
+  for pair in earlier {
+    if bare_name(pair.android) == bare_name(pair.ios) { _ = @add(pair.android, pair.ios) }
+  }
+}
+
 fn bare_name(name: Text) -> Text { name.lower_ascii().split_in(separators).join("") }
 
 const separators = ascii_set("_.- ")

@@ -45,3 +45,11 @@ test "the file comes before a likeness" {
   expect pairs.shown() == ["pay|send"]
   expect pairs.unpaired(:ios, ["pay", "send", "back", "help"]) == ["pay", "back"]
 }
+
+test "an earlier pair is kept only if it looks alike, and the file allows it" {
+  earlier = [("log_in", "logIn"), ("pay", "send"), ("ok", "OK")]
+  var pairs = Pairs.parse("ok =")
+  pairs.keep_lookalikes(earlier.map(((android, ios)) => Both<Text> { android, ios }))
+  pairs.add_lookalikes(["log_in", "login"], ["logIn"])
+  expect pairs.shown() == ["log_in|logIn"]
+}

@@ -22,8 +22,11 @@ pub fn summary(language: Language, steps: [Step]) -> Text {
 
 pub fn conflict_list(language: Language, steps: [Step]) -> Text {
   var list = "{heading(language, steps)}\n"
-  for step in steps {
-    :conflict(conflict) = step.outcome else continue
+  conflicts = steps.filter(step => step.outcome is :conflict(_))
+
+  // The pairs can come in another order on the next run, once some are on record.
+  for step in conflicts.sorted_by(step => step.pair.android[..]) {
+    :conflict(conflict) = step.outcome else panic("only conflicts were kept")
     list.add("\n{step.pair.android} = {step.pair.ios}\n")
     list.add("  {explanation(conflict)}\n")
     list.add("  Android: {shown(step.standing.slots.android)}\n")

@@ -27,17 +27,17 @@ test "a conflict list shows why, and each side's wording" {
   expect conflict_list(:hausa, steps) == """
     Hausa: 3 conflicts
 
-    pay = Pay
-      Both apps changed it. Make them match, or undo one change.
-      Android: "Biya\\nyanzu"
-      iOS:     "Tura"
-      Agreed:  "Biya"
-
     fee = Fee
       It was removed from iOS. Remove it from Android too, or put it back.
       Android: "Kuɗi"
       iOS:     (no entry)
       Agreed:  "Kuɗi"
+
+    pay = Pay
+      Both apps changed it. Make them match, or undo one change.
+      Android: "Biya\\nyanzu"
+      iOS:     "Tura"
+      Agreed:  "Biya"
 
     to = To
       The iOS entry can't be synced: it has a placeholder that the two platforms don't share.

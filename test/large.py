@@ -60,7 +60,7 @@ for code in WORDS:
     assert android == android_entries(code, ["old", "A", "B", "A", "same", "new"]), code
     assert plistlib.loads(ios_path(code).read_bytes()) == ios_entries(code, ["old", "A", "B", "B", "same", "new"]), code
     listed = [line for line in Path(f"sync/conflicts/{code}.txt").read_text(encoding="utf-8").splitlines() if " = " in line]
-    assert listed == [f"text_{n} = text.{n}" for n in range(3, COUNT, 6)], code
+    assert listed == sorted(f"text_{n} = text.{n}" for n in range(3, COUNT, 6)), code
 
 # A second run doesn't so much as touch a file.
 before = every_file()
