@@ -200,3 +200,67 @@ test "an edit during a run is noticed, until the last check before the file is r
     expect fates == [:conflict, :run_stopped, :overwritten, :kept]
   })
 }
+
+table AppFile     | path: Str  | is_android: Bool {
+  android_english | android_en | true
+  android_hausa   | android_ha | true
+  ios_english     | ios_en     | false
+  ios_hausa       | ios_ha     | false
+}
+
+// Few enough that two sides often match. Each platform refuses one of the placeholders.
+table Sample   | text: Str {
+  pay          | "Pay"
+  send         | "Aika"
+  number       | "Ga %d"
+  android_name | "Ga %s"
+  ios_name     | "Ga %@"
+}
+
+// `lookalike` is a third entry, whose name is too like the first's to tell them apart.
+data Rewrite { file: AppFile, pay: Sample?, sent: Sample?, lookalike: Sample? }
+
+fn Rewrite.write(self) {
+  names = if @file.is_android {
+    ["pay_now", "sent", "paynow"]
+  } else {
+    ["payNow", "done", "PAYNOW"]
+  }
+
+  var lines = List<Text>()
+  for at, sample in [@pay, @sent, @lookalike] {
+    (name, text) = (names[at], sample?.text else continue)
+    lines.push(
+      if @file.is_android {
+        "<string name=\"{name}\">{text}</string>"
+      } else {
+        "<key>{name}</key><string>{text}</string>"
+      }
+    )
+  }
+
+  write_file(@file.path, if @file.is_android { resources(lines) } else { plist(lines) })
+}
+
+fn every_file() -> List<Text?> {
+  var files = AppFile.all.map(file => read_file(file.path))
+  for name in ["agreed/en.json", "agreed/ha.json", "conflicts/en.txt", "conflicts/ha.txt"] {
+    files.push(read_file("sync/{name}"))
+  }
+
+  files + [read_file("sync/unpaired.txt")]
+}
+
+test "after any edits, a second run changes nothing" (rounds: [[Rewrite; 3]; 2]) with scenarios {
+  set_time_limit(180s)
+  with_apps(() => {
+    for rewrites in rounds {
+      for rewrite in rewrites { rewrite.write() }
+      exit_code = run_command(sync).exit_code
+      expect exit_code is 0 | 1
+      after_first = every_file()
+      expect run_command(sync).exit_code == exit_code
+      expect every_file() == after_first
+    }
+  })
+}
