@@ -2,14 +2,32 @@
 
 ## Open questions
 - **Should a removal be copied?** The spec doesn't say. The other app's code may still use the entry, so today a removal is listed as a conflict until the entry is removed from both, or put back.
-- **Should a change of arguments be copied?** A message that asks for an argument that the code doesn't pass can crash the app. So today it's listed as a conflict until the other app's English entry takes the same arguments.
-- **Are plurals and string arrays wording?** Today only single strings are kept in step. The rest are left as they are.
+- **Should a change of arguments be copied?** A message that asks for an argument that the code doesn't pass can crash the app. So today it's listed as a conflict: English has to be changed by hand in both apps, and the translations then follow.
+- **Are plurals and string arrays wording?** Today only single strings are kept in step. The rest are left as they are, and Android's aren't listed as unpaired.
 
 ## Rules that must always hold
 1. Wording that was changed differently on both sides is never overwritten.
 2. A message that's converted there and back keeps its letters, tone marks and argument positions.
 3. A second run straight after a sync changes nothing.
-4. An edit that's made on one side reaches the other, or else is in the conflict list.
-5. A sync never gives an app a message whose arguments its code doesn't pass.
+4. An edit to one side of a pair reaches the other, or else is in the conflict list.
+5. A sync never changes the arguments that a message takes, except to those of that app's English entry.
 6. A sync removes no entry, and changes no entry but those that it copies to.
 7. A damaged file or an interrupted run loses nobody's wording.
+
+## Other rules
+- With no agreed wording, as on a first run, two entries that differ are a conflict. A pair that's removed or given a new partner loses its agreed wording.
+- A tone mark is the same wording whether it's part of its letter or follows it. It's copied just as it was typed.
+- Android's comma for thousands and iOS's integer sizes aren't wording, so changing one in one app changes nothing in the other.
+- An empty string is wording, and is copied.
+- A message with no placeholders keeps its percent signs as they are, and gets `formatted="false"` on Android if one stands alone. In a message with placeholders, a lone one is a conflict.
+- A percent sign straight before a letter, as in `5%off`, is taken for a placeholder. One before a space isn't.
+- An entry with `<xliff:g>` or a comment inside can be copied from. A change that would rewrite it is a conflict.
+- A paired entry is a conflict if it has markup such as `<b>`, refers to another resource, isn't a string, or is in its file twice. So is a control character on its way to iOS.
+- A new translation is a conflict if the app that would get it has no English entry for it.
+- Look-alike names are found in the English files. If several look alike, none is paired, but a pair that's been synced stays paired. pairs.txt overrides both.
+- An Android entry with `translatable="false"` isn't paired by its name or listed as unpaired. Unpaired entries don't affect the exit code.
+- Both English files have to exist. Another language's file is created when there's something to put in it.
+- New entries go at the end. An XML file keeps its other bytes and its encoding, and a binary property list stays binary.
+- Only the one file in each folder is read, so a name that pairs.txt adds mustn't be defined in another of Android's files.
+- A link inside an app's folder can't lead out of that folder, and a file that's a link isn't written.
+- A second run on the same third folder waits for the first.

@@ -1,0 +1,2 @@
+# Android name = iOS key
+transfer_done = receipt.sent
