@@ -22,7 +22,7 @@
 - A message with no placeholders keeps its percent signs as they are, and gets `formatted="false"` on Android if one stands alone. In a message with placeholders, a lone one is a conflict.
 - A percent sign straight before a letter, as in `5%off`, is taken for a placeholder. One before a space isn't.
 - An entry with `<xliff:g>` or a comment inside can be copied from. A change that would rewrite it is a conflict.
-- A paired entry is a conflict if it has markup such as `<b>`, refers to another resource, isn't a string, or is in its file twice. So is a control character on its way to iOS.
+- A paired entry is a conflict if it has markup such as `<b>`, refers to another resource, isn't a string, or is in its file twice. So is a control character on its way to an XML property list.
 - A new translation is a conflict if the app that would get it has no English entry for it.
 - Look-alike names are found in the English files. If several look alike, none is paired, but a pair that's been synced stays paired. pairs.txt overrides both.
 - An Android entry with `translatable="false"` isn't paired by its name or listed as unpaired. Unpaired entries don't affect the exit code.

@@ -78,6 +78,8 @@ const empty_plist = """
 
   """
 
+pub fn Catalog.is_binary(self) -> Bool { @file.starts_with("bplist00") }
+
 pub fn Catalog.get(self, name: Str) -> Slot { @slots.get(name) else :absent }
 
 pub fn Catalog.edited(self, changes: Map<Text, Phrase>) -> Catalog {

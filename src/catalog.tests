@@ -31,9 +31,9 @@ const scraps: List<Text> = ["ɗ", "o\u{323}\u{300}", " ", "\n", "\r", "\t", "&am
 
 test "any text survives being written to either file" (picks: List<u8>, to: Platform) {
   text = picks.map(pick => scraps[Int(pick) % scraps.size]).join("")
-  phrase = Phrase.parse(text, :ios).converted(to) else panic("XML can hold these")
+  phrase = Phrase.parse(text, :ios).converted(to)
   after = Catalog.parse(to, empty_file(to)).edited(change("a", phrase.text, to))
-  expect after.get("a").phrase()?.converted(:ios)?.text == text
+  expect after.get("a").phrase()?.converted(:ios).text == text
 }
 
 // `answer_next` stands in for a bug in the Python.

@@ -56,6 +56,7 @@ fn Edition.step(self, pair: Both<Text>, english: read Both<Catalog>?) -> Step {
     slots: slots(@catalogs, pair),
     agreed: @agreed.wordings.get(pair),
     english: english.map(catalogs => slots(catalogs, pair)),
+    is_plist_binary: @catalogs.ios.is_binary(),
   }
 
   Step { pair, outcome: standing.outcome(), standing }

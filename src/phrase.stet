@@ -26,14 +26,11 @@ pub fn Phrase.parse(text: Str, platform: Platform) -> Phrase {
 pub fn Phrase.arguments(self) -> Map<Int, Kind> { @message.arguments() }
 
 // Returns the phrase as the platform `to` writes it, with placeholders spelled as they are in
-// `like`. Returns none if that platform's file can't hold one of its characters.
-pub fn Phrase.converted(self, to: Platform, like: Phrase? = none) -> Phrase? {
-  claim if result is some(there) {
-    there.message.matches(@message) and there.wording == @wording
-  }
+// `like`.
+pub fn Phrase.converted(self, to: Platform, like: Phrase? = none) -> Phrase {
+  claim result.message.matches(@message) and result.wording == @wording
 
   shown = @message.written_for(to, like?.message)
-  if to is :ios and not fits_in_xml(shown) { return none }
   text = if to is :android { escapes.escape(shown) } else { shown }
 
   there = Phrase.parse(text, to) catch _ { panic("a converted message can be read") }

@@ -1,5 +1,5 @@
-fn converted(text: Str, from: Platform) -> Text? {
-  Phrase.parse(text, from).converted(from.other())?.text
+fn converted(text: Str, from: Platform) -> Text {
+  Phrase.parse(text, from).converted(from.other()).text
 }
 
 test "escapes and placeholders are converted together" {
@@ -12,9 +12,10 @@ test "an escaped percent sign still starts a placeholder" {
   expect converted(`\u0025s`, :android) == "%1$@"
 }
 
-test "a control character isn't sent to a property list" {
-  expect converted(each(`a\u0007`, `\u0000`, `\uffff`), :android) is none
-  expect converted("a\u{7}", :ios) == `a\u0007`
+// A binary property list can hold one.
+test "a control character goes there and back" {
+  expect converted("a\u{2}", :ios) == `a\u0002`
+  expect converted(`a\u0002`, :android) == "a\u{2}"
 }
 
 test "text that can't be translated says why" {
@@ -51,12 +52,12 @@ const scraps: List<Text> = [
 
 test "a message comes back from Android as it left" (picks: List<u8>) {
   text = picks.map(pick => scraps[Int(pick) % scraps.size]).join("")
-  there = converted(text, :ios) else panic("Android can hold any character")
+  there = converted(text, :ios)
   expect converted(there, :android) == text
 }
 
 test "converting any text keeps its wording" (text: Text, from: Platform) {
   phrase = Phrase.parse(text, from) catch _ { return }
-  there = phrase.converted(from.other()) else return
-  expect there.converted(from)?.wording == phrase.wording
+  there = phrase.converted(from.other())
+  expect there.converted(from).wording == phrase.wording
 }

@@ -1,7 +1,7 @@
 // What a sync does with one pair of entries in one language.
 import ./catalog { Slot }
 import ./merge { Disagreement }
-import ./phrase { Phrase }
+import ./phrase { Phrase, fits_in_xml }
 import ./platform { Both, Platform }
 
 pub data Standing {
@@ -9,6 +9,7 @@ pub data Standing {
   agreed: Text?,
   // For a translation, the pair's English entries, which show what each app's code passes.
   english: Both<Slot>? = none,
+  is_plist_binary: Bool = false,
 }
 
 pub type Conflict =
@@ -66,7 +67,14 @@ pub fn Standing.outcome(self) -> Outcome {
 fn Standing.copy_for(self, to: Platform) -> Phrase {
   source = @slots.on(to.other()).phrase() else panic("the side that changed has an entry")
   if @slots.on(to) is :annotated(_) { fail Obstacle.annotations }
-  source.converted(to, like: @model_for(to, source)) else fail Obstacle.control_character
+  new = source.converted(to, like: @model_for(to, source))
+
+  // Android has escapes for the characters that XML can't hold, but a property list has none.
+  if to is :ios and not @is_plist_binary and not fits_in_xml(new.text) {
+    fail Obstacle.control_character
+  }
+
+  new
 }
 
 // Returns a message that the app already has for the source's arguments, or none for a new English
@@ -100,7 +108,8 @@ pub fn Standing.agreed_after(self, outcome: Outcome) -> Text? {
 
 // `second` is any standing that a sync of `first` could leave.
 pub proof fn a_second_run_changes_nothing(first: Standing, second: Standing) {
-  require second.english == first.english, second.agreed == first.agreed_after(first.outcome())
+  require second.english == first.english, second.is_plist_binary == first.is_plist_binary
+  require second.agreed == first.agreed_after(first.outcome())
   require match first.outcome() {
     :write(to, new) => second.slots.on(to) == :plain(new)
       and second.slots.on(to.other()) == first.slots.on(to.other())

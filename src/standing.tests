@@ -55,7 +55,9 @@ test "an entry that can't be read isn't taken for a missing one" {
   expect Standing { slots: sides, agreed: none }.outcome() == :conflict(:unusable(:ios, "why"))
 }
 
-test "a control character is a conflict" {
-  expect Standing { slots: slots(`\u0007`, none), agreed: none }.outcome()
-    == :conflict(:blocked(:ios, :control_character))
+test "a control character is a conflict, unless the property list is binary" {
+  (source, shown) = each((`a\u0007`, "a\u{7}"), (`\u0000`, "\0"), (`\uffff`, "\u{ffff}"))
+  standing = Standing { slots: slots(source, none), agreed: none }
+  expect standing.outcome() == :conflict(:blocked(:ios, :control_character))
+  expect Standing { ..standing, is_plist_binary: true }.written() == (:ios, shown)
 }
