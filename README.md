@@ -59,14 +59,14 @@ They're written with their positions, as in `%1$s`. An entry with any other plac
 These are proved for one language's entries, as they were read from its files:
 - An entry whose wording isn't the last agreed wording is never replaced, so two different edits are never overwritten.
 - No entry is removed, none outside a pair is changed, and none has two partners.
-- A pair that doesn't read the same in both apps is either copied or made a conflict, and a copy has the other side's wording.
-- A copy takes the same arguments as the entry that it replaces, or as that app's English entry, unless it's a new English entry.
-- For a pair as a sync left it, a second sync copies nothing, finds the same conflict and records the same wording.
+- Every pair ends with the same wording in both apps, or else is a conflict. That an ordinary edit is copied, and isn't made a conflict, is only tested.
+- A message is copied only if it takes the same arguments as the entry that it replaces, or as that app's English entry, or is a new English entry.
+- For a pair as a sync left it, a second sync copies nothing, finds the same conflict and agrees on the same wording.
 
 Two rules are checked on every call, before anything is saved, and the proofs rest on them:
 - Each converted message is read back, and has to have the same characters and the same placeholders in the same places.
 - Each file that Python edits is read back, and has to hold the intended changes and the same other entries.
 
-The rest is only tested: reading the files, escapes and placeholders, choosing the pairs, writing the lists, keeping a file's comments and layout, that a whole second run changes no file, and surviving a crash, a power cut or two runs at once. Android's and Apple's own tools weren't used in the tests.
+The rest is only tested: reading the files, escapes and placeholders, telling whether two texts are the same wording, choosing the pairs, writing the lists and the agreed wording, keeping a file's comments and layout, that a whole second run changes no file, and surviving a crash, a power cut or two runs at once. Android's and Apple's own tools weren't used in the tests.
 
 If someone saves a file during a run, the run stops and doesn't replace it, unless the save comes in the instant between the last check and the replacement.

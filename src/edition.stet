@@ -35,6 +35,14 @@ pub fn Edition.synced(self, pairs: Pairs, english: read Both<Catalog>?) -> Synce
     }
   }
 
+  // Every pair is reported as a conflict, or ends with the same wording in both apps.
+  claim if succeeds {
+    result.steps.size == pairs.list.size and every at, step in result.steps {
+      step.pair == pairs.list[at]
+        and (step.outcome is :conflict(_) or reads_the_same(result.after.catalogs, step.pair))
+    }
+  }
+
   steps = pairs.list.map(pair => @step(pair, english))
   catalogs = Both {
     android: @catalogs.android.edited(changes(steps, :android)),
@@ -42,6 +50,11 @@ pub fn Edition.synced(self, pairs: Pairs, english: read Both<Catalog>?) -> Synce
   }
 
   Synced { after: Edition { catalogs, agreed: agreed_after(steps) }, steps }
+}
+
+spec fn reads_the_same(catalogs: Both<Catalog>, pair: Both<Text>) -> Bool {
+  catalogs.android.get(pair.android).phrase()?.wording
+    == catalogs.ios.get(pair.ios).phrase()?.wording
 }
 
 // The pairs on record that either app still has.
@@ -71,8 +84,12 @@ pub fn Step.writes_to(self, platform: Platform) -> Bool {
 }
 
 fn changes(steps: [Step], platform: Platform) -> Map<Text, Phrase> {
-  claim every name, _ in result {
-    steps.any(step => step.writes_to(platform) and step.pair.on(platform) == name)
+  claim every name, new in result {
+    steps.any(step => step.outcome == :write(platform, new) and step.pair.on(platform) == name)
+  }
+
+  claim every step in steps {
+    if step.writes_to(platform) { result.has(step.pair.on(platform)) }
   }
 
   var by_name = Map<Text, Phrase>()

@@ -46,6 +46,11 @@ pub fn Standing.outcome(self) -> Outcome {
       and @slots.ios is not :unusable(_, _)
       and @wording(:android) == @wording(:ios))
 
+  // What's written has the other side's very characters and placeholders.
+  claim if result is :write(to, new) {
+    @slots.on(to.other()).phrase() is some(source) and new.message.matches(source.message)
+  }
+
   // An app's code already passes the arguments of what's written, unless it's a new message.
   claim if result is :write(to, _) and @slots.on(to.other()).phrase() is some(source) {
     takes_same_arguments(@slots.on(to), source)
