@@ -2,18 +2,21 @@
 // iOS. Both write a percent sign as `%%`, so that stays in the text as it is.
 import scan
 import unicode
+import ./meaning { Item, conversion_at, items_from, layout_of, literal, placeholder_at }
 import ./platform { Platform }
+
+part proofs/message
 
 pub type Kind = text | integer | decimal
 
 // The letters that can end a placeholder. The first is the one that's written by default.
-table conversions(platform: Platform, kind: Kind) -> Str {
-  :android | :text    => "s"
-  :android | :integer => "d"
-  :android | :decimal => "f"
-  :ios     | :text    => "@"
-  :ios     | :integer => "lld ld d lli li i llu lu u zd zu"
-  :ios     | :decimal => "f lf"
+table conversions(platform: Platform, kind: Kind) -> [Str] {
+  :android | :text    => ["s"]
+  :android | :integer => ["d"]
+  :android | :decimal => ["f"]
+  :ios     | :text    => ["@"]
+  :ios     | :integer => ["lld", "ld", "d", "lli", "li", "i", "llu", "lu", "u", "zd", "zu"]
+  :ios     | :decimal => ["f", "lf"]
 }
 
 // What only one platform can say, and so isn't part of the wording: Android's comma for thousands,
@@ -31,6 +34,15 @@ type Part = text(Text) | placeholder(Placeholder)
 
 pub type Message { parts: List<Part> }
 
+pub spec fn Message.items(self) -> List<Item> { items_of(@parts) }
+
+spec fn items_of(parts: [Part]) -> List<Item> {
+  parts.flat_map(part => match part {
+    :text(text) => literal(text)
+    :placeholder(each) => [Item.argument(each.position, each.kind, each.layout)]
+  })
+}
+
 pub table Problem     | reason: Str {
   unknown_placeholder | "it has a placeholder that the two platforms don't share"
   mixed_numbering     | "only some of its placeholders are numbered"
@@ -45,41 +57,24 @@ const digits = ascii_set("0123456789")
 const modifiers = ascii_set("0123456789$-+#,.(<*'")
 
 pub fn Message.parse(source: Str, platform: Platform) -> Message {
-  var scanner = scan.new(source), parts = List<Part>(), text = ""
+  // No letter, mark or placeholder is dropped, moved or misread.
+  claim if succeeds { result.items() == meaning.items(source, platform) }
+
+  var scanner = scan.new(source), parts = List<Part>()
   var numbered = 0, unnumbered = 0, has_lone_percent = false
   loop {
-    text.add(scanner.eat_until('%'))
-    if scanner.eat("%%") {
-      text.add("%%")
-      continue
-    }
+    invariant meaning.items(source, platform)
+      == items_of(parts) + items_from(scanner.rest, platform, unnumbered + 1)
 
-    if not scanner.eat("%") { break }
-    between = scanner.eat_while(modifiers)
-    if not (scanner.peek() is some('a'..='z' | 'A'..='Z' | '@')) {
-      has_lone_percent = true
-      text.add("%{between}")
-      continue
-    }
+    parts.push(:text(read_text(edit scanner, edit has_lone_percent)))
+    if scanner.is_at_end() { break }
 
-    (position, flags) = match between.cut('$') {
-      (number, some(after)) => {
-        numbered += 1
-        (parse_position(number) else fail Problem.unknown_placeholder, after)
-      }
-      (all, none) => {
-        unnumbered += 1
-        (unnumbered, all)
-      }
-    }
-
-    placeholder = read_placeholder(edit scanner, platform, position, flags)
-      else fail Problem.unknown_placeholder
-    parts.push(:text(replace(edit text, "")))
+    (placeholder, is_numbered) =
+      read_placeholder(edit scanner, platform, unnumbered + 1) else fail Problem.unknown_placeholder
     parts.push(:placeholder(placeholder))
+    if is_numbered { numbered += 1 } else { unnumbered += 1 }
   }
 
-  parts.push(:text(text))
   if numbered > 0 and unnumbered > 0 { fail Problem.mixed_numbering }
   if has_lone_percent and numbered + unnumbered > 0 { fail Problem.lone_percent }
 
@@ -92,25 +87,95 @@ pub fn Message.parse(source: Str, platform: Platform) -> Message {
   message
 }
 
+// Reads as far as the next placeholder.
+fn read_text(edit scanner: scan.Scanner, edit has_lone_percent: Bool) -> Text {
+  claim every platform: Platform, next: Int {
+    items_from(old scanner.rest, platform, next)
+      == literal(result) + items_from(scanner.rest, platform, next)
+  }
+
+  var text = ""
+  loop {
+    invariant every platform: Platform, next: Int {
+      items_from(old scanner.rest, platform, next)
+        == literal(text) + items_from(scanner.rest, platform, next)
+    }
+
+    run = scanner.eat_until('%')
+    proof a_run_is_literal(run, scanner.rest)
+    text.add(run)
+    if scanner.is_at_end() or starts_placeholder(scanner.rest) { return text }
+
+    if scanner.eat("%%") {
+      text.add("%%")
+    } else if scanner.eat("%") {
+      has_lone_percent = true
+      text.add("%")
+    }
+  }
+}
+
+fn starts_placeholder(text: Str) -> Bool {
+  text.starts_with("%")
+    and text.get(text.bytes.skip(1, modifiers)) is some('a'..='z' | 'A'..='Z' | '@')
+}
+
+// Also returns whether the placeholder has a number. If it hasn't, its position is `next`.
+fn read_placeholder(
+  edit scanner: scan.Scanner,
+  platform: Platform,
+  next: Int,
+) -> (Placeholder, Bool)? {
+  claim if result is some((each, is_numbered)) {
+    items_from(old scanner.rest, platform, next)
+      == [Item.argument(each.position, each.kind, each.layout)]
+        + items_from(scanner.rest, platform, next + Int(not is_numbered))
+  }
+
+  spec start = scanner.rest.bytes
+  spec end = start.skip(min(1, start.size), meaning.flag_bytes)
+  if not scanner.eat("%") { return none }
+  (before, after) = scanner.eat_while(modifiers).cut('$')
+  prove scanner.rest == start[end..]
+  prove before == start[1..end].cut('$').0
+  position = if after is none { next } else { try parse_position(before) }
+  flags = after else before
+  (kind, conversion) = try read_conversion(edit scanner, platform)
+
+  is_grouped = platform is :android and kind is not :text and flags.has(',')
+  layout: Text = if is_grouped { flags.replace_first(",", "") } else { flags }
+  if not is_shared_layout(layout, kind) { return none }
+
+  prove layout == layout_of(flags, platform)
+  prove placeholder_at(start, platform) is some(found)
+    and found.kind == kind
+    and found.layout == layout
+    and (found.number else next) == position
+    and (found.number is none) == (after is none)
+    and start[found.size..] == scanner.rest
+  spelling = Spelling { is_grouped, conversion }
+  (Placeholder { position, kind, layout, spelling }, after is not none)
+}
+
 fn parse_position(number: Str) -> Int? {
   position = try number.parse_digits(10)
   if position >= 1 { position } else { none }
 }
 
-fn read_placeholder(
-  edit scanner: scan.Scanner,
-  platform: Platform,
-  position: Int,
-  flags: Str,
-) -> Placeholder? {
-  for kind in Kind.all {
-    for conversion in conversions(platform, kind).words() {
-      if not scanner.eat(conversion) { continue }
+fn read_conversion(edit scanner: scan.Scanner, platform: Platform) -> (Kind, Text)? {
+  claim if result is some((kind, conversion)) {
+    old scanner.rest.bytes == conversion.bytes + scanner.rest.bytes
+      and conversion_at(old scanner.rest, platform) == some((kind, conversion.size))
+  }
 
-      is_grouped = platform is :android and kind is not :text and flags.has(',')
-      layout: Text = if is_grouped { flags.replace_first(",", "") } else { flags }
-      if not is_shared_layout(layout, kind) { return none }
-      return Placeholder { position, kind, layout, spelling: Spelling { is_grouped, conversion } }
+  for kind in Kind.all {
+    invariant scanner.rest == old scanner.rest
+
+    for conversion in conversions(platform, kind) {
+      invariant scanner.rest == old scanner.rest
+
+      proof a_conversion_is_known(platform, kind, conversion)
+      if scanner.eat(conversion) { return (kind, conversion) }
     }
   }
 
@@ -186,7 +251,7 @@ fn Message.joined(self, of_text: fn(Str) -> Text, of_placeholder: fn(Placeholder
 }
 
 fn default_spelling(platform: Platform, kind: Kind) -> Spelling {
-  Spelling { conversion: conversions(platform, kind).cut(' ').0 }
+  Spelling { conversion: conversions(platform, kind)[0] }
 }
 
 fn Placeholder.written(self, spelling: Spelling) -> Text {
