@@ -32,7 +32,15 @@ data Placeholder {
 
 type Part = text(Text) | placeholder(Placeholder)
 
-pub type Message { parts: List<Part> }
+pub type Message { pub readonly platform: Platform, parts: List<Part> }
+  claim every part in @parts {
+    if part is :placeholder(each) {
+      each.is_valid() and each.spelling.suits(@platform, each.kind)
+    }
+  }
+
+  // No text can be taken for a placeholder, on either platform.
+  claim are_percents_doubled(@parts) or (@parts is [:text(text)] and is_literal(text))
 
 pub spec fn Message.items(self) -> List<Item> { items_of(@parts) }
 
@@ -59,12 +67,19 @@ const modifiers = ascii_set("0123456789$-+#,.(<*'")
 pub fn Message.parse(source: Str, platform: Platform) -> Message {
   // No letter, mark or placeholder is dropped, moved or misread.
   claim if succeeds { result.items() == meaning.items(source, platform) }
+  claim if succeeds { result.platform == platform }
 
   var scanner = scan.new(source), parts = List<Part>()
   var numbered = 0, unnumbered = 0, has_lone_percent = false
   loop {
     invariant meaning.items(source, platform)
       == items_of(parts) + items_from(scanner.rest, platform, unnumbered + 1)
+    invariant numbered >= 0 and unnumbered >= 0
+    invariant has_lone_percent or are_percents_doubled(parts)
+    invariant numbered + unnumbered > 0 or (parts.is_empty() and scanner.rest == source)
+    invariant every part in parts {
+      if part is :placeholder(each) { each.is_valid() and each.spelling.suits(platform, each.kind) }
+    }
 
     parts.push(:text(read_text(edit scanner, edit has_lone_percent)))
     if scanner.is_at_end() { break }
@@ -78,7 +93,7 @@ pub fn Message.parse(source: Str, platform: Platform) -> Message {
   if numbered > 0 and unnumbered > 0 { fail Problem.mixed_numbering }
   if has_lone_percent and numbered + unnumbered > 0 { fail Problem.lone_percent }
 
-  message = Message { parts }
+  message = Message { platform, parts }
   kinds = message.arguments()
   if message.placeholders().any(each => kinds.get(each.position) != each.kind) {
     fail Problem.mixed_kinds
@@ -94,8 +109,13 @@ fn read_text(edit scanner: scan.Scanner, edit has_lone_percent: Bool) -> Text {
       == literal(result) + items_from(scanner.rest, platform, next)
   }
 
+  claim old scanner.rest.bytes == result.bytes + scanner.rest.bytes
+  claim has_lone_percent or (not old has_lone_percent and is_doubled(result))
+
   var text = ""
   loop {
+    invariant old scanner.rest.bytes == text.bytes + scanner.rest.bytes
+    invariant has_lone_percent or (not old has_lone_percent and is_doubled(text))
     invariant every platform: Platform, next: Int {
       items_from(old scanner.rest, platform, next)
         == literal(text) + items_from(scanner.rest, platform, next)
@@ -103,7 +123,9 @@ fn read_text(edit scanner: scan.Scanner, edit has_lone_percent: Bool) -> Text {
 
     run = scanner.eat_until('%')
     proof a_run_is_literal(run, scanner.rest)
+    proof doubled_texts_join(text, run)
     text.add(run)
+    proof doubled_texts_join(text, "%%")
     if scanner.is_at_end() or starts_placeholder(scanner.rest) { return text }
 
     if scanner.eat("%%") {
@@ -131,6 +153,12 @@ fn read_placeholder(
       == [Item.argument(each.position, each.kind, each.layout)]
         + items_from(scanner.rest, platform, next + Int(not is_numbered))
   }
+
+  claim if result is some((each, _)) {
+    each.is_valid() and each.spelling.suits(platform, each.kind)
+  }
+
+  proved require next >= 1
 
   spec start = scanner.rest.bytes
   spec end = start.skip(min(1, start.size), meaning.flag_bytes)
@@ -166,6 +194,7 @@ fn read_conversion(edit scanner: scan.Scanner, platform: Platform) -> (Kind, Tex
   claim if result is some((kind, conversion)) {
     old scanner.rest.bytes == conversion.bytes + scanner.rest.bytes
       and conversion_at(old scanner.rest, platform) == some((kind, conversion.size))
+      and conversion_at(conversion, platform) == some((kind, conversion.size))
   }
 
   for kind in Kind.all {
@@ -185,6 +214,8 @@ fn read_conversion(edit scanner: scan.Scanner, platform: Platform) -> (Kind, Tex
 // Whether a layout means the same on both platforms. Java throws on some that C allows, such as
 // `%.2d` and `%-d`.
 fn is_shared_layout(layout: Str, kind: Kind) -> Bool {
+  claim if result { is_layout(layout) }
+
   if kind is :text { return layout.is_empty() }
 
   var scanner = scan.new(layout)
@@ -208,7 +239,7 @@ pub fn Message.arguments(self) -> Map<Int, Kind> {
 // What a message says, in a form that's the same for both platforms, for comparing and recording.
 // Keyboards type a tone mark either as part of its letter or after it, so this is in NFC.
 pub fn Message.wording(self) -> Text {
-  @joined(unicode.nfc, each => each.written(default_spelling(:android, each.kind)))
+  @pieces(unicode.nfc, each => each.written(default_spelling(:android, each.kind))).join("")
 }
 
 // Whether two messages have the very same characters, and the same placeholders between them.
@@ -226,12 +257,16 @@ fn Message.unspelled(self) -> List<Part> {
 // message that the app already has for the same arguments. Its spellings are kept, since `%d` in
 // place of `%lld` would cut a large amount short.
 pub fn Message.written_for(self, platform: Platform, like: Message? = none) -> Text {
+  require like is none or like?.platform == platform
+  claim meaning.items(result, platform) == @items()
+
   var spellings = Map<(Int, Kind), Spelling>()
   if like is some(model) {
     spellings = Map.of(model.placeholders(), each => ((each.position, each.kind), each.spelling))
   }
 
-  @joined(
+  prove every key, spelling in spellings { spelling.suits(platform, key.1) }
+  pieces = @pieces(
     text => text,
     each => {
       spelling =
@@ -239,22 +274,43 @@ pub fn Message.written_for(self, platform: Platform, like: Message? = none) -> T
       each.written(spelling)
     },
   )
-}
 
-fn Message.joined(self, of_text: fn(Str) -> Text, of_placeholder: fn(Placeholder) -> Text) -> Text {
-  pieces = @parts.map(part => match part {
-    :text(text) => of_text(text)
-    :placeholder(each) => of_placeholder(each)
-  })
+  prove every at, part in @parts { spells(pieces[at], part, platform) }
+  prove if are_percents_doubled(@parts) {
+    meaning.items(pieces.join(""), platform) == @items()
+  } by {
+    pieces_read_back(pieces, @parts, platform, [])
+  }
 
   pieces.join("")
 }
 
+inline fn Message.pieces(
+  self,
+  of_text: fn(Str) -> Text,
+  of_placeholder: fn(Placeholder) -> Text,
+) -> List<Text> {
+  @parts.map(part => match part {
+    :text(text) => of_text(text)
+    :placeholder(each) => of_placeholder(each)
+  })
+}
+
 fn default_spelling(platform: Platform, kind: Kind) -> Spelling {
+  claim result.suits(platform, kind)
+
   Spelling { conversion: conversions(platform, kind)[0] }
 }
 
 fn Placeholder.written(self, spelling: Spelling) -> Text {
+  claim every platform: Platform {
+    if @is_valid() and spelling.suits(platform, @kind) {
+      spells(result, :placeholder(self), platform)
+    }
+  } by {
+    a_placeholder_reads_back(self, spelling, platform)
+  }
+
   comma = if spelling.is_grouped { "," } else { "" }
   "%{@position}${comma}{@layout}{spelling.conversion}"
 }
