@@ -4,6 +4,8 @@
 import ./message { Kind }
 import ./platform { Platform }
 
+part proofs/meaning
+
 pub spec type Item = byte(u8) | argument(position: Int, kind: Kind, layout: List<u8>)
 
 pub spec fn items(text: [u8], platform: Platform) -> List<Item> { items_from(text, platform, 1) }
