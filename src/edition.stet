@@ -2,9 +2,9 @@
 import ./agreed { Agreed }
 import ./catalog { Catalog, Slot }
 import ./pairs { Pairs }
-import ./phrase { Phrase }
+import ./phrase { Phrase, meaning_of }
 import ./platform { Both, Platform }
-import ./standing { Outcome, Standing, is_untouched }
+import ./standing { Outcome, Standing, can_supply, is_untouched }
 
 // Both apps' entries in one language, and what they last agreed on.
 pub data Edition { catalogs: Both<Catalog>, agreed: Agreed }
@@ -35,6 +35,21 @@ pub fn Edition.synced(self, pairs: Pairs, english: read Both<Catalog>?) -> Synce
     }
   }
 
+  // An entry's new text has the other app's characters and placeholders, and takes the arguments
+  // that it took before or that its app's English entry takes, unless it's a new English entry.
+  claim if succeeds {
+    every to: Platform {
+      every pair in pairs.list {
+        spec current = entry(@catalogs, pair, to)
+        entry(result.after.catalogs, pair, to) == current
+          or (entry(result.after.catalogs, pair, to) is :plain(new)
+            and entry(@catalogs, pair, to.other()).phrase() is some(source)
+            and meaning_of(new.text, to) == source.meaning()
+            and can_supply(current, english_entry(english, pair, to), new))
+      }
+    }
+  }
+
   // Every pair is reported as a conflict, or ends with the same wording in both apps.
   claim if succeeds {
     result.steps.size == pairs.list.size and every at, step in result.steps {
@@ -50,6 +65,14 @@ pub fn Edition.synced(self, pairs: Pairs, english: read Both<Catalog>?) -> Synce
   }
 
   Synced { after: Edition { catalogs, agreed: agreed_after(steps) }, steps }
+}
+
+spec fn entry(catalogs: Both<Catalog>, pair: Both<Text>, platform: Platform) -> Slot {
+  catalogs.on(platform).get(pair.on(platform))
+}
+
+spec fn english_entry(english: read Both<Catalog>?, pair: Both<Text>, platform: Platform) -> Slot? {
+  if english is some(catalogs) { entry(catalogs, pair, platform) } else { none }
 }
 
 spec fn reads_the_same(catalogs: Both<Catalog>, pair: Both<Text>) -> Bool {

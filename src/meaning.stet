@@ -27,6 +27,19 @@ pub spec fn items_from(text: [u8], platform: Platform, next: Int) -> List<Item> 
 
 pub spec fn literal(text: [u8]) -> List<Item> { text.map(byte => Item.byte(byte)) }
 
+// Whether an app's code has to pass this kind of value at this position.
+pub spec fn takes(message: [Item], position: Int, kind: Kind) -> Bool {
+  any item in message {
+    item is :argument(at, of_kind, _) and at == position and of_kind == kind
+  }
+}
+
+pub spec fn have_same_arguments(first: [Item], second: [Item]) -> Bool {
+  every position: Int, kind: Kind {
+    takes(first, position, kind) == takes(second, position, kind)
+  }
+}
+
 pub spec data Found { number: Int?, kind: Kind, layout: List<u8>, size: Int }
 
 pub const flag_bytes = ascii_set("0123456789$-+#,.(<*'")

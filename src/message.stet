@@ -42,6 +42,15 @@ pub type Message { pub readonly platform: Platform, parts: List<Part> }
   // No text can be taken for a placeholder, on either platform.
   claim are_percents_doubled(@parts) or (@parts is [:text(text)] and is_literal(text))
 
+  // An argument is of one kind.
+  claim every first in @parts {
+    every second in @parts {
+      if first is :placeholder(one) and second is :placeholder(other) {
+        one.position != other.position or one.kind == other.kind
+      }
+    }
+  }
+
 pub spec fn Message.items(self) -> List<Item> { items_of(@parts) }
 
 spec fn items_of(parts: [Part]) -> List<Item> {
@@ -93,13 +102,12 @@ pub fn Message.parse(source: Str, platform: Platform) -> Message {
   if numbered > 0 and unnumbered > 0 { fail Problem.mixed_numbering }
   if has_lone_percent and numbered + unnumbered > 0 { fail Problem.lone_percent }
 
-  message = Message { platform, parts }
-  kinds = message.arguments()
-  if message.placeholders().any(each => kinds.get(each.position) != each.kind) {
+  kinds = arguments_in(parts)
+  if parts.any(part => part is :placeholder(each) and kinds.get(each.position) != each.kind) {
     fail Problem.mixed_kinds
   }
 
-  message
+  Message { platform, parts }
 }
 
 // Reads as far as the next placeholder.
@@ -227,13 +235,33 @@ fn is_shared_layout(layout: Str, kind: Kind) -> Bool {
   scanner.is_at_end()
 }
 
-fn Message.placeholders(self) -> List<Placeholder> {
-  @parts.filter_map(part => if part is :placeholder(each) { each } else { none })
+fn placeholders_in(parts: [Part]) -> List<Placeholder> {
+  parts.filter_map(part => if part is :placeholder(each) { each } else { none })
 }
 
 // The kind of value that the app's code has to pass at each position.
 pub fn Message.arguments(self) -> Map<Int, Kind> {
-  Map.of(@placeholders(), each => (each.position, each.kind))
+  claim every position: Int, kind: Kind {
+    (result.get(position) == kind) == meaning.takes(@items(), position, kind)
+  } by {
+    placeholders_are_items(@parts, position, kind)
+  }
+
+  arguments_in(@parts)
+}
+
+fn arguments_in(parts: [Part]) -> Map<Int, Kind> {
+  claim every position, kind in result { has_placeholder(parts, position, kind) }
+  claim every part in parts {
+    if part is :placeholder(each) { result.has(each.position) }
+  }
+
+  var kinds = Map<Int, Kind>()
+  for part in parts {
+    if part is :placeholder(each) { kinds[each.position] = each.kind }
+  }
+
+  kinds
 }
 
 // What a message says, in a form that's the same for both platforms, for comparing and recording.
@@ -262,7 +290,8 @@ pub fn Message.written_for(self, platform: Platform, like: Message? = none) -> T
 
   var spellings = Map<(Int, Kind), Spelling>()
   if like is some(model) {
-    spellings = Map.of(model.placeholders(), each => ((each.position, each.kind), each.spelling))
+    spellings =
+      Map.of(placeholders_in(model.parts), each => ((each.position, each.kind), each.spelling))
   }
 
   prove every key, spelling in spellings { spelling.suits(platform, key.1) }

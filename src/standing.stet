@@ -1,7 +1,8 @@
 // What a sync does with one pair of entries in one language.
 import ./catalog { Slot }
+import ./meaning { have_same_arguments }
 import ./merge { Disagreement }
-import ./phrase { Phrase, fits_in_xml }
+import ./phrase { Phrase, fits_in_xml, meaning_of }
 import ./platform { Both, Platform }
 
 pub data Standing {
@@ -32,6 +33,18 @@ pub spec fn is_untouched(slot: Slot, agreed: Text?) -> Bool {
   }
 }
 
+// Whether the app's code already passes a message's arguments. No code uses a new English message
+// yet.
+pub spec fn can_supply(current: Slot, english: Slot?, message: Phrase) -> Bool {
+  has_arguments_of(current, message)
+    or if english is some(slot) { has_arguments_of(slot, message) } else { current is :absent }
+}
+
+spec fn has_arguments_of(slot: Slot, message: Phrase) -> Bool {
+  (slot is :plain(phrase) | :annotated(phrase))
+    and have_same_arguments(phrase.meaning(), message.meaning())
+}
+
 pub fn Standing.outcome(self) -> Outcome {
   // Only an untouched entry is written, and it gets the other side's new wording.
   claim if result is :write(to, new) {
@@ -48,14 +61,14 @@ pub fn Standing.outcome(self) -> Outcome {
 
   // What's written has the other side's very characters and placeholders.
   claim if result is :write(to, new) {
-    @slots.on(to.other()).phrase() is some(source) and new.message.matches(source.message)
+    @slots.on(to.other()).phrase() is some(source)
+      and new.message.matches(source.message)
+      and meaning_of(new.text, to) == source.meaning()
   }
 
   // An app's code already passes the arguments of what's written, unless it's a new message.
-  claim if result is :write(to, _) and @slots.on(to.other()).phrase() is some(source) {
-    takes_same_arguments(@slots.on(to), source)
-      or (@english is some(english) and takes_same_arguments(english.on(to), source))
-      or (@english is none and @slots.on(to) is :absent)
+  claim if result is :write(to, new) {
+    can_supply(@slots.on(to), if @english is some(english) { english.on(to) } else { none }, new)
   }
 
   if @slots.android is :unusable(_, reason) { return :conflict(:unusable(:android, reason)) }
@@ -99,6 +112,8 @@ fn Standing.model_for(self, to: Platform, source: Phrase) -> Phrase? {
 }
 
 fn takes_same_arguments(slot: Slot, source: Phrase) -> Bool {
+  claim result == has_arguments_of(slot, source)
+
   slot.phrase() is some(phrase) and phrase.arguments() == source.arguments()
 }
 

@@ -111,3 +111,13 @@ proof fn pieces_read_back(pieces: [Text], parts: [Part], platform: Platform, res
     }
   }
 }
+
+spec fn has_placeholder(parts: [Part], position: Int, kind: Kind) -> Bool {
+  any part in parts {
+    part is :placeholder(each) and each.position == position and each.kind == kind
+  }
+}
+
+proof fn placeholders_are_items(parts: [Part], position: Int, kind: Kind) {
+  claim meaning.takes(items_of(parts), position, kind) == has_placeholder(parts, position, kind)
+}
