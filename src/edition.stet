@@ -50,6 +50,20 @@ pub fn Edition.synced(self, pairs: Pairs, english: read Both<Catalog>?) -> Synce
     }
   }
 
+  // An ordinary edit to one side reaches the other, and isn't reported as a conflict.
+  claim if succeeds {
+    every to: Platform {
+      every at, pair in pairs.list {
+        if @standing(pair, english).has_edit_for(to) {
+          result.steps.get(at) is some(step)
+            and step.outcome is :write(_, new)
+            and entry(result.after.catalogs, pair, to) == :plain(new)
+            and entry(@catalogs, pair, to.other()).phrase()?.wording == new.wording
+        }
+      }
+    }
+  }
+
   // Every pair is reported as a conflict, or ends with the same wording in both apps.
   claim if succeeds {
     result.steps.size == pairs.list.size and every at, step in result.steps {
@@ -73,6 +87,20 @@ spec fn entry(catalogs: Both<Catalog>, pair: Both<Text>, platform: Platform) -> 
 
 spec fn english_entry(english: read Both<Catalog>?, pair: Both<Text>, platform: Platform) -> Slot? {
   if english is some(catalogs) { entry(catalogs, pair, platform) } else { none }
+}
+
+// What a pair's fate should rest on. `step` works this out again, so that a slip there is caught.
+spec fn Edition.standing(self, pair: Both<Text>, english: read Both<Catalog>?) -> Standing {
+  Standing {
+    slots: entries(@catalogs, pair),
+    agreed: @agreed.wordings.get(pair),
+    english: if english is some(catalogs) { entries(catalogs, pair) } else { none },
+    is_plist_binary: @catalogs.ios.is_binary(),
+  }
+}
+
+spec fn entries(catalogs: Both<Catalog>, pair: Both<Text>) -> Both<Slot> {
+  Both { android: entry(catalogs, pair, :android), ios: entry(catalogs, pair, :ios) }
 }
 
 spec fn reads_the_same(catalogs: Both<Catalog>, pair: Both<Text>) -> Bool {

@@ -45,7 +45,25 @@ spec fn has_arguments_of(slot: Slot, message: Phrase) -> Bool {
     and have_same_arguments(phrase.meaning(), message.meaning())
 }
 
+spec fn Standing.english_on(self, platform: Platform) -> Slot? {
+  if @english is some(english) { english.on(platform) } else { none }
+}
+
+// Whether only the other app's entry has changed, to a message that `to` can use and can store.
+pub spec fn Standing.has_edit_for(self, to: Platform) -> Bool {
+  is_untouched(@slots.on(to), @agreed)
+    and (@slots.on(to.other()) is :plain(source) | :annotated(source))
+    and @agreed != source.wording
+    and can_supply(@slots.on(to), @english_on(to), source)
+    and (to is :android or @is_plist_binary or fits_in_xml(source.wording))
+}
+
 pub fn Standing.outcome(self) -> Outcome {
+  // An ordinary edit to one side is always copied, and nothing else is.
+  claim every to: Platform {
+    (result is :write(side, _) and side == to) == @has_edit_for(to)
+  }
+
   // Only an untouched entry is written, and it gets the other side's new wording.
   claim if result is :write(to, new) {
     is_untouched(@slots.on(to), @agreed)
@@ -67,9 +85,7 @@ pub fn Standing.outcome(self) -> Outcome {
   }
 
   // An app's code already passes the arguments of what's written, unless it's a new message.
-  claim if result is :write(to, new) {
-    can_supply(@slots.on(to), if @english is some(english) { english.on(to) } else { none }, new)
-  }
+  claim if result is :write(to, new) { can_supply(@slots.on(to), @english_on(to), new) }
 
   if @slots.android is :unusable(_, reason) { return :conflict(:unusable(:android, reason)) }
   if @slots.ios is :unusable(_, reason) { return :conflict(:unusable(:ios, reason)) }
@@ -85,14 +101,14 @@ pub fn Standing.outcome(self) -> Outcome {
 fn Standing.copy_for(self, to: Platform) -> Phrase {
   source = @slots.on(to.other()).phrase() else panic("the side that changed has an entry")
   if @slots.on(to) is :annotated(_) { fail Obstacle.annotations }
-  new = source.converted(to, like: @model_for(to, source))
+  model = @model_for(to, source)
 
   // Android has escapes for the characters that XML can't hold, but a property list has none.
-  if to is :ios and not @is_plist_binary and not fits_in_xml(new.text) {
+  if to is :ios and not @is_plist_binary and not fits_in_xml(source.wording) {
     fail Obstacle.control_character
   }
 
-  new
+  source.converted(to, like: model)
 }
 
 // Returns a message that the app already has for the source's arguments, or none for a new English
