@@ -64,11 +64,27 @@ pub fn Edition.synced(self, pairs: Pairs, english: read Both<Catalog>?) -> Synce
     }
   }
 
-  // Every pair is reported as a conflict, or ends with the same wording in both apps.
+  // A pair is reported as a conflict exactly when it doesn't end with the same wording in both
+  // apps.
   claim if succeeds {
     result.steps.size == pairs.list.size and every at, step in result.steps {
       step.pair == pairs.list[at]
-        and (step.outcome is :conflict(_) or reads_the_same(result.after.catalogs, step.pair))
+        and (step.outcome is :conflict(_)) != reads_the_same(result.after.catalogs, step.pair)
+    }
+  }
+
+  // The record has the wording that both apps now share, and keeps the old one for a conflict. It
+  // has nothing for a pair that both have removed, or that's no longer a pair.
+  claim if succeeds {
+    every pair: Both<Text> {
+      result.after.agreed.wordings.get(pair)
+        == if not pairs.list.has(pair) {
+          none
+        } else if reads_the_same(result.after.catalogs, pair) {
+          entry(result.after.catalogs, pair, :ios).phrase()?.wording
+        } else {
+          @agreed.wordings.get(pair)
+        }
     }
   }
 
@@ -104,8 +120,10 @@ spec fn entries(catalogs: Both<Catalog>, pair: Both<Text>) -> Both<Slot> {
 }
 
 spec fn reads_the_same(catalogs: Both<Catalog>, pair: Both<Text>) -> Bool {
-  catalogs.android.get(pair.android).phrase()?.wording
-    == catalogs.ios.get(pair.ios).phrase()?.wording
+  (android, ios) = (entry(catalogs, pair, :android), entry(catalogs, pair, :ios))
+  android is not :unusable(_, _)
+    and ios is not :unusable(_, _)
+    and android.phrase()?.wording == ios.phrase()?.wording
 }
 
 // The pairs on record that either app still has.
@@ -152,6 +170,14 @@ fn changes(steps: [Step], platform: Platform) -> Map<Text, Phrase> {
 }
 
 fn agreed_after(steps: [Step]) -> Agreed {
+  claim every pair, wording in result.wordings {
+    steps.any(step => step.pair == pair and step.standing.agreed_after(step.outcome) == wording)
+  }
+
+  claim every step in steps {
+    step.standing.agreed_after(step.outcome) is none or result.wordings.has(step.pair)
+  }
+
   var agreed = Agreed {}
   for step in steps {
     agreed.wordings[step.pair] = step.standing.agreed_after(step.outcome) else continue
