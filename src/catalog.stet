@@ -24,10 +24,16 @@ pub type Catalog {
   pub readonly translatable_names: List<Text>,
   slots: Map<Text, Slot>,
 }
+  // Each entry was read by its own platform's rules.
+  claim every _, slot in @slots {
+    if slot.phrase() is some(phrase) { phrase.message.platform == @platform }
+  }
 
 pub data WrongEdit {}
 
 pub fn Catalog.parse(platform: Platform, file: [u8]) -> Catalog {
+  claim if succeeds { result.platform == platform and result.file == file }
+
   entries = match platform {
     :android => Formats.read_resources(file)
     :ios => Formats.read_plist(file)
@@ -90,7 +96,8 @@ pub fn Catalog.edited(self, changes: Map<Text, Phrase>) -> Catalog {
     }
   }
 
-  claim if changes.is_empty() { succeeds and result.file == @file }
+  claim if succeeds { result.is_binary() == @is_binary() }
+  claim if changes.is_empty() { succeeds and identical(result, self) }
 
   if changes.is_empty() { return self }
 
@@ -101,7 +108,10 @@ pub fn Catalog.edited(self, changes: Map<Text, Phrase>) -> Catalog {
   }
 
   after = Catalog.parse(@platform, file)
-  if after.slots != with_changes(@slots, changes) { fail WrongEdit {} }
+  if after.slots != with_changes(@slots, changes) or after.is_binary() != @is_binary() {
+    fail WrongEdit {}
+  }
+
   after
 }
 

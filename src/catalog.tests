@@ -44,3 +44,9 @@ test "an edit that loses, changes or adds an entry is refused" {
   Formats.edit_resources.answer_next(copy resources([wrong]).bytes)
   expect catalog([a, b]).edited(change("a", "N")) fails WrongEdit {}
 }
+
+test "an edit that turns a binary property list into XML is refused" {
+  binary = Catalog.parse(:ios, samples.empty_binary_plist())
+  Formats.edit_plist.answer_next(copy samples.plist(["<key>a</key><string>N</string>"]).bytes)
+  expect binary.edited(change("a", "N", :ios)) fails WrongEdit {}
+}

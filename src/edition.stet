@@ -88,13 +88,65 @@ pub fn Edition.synced(self, pairs: Pairs, english: read Both<Catalog>?) -> Synce
     }
   }
 
+  // A sync leaves nothing more to do, and one that has nothing to do changes nothing.
+  claim if succeeds { result.after.is_settled(pairs, english) }
+  claim if @is_settled(pairs, english) { succeeds and result.changes_nothing_in(self) }
+
+  // A conflict is left as it was found, so the next sync reports it in the same words.
+  claim if succeeds {
+    every step in result.steps {
+      step.standing == @standing(step.pair, english)
+        and step.outcome == step.standing.outcome()
+        and (step.outcome is not :conflict(_)
+          or result.after.standing(step.pair, english) == step.standing)
+    }
+  }
+
   steps = pairs.list.map(pair => @step(pair, english))
+  prove if @is_settled(pairs, english) {
+    every step in steps { step.outcome is not :write(_, _) }
+  }
+
   catalogs = Both {
     android: @catalogs.android.edited(changes(steps, :android)),
     ios: @catalogs.ios.edited(changes(steps, :ios)),
   }
 
-  Synced { after: Edition { catalogs, agreed: agreed_after(steps) }, steps }
+  agreed = agreed_after(steps)
+
+  // A step's outcome is all that happens to its pair, since no other pair has either entry.
+  prove every step in steps {
+    every side: Platform {
+      entry(catalogs, step.pair, side)
+        == if step.outcome is :write(to, new) and to == side {
+          :plain(new)
+        } else {
+          entry(@catalogs, step.pair, side)
+        }
+    }
+  }
+
+  prove every step in steps {
+    agreed.wordings.get(step.pair) == step.standing.agreed_after(step.outcome)
+  }
+
+  Synced { after: Edition { catalogs, agreed }, steps }
+}
+
+// Whether no edit is waiting to be copied, and the record is up to date.
+pub spec fn Edition.is_settled(self, pairs: Pairs, english: read Both<Catalog>?) -> Bool {
+  (every pair, _ in @agreed.wordings { pairs.list.has(pair) }) and every pair in pairs.list {
+    not @standing(pair, english).has_edit_for(:android)
+      and not @standing(pair, english).has_edit_for(:ios)
+      and (not reads_the_same(@catalogs, pair)
+        or @agreed.wordings.get(pair) == entry(@catalogs, pair, :ios).phrase()?.wording)
+  }
+}
+
+pub spec fn Synced.changes_nothing_in(self, before: Edition) -> Bool {
+  identical(@after.catalogs, before.catalogs)
+    and @after.agreed == before.agreed
+    and every step in @steps { step.outcome is not :write(_, _) }
 }
 
 spec fn entry(catalogs: Both<Catalog>, pair: Both<Text>, platform: Platform) -> Slot {
@@ -160,6 +212,8 @@ fn changes(steps: [Step], platform: Platform) -> Map<Text, Phrase> {
   claim every step in steps {
     if step.writes_to(platform) { result.has(step.pair.on(platform)) }
   }
+
+  claim if every step in steps { step.outcome is not :write(_, _) } { result.is_empty() }
 
   var by_name = Map<Text, Phrase>()
   for step in steps {
