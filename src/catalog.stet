@@ -29,6 +29,8 @@ pub type Catalog {
     if slot.phrase() is some(phrase) { phrase.message.platform == @platform }
   }
 
+  claim @translatable_names.all_distinct(name => name)
+
 pub data WrongEdit {}
 
 pub fn Catalog.parse(platform: Platform, file: [u8]) -> Catalog {
@@ -41,6 +43,9 @@ pub fn Catalog.parse(platform: Platform, file: [u8]) -> Catalog {
 
   var slots = Map<Text, Slot>(), translatable_names = List<Text>()
   for entry in entries {
+    invariant every name in translatable_names { slots.has(name) }
+    invariant translatable_names.all_distinct(name => name)
+
     if slots.has(entry.name) {
       slots[entry.name] = :unusable(entry.text, "it's in the file more than once")
     } else {
@@ -96,6 +101,13 @@ pub fn Catalog.edited(self, changes: Map<Text, Phrase>) -> Catalog {
     }
   }
 
+  claim if succeeds {
+    every name: Text {
+      result.translatable_names.has(name)
+        == (@translatable_names.has(name) or (changes.has(name) and @get(name) is :absent))
+    }
+  }
+
   claim if succeeds { result.is_binary() == @is_binary() }
   claim if changes.is_empty() { succeeds and identical(result, self) }
 
@@ -108,7 +120,10 @@ pub fn Catalog.edited(self, changes: Map<Text, Phrase>) -> Catalog {
   }
 
   after = Catalog.parse(@platform, file)
-  if after.slots != with_changes(@slots, changes) or after.is_binary() != @is_binary() {
+  added = changes.keys().filter(name => @get(name) is :absent)
+  if after.slots != with_changes(@slots, changes)
+      or after.translatable_names != @translatable_names + added
+      or after.is_binary() != @is_binary() {
     fail WrongEdit {}
   }
 

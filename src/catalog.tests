@@ -45,6 +45,13 @@ test "an edit that loses, changes or adds an entry is refused" {
   expect catalog([a, b]).edited(change("a", "N")) fails WrongEdit {}
 }
 
+test "an edit that changes which entries can be paired is refused" {
+  (a, b) = (`<string name="a">A</string>`, `<string name="b">B</string>`)
+  wrong = [a.replace("A", "N"), b.replace(">B", ` translatable="false">B`)]
+  Formats.edit_resources.answer_next(copy resources(wrong).bytes)
+  expect catalog([a, b]).edited(change("a", "N")) fails WrongEdit {}
+}
+
 test "an edit that turns a binary property list into XML is refused" {
   binary = Catalog.parse(:ios, samples.empty_binary_plist())
   Formats.edit_plist.answer_next(copy samples.plist(["<key>a</key><string>N</string>"]).bytes)

@@ -1,10 +1,12 @@
 // Syncs one language.
 import ./agreed { Agreed }
 import ./catalog { Catalog, Slot }
-import ./pairs { Pairs }
+import ./pairs { Candidates, Pairs, are_chosen_again }
 import ./phrase { Phrase, meaning_of }
 import ./platform { Both, Platform }
 import ./standing { Outcome, Standing, can_supply, is_untouched }
+
+part proofs/edition
 
 // Both apps' entries in one language, and what they last agreed on.
 pub data Edition { catalogs: Both<Catalog>, agreed: Agreed }
@@ -92,6 +94,9 @@ pub fn Edition.synced(self, pairs: Pairs, english: read Both<Catalog>?) -> Synce
   claim if succeeds { result.after.is_settled(pairs, english) }
   claim if @is_settled(pairs, english) { succeeds and result.changes_nothing_in(self) }
 
+  // It leaves nothing that would make the next run choose other pairs.
+  claim if succeeds { result.after.follows(self, pairs) }
+
   // A conflict is left as it was found, so the next sync reports it in the same words.
   claim if succeeds {
     every step in result.steps {
@@ -178,8 +183,39 @@ spec fn reads_the_same(catalogs: Both<Catalog>, pair: Both<Text>) -> Bool {
     and android.phrase()?.wording == ios.phrase()?.wording
 }
 
+// The English entries decide which names look alike, for every language.
+pub fn Edition.chosen_pairs(self, listed: Pairs) -> Pairs {
+  claim @chooses(listed, result)
+
+  candidates = Candidates {
+    earlier: @surviving_pairs(),
+    android: @catalogs.android.translatable_names,
+    ios: @catalogs.ios.translatable_names,
+  }
+
+  prove @offers(candidates)
+  listed.with_lookalikes(candidates)
+}
+
+pub spec fn Edition.chooses(self, listed: Pairs, pairs: Pairs) -> Bool {
+  any candidates: Candidates { @offers(candidates) and pairs.are_chosen(listed, candidates) }
+}
+
+spec fn Edition.offers(self, candidates: Candidates) -> Bool {
+  candidates.android == @catalogs.android.translatable_names
+    and candidates.ios == @catalogs.ios.translatable_names
+    and every pair: Both<Text> { candidates.earlier.has(pair) == @has_surviving(pair) }
+}
+
+spec fn Edition.has_surviving(self, pair: Both<Text>) -> Bool {
+  @agreed.wordings.has(pair)
+    and entries(@catalogs, pair) is not Both { android: :absent, ios: :absent }
+}
+
 // The pairs on record that either app still has.
-pub fn Edition.surviving_pairs(self) -> List<Both<Text>> {
+fn Edition.surviving_pairs(self) -> List<Both<Text>> {
+  claim every pair: Both<Text> { result.has(pair) == @has_surviving(pair) }
+
   @agreed.wordings.keys().filter(pair => {
     slots(@catalogs, pair) is not Both { android: :absent, ios: :absent }
   })

@@ -37,11 +37,9 @@ data Plan { pairs: Pairs, english: Both<Catalog>, changes: List<Change> }
 fn make_plan(project: Project) -> Plan {
   claim never uses files except [files.read]
 
-  var pairs = project.read_pairs()
+  listed = project.read_pairs()
   original = project.load(:english)
-  catalogs = original.edition.catalogs
-  pairs.keep_lookalikes(original.edition.surviving_pairs())
-  pairs.add_lookalikes(catalogs.android.translatable_names, catalogs.ios.translatable_names)
+  pairs = original.edition.chosen_pairs(listed)
 
   var changes: List<Change> = [change_of(original, pairs, none)]
   english = changes[0].synced.after.catalogs

@@ -2,6 +2,8 @@
 import ./phrase
 import ./platform { Both, Platform }
 
+part proofs/pairs
+
 pub type Pairs {
   pub readonly list: List<Both<Text>> = [],
   // The names that are in a pair, or are marked as belonging to one app.
@@ -70,28 +72,180 @@ fn Pairs.add(edit self, android: Str, ios: Str) -> Bool {
   true
 }
 
+spec fn Pairs.is_free(self, side: Platform, name: Text) -> Bool { not @taken.on(side).has(name) }
+
+spec fn stem(name: [u8]) -> List<u8> {
+  name.filter(byte => byte is not '_' | '.' | '-' | ' ').map(byte => byte.lower_ascii())
+}
+
+spec fn looks_alike(pair: Both<Text>) -> Bool { stem(pair.android) == stem(pair.ios) }
+
+// Whether these are the pairs of `before`, and perhaps more that are made of names that were free.
+spec fn Pairs.extends(self, before: Pairs) -> Bool {
+  (every pair in before.list { @list.has(pair) })
+    and (every pair in @list {
+      before.list.has(pair)
+        or (before.is_free(:android, pair.android) and before.is_free(:ios, pair.ios))
+    })
+    and every side: Platform, name: Text {
+      @is_free(side, name)
+        == (before.is_free(side, name) and every pair in @list { pair.on(side) != name })
+    }
+}
+
+// Whether these are the pairs of `before`, and as many of the earlier look-alikes as fit.
+spec fn Pairs.has_kept(self, before: Pairs, earlier: [Both<Text>]) -> Bool {
+  @extends(before)
+    and (every pair in @list {
+      before.list.has(pair) or (earlier.has(pair) and looks_alike(pair))
+    })
+    and every pair in earlier {
+      not (looks_alike(pair) and @is_free(:android, pair.android) and @is_free(:ios, pair.ios))
+    }
+}
+
+// Whether a name is free, and no other free one looks like it.
+spec fn Pairs.is_alone(self, side: Platform, name: Text, names: [Text]) -> Bool {
+  names.has(name) and @is_free(side, name) and every other in names {
+    other == name or not @is_free(side, other) or stem(other) != stem(name)
+  }
+}
+
+spec fn Pairs.is_match(self, pair: Both<Text>, android: [Text], ios: [Text]) -> Bool {
+  looks_alike(pair)
+    and @is_alone(:android, pair.android, android)
+    and @is_alone(:ios, pair.ios, ios)
+}
+
+// Whether these are the pairs of `before`, and every look-alike that isn't in doubt.
+spec fn Pairs.has_matched(self, before: Pairs, android: [Text], ios: [Text]) -> Bool {
+  @extends(before) and every pair: Both<Text> {
+    @list.has(pair) == (before.list.has(pair) or before.is_match(pair, android, ios))
+  }
+}
+
+// What look-alikes are chosen from: the pairs that were synced before, and each app's English
+// names.
+pub data Candidates { earlier: List<Both<Text>>, android: List<Text>, ios: List<Text> }
+
+// Whether these are the pairs to sync: those that are listed, then the look-alikes that were synced
+// before, and then the new ones.
+pub spec fn Pairs.are_chosen(self, listed: Pairs, from: Candidates) -> Bool {
+  opaque
+  any kept: Pairs { @are_chosen_by(kept, listed, from) }
+}
+
+spec fn Pairs.are_chosen_by(self, kept: Pairs, listed: Pairs, from: Candidates) -> Bool {
+  opaque
+  kept.has_kept(listed, from.earlier) and @has_matched(kept, from.android, from.ios)
+}
+
+pub spec fn Pairs.are_same_as(self, other: Pairs) -> Bool {
+  opaque
+  every pair: Both<Text> { @list.has(pair) == other.list.has(pair) }
+}
+
+pub fn Pairs.with_lookalikes(self, from: Candidates) -> Pairs {
+  proved require from.android.all_distinct(name => name) and from.ios.all_distinct(name => name)
+  claim result.are_chosen(self, from)
+
+  var pairs = copy self
+  pairs.keep_lookalikes(from.earlier)
+  spec kept = pairs
+  pairs.add_lookalikes(from.android, from.ios)
+  prove pairs.are_chosen_by(kept, self, from)
+  pairs
+}
+
 pub fn Pairs.unpaired(self, platform: Platform, names: [Text]) -> List<Text> {
   names.filter(name => not @taken.on(platform).has(name))
 }
 
 // Pairs the remaining names that differ only in case and separators, such as `send_title` and
 // `sendTitle`. It doesn't guess among several that look alike.
-pub fn Pairs.add_lookalikes(edit self, android_names: [Text], ios_keys: [Text]) {
-  android = @unpaired(:android, android_names).group_by(bare_name)
-  ios = @unpaired(:ios, ios_keys).group_by(bare_name)
-  for bare, names in android {
-    if names is [name] and ios.get(bare) is some([key]) { _ = @add(name, key) }
+fn Pairs.add_lookalikes(edit self, android_names: [Text], ios_keys: [Text]) {
+  proved require android_names.all_distinct(name => name) and ios_keys.all_distinct(name => name)
+  claim @has_matched(old self, android_names, ios_keys)
+
+  android = @lone_names(:android, android_names)
+  ios = @lone_names(:ios, ios_keys)
+  for bare, name in android {
+    invariant @extends(old self)
+    invariant every pair: Both<Text> {
+      @list.has(pair)
+        == ((old @list).has(pair)
+          or ((old self).is_match(pair, android_names, ios_keys)
+            and not _rest.has(stem(pair.android))))
+    }
+
+    prove every pair: Both<Text> {
+      ((old self).is_match(pair, android_names, ios_keys) and stem(pair.android) == bare)
+        == (pair.android == name and ios.get(bare) == pair.ios)
+    }
+
+    if ios.get(bare) is some(key) {
+      prove (old self).is_match(Both { android: name, ios: key }, android_names, ios_keys)
+      prove @is_free(:android, name) and @is_free(:ios, key)
+      _ = @add(name, key)
+    }
   }
+}
+
+// The free names that look like no other, by their bare names.
+fn Pairs.lone_names(self, side: Platform, names: [Text]) -> Map<List<u8>, Text> {
+  proved require names.all_distinct(name => name)
+  claim every bare, name in result { bare == stem(name) and @is_alone(side, name, names) }
+  claim every name in names {
+    if @is_alone(side, name, names) { result.get(stem(name)) == name }
+  }
+
+  free = @unpaired(side, names)
+  groups = free.group_by(bare_name)
+  prove free.all_distinct(name => name)
+  prove every bare, group in groups {
+    group.all_distinct(name => name) and every name: Text {
+      group.has(name) == (names.has(name) and @is_free(side, name) and stem(name) == bare)
+    }
+  }
+
+  prove every name in names {
+    if @is_alone(side, name, names) { groups.get(stem(name)) is some(group) and group == [name] }
+  } by {
+    prove free.has(name)
+    if groups.get(stem(name)) is some(group) {
+      prove group.size > 0 and group[0] == name
+      prove if group.size > 1 { group[1] == name }
+    }
+  }
+
+  var lone = Map<List<u8>, Text>()
+  for bare, group in groups {
+    invariant every done, members in groups {
+      if not _rest.has(done) and members is [name] { lone.get(done) == name }
+    }
+
+    if group is [name] { lone[bare] = name }
+  }
+
+  lone
 }
 
 // Keeps the look-alikes that were synced before, so that one that has lost a side is a conflict and
 // isn't just forgotten.
-pub fn Pairs.keep_lookalikes(edit self, earlier: [Both<Text>]) {
-  for pair in earlier {
+fn Pairs.keep_lookalikes(edit self, earlier: [Both<Text>]) {
+  claim @has_kept(old self, earlier)
+
+  for at, pair in earlier {
+    invariant @has_kept(old self, earlier[..at])
+
     if bare_name(pair.android) == bare_name(pair.ios) { _ = @add(pair.android, pair.ios) }
   }
 }
 
-fn bare_name(name: Text) -> Text { name.lower_ascii().split_in(separators).join("") }
+fn bare_name(name: Text) -> List<u8> {
+  claim result == stem(name)
+
+  name.bytes.filter(byte => not separators.has(byte)).map(byte => byte.lower_ascii())
+}
 
 const separators = ascii_set("_.- ")

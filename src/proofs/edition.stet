@@ -1,0 +1,38 @@
+part of edition
+
+// Whether this has the record and the names that a sync of `pairs` could leave.
+pub spec fn Edition.follows(self, before: Edition, pairs: Pairs) -> Bool {
+  (every pair, _ in @agreed.wordings { pairs.list.has(pair) })
+    and (every pair in pairs.list { @has_surviving(pair) or not before.has_surviving(pair) })
+    and pairs.could_add(
+      :android, before.catalogs.android.translatable_names, @catalogs.android.translatable_names,
+    )
+    and pairs.could_add(
+      :ios, before.catalogs.ios.translatable_names, @catalogs.ios.translatable_names,
+    )
+}
+
+// After a sync, the next run chooses the same pairs, though perhaps in another order.
+pub proof fn the_same_pairs_are_chosen(
+  listed: Pairs,
+  before: Edition,
+  first: Pairs,
+  after: Edition,
+  second: Pairs,
+) {
+  require before.chooses(listed, first)
+    and after.follows(before, first)
+    and after.chooses(listed, second)
+  claim second.are_same_as(first)
+
+  prove every was: Candidates, now: Candidates {
+    if before.offers(was)
+        and first.are_chosen(listed, was)
+        and after.offers(now)
+        and second.are_chosen(listed, now) {
+      second.are_same_as(first)
+    }
+  } by {
+    are_chosen_again(listed, first, second, was, now)
+  }
+}
