@@ -6,7 +6,7 @@ import ./phrase { Phrase, meaning_of }
 import ./platform { Both, Platform }
 import ./standing { Outcome, Standing, can_supply, is_untouched }
 
-part proofs/edition
+part edition_rules, proofs/edition
 
 // Both apps' entries in one language, and what they last agreed on.
 pub data Edition { catalogs: Both<Catalog>, agreed: Agreed }
@@ -18,76 +18,15 @@ pub data Synced { after: Edition, steps: List<Step> }
 // For a translation, `english` is the English catalogs after their own sync. With the ones from
 // before it, a second run could accept a translation that the first had refused.
 pub fn Edition.synced(self, pairs: Pairs, english: read Both<Catalog>?) -> Synced {
-  // An entry that has changed since the last sync stays as it is.
+  claim if succeeds { result.keeps_edits(self, pairs) }
+  claim if succeeds { result.keeps_other_entries(self, pairs) }
+  claim if succeeds { result.copies_faithfully(self, pairs, english) }
+  claim if succeeds { result.copies_every_edit(self, pairs, english) }
+  claim if succeeds { result.reports_conflicts(pairs) }
+  claim if succeeds { result.leaves_conflicts(self, english) }
+  claim if succeeds { result.records_agreement(self, pairs) }
   claim if succeeds {
-    every to: Platform {
-      every pair in pairs.list {
-        is_untouched(@catalogs.on(to).get(pair.on(to)), @agreed.wordings.get(pair))
-          or result.after.catalogs.on(to).get(pair.on(to)) == @catalogs.on(to).get(pair.on(to))
-      }
-    }
-  }
-
-  // So does an entry that isn't in a pair, and none is removed.
-  claim if succeeds {
-    every to: Platform, name: Text {
-      result.after.catalogs.on(to).get(name) == @catalogs.on(to).get(name)
-        or (result.after.catalogs.on(to).get(name) is :plain(_)
-          and pairs.list.any(pair => pair.on(to) == name))
-    }
-  }
-
-  // An entry's new text has the other app's characters and placeholders, and takes the arguments
-  // that it took before or that its app's English entry takes, unless it's a new English entry.
-  claim if succeeds {
-    every to: Platform {
-      every pair in pairs.list {
-        spec current = entry(@catalogs, pair, to)
-        entry(result.after.catalogs, pair, to) == current
-          or (entry(result.after.catalogs, pair, to) is :plain(new)
-            and entry(@catalogs, pair, to.other()).phrase() is some(source)
-            and meaning_of(new.text, to) == source.meaning()
-            and can_supply(current, english_entry(english, pair, to), new))
-      }
-    }
-  }
-
-  // An ordinary edit to one side reaches the other, and isn't reported as a conflict.
-  claim if succeeds {
-    every to: Platform {
-      every at, pair in pairs.list {
-        if @standing(pair, english).has_edit_for(to) {
-          result.steps.get(at) is some(step)
-            and step.outcome is :write(_, new)
-            and entry(result.after.catalogs, pair, to) == :plain(new)
-            and entry(@catalogs, pair, to.other()).phrase()?.wording == new.wording
-        }
-      }
-    }
-  }
-
-  // A pair is reported as a conflict exactly when it doesn't end with the same wording in both
-  // apps.
-  claim if succeeds {
-    result.steps.size == pairs.list.size and every at, step in result.steps {
-      step.pair == pairs.list[at]
-        and (step.outcome is :conflict(_)) != reads_the_same(result.after.catalogs, step.pair)
-    }
-  }
-
-  // The record has the wording that both apps now share, and keeps the old one for a conflict. It
-  // has nothing for a pair that both have removed, or that's no longer a pair.
-  claim if succeeds {
-    every pair: Both<Text> {
-      result.after.agreed.wordings.get(pair)
-        == if not pairs.list.has(pair) {
-          none
-        } else if reads_the_same(result.after.catalogs, pair) {
-          entry(result.after.catalogs, pair, :ios).phrase()?.wording
-        } else {
-          @agreed.wordings.get(pair)
-        }
-    }
+    every step in result.steps { step.outcome == step.standing.outcome() }
   }
 
   // A sync leaves nothing more to do, and one that has nothing to do changes nothing.
@@ -96,16 +35,6 @@ pub fn Edition.synced(self, pairs: Pairs, english: read Both<Catalog>?) -> Synce
 
   // It leaves nothing that would make the next run choose other pairs.
   claim if succeeds { result.after.follows(self, pairs) }
-
-  // A conflict is left as it was found, so the next sync reports it in the same words.
-  claim if succeeds {
-    every step in result.steps {
-      step.standing == @standing(step.pair, english)
-        and step.outcome == step.standing.outcome()
-        and (step.outcome is not :conflict(_)
-          or result.after.standing(step.pair, english) == step.standing)
-    }
-  }
 
   steps = pairs.list.map(pair => @step(pair, english))
   prove if @is_settled(pairs, english) {
@@ -138,51 +67,6 @@ pub fn Edition.synced(self, pairs: Pairs, english: read Both<Catalog>?) -> Synce
   Synced { after: Edition { catalogs, agreed }, steps }
 }
 
-// Whether no edit is waiting to be copied, and the record is up to date.
-pub spec fn Edition.is_settled(self, pairs: Pairs, english: read Both<Catalog>?) -> Bool {
-  (every pair, _ in @agreed.wordings { pairs.list.has(pair) }) and every pair in pairs.list {
-    not @standing(pair, english).has_edit_for(:android)
-      and not @standing(pair, english).has_edit_for(:ios)
-      and (not reads_the_same(@catalogs, pair)
-        or @agreed.wordings.get(pair) == entry(@catalogs, pair, :ios).phrase()?.wording)
-  }
-}
-
-pub spec fn Synced.changes_nothing_in(self, before: Edition) -> Bool {
-  identical(@after.catalogs, before.catalogs)
-    and @after.agreed == before.agreed
-    and every step in @steps { step.outcome is not :write(_, _) }
-}
-
-spec fn entry(catalogs: Both<Catalog>, pair: Both<Text>, platform: Platform) -> Slot {
-  catalogs.on(platform).get(pair.on(platform))
-}
-
-spec fn english_entry(english: read Both<Catalog>?, pair: Both<Text>, platform: Platform) -> Slot? {
-  if english is some(catalogs) { entry(catalogs, pair, platform) } else { none }
-}
-
-// What a pair's fate should rest on. `step` works this out again, so that a slip there is caught.
-spec fn Edition.standing(self, pair: Both<Text>, english: read Both<Catalog>?) -> Standing {
-  Standing {
-    slots: entries(@catalogs, pair),
-    agreed: @agreed.wordings.get(pair),
-    english: if english is some(catalogs) { entries(catalogs, pair) } else { none },
-    is_plist_binary: @catalogs.ios.is_binary(),
-  }
-}
-
-spec fn entries(catalogs: Both<Catalog>, pair: Both<Text>) -> Both<Slot> {
-  Both { android: entry(catalogs, pair, :android), ios: entry(catalogs, pair, :ios) }
-}
-
-spec fn reads_the_same(catalogs: Both<Catalog>, pair: Both<Text>) -> Bool {
-  (android, ios) = (entry(catalogs, pair, :android), entry(catalogs, pair, :ios))
-  android is not :unusable(_, _)
-    and ios is not :unusable(_, _)
-    and android.phrase()?.wording == ios.phrase()?.wording
-}
-
 // The English entries decide which names look alike, for every language.
 pub fn Edition.chosen_pairs(self, listed: Pairs) -> Pairs {
   claim @chooses(listed, result)
@@ -195,21 +79,6 @@ pub fn Edition.chosen_pairs(self, listed: Pairs) -> Pairs {
 
   prove @offers(candidates)
   listed.with_lookalikes(candidates)
-}
-
-pub spec fn Edition.chooses(self, listed: Pairs, pairs: Pairs) -> Bool {
-  any candidates: Candidates { @offers(candidates) and pairs.are_chosen(listed, candidates) }
-}
-
-spec fn Edition.offers(self, candidates: Candidates) -> Bool {
-  candidates.android == @catalogs.android.translatable_names
-    and candidates.ios == @catalogs.ios.translatable_names
-    and every pair: Both<Text> { candidates.earlier.has(pair) == @has_surviving(pair) }
-}
-
-spec fn Edition.has_surviving(self, pair: Both<Text>) -> Bool {
-  @agreed.wordings.has(pair)
-    and entries(@catalogs, pair) is not Both { android: :absent, ios: :absent }
 }
 
 // The pairs on record that either app still has.

@@ -1,0 +1,151 @@
+// The rules that a language's sync is proved to keep, and the terms that they're stated in.
+part of edition
+
+// An entry that has changed since the last sync stays as it is.
+pub spec fn Synced.keeps_edits(self, before: Edition, pairs: Pairs) -> Bool {
+  every to: Platform {
+    every pair in pairs.list {
+      is_untouched(entry(before.catalogs, pair, to), before.agreed.wordings.get(pair))
+        or entry(@after.catalogs, pair, to) == entry(before.catalogs, pair, to)
+    }
+  }
+}
+
+// So does an entry that isn't in a pair, and none is removed.
+pub spec fn Synced.keeps_other_entries(self, before: Edition, pairs: Pairs) -> Bool {
+  every to: Platform, name: Text {
+    @after.catalogs.on(to).get(name) == before.catalogs.on(to).get(name)
+      or (@after.catalogs.on(to).get(name) is :plain(_)
+        and pairs.list.any(pair => pair.on(to) == name))
+  }
+}
+
+// An entry's new text has the other app's characters and placeholders, and takes the arguments
+// that it took before or that its app's English entry takes, unless it's a new English entry.
+pub spec fn Synced.copies_faithfully(
+  self,
+  before: Edition,
+  pairs: Pairs,
+  english: read Both<Catalog>?,
+) -> Bool {
+  every to: Platform {
+    every pair in pairs.list {
+      spec current = entry(before.catalogs, pair, to)
+      entry(@after.catalogs, pair, to) == current
+        or (entry(@after.catalogs, pair, to) is :plain(new)
+          and entry(before.catalogs, pair, to.other()).phrase() is some(source)
+          and meaning_of(new.text, to) == source.meaning()
+          and can_supply(current, english_entry(english, pair, to), new))
+    }
+  }
+}
+
+// An ordinary edit to one side reaches the other, and isn't reported as a conflict.
+pub spec fn Synced.copies_every_edit(
+  self,
+  before: Edition,
+  pairs: Pairs,
+  english: read Both<Catalog>?,
+) -> Bool {
+  every to: Platform {
+    every at, pair in pairs.list {
+      if before.standing(pair, english).has_edit_for(to) {
+        @steps.get(at) is some(step)
+          and step.outcome is :write(_, new)
+          and entry(@after.catalogs, pair, to) == :plain(new)
+          and entry(before.catalogs, pair, to.other()).phrase()?.wording == new.wording
+      }
+    }
+  }
+}
+
+// A pair is reported as a conflict exactly when it doesn't end with the same wording in both apps.
+pub spec fn Synced.reports_conflicts(self, pairs: Pairs) -> Bool {
+  @steps.size == pairs.list.size and every at, step in @steps {
+    step.pair == pairs.list[at]
+      and (step.outcome is :conflict(_)) != reads_the_same(@after.catalogs, step.pair)
+  }
+}
+
+// A conflict is left as it was found, so the next sync reports it in the same words.
+pub spec fn Synced.leaves_conflicts(self, before: Edition, english: read Both<Catalog>?) -> Bool {
+  every step in @steps {
+    step.standing == before.standing(step.pair, english)
+      and (step.outcome is not :conflict(_) or @after.standing(step.pair, english) == step.standing)
+  }
+}
+
+// The record has the wording that both apps now share, and keeps the old one for a conflict. It
+// has nothing for a pair that both have removed, or that's no longer a pair.
+pub spec fn Synced.records_agreement(self, before: Edition, pairs: Pairs) -> Bool {
+  every pair: Both<Text> {
+    @after.agreed.wordings.get(pair)
+      == if not pairs.list.has(pair) {
+        none
+      } else if reads_the_same(@after.catalogs, pair) {
+        entry(@after.catalogs, pair, :ios).phrase()?.wording
+      } else {
+        before.agreed.wordings.get(pair)
+      }
+  }
+}
+
+// Whether no edit is waiting to be copied, and the record is up to date.
+pub spec fn Edition.is_settled(self, pairs: Pairs, english: read Both<Catalog>?) -> Bool {
+  (every pair, _ in @agreed.wordings { pairs.list.has(pair) }) and every pair in pairs.list {
+    not @standing(pair, english).has_edit_for(:android)
+      and not @standing(pair, english).has_edit_for(:ios)
+      and (not reads_the_same(@catalogs, pair)
+        or @agreed.wordings.get(pair) == entry(@catalogs, pair, :ios).phrase()?.wording)
+  }
+}
+
+pub spec fn Synced.changes_nothing_in(self, before: Edition) -> Bool {
+  identical(@after.catalogs, before.catalogs)
+    and @after.agreed == before.agreed
+    and every step in @steps { step.outcome is not :write(_, _) }
+}
+
+spec fn entry(catalogs: Both<Catalog>, pair: Both<Text>, platform: Platform) -> Slot {
+  catalogs.on(platform).get(pair.on(platform))
+}
+
+spec fn english_entry(english: read Both<Catalog>?, pair: Both<Text>, platform: Platform) -> Slot? {
+  if english is some(catalogs) { entry(catalogs, pair, platform) } else { none }
+}
+
+// What a pair's fate should rest on. `step` works this out again, so that a slip there is caught.
+spec fn Edition.standing(self, pair: Both<Text>, english: read Both<Catalog>?) -> Standing {
+  Standing {
+    slots: entries(@catalogs, pair),
+    agreed: @agreed.wordings.get(pair),
+    english: if english is some(catalogs) { entries(catalogs, pair) } else { none },
+    is_plist_binary: @catalogs.ios.is_binary(),
+  }
+}
+
+spec fn entries(catalogs: Both<Catalog>, pair: Both<Text>) -> Both<Slot> {
+  Both { android: entry(catalogs, pair, :android), ios: entry(catalogs, pair, :ios) }
+}
+
+spec fn reads_the_same(catalogs: Both<Catalog>, pair: Both<Text>) -> Bool {
+  (android, ios) = (entry(catalogs, pair, :android), entry(catalogs, pair, :ios))
+  android is not :unusable(_, _)
+    and ios is not :unusable(_, _)
+    and android.phrase()?.wording == ios.phrase()?.wording
+}
+
+pub spec fn Edition.chooses(self, listed: Pairs, pairs: Pairs) -> Bool {
+  any candidates: Candidates { @offers(candidates) and pairs.are_chosen(listed, candidates) }
+}
+
+spec fn Edition.offers(self, candidates: Candidates) -> Bool {
+  candidates.android == @catalogs.android.translatable_names
+    and candidates.ios == @catalogs.ios.translatable_names
+    and every pair: Both<Text> { candidates.earlier.has(pair) == @has_surviving(pair) }
+}
+
+spec fn Edition.has_surviving(self, pair: Both<Text>) -> Bool {
+  @agreed.wordings.has(pair)
+    and entries(@catalogs, pair) is not Both { android: :absent, ios: :absent }
+}
