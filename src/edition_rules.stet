@@ -1,8 +1,24 @@
 // The rules that a language's sync is proved to keep, and the terms that they're stated in.
 part of edition
 
+pub spec fn Synced.obeys_rules(
+  self,
+  before: Edition,
+  pairs: Pairs,
+  english: read Both<Catalog>?,
+) -> Bool {
+  opaque
+  @keeps_edits(before, pairs)
+    and @keeps_other_entries(before, pairs)
+    and @copies_faithfully(before, pairs, english)
+    and @copies_every_edit(before, pairs, english)
+    and @reports_conflicts(pairs)
+    and @leaves_conflicts(before, english)
+    and @records_agreement(before, pairs)
+}
+
 // An entry that has changed since the last sync stays as it is.
-pub spec fn Synced.keeps_edits(self, before: Edition, pairs: Pairs) -> Bool {
+spec fn Synced.keeps_edits(self, before: Edition, pairs: Pairs) -> Bool {
   every to: Platform {
     every pair in pairs.list {
       is_untouched(entry(before.catalogs, pair, to), before.agreed.wordings.get(pair))
@@ -12,7 +28,7 @@ pub spec fn Synced.keeps_edits(self, before: Edition, pairs: Pairs) -> Bool {
 }
 
 // So does an entry that isn't in a pair, and none is removed.
-pub spec fn Synced.keeps_other_entries(self, before: Edition, pairs: Pairs) -> Bool {
+spec fn Synced.keeps_other_entries(self, before: Edition, pairs: Pairs) -> Bool {
   every to: Platform, name: Text {
     @after.catalogs.on(to).get(name) == before.catalogs.on(to).get(name)
       or (@after.catalogs.on(to).get(name) is :plain(_)
@@ -22,7 +38,7 @@ pub spec fn Synced.keeps_other_entries(self, before: Edition, pairs: Pairs) -> B
 
 // An entry's new text has the other app's characters and placeholders, and takes the arguments
 // that it took before or that its app's English entry takes, unless it's a new English entry.
-pub spec fn Synced.copies_faithfully(
+spec fn Synced.copies_faithfully(
   self,
   before: Edition,
   pairs: Pairs,
@@ -41,7 +57,7 @@ pub spec fn Synced.copies_faithfully(
 }
 
 // An ordinary edit to one side reaches the other, and isn't reported as a conflict.
-pub spec fn Synced.copies_every_edit(
+spec fn Synced.copies_every_edit(
   self,
   before: Edition,
   pairs: Pairs,
@@ -60,7 +76,7 @@ pub spec fn Synced.copies_every_edit(
 }
 
 // A pair is reported as a conflict exactly when it doesn't end with the same wording in both apps.
-pub spec fn Synced.reports_conflicts(self, pairs: Pairs) -> Bool {
+spec fn Synced.reports_conflicts(self, pairs: Pairs) -> Bool {
   @steps.size == pairs.list.size and every at, step in @steps {
     step.pair == pairs.list[at]
       and (step.outcome is :conflict(_)) != reads_the_same(@after.catalogs, step.pair)
@@ -68,7 +84,7 @@ pub spec fn Synced.reports_conflicts(self, pairs: Pairs) -> Bool {
 }
 
 // A conflict is left as it was found, so the next sync reports it in the same words.
-pub spec fn Synced.leaves_conflicts(self, before: Edition, english: read Both<Catalog>?) -> Bool {
+spec fn Synced.leaves_conflicts(self, before: Edition, english: read Both<Catalog>?) -> Bool {
   every step in @steps {
     step.standing == before.standing(step.pair, english)
       and (step.outcome is not :conflict(_) or @after.standing(step.pair, english) == step.standing)
@@ -77,7 +93,7 @@ pub spec fn Synced.leaves_conflicts(self, before: Edition, english: read Both<Ca
 
 // The record has the wording that both apps now share, and keeps the old one for a conflict. It
 // has nothing for a pair that both have removed, or that's no longer a pair.
-pub spec fn Synced.records_agreement(self, before: Edition, pairs: Pairs) -> Bool {
+spec fn Synced.records_agreement(self, before: Edition, pairs: Pairs) -> Bool {
   every pair: Both<Text> {
     @after.agreed.wordings.get(pair)
       == if not pairs.list.has(pair) {

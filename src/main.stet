@@ -3,15 +3,12 @@
 // Keeps two phone apps' wording in step. It works out every language's changes before it saves any,
 // so a file that can't be read leaves them all alone.
 import cli
-import glue
 import io
 import system
-import ./catalog { Catalog }
-import ./edition { Synced }
 import ./language { Language }
-import ./pairs { Pairs }
+import ./plan { Plan }
 import ./platform { Both }
-import ./project { BadFile, Loaded, Project }
+import ./project { BadFile, Project }
 import ./report
 
 // Keeps an Android app's and an iOS app's wording in step.
@@ -31,38 +28,11 @@ Options is cli.Cli {
   plist as "--plist NAME"
 }
 
-data Change { before: Loaded, synced: Synced }
-data Plan { pairs: Pairs, english: Both<Catalog>, changes: List<Change> }
-
 fn make_plan(project: Project) -> Plan {
   claim never uses files except [files.read]
 
   listed = project.read_pairs()
-  original = project.load(:english)
-  pairs = original.edition.chosen_pairs(listed)
-
-  var changes: List<Change> = [change_of(original, pairs, none)]
-  english = changes[0].synced.after.catalogs
-  for language in Language.all {
-    if language is not :english {
-      changes.push(change_of(project.load(language), pairs, english))
-    }
-  }
-
-  Plan { pairs, english, changes }
-}
-
-fn change_of(take before: Loaded, pairs: Pairs, english: read Both<Catalog>?) -> Change {
-  synced = before.edition.synced(pairs, english) catch e {
-    reason: Text = match e {
-      glue.LibraryError(error) => error.message
-      catalog.WrongEdit(_) => "the edited file didn't read back as it should"
-    }
-
-    fail BadFile { message: "the {before.language.title} files can't be edited: {reason}" }
-  }
-
-  Change { before, synced }
+  Plan.new(listed, Language.all.map(language => project.load(language)))
 }
 
 fn carry_out(plan: Plan, project: Project) {

@@ -1,0 +1,119 @@
+// Works out a whole run, from the files as they were read. It saves nothing.
+import glue
+import ./catalog { Catalog }
+import ./edition { Edition, Synced, the_same_pairs_are_chosen }
+import ./pairs { Pairs }
+import ./platform { Both }
+import ./project { BadFile, Loaded }
+
+pub data Change { before: Loaded, synced: Synced }
+
+pub data Plan { pairs: Pairs, english: Both<Catalog>, changes: List<Change> }
+
+// `languages` has English first.
+pub fn Plan.new(listed: Pairs, take languages: List<Loaded>) -> Plan {
+  require languages.size > 0
+
+  // Every language is synced, with the pairs that English chooses, and a translation is checked
+  // against the English entries as this run leaves them.
+  claim if succeeds {
+    (old languages)[0].edition.chooses(listed, result.pairs)
+      and result.changes.size == old languages.size
+      and identical(result.english, result.changes[0].synced.after.catalogs)
+      and every at, change in result.changes {
+        identical(change.before, (old languages)[at])
+          and change.is_sync(result.pairs, if at == 0 { none } else { result.english })
+      }
+  }
+
+  // A second run straight after this one changes nothing.
+  claim if succeeds {
+    is_settled(listed, result.changes.map(change => change.synced.after))
+  }
+
+  claim if is_settled(listed, (old languages).map(loaded => loaded.edition)) {
+    succeeds
+      and every change in result.changes { change.synced.changes_nothing_in(change.before.edition) }
+  }
+
+  spec all = languages
+  spec was_settled = is_settled(listed, all.map(loaded => loaded.edition))
+  original = languages.remove(0)
+  pairs = original.edition.chosen_pairs(listed)
+  var changes: List<Change> = [change_of(original, pairs, none)]
+  english = changes[0].synced.after.catalogs
+  prove if was_settled {
+    every at in 1..all.size { all[at].edition.is_settled(pairs, english) }
+  }
+
+  for loaded in take languages {
+    invariant changes.size >= 1 and identical(english, changes[0].synced.after.catalogs)
+    invariant every at, change in changes {
+      at < all.size
+        and identical(change.before, all[at])
+        and change.is_sync(pairs, if at == 0 { none } else { english })
+        and (not was_settled or change.synced.changes_nothing_in(change.before.edition))
+    }
+
+    changes.push(change_of(loaded, pairs, english))
+  }
+
+  spec after = changes.map(change => change.synced.after)
+  prove are_settled(after, pairs)
+  prove every again: Pairs {
+    if after[0].chooses(listed, again) { are_settled(after, again) }
+  } by {
+    the_same_pairs_are_chosen(listed, all[0].edition, pairs, after[0], again)
+    order_is_ignored(after, pairs, again)
+  }
+
+  Plan { pairs, english, changes }
+}
+
+// Whether no language has anything to sync, with the pairs that a run would choose.
+pub spec fn is_settled(listed: Pairs, editions: [Edition]) -> Bool {
+  editions.size > 0 and every pairs: Pairs {
+    if editions[0].chooses(listed, pairs) { are_settled(editions, pairs) }
+  }
+}
+
+spec fn are_settled(editions: [Edition], pairs: Pairs) -> Bool {
+  every at, edition in editions {
+    edition.is_settled(pairs, if at == 0 { none } else { editions[0].catalogs })
+  }
+}
+
+proof fn order_is_ignored(editions: [Edition], pairs: Pairs, reordered: Pairs) {
+  require are_settled(editions, pairs) and reordered.are_same_as(pairs)
+  claim are_settled(editions, reordered)
+
+  prove every pair in reordered.list { pairs.list.has(pair) }
+  prove every pair in pairs.list { reordered.list.has(pair) }
+}
+
+spec fn Change.is_sync(self, pairs: Pairs, english: read Both<Catalog>?) -> Bool {
+  @synced.obeys_rules(@before.edition, pairs, english)
+    and @synced.after.is_settled(pairs, english)
+    and @synced.after.follows(@before.edition, pairs)
+}
+
+fn change_of(take before: Loaded, pairs: Pairs, english: read Both<Catalog>?) -> Change {
+  claim if succeeds {
+    identical(result.before, old before) and result.is_sync(pairs, english)
+  }
+
+  claim if (old before).edition.is_settled(pairs, english) {
+    succeeds and result.synced.changes_nothing_in(result.before.edition)
+  }
+
+  synced = before.edition.synced(pairs, english) catch e {
+    reason: Text = match e {
+      glue.LibraryError(error) => error.message
+      catalog.WrongEdit(_) => "the edited file didn't read back as it should"
+    }
+
+    fail BadFile { message: "the {before.language.title} files can't be edited: {reason}" }
+  }
+
+  Change { before, synced }
+}
