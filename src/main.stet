@@ -30,12 +30,26 @@ Options is cli.Cli {
 
 fn make_plan(project: Project) -> Plan {
   claim never uses files except [files.read]
+  claim before Plan.new(_, languages) {
+    languages.size == 4 and every at, loaded in languages {
+      Int(loaded.language) == at and (at == 0) == (loaded.language is :english)
+    }
+  }
 
   listed = project.read_pairs()
   Plan.new(listed, Language.all.map(language => project.load(language)))
 }
 
 fn carry_out(plan: Plan, project: Project) {
+  // The apps' files and the record are saved just as they were planned.
+  claim before Project.save(_, before, after) {
+    any change in plan.changes {
+      identical(change.before, before) and identical(change.synced.after, after)
+    }
+  }
+
+  claim if succeeds { Project.save.calls.size == plan.changes.size }
+
   var summary = ""
   for change in plan.changes {
     (language, steps) = (change.before.language, change.synced.steps[..])
@@ -53,6 +67,11 @@ fn report_error(exit_code: u8, message: Str) -> u8 {
 }
 
 fn main() -> u8 {
+  // Nothing is saved until the folder is locked and every language has been read and planned.
+  claim before make_plan(_) { io.lock returned _ }
+  claim before carry_out(plan, _) { last make_plan returned made and identical(made, plan) }
+  claim never uses files except [files.read, io.lock, carry_out]
+
   options = cli.read<Options>("string-sync") catch e { return cli.report(e) }
   project = Project {
     android: options.android.path(),

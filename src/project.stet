@@ -42,6 +42,11 @@ pub fn Project.read_pairs(self) -> Pairs {
 pub data Loaded { language: Language, edition: Edition, snapshots: Both<Snapshot> }
 
 pub fn Project.load(self, language: Language) -> Loaded {
+  claim if succeeds {
+    result.language == language
+      and every platform: Platform { result.edition.catalogs.on(platform).platform == platform }
+  }
+
   (android, android_snapshot) = @read_catalog(:android, language)
   (ios, ios_snapshot) = @read_catalog(:ios, language)
   edition = Edition { catalogs: Both { android, ios }, agreed: @read_agreed(language) }
@@ -67,6 +72,36 @@ fn Project.read_agreed(self, language: Language) -> Agreed {
 }
 
 pub fn Project.save(self, before: Loaded, after: Edition) {
+  // An app's file is only replaced by its own new contents, and only if it's still as it was read.
+  claim before Snapshot.replace_if_unchanged(snapshot, path, file) {
+    any platform: Platform {
+      snapshot == before.snapshots.on(platform)
+        and path == @app_file(platform, before.language)
+        and file == after.catalogs.on(platform).file
+    }
+  }
+
+  // The record is saved last, and not at all if an app's file couldn't be.
+  claim before Project.save_agreed(_, language, agreed) {
+    language == before.language
+      and agreed == after.agreed
+      and Snapshot.replace_if_unchanged never failed
+  }
+
+  claim before Snapshot.replace_if_unchanged(_, _, _) { Project.save_agreed never called }
+
+  // A language that hasn't changed isn't written.
+  claim if identical(after.catalogs, before.edition.catalogs)
+      and after.agreed == before.edition.agreed {
+    Snapshot.replace_if_unchanged never called and Project.save_agreed never called
+  }
+
+  claim never uses files except [
+    io.make_folders,
+    Snapshot.replace_if_unchanged,
+    Project.save_agreed,
+  ]
+
   for platform in Platform.all {
     file = after.catalogs.on(platform).file
     if file == before.edition.catalogs.on(platform).file { continue }
