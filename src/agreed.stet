@@ -11,10 +11,45 @@ Saved is Json { is_saved = true }
 
 pub data Damaged { reason: Text }
 
+spec fn Row.pair(self) -> Both<Text> { Both { android: @android, ios: @ios } }
+
+// Whether the rows have each pair on record once, with its wording, and nothing else.
+spec fn Agreed.is_listed_by(self, rows: [Row]) -> Bool {
+  rows.all_distinct(row => row.pair())
+    and (every row in rows { @wordings.get(row.pair()) == row.wording })
+    and every pair, _ in @wordings { rows.any(row => row.pair() == pair) }
+}
+
+spec fn holds(file: [u8], saved: Saved) -> Bool {
+  is_utf8(json.unmarked(file)) and json.means_as_saved(json.unmarked(file), saved)
+}
+
+pub spec fn Agreed.is_saved_in(self, file: [u8]) -> Bool {
+  any saved: Saved { holds(file, saved) and @is_listed_by(saved.pairs) }
+}
+
 pub fn Agreed.parse(file: [u8]) -> Agreed {
+  // The next run gets just the record that was saved.
+  claim every record: Agreed {
+    if record.is_saved_in(file) { succeeds and result == record }
+  }
+
   saved = json.decode_saved<Saved>(file) catch e { fail Damaged { reason: "{e}" } }
+  prove every record: Agreed {
+    if record.is_saved_in(file) { record.is_listed_by(saved.pairs) }
+  }
+
+  Agreed.of_rows(saved.pairs)
+}
+
+fn Agreed.of_rows(rows: [Row]) -> Agreed {
+  claim if rows.all_distinct(row => row.pair()) { succeeds }
+  claim if succeeds { result.is_listed_by(rows) }
+
   var agreed = Agreed {}
-  for row in saved.pairs {
+  for at, row in rows {
+    invariant agreed.is_listed_by(rows[..at])
+
     pair = Both { android: row.android, ios: row.ios }
     if agreed.wordings.has(pair) { fail Damaged { reason: "it lists {row.android} twice" } }
     agreed.wordings[pair] = row.wording
@@ -25,7 +60,13 @@ pub fn Agreed.parse(file: [u8]) -> Agreed {
 
 // The rows are sorted, so that two branches' records are easy to merge.
 pub fn Agreed.file(self) -> Text {
+  claim @is_saved_in(result)
+
   var rows = @wordings.map((pair, wording) => Row { android: pair.android, ios: pair.ios, wording })
   rows.sort_by(row => row.android[..])
-  "{json.pretty(json.encode(Saved { pairs: rows }))}\n"
+  prove @is_listed_by(rows)
+  saved = Saved { pairs: rows }
+  file = "{json.pretty(json.encode(saved))}\n"
+  prove holds(file, saved)
+  file
 }
