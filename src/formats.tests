@@ -145,3 +145,51 @@ test "a binary property list stays binary" {
     Entry { name: "new", text: "Tuntun" },
   ]
 }
+
+// The ways that a file can write a character. Nothing can be proved about Python's reading, and the
+// check after an edit uses the same reader, so here the files are written by hand.
+type Notation = bare | decimal | hex | cdata | after_comment
+
+fn Notation.write(self, char: Char) -> Text {
+  match self {
+    :bare if char is not '<' | '>' | '&' | '\r' => "{char}"
+    :cdata if char != '\r' => "<![CDATA[{char}]]>"
+    :after_comment => "<!-- ọ -->&#{Int(char)};"
+    :hex => "&#x{Int(char).hex(1)};"
+    else => "&#{Int(char)};"
+  }
+}
+
+const letters =
+  "ɓɗƙƴƊịọụṅẹṣỌǹḿóe\u{300}\u{301}\u{304}\u{323}ʼ'\" \t\n\r<>&\u{85}\u{a0}\u{200d}\u{feff}₦💸"
+
+test "both readers give every letter and mark, however the file writes it" (
+  picks: List<(u8, Notation)>,
+  is_utf16: Bool,
+) {
+  var text = "", xml = ""
+  for (pick, notation) in picks {
+    char = letters.char_list()[Int(pick) % letters.char_count()]
+    text.push_char(char)
+    xml.add(notation.write(char))
+  }
+
+  (android, ios) = (
+    resources(["<string name=\"a\">{xml}</string>"]),
+    plist(["<key>a</key><string>{xml}</string>"]),
+  )
+  expect Formats.read_resources(if is_utf16 { utf16(android) } else { copy android.bytes })[0].text
+    == text
+  expect Formats.read_plist(if is_utf16 { utf16(ios) } else { copy ios.bytes })[0].text == text
+}
+
+// With a DOCTYPE that it can't fetch, plistlib passes over an entity that it doesn't know.
+test "a letter that's written as an unknown entity is refused, and isn't dropped" {
+  doctype = `<!DOCTYPE plist SYSTEM "PropertyList-1.0.dtd">`
+  expect Formats.read_plist(
+    doctype + plist(["<key>a</key><string>Sanw&oacute;</string>"])
+  ) fails glue.LibraryError { .. }
+  expect Formats.read_resources(
+    doctype + resources([`<string name="a">Sanw&oacute;</string>`])
+  ) fails glue.LibraryError { .. }
+}

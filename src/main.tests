@@ -3,6 +3,7 @@ import sim
 import server/scenarios {
   CommandResult, check_concurrent, power_loss, read_file, remove_file, run_command, write_file,
 }
+import ./formats { Formats }
 import ./samples { plist, resources }
 
 const sync = "res ios sync"
@@ -111,6 +112,22 @@ test "a file that can't be read stops the run before anything is saved" with sce
     result = run_command(sync)
     expect result.exit_code == 2 and result.stderr.starts_with("string-sync: {path}: ")
     expect read_file(ios_en) == ios_file("Pay", "Sent to %@")
+  })
+}
+
+test "an edit that goes wrong in a later language stops the run before anything is saved"
+    with scenarios {
+  with_apps(() => {
+    write_file(android_en, android_file("Pay now", "Sent to %s"))
+    write_file(ios_ha, ios_file("Tura", "An tura wa %@"))
+    before = every_file()
+
+    // This stands in for Python losing a letter.
+    Formats.edit_resources.answer_next(copy android_file("Tur", "An tura wa %s").bytes)
+    reason = "the edited file didn't read back as it should"
+    stderr = "string-sync: the Hausa files can't be edited: {reason}\n"
+    expect run_command(sync) == CommandResult { exit_code: 2, stderr }
+    expect every_file() == before
   })
 }
 

@@ -99,3 +99,38 @@ test "a match is exact, apart from how placeholders are spelled" {
   expect message.matches(Message.parse("%1$@ \u{f3} %2$ld", :ios))
   expect not message.matches(Message.parse(each("%@ o\u{301} %d", "%2$@ \u{f3} %1$d"), :ios))
 }
+
+// An edit that left the wording as it was would be overwritten by the other side's next edit.
+table Variant | text: Str {
+  plain       | "o"
+  capital     | "O"
+  high        | "\u{f3}"
+  low         | "\u{f2}"
+  dotted      | "\u{1ecd}"
+  dotted_high | "\u{1ecd}\u{301}"
+  hooked      | "ƙ"
+  unhooked    | "k"
+  apostrophe  | "'"
+  glottal     | "ʼ"
+  space       | " "
+  no_break    | "\u{a0}"
+  line        | "\n"
+  percent     | "%%"
+  name        | "%1$@"
+  other_name  | "%2$@"
+  count       | "%3$d"
+  padded      | "%3$02d"
+  signed      | "%3$+d"
+  amount      | "%4$f"
+  rounded     | "%4$.2f"
+  like_name   | "1$s"
+}
+
+test "messages that differ in any way but spelling have different wording" {
+  var seen = Set<Text>()
+  var sources: List<Text> = [""]
+  for _ in 0..4 {
+    for source in sources { expect seen.add(wording(source, :ios)) }
+    sources = sources.flat_map(start => Variant.all.map(variant => start + variant.text))
+  }
+}
