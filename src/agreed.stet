@@ -35,9 +35,6 @@ pub fn Agreed.parse(file: [u8]) -> Agreed {
   }
 
   saved = json.decode_saved<Saved>(file) catch e { fail Damaged { reason: "{e}" } }
-  prove every record: Agreed {
-    if record.is_saved_in(file) { record.is_listed_by(saved.pairs) }
-  }
 
   Agreed.of_rows(saved.pairs)
 }
@@ -67,6 +64,5 @@ pub fn Agreed.file(self) -> Text {
   prove @is_listed_by(rows)
   saved = Saved { pairs: rows }
   file = "{json.pretty(json.encode(saved))}\n"
-  prove holds(file, saved)
   file
 }

@@ -44,7 +44,6 @@ pub fn Catalog.parse(platform: Platform, file: [u8]) -> Catalog {
   var slots = Map<Text, Slot>(), translatable_names = List<Text>()
   for entry in entries {
     invariant every name in translatable_names { slots.has(name) }
-    invariant translatable_names.all_distinct(name => name)
 
     if slots.has(entry.name) {
       slots[entry.name] = :unusable(entry.text, "it's in the file more than once")

@@ -77,7 +77,6 @@ pub fn Edition.chosen_pairs(self, listed: Pairs) -> Pairs {
     ios: @catalogs.ios.translatable_names,
   }
 
-  prove @offers(candidates)
   listed.with_lookalikes(candidates)
 }
 

@@ -114,9 +114,10 @@ pub fn escape(text: Str) -> Text {
   spec var ends_in_space = false
   while rest.next_char() is some(char) {
     invariant done + rest.bytes == text.bytes
+
+    // What's been written gives the text so far, whatever is written next.
     invariant reads_as(source, done, ends_in_space)
     invariant if ends_in_space { follows_space and not rest.is_empty() }
-    invariant source.is_empty() or not is_space(source[0])
     invariant source.is_empty() or ends_in_space or not is_space(source[source.size - 1])
 
     // Android drops a space that's at either end or after another.

@@ -209,8 +209,6 @@ fn read_conversion(edit scanner: scan.Scanner, platform: Platform) -> (Kind, Tex
     invariant scanner.rest == old scanner.rest
 
     for conversion in conversions(platform, kind) {
-      invariant scanner.rest == old scanner.rest
-
       proof a_conversion_is_known(platform, kind, conversion)
       if scanner.eat(conversion) { return (kind, conversion) }
     }
@@ -243,8 +241,6 @@ fn placeholders_in(parts: [Part]) -> List<Placeholder> {
 pub fn Message.arguments(self) -> Map<Int, Kind> {
   claim every position: Int, kind: Kind {
     (result.get(position) == kind) == meaning.takes(@items(), position, kind)
-  } by {
-    placeholders_are_items(@parts, position, kind)
   }
 
   arguments_in(@parts)
@@ -304,7 +300,6 @@ pub fn Message.written_for(self, platform: Platform, like: Message? = none) -> T
     },
   )
 
-  prove every at, part in @parts { spells(pieces[at], part, platform) }
   prove if are_percents_doubled(@parts) {
     meaning.items(pieces.join(""), platform) == @items()
   } by {

@@ -151,9 +151,7 @@ pub fn Pairs.with_lookalikes(self, from: Candidates) -> Pairs {
 
   var pairs = copy self
   pairs.keep_lookalikes(from.earlier)
-  spec kept = pairs
   pairs.add_lookalikes(from.android, from.ios)
-  prove pairs.are_chosen_by(kept, self, from)
   pairs
 }
 

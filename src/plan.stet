@@ -86,9 +86,6 @@ spec fn are_settled(editions: [Edition], pairs: Pairs) -> Bool {
 proof fn order_is_ignored(editions: [Edition], pairs: Pairs, reordered: Pairs) {
   require are_settled(editions, pairs) and reordered.are_same_as(pairs)
   claim are_settled(editions, reordered)
-
-  prove every pair in reordered.list { pairs.list.has(pair) }
-  prove every pair in pairs.list { reordered.list.has(pair) }
 }
 
 spec fn Change.is_sync(self, pairs: Pairs, english: read Both<Catalog>?) -> Bool {

@@ -77,11 +77,8 @@ proof fn a_placeholder_reads_back(each: Placeholder, spelling: Spelling, platfor
 
   end = 2 + number.size + flags.size
   int_reads_back(each.position, 0)
-  prove number.parse_digits(10) == each.position
   prove every byte in number { byte is '0'..='9' }
   skip_is(piece, 1, meaning.flag_bytes, end)
-  prove piece[end..] == spelling.conversion
-  prove piece[1..end] == number + ['$'] + flags
   cut_join(number, '$', flags)
   prove layout_of(flags, platform) == each.layout
 }
@@ -89,11 +86,6 @@ proof fn a_placeholder_reads_back(each: Placeholder, spelling: Spelling, platfor
 proof fn a_placeholder_ends(piece: [u8], rest: [u8], platform: Platform) {
   require placeholder_at(piece, platform) is not none
   claim placeholder_at(piece + rest, platform) == placeholder_at(piece, platform)
-
-  end = piece.skip(1, meaning.flag_bytes)
-  skip_is(piece + rest, 1, meaning.flag_bytes, end)
-  prove (piece + rest)[1..end] == piece[1..end]
-  prove conversion_at((piece + rest)[end..], platform) == conversion_at(piece[end..], platform)
 }
 
 proof fn pieces_read_back(pieces: [Text], parts: [Part], platform: Platform, rest: [u8]) {
@@ -116,8 +108,4 @@ spec fn has_placeholder(parts: [Part], position: Int, kind: Kind) -> Bool {
   any part in parts {
     part is :placeholder(each) and each.position == position and each.kind == kind
   }
-}
-
-proof fn placeholders_are_items(parts: [Part], position: Int, kind: Kind) {
-  claim meaning.takes(items_of(parts), position, kind) == has_placeholder(parts, position, kind)
 }

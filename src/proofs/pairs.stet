@@ -51,20 +51,9 @@ proof fn are_matched_again(
   claim second.are_same_as(first)
 
   prove every pair: Both<Text> { second.list.has(pair) == first.list.has(pair) } by {
-    prove second.list.has(pair)
-      == (kept_again.list.has(pair) or kept_again.is_match(pair, now.android, now.ios))
-    prove first.list.has(pair) == (kept.list.has(pair) or kept.is_match(pair, was.android, was.ios))
     if not kept_again.list.has(pair) {
       if first.list.has(pair) { is_matched_again(kept, first, kept_again, was, now, pair) }
       if second.list.has(pair) { was_matched_before(kept, first, kept_again, was, now, pair) }
-    }
-  }
-}
-
-proof fn have_one_partner(pairs: Pairs) {
-  claim every one in pairs.list {
-    every other in pairs.list {
-      one == other or (one.android != other.android and one.ios != other.ios)
     }
   }
 }
@@ -82,13 +71,9 @@ proof fn are_kept_again(
   require kept_again.has_kept(listed, now.earlier) and first.could_leave(was.earlier, now.earlier)
   claim kept_again.extends(kept) and every pair in kept_again.list { first.list.has(pair) }
 
-  have_one_partner(first)
   prove every pair in kept_again.list { first.list.has(pair) }
   prove every pair in kept.list { kept_again.list.has(pair) } by {
-    if not listed.list.has(pair) {
-      prove now.earlier.has(pair) and looks_alike(pair)
-      prove any other in kept_again.list { other.android == pair.android or other.ios == pair.ios }
-    }
+    if not listed.list.has(pair) { prove now.earlier.has(pair) and looks_alike(pair) }
   }
 }
 
@@ -116,10 +101,7 @@ proof fn is_matched_again(
   require first.list.has(pair) and not kept_again.list.has(pair)
   claim kept_again.is_match(pair, now.android, now.ios)
 
-  have_one_partner(first)
   free_names_stay(kept, first, was, now)
-  prove kept.is_match(pair, was.android, was.ios)
-  prove kept_again.is_free(:android, pair.android) and kept_again.is_free(:ios, pair.ios)
 }
 
 proof fn was_matched_before(
@@ -139,7 +121,6 @@ proof fn was_matched_before(
 
   free_names_stay(kept, first, was, now)
   prove kept.is_free(:android, pair.android) and was.android.has(pair.android)
-  prove kept.is_free(:ios, pair.ios) and was.ios.has(pair.ios)
   prove every each in kept_again.list {
     kept.list.has(each)
       or (kept.is_match(each, was.android, was.ios) and stem(each.android) != stem(pair.android))
