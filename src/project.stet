@@ -81,6 +81,18 @@ pub fn Project.save(self, before: Loaded, after: Edition) {
     }
   }
 
+  // No change is left unsaved.
+  claim if succeeds {
+    (after.agreed == before.edition.agreed or Project.save_agreed returned _)
+      and every platform: Platform {
+        after.catalogs.on(platform).file == before.edition.catalogs.on(platform).file
+          or any Snapshot.replace_if_unchanged(_, path, file, _) returned _ {
+            path == @app_file(platform, before.language)
+              and file == after.catalogs.on(platform).file
+          }
+      }
+  }
+
   // The record is saved last, and not at all if an app's file couldn't be.
   claim before Project.save_agreed(_, language, agreed) {
     language == before.language
@@ -117,6 +129,12 @@ pub fn Project.save(self, before: Loaded, after: Edition) {
 // wording for an edit, and copy it over the new. So the apps' files have to be on the disk first,
 // even those that an editor or an interrupted run wrote.
 fn Project.save_agreed(self, language: Language, agreed: Agreed) {
+  claim before io.save(path, file, _) {
+    path == @agreed_file(language) and agreed.is_saved_in(file)
+  }
+
+  claim if succeeds { io.save returned _ }
+
   for platform in Platform.all {
     io.sync(@app_file(platform, language))
     io.sync(@app_folder(platform, language))
