@@ -56,17 +56,35 @@ To add a message, write it in one app and list its pair. Entries with no partner
 They're written with their positions, as in `%1$s`. An entry with any other placeholder is listed as a conflict. NOTES.md has the finer rules.
 
 ## What's proved, and what's tested
-These are proved for one language's entries, as they were read from its files:
+The proofs are about runs that finish. They start from the entries that Python read, and take two texts to be the same wording if `Message.wording` says so.
+
+Proved for every language in a run:
 - An entry whose wording isn't the last agreed wording is never replaced, so two different edits are never overwritten.
 - No entry is removed, none outside a pair is changed, and none has two partners.
-- Every pair ends with the same wording in both apps, or else is a conflict. That an ordinary edit is copied, and isn't made a conflict, is only tested.
-- A message is copied only if it takes the same arguments as the entry that it replaces, or as that app's English entry, or is a new English entry.
-- For a pair as a sync left it, a second sync copies nothing, finds the same conflict and agrees on the same wording.
+- An edit to one side is copied to the other if both entries can be read and the other is unchanged, unless that one has notes inside it, the arguments don't fit, or its file can't hold a character.
+- Every pair ends with the same wording in both apps, or else is a conflict, and never both.
+- A copy has the other app's very characters and placeholders. It takes the same arguments as the entry that it replaces, or as that app's English entry as the run leaves it, or else is a new English entry.
+- The agreed wording becomes what both apps now share. A conflict keeps its old one, and a pair that both apps removed or that's no longer a pair has none. The file that records it reads back the same.
+- The pairs are the listed ones, the look-alikes that were synced before, and the new look-alikes that aren't in doubt.
+- Given the entries and agreed wording that a run left, a second run chooses the same pairs, copies nothing, and writes neither an app's file nor the agreed wording.
+- Nothing is saved until every language has been read and worked out. Then each changed file is saved as planned, and a language's agreed wording comes last, and only if its apps' files were saved.
 
-Two rules are checked on every call, before anything is saved, and the proofs rest on them:
-- Each converted message is read back, and has to have the same characters and the same placeholders in the same places.
-- Each file that Python edits is read back, and has to hold the intended changes and the same other entries.
+Proved for a message:
+- Converted there and back, it has the same characters, tone marks included, and the same placeholders in the same places, with the same positions. Only a placeholder's spelling and Android's escapes and quoting can differ.
+- The reader drops and misreads nothing in a text that it accepts. Both of these are judged by a separate statement of the platforms' rules, in src/meaning.stet and `shown` in src/escapes.stet.
+- Whatever that statement says, an iOS text comes back with the same non-ASCII characters in the same order, and one with no `%` comes back exactly.
 
-The rest is only tested: reading the files, escapes and placeholders, telling whether two texts are the same wording, choosing the pairs, writing the lists and the agreed wording, keeping a file's comments and layout, that a whole second run changes no file, and surviving a crash, a power cut or two runs at once. Android's and Apple's own tools weren't used in the tests.
+Two things are checked on every call, before anything is saved, and the proofs about a run rest on them:
+- Each converted message is read back, and has to be accepted and have the same wording.
+- Each file that Python edits is read back. It has to hold the intended changes and the same other entries, with the same ones translatable, and a property list has to stay binary or XML.
+
+The rest is only tested:
+- That Python reads every letter of a file, and keeps its comments and layout.
+- That valid messages are accepted and unsafe ones refused, and that the two checks above pass.
+- Which texts are the same wording, and that an app keeps its own size of integer or comma.
+- Reading pairs.txt, which folder each file is in, the lists and the exit code, and that a second run leaves the lists as they are.
+- Surviving a crash, a power cut or two runs at once.
+
+src/plan.tests also compares whole runs with a simple model. Android's and Apple's own tools weren't used, so nothing shows that the stated rules are just theirs.
 
 If someone saves a file during a run, the run stops and doesn't replace it, unless the save comes in the instant between the last check and the replacement.
