@@ -54,6 +54,13 @@ test "tags inside a property list's string aren't taken for plain text" {
   expect Formats.read_plist(plist(["<key>a</key><string>x <b>y</b></string>"]))[0].shape == :other
 }
 
+const note_tag = `<g xmlns="urn:oasis:names:tc:xliff:document:1.2">`
+
+test "the words before a note in a property list's string are kept" {
+  expect Formats.read_plist(plist(["<key>a</key><string>Paid to {note_tag}%@</g> today</string>"]))
+    == [Entry { name: "a", text: "Paid to %@ today", shape: :annotated }]
+}
+
 test "a binary property list is read" {
   expect Formats.read_plist(binary_plist())
     == [Entry { name: "pay", text: "Sanwó" }, Entry { name: "n", text: "", shape: :other }]
