@@ -155,13 +155,24 @@ test "a binary property list stays binary" {
 
 // The ways that a file can write a character. Nothing can be proved about Python's reading, and the
 // check after an edit uses the same reader, so here the files are written by hand.
-type Notation = bare | decimal | hex | cdata | after_comment
+type Notation =
+  | bare
+  | decimal
+  | hex
+  | cdata
+  | after_comment
+  | after_instruction
+  | in_note
+  | in_markup
 
 fn Notation.write(self, char: Char) -> Text {
   match self {
     :bare if char is not '<' | '>' | '&' | '\r' => "{char}"
     :cdata if char != '\r' => "<![CDATA[{char}]]>"
     :after_comment => "<!-- ọ -->&#{Int(char)};"
+    :after_instruction => "<?editor ọ?>&#{Int(char)};"
+    :in_note => "{note_tag}&#{Int(char)};</g>"
+    :in_markup => "<b>&#{Int(char)};</b>"
     :hex => "&#x{Int(char).hex(1)};"
     else => "&#{Int(char)};"
   }
@@ -183,11 +194,12 @@ test "both readers give every letter and mark, however the file writes it" (
 
   (android, ios) = (
     resources(["<string name=\"a\">{xml}</string>"]),
-    plist(["<key>a</key><string>{xml}</string>"]),
+    plist(["<key>{xml}</key><string>{xml}</string>"]),
   )
   expect Formats.read_resources(if is_utf16 { utf16(android) } else { copy android.bytes })[0].text
     == text
-  expect Formats.read_plist(if is_utf16 { utf16(ios) } else { copy ios.bytes })[0].text == text
+  entry = Formats.read_plist(if is_utf16 { utf16(ios) } else { copy ios.bytes })[0]
+  expect (entry.name, entry.text) == (text, text)
 }
 
 // With a DOCTYPE that it can't fetch, plistlib passes over an entity that it doesn't know.
