@@ -26,14 +26,15 @@ def read_resources(file):
 def read_plist(file):
     entries = load_plist(file).entries
     if is_binary(file):
-        shapes = [Shape.plain] * len(entries)
-    else:
-        # plistlib drops part of a string that has tags inside, and doesn't say so.
-        shapes = [shape_of(value) for value in elements_of(top_dict(parse_xml(file)))[1::2]]
+        return [
+            Entry(key, value, Shape.plain) if isinstance(value, str) else Entry(key, "", Shape.other)
+            for key, value in entries
+        ]
 
+    # plistlib drops the text before a tag inside a key or a string, and doesn't say so.
     return [
-        Entry(key, value, shape) if isinstance(value, str) else Entry(key, "", Shape.other)
-        for (key, value), shape in zip(entries, shapes, strict=True)
+        Entry(key, text_of(element), shape_of(element)) if isinstance(value, str) else Entry(key, "", Shape.other)
+        for (key, element), (_, value) in zip(keyed_elements(top_dict(parse_xml(file))), entries, strict=True)
     ]
 
 
@@ -63,7 +64,7 @@ def edit_plist(file, edits):
     root = parse_xml(file)
     editor = XmlEditor(file, root)
     parent = top_dict(root)
-    elements = dict(zip((key for key, _ in values.entries), elements_of(parent)[1::2], strict=True))
+    elements = dict(keyed_elements(parent))
     added = []
     for name, text in edits:
         if name in elements:
@@ -97,6 +98,11 @@ def is_string_resource(element):
 
 def elements_of(parent):
     return [child for child in parent if child.tag is not ElementTree.Comment]
+
+
+def keyed_elements(dictionary):
+    inside = elements_of(dictionary)
+    return [(text_of(key), value) for key, value in zip(inside[::2], inside[1::2], strict=True)]
 
 
 def text_of(element):
