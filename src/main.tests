@@ -1,7 +1,9 @@
 // These tests run the real main, and the real Python, on a simulated machine.
+import file_details
 import sim
 import server/scenarios {
-  CommandResult, check_concurrent, power_loss, read_file, remove_file, run_command, write_file,
+  CommandResult, check_concurrent, main_host, power_loss, read_file, remove_file, run_command,
+  write_file,
 }
 import ./formats { Formats }
 import ./samples { plist, resources }
@@ -137,6 +139,24 @@ test "pairs.txt and the English files have to exist" with scenarios {
     remove_file(path)
     stderr = "string-sync: {path}: no such file or folder\n"
     expect run_command(sync) == CommandResult { exit_code: 2, stderr }
+  })
+}
+
+fn link(at: Path, target: Path) {
+  main_host().edit_disk(disk => {
+    with Fs, Disk, FileInfo, FileControl = edit disk {
+      file_details.make_symlink(target, at) catch e { panic("{e}") }
+    }
+  })
+}
+
+test "Igbo doesn't replace English when its folder is a link to English's" with scenarios {
+  with_apps(() => {
+    link("ios/ig.lproj", "en.lproj")
+    _ = run_command(sync)
+    write_file("res/values-ig/strings.xml", android_file("Kwụọ", "Ziga %s"))
+    _ = run_command(sync)
+    expect read_file(ios_en) == ios_file("Pay", "Sent to %@")
   })
 }
 
