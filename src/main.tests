@@ -1,11 +1,14 @@
 // These tests run the real main, and the real Python, on a simulated machine.
 import file_details
 import sim
+import system
 import server/scenarios {
   CommandResult, check_concurrent, main_host, power_loss, read_file, remove_file, run_command,
   write_file,
 }
 import ./formats { Formats }
+import ./language { Language }
+import ./platform { Platform }
 import ./samples { plist, resources }
 
 const sync = "res ios sync"
@@ -157,6 +160,46 @@ test "Igbo doesn't replace English when its folder is a link to English's" with 
     write_file("res/values-ig/strings.xml", android_file("Kwụọ", "Ziga %s"))
     _ = run_command(sync)
     expect read_file(ios_en) == ios_file("Pay", "Sent to %@")
+  })
+}
+
+fn folder_name(platform: Platform, language: Language) -> Text {
+  if platform is :android { language.android_folder } else { "{language.code}.lproj" }
+}
+
+test "a language's folder can be a link, unless another language has the same folder"
+    with scenarios {
+  scenarios.run(main, autostart: false, () => {
+    (platform, linked, shared_with) = (each(Platform.all), each(Language.all), each(Language.all))
+    is_shared = shared_with != linked
+    target = if is_shared { folder_name(platform, shared_with) } else { "elsewhere" }
+    top: Path = if platform is :android { "res" } else { "ios" }
+
+    write_file("sync/pairs.txt", "")
+    for language in Language.all {
+      for side in Platform.all {
+        folder = if (side, language) == (platform, linked) {
+          target
+        } else {
+          folder_name(side, language)
+        }
+
+        match side {
+          :android => write_file("res/{folder}/strings.xml", android_file("Pay", "Sent"))
+          :ios => write_file("ios/{folder}/Localizable.strings", ios_file("Pay", "Sent"))
+        }
+      }
+    }
+
+    link("{top}/{folder_name(platform, linked)}", system.any_path(target))
+    before = every_file()
+    result = run_command(sync)
+    if is_shared {
+      expect result.exit_code == 2 and result.stderr.contains("are the same folder")
+      expect every_file() == before
+    } else {
+      expect result.exit_code == 0
+    }
   })
 }
 
