@@ -29,5 +29,5 @@
 - Both English files have to exist. Another language's file is created when there's something to put in it.
 - New entries go at the end. An XML file keeps its other bytes and its encoding, and a binary property list stays binary.
 - Only the one file in each folder is read, so a name that pairs.txt adds mustn't be defined in another of Android's files.
-- A link inside an app's folder can't lead out of that folder, and a file that's a link isn't written.
+- A link inside an app's folder can't lead out of that folder, and a file that's a link isn't written. If a link gives two languages one folder, the run stops before it saves anything.
 - A second run on the same third folder waits for the first.

@@ -37,6 +37,7 @@ fn make_plan(project: Project) -> Plan {
   }
 
   listed = project.read_pairs()
+  project.check_folders_differ()
   Plan.new(listed, Language.all.map(language => project.load(language)))
 }
 

@@ -38,6 +38,20 @@ pub fn Project.read_pairs(self) -> Pairs {
   }
 }
 
+// A link can give two languages one folder, where a copy for one would replace the other's wording.
+pub fn Project.check_folders_differ(self) {
+  for platform in Platform.all {
+    folders = Language.all.map(language => @app_folder(platform, language))
+    for at, folder in folders {
+      for earlier in folders[..at] {
+        if io.is_same_file(earlier, folder) {
+          fail BadFile { message: "{earlier} and {folder} are the same folder" }
+        }
+      }
+    }
+  }
+}
+
 // One language's files as they were read. An app's is none if it has no such file yet.
 pub data Loaded { language: Language, edition: Edition, snapshots: Both<Snapshot> }
 
