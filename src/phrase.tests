@@ -12,6 +12,16 @@ test "an escaped percent sign still starts a placeholder" {
   expect converted(`\u0025s`, :android) == "%1$@"
 }
 
+test "a link or a percentage isn't rewritten as a placeholder" {
+  (text, from) = each(
+    ("https://kudi.example/?q=send%20funds", Platform.android),
+    ("mailto:help@kudi.example?subject=My%20invoice", Platform.ios),
+    ("Get 5%discount", Platform.android),
+  )
+
+  expect Phrase.parse(text, from) fails Untranslatable { .. }
+}
+
 // A binary property list can hold one.
 test "a control character goes there and back" {
   expect converted("a\u{2}", :ios) == `a\u0002`
