@@ -22,6 +22,39 @@ test "a link or a percentage isn't rewritten as a placeholder" {
   expect Phrase.parse(text, from) fails Untranslatable { .. }
 }
 
+test "any link or percentage is either copied as it is or refused" {
+  var texts = List<Text>()
+  for word in "abcdefghijklmnopqrstuvwxyz".char_list().map(letter => "{letter}ee")
+      + ["llid", "zulu", "fún", "s\u{323}e", "f4", "500fee"] {
+    for sign in ["%", "%+", "%-", "%,"] { texts.push("Get 10{sign}{word} today") }
+    for code in 0x20..0x7f {
+      for escape in ["%{code.hex(2).lower_ascii()}", "%{code.hex(2).upper_ascii()}"] {
+        for query in ["to{escape}{word}", "{escape}{word}", "{word}{escape}"] {
+          texts.push("https://kudi.example/?q={query}")
+        }
+      }
+    }
+  }
+
+  from = each(Platform.all)
+  for text in texts {
+    phrase = Phrase.parse(text, from) catch _ { continue }
+    expect phrase.converted(from.other()).text == text
+  }
+}
+
+test "a placeholder can touch a word, and one with a number always can" {
+  (android, ios) = each(
+    ("%dh%02dm", "%1$lldh%2$02lldm"),
+    ("+234%s’s", "+234%1$@’s"),
+    ("N%.2fk", "N%1$.2fk"),
+    ("(%2d:%3d)", "(%1$2lld:%2$3lld)"),
+    ("5%1$dx a%2$20fb", "5%1$lldx a%2$20fb"),
+  )
+
+  expect converted(android, :android) == ios
+}
+
 // A binary property list can hold one.
 test "a control character goes there and back" {
   expect converted("a\u{2}", :ios) == `a\u0002`
