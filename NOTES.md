@@ -20,7 +20,7 @@
 - Android's comma for thousands and iOS's integer sizes aren't wording, so changing one in one app changes nothing in the other.
 - An empty string is wording, and is copied.
 - A message with no placeholders keeps its percent signs as they are, and gets `formatted="false"` on Android if one stands alone. In a message with placeholders, a lone one is a conflict.
-- A percent sign straight before a letter, as in `5%off`, is taken for a placeholder. One before a space isn't.
+- A percent sign straight before a letter is taken for a placeholder, and one before a space isn't. But it's a conflict if it has no number and looks like a percentage that runs into a word, as in `5%discount`, or like a link's escape that touches one, as in `send%20funds` or `%2dm`.
 - An entry with `<xliff:g>` or a comment inside can be copied from. A change that would rewrite it is a conflict.
 - A paired entry is a conflict if it has markup such as `<b>`, refers to another resource, isn't a string, or is in its file twice. So is a control character on its way to an XML property list.
 - A new translation is a conflict if the app that would get it has no English entry for it.

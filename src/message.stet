@@ -65,6 +65,7 @@ pub table Problem     | reason: Str {
   mixed_numbering     | "only some of its placeholders are numbered"
   mixed_kinds         | "it uses one argument as two kinds of value"
   lone_percent        | "it has placeholders, and a % that isn't doubled"
+  could_be_text       | "a % in it may be part of a link or a percentage. If it's a placeholder, number it"
 }
 
 const digits = ascii_set("0123456789")
@@ -90,11 +91,17 @@ pub fn Message.parse(source: Str, platform: Platform) -> Message {
       if part is :placeholder(each) { each.is_valid() and each.spelling.suits(platform, each.kind) }
     }
 
-    parts.push(:text(read_text(edit scanner, edit has_lone_percent)))
+    text = read_text(edit scanner, edit has_lone_percent)
+    parts.push(:text(text))
     if scanner.is_at_end() { break }
 
+    from_percent = scanner.rest
     (placeholder, is_numbered) =
       read_placeholder(edit scanner, platform, unnumbered + 1) else fail Problem.unknown_placeholder
+    if not is_numbered and could_be_text(text, from_percent, scanner.rest) {
+      fail Problem.could_be_text
+    }
+
     parts.push(:placeholder(placeholder))
     if is_numbered { numbered += 1 } else { unnumbered += 1 }
   }
@@ -148,6 +155,21 @@ fn read_text(edit scanner: scan.Scanner, edit has_lone_percent: Bool) -> Text {
 fn starts_placeholder(text: Str) -> Bool {
   text.starts_with("%")
     and text.get(text.bytes.skip(1, modifiers)) is some('a'..='z' | 'A'..='Z' | '@')
+}
+
+// Whether what reads as a placeholder looks like an escape in a link, as in "send%20funds", or a
+// percentage, as in "5%discount". Converting one of those would garble it.
+fn could_be_text(before: Str, from_percent: Str, after: Str) -> Bool {
+  (previous, next) =
+    (before.last_bytes(4).char_list().last(), after.first_bytes(4).char_list().first())
+  is_escape = from_percent.bytes is ['%', '2'..='9', '0'..='9' | 'a'..='f', ..]
+  (is_escape and (is_in_word(previous) or is_in_word(next)))
+    or (previous is some('0'..='9') and is_in_word(next))
+}
+
+fn is_in_word(char: Char?) -> Bool {
+  char is some(each)
+    and (unicode.is_letter(each) or each.is_digit() or unicode.category(each) is :nonspacing_mark)
 }
 
 // Also returns whether the placeholder has a number. If it hasn't, its position is `next`.
