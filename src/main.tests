@@ -214,6 +214,21 @@ test "the files can have other names, and unpaired entries are counted" with sce
   })
 }
 
+test "a key that ends in a space is paired by finishing its line in unpaired.txt" with scenarios {
+  with_apps(() => {
+    write_file(android_en, android_file("Pay", `Sent to %s</string><string name="sum">Amount`))
+    ios = ios_file("Pay", "Sent to %@</string><key>Amount: </key><string>Amount")
+    write_file(ios_en, ios)
+    expect run_command(sync).exit_code == 0
+
+    list = read_file("sync/unpaired.txt") else panic("the run wrote it")
+    line = list.lines().last() else panic("the key is listed")
+    write_file("sync/pairs.txt", "sent = done\nsum {line}\n")
+    expect run_command(sync) == CommandResult { stdout: summary() }
+    expect read_file(ios_en) == ios
+  })
+}
+
 fn edit_both_apps() {
   write_file(android_ha, android_file("Biya yanzu", "An tura wa %s"))
   write_file(ios_ha, ios_file("Biya", "Ga %1$@"))
