@@ -54,3 +54,36 @@ test "the unpaired list can be pasted into pairs.txt" {
   expect unpaired_summary(Pairs.parse(listed), catalogs()) == "Unpaired: 1 on Android, 1 on iOS\n"
   expect unpaired_summary(Pairs.parse(listed + list), catalogs()) == ""
 }
+
+const key_scraps: List<Text> = [
+  "a",
+  "ọ",
+  " ",
+  "\t",
+  "\n",
+  "\r",
+  "\u{a0}",
+  "\"",
+  "\\",
+  "=",
+  "#",
+  "%@",
+]
+
+test "every key is listed on one line, which pairs.txt reads as that key" (picks: List<u8>) {
+  key = picks.map(pick => key_scraps[Int(pick) % key_scraps.size]).join("")
+  android = Catalog.parse(:android, resources([]))
+  ios = Catalog.parse(:ios, plist(["<key>{key.replace("\r", "&#13;")}</key><string>A</string>"]))
+  english = Both { android, ios }
+
+  list = unpaired_list(Pairs.parse(""), english)
+  expect unpaired_summary(Pairs.parse(list), english) == ""
+
+  line = "name {list.lines()[3]}"
+  expect Pairs.parse(line).list == [Both<Text> { android: "name", ios: key }]
+
+  var agreed = Agreed {}
+  agreed.wordings[Both { android: "name", ios: key }] = "A"
+  steps = Edition { catalogs: english, agreed }.synced(Pairs.parse(line), none).steps
+  expect conflict_list(:english, steps).lines()[2] == line
+}
