@@ -43,6 +43,8 @@ Names that differ only in case and in `_ . -` or spaces, such as `send_money` an
     # One side is blank for an entry that only one app should have.
     widget_title =
     = siri.hint
+    # A key with a space at either end, a line break or an opening quote is a JSON string.
+    amount_label = "Amount: "
 
 To add a message, write it in one app and list its pair. Entries with no partner are listed in unpaired.txt.
 

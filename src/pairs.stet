@@ -1,4 +1,5 @@
 // Which Android name goes with which iOS key.
+import json
 import ./phrase
 import ./platform { Both, Platform }
 
@@ -24,6 +25,7 @@ pub table Problem | reason: Str {
   not_a_pair      | "expected ANDROID_NAME = IOS_KEY"
   bad_name        | "an Android name has only letters, digits, _ and ., and doesn't start with a digit"
   bad_key         | "the iOS key has a control character"
+  bad_quotes      | "an iOS key that starts with a quote has to be a JSON string"
   repeated        | "an earlier line has the same name or key"
 }
 
@@ -43,11 +45,12 @@ pub fn Pairs.parse(text: Str) -> Pairs {
 
 fn Pairs.add_line(edit self, line: Str) {
   (before, some(after)) = line.cut('=') else fail Problem.not_a_pair
-  (name, key) = (before.trim(), after.trim())
+  (name, spelled) = (before.trim(), after.trim())
   if not is_resource_name(name) { fail Problem.bad_name }
+  key = read_key(spelled)
   if not phrase.fits_in_xml(key) { fail Problem.bad_key }
 
-  is_new = match (name, key) {
+  is_new = match (name, spelled) {
     ("", "") => fail Problem.not_a_pair
     (_, "") => @taken.android.add(name)
     ("", _) => @taken.ios.add(key)
@@ -55,6 +58,18 @@ fn Pairs.add_line(edit self, line: Str) {
   }
 
   if not is_new { fail Problem.repeated }
+}
+
+fn read_key(spelled: Str) -> Text {
+  if not spelled.starts_with("\"") { return spelled }
+  json.decode_strict<Text>(spelled) catch _ { fail Problem.bad_quotes }
+}
+
+// An iOS key as pairs.txt needs it. A key can be any text, such as "Amount: ".
+pub fn spell_key(key: Str) -> Text {
+  is_plain =
+    key != "" and key == key.trim() and not key.starts_with("\"") and not key.has_controls()
+  if is_plain { key } else { json.quote(key) }
 }
 
 // A name in this file may be added to the app, whose build would refuse a bad one.

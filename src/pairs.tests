@@ -17,6 +17,9 @@ test "a bad line is reported with its number" {
     ("send title = a", Problem.bad_name),
     ("2fa = a", Problem.bad_name),
     ("a = \u{1}", Problem.bad_key),
+    (`a = "\u0001"`, Problem.bad_key),
+    (`a = "Hi" there`, Problem.bad_quotes),
+    (`other = "Pay"`, Problem.repeated),
     ("pay = other", Problem.repeated),
     ("other = Pay", Problem.repeated),
     ("pay =", Problem.repeated),

@@ -4,7 +4,7 @@ import json
 import ./catalog { Catalog, Slot }
 import ./edition { Step }
 import ./language { Language }
-import ./pairs { Pairs }
+import ./pairs { Pairs, spell_key }
 import ./platform { Both, Platform }
 import ./standing { Conflict, Obstacle }
 
@@ -27,7 +27,7 @@ pub fn conflict_list(language: Language, steps: [Step]) -> Text {
   // The pairs can come in another order on the next run, once some are on record.
   for step in conflicts.sorted_by(step => step.pair.android[..]) {
     :conflict(conflict) = step.outcome else panic("only conflicts were kept")
-    list.add("\n{step.pair.android} = {step.pair.ios}\n")
+    list.add("\n{step.pair.android} = {spell_key(step.pair.ios)}\n")
     list.add("  {explanation(conflict)}\n")
     list.add("  Android: {shown(step.standing.slots.android)}\n")
     list.add("  iOS:     {shown(step.standing.slots.ios)}\n")
@@ -69,7 +69,7 @@ pub fn unpaired_list(pairs: Pairs, english: Both<Catalog>) -> Text {
   for side in Platform.all {
     for name in pairs.unpaired(side, english.on(side).translatable_names) {
       list.add("\n# {shown(english.on(side).get(name))}\n")
-      list.add(if side is :android { "{name} =\n" } else { "= {name}\n" })
+      list.add(if side is :android { "{name} =\n" } else { "= {spell_key(name)}\n" })
     }
   }
 
