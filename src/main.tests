@@ -249,6 +249,33 @@ test "whatever interrupts a run, both edits reach both apps" with scenarios {
   })
 }
 
+fn chmod(path: Path, mode: Int) {
+  main_host().edit_disk(disk => {
+    with Fs, Disk, FileInfo, FileControl = edit disk {
+      file_details.chmod(path, mode) catch e { panic("{e}") }
+    }
+  })
+}
+
+test "two different edits after a run that failed halfway are a conflict" with scenarios {
+  with_apps(() => {
+    // Android's file is saved, and then iOS's can't be, since its folder is read-only.
+    edit_both_apps()
+    chmod("ios/ha.lproj", 0o555)
+    expect run_command(sync).exit_code == 3
+    expect read_file(android_ha) == android_file("Biya yanzu", "Ga %1$s")
+
+    // Both apps say "Ga". One engineer goes back to the old wording, and another writes a third.
+    chmod("ios/ha.lproj", 0o755)
+    write_file(ios_ha, ios_file("Biya", "An tura wa %@"))
+    write_file(android_ha, android_file("Biya yanzu", "Zuwa %s"))
+    stdout = summary(hausa: "1 conflict, 0 copied to Android, 1 copied to iOS")
+    expect run_command(sync) == CommandResult { exit_code: 1, stdout }
+    expect read_file(android_ha) == android_file("Biya yanzu", "Zuwa %s")
+    expect read_file(ios_ha) == ios_file("Biya yanzu", "An tura wa %@")
+  })
+}
+
 test "two runs at once act as if one ran after the other" with scenarios {
   set_time_limit(180s)
   with_apps(() => {
