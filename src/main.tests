@@ -6,7 +6,7 @@ import server/scenarios {
   CommandResult, check_concurrent, main_host, power_loss, read_file, remove_file, run_command,
   write_file,
 }
-import ./formats { Formats }
+import ./formats { Entry, Formats }
 import ./language { Language }
 import ./platform { Platform }
 import ./samples { plist, resources }
@@ -273,6 +273,115 @@ test "two different edits after a run that failed halfway are a conflict" with s
     expect run_command(sync) == CommandResult { exit_code: 1, stdout }
     expect read_file(android_ha) == android_file("Biya yanzu", "Zuwa %s")
     expect read_file(ios_ha) == ios_file("Biya yanzu", "An tura wa %@")
+  })
+}
+
+type LaterEdit = no_edit | old_wording | new_wording | own_wording | removal
+
+// One entry's story. It starts as `old_wording`, is changed to "New" in `source`, and gets `later`
+// edits after a run has been killed.
+data Story { old_wording: Text?, source: Platform, later: Both<LaterEdit> }
+
+fn every_story() -> List<Story> {
+  var stories = List<Story>()
+  for old_wording in [some("Old"), none] {
+    for source in Platform.all {
+      for android in LaterEdit.all {
+        for ios in LaterEdit.all {
+          stories.push(Story { old_wording, source, later: Both { android, ios } })
+        }
+      }
+    }
+  }
+
+  stories
+}
+
+fn Story.edited(self, side: Platform, current: Text?) -> Text? {
+  match @later.on(side) {
+    :no_edit => current
+    :old_wording => @old_wording
+    :new_wording => "New"
+    :own_wording => side.title
+    :removal => none
+  }
+}
+
+// Each entry is named for its place in the list.
+fn write_english(side: Platform, texts: [Text?]) {
+  var lines = List<Text>()
+  for at, entry in texts {
+    text = entry else continue
+    lines.push(match side {
+      :android => "<string name=\"e{at}\">{text}</string>"
+      :ios => "<key>e{at}</key><string>{text}</string>"
+    })
+  }
+
+  match side {
+    :android => write_file(android_en, resources(lines))
+    :ios => write_file(ios_en, plist(lines))
+  }
+}
+
+fn read_english(count: Size) -> Both<List<Text?>> {
+  android = Formats.read_resources(read_file(android_en) else panic("it was written"))
+  ios = Formats.read_plist(read_file(ios_en) else panic("it was written"))
+  Both { android: texts_of(android, count), ios: texts_of(ios, count) }
+}
+
+fn texts_of(entries: [Entry], count: Size) -> List<Text?> {
+  List.filled_by(count, at => entries.first_where(entry => entry.name == "e{at}")?.text)
+}
+
+// Returns false if the run ended before it got that far.
+fn kill_a_run(at_operation: Int) -> Bool {
+  sim.pause_at_file_operation(at_operation, 1m, () => run_command(sync), sim.kill).1 is not none
+}
+
+test "wherever a run is killed, no edit that follows is overwritten or goes unlisted"
+    with scenarios {
+  set_time_limit(300s)
+  scenarios.run(main, autostart: false, () => {
+    stories = every_story()
+    edited_sides = each<List<Platform>>([], [:android], [:ios], [:android, :ios])
+    write_file("sync/pairs.txt", List.filled_by(stories.size, at => "e{at} = e{at}\n").join(""))
+    var operation = 1
+    loop {
+      for side in Platform.all { write_english(side, stories.map(story => story.old_wording)) }
+      expect run_command(sync).exit_code == 0
+      for side in Platform.all {
+        write_english(side, stories.map(story => {
+          if story.source == side { "New" } else { story.old_wording }
+        }))
+      }
+
+      if not kill_a_run(operation) { break }
+      left = read_english(stories.size)
+      for side in edited_sides {
+        texts = List.filled_by(stories.size, at => stories[at].edited(side, left.on(side)[at]))
+        write_english(side, texts)
+      }
+
+      // The run that should finish the job is killed too.
+      edited = read_english(stories.size)
+      _ = kill_a_run(operation)
+      exit_code = run_command(sync).exit_code
+      synced = read_english(stories.size)
+      list = read_file("sync/conflicts/en.txt") else panic("the run wrote it")
+      for at, story in stories {
+        was_copied = left.android[at] == left.ios[at]
+        last_shared: Text? = if was_copied { "New" } else { story.old_wording }
+        for side in Platform.all {
+          expect edited.on(side)[at] == last_shared or synced.on(side)[at] == edited.on(side)[at]
+        }
+
+        expect list.contains("\ne{at} = e{at}\n") == (synced.android[at] != synced.ios[at])
+        if edited_sides.is_empty() { expect synced.android[at] == "New" and exit_code == 0 }
+      }
+
+      operation += 1
+    }
   })
 }
 
