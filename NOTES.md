@@ -30,4 +30,5 @@
 - New entries go at the end. An XML file keeps its other bytes and its encoding, and a binary property list stays binary.
 - Only the one file in each folder is read, so a name that pairs.txt adds mustn't be defined in another of Android's files.
 - A link inside an app's folder can't lead out of that folder, and a file that's a link isn't written. If a link gives two languages one folder, the run stops before it saves anything.
+- An interrupted run leaves a note of what it was copying, such as agreed/ha.unfinished.json. If the file that it was copying to has changed since, those pairs are conflicts until both apps match. Their rows in agreed/ have no wording meanwhile.
 - A second run on the same third folder waits for the first.

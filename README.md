@@ -33,7 +33,9 @@ To settle a conflict, edit either app so that the two match, and run it again.
 | Second | Localizable.strings in en.lproj, ha.lproj, ig.lproj and yo.lproj. `--plist NAME` chooses another file. It has to be an XML or binary property list, and not `"key" = "value";` lines |
 | Third | Your pairs.txt, which may be empty. The command writes agreed/, conflicts/ and unpaired.txt here. Commit agreed/ along with the apps' files, and use a separate folder for each `--xml` and `--plist` |
 
-It exits with 0 if there are no conflicts, and 1 if there are some. 2 means that it couldn't start, or couldn't read or edit a file, and has saved nothing. 3 means that a write failed, so run it again before you edit anything.
+It exits with 0 if there are no conflicts, and 1 if there are some. 2 means that it couldn't start, or couldn't read or edit a file, and has saved nothing. 3 means that a write failed.
+
+After a run that failed or was killed, run it again before you edit anything, and it finishes the job. If you edit first, nothing is lost, but an entry that it was copying may become a conflict.
 
 ## Pairs
 Names that differ only in case and in `_ . -` or spaces, such as `send_money` and `sendMoney`, pair by themselves. List the others in pairs.txt:

@@ -3,9 +3,13 @@
 import json { Json }
 import ./platform { Both }
 
-pub data Agreed { wordings: Map<Both<Text>, Text> = Map() }
+pub type LastAgreed =
+  | wording(Text)
+  | unknown  // A run was interrupted while it copied the pair, so either side could be the newer.
 
-data Row { android: Text, ios: Text, wording: Text }
+pub data Agreed { wordings: Map<Both<Text>, LastAgreed> = Map() }
+
+data Row { android: Text, ios: Text, wording: Text? }
 data Saved { pairs: List<Row> }
 Saved is Json { is_saved = true }
 
@@ -13,10 +17,19 @@ pub data Damaged { reason: Text }
 
 spec fn Row.pair(self) -> Both<Text> { Both { android: @android, ios: @ios } }
 
+fn Row.agreed(self) -> LastAgreed {
+  if @wording is some(text) { :wording(text) } else { :unknown }
+}
+
+fn Row.of(pair: Both<Text>, agreed: LastAgreed) -> Row {
+  wording: Text? = if agreed is :wording(text) { text } else { none }
+  Row { android: pair.android, ios: pair.ios, wording }
+}
+
 // Whether the rows have each pair on record once, with its wording, and nothing else.
 spec fn Agreed.is_listed_by(self, rows: [Row]) -> Bool {
   rows.all_distinct(row => row.pair())
-    and (every row in rows { @wordings.get(row.pair()) == row.wording })
+    and (every row in rows { @wordings.get(row.pair()) == row.agreed() })
     and every pair, _ in @wordings { rows.any(row => row.pair() == pair) }
 }
 
@@ -49,7 +62,7 @@ fn Agreed.of_rows(rows: [Row]) -> Agreed {
 
     pair = Both { android: row.android, ios: row.ios }
     if agreed.wordings.has(pair) { fail Damaged { reason: "it lists {row.android} twice" } }
-    agreed.wordings[pair] = row.wording
+    agreed.wordings[pair] = row.agreed()
   }
 
   agreed
@@ -59,7 +72,7 @@ fn Agreed.of_rows(rows: [Row]) -> Agreed {
 pub fn Agreed.file(self) -> Text {
   claim @is_saved_in(result)
 
-  var rows = @wordings.map((pair, wording) => Row { android: pair.android, ios: pair.ios, wording })
+  var rows = @wordings.map((pair, agreed) => Row.of(pair, agreed))
   rows.sort_by(row => row.android[..])
   prove @is_listed_by(rows)
   saved = Saved { pairs: rows }

@@ -1,13 +1,18 @@
-test "a record reads back" (wordings: Map<Both<Text>, Text>) {
+test "a record reads back" (wordings: Map<Both<Text>, LastAgreed>) {
   expect Agreed.parse(Agreed { wordings }.file()) == Agreed { wordings }
 }
 
 test "a record is sorted, and easy to read" {
   var agreed = Agreed {}
-  agreed.wordings[Both { android: "send", ios: "a" }] = "Aika kuɗi"
-  agreed.wordings[Both { android: "pay", ios: "b" }] = "Biya %1$s"
+  agreed.wordings[Both { android: "send", ios: "a" }] = :wording("Aika kuɗi")
+  agreed.wordings[Both { android: "pay", ios: "b" }] = :wording("Biya %1$s")
   expect agreed.file().lines().filter(line => line.contains("wording")).map(line => line.trim())
     == [`"wording": "Biya %1$s"`, `"wording": "Aika kuɗi"`]
+}
+
+test "a row with no wording is a pair whose wording is unknown" {
+  file = `{"pairs":[{"android":"a","ios":"b"}]}`
+  expect Agreed.parse(file).wordings.get(Both { android: "a", ios: "b" }) == :unknown
 }
 
 test "a damaged record isn't taken for an empty one" {

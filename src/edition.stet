@@ -1,5 +1,5 @@
 // Syncs one language.
-import ./agreed { Agreed }
+import ./agreed { Agreed, LastAgreed }
 import ./catalog { Catalog, Slot }
 import ./pairs { Candidates, Pairs, are_chosen_again }
 import ./phrase { Phrase, meaning_of }

@@ -99,7 +99,7 @@ spec fn Synced.records_agreement(self, before: Edition, pairs: Pairs) -> Bool {
       == if not pairs.list.has(pair) {
         none
       } else if reads_the_same(@after.catalogs, pair) {
-        entry(@after.catalogs, pair, :ios).phrase()?.wording
+        as_agreed(entry(@after.catalogs, pair, :ios))
       } else {
         before.agreed.wordings.get(pair)
       }
@@ -112,7 +112,7 @@ pub spec fn Edition.is_settled(self, pairs: Pairs, english: read Both<Catalog>?)
     not @standing(pair, english).has_edit_for(:android)
       and not @standing(pair, english).has_edit_for(:ios)
       and (not reads_the_same(@catalogs, pair)
-        or @agreed.wordings.get(pair) == entry(@catalogs, pair, :ios).phrase()?.wording)
+        or @agreed.wordings.get(pair) == as_agreed(entry(@catalogs, pair, :ios)))
   }
 }
 
@@ -125,6 +125,8 @@ pub spec fn Synced.changes_nothing_in(self, before: Edition) -> Bool {
 spec fn entry(catalogs: Both<Catalog>, pair: Both<Text>, platform: Platform) -> Slot {
   catalogs.on(platform).get(pair.on(platform))
 }
+
+spec fn as_agreed(slot: Slot) -> LastAgreed? { :wording((try slot.phrase()).wording) }
 
 spec fn english_entry(english: read Both<Catalog>?, pair: Both<Text>, platform: Platform) -> Slot? {
   if english is some(catalogs) { entry(catalogs, pair, platform) } else { none }

@@ -43,9 +43,9 @@ fn make_plan(project: Project) -> Plan {
 
 fn carry_out(plan: Plan, project: Project) {
   // The apps' files and the record are saved just as they were planned.
-  claim before Project.save(_, before, after) {
+  claim before Project.save(_, before, synced) {
     any change in plan.changes {
-      identical(change.before, before) and identical(change.synced.after, after)
+      identical(change.before, before) and identical(change.synced, synced)
     }
   }
 
@@ -54,7 +54,7 @@ fn carry_out(plan: Plan, project: Project) {
   var summary = ""
   for change in plan.changes {
     (language, steps) = (change.before.language, change.synced.steps[..])
-    project.save(change.before, change.synced.after)
+    project.save(change.before, change.synced)
     project.save_conflicts(language, report.conflict_list(language, steps))
     summary.add(report.summary(language, steps))
   }

@@ -112,7 +112,13 @@ test "a removal is a conflict until it's made in both apps" with scenarios {
 test "a file that can't be read stops the run before anything is saved" with scenarios {
   with_apps(() => {
     write_file(android_en, android_file("Pay now", "Sent to %s"))
-    path = each(ios_ha, "res/values-yo/strings.xml", "sync/agreed/ha.json", "sync/pairs.txt")
+    path = each(
+      ios_ha,
+      "res/values-yo/strings.xml",
+      "sync/agreed/ha.json",
+      "sync/agreed/ha.unfinished.json",
+      "sync/pairs.txt",
+    )
     write_file(path, "<<<<<<< HEAD")
     result = run_command(sync)
     expect result.exit_code == 2 and result.stderr.starts_with("string-sync: {path}: ")
@@ -415,6 +421,7 @@ test "an edit during a run is noticed, until the last check before the file is r
       ) else break
 
       if result.exit_code != 0 { expect read_file("sync/agreed/ha.json") == record }
+      expect read_file("sync/agreed/ha.unfinished.json") is none
       fates.push(match (result.exit_code, read_file(ios_ha) == edited) {
         (1, true) => :conflict
         (3, true) => :run_stopped

@@ -4,6 +4,7 @@ import ./platform { Both, Platform }
 pub type Disagreement =
   | both_changed
   | never_agreed  // The two differ, and there's no record to say which is newer.
+  | interrupted   // The two differ, and a run that was copying one didn't finish.
   | removed_from(Platform)
 
 pub type Decision = in_step | copy_to(Platform) | conflict(Disagreement)

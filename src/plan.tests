@@ -135,7 +135,8 @@ fn Model.record(self, language: Language) -> Agreed {
   var record = Agreed {}
   for (of_language, pair), sample in @agreed {
     if of_language == language {
-      record.wordings[Both { android: pair.android.android, ios: pair.ios.ios }] = sample.android
+      record.wordings[Both { android: pair.android.android, ios: pair.ios.ios }] =
+        :wording(sample.android)
     }
   }
 

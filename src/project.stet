@@ -3,10 +3,11 @@ import file_changes { Snapshot }
 import io
 import ./agreed { Agreed }
 import ./catalog { Catalog }
-import ./edition { Edition }
+import ./edition { Edition, Synced }
 import ./language { Language }
 import ./pairs { Pairs }
 import ./platform { Both, Platform }
+import ./unfinished { Copies, Unfinished, stamp_of }
 
 pub data Project {
   android: Path,
@@ -29,6 +30,14 @@ fn Project.app_file(self, platform: Platform, language: Language) -> Path {
 }
 
 fn Project.agreed_file(self, language: Language) -> Path { "{@sync}/agreed/{language.code}.json" }
+
+fn Project.unfinished_file(self, language: Language) -> Path {
+  "{@sync}/agreed/{language.code}.unfinished.json"
+}
+
+fn Project.stamp(self, platform: Platform, language: Language) -> Text {
+  stamp_of(io.stat(@app_file(platform, language)))
+}
 
 // The file has to exist, even if it's empty, so that a mistyped folder isn't taken for a first run.
 pub fn Project.read_pairs(self) -> Pairs {
@@ -53,7 +62,12 @@ pub fn Project.check_folders_differ(self) {
 }
 
 // One language's files as they were read. An app's is none if it has no such file yet.
-pub data Loaded { language: Language, edition: Edition, snapshots: Both<Snapshot> }
+pub data Loaded {
+  language: Language,
+  edition: Edition,
+  snapshots: Both<Snapshot>,
+  unfinished: Unfinished = Unfinished {},
+}
 
 pub fn Project.load(self, language: Language) -> Loaded {
   claim if succeeds {
@@ -63,8 +77,13 @@ pub fn Project.load(self, language: Language) -> Loaded {
 
   (android, android_snapshot) = @read_catalog(:android, language)
   (ios, ios_snapshot) = @read_catalog(:ios, language)
-  edition = Edition { catalogs: Both { android, ios }, agreed: @read_agreed(language) }
-  Loaded { language, edition, snapshots: Both { android: android_snapshot, ios: ios_snapshot } }
+  snapshots = Both { android: android_snapshot, ios: ios_snapshot }
+
+  unfinished = @read_unfinished(language)
+  stamps = Both { android: @stamp(:android, language), ios: @stamp(:ios, language) }
+  agreed = unfinished.trusted(@read_agreed(language), stamps)
+  edition = Edition { catalogs: Both { android, ios }, agreed }
+  Loaded { language, edition, snapshots, unfinished }
 }
 
 fn Project.read_catalog(self, platform: Platform, language: Language) -> (Catalog, Snapshot) {
@@ -85,24 +104,30 @@ fn Project.read_agreed(self, language: Language) -> Agreed {
   Agreed.parse(file) catch e { fail BadFile { message: "{path}: {e.reason}" } }
 }
 
-pub fn Project.save(self, before: Loaded, after: Edition) {
+fn Project.read_unfinished(self, language: Language) -> Unfinished {
+  path = @unfinished_file(language)
+  file = io.read(path) catch io.Error { reason: :missing, .. } { return Unfinished {} }
+  Unfinished.parse(file) catch e { fail BadFile { message: "{path}: {e.reason}" } }
+}
+
+pub fn Project.save(self, before: Loaded, synced: Synced) {
   // An app's file is only replaced by its own new contents, and only if it's still as it was read.
   claim before Snapshot.replace_if_unchanged(snapshot, path, file) {
     any platform: Platform {
       snapshot == before.snapshots.on(platform)
         and path == @app_file(platform, before.language)
-        and file == after.catalogs.on(platform).file
+        and file == synced.after.catalogs.on(platform).file
     }
   }
 
   // No change is left unsaved.
   claim if succeeds {
-    (after.agreed == before.edition.agreed or Project.save_agreed returned _)
+    (synced.after.agreed == before.edition.agreed or Project.save_agreed returned _)
       and every platform: Platform {
-        after.catalogs.on(platform).file == before.edition.catalogs.on(platform).file
+        synced.after.catalogs.on(platform).file == before.edition.catalogs.on(platform).file
           or any Snapshot.replace_if_unchanged(_, path, file, _) returned _ {
             path == @app_file(platform, before.language)
-              and file == after.catalogs.on(platform).file
+              and file == synced.after.catalogs.on(platform).file
           }
       }
   }
@@ -110,33 +135,87 @@ pub fn Project.save(self, before: Loaded, after: Edition) {
   // The record is saved last, and not at all if an app's file couldn't be.
   claim before Project.save_agreed(_, language, agreed) {
     language == before.language
-      and agreed == after.agreed
+      and agreed == synced.after.agreed
       and Snapshot.replace_if_unchanged never failed
   }
 
   claim before Snapshot.replace_if_unchanged(_, _, _) { Project.save_agreed never called }
 
+  // The note of an interrupted run is kept until the record has been saved.
+  claim before Project.save_unfinished(_, _, noted) {
+    noted.copies.size >= before.unfinished.copies.size or Project.save_agreed returned _
+  }
+
   // A language that hasn't changed isn't written.
-  claim if identical(after.catalogs, before.edition.catalogs)
-      and after.agreed == before.edition.agreed {
-    Snapshot.replace_if_unchanged never called and Project.save_agreed never called
+  claim if identical(synced.after.catalogs, before.edition.catalogs)
+      and synced.after.agreed == before.edition.agreed
+      and before.unfinished.copies.is_empty() {
+    Snapshot.replace_if_unchanged never called
+      and Project.save_agreed never called
+      and Project.save_unfinished never called
   }
 
   claim never uses files except [
+    files.read,
     io.make_folders,
     Snapshot.replace_if_unchanged,
     Project.save_agreed,
+    Project.save_unfinished,
   ]
 
+  var unfinished = copy before.unfinished
   for platform in Platform.all {
-    file = after.catalogs.on(platform).file
-    if file == before.edition.catalogs.on(platform).file { continue }
-
-    io.make_folders(@app_folder(platform, before.language))
-    before.snapshots.on(platform).replace_if_unchanged(@app_file(platform, before.language), file)
+    if synced.after.catalogs.on(platform).file != before.edition.catalogs.on(platform).file {
+      @save_app_file(platform, before, synced, edit unfinished)
+    }
   }
 
-  if after.agreed != before.edition.agreed { @save_agreed(before.language, after.agreed) }
+  if synced.after.agreed != before.edition.agreed or not unfinished.copies.is_empty() {
+    @save_agreed(before.language, synced.after.agreed)
+    @save_unfinished(before.language, Unfinished {})
+  }
+}
+
+// Notes the copies, and then makes them.
+fn Project.save_app_file(
+  self,
+  platform: Platform,
+  before: Loaded,
+  synced: Synced,
+  edit unfinished: Unfinished,
+) {
+  // No copy is made until it's in the note, and no earlier one drops out of it.
+  claim before Snapshot.replace_if_unchanged(_, _, _) {
+    last Project.save_unfinished(_, before.language, noted) returned _
+      and noted.copies.starts_with(old unfinished.copies)
+      and noted.copies.last() is some(copies)
+      and copies.to == platform
+      and every step in synced.steps { not step.writes_to(platform) or copies.pairs.has(step.pair) }
+  }
+
+  (language, file) = (before.language, synced.after.catalogs.on(platform).file[..])
+  stamp = @stamp(platform, language)
+  pairs = synced.steps.filter(step => step.writes_to(platform)).map(step => step.pair)
+  noted = Unfinished { copies: unfinished.copies + [Copies { to: platform, stamp, pairs }] }
+  io.make_folders(@app_folder(platform, language))
+  @save_unfinished(language, noted)
+
+  before.snapshots.on(platform).replace_if_unchanged(@app_file(platform, language), file) catch e {
+    // If the copies weren't made, a later edit to the file needn't put them in doubt.
+    if e.reason is :changed or @stamp(platform, language) == stamp {
+      @save_unfinished(language, unfinished)
+    }
+
+    fail e
+  }
+
+  unfinished = noted
+}
+
+fn Project.save_unfinished(self, language: Language, unfinished: Unfinished) {
+  if unfinished.copies.is_empty() { return io.remove(@unfinished_file(language)) }
+  io.make_folders("{@sync}/agreed")
+  io.save(@unfinished_file(language), unfinished.file())
 }
 
 // If the record had the new wording while an app still had the old, the next run would take the old

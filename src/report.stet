@@ -31,7 +31,9 @@ pub fn conflict_list(language: Language, steps: [Step]) -> Text {
     list.add("  {explanation(conflict)}\n")
     list.add("  Android: {shown(step.standing.slots.android)}\n")
     list.add("  iOS:     {shown(step.standing.slots.ios)}\n")
-    if step.standing.agreed is some(wording) { list.add("  Agreed:  {json.quote(wording)}\n") }
+    if step.standing.agreed is some(:wording(wording)) {
+      list.add("  Agreed:  {json.quote(wording)}\n")
+    }
   }
 
   list
@@ -41,6 +43,8 @@ fn explanation(conflict: Conflict) -> Text {
   match conflict {
     :disagreement(:both_changed) => "Both apps changed it. Make them match, or undo one change."
     :disagreement(:never_agreed) => "The apps have never agreed on it. Make them match."
+    :disagreement(:interrupted) =>
+      "A run was interrupted while copying it, and a file has been edited since. Make them match."
     :disagreement(:removed_from(side)) =>
       "It was removed from {side.title}. Remove it from {side.other().title} too, or put it back."
     :unusable(side, reason) => "The {side.title} entry can't be synced: {reason}."

@@ -18,8 +18,8 @@ fn catalogs() -> Both<Catalog> {
 
 test "a conflict list shows why, and each side's wording" {
   var agreed = Agreed {}
-  agreed.wordings[Both { android: "pay", ios: "Pay" }] = "Biya"
-  agreed.wordings[Both { android: "fee", ios: "Fee" }] = "Kuɗi"
+  agreed.wordings[Both { android: "pay", ios: "Pay" }] = :wording("Biya")
+  agreed.wordings[Both { android: "fee", ios: "Fee" }] = :wording("Kuɗi")
   pairs = Pairs.parse("pay = Pay\nfee = Fee\nto = To\nnew = New")
   steps = Edition { catalogs: catalogs(), agreed }.synced(pairs, none).steps
 
@@ -83,7 +83,7 @@ test "every key is listed on one line, which pairs.txt reads as that key" (picks
   expect Pairs.parse(line).list == [Both<Text> { android: "name", ios: key }]
 
   var agreed = Agreed {}
-  agreed.wordings[Both { android: "name", ios: key }] = "A"
+  agreed.wordings[Both { android: "name", ios: key }] = :wording("A")
   steps = Edition { catalogs: english, agreed }.synced(Pairs.parse(line), none).steps
   expect conflict_list(:english, steps).lines()[2] == line
 }

@@ -1,13 +1,14 @@
 // What a sync does with one pair of entries in one language.
+import ./agreed { LastAgreed }
 import ./catalog { Slot }
 import ./meaning { have_same_arguments }
-import ./merge { Disagreement }
+import ./merge { Decision, Disagreement }
 import ./phrase { Phrase, fits_in_xml, meaning_of }
 import ./platform { Both, Platform }
 
 pub data Standing {
   slots: Both<Slot>,
-  agreed: Text?,
+  agreed: LastAgreed?,
   // For a translation, the pair's English entries, which show what each app's code passes.
   english: Both<Slot>? = none,
   is_plist_binary: Bool = false,
@@ -25,10 +26,10 @@ pub type Outcome = in_step | write(Platform, Phrase) | conflict(Conflict)
 pub fn Standing.wording(self, platform: Platform) -> Text? { @slots.on(platform).phrase()?.wording }
 
 // Whether an entry is just as the last sync left it, so that replacing it loses nobody's work.
-pub spec fn is_untouched(slot: Slot, agreed: Text?) -> Bool {
+pub spec fn is_untouched(slot: Slot, agreed: LastAgreed?) -> Bool {
   match slot {
     :absent => agreed is none
-    :plain(phrase) => agreed == phrase.wording
+    :plain(phrase) => agreed == :wording(phrase.wording)
     :annotated(_) | :unusable(_, _) => false
   }
 }
@@ -53,7 +54,7 @@ spec fn Standing.english_on(self, platform: Platform) -> Slot? {
 pub spec fn Standing.has_edit_for(self, to: Platform) -> Bool {
   is_untouched(@slots.on(to), @agreed)
     and (@slots.on(to.other()) is :plain(source) | :annotated(source))
-    and @agreed != source.wording
+    and @agreed != :wording(source.wording)
     and can_supply(@slots.on(to), @english_on(to), source)
     and (to is :android or @is_plist_binary or fits_in_xml(source.wording))
 }
@@ -68,7 +69,7 @@ pub fn Standing.outcome(self) -> Outcome {
   claim if result is :write(to, new) {
     is_untouched(@slots.on(to), @agreed)
       and @wording(to.other()) == new.wording
-      and @agreed != new.wording
+      and @agreed != :wording(new.wording)
   }
 
   // Anything that's neither copied nor a conflict already reads the same in both apps.
@@ -90,11 +91,20 @@ pub fn Standing.outcome(self) -> Outcome {
   if @slots.android is :unusable(_, reason) { return :conflict(:unusable(:android, reason)) }
   if @slots.ios is :unusable(_, reason) { return :conflict(:unusable(:ios, reason)) }
 
-  match merge.decide(Both { android: @wording(:android), ios: @wording(:ios) }, @agreed) {
+  match @decision() {
     :in_step => :in_step
     :conflict(why) => :conflict(:disagreement(why))
     :copy_to(to) =>
       :write(to, @copy_for(to) catch obstacle { return :conflict(:blocked(to, obstacle)) })
+  }
+}
+
+fn Standing.decision(self) -> Decision {
+  sides = Both { android: @wording(:android), ios: @wording(:ios) }
+  match @agreed {
+    none => merge.decide(sides, none)
+    some(:wording(agreed)) => merge.decide(sides, agreed)
+    some(:unknown) => if sides.android == sides.ios { :in_step } else { :conflict(:interrupted) }
   }
 }
 
@@ -134,10 +144,10 @@ fn takes_same_arguments(slot: Slot, source: Phrase) -> Bool {
 }
 
 // What the next run compares both sides with.
-pub fn Standing.agreed_after(self, outcome: Outcome) -> Text? {
+pub fn Standing.agreed_after(self, outcome: Outcome) -> LastAgreed? {
   match outcome {
-    :in_step => @wording(:android)
-    :write(_, new) => new.wording
+    :in_step => :wording(try @wording(:android))
+    :write(_, new) => :wording(new.wording)
     :conflict(_) => @agreed
   }
 }

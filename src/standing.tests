@@ -11,26 +11,26 @@ fn Standing.written(self) -> (Platform, Text)? {
 }
 
 test "a change is converted, and keeps the app's size of integer" {
-  standing = Standing { slots: slots(`You\'ve %d`, "Got %u"), agreed: "Got %1$d" }
+  standing = Standing { slots: slots(`You\'ve %d`, "Got %u"), agreed: :wording("Got %1$d") }
   expect standing.written() == (:ios, "You've %1$u")
-  expect standing.agreed_after(standing.outcome()) == "You've %1$d"
+  expect standing.agreed_after(standing.outcome()) == :wording("You've %1$d")
 }
 
 test "arguments may be reordered" {
-  standing = Standing { slots: slots("%s %d", "%2$ld %1$@"), agreed: "%1$s %2$d" }
+  standing = Standing { slots: slots("%s %d", "%2$ld %1$@"), agreed: :wording("%1$s %2$d") }
   expect standing.written() == (:android, "%2$d %1$s")
 }
 
 test "an argument isn't added, dropped or changed behind the code's back" {
   edited = each("To %s, %s", "To you", "To %d", "To %2$s")
-  standing = Standing { slots: slots(edited, "To %@"), agreed: "To %1$s" }
+  standing = Standing { slots: slots(edited, "To %@"), agreed: :wording("To %1$s") }
   expect standing.outcome() == :conflict(:blocked(:ios, :other_arguments))
-  expect standing.agreed_after(standing.outcome()) == "To %1$s"
+  expect standing.agreed_after(standing.outcome()) == :wording("To %1$s")
 }
 
 test "a translation may take the arguments that the app's English does" {
   english = slots("%s: %d", "%@: %i")
-  changed = Standing { slots: slots("Ga %s: %d", "Ga %@"), agreed: "Ga %1$s", english }
+  changed = Standing { slots: slots("Ga %s: %d", "Ga %@"), agreed: :wording("Ga %1$s"), english }
   added = Standing { slots: slots("Ga %s: %d", none), agreed: none, english }
   expect each(changed, added).written() == (:ios, "Ga %1$@: %2$i")
 }
@@ -45,8 +45,8 @@ test "a new translation has to fit the app's English" {
 
 test "an annotated entry is copied from, but not over" {
   sides = Both<Slot> { ..slots(none, "B"), android: :annotated(Phrase.parse("A", :android)) }
-  expect Standing { slots: sides, agreed: "B" }.written() == (:ios, "A")
-  expect Standing { slots: sides, agreed: "A" }.outcome()
+  expect Standing { slots: sides, agreed: :wording("B") }.written() == (:ios, "A")
+  expect Standing { slots: sides, agreed: :wording("A") }.outcome()
     == :conflict(:blocked(:android, :annotations))
 }
 
@@ -60,4 +60,16 @@ test "a control character is a conflict, unless the property list is binary" {
   standing = Standing { slots: slots(source, none), agreed: none }
   expect standing.outcome() == :conflict(:blocked(:ios, :control_character))
   expect Standing { ..standing, is_plist_binary: true }.written() == (:ios, shown)
+}
+
+test "nothing is copied while the agreed wording is unknown" {
+  (android, ios) = (each(some("A"), none), each(some("A"), some("B"), none))
+  standing = Standing { slots: slots(android, ios), agreed: :unknown }
+  if android == ios {
+    expect standing.outcome() == :in_step
+    expect standing.agreed_after(:in_step) == android.map(text => LastAgreed.wording(text))
+  } else {
+    expect standing.outcome() == :conflict(:disagreement(:interrupted))
+    expect standing.agreed_after(standing.outcome()) == :unknown
+  }
 }

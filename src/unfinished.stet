@@ -1,0 +1,37 @@
+// A note of the copies that a run is making in one language. It's kept from just before an app's
+// file is replaced until the agreed wording is saved, so a run that finds one follows an
+// interrupted run. The agreed wording may then be older than what both apps last had, and going
+// back to that wording would look like no edit at all.
+import json { Json }
+import system { Stat }
+import ./agreed { Agreed, Damaged }
+import ./platform { Both, Platform }
+
+// Tells a file from one that has replaced it, even if that's been edited back to the same bytes.
+pub fn stamp_of(file: Stat?) -> Text {
+  stat = file else return "missing"
+  "{stat.inode} {stat.size} {stat.modified}"
+}
+
+// `stamp` is that of the app's file before the copies.
+pub data Copies { to: Platform, stamp: Text, pairs: List<Both<Text>> }
+
+pub data Unfinished { copies: List<Copies> = [] }
+pub Unfinished is Json { is_saved = true }
+
+pub fn Unfinished.parse(file: [u8]) -> Unfinished {
+  json.decode_saved<Unfinished>(file) catch e { fail Damaged { reason: "{e}" } }
+}
+
+pub fn Unfinished.file(self) -> Text { "{json.pretty(json.encode(self))}\n" }
+
+// Returns the record without the wording that's in doubt, given the stamps of the apps' files now.
+pub fn Unfinished.trusted(self, record: Agreed, stamps: Both<Text>) -> Agreed {
+  var trusted = copy record
+  for copies in @copies {
+    if copies.stamp == stamps.on(copies.to) { continue }  // They were never made.
+    for pair in copies.pairs { trusted.wordings[pair] = :unknown }
+  }
+
+  trusted
+}
