@@ -107,6 +107,11 @@ pub fn Catalog.edited(self, changes: Map<Text, Phrase>) -> Catalog {
     }
   }
 
+  // The file that's kept is the one that was read back.
+  claim if succeeds and not changes.is_empty() {
+    last Catalog.parse returned read_back and identical(read_back, result)
+  }
+
   claim if succeeds { result.is_binary() == @is_binary() }
   claim if changes.is_empty() { succeeds and identical(result, self) }
 

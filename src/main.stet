@@ -36,6 +36,18 @@ fn make_plan(project: Project) -> Plan {
     }
   }
 
+  // The plan is made from pairs.txt and the files as they were read, and is returned as it is.
+  claim before Plan.new(from_file, languages) {
+    Project.check_folders_differ returned _
+      and last Project.read_pairs returned read_in
+      and identical(read_in, from_file)
+      and every loaded in languages {
+        any Project.load(_, _) returned found { identical(found, loaded) }
+      }
+  }
+
+  claim if succeeds { last Plan.new returned made and identical(made, result) }
+
   listed = project.read_pairs()
   project.check_folders_differ()
   Plan.new(listed, Language.all.map(language => project.load(language)))
@@ -50,6 +62,13 @@ fn carry_out(plan: Plan, project: Project) {
   }
 
   claim if succeeds { Project.save.calls.size == plan.changes.size }
+  claim if succeeds {
+    every change in plan.changes {
+      any Project.save(_, before, synced) returned _ {
+        identical(change.before, before) and identical(change.synced, synced)
+      }
+    }
+  }
 
   var summary = ""
   for change in plan.changes {

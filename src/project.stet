@@ -75,6 +75,24 @@ pub fn Project.load(self, language: Language) -> Loaded {
       and every platform: Platform { result.edition.catalogs.on(platform).platform == platform }
   }
 
+  // The entries are those of the files that a save checks before it replaces them.
+  claim if succeeds {
+    every platform: Platform {
+      result.snapshots.on(platform).bytes is none
+        or result.snapshots.on(platform).bytes == result.edition.catalogs.on(platform).file
+    }
+  }
+
+  // The agreed wording is this language's own, less what an interrupted run has put in doubt.
+  claim if succeeds {
+    last Project.read_agreed(_, language) returned record
+      and last Project.read_unfinished(_, language) returned note
+      and last Project.stamp(_, Platform.android, language) returned on_android
+      and last Project.stamp(_, Platform.ios, language) returned on_ios
+      and result.unfinished == note
+      and note.leaves(result.edition.agreed, record, Both { android: on_android, ios: on_ios })
+  }
+
   (android, android_snapshot) = @read_catalog(:android, language)
   (ios, ios_snapshot) = @read_catalog(:ios, language)
   snapshots = Both { android: android_snapshot, ios: ios_snapshot }
@@ -144,6 +162,13 @@ pub fn Project.save(self, before: Loaded, synced: Synced) {
   // The note of an interrupted run is kept until the record has been saved.
   claim before Project.save_unfinished(_, _, noted) {
     noted.copies.size >= before.unfinished.copies.size or Project.save_agreed returned _
+  }
+
+  // A run that finishes leaves no note.
+  claim if succeeds {
+    (before.unfinished.copies.is_empty() and Project.save_unfinished never called)
+      or (last Project.save_unfinished(_, before.language, left) returned _
+        and left.copies.is_empty())
   }
 
   // A language that hasn't changed isn't written.

@@ -25,12 +25,33 @@ pub fn Unfinished.parse(file: [u8]) -> Unfinished {
 
 pub fn Unfinished.file(self) -> Text { "{json.pretty(json.encode(self))}\n" }
 
+// Whether `trusted` is the record, with unknown wording for just the pairs that may have been
+// copied.
+pub spec fn Unfinished.leaves(self, trusted: Agreed, record: Agreed, stamps: Both<Text>) -> Bool {
+  every pair: Both<Text> {
+    spec is_in_doubt = any copies in @copies {
+      copies.pairs.has(pair) and copies.stamp != stamps.on(copies.to)
+    }
+
+    trusted.wordings.get(pair) == if is_in_doubt { :unknown } else { record.wordings.get(pair) }
+  }
+}
+
 // Returns the record without the wording that's in doubt, given the stamps of the apps' files now.
 pub fn Unfinished.trusted(self, record: Agreed, stamps: Both<Text>) -> Agreed {
+  claim @leaves(result, record, stamps)
+
+  // Copies to a file that's still the same one were never made.
+  in_doubt =
+    @copies.filter(copies => copies.stamp != stamps.on(copies.to)).flat_map(copies => copies.pairs)
   var trusted = copy record
-  for copies in @copies {
-    if copies.stamp == stamps.on(copies.to) { continue }  // They were never made.
-    for pair in copies.pairs { trusted.wordings[pair] = :unknown }
+  for at, pair in in_doubt {
+    invariant every each: Both<Text> {
+      trusted.wordings.get(each)
+        == if in_doubt[..at].has(each) { :unknown } else { record.wordings.get(each) }
+    }
+
+    trusted.wordings[pair] = :unknown
   }
 
   trusted
