@@ -76,7 +76,7 @@ proof fn a_placeholder_reads_back(each: Placeholder, spelling: Spelling, platfor
   claim spells(piece, :placeholder(each), platform)
 
   end = 2 + number.size + flags.size
-  int_reads_back(each.position, 0)
+  int_reads_back(each.position, 0)  // The digits that were written give the same position.
   prove every byte in number { byte is '0'..='9' }
   skip_is(piece, 1, meaning.flag_bytes, end)
   cut_join(number, '$', flags)
