@@ -4,6 +4,10 @@
 - **Should a removal be copied?** The spec doesn't say. The other app's code may still use the entry, so today a removal is listed as a conflict until the entry is removed from both, or put back.
 - **Should a change of arguments be copied?** A message that asks for an argument that the code doesn't pass can crash the app. So today it's listed as a conflict: English has to be changed by hand in both apps, and the translations then follow.
 - **Are plurals and string arrays wording?** Today only single strings are kept in step. The rest are left as they are, and Android's aren't listed as unpaired.
+- **Should translations wait until their English agrees?** Today they're copied even if it never has. So if `title` means different things in the two apps, English is a conflict, but one app's Hausa is still added to the other. Waiting would prevent that, and hold up every translation of a first run's conflicts.
+- **Should `translatable="false"` end a pair?** Today a pair that's listed or was synced before stays a pair, so iOS's translations of it are added to Android. They could be conflicts instead.
+- **Should a `%` that may be plain text have to be marked?** The files don't say which it is, so today it's guessed, as below. `50 %discount` is still taken to have a `%d`, and is garbled if it's copied as a new English message. Asking for a number on every placeholder would end the guessing.
+- **Should a message that skips an argument reach iOS?** Today `%2$s` with no `%1$s` is copied, though C's rules for formats don't allow the gap. It could be a conflict instead.
 
 ## Rules that must always hold
 1. Wording that was changed differently on both sides is never overwritten.
@@ -17,18 +21,18 @@
 ## Other rules
 - With no agreed wording, as on a first run, two entries that differ are a conflict. A pair that's removed or given a new partner loses its agreed wording.
 - A tone mark is the same wording whether it's part of its letter or follows it. It's copied just as it was typed.
-- Android's comma for thousands and iOS's integer sizes aren't wording, so changing one in one app changes nothing in the other.
+- Android's comma for thousands and iOS's integer sizes aren't wording, so changing one in one app changes nothing in the other. If an entry spells one argument in two ways, a copy to it uses the last for both.
 - An empty string is wording, and is copied.
 - A message with no placeholders keeps its percent signs as they are, and gets `formatted="false"` on Android if one stands alone. In a message with placeholders, a lone one is a conflict.
 - A percent sign straight before a letter is taken for a placeholder, and one before a space isn't. But it's a conflict if it has no number and looks like a percentage that runs into a word, as in `5%discount`, or like a link's escape that touches one, as in `send%20funds` or `%2dm`.
 - An entry with `<xliff:g>` or a comment inside can be copied from. A change that would rewrite it is a conflict.
 - A paired entry is a conflict if it has markup such as `<b>`, refers to another resource, isn't a string, or is in its file twice. So is a control character on its way to an XML property list.
 - A new translation is a conflict if the app that would get it has no English entry for it.
-- Look-alike names are found in the English files. If several look alike, none is paired, but a pair that's been synced stays paired. pairs.txt overrides both.
-- An Android entry with `translatable="false"` isn't paired by its name or listed as unpaired. Unpaired entries don't affect the exit code.
+- Look-alike names are found in the English files. If several look alike, none is paired, but a pair whose English has been synced stays paired. pairs.txt overrides both.
+- An Android entry with `translatable="false"` isn't newly paired by its name, or listed as unpaired. Unpaired entries don't affect the exit code.
 - Both English files have to exist. Another language's file is created when there's something to put in it.
 - New entries go at the end. An XML file keeps its other bytes and its encoding, and a binary property list stays binary.
-- Only the one file in each folder is read, so a name that pairs.txt adds mustn't be defined in another of Android's files.
+- Only the one file in each folder is read, so a name that pairs.txt adds mustn't be defined in another of Android's files. Nor is it checked against Java's keywords.
 - A link inside an app's folder can't lead out of that folder, and a file that's a link isn't written. If a link gives two languages one folder, the run stops before it saves anything.
 - An interrupted run leaves a note of what it was copying, such as agreed/ha.unfinished.json. If the file that it was copying to has changed since, those pairs are conflicts until both apps match. Their rows in agreed/ have no wording meanwhile.
 - A second run on the same third folder waits for the first.
