@@ -72,7 +72,7 @@ Proved for every language in a run:
 - The pairs are the listed ones, the look-alikes that were synced before, and the new look-alikes that aren't in doubt.
 - Given the entries and agreed wording that a run left, a second run chooses the same pairs, copies nothing, and writes neither an app's file nor the agreed wording.
 - Nothing is saved until every language has been read and worked out. Then each changed file is saved as planned, and a language's agreed wording comes last, and only if its apps' files were saved.
-- A copy is noted before it's made, and the note is kept until the agreed wording is saved. A run that reads a note treats a pair's agreed wording as unknown exactly when the file that it was going to has a new inode, size or time. Nothing is copied for such a pair.
+- A copy is noted before it's made, and the note is kept until the agreed wording is saved. A run that finds a note copies nothing for a noted pair whose file it takes to have changed, and trusts the rest of the agreed wording. Writing and reading the note, and telling whether a file has changed, are only tested.
 
 Proved for a message:
 - Converted there and back, it has the same characters, tone marks included, and the same placeholders in the same places, with the same positions. Only a placeholder's spelling and Android's escapes and quoting can differ.
@@ -88,7 +88,7 @@ The rest is only tested:
 - That valid messages are accepted, that unsafe ones and links or percentages that look like placeholders are refused, and that the two checks above pass.
 - Which texts are the same wording, and that an app keeps its own size of integer or comma.
 - Reading pairs.txt, which folder each file is in, that no two languages share one, the lists and the exit code, and that a second run leaves the lists as they are.
-- Surviving a crash, a power cut or two runs at once, including that the note is read back as it was written, and that edits after a crash are kept.
+- Surviving a crash, a power cut or two runs at once, and keeping the edits that follow a crash.
 
 src/plan.tests also compares whole runs with a simple model. Android's and Apple's own tools weren't used, so nothing shows that the stated rules are just theirs.
 
