@@ -16,6 +16,8 @@ const android_en = "res/values/strings.xml"
 const android_ha = "res/values-ha/strings.xml"
 const ios_en = "ios/en.lproj/Localizable.strings"
 const ios_ha = "ios/ha.lproj/Localizable.strings"
+const android_ig = "res/values-ig/strings.xml"
+const ios_ig = "ios/ig.lproj/Localizable.strings"
 
 fn android_file(pay: Str, sent: Str) -> Text {
   resources([
@@ -84,12 +86,65 @@ test "a new message reaches a new language in one run" with scenarios {
   with_apps(() => {
     write_file("sync/pairs.txt", "sent = done\nfee = charge\n")
     write_file(android_en, android_file("Pay", `Sent to %s</string><string name="fee">Fee: %d`))
-    write_file("res/values-ig/strings.xml", resources([`<string name="fee">Ụgwọ: %d</string>`]))
+    write_file(android_ig, resources([`<string name="fee">Ụgwọ: %d</string>`]))
     copied = "0 conflicts, 0 copied to Android, 1 copied to iOS"
     expect run_command(sync) == CommandResult { stdout: summary(english: copied, igbo: copied) }
-    expect read_file("ios/ig.lproj/Localizable.strings") is some(file)
+    expect read_file(ios_ig) is some(file)
       and file.contains("<dict>\n\t<key>charge</key>\n\t<string>Ụgwọ: %1$lld</string>\n</dict>")
     expect read_file("ios/yo.lproj/Localizable.strings") is none
+  })
+}
+
+fn android_entries(entries: [(Str, Str)]) -> Text {
+  resources(entries.map(((name, text)) => "<string name=\"{name}\">{text}</string>"))
+}
+
+fn ios_entries(entries: [(Str, Str)]) -> Text {
+  plist(entries.flat_map(((key, text)) => ["<key>{key}</key>", "<string>{text}</string>"]))
+}
+
+// What a language's conflict list says about a pair.
+fn reason(language: Language, pair: Str) -> Text? {
+  list = try read_file("sync/conflicts/{language.code}.txt")
+  lines = list.lines()
+  lines[(try lines.find(pair)) + 1].trim()
+}
+
+const english_first = "its English has no agreed wording, so settle the English first."
+
+test "a translation isn't added until the pair's English has agreed" with scenarios {
+  scenarios.run(main, autostart: false, () => {
+    write_file("sync/pairs.txt", "")
+    write_file(android_en, android_entries([("title", "Send money"), ("fee", "Fee")]))
+    write_file(ios_en, ios_entries([("title", "Settings"), ("fee", "Charge")]))
+    write_file(android_ha, android_entries([("title", "Aika kuɗi"), ("fee", "Kuɗi")]))
+    write_file(ios_ha, ios_entries([("fee", "Kuɗi")]))
+    one_conflict = "1 conflict, 0 copied to Android, 0 copied to iOS"
+    two_conflicts = "2 conflicts, 0 copied to Android, 0 copied to iOS"
+    expect run_command(sync)
+      == CommandResult { exit_code: 1, stdout: summary(two_conflicts, hausa: one_conflict) }
+    expect read_file(ios_ha) == ios_entries([("fee", "Kuɗi")])
+    expect reason(:hausa, "title = title") == "It wasn't copied to iOS: {english_first}"
+
+    // The run that settles the title adds its Hausa. Both apps have the fee's, so that doesn't
+    // wait.
+    write_file(ios_en, ios_entries([("title", "Send money"), ("fee", "Charge")]))
+    write_file(ios_ha, ios_entries([("fee", "Kuɗin aiki")]))
+    hausa = "0 conflicts, 1 copied to Android, 1 copied to iOS"
+    expect run_command(sync) == CommandResult { exit_code: 1, stdout: summary(one_conflict, hausa) }
+    expect read_file(android_ha) == android_entries([("title", "Aika kuɗi"), ("fee", "Kuɗin aiki")])
+    expect read_file(ios_ha) == ios_entries([("fee", "Kuɗin aiki"), ("title", "Aika kuɗi")])
+
+    // The title agreed earlier, so its new conflict holds nothing up. The fee never has.
+    write_file(android_en, android_entries([("title", "Send cash"), ("fee", "Fee")]))
+    write_file(ios_en, ios_entries([("title", "Transfer"), ("fee", "Charge")]))
+    write_file(ios_ig, ios_entries([("title", "Zipu ego"), ("fee", "Ụgwọ")]))
+    stdout = summary(two_conflicts, igbo: "1 conflict, 1 copied to Android, 0 copied to iOS")
+    expect run_command(sync) == CommandResult { exit_code: 1, stdout }
+    expect read_file(android_ig) is some(file)
+      and file.contains("Zipu")
+      and not file.contains("fee")
+    expect reason(:igbo, "fee = fee") == "It wasn't copied to Android: {english_first}"
   })
 }
 
@@ -163,7 +218,7 @@ test "Igbo doesn't replace English when its folder is a link to English's" with 
   with_apps(() => {
     link("ios/ig.lproj", "en.lproj")
     _ = run_command(sync)
-    write_file("res/values-ig/strings.xml", android_file("Kwụọ", "Ziga %s"))
+    write_file(android_ig, android_file("Kwụọ", "Ziga %s"))
     _ = run_command(sync)
     expect read_file(ios_en) == ios_file("Pay", "Sent to %@")
   })
@@ -279,6 +334,26 @@ test "two different edits after a run that failed halfway are a conflict" with s
     expect run_command(sync) == CommandResult { exit_code: 1, stdout }
     expect read_file(android_ha) == android_file("Biya yanzu", "Zuwa %s")
     expect read_file(ios_ha) == ios_file("Biya yanzu", "An tura wa %@")
+  })
+}
+
+test "a translation waits while an interrupted run has left its English unknown" with scenarios {
+  with_apps(() => {
+    write_file(android_en, android_file("Pay now", "Sent to %s"))
+    write_file(ios_en, ios_file("Pay", "Paid %@"))
+    chmod("ios/en.lproj", 0o555)
+    expect run_command(sync).exit_code == 3
+
+    chmod("ios/en.lproj", 0o755)
+    write_file(android_en, android_file("Pay now", "Gave %s"))
+    write_file(android_ig, android_entries([("sent", "Ziga %s")]))
+    expect run_command(sync).exit_code == 1
+    expect read_file(ios_ig) is none
+    expect reason(:igbo, "sent = done") == "It wasn't copied to iOS: {english_first}"
+
+    write_file(ios_en, ios_file("Pay now", "Gave %@"))
+    stdout = summary(igbo: "0 conflicts, 0 copied to Android, 1 copied to iOS")
+    expect run_command(sync) == CommandResult { stdout }
   })
 }
 
