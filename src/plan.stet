@@ -3,7 +3,7 @@ import glue
 import ./catalog { Catalog }
 import ./edition { Edition, Synced, the_same_pairs_are_chosen }
 import ./pairs { Pairs }
-import ./platform { Both }
+import ./platform { Both, Platform }
 import ./project { BadFile, Loaded }
 
 pub data Change { before: Loaded, synced: Synced }
@@ -24,6 +24,13 @@ pub fn Plan.new(listed: Pairs, take languages: List<Loaded>) -> Plan {
         identical(change.before, (old languages)[at])
           and change.is_sync(result.pairs, if at == 0 { none } else { result.english })
       }
+  }
+
+  // No translation is added to a message that may mean something else.
+  claim if succeeds {
+    every at in 1..result.changes.size {
+      result.changes[at].adds_only_translations_of(result.changes[0].synced.after)
+    }
   }
 
   // A second run straight after this one changes nothing.
@@ -92,6 +99,18 @@ spec fn Change.is_sync(self, pairs: Pairs, english: read Both<Catalog>?) -> Bool
   @synced.obeys_rules(@before.edition, pairs, english)
     and @synced.after.is_settled(pairs, english)
     and @synced.after.follows(@before.edition, pairs)
+}
+
+// Whether every new entry belongs to a pair whose English has agreed wording.
+spec fn Change.adds_only_translations_of(self, english: Edition) -> Bool {
+  every to: Platform, name: Text {
+    if @before.edition.catalogs.on(to).get(name) is :absent
+        and @synced.after.catalogs.on(to).get(name) is not :absent {
+      any pair: Both<Text> {
+        pair.on(to) == name and english.agreed.wordings.get(pair) is some(:wording(_))
+      }
+    }
+  }
 }
 
 fn change_of(take before: Loaded, pairs: Pairs, english: read Both<Catalog>?) -> Change {

@@ -102,6 +102,10 @@ fn Model.sync(edit self, language: Language, pair: Pair) -> Bool {
   var android = @get(language, :android, pair.android), ios = @get(language, :ios, pair.ios)
   if android == Sample.unshared or ios == Sample.unshared { return true }
 
+  // A translation that one app lacks waits for the English.
+  is_waiting = language is not :english and not @agreed.has((:english, pair))
+  if is_waiting and (android is none) != (ios is none) { return true }
+
   agreed = @agreed.get((language, pair))
   if ios == agreed and android is some(new) and @can_take(language, :ios, pair.ios, new) {
     ios = new
