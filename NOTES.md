@@ -4,7 +4,6 @@
 - **Should a removal be copied?** The spec doesn't say. The other app's code may still use the entry, so today a removal is listed as a conflict until the entry is removed from both, or put back.
 - **Should a change of arguments be copied?** A message that asks for an argument that the code doesn't pass can crash the app. So today it's listed as a conflict: English has to be changed by hand in both apps, and the translations then follow.
 - **Are plurals and string arrays wording?** Today only single strings are kept in step. The rest are left as they are, and Android's aren't listed as unpaired.
-- **Should translations wait until their English agrees?** Today they're copied even if it never has. So if `title` means different things in the two apps, English is a conflict, but one app's Hausa is still added to the other. Waiting would prevent that, and hold up every translation of a first run's conflicts.
 - **Should `translatable="false"` end a pair?** Today a pair that's listed or was synced before stays a pair, so iOS's translations of it are added to Android. They could be conflicts instead.
 - **Should a `%` that may be plain text have to be marked?** The files don't say which it is, so today it's guessed, as below. `50 %discount` is still taken to have a `%d`, and is garbled if it's copied as a new English message. Asking for a number on every placeholder would end the guessing.
 - **Should a message that skips an argument reach iOS?** Today `%2$s` with no `%1$s` is copied, though C's rules for formats don't allow the gap. It could be a conflict instead.
@@ -17,6 +16,7 @@
 5. A sync never changes the arguments that a message takes, except to those of that app's English entry.
 6. A sync removes no entry, and changes no entry but those that it copies to.
 7. A damaged file or an interrupted run loses nobody's wording.
+8. No translation is added to a pair whose English has no agreed wording.
 
 ## Other rules
 - With no agreed wording, as on a first run, two entries that differ are a conflict. A pair that's removed or given a new partner loses its agreed wording.
@@ -27,7 +27,8 @@
 - A percent sign straight before a letter is taken for a placeholder, and one before a space isn't. But it's a conflict if it has no number and looks like a percentage that runs into a word, as in `5%discount`, or like a link's escape that touches one, as in `send%20funds` or `%2dm`.
 - An entry with `<xliff:g>` or a comment inside can be copied from. A change that would rewrite it is a conflict.
 - A paired entry is a conflict if it has markup such as `<b>`, refers to another resource, isn't a string, or is in its file twice. So is a control character on its way to an XML property list.
-- A new translation is a conflict if the app that would get it has no English entry for it.
+- A translation that one app lacks is a conflict until the pair has agreed English wording, and is added by the run that settles or copies the English. English that agreed earlier holds nothing up, even if it's now a conflict, unless an interrupted run left its wording unknown. A translation that both apps have doesn't wait.
+- A new translation is also a conflict if the app that would get it has no English entry for it.
 - Look-alike names are found in the English files. If several look alike, none is paired, but a pair whose English has been synced stays paired. pairs.txt overrides both.
 - An Android entry with `translatable="false"` isn't newly paired by its name, or listed as unpaired. Unpaired entries don't affect the exit code.
 - Both English files have to exist. Another language's file is created when there's something to put in it.

@@ -4,7 +4,7 @@ import ./catalog { Catalog, Slot }
 import ./pairs { Candidates, Pairs, are_chosen_again }
 import ./phrase { Phrase, meaning_of }
 import ./platform { Both, Platform }
-import ./standing { Outcome, Standing, can_supply, is_untouched }
+import ./standing { English, Outcome, Standing, can_supply, is_untouched }
 
 part edition_rules, proofs/edition
 
@@ -15,12 +15,13 @@ pub data Step { pair: Both<Text>, standing: Standing, outcome: Outcome }
 
 pub data Synced { after: Edition, steps: List<Step> }
 
-// For a translation, `english` is the English catalogs after their own sync. With the ones from
+// For a translation, `english` is the English edition after its own sync. With the one from
 // before it, a second run could accept a translation that the first had refused.
-pub fn Edition.synced(self, pairs: Pairs, english: read Both<Catalog>?) -> Synced {
+pub fn Edition.synced(self, pairs: Pairs, english: read Edition?) -> Synced {
   claim if succeeds { result.keeps_edits(self, pairs) }
   claim if succeeds { result.keeps_other_entries(self, pairs) }
   claim if succeeds { result.copies_faithfully(self, pairs, english) }
+  claim if succeeds { result.waits_for_english(self, pairs, english) }
   claim if succeeds { result.copies_every_edit(self, pairs, english) }
   claim if succeeds { result.reports_conflicts(pairs) }
   claim if succeeds { result.leaves_conflicts(self, english) }
@@ -89,11 +90,13 @@ fn Edition.surviving_pairs(self) -> List<Both<Text>> {
   })
 }
 
-fn Edition.step(self, pair: Both<Text>, english: read Both<Catalog>?) -> Step {
+fn Edition.step(self, pair: Both<Text>, english: read Edition?) -> Step {
   standing = Standing {
     slots: slots(@catalogs, pair),
     agreed: @agreed.wordings.get(pair),
-    english: english.map(catalogs => slots(catalogs, pair)),
+    english: english.map(edition => {
+      English { slots: slots(edition.catalogs, pair), agreed: edition.agreed.wordings.get(pair) }
+    }),
     is_plist_binary: @catalogs.ios.is_binary(),
   }
 

@@ -5,12 +5,13 @@ pub spec fn Synced.obeys_rules(
   self,
   before: Edition,
   pairs: Pairs,
-  english: read Both<Catalog>?,
+  english: read Edition?,
 ) -> Bool {
   opaque
   @keeps_edits(before, pairs)
     and @keeps_other_entries(before, pairs)
     and @copies_faithfully(before, pairs, english)
+    and @waits_for_english(before, pairs, english)
     and @copies_every_edit(before, pairs, english)
     and @reports_conflicts(pairs)
     and @leaves_conflicts(before, english)
@@ -42,7 +43,7 @@ spec fn Synced.copies_faithfully(
   self,
   before: Edition,
   pairs: Pairs,
-  english: read Both<Catalog>?,
+  english: read Edition?,
 ) -> Bool {
   every to: Platform {
     every pair in pairs.list {
@@ -56,12 +57,29 @@ spec fn Synced.copies_faithfully(
   }
 }
 
+// A translation that an app lacks is only added if the pair's English has agreed wording.
+spec fn Synced.waits_for_english(
+  self,
+  before: Edition,
+  pairs: Pairs,
+  english: read Edition?,
+) -> Bool {
+  every to: Platform {
+    every pair in pairs.list {
+      if english is some(edition) and entry(before.catalogs, pair, to) is :absent {
+        entry(@after.catalogs, pair, to) is :absent
+          or edition.agreed.wordings.get(pair) is some(:wording(_))
+      }
+    }
+  }
+}
+
 // An ordinary edit to one side reaches the other, and isn't reported as a conflict.
 spec fn Synced.copies_every_edit(
   self,
   before: Edition,
   pairs: Pairs,
-  english: read Both<Catalog>?,
+  english: read Edition?,
 ) -> Bool {
   every to: Platform {
     every at, pair in pairs.list {
@@ -84,7 +102,7 @@ spec fn Synced.reports_conflicts(self, pairs: Pairs) -> Bool {
 }
 
 // A conflict is left as it was found, so the next sync reports it in the same words.
-spec fn Synced.leaves_conflicts(self, before: Edition, english: read Both<Catalog>?) -> Bool {
+spec fn Synced.leaves_conflicts(self, before: Edition, english: read Edition?) -> Bool {
   every step in @steps {
     step.standing == before.standing(step.pair, english)
       and (step.outcome is not :conflict(_) or @after.standing(step.pair, english) == step.standing)
@@ -107,7 +125,7 @@ spec fn Synced.records_agreement(self, before: Edition, pairs: Pairs) -> Bool {
 }
 
 // Whether no edit is waiting to be copied, and the record is up to date.
-pub spec fn Edition.is_settled(self, pairs: Pairs, english: read Both<Catalog>?) -> Bool {
+pub spec fn Edition.is_settled(self, pairs: Pairs, english: read Edition?) -> Bool {
   (every pair, _ in @agreed.wordings { pairs.list.has(pair) }) and every pair in pairs.list {
     not @standing(pair, english).has_edit_for(:android)
       and not @standing(pair, english).has_edit_for(:ios)
@@ -128,16 +146,20 @@ spec fn entry(catalogs: Both<Catalog>, pair: Both<Text>, platform: Platform) -> 
 
 spec fn as_agreed(slot: Slot) -> LastAgreed? { :wording((try slot.phrase()).wording) }
 
-spec fn english_entry(english: read Both<Catalog>?, pair: Both<Text>, platform: Platform) -> Slot? {
-  if english is some(catalogs) { entry(catalogs, pair, platform) } else { none }
+spec fn english_entry(english: read Edition?, pair: Both<Text>, platform: Platform) -> Slot? {
+  if english is some(edition) { entry(edition.catalogs, pair, platform) } else { none }
 }
 
 // What a pair's fate should rest on. `step` works this out again, so that a slip there is caught.
-spec fn Edition.standing(self, pair: Both<Text>, english: read Both<Catalog>?) -> Standing {
+spec fn Edition.standing(self, pair: Both<Text>, english: read Edition?) -> Standing {
   Standing {
     slots: entries(@catalogs, pair),
     agreed: @agreed.wordings.get(pair),
-    english: if english is some(catalogs) { entries(catalogs, pair) } else { none },
+    english: if english is some(edition) {
+      English { slots: entries(edition.catalogs, pair), agreed: edition.agreed.wordings.get(pair) }
+    } else {
+      none
+    },
     is_plist_binary: @catalogs.ios.is_binary(),
   }
 }

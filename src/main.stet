@@ -78,8 +78,8 @@ fn carry_out(plan: Plan, project: Project) {
     summary.add(report.summary(language, steps))
   }
 
-  project.save_unpaired(report.unpaired_list(plan.pairs, plan.english))
-  io.write_stdout(summary + report.unpaired_summary(plan.pairs, plan.english))
+  project.save_unpaired(report.unpaired_list(plan.pairs, plan.english.catalogs))
+  io.write_stdout(summary + report.unpaired_summary(plan.pairs, plan.english.catalogs))
 }
 
 fn report_error(exit_code: u8, message: Str) -> u8 {

@@ -1,6 +1,6 @@
 // Works out a whole run, from the files as they were read. It saves nothing.
 import glue
-import ./catalog { Catalog }
+import ./catalog
 import ./edition { Edition, Synced, the_same_pairs_are_chosen }
 import ./pairs { Pairs }
 import ./platform { Both, Platform }
@@ -8,18 +8,18 @@ import ./project { BadFile, Loaded }
 
 pub data Change { before: Loaded, synced: Synced }
 
-pub data Plan { pairs: Pairs, english: Both<Catalog>, changes: List<Change> }
+pub data Plan { pairs: Pairs, english: Edition, changes: List<Change> }
 
 // `languages` has English first.
 pub fn Plan.new(listed: Pairs, take languages: List<Loaded>) -> Plan {
   require languages.size > 0
 
   // Every language is synced, with the pairs that English chooses, and a translation is checked
-  // against the English entries as this run leaves them.
+  // against the English as this run leaves it.
   claim if succeeds {
     (old languages)[0].edition.chooses(listed, result.pairs)
       and result.changes.size == old languages.size
-      and identical(result.english, result.changes[0].synced.after.catalogs)
+      and identical(result.english, result.changes[0].synced.after)
       and every at, change in result.changes {
         identical(change.before, (old languages)[at])
           and change.is_sync(result.pairs, if at == 0 { none } else { result.english })
@@ -48,13 +48,13 @@ pub fn Plan.new(listed: Pairs, take languages: List<Loaded>) -> Plan {
   original = languages.remove(0)
   pairs = original.edition.chosen_pairs(listed)
   var changes: List<Change> = [change_of(original, pairs, none)]
-  english = changes[0].synced.after.catalogs
+  english = changes[0].synced.after
   prove if was_settled {
     every at in 1..all.size { all[at].edition.is_settled(pairs, english) }
   }
 
   for loaded in take languages {
-    invariant changes.size >= 1 and identical(english, changes[0].synced.after.catalogs)
+    invariant changes.size >= 1 and identical(english, changes[0].synced.after)
     invariant every at, change in changes {
       at < all.size
         and identical(change.before, all[at])
@@ -86,7 +86,7 @@ pub spec fn is_settled(listed: Pairs, editions: [Edition]) -> Bool {
 
 spec fn are_settled(editions: [Edition], pairs: Pairs) -> Bool {
   every at, edition in editions {
-    edition.is_settled(pairs, if at == 0 { none } else { editions[0].catalogs })
+    edition.is_settled(pairs, if at == 0 { none } else { editions[0] })
   }
 }
 
@@ -95,7 +95,7 @@ proof fn order_is_ignored(editions: [Edition], pairs: Pairs, reordered: Pairs) {
   claim are_settled(editions, reordered)
 }
 
-spec fn Change.is_sync(self, pairs: Pairs, english: read Both<Catalog>?) -> Bool {
+spec fn Change.is_sync(self, pairs: Pairs, english: read Edition?) -> Bool {
   @synced.obeys_rules(@before.edition, pairs, english)
     and @synced.after.is_settled(pairs, english)
     and @synced.after.follows(@before.edition, pairs)
@@ -113,7 +113,7 @@ spec fn Change.adds_only_translations_of(self, english: Edition) -> Bool {
   }
 }
 
-fn change_of(take before: Loaded, pairs: Pairs, english: read Both<Catalog>?) -> Change {
+fn change_of(take before: Loaded, pairs: Pairs, english: read Edition?) -> Change {
   claim if succeeds {
     identical(result.before, old before) and result.is_sync(pairs, english)
   }

@@ -2,7 +2,7 @@
 import file_changes { Snapshot }
 import random
 import ./agreed { Agreed }
-import ./catalog { Slot }
+import ./catalog { Catalog, Slot }
 import ./language { Language }
 import ./platform { Platform }
 import ./report
@@ -190,8 +190,8 @@ fn Model.check_run(edit self) {
     expect again.after == after and report.conflict_list(language, again.steps) == list
   }
 
-  expect report.unpaired_list(second.pairs, second.english)
-    == report.unpaired_list(first.pairs, first.english)
+  expect report.unpaired_list(second.pairs, second.english.catalogs)
+    == report.unpaired_list(first.pairs, first.english.catalogs)
 }
 
 fn Slot.text(self) -> Text? {

@@ -53,10 +53,11 @@ fn explanation(conflict: Conflict) -> Text {
 }
 
 table describe(obstacle: Obstacle) -> Str {
-  :other_arguments   => "that app's code passes other arguments"
-  :no_english        => "that app has no English entry to check its arguments against"
-  :annotations       => "that would lose the notes inside the entry, so edit it by hand"
-  :control_character => "an XML property list can't hold one of its characters"
+  :english_not_agreed => "its English has no agreed wording, so settle the English first"
+  :other_arguments    => "that app's code passes other arguments"
+  :no_english         => "that app has no English entry to check its arguments against"
+  :annotations        => "that would lose the notes inside the entry, so edit it by hand"
+  :control_character  => "an XML property list can't hold one of its characters"
 }
 
 fn shown(slot: Slot) -> Text {

@@ -6,11 +6,13 @@ import ./merge { Decision, Disagreement }
 import ./phrase { Phrase, fits_in_xml, meaning_of }
 import ./platform { Both, Platform }
 
+// A pair's English, after its own sync. The entries show what each app's code passes.
+pub data English { slots: Both<Slot>, agreed: LastAgreed? }
+
 pub data Standing {
   slots: Both<Slot>,
   agreed: LastAgreed?,
-  // For a translation, the pair's English entries, which show what each app's code passes.
-  english: Both<Slot>? = none,
+  english: English? = none,  // Only a translation has this.
   is_plist_binary: Bool = false,
 }
 
@@ -19,7 +21,12 @@ pub type Conflict =
   | unusable(Platform, reason: Text)
   | blocked(Platform, Obstacle)  // Only the other side changed, but this one can't take the copy.
 
-pub type Obstacle = other_arguments | no_english | annotations | control_character
+pub type Obstacle =
+  | english_not_agreed
+  | other_arguments
+  | no_english
+  | annotations
+  | control_character
 
 pub type Outcome = in_step | write(Platform, Phrase) | conflict(Conflict)
 
@@ -47,7 +54,12 @@ spec fn has_arguments_of(slot: Slot, message: Phrase) -> Bool {
 }
 
 spec fn Standing.english_on(self, platform: Platform) -> Slot? {
-  if @english is some(english) { english.on(platform) } else { none }
+  if @english is some(english) { english.slots.on(platform) } else { none }
+}
+
+// Whether `to` lacks a translation of a message that may mean something else there.
+spec fn Standing.waits_for_english(self, to: Platform) -> Bool {
+  @slots.on(to) is :absent and @english is some(english) and english.agreed is none | some(:unknown)
 }
 
 // Whether only the other app's entry has changed, to a message that `to` can use and can store.
@@ -55,6 +67,7 @@ pub spec fn Standing.has_edit_for(self, to: Platform) -> Bool {
   is_untouched(@slots.on(to), @agreed)
     and (@slots.on(to.other()) is :plain(source) | :annotated(source))
     and @agreed != :wording(source.wording)
+    and not @waits_for_english(to)
     and can_supply(@slots.on(to), @english_on(to), source)
     and (to is :android or @is_plist_binary or fits_in_xml(source.wording))
 }
@@ -111,6 +124,14 @@ fn Standing.decision(self) -> Decision {
 fn Standing.copy_for(self, to: Platform) -> Phrase {
   source = @slots.on(to.other()).phrase() else panic("the side that changed has an entry")
   if @slots.on(to) is :annotated(_) { fail Obstacle.annotations }
+
+  // Until their English has agreed, the two names may belong to different messages.
+  if @slots.on(to) is :absent
+      and @english is some(english)
+      and english.agreed is not some(:wording(_)) {
+    fail Obstacle.english_not_agreed
+  }
+
   model = @model_for(to, source)
 
   // Android has escapes for the characters that XML can't hold, but a property list has none.
@@ -128,8 +149,9 @@ fn Standing.model_for(self, to: Platform, source: Phrase) -> Phrase? {
   if takes_same_arguments(current, source) { return current.phrase() }
 
   if @english is some(english) {
-    if takes_same_arguments(english.on(to), source) { return english.on(to).phrase() }
-    if english.on(to).phrase() is none { fail Obstacle.no_english }
+    original = english.slots.on(to)
+    if takes_same_arguments(original, source) { return original.phrase() }
+    if original.phrase() is none { fail Obstacle.no_english }
   } else if current is :absent {
     return none
   }

@@ -6,6 +6,10 @@ fn slot(text: Str?, platform: Platform) -> Slot {
   :plain(Phrase.parse(text else return :absent, platform) catch _ { panic("a valid sample") })
 }
 
+fn agreed_english(android: Str?, ios: Str?) -> English {
+  English { slots: slots(android, ios), agreed: :wording("Earlier") }
+}
+
 fn Standing.written(self) -> (Platform, Text)? {
   if @outcome() is :write(to, new) { (to, new.text) } else { none }
 }
@@ -29,18 +33,37 @@ test "an argument isn't added, dropped or changed behind the code's back" {
 }
 
 test "a translation may take the arguments that the app's English does" {
-  english = slots("%s: %d", "%@: %i")
+  english = agreed_english("%s: %d", "%@: %i")
   changed = Standing { slots: slots("Ga %s: %d", "Ga %@"), agreed: :wording("Ga %1$s"), english }
   added = Standing { slots: slots("Ga %s: %d", none), agreed: none, english }
   expect each(changed, added).written() == (:ios, "Ga %1$@: %2$i")
 }
 
 test "a new translation has to fit the app's English" {
-  standing = Standing { slots: slots(none, "Ga %@"), agreed: none, english: slots("To", "To") }
+  standing = Standing {
+    slots: slots(none, "Ga %@"),
+    agreed: none,
+    english: agreed_english("To", "To"),
+  }
+
   expect standing.outcome() == :conflict(:blocked(:android, :other_arguments))
-  expect Standing { ..standing, english: slots(none, "To %@") }.outcome()
+  expect Standing { ..standing, english: agreed_english(none, "To %@") }.outcome()
     == :conflict(:blocked(:android, :no_english))
   expect Standing { ..standing, english: none }.written() == (:android, "Ga %1$s")
+}
+
+test "only a translation that one app lacks waits for the English to agree" {
+  english = English {
+    slots: slots("To", each(some("For"), some("To %@"), none)),
+    agreed: each(none, some(LastAgreed.unknown)),
+  }
+
+  expect Standing { slots: slots("Ga", none), agreed: none, english }.outcome()
+    == :conflict(:blocked(:ios, :english_not_agreed))
+  expect Standing { slots: slots(none, "Ga"), agreed: none, english }.outcome()
+    == :conflict(:blocked(:android, :english_not_agreed))
+  expect Standing { slots: slots("Ga", "Zuwa"), agreed: :wording("Zuwa"), english }.written()
+    == (:ios, "Ga")
 }
 
 test "an annotated entry is copied from, but not over" {
