@@ -164,6 +164,25 @@ test "a removal is a conflict until it's made in both apps" with scenarios {
   })
 }
 
+test "a name that Android can't build isn't added to it" with scenarios {
+  scenarios.run(main, autostart: false, () => {
+    write_file("sync/pairs.txt", "# Android = iOS\ncontinue = continue\n")
+    write_file(android_en, android_entries([]))
+    write_file(ios_en, ios_entries([("continue", "Continue"), ("open", "Open")]))
+    before = every_file()
+    why = "an Android name can't be a word that Java reserves"
+    stderr = "string-sync: sync/pairs.txt: line 2: {why}\n"
+    expect run_command(sync) == CommandResult { exit_code: 2, stderr }
+    expect every_file() == before
+
+    write_file("sync/pairs.txt", "continue_button = continue\nopen = open\n")
+    stdout = summary(english: "0 conflicts, 2 copied to Android, 0 copied to iOS")
+    expect run_command(sync) == CommandResult { stdout }
+    expect read_file(android_en)
+      == android_entries([("continue_button", "Continue"), ("open", "Open")])
+  })
+}
+
 test "a file that can't be read stops the run before anything is saved" with scenarios {
   with_apps(() => {
     write_file(android_en, android_file("Pay now", "Sent to %s"))
