@@ -29,6 +29,49 @@ test "a bad line is reported with its number" {
   expect refusal("pay = Pay\n{line}") == BadLine { line_number: 2, problem }
 }
 
+// From the Java Language Specification, section 3.9, in its columns.
+const java_keywords = """
+  abstract   continue   for          new         switch
+  assert     default    if           package     synchronized
+  boolean    do         goto         private     this
+  break      double     implements   protected   throw
+  byte       else       import       public      throws
+  case       enum       instanceof   return      transient
+  catch      extends    int          short       try
+  char       final      interface    static      void
+  class      finally    long         strictfp    volatile
+  const      float      native       super       while
+  _
+  """
+
+const contextual_keywords = """
+  exports    opens      requires     uses        yield
+  module     permits    sealed       var         provides
+  to         when       open         record      transitive
+  with
+  """
+
+test "a reserved word is refused as an Android name, and nowhere else" {
+  for word in java_keywords.words().list() + ["true", "false", "null"] {
+    for line in ["{word} = key", " {word}=key", "{word} ="] {
+      expect refusal("pay = Pay\n{line}")?.line_number == 2
+    }
+
+    expect refusal("name = {word}") is none and refusal("= {word}") is none
+    for name in ["{word}_", "_{word}", "{word}.a", "a.{word}", "{word}2"] {
+      expect refusal("{name} = key") is none
+    }
+
+    if word != "_" {
+      expect refusal("{word[..1].upper_ascii()}{word[1..]} = key") is none
+    }
+  }
+}
+
+test "a word that's only reserved in some places can be an Android name" {
+  for word in contextual_keywords.words() { expect refusal("{word} = key") is none }
+}
+
 test "names that differ only in case and separators are paired" {
   var pairs = Pairs.parse("")
   pairs.add_lookalikes(["send_title", "ok", "fee"], ["OK", "Send.Title", "fees"])
