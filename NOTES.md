@@ -33,7 +33,8 @@
 - An Android entry with `translatable="false"` isn't newly paired by its name, or listed as unpaired. Unpaired entries don't affect the exit code.
 - Both English files have to exist. Another language's file is created when there's something to put in it.
 - New entries go at the end. An XML file keeps its other bytes and its encoding, and a binary property list stays binary.
-- Only the one file in each folder is read, so a name that pairs.txt adds mustn't be defined in another of Android's files. Nor is it checked against Java's keywords.
+- Only the one file in each folder is read, so a name that pairs.txt adds mustn't be defined in another of Android's files.
+- pairs.txt refuses an Android name that's one of Java's keywords, which include `_`, or is `true`, `false` or `null`, in that exact case. Words that are only reserved in some places, such as `open` and `record`, are allowed, and so is any of these as an iOS key.
 - A link inside an app's folder can't lead out of that folder, and a file that's a link isn't written. If a link gives two languages one folder, the run stops before it saves anything.
 - An interrupted run leaves a note of what it was copying, such as agreed/ha.unfinished.json. If the file that it was copying to has changed since, those pairs are conflicts until both apps match. Their rows in agreed/ have no wording meanwhile.
 - A second run on the same third folder waits for the first.

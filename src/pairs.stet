@@ -24,6 +24,7 @@ pub type Pairs {
 pub table Problem | reason: Str {
   not_a_pair      | "expected ANDROID_NAME = IOS_KEY"
   bad_name        | "an Android name has only letters, digits, _ and ., and doesn't start with a digit"
+  reserved_name   | "an Android name can't be a word that Java reserves"
   bad_key         | "the iOS key has a control character"
   bad_quotes      | "an iOS key that starts with a quote has to be a JSON string"
   repeated        | "an earlier line has the same name or key"
@@ -47,6 +48,7 @@ fn Pairs.add_line(edit self, line: Str) {
   (before, some(after)) = line.cut('=') else fail Problem.not_a_pair
   (name, spelled) = (before.trim(), after.trim())
   if not is_resource_name(name) { fail Problem.bad_name }
+  if reserved_words.words().has(name) { fail Problem.reserved_name }
   key = read_key(spelled)
   if not phrase.fits_in_xml(key) { fail Problem.bad_key }
 
@@ -77,6 +79,14 @@ fn is_resource_name(name: Str) -> Bool {
   name.bytes.all(byte => byte.is_letter() or byte.is_digit() or byte is '_' | '.')
     and name.get(0) is not some('0'..='9' | '.')
 }
+
+// Android's build makes a Java field of each name. These are Java's keywords and literals.
+const reserved_words = """
+  _ abstract assert boolean break byte case catch char class const continue default do double else
+  enum extends false final finally float for goto if implements import instanceof int interface long
+  native new null package private protected public return short static strictfp super switch
+  synchronized this throw throws transient true try void volatile while
+  """
 
 // Returns false, and adds nothing, if either name is taken.
 fn Pairs.add(edit self, android: Str, ios: Str) -> Bool {

@@ -7,7 +7,7 @@ fn catalogs() -> Both<Catalog> {
     `<string name="pay">Biya\nyanzu</string>`,
     `<string name="fee">Kuɗi</string>`,
     `<string name="to">Ga %s</string>`,
-    `<string name="new">Sabo</string>`,
+    `<string name="news">Sabo</string>`,
     `<string name="brand" translatable="false">Kudi</string>`,
   ])
 
@@ -20,7 +20,7 @@ test "a conflict list shows why, and each side's wording" {
   var agreed = Agreed {}
   agreed.wordings[Both { android: "pay", ios: "Pay" }] = :wording("Biya")
   agreed.wordings[Both { android: "fee", ios: "Fee" }] = :wording("Kuɗi")
-  pairs = Pairs.parse("pay = Pay\nfee = Fee\nto = To\nnew = New")
+  pairs = Pairs.parse("pay = Pay\nfee = Fee\nto = To\nnews = News")
   steps = Edition { catalogs: catalogs(), agreed }.synced(pairs, none).steps
 
   expect summary(:hausa, steps) == "Hausa: 3 conflicts, 0 copied to Android, 1 copied to iOS\n"
@@ -48,7 +48,7 @@ test "a conflict list shows why, and each side's wording" {
 }
 
 test "the unpaired list can be pasted into pairs.txt" {
-  listed = "to = To\nfee =\nnew = New\n"
+  listed = "to = To\nfee =\nnews = News\n"
   list = unpaired_list(Pairs.parse(listed), catalogs())
   expect list.lines()[1..] == ["", `# "Biya\nyanzu"`, "pay =", "", `# "Tura"`, "= Pay"]
   expect unpaired_summary(Pairs.parse(listed), catalogs()) == "Unpaired: 1 on Android, 1 on iOS\n"
