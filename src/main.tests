@@ -18,6 +18,8 @@ const ios_en = "ios/en.lproj/Localizable.strings"
 const ios_ha = "ios/ha.lproj/Localizable.strings"
 const android_ig = "res/values-ig/strings.xml"
 const ios_ig = "ios/ig.lproj/Localizable.strings"
+const android_yo = "res/values-yo/strings.xml"
+const ios_yo = "ios/yo.lproj/Localizable.strings"
 
 fn android_file(pay: Str, sent: Str) -> Text {
   resources([
@@ -45,8 +47,13 @@ fn with_apps(scene: fn()) {
 
 const no_change = "0 conflicts, 0 copied to Android, 0 copied to iOS"
 
-fn summary(english: Str = no_change, hausa: Str = no_change, igbo: Str = no_change) -> Text {
-  "English: {english}\nHausa: {hausa}\nIgbo: {igbo}\nYoruba: {no_change}\n"
+fn summary(
+  english: Str = no_change,
+  hausa: Str = no_change,
+  igbo: Str = no_change,
+  yoruba: Str = no_change,
+) -> Text {
+  "English: {english}\nHausa: {hausa}\nIgbo: {igbo}\nYoruba: {yoruba}\n"
 }
 
 test "edits cross in both directions" with scenarios {
@@ -91,7 +98,7 @@ test "a new message reaches a new language in one run" with scenarios {
     expect run_command(sync) == CommandResult { stdout: summary(english: copied, igbo: copied) }
     expect read_file(ios_ig) is some(file)
       and file.contains("<dict>\n\t<key>charge</key>\n\t<string>Ụgwọ: %1$lld</string>\n</dict>")
-    expect read_file("ios/yo.lproj/Localizable.strings") is none
+    expect read_file(ios_yo) is none
   })
 }
 
@@ -148,6 +155,61 @@ test "a translation isn't added until the pair's English has agreed" with scenar
   })
 }
 
+fn marked(file: Str, name: Str) -> Text {
+  file.replace("name=\"{name}\"", "name=\"{name}\" translatable=\"false\"")
+}
+
+test "an entry that's marked as not translatable is synced in English alone" with scenarios {
+  scenarios.run(main, autostart: false, () => {
+    write_file("sync/pairs.txt", "app_name = brand\npay_bill = bills.pay\n")
+    write_file(android_en, marked(android_entries([("app_name", "Kudi")]), "app_name"))
+    write_file(ios_en, ios_entries([("brand", "Kudi"), ("bills.pay", "Pay a bill")]))
+    write_file(ios_yo, ios_entries([("brand", "Kudi"), ("bills.pay", "San owó")]))
+    copied = "0 conflicts, 1 copied to Android, 0 copied to iOS"
+    expect run_command(sync) == CommandResult { stdout: summary(english: copied, yoruba: copied) }
+
+    write_file(ios_en, ios_entries([("brand", "Kudi Pay"), ("bills.pay", "Pay a bill")]))
+    write_file(ios_yo, ios_entries([("brand", "Kudi Pay"), ("bills.pay", "San owó")]))
+    expect run_command(sync) == CommandResult { stdout: summary(english: copied) }
+    expect read_file(android_en)
+      == marked(android_entries([("app_name", "Kudi Pay"), ("pay_bill", "Pay a bill")]), "app_name")
+    expect read_file(android_yo) is some(file) and not file.contains("app_name")
+  })
+}
+
+test "marking an entry ends its translations' history" with scenarios {
+  with_apps(() => {
+    write_file(android_en, marked(android_file("Pay", "Sent to %s"), "pay_now"))
+    write_file(android_ha, android_file("Biya yanzu", "An tura wa %s"))
+    expect run_command(sync) == CommandResult { stdout: summary() }
+    expect read_file(ios_ha) == ios_file("Biya", "An tura wa %@")
+    expect read_file("sync/agreed/ha.json") is some(record) and not record.contains("pay_now")
+
+    write_file(android_en, android_file("Pay", "Sent to %s"))
+    expect run_command(sync).exit_code == 1
+    expect reason(:hausa, "pay_now = payNow")
+      == "The apps have never agreed on it. Make them match."
+  })
+}
+
+test "the mark counts on an entry that can't be synced, even if it's on only one of two"
+    with scenarios {
+  with_apps(() => {
+    unmarked = `<string name="pay_now">Pay</string>`
+    pay = each(
+      marked(unmarked.replace("Pay", "@string/sent"), "pay_now"),
+      marked(unmarked, "pay_now") + unmarked,
+      unmarked + marked(unmarked, "pay_now"),
+    )
+
+    write_file(android_en, resources([pay, `<string name="sent">Sent to %s</string>`]))
+    write_file(android_ig, android_entries([("pay_now", "Kwụọ")]))
+    stdout = summary(english: "1 conflict, 0 copied to Android, 0 copied to iOS")
+    expect run_command(sync) == CommandResult { exit_code: 1, stdout }
+    expect read_file(ios_ig) is none
+  })
+}
+
 test "a removal is a conflict until it's made in both apps" with scenarios {
   with_apps(() => {
     write_file(ios_en, plist(["<key>done</key><string>Sent to %@</string>"]))
@@ -188,7 +250,7 @@ test "a file that can't be read stops the run before anything is saved" with sce
     write_file(android_en, android_file("Pay now", "Sent to %s"))
     path = each(
       ios_ha,
-      "res/values-yo/strings.xml",
+      android_yo,
       "sync/agreed/ha.json",
       "sync/agreed/ha.unfinished.json",
       "sync/pairs.txt",
