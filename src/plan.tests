@@ -45,6 +45,7 @@ data Model {
   listing: Listing = :usual,
   entries: Map<(Language, Platform, Name), Sample> = Map(),
   agreed: Map<(Language, Pair), Sample> = Map(),
+  marked: Set<(Language, Name)> = Set(),  // Android's entries that have translatable="false".
 }
 
 fn Model.get(self, language: Language, platform: Platform, name: Name) -> Sample? {
@@ -54,6 +55,11 @@ fn Model.get(self, language: Language, platform: Platform, name: Name) -> Sample
 fn Model.set(edit self, language: Language, platform: Platform, name: Name, sample: Sample?) {
   key = (language, platform, name)
   if sample is some(new) { @entries[key] = new } else { _ = @entries.swap_remove(key) }
+  if sample is none and platform is :android { _ = @marked.swap_remove((language, name)) }
+}
+
+fn Model.is_translatable(self, language: Language, name: Name) -> Bool {
+  @get(language, :android, name) is not none and not @marked.has((language, name))
 }
 
 fn Model.pairs(self) -> List<Pair> {
@@ -78,7 +84,7 @@ fn Model.pairs(self) -> List<Pair> {
   for stem in ["paynow", "fee"] {
     alike = names.filter(name => name.stem == stem)
     android = alike.filter(name => {
-      @get(:english, :android, name) is not none and pairs.all(pair => pair.android != name)
+      @is_translatable(:english, name) and pairs.all(pair => pair.android != name)
     })
 
     ios = alike.filter(name => {
@@ -99,6 +105,11 @@ fn Model.can_take(self, language: Language, platform: Platform, name: Name, new:
 
 // Returns whether the pair is left in conflict.
 fn Model.sync(edit self, language: Language, pair: Pair) -> Bool {
+  if language is not :english and @marked.has((:english, pair.android)) {
+    _ = @agreed.swap_remove((language, pair))
+    return false
+  }
+
   var android = @get(language, :android, pair.android), ios = @get(language, :ios, pair.ios)
   if android == Sample.unshared or ios == Sample.unshared { return true }
 
@@ -126,8 +137,9 @@ fn Model.sync(edit self, language: Language, pair: Pair) -> Bool {
 fn Model.file(self, language: Language, platform: Platform) -> Text {
   lines = Name.all.filter_map(name => {
     sample = try @get(language, platform, name)
+    mark = if @marked.has((language, name)) { ` translatable="false"` } else { "" }
     match platform {
-      :android => "<string name=\"{name.android}\">{sample.android}</string>"
+      :android => "<string name=\"{name.android}\"{mark}>{sample.android}</string>"
       :ios => "<key>{name.ios}</key><string>{sample.ios}</string>"
     }
   })
@@ -184,6 +196,8 @@ fn Model.check_run(edit self) {
       expect after.catalogs.android.get(name.android).text()
         == @get(language, :android, name)?.android
       expect after.catalogs.ios.get(name.ios).text() == @get(language, :ios, name)?.ios
+      expect after.catalogs.android.translatable_names.has(name.android)
+        == @is_translatable(language, name)
     }
 
     again = second.changes[at].synced
@@ -212,6 +226,17 @@ fn Model.edit_at_random(edit self, edit rng: random.Rng) {
   if sides != 1 { @set(language, :ios, name, sample) }
 }
 
+// Most marks are on English, where they count.
+fn Model.toggle_a_mark(edit self, edit rng: random.Rng) {
+  language = if rng.below(2) == 0 { Language.english } else { Language.all[rng.below(4)] }
+  name = Name.all[rng.below(Name.all.size)]
+  if @is_translatable(language, name) {
+    _ = @marked.add((language, name))
+  } else {
+    _ = @marked.swap_remove((language, name))
+  }
+}
+
 test "any history of edits and runs, in every language, matches a simple model" (seed: u64) {
   set_time_limit(180s)
   var rng = random.new(seed), model = Model {}
@@ -225,6 +250,7 @@ test "any history of edits and runs, in every language, matches a simple model" 
   for _ in 0..6 {
     model.check_run()
     for _ in 0..8 { model.edit_at_random(edit rng) }
+    if rng.below(2) == 0 { model.toggle_a_mark(edit rng) }
     if rng.below(4) == 0 { model.listing = Listing.all[rng.below(Listing.all.size)] }
   }
 }
