@@ -4,7 +4,6 @@
 - **Should a removal be copied?** The spec doesn't say. The other app's code may still use the entry, so today a removal is listed as a conflict until the entry is removed from both, or put back.
 - **Should a change of arguments be copied?** A message that asks for an argument that the code doesn't pass can crash the app. So today it's listed as a conflict: English has to be changed by hand in both apps, and the translations then follow.
 - **Are plurals and string arrays wording?** Today only single strings are kept in step. The rest are left as they are, and Android's aren't listed as unpaired.
-- **Should `translatable="false"` end a pair?** Today a pair that's listed or was synced before stays a pair, so iOS's translations of it are added to Android. They could be conflicts instead.
 - **Should a `%` that may be plain text have to be marked?** The files don't say which it is, so today it's guessed, as below. `50 %discount` is still taken to have a `%d`, and is garbled if it's copied as a new English message. Asking for a number on every placeholder would end the guessing.
 - **Should a message that skips an argument reach iOS?** Today `%2$s` with no `%1$s` is copied, though C's rules for formats don't allow the gap. It could be a conflict instead.
 
@@ -16,7 +15,7 @@
 5. A sync never changes the arguments that a message takes, except to those of that app's English entry.
 6. A sync removes no entry, and changes no entry but those that it copies to.
 7. A damaged file or an interrupted run loses nobody's wording.
-8. No translation is added to a pair whose English has no agreed wording.
+8. No translation is added to a pair whose English has no agreed wording, or is marked as not translatable.
 
 ## Other rules
 - With no agreed wording, as on a first run, two entries that differ are a conflict. A pair that's removed or given a new partner loses its agreed wording.
@@ -31,6 +30,7 @@
 - A new translation is also a conflict if the app that would get it has no English entry for it.
 - Look-alike names are found in the English files. If several look alike, none is paired, but a pair whose English has been synced stays paired. pairs.txt overrides both.
 - An Android entry with `translatable="false"` isn't newly paired by its name, or listed as unpaired. Unpaired entries don't affect the exit code.
+- While Android's English entry has that mark, a pair that's listed or was synced before is a pair in English alone, and the entry keeps the mark. In the other languages nothing is copied, nothing is a conflict and no agreed wording is kept, so they start afresh if the mark is removed. A name that's in the file twice is marked if either entry is. The mark changes nothing in another language's file.
 - Both English files have to exist. Another language's file is created when there's something to put in it.
 - New entries go at the end. An XML file keeps its other bytes and its encoding, and a binary property list stays binary.
 - Only the one file in each folder is read, so a name that pairs.txt adds mustn't be defined in another of Android's files.

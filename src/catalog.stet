@@ -22,6 +22,8 @@ pub type Catalog {
   pub readonly platform: Platform,
   pub readonly file: List<u8>,
   pub readonly translatable_names: List<Text>,
+  // The names that have translatable="false", on any of their entries if they're repeated.
+  pub readonly marked_names: Set<Text>,
   slots: Map<Text, Slot>,
 }
   // Each entry was read by its own platform's rules.
@@ -53,7 +55,8 @@ pub fn Catalog.parse(platform: Platform, file: [u8]) -> Catalog {
     }
   }
 
-  Catalog { platform, file, translatable_names, slots }
+  marked_names = Set.of(entries.filter(entry => not entry.is_translatable).map(entry => entry.name))
+  Catalog { platform, file, translatable_names, marked_names, slots }
 }
 
 fn slot_of(entry: Entry, platform: Platform) -> Slot {
@@ -112,6 +115,7 @@ pub fn Catalog.edited(self, changes: Map<Text, Phrase>) -> Catalog {
     last Catalog.parse returned read_back and identical(read_back, result)
   }
 
+  claim if succeeds { result.marked_names == @marked_names }
   claim if succeeds { result.is_binary() == @is_binary() }
   claim if changes.is_empty() { succeeds and identical(result, self) }
 
@@ -127,6 +131,7 @@ pub fn Catalog.edited(self, changes: Map<Text, Phrase>) -> Catalog {
   added = changes.keys().filter(name => @get(name) is :absent)
   if after.slots != with_changes(@slots, changes)
       or after.translatable_names != @translatable_names + added
+      or after.marked_names != @marked_names
       or after.is_binary() != @is_binary() {
     fail WrongEdit {}
   }

@@ -52,6 +52,13 @@ test "an edit that changes which entries can be paired is refused" {
   expect catalog([a, b]).edited(change("a", "N")) fails WrongEdit {}
 }
 
+test "an edit that drops the mark from a repeated entry is refused" {
+  (a, b) = (`<string name="a">A</string>`, `<string name="b">B</string>`)
+  Formats.edit_resources.answer_next(copy resources([a.replace("A", "N"), b, b]).bytes)
+  marked = b.replace(">B", ` translatable="false">B`)
+  expect catalog([a, b, marked]).edited(change("a", "N")) fails WrongEdit {}
+}
+
 test "an edit that turns a binary property list into XML is refused" {
   binary = Catalog.parse(:ios, samples.empty_binary_plist())
   Formats.edit_plist.answer_next(copy samples.plist(["<key>a</key><string>N</string>"]).bytes)

@@ -81,6 +81,11 @@ pub fn Edition.chosen_pairs(self, listed: Pairs) -> Pairs {
   listed.with_lookalikes(candidates)
 }
 
+// A pair whose English is marked as not translatable on Android is a pair in English alone.
+pub fn Edition.translated_pairs(self, pairs: Pairs) -> Pairs {
+  pairs.without(@catalogs.android.marked_names)
+}
+
 // The pairs on record that either app still has.
 fn Edition.surviving_pairs(self) -> List<Both<Text>> {
   claim every pair: Both<Text> { result.has(pair) == @has_surviving(pair) }

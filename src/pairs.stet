@@ -180,6 +180,14 @@ pub fn Pairs.with_lookalikes(self, from: Candidates) -> Pairs {
   pairs
 }
 
+pub fn Pairs.without(self, android_names: Set<Text>) -> Pairs {
+  claim every pair: Both<Text> {
+    result.list.has(pair) == (@list.has(pair) and not android_names.has(pair.android))
+  }
+
+  Pairs { list: @list.filter(pair => not android_names.has(pair.android)), taken: @taken }
+}
+
 pub fn Pairs.unpaired(self, platform: Platform, names: [Text]) -> List<Text> {
   names.filter(name => not @taken.on(platform).has(name))
 }

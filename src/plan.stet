@@ -14,15 +14,15 @@ pub data Plan { pairs: Pairs, english: Edition, changes: List<Change> }
 pub fn Plan.new(listed: Pairs, take languages: List<Loaded>) -> Plan {
   require languages.size > 0
 
-  // Every language is synced, with the pairs that English chooses, and a translation is checked
-  // against the English as this run leaves it.
+  // Every language is synced, with the pairs that English chooses. A translation has just those
+  // that are translatable, and is checked against the English as this run leaves it.
   claim if succeeds {
     (old languages)[0].edition.chooses(listed, result.pairs)
       and result.changes.size == old languages.size
       and identical(result.english, result.changes[0].synced.after)
       and every at, change in result.changes {
         identical(change.before, (old languages)[at])
-          and change.is_sync(result.pairs, if at == 0 { none } else { result.english })
+          and change.is_sync_at(at, result.pairs, result.english)
       }
   }
 
@@ -30,6 +30,17 @@ pub fn Plan.new(listed: Pairs, take languages: List<Loaded>) -> Plan {
   claim if succeeds {
     every at in 1..result.changes.size {
       result.changes[at].adds_only_translations_of(result.changes[0].synced.after)
+    }
+  }
+
+  // An entry that was marked as not translatable when the run began keeps its mark, and neither
+  // app's translations of it are added to, changed, listed or recorded.
+  claim if succeeds {
+    spec marked = (old languages)[0].edition.catalogs.android.marked_names
+    result.english.catalogs.android.marked_names == marked and every at in 1..result.changes.size {
+      every pair in result.pairs.list {
+        if marked.has(pair.android) { result.changes[at].leaves_out(pair) }
+      }
     }
   }
 
@@ -49,8 +60,9 @@ pub fn Plan.new(listed: Pairs, take languages: List<Loaded>) -> Plan {
   pairs = original.edition.chosen_pairs(listed)
   var changes: List<Change> = [change_of(original, pairs, none)]
   english = changes[0].synced.after
+  translated = english.translated_pairs(pairs)
   prove if was_settled {
-    every at in 1..all.size { all[at].edition.is_settled(pairs, english) }
+    every at in 1..all.size { all[at].edition.is_settled(translated, english) }
   }
 
   for loaded in take languages {
@@ -58,11 +70,11 @@ pub fn Plan.new(listed: Pairs, take languages: List<Loaded>) -> Plan {
     invariant every at, change in changes {
       at < all.size
         and identical(change.before, all[at])
-        and change.is_sync(pairs, if at == 0 { none } else { english })
+        and change.is_sync_at(at, pairs, english)
         and (not was_settled or change.synced.changes_nothing_in(change.before.edition))
     }
 
-    changes.push(change_of(loaded, pairs, english))
+    changes.push(change_of(loaded, translated, english))
   }
 
   spec after = changes.map(change => change.synced.after)
@@ -86,13 +98,21 @@ pub spec fn is_settled(listed: Pairs, editions: [Edition]) -> Bool {
 
 spec fn are_settled(editions: [Edition], pairs: Pairs) -> Bool {
   every at, edition in editions {
-    edition.is_settled(pairs, if at == 0 { none } else { editions[0] })
+    if at == 0 {
+      edition.is_settled(pairs, none)
+    } else {
+      edition.is_settled(editions[0].translated_pairs(pairs), editions[0])
+    }
   }
 }
 
 proof fn order_is_ignored(editions: [Edition], pairs: Pairs, reordered: Pairs) {
   require are_settled(editions, pairs) and reordered.are_same_as(pairs)
   claim are_settled(editions, reordered)
+}
+
+spec fn Change.is_sync_at(self, at: Int, pairs: Pairs, english: Edition) -> Bool {
+  if at == 0 { @is_sync(pairs, none) } else { @is_sync(english.translated_pairs(pairs), english) }
 }
 
 spec fn Change.is_sync(self, pairs: Pairs, english: read Edition?) -> Bool {
@@ -111,6 +131,15 @@ spec fn Change.adds_only_translations_of(self, english: Edition) -> Bool {
       }
     }
   }
+}
+
+spec fn Change.leaves_out(self, pair: Both<Text>) -> Bool {
+  (every side: Platform {
+    @synced.after.catalogs.on(side).get(pair.on(side))
+      == @before.edition.catalogs.on(side).get(pair.on(side))
+  })
+    and (every step in @synced.steps { step.pair != pair })
+    and not @synced.after.agreed.wordings.has(pair)
 }
 
 fn change_of(take before: Loaded, pairs: Pairs, english: read Edition?) -> Change {
