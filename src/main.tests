@@ -210,6 +210,24 @@ test "the mark counts on an entry that can't be synced, even if it's on only one
   })
 }
 
+test "a new message that skips an argument reaches Android, but not iOS" with scenarios {
+  scenarios.run(main, autostart: false, () => {
+    write_file("sync/pairs.txt", "sent_to = sent.to\npaid_to = paid.to\nswapped = swapped\n")
+    write_file(android_en, android_entries([
+      ("sent_to", "Sent to %2$s"),
+      ("swapped", "%2$s got %1$s"),
+    ]))
+    write_file(ios_en, ios_entries([("paid.to", "Paid to %2$@")]))
+    stdout = summary(english: "1 conflict, 1 copied to Android, 1 copied to iOS")
+    expect run_command(sync) == CommandResult { exit_code: 1, stdout }
+    expect read_file(ios_en)
+      == ios_entries([("paid.to", "Paid to %2$@"), ("swapped", "%2$@ got %1$@")])
+    expect read_file(android_en) is some(file) and file.contains("Paid to %2$s")
+    expect reason(:english, "sent_to = sent.to")
+      == "It wasn't copied to iOS: it skips an argument, and iOS needs every position from 1 to the highest."
+  })
+}
+
 test "a removal is a conflict until it's made in both apps" with scenarios {
   with_apps(() => {
     write_file(ios_en, plist(["<key>done</key><string>Sent to %@</string>"]))
