@@ -99,7 +99,7 @@ fn Model.pairs(self) -> List<Pair> {
 
 fn Model.can_take(self, language: Language, platform: Platform, name: Name, new: Sample) -> Bool {
   (current, english) = (@get(language, platform, name), @get(:english, platform, name))
-  if language is :english and current is none { return true }
+  if language is :english and current is none { return platform is :android or new is not :second }
   [current, english].any(known => known != Sample.unshared and known?.arguments == new.arguments)
 }
 

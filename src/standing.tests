@@ -66,6 +66,30 @@ test "only a translation that one app lacks waits for the English to agree" {
     == (:ios, "Ga")
 }
 
+type Position = Int where 1 <= it <= 5
+
+test "iOS only gets a gap in the arguments where it has the same gap already" (
+  positions: List<Position>,
+) {
+  android = positions.map(position => "%{position}$s").join(" ")
+  ios = android.replace("s", "@")
+  is_whole = Set.of(positions).size == (positions.max() else 0)
+
+  new = Standing { slots: slots(android, none), agreed: none }
+  expect new.written() == if is_whole { (:ios, ios) } else { none }
+  expect is_whole or new.outcome() is :conflict(:blocked(:ios, _))
+  expect Standing { slots: slots(none, ios), agreed: none }.written() == (:android, android)
+
+  edited = Standing { slots: slots("To {android}", ios), agreed: :wording(android) }
+  translated = Standing {
+    ..new,
+    slots: slots("To {android}", none),
+    english: agreed_english(android, ios),
+  }
+
+  expect edited.written() == (:ios, "To {ios}") and translated.written() == (:ios, "To {ios}")
+}
+
 test "an annotated entry is copied from, but not over" {
   sides = Both<Slot> { ..slots(none, "B"), android: :annotated(Phrase.parse("A", :android)) }
   expect Standing { slots: sides, agreed: :wording("B") }.written() == (:ios, "A")
