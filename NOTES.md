@@ -5,7 +5,6 @@
 - **Should a change of arguments be copied?** A message that asks for an argument that the code doesn't pass can crash the app. So today it's listed as a conflict: English has to be changed by hand in both apps, and the translations then follow.
 - **Are plurals and string arrays wording?** Today only single strings are kept in step. The rest are left as they are, and Android's aren't listed as unpaired.
 - **Should a `%` that may be plain text have to be marked?** The files don't say which it is, so today it's guessed, as below. `50 %discount` is still taken to have a `%d`, and is garbled if it's copied as a new English message. Asking for a number on every placeholder would end the guessing.
-- **Should a message that skips an argument reach iOS?** Today `%2$s` with no `%1$s` is copied, though C's rules for formats don't allow the gap. It could be a conflict instead.
 
 ## Rules that must always hold
 1. Wording that was changed differently on both sides is never overwritten.
@@ -28,6 +27,7 @@
 - A paired entry is a conflict if it has markup such as `<b>`, refers to another resource, isn't a string, or is in its file twice. So is a control character on its way to an XML property list.
 - A translation that one app lacks is a conflict until the pair has agreed English wording, and is added by the run that settles or copies the English. English that agreed earlier holds nothing up, even if it's now a conflict, unless an interrupted run left its wording unknown. A translation that both apps have doesn't wait.
 - A new translation is also a conflict if the app that would get it has no English entry for it.
+- A new English message whose positions aren't all of 1 up to its highest, such as `Sent to %2$s`, is a conflict on its way to iOS, but is copied to Android. A text with such a gap still reaches iOS if its entry there, or its English, takes just those arguments.
 - Look-alike names are found in the English files. If several look alike, none is paired, but a pair whose English has been synced stays paired. pairs.txt overrides both.
 - An Android entry with `translatable="false"` isn't newly paired by its name, or listed as unpaired. Unpaired entries don't affect the exit code.
 - While Android's English entry has that mark, a pair that's listed or was synced before is a pair in English alone, and the entry keeps the mark. In the other languages nothing is copied, nothing is a conflict and no agreed wording is kept, so they start afresh if the mark is removed. A name that's in the file twice is marked if either entry is. The mark changes nothing in another language's file.

@@ -38,7 +38,8 @@ spec fn Synced.keeps_other_entries(self, before: Edition, pairs: Pairs) -> Bool 
 }
 
 // An entry's new text has the other app's characters and placeholders, and takes the arguments
-// that it took before or that its app's English entry takes, unless it's a new English entry.
+// that it took before or that its app's English entry takes, unless it's a new English entry. A
+// new one on iOS skips no argument.
 spec fn Synced.copies_faithfully(
   self,
   before: Edition,
@@ -52,7 +53,7 @@ spec fn Synced.copies_faithfully(
         or (entry(@after.catalogs, pair, to) is :plain(new)
           and entry(before.catalogs, pair, to.other()).phrase() is some(source)
           and meaning_of(new.text, to) == source.meaning()
-          and can_supply(current, english_entry(english, pair, to), new))
+          and can_supply(to, current, english_entry(english, pair, to), new))
     }
   }
 }

@@ -40,6 +40,17 @@ pub spec fn have_same_arguments(first: [Item], second: [Item]) -> Bool {
   }
 }
 
+// Whether a position from 1 up to the highest isn't used.
+pub spec fn has_gap(message: [Item]) -> Bool {
+  any skipped: Int, later: Int {
+    1 <= skipped < later and uses_position(message, later) and not uses_position(message, skipped)
+  }
+}
+
+pub spec fn uses_position(message: [Item], position: Int) -> Bool {
+  any kind: Kind { takes(message, position, kind) }
+}
+
 pub spec data Found { number: Int?, kind: Kind, layout: List<u8>, size: Int }
 
 pub const flag_bytes = ascii_set("0123456789$-+#,.(<*'")

@@ -34,6 +34,18 @@ pub fn Phrase.parse(text: Str, platform: Platform) -> Phrase {
 
 pub fn Phrase.arguments(self) -> Map<Int, Kind> { @message.arguments() }
 
+pub fn Phrase.skips_an_argument(self) -> Bool {
+  claim result == meaning.has_gap(@meaning())
+
+  arguments = @arguments()
+  highest = arguments.keys().max() else return false
+  for position in 1..highest {
+    if not arguments.has(position) { return true }
+  }
+
+  false
+}
+
 // Returns the phrase as the platform `to` writes it, with placeholders spelled as they are in
 // `like`.
 pub fn Phrase.converted(self, to: Platform, like: Phrase? = none) -> Phrase {

@@ -56,6 +56,7 @@ table describe(obstacle: Obstacle) -> Str {
   :english_not_agreed => "its English has no agreed wording, so settle the English first"
   :other_arguments    => "that app's code passes other arguments"
   :no_english         => "that app has no English entry to check its arguments against"
+  :skipped_argument   => "it skips an argument, and iOS needs every position from 1 to the highest"
   :annotations        => "that would lose the notes inside the entry, so edit it by hand"
   :control_character  => "an XML property list can't hold one of its characters"
 }

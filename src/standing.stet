@@ -1,7 +1,7 @@
 // What a sync does with one pair of entries in one language.
 import ./agreed { LastAgreed }
 import ./catalog { Slot }
-import ./meaning { have_same_arguments }
+import ./meaning { has_gap, have_same_arguments }
 import ./merge { Decision, Disagreement }
 import ./phrase { Phrase, fits_in_xml, meaning_of }
 import ./platform { Both, Platform }
@@ -25,6 +25,7 @@ pub type Obstacle =
   | english_not_agreed
   | other_arguments
   | no_english
+  | skipped_argument
   | annotations
   | control_character
 
@@ -42,10 +43,14 @@ pub spec fn is_untouched(slot: Slot, agreed: LastAgreed?) -> Bool {
 }
 
 // Whether the app's code already passes a message's arguments. No code uses a new English message
-// yet.
-pub spec fn can_supply(current: Slot, english: Slot?, message: Phrase) -> Bool {
+// yet, so that can have any that the platform allows.
+pub spec fn can_supply(to: Platform, current: Slot, english: Slot?, message: Phrase) -> Bool {
   has_arguments_of(current, message)
-    or if english is some(slot) { has_arguments_of(slot, message) } else { current is :absent }
+    or if english is some(slot) {
+      has_arguments_of(slot, message)
+    } else {
+      current is :absent and (to is :android or not has_gap(message.meaning()))
+    }
 }
 
 spec fn has_arguments_of(slot: Slot, message: Phrase) -> Bool {
@@ -68,7 +73,7 @@ pub spec fn Standing.has_edit_for(self, to: Platform) -> Bool {
     and (@slots.on(to.other()) is :plain(source) | :annotated(source))
     and @agreed != :wording(source.wording)
     and not @waits_for_english(to)
-    and can_supply(@slots.on(to), @english_on(to), source)
+    and can_supply(to, @slots.on(to), @english_on(to), source)
     and (to is :android or @is_plist_binary or fits_in_xml(source.wording))
 }
 
@@ -99,7 +104,7 @@ pub fn Standing.outcome(self) -> Outcome {
   }
 
   // An app's code already passes the arguments of what's written, unless it's a new message.
-  claim if result is :write(to, new) { can_supply(@slots.on(to), @english_on(to), new) }
+  claim if result is :write(to, new) { can_supply(to, @slots.on(to), @english_on(to), new) }
 
   if @slots.android is :unusable(_, reason) { return :conflict(:unusable(:android, reason)) }
   if @slots.ios is :unusable(_, reason) { return :conflict(:unusable(:ios, reason)) }
@@ -153,6 +158,7 @@ fn Standing.model_for(self, to: Platform, source: Phrase) -> Phrase? {
     if takes_same_arguments(original, source) { return original.phrase() }
     if original.phrase() is none { fail Obstacle.no_english }
   } else if current is :absent {
+    if to is :ios and source.skips_an_argument() { fail Obstacle.skipped_argument }
     return none
   }
 

@@ -77,17 +77,22 @@ test "iOS only gets a gap in the arguments where it has the same gap already" (
 
   new = Standing { slots: slots(android, none), agreed: none }
   expect new.written() == if is_whole { (:ios, ios) } else { none }
-  expect is_whole or new.outcome() is :conflict(:blocked(:ios, _))
+  expect is_whole or new.outcome() == :conflict(:blocked(:ios, :skipped_argument))
   expect Standing { slots: slots(none, ios), agreed: none }.written() == (:android, android)
 
-  edited = Standing { slots: slots("To {android}", ios), agreed: :wording(android) }
+  edited = Standing { slots: slots("To:{android}", ios), agreed: :wording(android) }
   translated = Standing {
     ..new,
-    slots: slots("To {android}", none),
+    slots: slots("To:{android}", none),
     english: agreed_english(android, ios),
   }
 
-  expect edited.written() == (:ios, "To {ios}") and translated.written() == (:ios, "To {ios}")
+  expect edited.written() == (:ios, "To:{ios}") and translated.written() == (:ios, "To:{ios}")
+}
+
+test "a huge position is found to be a gap at once" {
+  standing = Standing { slots: slots("%1$s %9000000000000000000$s", none), agreed: none }
+  expect standing.outcome() == :conflict(:blocked(:ios, :skipped_argument))
 }
 
 test "an annotated entry is copied from, but not over" {
