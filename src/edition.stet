@@ -20,6 +20,7 @@ pub data Synced { after: Edition, steps: List<Step> }
 pub fn Edition.synced(self, pairs: Pairs, english: read Edition?) -> Synced {
   claim if succeeds { result.keeps_edits(self, pairs) }
   claim if succeeds { result.keeps_other_entries(self, pairs) }
+  claim if succeeds { result.keeps_marks(self) }
   claim if succeeds { result.copies_faithfully(self, pairs, english) }
   claim if succeeds { result.waits_for_english(self, pairs, english) }
   claim if succeeds { result.copies_every_edit(self, pairs, english) }

@@ -10,6 +10,7 @@ pub spec fn Synced.obeys_rules(
   opaque
   @keeps_edits(before, pairs)
     and @keeps_other_entries(before, pairs)
+    and @keeps_marks(before)
     and @copies_faithfully(before, pairs, english)
     and @waits_for_english(before, pairs, english)
     and @copies_every_edit(before, pairs, english)
@@ -35,6 +36,10 @@ spec fn Synced.keeps_other_entries(self, before: Edition, pairs: Pairs) -> Bool 
       or (@after.catalogs.on(to).get(name) is :plain(_)
         and pairs.list.any(pair => pair.on(to) == name))
   }
+}
+
+spec fn Synced.keeps_marks(self, before: Edition) -> Bool {
+  @after.catalogs.android.marked_names == before.catalogs.android.marked_names
 }
 
 // An entry's new text has the other app's characters and placeholders, and takes the arguments

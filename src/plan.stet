@@ -6,6 +6,8 @@ import ./pairs { Pairs }
 import ./platform { Both, Platform }
 import ./project { BadFile, Loaded }
 
+part proofs/plan
+
 pub data Change { before: Loaded, synced: Synced }
 
 pub data Plan { pairs: Pairs, english: Edition, changes: List<Change> }
@@ -63,6 +65,8 @@ pub fn Plan.new(listed: Pairs, take languages: List<Loaded>) -> Plan {
   translated = english.translated_pairs(pairs)
   prove if was_settled {
     every at in 1..all.size { all[at].edition.is_settled(translated, english) }
+  } by {
+    record_order_is_ignored(all.map(loaded => loaded.edition), pairs, english)
   }
 
   for loaded in take languages {
@@ -75,6 +79,14 @@ pub fn Plan.new(listed: Pairs, take languages: List<Loaded>) -> Plan {
     }
 
     changes.push(change_of(loaded, translated, english))
+  }
+
+  prove every at in 1..changes.size {
+    changes[at].adds_only_translations_of(english) and every pair in pairs.list {
+      if english.catalogs.android.marked_names.has(pair.android) { changes[at].leaves_out(pair) }
+    }
+  } by {
+    a_translation_does_no_harm(changes[at], pairs, english)
   }
 
   spec after = changes.map(change => change.synced.after)
@@ -104,11 +116,6 @@ spec fn are_settled(editions: [Edition], pairs: Pairs) -> Bool {
       edition.is_settled(editions[0].translated_pairs(pairs), editions[0])
     }
   }
-}
-
-proof fn order_is_ignored(editions: [Edition], pairs: Pairs, reordered: Pairs) {
-  require are_settled(editions, pairs) and reordered.are_same_as(pairs)
-  claim are_settled(editions, reordered)
 }
 
 spec fn Change.is_sync_at(self, at: Int, pairs: Pairs, english: Edition) -> Bool {
