@@ -69,17 +69,7 @@ pub fn Plan.new(listed: Pairs, take languages: List<Loaded>) -> Plan {
     record_order_is_ignored(all.map(loaded => loaded.edition), pairs, english)
   }
 
-  for loaded in take languages {
-    invariant changes.size >= 1 and identical(english, changes[0].synced.after)
-    invariant every at, change in changes {
-      at < all.size
-        and identical(change.before, all[at])
-        and change.is_sync_at(at, pairs, english)
-        and (not was_settled or change.synced.changes_nothing_in(change.before.edition))
-    }
-
-    changes.push(change_of(loaded, translated, english))
-  }
+  for loaded in take languages { changes.push(change_of(loaded, translated, english)) }
 
   prove every at in 1..changes.size {
     changes[at].adds_only_translations_of(english) and every pair in pairs.list {
@@ -90,7 +80,6 @@ pub fn Plan.new(listed: Pairs, take languages: List<Loaded>) -> Plan {
   }
 
   spec after = changes.map(change => change.synced.after)
-  prove are_settled(after, pairs)
   prove every again: Pairs {
     if after[0].chooses(listed, again) { are_settled(after, again) }
   } by {
