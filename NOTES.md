@@ -1,16 +1,13 @@
 # Notes
 
 ## Open questions
-- **Should a removal be copied?** The spec doesn't say. The other app's code may still use the entry, so today a removal is listed as a conflict until the entry is removed from both, or put back.
-- **Should a change of arguments be copied?** A message that asks for an argument that the code doesn't pass can crash the app. So today it's listed as a conflict: English has to be changed by hand in both apps, and the translations then follow.
-- **Are plurals and string arrays wording?** Today only single strings are kept in step. The rest are left as they are, and Android's aren't listed as unpaired.
-- **Should a `%` that may be plain text have to be marked?** The files don't say which it is, so today it's guessed, as below. `50 %discount` is still taken to have a `%d`, and is garbled if it's copied as a new English message. Asking for a number on every placeholder would end the guessing.
+None.
 
 ## Rules that must always hold
 1. Wording that was changed differently on both sides is never overwritten.
 2. A message that's converted there and back keeps its letters, tone marks and argument positions.
 3. A second run straight after a sync changes nothing.
-4. An edit to one side of a pair reaches the other, or else is in the conflict list.
+4. An edit to one side of a pair reaches the other, or else is in the conflict list. A pair that's marked as not translatable is a pair in English alone.
 5. A sync never changes the arguments that a message takes, except to those of that app's English entry.
 6. A sync removes no entry, and changes no entry but those that it copies to.
 7. A damaged file or an interrupted run loses nobody's wording.
@@ -18,6 +15,9 @@
 
 ## Other rules
 - With no agreed wording, as on a first run, two entries that differ are a conflict. A pair that's removed or given a new partner loses its agreed wording.
+- A removal isn't copied, since the other app's code may still use the entry. It's a conflict until the entry is removed from both, or put back.
+- A change of arguments isn't copied, since asking for one that the code doesn't pass can crash the app. It's a conflict until the English is changed by hand in both apps, and the translations then follow.
+- Only single strings are kept in step. Plurals and string arrays are left as they are, and Android's aren't listed as unpaired.
 - A tone mark is the same wording whether it's part of its letter or follows it. It's copied just as it was typed.
 - Android's comma for thousands and iOS's integer sizes aren't wording, so changing one in one app changes nothing in the other. If an entry spells one argument in two ways, a copy to it uses the last for both.
 - An empty string is wording, and is copied.

@@ -25,7 +25,7 @@ and tmp/demo/sync/conflicts/ha.txt says
       Android: "Aika kuɗi"
       iOS:     "Tura kuɗi"
 
-To settle a conflict, edit either app so that the two match, and run it again.
+To settle a conflict, edit either app so that the two match, and run it again. The exception is an entry that can't be synced, such as a link with `%20` in it. That stays a conflict even if both apps match, until you reword it or [leave its pair out](#leaving-a-pair-out).
 
 | Folder | What's in it |
 |-|-|
@@ -48,7 +48,15 @@ Names that differ only in case and in `_ . -` or spaces, such as `send_money` an
     # A key with a space at either end, a line break or an opening quote is a JSON string.
     amount_label = "Amount: "
 
-To add a message, write it in one app and list its pair. Entries with no partner are listed in unpaired.txt.
+To add a message, write it in one app and list its pair. Entries with no partner are listed in unpaired.txt. An Android name can't be a word that Java reserves, so pair the iOS key `continue` with a name such as `continue_button`.
+
+A translation that one app lacks is only added once the pair's English has agreed, and is a conflict until then. If Android's English entry has `translatable="false"`, only the English is synced.
+
+### Leaving a pair out
+Give each of its entries a line with the other side blank, in place of any line that pairs them. They're then left alone in every language.
+
+    help_link =
+    = helpLink
 
 ## Placeholders
 | Android | iOS |
@@ -57,17 +65,21 @@ To add a message, write it in one app and list its pair. Entries with no partner
 | `%d`, `%02d` | `%lld`, `%02lld`, or another size such as `%d` or `%lu` if the app has that already |
 | `%.2f`, or `%,.2f` if the app has that already | `%.2f` |
 
-They're written with their positions, as in `%1$s`. An entry with any other placeholder is listed as a conflict. NOTES.md has the finer rules.
+They're written with their positions, as in `%1$s`. An entry with any other placeholder is listed as a conflict. So is a new message that skips an argument, such as `Sent to %2$s`, on its way to iOS. NOTES.md has the finer rules.
+
+Placeholders needn't be numbered, so the command has to guess whether a `%` starts one, and it can guess wrong. `50 %discount` is taken to have a `%d`, and reaches iOS as `50 %1$lldiscount` with no conflict. Write `50 % discount` instead.
 
 ## What's proved, and what's tested
 The proofs are about runs that finish. They start from the entries that Python read, and take two texts to be the same wording if `Message.wording` says so.
 
-Proved for every language in a run:
+Proved for every language in a run, where a pair that's marked `translatable="false"` is a pair in English alone:
 - An entry whose wording isn't the last agreed wording is never replaced, so two different edits are never overwritten.
 - No entry is removed, none outside a pair is changed, and none has two partners.
-- An edit to one side is copied to the other if both entries can be read and the other is unchanged, unless that one has notes inside it, the arguments don't fit, or its file can't hold a character.
+- An edit to one side is copied to the other if both entries can be read and the other is unchanged, unless that one has notes inside it, the arguments don't fit, its file can't hold a character, or it's a new translation that's waiting for its English.
+- A translation is only added to a pair whose English has agreed wording, as the run leaves it.
+- A marked entry keeps its mark. In the other languages its pair's entries aren't added, changed or reported as conflicts, and have no agreed wording. Reading the mark from the file is only tested.
 - Every pair ends with the same wording in both apps, or else is a conflict, and never both.
-- A copy has the other app's very characters and placeholders. It takes the same arguments as the entry that it replaces, or as that app's English entry as the run leaves it, or else is a new English entry.
+- A copy has the other app's very characters and placeholders. It takes the same arguments as the entry that it replaces, or as that app's English entry as the run leaves it, or else is a new English entry. A new English entry on iOS skips no argument.
 - The agreed wording becomes what both apps now share. A conflict keeps its old one, and a pair that both apps removed or that's no longer a pair has none. The file that records it reads back the same.
 - The pairs are the listed ones, the look-alikes that were synced before, and the new look-alikes that aren't in doubt.
 - Given the entries and agreed wording that a run left, a second run chooses the same pairs, copies nothing, and writes neither an app's file nor the agreed wording.
@@ -81,13 +93,13 @@ Proved for a message:
 
 Two things are checked on every call, before anything is saved, and the proofs about a run rest on them:
 - Each converted message is read back, and has to be accepted and have the same wording.
-- Each file that Python edits is read back. It has to hold the intended changes and the same other entries, with the same ones translatable, and a property list has to stay binary or XML.
+- Each file that Python edits is read back. It has to hold the intended changes and the same other entries, with the same ones marked as not translatable, and a property list has to stay binary or XML.
 
 The rest is only tested:
 - That Python reads every letter of a file, and keeps its comments and layout.
 - That valid messages are accepted, that unsafe ones and links or percentages that look like placeholders are refused, and that the two checks above pass.
 - Which texts are the same wording, and that an app keeps its own size of integer or comma.
-- Reading pairs.txt, which folder each file is in, that no two languages share one, the lists and the exit code, and that a second run leaves the lists as they are.
+- Reading pairs.txt and refusing its bad names, which folder each file is in, that no two languages share one, the lists and the exit code, and that a second run leaves the lists as they are.
 - Surviving a crash, a power cut or two runs at once, and keeping the edits that follow a crash.
 
 src/plan.tests also compares whole runs with a simple model. Android's and Apple's own tools weren't used, so nothing shows that the stated rules are just theirs.

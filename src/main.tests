@@ -228,6 +228,21 @@ test "a new message that skips an argument reaches Android, but not iOS" with sc
   })
 }
 
+test "a link that can't be synced is a conflict even if both apps match, until it's left out"
+    with scenarios {
+  scenarios.run(main, autostart: false, () => {
+    url = "https://kudi.example/send%20funds"
+    write_file("sync/pairs.txt", "")
+    write_file(android_en, android_entries([("help_link", url)]))
+    write_file(ios_en, ios_entries([("helpLink", url)]))
+    stdout = summary(english: "1 conflict, 0 copied to Android, 0 copied to iOS")
+    expect run_command(sync) == CommandResult { exit_code: 1, stdout }
+
+    write_file("sync/pairs.txt", "help_link =\n= helpLink\n")
+    expect run_command(sync) == CommandResult { stdout: summary() }
+  })
+}
+
 test "a removal is a conflict until it's made in both apps" with scenarios {
   with_apps(() => {
     write_file(ios_en, plist(["<key>done</key><string>Sent to %@</string>"]))

@@ -104,3 +104,8 @@ test "converting any text keeps its wording" (text: Text, from: Platform) {
   there = phrase.converted(from.other())
   expect there.converted(from).wording == phrase.wording
 }
+
+test "a percentage after a space is taken for a placeholder, as README.md warns" {
+  expect Phrase.parse("50 %discount", :android).converted(:ios).text == "50 %1$lldiscount"
+  expect Phrase.parse("50 % discount", :android).converted(:ios).text == "50 % discount"
+}
