@@ -84,6 +84,12 @@ pub fn Edition.chosen_pairs(self, listed: Pairs) -> Pairs {
 
 // A pair whose English is marked as not translatable on Android is a pair in English alone.
 pub fn Edition.translated_pairs(self, pairs: Pairs) -> Pairs {
+  // The claims about a run use this too, so they wouldn't notice if it left out too many.
+  claim every pair: Both<Text> {
+    result.list.has(pair)
+      == (pairs.list.has(pair) and not @catalogs.android.marked_names.has(pair.android))
+  }
+
   pairs.without(@catalogs.android.marked_names)
 }
 
