@@ -1,7 +1,8 @@
 # Notes
 
 ## Open questions
-None.
+- Is it a change of arguments when a plural's `other` starts or stops showing the count? It's taken to be one, since a plural takes the arguments of its `other`, and Android's code only passes the count as an argument if it was written to. So that edit is a conflict until the English is changed in both apps, a new translation's `other` shows the count just if its English does, and `one` can't show a count that `other` doesn't.
+- Is a comment between a plural's forms a note inside the entry? It's taken not to be, since a copy keeps it. Only a note inside one of the language's forms stops a copy.
 
 ## Rules that must always hold
 1. Wording that was changed differently on both sides is never overwritten.
@@ -12,16 +13,23 @@ None.
 6. A sync removes no entry, and changes no entry but those that it copies to.
 7. A damaged file or an interrupted run loses nobody's wording.
 8. No translation is added to a pair whose English has no agreed wording, or is marked as not translatable.
+9. A plural is copied whole or not at all, so no app gets a mixture of the two apps' wording.
+10. A sync never changes a plural's further forms, or takes away an argument that one of them uses. On iOS it keeps the entry's format, variable name and integer size.
 
 ## Other rules
 - With no agreed wording, as on a first run, two entries that differ are a conflict. A pair that's removed or given a new partner loses its agreed wording.
 - A removal isn't copied, since the other app's code may still use the entry. It's a conflict until the entry is removed from both, or put back.
 - A change of arguments isn't copied, since asking for one that the code doesn't pass can crash the app. It's a conflict until the English is changed by hand in both apps, and the translations then follow.
-- Only single strings are kept in step. Plurals and string arrays are left as they are, and Android's aren't listed as unpaired.
+- Strings and plurals are kept in step, and a rule about an entry holds for both. String arrays are left as they are, and aren't listed as unpaired.
+- A plural only pairs with a plural. A string of the same name is another entry, with its own partner, mark and agreed wording.
+- A plural's wording is `one` and `other` together in English and Hausa, and `other` alone in Igbo and Yoruba. A copy rewrites all of those forms, so a note inside any of them stops it.
+- A further form can hold anything. If its placeholders can't be read, it's taken to use all of the plural's arguments.
+- A plural takes the arguments of its `other`. Position 1 is kept for the count, so a plural that doesn't show it has skipped nothing.
+- Every key in a .stringsdict counts as a plural. One can only be synced if it has just one rule, whose integer size is one that a string's placeholder can have.
 - A tone mark is the same wording whether it's part of its letter or follows it. It's copied just as it was typed.
-- Android's comma for thousands and iOS's integer sizes aren't wording, so changing one in one app changes nothing in the other. If an entry spells one argument in two ways, a copy to it uses the last for both.
+- Android's comma for thousands and iOS's integer sizes aren't wording, so changing one in one app changes nothing in the other. If an entry spells one argument in two ways, a copy to it uses the last for both, and a plural's `other` counts as last. On iOS, a plural's count is always spelled in its entry's size.
 - An empty string is wording, and is copied.
-- A message with no placeholders keeps its percent signs as they are, and gets `formatted="false"` on Android if one stands alone. In a message with placeholders, a lone one is a conflict.
+- A string with no placeholders keeps its percent signs as they are, and gets `formatted="false"` on Android if one stands alone. In a string with placeholders, or in any plural, a lone one is a conflict.
 - A percent sign straight before a letter is taken for a placeholder, and one before a space isn't. But it's a conflict if it has no number and looks like a percentage that runs into a word, as in `5%discount`, or like a link's escape that touches one, as in `send%20funds` or `%2dm`.
 - An entry with `<xliff:g>` or a comment inside can be copied from. A change that would rewrite it is a conflict.
 - A paired entry is a conflict if it has markup such as `<b>`, refers to another resource, isn't a string, or is in its file twice. So is a control character on its way to an XML property list.
@@ -31,9 +39,9 @@ None.
 - Look-alike names are found in the English files. If several look alike, none is paired, but a pair whose English has been synced stays paired. pairs.txt overrides both.
 - An Android entry with `translatable="false"` isn't newly paired by its name, or listed as unpaired. Unpaired entries don't affect the exit code.
 - While Android's English entry has that mark, a pair that's listed or was synced before is a pair in English alone, and the entry keeps the mark. In the other languages nothing is copied, nothing is a conflict and no agreed wording is kept, so they start afresh if the mark is removed. A name that's in the file twice is marked if either entry is. The mark changes nothing in another language's file.
-- Both English files have to exist. Another language's file is created when there's something to put in it.
+- Both apps' English strings files have to exist. Another language's file, or any .stringsdict, is created as XML when there's something to put in it.
 - New entries go at the end. An XML file keeps its other bytes and its encoding, and a binary property list stays binary.
-- Only the one file in each folder is read, so a name that pairs.txt adds mustn't be defined in another of Android's files.
+- Only the one file in each of Android's folders is read, so a name that pairs.txt adds mustn't be defined in another of its files.
 - pairs.txt refuses an Android name that's one of Java's keywords, which include `_`, or is `true`, `false` or `null`, in that exact case. Words that are only reserved in some places, such as `open` and `record`, are allowed, and so is any of these as an iOS key.
 - A link inside an app's folder can't lead out of that folder, and a file that's a link isn't written. If a link gives two languages one folder, the run stops before it saves anything.
 - An interrupted run leaves a note of what it was copying, such as agreed/ha.unfinished.json. If the file that it was copying to has changed since, those pairs are conflicts until both apps match. Their rows in agreed/ have no wording meanwhile.
