@@ -39,7 +39,7 @@ pub fn Catalog.parse(platform: Platform, file: [u8]) -> Catalog {
   claim if succeeds { result.platform == platform and result.file == file }
 
   entries = match platform {
-    :android => Formats.read_resources(file)
+    :android => Formats.read_resources(file).strings
     :ios => Formats.read_plist(file)
   }
 

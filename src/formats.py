@@ -5,10 +5,15 @@ from xml.etree import ElementTree
 from xml.parsers import expat
 from xml.sax.saxutils import escape, quoteattr
 
-from stet import Entry, Shape
+from stet import Entries, Entry, Form, PluralEntry, Rule, Shape
 from xml_editor import XmlEditor
 
 XLIFF_NOTE = "{urn:oasis:names:tc:xliff:document:1.2}g"
+
+FORMAT_KEY = "NSStringLocalizedFormatKey"
+TYPE_KEY = "NSStringFormatSpecTypeKey"
+SIZE_KEY = "NSStringFormatValueTypeKey"
+PLURAL_TYPE = "NSStringPluralRuleType"
 
 
 def read_resources(file):
@@ -16,11 +21,16 @@ def read_resources(file):
     if root.tag != "resources":
         raise ValueError("its root element isn't <resources>")
 
-    return [
-        Entry(element.get("name"), text_of(element), shape_of(element), element.get("translatable") != "false")
+    strings = [
+        Entry(element.get("name"), text_of(element), shape_of(element), is_translatable(element))
         for element in root
         if is_string_resource(element)
     ]
+    plurals = [
+        PluralEntry(element.get("name"), items_of(element), None, is_translatable(element))
+        for element in root.findall("plurals[@name]")
+    ]
+    return Entries(strings, plurals)
 
 
 def read_plist(file):
@@ -36,6 +46,54 @@ def read_plist(file):
         Entry(key, text_of(element), shape_of(element)) if isinstance(value, str) else Entry(key, "", Shape.other)
         for (key, element), (_, value) in zip(keyed_elements(top_dict(parse_xml(file))), entries, strict=True)
     ]
+
+
+def read_stringsdict(file):
+    root = load_plist(file)
+    entries = binary_tree(root) if is_binary(file) else xml_tree(top_dict(parse_xml(file)))
+    return [plural_entry(key, value if isinstance(value, list) else []) for key, value in entries]
+
+
+def binary_tree(value, levels=3):
+    """Gives a dictionary as a list of its keys and values, and anything else as its text and shape.
+
+    A form is inside three dictionaries: the file's, its entry's and its rule's.
+    """
+    if isinstance(value, dict) and levels > 0:
+        return [(key, binary_tree(inner, levels - 1)) for key, inner in value.entries]
+    return (value, Shape.plain) if isinstance(value, str) else ("", Shape.other)
+
+
+def xml_tree(element, levels=3):
+    """The same, for XML."""
+    if element.tag == "dict" and levels > 0:
+        return [(key, xml_tree(inner, levels - 1)) for key, inner in keyed_elements(element)]
+    return (text_of(element), shape_of(element)) if element.tag == "string" else ("", Shape.other)
+
+
+def plural_entry(name, fields):
+    rules = [(variable, rule) for variable, rule in fields if isinstance(rule, list)]
+    forms = [Form(key, *value) for _, rule in rules for key, value in rule if key not in (TYPE_KEY, SIZE_KEY)]
+    return PluralEntry(name, forms, plural_rule(fields, *rules[0]) if len(rules) == 1 else None)
+
+
+def plural_rule(fields, variable, rule):
+    whole_format, size = only_text(fields, FORMAT_KEY), only_text(rule, SIZE_KEY)
+    is_plural = (
+        whole_format in (f"%#@{variable}@", f"%1$#@{variable}@")
+        and [key for key, _ in fields].count(variable) == 1
+        and only_text(rule, TYPE_KEY) == PLURAL_TYPE
+        and size is not None
+    )
+    return Rule(whole_format, variable, size) if is_plural else None
+
+
+def only_text(fields, wanted):
+    """Returns a key's text, or None if it's missing, repeated or not a string."""
+    match [value for key, value in fields if key == wanted]:
+        case [(str(text), shape)] if shape != Shape.other:
+            return text
+    return None
 
 
 def edit_resources(file, edits):
@@ -94,6 +152,14 @@ def parse_xml(file):
 def is_string_resource(element):
     is_string = element.tag == "string" or (element.tag == "item" and element.get("type") == "string")
     return is_string and "name" in element.attrib
+
+
+def is_translatable(element):
+    return element.get("translatable") != "false"
+
+
+def items_of(plurals):
+    return [Form(item.get("quantity", ""), text_of(item), shape_of(item)) for item in plurals.findall("item")]
 
 
 def elements_of(parent):

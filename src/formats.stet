@@ -9,13 +9,29 @@ pub type Shape =
 // `text` has XML's own escapes undone, but not Android's.
 pub data Entry { name: Text, text: Text, shape: Shape = :plain, is_translatable: Bool = true }
 
+// One of a plural's texts, for a quantity such as "one".
+pub data Form { quantity: Text, text: Text, shape: Shape = :plain }
+
+// What an iOS plural has besides its forms, such as "%#@count@", "count" and "lld".
+pub data Rule { format: Text, variable: Text, size: Text }
+
+pub data PluralEntry {
+  name: Text,
+  forms: List<Form>,
+  rule: Rule? = none,  // Only an iOS entry whose whole format is a single plural rule has this.
+  is_translatable: Bool = true,
+}
+
+pub data Entries { strings: List<Entry>, plurals: List<PluralEntry> }
+
 // Gives an entry new text, or adds it at the end if the file has none by that name.
 pub data Edit { name: Text, text: Text }
 
 pub port Formats {
-  // These return the entries in the file's order, including any whose name is repeated.
-  read_resources(file: [u8]) readonly -> List<Entry> fails glue.LibraryError
+  // These return the entries and their forms in the file's order, including any that are repeated.
+  read_resources(file: [u8]) readonly -> Entries fails glue.LibraryError
   read_plist(file: [u8]) readonly -> List<Entry> fails glue.LibraryError
+  read_stringsdict(file: [u8]) readonly -> List<PluralEntry> fails glue.LibraryError
 
   // These return the file's new contents. XML is changed in place, and keeps its other bytes.
   edit_resources(file: [u8], edits: [Edit]) readonly -> List<u8> fails glue.LibraryError

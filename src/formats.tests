@@ -1,6 +1,6 @@
 // These tests call the real Python.
 import codec
-import ./samples { plist, resources }
+import ./samples { android_plural, ios_plural, plist, resources }
 
 // {"pay": "Sanwó", "n": 3}
 fn binary_plist() -> List<u8> {
@@ -17,7 +17,7 @@ test "string resources are read in order, and other resources are passed over" {
     `<string name="pay"/>`,
   ])
 
-  expect Formats.read_resources(file) == [
+  expect Formats.read_resources(file).strings == [
     Entry { name: "pay", text: `Ṣe & \'<b>` },
     Entry { name: "brand", text: "Kudi", is_translatable: false },
     Entry { name: "pay", text: "" },
@@ -30,7 +30,7 @@ test "notes inside a string are told from markup" {
     `<string name="b">To <xliff:g id="who"><b>you</b></xliff:g></string>`,
   ])
 
-  expect Formats.read_resources(file) == [
+  expect Formats.read_resources(file).strings == [
     Entry { name: "a", text: "To %s!", shape: :annotated },
     Entry { name: "b", text: "To you", shape: :other },
   ]
@@ -70,6 +70,7 @@ test "a file of the wrong kind is refused" {
   file = each("", "<resources>", `"pay" = "Pay";`, "<plist><array/></plist>", "bplist00")
   expect Formats.read_resources(file) fails glue.LibraryError { .. }
   expect Formats.read_plist(file) fails glue.LibraryError { .. }
+  expect Formats.read_stringsdict(file) fails glue.LibraryError { .. }
 }
 
 fn edits(pairs: [(Text, Text)]) -> List<Edit> { pairs.map(((name, text)) => Edit { name, text }) }
@@ -196,10 +197,16 @@ test "both readers give every letter and mark, however the file writes it" (
     resources(["<string name=\"a\">{xml}</string>"]),
     plist(["<key>{xml}</key><string>{xml}</string>"]),
   )
-  expect Formats.read_resources(if is_utf16 { utf16(android) } else { copy android.bytes })[0].text
-    == text
+  expect Formats.read_resources(
+    if is_utf16 { utf16(android) } else { copy android.bytes }
+  ).strings[0].text == text
   entry = Formats.read_plist(if is_utf16 { utf16(ios) } else { copy ios.bytes })[0]
   expect (entry.name, entry.text) == (text, text)
+
+  plurals = resources(android_plural("a", [("other", xml)]))
+  dict = plist(ios_plural("a", [("other", xml)]))
+  expect Formats.read_resources(plurals).plurals[0].forms[0].text == text
+  expect Formats.read_stringsdict(dict)[0].forms[0].text == text
 }
 
 // With a DOCTYPE that it can't fetch, plistlib passes over an entity that it doesn't know.
@@ -211,4 +218,81 @@ test "a letter that's written as an unknown entity is refused, and isn't dropped
   expect Formats.read_resources(
     doctype + resources([`<string name="a">Sanw&oacute;</string>`])
   ) fails glue.LibraryError { .. }
+}
+
+fn forms(texts: [(Text, Text)]) -> List<Form> {
+  texts.map(((quantity, text)) => Form { quantity, text })
+}
+
+test "Android's plurals are read with every form" {
+  file = resources([
+    `<plurals name="days" translatable="false"><!-- between the forms -->`,
+    `  <item quantity="few"><b>Few</b></item> <item quantity="one">1</item>`,
+    `  <item quantity="one"><xliff:g id="n">%d</xliff:g> day</item>`,
+    `</plurals>`,
+    `<string-array name="months"><item>May</item></string-array>`,
+    `<plurals name="days"/>`,
+  ])
+
+  days = [
+    Form { quantity: "few", text: "Few", shape: :other },
+    Form { quantity: "one", text: "1" },
+    Form { quantity: "one", text: "%d day", shape: :annotated },
+  ]
+
+  expect Formats.read_resources(file).plurals == [
+    PluralEntry { name: "days", forms: days, is_translatable: false },
+    PluralEntry { name: "days", forms: [] },
+  ]
+}
+
+test "iOS's plurals are read with their rule and every form" {
+  texts: List<(Text, Text)> = [("zero", "None"), ("other", "%ld"), ("other", "")]
+  format = each("%#@my n@", "%1$#@my n@")
+  file = plist(ios_plural("days", texts, "ld", "my n") + ["<key>pay</key><string>Pay</string>"])
+  rule = Rule { format, variable: "my n", size: "ld" }
+  expect Formats.read_stringsdict(file.replace("%#@my n@", format)) == [
+    PluralEntry { name: "days", forms: forms(texts), rule },
+    PluralEntry { name: "pay", forms: [] },
+  ]
+}
+
+test "an entry that isn't a single plural rule is read with no rule" {
+  (from, to) = each(
+    ("%#@count@", "You have %#@count@"),
+    ("%#@count@", "%#@count@ "),
+    ("%#@count@", "%2$#@count@"),
+    ("%#@count@", "%#@other@"),
+    ("%#@count@", "<b>%#@count@</b>"),
+    ("NSStringLocalizedFormatKey", "Format"),
+    ("NSStringPluralRuleType", "NSStringGenderRuleType"),
+    ("NSStringFormatValueTypeKey", "Size"),
+    ("<string>lld</string>", "<integer>8</integer>"),
+    ("<key>count</key>", "<key>more</key><dict/><key>count</key>"),
+    ("<key>count</key>", "<key>count</key><true/><key>count</key>"),
+    ("<key>other</key>", "<key>NSStringFormatValueTypeKey</key><string>d</string><key>other</key>"),
+  )
+
+  file = plist(ios_plural("days", [("other", "%d")])).replace(from, to)
+  expect Formats.read_stringsdict(file) is [PluralEntry { rule: none, .. }]
+}
+
+// The keys "a" and "b" refer to one object, which has the forms `zero` and `other`.
+fn binary_stringsdict() -> List<u8> {
+  hex = "62706c6973743030d20102030351615162d2040506075f101a4e53537472696e674c6f63616c697a6564466f"
+    + "726d61744b6579516e552523406e40d408090a0b0c0d0e0f5f10194e53537472696e67466f726d6174537065"
+    + "63547970654b65795f101a4e53537472696e67466f726d617456616c7565547970654b6579547a65726f556f"
+    + "746865725f10164e53537472696e67506c7572616c52756c655479706551645442616275522564080d0f1116"
+    + "33353b44607d8288a1a3a800000000000001010000000000000010000000000000000000000000000000ab"
+  codec.from_hex(hex) else panic("the sample is hex")
+}
+
+fn binary_plural(name: Text, other: Text) -> PluralEntry {
+  rule = Rule { format: "%#@n@", variable: "n", size: "d" }
+  PluralEntry { name, forms: forms([("zero", "Babu"), ("other", other)]), rule }
+}
+
+test "a binary .stringsdict is read" {
+  expect Formats.read_stringsdict(binary_stringsdict())
+    == [binary_plural("a", "%d"), binary_plural("b", "%d")]
 }

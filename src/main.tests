@@ -520,7 +520,7 @@ fn write_english(side: Platform, texts: [Text?]) {
 }
 
 fn read_english(count: Size) -> Both<List<Text?>> {
-  android = Formats.read_resources(read_file(android_en) else panic("it was written"))
+  android = Formats.read_resources(read_file(android_en) else panic("it was written")).strings
   ios = Formats.read_plist(read_file(ios_en) else panic("it was written"))
   Both { android: texts_of(android, count), ios: texts_of(ios, count) }
 }

@@ -15,3 +15,40 @@ pub fn empty_binary_plist() -> List<u8> {
   hex = "62706c6973743030d0080000000000000101000000000000000100000000000000000000000000000009"
   codec.from_hex(hex) else panic("the sample is hex")
 }
+
+// The lines of a plural, for `resources`. A form is a quantity and its text.
+pub fn android_plural(name: Str, forms: [(Text, Text)]) -> List<Text> {
+  var lines: List<Text> = ["<plurals name=\"{name}\">"]
+  for (quantity, text) in forms {
+    lines.push("    <item quantity=\"{quantity}\">{text}</item>")
+  }
+
+  lines + ["</plurals>"]
+}
+
+// The same, for `plist`.
+pub fn ios_plural(
+  key: Str,
+  forms: [(Text, Text)],
+  size: Str = "lld",
+  variable: Str = "count",
+) -> List<Text> {
+  var lines: List<Text> = [
+    "<key>{key}</key>",
+    "<dict>",
+    "\t<key>NSStringLocalizedFormatKey</key>",
+    "\t<string>%#@{variable}@</string>",
+    "\t<key>{variable}</key>",
+    "\t<dict>",
+    "\t\t<key>NSStringFormatSpecTypeKey</key>",
+    "\t\t<string>NSStringPluralRuleType</string>",
+    "\t\t<key>NSStringFormatValueTypeKey</key>",
+    "\t\t<string>{size}</string>",
+  ]
+
+  for (quantity, text) in forms {
+    lines.append(["\t\t<key>{quantity}</key>", "\t\t<string>{text}</string>"])
+  }
+
+  lines + ["\t</dict>", "</dict>"]
+}
