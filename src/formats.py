@@ -108,7 +108,7 @@ def edit_resources(file, edits):
                 editor.set_attribute(elements[name], "formatted", "false")
         else:
             formatted = ' formatted="false"' if has_lone_percent(text) else ""
-            added.append(f"<string name={quoteattr(name)}{formatted}>{xml_text(text)}</string>")
+            added.append((0, f"<string name={quoteattr(name)}{formatted}>{xml_text(text)}</string>"))
 
     editor.append(root, added, default_indent="    ")
     return editor.result()
@@ -128,10 +128,71 @@ def edit_plist(file, edits):
         if name in elements:
             editor.replace(elements[name], xml_text(text))
         else:
-            added += [f"<key>{xml_text(name)}</key>", f"<string>{xml_text(text)}</string>"]
+            added += plist_lines(name, text)
 
     editor.append(parent, added, default_indent="\t")
     return editor.result()
+
+
+def edit_plurals(file, edits):
+    root = parse_xml(file)
+    editor = XmlEditor(file, root)
+    elements = {element.get("name"): element for element in root.findall("plurals")}
+    added = []
+    for name, forms, _ in edits:
+        if name in elements:
+            items = {item.get("quantity"): item for item in elements[name].findall("item")}
+            for form in forms:
+                editor.replace(items[form.quantity], xml_text(form.text))
+        else:
+            items = [(1, f"<item quantity={quoteattr(form.quantity)}>{xml_text(form.text)}</item>") for form in forms]
+            added += [(0, f"<plurals name={quoteattr(name)}>"), *items, (0, "</plurals>")]
+
+    editor.append(root, added, default_indent="    ")
+    return editor.result()
+
+
+def edit_stringsdict(file, edits):
+    if is_binary(file):
+        values = load_plist(file)
+        changed = {name: with_forms(values.get(name) or empty_plural(rule), rule, forms) for name, forms, rule in edits}
+        return plistlib.dumps({**values, **changed}, fmt=plistlib.FMT_BINARY, sort_keys=False)
+
+    root = parse_xml(file)
+    editor = XmlEditor(file, root)
+    parent = top_dict(root)
+    elements = dict(keyed_elements(parent))
+    added = []
+    for name, forms, rule in edits:
+        if name in elements:
+            fields = dict(keyed_elements(elements[name]))
+            strings = dict(keyed_elements(fields[rule.variable]))
+            for form in forms:
+                editor.replace(strings[form.quantity], xml_text(form.text))
+        else:
+            added += plist_lines(name, with_forms(empty_plural(rule), rule, forms))
+
+    editor.append(parent, added, default_indent="\t")
+    return editor.result()
+
+
+def empty_plural(rule):
+    return {FORMAT_KEY: rule.format, rule.variable: {TYPE_KEY: PLURAL_TYPE, SIZE_KEY: rule.size}}
+
+
+def with_forms(plural, rule, forms):
+    """Returns a copy, since two keys of a binary property list can refer to one dictionary."""
+    return {**plural, rule.variable: {**plural[rule.variable], **{form.quantity: form.text for form in forms}}}
+
+
+def plist_lines(key, value, depth=0):
+    """Returns the XML for a string or a dictionary, as XmlEditor.append takes it."""
+    key_line = (depth, f"<key>{xml_text(key)}</key>")
+    if isinstance(value, str):
+        return [key_line, (depth, f"<string>{xml_text(value)}</string>")]
+
+    inside = [line for field in value.items() for line in plist_lines(*field, depth + 1)]
+    return [key_line, (depth, "<dict>"), *inside, (depth, "</dict>")]
 
 
 def has_lone_percent(text):

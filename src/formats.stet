@@ -27,6 +27,9 @@ pub data Entries { strings: List<Entry>, plurals: List<PluralEntry> }
 // Gives an entry new text, or adds it at the end if the file has none by that name.
 pub data Edit { name: Text, text: Text }
 
+// The same for some of a plural's forms. The rest of an entry that's in the file stays as it is.
+pub data PluralEdit { name: Text, forms: List<Form>, rule: Rule? = none }
+
 pub port Formats {
   // These return the entries and their forms in the file's order, including any that are repeated.
   read_resources(file: [u8]) readonly -> Entries fails glue.LibraryError
@@ -36,4 +39,6 @@ pub port Formats {
   // These return the file's new contents. XML is changed in place, and keeps its other bytes.
   edit_resources(file: [u8], edits: [Edit]) readonly -> List<u8> fails glue.LibraryError
   edit_plist(file: [u8], edits: [Edit]) readonly -> List<u8> fails glue.LibraryError
+  edit_plurals(file: [u8], edits: [PluralEdit]) readonly -> List<u8> fails glue.LibraryError
+  edit_stringsdict(file: [u8], edits: [PluralEdit]) readonly -> List<u8> fails glue.LibraryError
 }

@@ -296,3 +296,60 @@ test "a binary .stringsdict is read" {
   expect Formats.read_stringsdict(binary_stringsdict())
     == [binary_plural("a", "%d"), binary_plural("b", "%d")]
 }
+
+test "an edit to Android's plurals changes just the forms that it names" {
+  before: List<Text> = [
+    `<string name="days">Days</string>`,
+    `<plurals name="days"> <!-- a note -->`,
+    `  <item quantity="other">Old</item> <item quantity='one'/>`,
+    `  <item quantity="few"><b>Few</b></item>`,
+    `</plurals>`,
+  ]
+
+  new = forms([("one", "1 &"), ("other", "ƙ")])
+  changes = [PluralEdit { name: "days", forms: new }, PluralEdit { name: "weeks", forms: new }]
+  after = before.map(line => line.replace("Old", "ƙ").replace("'/>", "'>1 &amp;</item>"))
+    + android_plural("weeks", [("one", "1 &amp;"), ("other", "ƙ")])
+
+  end = each("\n", "\r\n")
+  expect Formats.edit_plurals(resources(before).replace("\n", end), changes).utf8_lossy()
+    == resources(after).replace("\n", end)
+}
+
+test "so does an edit to a .stringsdict" {
+  new = forms([("other", "<")])
+  changes = [
+    PluralEdit {
+      name: "days",
+      forms: new,
+      rule: Rule { format: "%#@n@", variable: "n", size: "d" },
+    },
+    PluralEdit { name: "&", forms: new, rule: Rule { format: "%#@m@", variable: "m", size: "lu" } },
+  ]
+
+  before = ios_plural("days", [("zero", "0<!-- a note -->"), ("other", "Old")], "d", "n")
+  after = before.map(line => line.replace("Old", "&lt;"))
+    + ios_plural("&amp;", [("other", "&lt;")], "lu", "m")
+
+  // The second file is indented by spaces, starting from its top dictionary.
+  (line_start, indent) = each(("\n", "\t"), ("\n  ", "  "))
+  [file, expected] = [before, after].map(lines => {
+    plist(lines).replace("\n", line_start).replace("\t", indent)
+  }) else panic("there are two")
+
+  expect Formats.edit_stringsdict(file, changes).utf8_lossy() == expected
+}
+
+test "a binary .stringsdict stays binary, and a plural that shared an object isn't changed" {
+  changes = ["a", "c"].map(name => {
+    PluralEdit { name, forms: forms([("other", "ƙ")]), rule: binary_plural(name, "").rule }
+  })
+
+  file = Formats.edit_stringsdict(binary_stringsdict(), changes)
+  expect file.starts_with("bplist00")
+  expect Formats.read_stringsdict(file) == [
+    binary_plural("a", "ƙ"),
+    binary_plural("b", "%d"),
+    PluralEntry { ..binary_plural("c", ""), forms: forms([("other", "ƙ")]) },
+  ]
+}

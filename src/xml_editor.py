@@ -37,18 +37,20 @@ class XmlEditor:
                 start, end = attribute.span()
         self.splices.append((start, end, f' {name}="{value}"'.encode()))
 
-    def append(self, parent, children, default_indent):
-        """Adds children, which are XML, each on a new line at the end of the parent. Call it once for a parent."""
-        if not children:
+    def append(self, parent, lines, default_indent):
+        """Adds lines at the end of the parent. Each is a depth, 0 for a child, and XML. Call it once for a parent."""
+        if not lines:
             return
 
         tag, end = self.locate(parent)
         contents = self.source[tag.end() : end]
         first_indent = re.match(rb"\s*\n([ \t]*)<", contents)
         indent = first_indent[1].decode() if first_indent else default_indent
-        lines = self.encoded("".join(f"\n{indent}{child}" for child in children))
+        before_parent = self.source[self.source.rfind(b"\n", 0, tag.start()) + 1 : tag.start()]
+        step = indent.removeprefix(before_parent.decode())
+        added = self.encoded("".join(f"\n{indent}{step * depth}{xml}" for depth, xml in lines))
         at = tag.end() + len(contents.rstrip())
-        self.splice_contents(tag, at, at, lines if at < end else lines + self.newline)
+        self.splice_contents(tag, at, at, added if at < end else added + self.newline)
 
     def result(self):
         pieces, done = [], 0
