@@ -1,29 +1,31 @@
 // The wording that both apps last shared in one language. It's recorded for a pair and not for a
 // name, so an entry that gets a new partner starts with no history.
 import json { Json }
-import ./platform { Both }
+import ./name { EntryKind, Pair }
 
 pub type LastAgreed =
   | wording(Text)
   | unknown  // A run was interrupted while it copied the pair, so either side could be the newer.
 
-pub data Agreed { wordings: Map<Both<Text>, LastAgreed> = Map() }
+pub data Agreed { wordings: Map<Pair, LastAgreed> = Map() }
 
-data Row { android: Text, ios: Text, wording: Text? }
+data Row { kind: EntryKind = :string, android: Text, ios: Text, wording: Text? }
+Row is Json { omits_defaults = true }
+
 data Saved { pairs: List<Row> }
 Saved is Json { is_saved = true }
 
 pub data Damaged { reason: Text }
 
-spec fn Row.pair(self) -> Both<Text> { Both { android: @android, ios: @ios } }
+spec fn Row.pair(self) -> Pair { Pair { kind: @kind, android: @android, ios: @ios } }
 
 fn Row.agreed(self) -> LastAgreed {
   if @wording is some(text) { :wording(text) } else { :unknown }
 }
 
-fn Row.of(pair: Both<Text>, agreed: LastAgreed) -> Row {
+fn Row.of(pair: Pair, agreed: LastAgreed) -> Row {
   wording: Text? = if agreed is :wording(text) { text } else { none }
-  Row { android: pair.android, ios: pair.ios, wording }
+  Row { kind: pair.kind, android: pair.android, ios: pair.ios, wording }
 }
 
 // Whether the rows have each pair on record once, with its wording, and nothing else.
@@ -60,8 +62,11 @@ fn Agreed.of_rows(rows: [Row]) -> Agreed {
   for at, row in rows {
     invariant agreed.is_listed_by(rows[..at])
 
-    pair = Both { android: row.android, ios: row.ios }
-    if agreed.wordings.has(pair) { fail Damaged { reason: "it lists {row.android} twice" } }
+    pair = Pair { kind: row.kind, android: row.android, ios: row.ios }
+    if agreed.wordings.has(pair) {
+      fail Damaged { reason: "it lists {row.kind.prefix}{row.android} twice" }
+    }
+
     agreed.wordings[pair] = row.agreed()
   }
 
@@ -73,7 +78,7 @@ pub fn Agreed.file(self) -> Text {
   claim @is_saved_in(result)
 
   var rows = @wordings.map((pair, agreed) => Row.of(pair, agreed))
-  rows.sort_by(row => row.android[..])
+  rows.sort_by(row => (Int(row.kind), row.android[..]))
   prove @is_listed_by(rows)
   saved = Saved { pairs: rows }
   file = "{json.pretty(json.encode(saved))}\n"

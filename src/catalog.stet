@@ -1,6 +1,7 @@
 // One app's file for one language. Nothing can be proved about the Python that edits it, so each
 // edited file is read again here, and has to hold exactly the entries that it should.
 import ./formats { Edit, Entry, Formats }
+import ./name { Name }
 import ./phrase { Phrase }
 import ./platform { Platform }
 
@@ -21,10 +22,10 @@ pub fn Slot.phrase(self) -> Phrase? {
 pub type Catalog {
   pub readonly platform: Platform,
   pub readonly file: List<u8>,
-  pub readonly translatable_names: List<Text>,
+  pub readonly translatable_names: List<Name>,
   // The names that have translatable="false", on any of their entries if they're repeated.
-  pub readonly marked_names: Set<Text>,
-  slots: Map<Text, Slot>,
+  pub readonly marked_names: Set<Name>,
+  slots: Map<Name, Slot>,
 }
   // Each entry was read by its own platform's rules.
   claim every _, slot in @slots {
@@ -43,19 +44,21 @@ pub fn Catalog.parse(platform: Platform, file: [u8]) -> Catalog {
     :ios => Formats.read_plist(file)
   }
 
-  var slots = Map<Text, Slot>(), translatable_names = List<Text>()
+  var slots = Map<Name, Slot>(), translatable_names = List<Name>()
   for entry in entries {
-    invariant every name in translatable_names { slots.has(name) }
+    invariant every listed in translatable_names { slots.has(listed) }
 
-    if slots.has(entry.name) {
-      slots[entry.name] = :unusable(entry.text, "it's in the file more than once")
+    name = Name { text: entry.name }
+    if slots.has(name) {
+      slots[name] = :unusable(entry.text, "it's in the file more than once")
     } else {
-      slots[entry.name] = slot_of(entry, platform)
-      if entry.is_translatable { translatable_names.push(entry.name) }
+      slots[name] = slot_of(entry, platform)
+      if entry.is_translatable { translatable_names.push(name) }
     }
   }
 
-  marked_names = Set.of(entries.filter(entry => not entry.is_translatable).map(entry => entry.name))
+  marked = entries.filter(entry => not entry.is_translatable)
+  marked_names = Set.of(marked.map(entry => Name { text: entry.name }))
   Catalog { platform, file, translatable_names, marked_names, slots }
 }
 
@@ -93,18 +96,18 @@ const empty_plist = """
 
 pub fn Catalog.is_binary(self) -> Bool { @file.starts_with("bplist00") }
 
-pub fn Catalog.get(self, name: Str) -> Slot { @slots.get(name) else :absent }
+pub fn Catalog.get(self, name: Name) -> Slot { @slots.get(name) else :absent }
 
-pub fn Catalog.edited(self, changes: Map<Text, Phrase>) -> Catalog {
+pub fn Catalog.edited(self, changes: Map<Name, Phrase>) -> Catalog {
   // The changes are made, and every other entry is as it was.
   claim if succeeds {
-    every name: Text {
+    every name: Name {
       result.get(name) == if changes.get(name) is some(new) { :plain(new) } else { @get(name) }
     }
   }
 
   claim if succeeds {
-    every name: Text {
+    every name: Name {
       result.translatable_names.has(name)
         == (@translatable_names.has(name) or (changes.has(name) and @get(name) is :absent))
     }
@@ -121,7 +124,7 @@ pub fn Catalog.edited(self, changes: Map<Text, Phrase>) -> Catalog {
 
   if changes.is_empty() { return self }
 
-  edits = changes.map((name, new) => Edit { name, text: new.text })
+  edits = changes.map((name, new) => Edit { name: name.text, text: new.text })
   file = match @platform {
     :android => Formats.edit_resources(@file, edits)
     :ios => Formats.edit_plist(@file, edits)
@@ -139,8 +142,8 @@ pub fn Catalog.edited(self, changes: Map<Text, Phrase>) -> Catalog {
   after
 }
 
-fn with_changes(slots: Map<Text, Slot>, changes: Map<Text, Phrase>) -> Map<Text, Slot> {
-  claim every name: Text {
+fn with_changes(slots: Map<Name, Slot>, changes: Map<Name, Phrase>) -> Map<Name, Slot> {
+  claim every name: Name {
     result.get(name) == if changes.get(name) is some(new) { :plain(new) } else { slots.get(name) }
   }
 

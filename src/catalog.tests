@@ -1,10 +1,10 @@
-import ./samples { resources }
+import ./samples { resources, string_name }
 
 fn catalog(lines: [Text]) -> Catalog { Catalog.parse(:android, resources(lines)) }
 
-fn change(name: Str, text: Str, platform: Platform = :android) -> Map<Text, Phrase> {
-  var changes = Map<Text, Phrase>()
-  changes[name] = Phrase.parse(text, platform)
+fn change(name: Str, text: Str, platform: Platform = :android) -> Map<Name, Phrase> {
+  var changes = Map<Name, Phrase>()
+  changes[string_name(name)] = Phrase.parse(text, platform)
   changes
 }
 
@@ -18,13 +18,14 @@ test "an entry that can't be synced doesn't spoil the others" {
     `<string name="twice" product="tablet">B</string>`,
   ])
 
-  expect strings.get("plain") is :plain(phrase) and phrase.wording == "It's %1$s"
-  expect strings.get("noted") is :annotated(_)
-  expect strings.get("bold") == :unusable("Pay", "it has markup, or isn't a string")
-  expect strings.get("link") == :unusable("@string/plain", "it refers to another resource")
-  expect strings.get("twice") == :unusable("B", "it's in the file more than once")
-  expect strings.get("other") == :absent
-  expect strings.translatable_names == ["plain", "noted", "bold", "twice"]
+  expect strings.get(string_name("plain")) is :plain(phrase) and phrase.wording == "It's %1$s"
+  expect strings.get(string_name("noted")) is :annotated(_)
+  expect strings.get(string_name("bold")) == :unusable("Pay", "it has markup, or isn't a string")
+  expect strings.get(string_name("link"))
+    == :unusable("@string/plain", "it refers to another resource")
+  expect strings.get(string_name("twice")) == :unusable("B", "it's in the file more than once")
+  expect strings.get(string_name("other")) == :absent
+  expect strings.translatable_names == ["plain", "noted", "bold", "twice"].map(string_name)
 }
 
 const scraps: List<Text> = ["ɗ", "o\u{323}\u{300}", " ", "\n", "\r", "\t", "&amp;", "]]>", "<", "'"]
@@ -33,7 +34,7 @@ test "any text survives being written to either file" (picks: List<u8>, to: Plat
   text = picks.map(pick => scraps[Int(pick) % scraps.size]).join("")
   phrase = Phrase.parse(text, :ios).converted(to)
   after = Catalog.parse(to, empty_file(to)).edited(change("a", phrase.text, to))
-  expect after.get("a").phrase()?.converted(:ios).text == text
+  expect after.get(string_name("a")).phrase()?.converted(:ios).text == text
 }
 
 // `answer_next` stands in for a bug in the Python.

@@ -1,6 +1,7 @@
 // Syncs one language.
 import ./agreed { Agreed, LastAgreed }
 import ./catalog { Catalog, Slot }
+import ./name { Name, Pair }
 import ./pairs { Candidates, Pairs, are_chosen_again }
 import ./phrase { Phrase, meaning_of }
 import ./platform { Both, Platform }
@@ -11,7 +12,7 @@ part edition_rules, proofs/edition
 // Both apps' entries in one language, and what they last agreed on.
 pub data Edition { catalogs: Both<Catalog>, agreed: Agreed }
 
-pub data Step { pair: Both<Text>, standing: Standing, outcome: Outcome }
+pub data Step { pair: Pair, standing: Standing, outcome: Outcome }
 
 pub data Synced { after: Edition, steps: List<Step> }
 
@@ -85,24 +86,24 @@ pub fn Edition.chosen_pairs(self, listed: Pairs) -> Pairs {
 // A pair whose English is marked as not translatable on Android is a pair in English alone.
 pub fn Edition.translated_pairs(self, pairs: Pairs) -> Pairs {
   // The claims about a run use this too, so they wouldn't notice if it left out too many.
-  claim every pair: Both<Text> {
+  claim every pair: Pair {
     result.list.has(pair)
-      == (pairs.list.has(pair) and not @catalogs.android.marked_names.has(pair.android))
+      == (pairs.list.has(pair) and not @catalogs.android.marked_names.has(pair.on(:android)))
   }
 
   pairs.without(@catalogs.android.marked_names)
 }
 
 // The pairs on record that either app still has.
-fn Edition.surviving_pairs(self) -> List<Both<Text>> {
-  claim every pair: Both<Text> { result.has(pair) == @has_surviving(pair) }
+fn Edition.surviving_pairs(self) -> List<Pair> {
+  claim every pair: Pair { result.has(pair) == @has_surviving(pair) }
 
   @agreed.wordings.keys().filter(pair => {
     slots(@catalogs, pair) is not Both { android: :absent, ios: :absent }
   })
 }
 
-fn Edition.step(self, pair: Both<Text>, english: read Edition?) -> Step {
+fn Edition.step(self, pair: Pair, english: read Edition?) -> Step {
   standing = Standing {
     slots: slots(@catalogs, pair),
     agreed: @agreed.wordings.get(pair),
@@ -115,15 +116,15 @@ fn Edition.step(self, pair: Both<Text>, english: read Edition?) -> Step {
   Step { pair, outcome: standing.outcome(), standing }
 }
 
-fn slots(catalogs: Both<Catalog>, pair: Both<Text>) -> Both<Slot> {
-  Both { android: catalogs.android.get(pair.android), ios: catalogs.ios.get(pair.ios) }
+fn slots(catalogs: Both<Catalog>, pair: Pair) -> Both<Slot> {
+  Both { android: catalogs.android.get(pair.on(:android)), ios: catalogs.ios.get(pair.on(:ios)) }
 }
 
 pub fn Step.writes_to(self, platform: Platform) -> Bool {
   @outcome is :write(to, _) and to == platform
 }
 
-fn changes(steps: [Step], platform: Platform) -> Map<Text, Phrase> {
+fn changes(steps: [Step], platform: Platform) -> Map<Name, Phrase> {
   claim every name, new in result {
     steps.any(step => step.outcome == :write(platform, new) and step.pair.on(platform) == name)
   }
@@ -134,7 +135,7 @@ fn changes(steps: [Step], platform: Platform) -> Map<Text, Phrase> {
 
   claim if every step in steps { step.outcome is not :write(_, _) } { result.is_empty() }
 
-  var by_name = Map<Text, Phrase>()
+  var by_name = Map<Name, Phrase>()
   for step in steps {
     if step.outcome is :write(to, new) and to == platform { by_name[step.pair.on(to)] = new }
   }

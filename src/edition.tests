@@ -1,8 +1,8 @@
 import ./samples { plist, resources }
 
-table Name | android: Str | ios: Str {
-  pay      | "pay"        | "button.pay"
-  send     | "send"       | "pay"
+table SampleName | android: Str | ios: Str {
+  pay            | "pay"        | "button.pay"
+  send           | "send"       | "pay"
 }
 
 // The same few messages, written by hand for each platform.
@@ -13,7 +13,7 @@ table Sample     | android: Str   | ios: Str {
   also_with_name | "Ziga %1$s"    | "Ziga %1$@"
 }
 
-type Action = set(Platform, Name, Sample?) | sync
+type Action = set(Platform, SampleName, Sample?) | sync
 
 // A slow and obvious account of one pair.
 data Model { android: Sample? = none, ios: Sample? = none, agreed: Sample? = none }
@@ -37,7 +37,7 @@ fn Model.sync(edit self) -> Bool {
 
 fn catalogs_of(models: [Model]) -> Both<Catalog> {
   var android = List<Text>(), ios = List<Text>()
-  for name in Name.all {
+  for name in SampleName.all {
     if models[Int(name)].android is some(sample) {
       android.push("<string name=\"{name.android}\">{sample.android}</string>")
     }

@@ -31,7 +31,7 @@ spec fn Synced.keeps_edits(self, before: Edition, pairs: Pairs) -> Bool {
 
 // So does an entry that isn't in a pair, and none is removed.
 spec fn Synced.keeps_other_entries(self, before: Edition, pairs: Pairs) -> Bool {
-  every to: Platform, name: Text {
+  every to: Platform, name: Name {
     @after.catalogs.on(to).get(name) == before.catalogs.on(to).get(name)
       or (@after.catalogs.on(to).get(name) is :plain(_)
         and pairs.list.any(pair => pair.on(to) == name))
@@ -118,7 +118,7 @@ spec fn Synced.leaves_conflicts(self, before: Edition, english: read Edition?) -
 // The record has the wording that both apps now share, and keeps the old one for a conflict. It
 // has nothing for a pair that both have removed, or that's no longer a pair.
 spec fn Synced.records_agreement(self, before: Edition, pairs: Pairs) -> Bool {
-  every pair: Both<Text> {
+  every pair: Pair {
     @after.agreed.wordings.get(pair)
       == if not pairs.list.has(pair) {
         none
@@ -146,18 +146,18 @@ pub spec fn Synced.changes_nothing_in(self, before: Edition) -> Bool {
     and every step in @steps { step.outcome is not :write(_, _) }
 }
 
-spec fn entry(catalogs: Both<Catalog>, pair: Both<Text>, platform: Platform) -> Slot {
+spec fn entry(catalogs: Both<Catalog>, pair: Pair, platform: Platform) -> Slot {
   catalogs.on(platform).get(pair.on(platform))
 }
 
 spec fn as_agreed(slot: Slot) -> LastAgreed? { :wording((try slot.phrase()).wording) }
 
-spec fn english_entry(english: read Edition?, pair: Both<Text>, platform: Platform) -> Slot? {
+spec fn english_entry(english: read Edition?, pair: Pair, platform: Platform) -> Slot? {
   if english is some(edition) { entry(edition.catalogs, pair, platform) } else { none }
 }
 
 // What a pair's fate should rest on. `step` works this out again, so that a slip there is caught.
-spec fn Edition.standing(self, pair: Both<Text>, english: read Edition?) -> Standing {
+spec fn Edition.standing(self, pair: Pair, english: read Edition?) -> Standing {
   Standing {
     slots: entries(@catalogs, pair),
     agreed: @agreed.wordings.get(pair),
@@ -170,11 +170,11 @@ spec fn Edition.standing(self, pair: Both<Text>, english: read Edition?) -> Stan
   }
 }
 
-spec fn entries(catalogs: Both<Catalog>, pair: Both<Text>) -> Both<Slot> {
+spec fn entries(catalogs: Both<Catalog>, pair: Pair) -> Both<Slot> {
   Both { android: entry(catalogs, pair, :android), ios: entry(catalogs, pair, :ios) }
 }
 
-spec fn reads_the_same(catalogs: Both<Catalog>, pair: Both<Text>) -> Bool {
+spec fn reads_the_same(catalogs: Both<Catalog>, pair: Pair) -> Bool {
   (android, ios) = (entry(catalogs, pair, :android), entry(catalogs, pair, :ios))
   android is not :unusable(_, _)
     and ios is not :unusable(_, _)
@@ -188,10 +188,10 @@ pub spec fn Edition.chooses(self, listed: Pairs, pairs: Pairs) -> Bool {
 spec fn Edition.offers(self, candidates: Candidates) -> Bool {
   candidates.android == @catalogs.android.translatable_names
     and candidates.ios == @catalogs.ios.translatable_names
-    and every pair: Both<Text> { candidates.earlier.has(pair) == @has_surviving(pair) }
+    and every pair: Pair { candidates.earlier.has(pair) == @has_surviving(pair) }
 }
 
-spec fn Edition.has_surviving(self, pair: Both<Text>) -> Bool {
+spec fn Edition.has_surviving(self, pair: Pair) -> Bool {
   @agreed.wordings.has(pair)
     and entries(@catalogs, pair) is not Both { android: :absent, ios: :absent }
 }

@@ -1,23 +1,25 @@
 // Which Android name goes with which iOS key.
 import json
+import ./name { EntryKind, Name, Pair }
 import ./phrase
 import ./platform { Both, Platform }
 
 part proofs/pairs
 
 pub type Pairs {
-  pub readonly list: List<Both<Text>> = [],
+  pub readonly list: List<Pair> = [],
   // The names that are in a pair, or are marked as belonging to one app.
-  taken: Both<Set<Text>> = Both { android: Set(), ios: Set() },
+  taken: Both<Set<Name>> = Both { android: Set(), ios: Set() },
 }
   claim every pair in @list {
-    @taken.android.has(pair.android) and @taken.ios.has(pair.ios)
+    @taken.android.has(pair.on(:android)) and @taken.ios.has(pair.on(:ios))
   }
 
   // No entry has two partners, so a copy for one pair can't overwrite another pair's conflict.
   claim every later in 0..@list.size {
     every earlier in 0..later {
-      @list[earlier].android != @list[later].android and @list[earlier].ios != @list[later].ios
+      @list[earlier].on(:android) != @list[later].on(:android)
+        and @list[earlier].on(:ios) != @list[later].on(:ios)
     }
   }
 
@@ -32,8 +34,8 @@ pub table Problem | reason: Str {
 
 pub data BadLine { line_number: Int, problem: Problem }
 
-// Reads lines such as `send_title = payment.send`. A line with one side blank says that the entry
-// on the other has no partner.
+// Reads lines such as `send_title = payment.send` and `plural: tries_left = pin.tries`. A line with
+// one side blank says that the entry on the other has no partner.
 pub fn Pairs.parse(text: Str) -> Pairs {
   var pairs = Pairs {}
   for index, line in text.trim_prefix("\u{feff}").lines() {
@@ -46,7 +48,8 @@ pub fn Pairs.parse(text: Str) -> Pairs {
 
 fn Pairs.add_line(edit self, line: Str) {
   (before, some(after)) = line.cut('=') else fail Problem.not_a_pair
-  (name, spelled) = (before.trim(), after.trim())
+  (kind, name) = read_kind(before.trim())
+  spelled = after.trim()
   if not is_resource_name(name) { fail Problem.bad_name }
   if reserved_words.words().has(name) { fail Problem.reserved_name }
   key = read_key(spelled)
@@ -54,12 +57,17 @@ fn Pairs.add_line(edit self, line: Str) {
 
   is_new = match (name, spelled) {
     ("", "") => fail Problem.not_a_pair
-    (_, "") => @taken.android.add(name)
-    ("", _) => @taken.ios.add(key)
-    else => @add(name, key)
+    (_, "") => @taken.android.add(Name { kind, text: name })
+    ("", _) => @taken.ios.add(Name { kind, text: key })
+    else => @add(Pair { kind, android: name, ios: key })
   }
 
   if not is_new { fail Problem.repeated }
+}
+
+fn read_kind(text: Str) -> (EntryKind, Str) {
+  name = text.strip_prefix(EntryKind.plural.prefix.trim()) else return (:string, text)
+  (:plural, name.trim())
 }
 
 fn read_key(spelled: Str) -> Text {
@@ -89,69 +97,73 @@ const reserved_words = """
   """
 
 // Returns false, and adds nothing, if either name is taken.
-fn Pairs.add(edit self, android: Str, ios: Str) -> Bool {
+fn Pairs.add(edit self, pair: Pair) -> Bool {
+  (android, ios) = (pair.on(:android), pair.on(:ios))
   if @taken.android.has(android) or @taken.ios.has(ios) { return false }
   _ = @taken.android.add(android)
   _ = @taken.ios.add(ios)
-  @list.push(Both { android, ios })
+  @list.push(pair)
   true
 }
 
-spec fn Pairs.is_free(self, side: Platform, name: Text) -> Bool { not @taken.on(side).has(name) }
+spec fn Pairs.is_free(self, side: Platform, name: Name) -> Bool { not @taken.on(side).has(name) }
 
-spec fn stem(name: [u8]) -> List<u8> {
-  name.filter(byte => byte is not '_' | '.' | '-' | ' ').map(byte => byte.lower_ascii())
+spec fn stem(name: Name) -> (EntryKind, List<u8>) {
+  kept = name.text.bytes.filter(byte => byte is not '_' | '.' | '-' | ' ')
+  (name.kind, kept.map(byte => byte.lower_ascii()))
 }
 
-spec fn looks_alike(pair: Both<Text>) -> Bool { stem(pair.android) == stem(pair.ios) }
+spec fn looks_alike(pair: Pair) -> Bool { stem(pair.on(:android)) == stem(pair.on(:ios)) }
 
 // Whether these are the pairs of `before`, and perhaps more that are made of names that were free.
 spec fn Pairs.extends(self, before: Pairs) -> Bool {
   (every pair in before.list { @list.has(pair) })
     and (every pair in @list {
       before.list.has(pair)
-        or (before.is_free(:android, pair.android) and before.is_free(:ios, pair.ios))
+        or (before.is_free(:android, pair.on(:android)) and before.is_free(:ios, pair.on(:ios)))
     })
-    and every side: Platform, name: Text {
+    and every side: Platform, name: Name {
       @is_free(side, name)
         == (before.is_free(side, name) and every pair in @list { pair.on(side) != name })
     }
 }
 
 // Whether these are the pairs of `before`, and as many of the earlier look-alikes as fit.
-spec fn Pairs.has_kept(self, before: Pairs, earlier: [Both<Text>]) -> Bool {
+spec fn Pairs.has_kept(self, before: Pairs, earlier: [Pair]) -> Bool {
   @extends(before)
     and (every pair in @list {
       before.list.has(pair) or (earlier.has(pair) and looks_alike(pair))
     })
     and every pair in earlier {
-      not (looks_alike(pair) and @is_free(:android, pair.android) and @is_free(:ios, pair.ios))
+      not (looks_alike(pair)
+        and @is_free(:android, pair.on(:android))
+        and @is_free(:ios, pair.on(:ios)))
     }
 }
 
 // Whether a name is free, and no other free one looks like it.
-spec fn Pairs.is_alone(self, side: Platform, name: Text, names: [Text]) -> Bool {
+spec fn Pairs.is_alone(self, side: Platform, name: Name, names: [Name]) -> Bool {
   names.has(name) and @is_free(side, name) and every other in names {
     other == name or not @is_free(side, other) or stem(other) != stem(name)
   }
 }
 
-spec fn Pairs.is_match(self, pair: Both<Text>, android: [Text], ios: [Text]) -> Bool {
+spec fn Pairs.is_match(self, pair: Pair, android: [Name], ios: [Name]) -> Bool {
   looks_alike(pair)
-    and @is_alone(:android, pair.android, android)
-    and @is_alone(:ios, pair.ios, ios)
+    and @is_alone(:android, pair.on(:android), android)
+    and @is_alone(:ios, pair.on(:ios), ios)
 }
 
 // Whether these are the pairs of `before`, and every look-alike that isn't in doubt.
-spec fn Pairs.has_matched(self, before: Pairs, android: [Text], ios: [Text]) -> Bool {
-  @extends(before) and every pair: Both<Text> {
+spec fn Pairs.has_matched(self, before: Pairs, android: [Name], ios: [Name]) -> Bool {
+  @extends(before) and every pair: Pair {
     @list.has(pair) == (before.list.has(pair) or before.is_match(pair, android, ios))
   }
 }
 
 // What look-alikes are chosen from: the pairs that were synced before, and each app's English
 // names.
-pub data Candidates { earlier: List<Both<Text>>, android: List<Text>, ios: List<Text> }
+pub data Candidates { earlier: List<Pair>, android: List<Name>, ios: List<Name> }
 
 // Whether these are the pairs to sync: those that are listed, then the look-alikes that were synced
 // before, and then the new ones.
@@ -167,7 +179,7 @@ spec fn Pairs.are_chosen_by(self, kept: Pairs, listed: Pairs, from: Candidates) 
 
 pub spec fn Pairs.are_same_as(self, other: Pairs) -> Bool {
   opaque
-  every pair: Both<Text> { @list.has(pair) == other.list.has(pair) }
+  every pair: Pair { @list.has(pair) == other.list.has(pair) }
 }
 
 pub fn Pairs.with_lookalikes(self, from: Candidates) -> Pairs {
@@ -180,21 +192,21 @@ pub fn Pairs.with_lookalikes(self, from: Candidates) -> Pairs {
   pairs
 }
 
-pub fn Pairs.without(self, android_names: Set<Text>) -> Pairs {
-  claim every pair: Both<Text> {
-    result.list.has(pair) == (@list.has(pair) and not android_names.has(pair.android))
+pub fn Pairs.without(self, android_names: Set<Name>) -> Pairs {
+  claim every pair: Pair {
+    result.list.has(pair) == (@list.has(pair) and not android_names.has(pair.on(:android)))
   }
 
-  Pairs { list: @list.filter(pair => not android_names.has(pair.android)), taken: @taken }
+  Pairs { list: @list.filter(pair => not android_names.has(pair.on(:android))), taken: @taken }
 }
 
-pub fn Pairs.unpaired(self, platform: Platform, names: [Text]) -> List<Text> {
+pub fn Pairs.unpaired(self, platform: Platform, names: [Name]) -> List<Name> {
   names.filter(name => not @taken.on(platform).has(name))
 }
 
 // Pairs the remaining names that differ only in case and separators, such as `send_title` and
 // `sendTitle`. It doesn't guess among several that look alike.
-fn Pairs.add_lookalikes(edit self, android_names: [Text], ios_keys: [Text]) {
+fn Pairs.add_lookalikes(edit self, android_names: [Name], ios_keys: [Name]) {
   proved require android_names.all_distinct(name => name) and ios_keys.all_distinct(name => name)
   claim @has_matched(old self, android_names, ios_keys)
 
@@ -202,28 +214,29 @@ fn Pairs.add_lookalikes(edit self, android_names: [Text], ios_keys: [Text]) {
   ios = @lone_names(:ios, ios_keys)
   for bare, name in android {
     invariant @extends(old self)
-    invariant every pair: Both<Text> {
+    invariant every pair: Pair {
       @list.has(pair)
         == ((old @list).has(pair)
           or ((old self).is_match(pair, android_names, ios_keys)
-            and not _rest.has(stem(pair.android))))
+            and not _rest.has(stem(pair.on(:android)))))
     }
 
-    prove every pair: Both<Text> {
-      ((old self).is_match(pair, android_names, ios_keys) and stem(pair.android) == bare)
-        == (pair.android == name and ios.get(bare) == pair.ios)
+    prove every pair: Pair {
+      ((old self).is_match(pair, android_names, ios_keys) and stem(pair.on(:android)) == bare)
+        == (pair.on(:android) == name and ios.get(bare) == pair.on(:ios))
     }
 
     if ios.get(bare) is some(key) {
-      prove (old self).is_match(Both { android: name, ios: key }, android_names, ios_keys)
+      found = Pair { kind: name.kind, android: name.text, ios: key.text }
+      prove (old self).is_match(found, android_names, ios_keys)
       prove @is_free(:android, name) and @is_free(:ios, key)
-      _ = @add(name, key)
+      _ = @add(found)
     }
   }
 }
 
 // The free names that look like no other, by their bare names.
-fn Pairs.lone_names(self, side: Platform, names: [Text]) -> Map<List<u8>, Text> {
+fn Pairs.lone_names(self, side: Platform, names: [Name]) -> Map<BareName, Name> {
   proved require names.all_distinct(name => name)
   claim every bare, name in result { bare == stem(name) and @is_alone(side, name, names) }
   claim every name in names {
@@ -234,7 +247,7 @@ fn Pairs.lone_names(self, side: Platform, names: [Text]) -> Map<List<u8>, Text> 
   groups = free.group_by(bare_name)
   prove free.all_distinct(name => name)
   prove every bare, group in groups {
-    group.all_distinct(name => name) and every name: Text {
+    group.all_distinct(name => name) and every name: Name {
       group.has(name) == (names.has(name) and @is_free(side, name) and stem(name) == bare)
     }
   }
@@ -249,7 +262,7 @@ fn Pairs.lone_names(self, side: Platform, names: [Text]) -> Map<List<u8>, Text> 
     }
   }
 
-  var lone = Map<List<u8>, Text>()
+  var lone = Map<BareName, Name>()
   for bare, group in groups {
     invariant every done, members in groups {
       if not _rest.has(done) and members is [name] { lone.get(done) == name }
@@ -263,20 +276,23 @@ fn Pairs.lone_names(self, side: Platform, names: [Text]) -> Map<List<u8>, Text> 
 
 // Keeps the look-alikes that were synced before, so that one that has lost a side is a conflict and
 // isn't just forgotten.
-fn Pairs.keep_lookalikes(edit self, earlier: [Both<Text>]) {
+fn Pairs.keep_lookalikes(edit self, earlier: [Pair]) {
   claim @has_kept(old self, earlier)
 
   for at, pair in earlier {
     invariant @has_kept(old self, earlier[..at])
 
-    if bare_name(pair.android) == bare_name(pair.ios) { _ = @add(pair.android, pair.ios) }
+    if bare_name(pair.on(:android)) == bare_name(pair.on(:ios)) { _ = @add(pair) }
   }
 }
 
-fn bare_name(name: Text) -> List<u8> {
+type BareName = (EntryKind, List<u8>)
+
+fn bare_name(name: Name) -> BareName {
   claim result == stem(name)
 
-  name.bytes.filter(byte => not separators.has(byte)).map(byte => byte.lower_ascii())
+  kept = name.text.bytes.filter(byte => not separators.has(byte))
+  (name.kind, kept.map(byte => byte.lower_ascii()))
 }
 
 const separators = ascii_set("_.- ")

@@ -1,4 +1,10 @@
-fn Pairs.shown(self) -> List<Text> { @list.map(pair => "{pair.android}|{pair.ios}") }
+import ./samples { plural_name, string_name }
+
+fn strings(texts: [Str]) -> List<Name> { texts.map(string_name) }
+
+fn Pairs.shown(self) -> List<Text> {
+  @list.map(pair => "{pair.kind.prefix}{pair.android}|{pair.ios}")
+}
 
 test "a file lists the pairs" {
   pairs = Pairs.parse("\u{feff}# Payments\r\n\r\n send_title = payment.send \r\nsum=1 + 1 = 2")
@@ -24,6 +30,10 @@ test "a bad line is reported with its number" {
     ("other = Pay", Problem.repeated),
     ("pay =", Problem.repeated),
     ("= Pay", Problem.repeated),
+    ("plural: =", Problem.not_a_pair),
+    ("plural: 2fa = a", Problem.bad_name),
+    ("plural: plural: a = a", Problem.bad_name),
+    ("plural: new = new", Problem.reserved_name),
   )
 
   expect refusal("pay = Pay\n{line}") == BadLine { line_number: 2, problem }
@@ -74,28 +84,52 @@ test "a word that's only reserved in some places can be an Android name" {
 
 test "names that differ only in case and separators are paired" {
   var pairs = Pairs.parse("")
-  pairs.add_lookalikes(["send_title", "ok", "fee"], ["OK", "Send.Title", "fees"])
+  pairs.add_lookalikes(strings(["send_title", "ok", "fee"]), strings(["OK", "Send.Title", "fees"]))
   expect pairs.shown() == ["send_title|Send.Title", "ok|OK"]
-  expect pairs.unpaired(:android, ["ok", "fee"]) == ["fee"]
+  expect pairs.unpaired(:android, strings(["ok", "fee"])) == strings(["fee"])
 }
 
 test "several names that look alike are left unpaired" {
   var pairs = Pairs.parse("")
-  pairs.add_lookalikes(["log_in", "login", "pay"], ["logIn", "pay", "Pay"])
+  pairs.add_lookalikes(strings(["log_in", "login", "pay"]), strings(["logIn", "pay", "Pay"]))
   expect pairs.shown().is_empty()
 }
 
 test "the file comes before a likeness" {
   var pairs = Pairs.parse("pay = send\nback =\n= help")
-  pairs.add_lookalikes(["pay", "send", "back", "help"], ["pay", "send", "back", "help"])
+  pairs.add_lookalikes(
+    strings(["pay", "send", "back", "help"]),
+    strings(["pay", "send", "back", "help"]),
+  )
   expect pairs.shown() == ["pay|send"]
-  expect pairs.unpaired(:ios, ["pay", "send", "back", "help"]) == ["pay", "back"]
+  expect pairs.unpaired(:ios, strings(["pay", "send", "back", "help"])) == strings(["pay", "back"])
 }
 
 test "an earlier pair is kept only if it looks alike, and the file allows it" {
   earlier = [("log_in", "logIn"), ("pay", "send"), ("ok", "OK")]
   var pairs = Pairs.parse("ok =")
-  pairs.keep_lookalikes(earlier.map(((android, ios)) => Both<Text> { android, ios }))
-  pairs.add_lookalikes(["log_in", "login"], ["logIn"])
+  pairs.keep_lookalikes(earlier.map(((android, ios)) => Pair { android, ios }))
+  pairs.add_lookalikes(strings(["log_in", "login"]), strings(["logIn"]))
   expect pairs.shown() == ["log_in|logIn"]
+}
+
+test "a plural's line is apart from a string's of the same name" {
+  listed = "a = b\nplural: a = b\n plural:c=plural: d\nplural = plural: d\nplural: e =\nplural: = f"
+  pairs = Pairs.parse(listed)
+  expect pairs.shown() == ["a|b", "plural: a|b", "plural: c|plural: d", "plural|plural: d"]
+  expect pairs.unpaired(:android, [string_name("e"), plural_name("e")]) == strings(["e"])
+  expect pairs.unpaired(:ios, [string_name("f"), plural_name("f")]) == strings(["f"])
+
+  repeated = each("plural: a = z", "plural: z = b", "plural: e = z", "plural: z = f")
+  expect refusal("{listed}\n{repeated}") == BadLine { line_number: 7, problem: :repeated }
+}
+
+test "a plural only looks like a plural" {
+  var pairs = Pairs.parse("")
+  pairs.add_lookalikes(
+    [string_name("days_left"), plural_name("days_left"), plural_name("cards")],
+    [plural_name("daysLeft"), string_name("DaysLeft"), string_name("cards")],
+  )
+
+  expect pairs.shown() == ["days_left|DaysLeft", "plural: days_left|daysLeft"]
 }

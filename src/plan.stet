@@ -2,6 +2,7 @@
 import glue
 import ./catalog
 import ./edition { Edition, Synced, the_same_pairs_are_chosen }
+import ./name { Name, Pair }
 import ./pairs { Pairs }
 import ./platform { Both, Platform }
 import ./project { BadFile, Loaded }
@@ -41,7 +42,7 @@ pub fn Plan.new(listed: Pairs, take languages: List<Loaded>) -> Plan {
     spec marked = (old languages)[0].edition.catalogs.android.marked_names
     result.english.catalogs.android.marked_names == marked and every at in 1..result.changes.size {
       every pair in result.pairs.list {
-        if marked.has(pair.android) { result.changes[at].leaves_out(pair) }
+        if marked.has(pair.on(:android)) { result.changes[at].leaves_out(pair) }
       }
     }
   }
@@ -73,7 +74,9 @@ pub fn Plan.new(listed: Pairs, take languages: List<Loaded>) -> Plan {
 
   prove every at in 1..changes.size {
     changes[at].adds_only_translations_of(english) and every pair in pairs.list {
-      if english.catalogs.android.marked_names.has(pair.android) { changes[at].leaves_out(pair) }
+      if english.catalogs.android.marked_names.has(pair.on(:android)) {
+        changes[at].leaves_out(pair)
+      }
     }
   } by {
     a_translation_does_no_harm(changes[at], pairs, english)
@@ -119,17 +122,17 @@ spec fn Change.is_sync(self, pairs: Pairs, english: read Edition?) -> Bool {
 
 // Whether every new entry belongs to a pair whose English has agreed wording.
 spec fn Change.adds_only_translations_of(self, english: Edition) -> Bool {
-  every to: Platform, name: Text {
+  every to: Platform, name: Name {
     if @before.edition.catalogs.on(to).get(name) is :absent
         and @synced.after.catalogs.on(to).get(name) is not :absent {
-      any pair: Both<Text> {
+      any pair: Pair {
         pair.on(to) == name and english.agreed.wordings.get(pair) is some(:wording(_))
       }
     }
   }
 }
 
-spec fn Change.leaves_out(self, pair: Both<Text>) -> Bool {
+spec fn Change.leaves_out(self, pair: Pair) -> Bool {
   (every side: Platform {
     @synced.after.catalogs.on(side).get(pair.on(side))
       == @before.edition.catalogs.on(side).get(pair.on(side))

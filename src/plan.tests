@@ -6,17 +6,17 @@ import ./catalog { Catalog, Slot }
 import ./language { Language }
 import ./platform { Platform }
 import ./report
-import ./samples { plist, resources }
+import ./samples { plist, resources, string_name }
 
 // `stem` is equal for names that look alike.
-table Name | android: Str | ios: Str | stem: Str {
-  pay      | "pay_now"    | "payNow" | "paynow"
-  twin     | "paynow"     | "PAYNOW" | "paynow"
-  fee      | "fee"        | "Fee"    | "fee"
-  sent     | "sent"       | "done"   | ""
+table SampleName | android: Str | ios: Str | stem: Str {
+  pay            | "pay_now"    | "payNow" | "paynow"
+  twin           | "paynow"     | "PAYNOW" | "paynow"
+  fee            | "fee"        | "Fee"    | "fee"
+  sent           | "sent"       | "done"   | ""
 }
 
-data Pair { android: Name, ios: Name }
+data SamplePair { android: SampleName, ios: SampleName }
 
 table Listing | text: Str {
   usual       | "sent = done"
@@ -43,36 +43,37 @@ table Sample | android: Str     | ios: Str             | arguments: Str {
 
 data Model {
   listing: Listing = :usual,
-  entries: Map<(Language, Platform, Name), Sample> = Map(),
-  agreed: Map<(Language, Pair), Sample> = Map(),
-  marked: Set<(Language, Name)> = Set(),  // Android's entries that have translatable="false".
+  entries: Map<(Language, Platform, SampleName), Sample> = Map(),
+  agreed: Map<(Language, SamplePair), Sample> = Map(),
+  marked: Set<(Language, SampleName)> = Set(),  // Android's entries that have translatable="false".
 }
 
-fn Model.get(self, language: Language, platform: Platform, name: Name) -> Sample? {
+fn Model.get(self, language: Language, platform: Platform, name: SampleName) -> Sample? {
   @entries.get((language, platform, name))
 }
 
-fn Model.set(edit self, language: Language, platform: Platform, name: Name, sample: Sample?) {
+fn Model.set(edit self, language: Language, platform: Platform, name: SampleName, sample: Sample?) {
   key = (language, platform, name)
   if sample is some(new) { @entries[key] = new } else { _ = @entries.swap_remove(key) }
   if sample is none and platform is :android { _ = @marked.swap_remove((language, name)) }
 }
 
-fn Model.is_translatable(self, language: Language, name: Name) -> Bool {
+fn Model.is_translatable(self, language: Language, name: SampleName) -> Bool {
   @get(language, :android, name) is not none and not @marked.has((language, name))
 }
 
-fn Model.pairs(self) -> List<Pair> {
-  var pairs: List<Pair> = match @listing {
-    :usual | :no_twins => [Pair { android: :sent, ios: :sent }]
+fn Model.pairs(self) -> List<SamplePair> {
+  var pairs: List<SamplePair> = match @listing {
+    :usual | :no_twins => [SamplePair { android: :sent, ios: :sent }]
     :empty => []
-    :crossed => [Pair { android: :sent, ios: :fee }, Pair { android: :fee, ios: :sent }]
+    :crossed => [SamplePair { android: :sent, ios: :fee }, SamplePair { android: :fee, ios: :sent }]
   }
 
-  names = Name.all.filter(name => name.stem != "" and not (@listing is :no_twins and name is :twin))
+  names =
+    SampleName.all.filter(name => name.stem != "" and not (@listing is :no_twins and name is :twin))
   for android in names {
     for ios in names {
-      pair = Pair { android, ios }
+      pair = SamplePair { android, ios }
       survives = (@get(:english, :android, android) else @get(:english, :ios, ios)) is not none
       is_free = pairs.all(other => other.android != android and other.ios != ios)
       if android.stem == ios.stem and @agreed.has((:english, pair)) and survives and is_free {
@@ -91,20 +92,28 @@ fn Model.pairs(self) -> List<Pair> {
       @get(:english, :ios, name) is not none and pairs.all(pair => pair.ios != name)
     })
 
-    if android.size == 1 and ios.size == 1 { pairs.push(Pair { android: android[0], ios: ios[0] }) }
+    if android.size == 1 and ios.size == 1 {
+      pairs.push(SamplePair { android: android[0], ios: ios[0] })
+    }
   }
 
   pairs
 }
 
-fn Model.can_take(self, language: Language, platform: Platform, name: Name, new: Sample) -> Bool {
+fn Model.can_take(
+  self,
+  language: Language,
+  platform: Platform,
+  name: SampleName,
+  new: Sample,
+) -> Bool {
   (current, english) = (@get(language, platform, name), @get(:english, platform, name))
   if language is :english and current is none { return platform is :android or new is not :second }
   [current, english].any(known => known != Sample.unshared and known?.arguments == new.arguments)
 }
 
 // Returns whether the pair is left in conflict.
-fn Model.sync(edit self, language: Language, pair: Pair) -> Bool {
+fn Model.sync(edit self, language: Language, pair: SamplePair) -> Bool {
   if language is not :english and @marked.has((:english, pair.android)) {
     _ = @agreed.swap_remove((language, pair))
     return false
@@ -135,7 +144,7 @@ fn Model.sync(edit self, language: Language, pair: Pair) -> Bool {
 }
 
 fn Model.file(self, language: Language, platform: Platform) -> Text {
-  lines = Name.all.filter_map(name => {
+  lines = SampleName.all.filter_map(name => {
     sample = try @get(language, platform, name)
     mark = if @marked.has((language, name)) { ` translatable="false"` } else { "" }
     match platform {
@@ -151,7 +160,7 @@ fn Model.record(self, language: Language) -> Agreed {
   var record = Agreed {}
   for (of_language, pair), sample in @agreed {
     if of_language == language {
-      record.wordings[Both { android: pair.android.android, ios: pair.ios.ios }] =
+      record.wordings[Pair { android: pair.android.android, ios: pair.ios.ios }] =
         :wording(sample.android)
     }
   }
@@ -192,11 +201,11 @@ fn Model.check_run(edit self) {
     expect list.lines().filter(line => line.contains(" = ")).join("|")
       == conflicts.sorted().join("|")
     expect after.agreed == @record(language)
-    for name in Name.all {
-      expect after.catalogs.android.get(name.android).text()
+    for name in SampleName.all {
+      expect after.catalogs.android.get(string_name(name.android)).text()
         == @get(language, :android, name)?.android
-      expect after.catalogs.ios.get(name.ios).text() == @get(language, :ios, name)?.ios
-      expect after.catalogs.android.translatable_names.has(name.android)
+      expect after.catalogs.ios.get(string_name(name.ios)).text() == @get(language, :ios, name)?.ios
+      expect after.catalogs.android.translatable_names.has(string_name(name.android))
         == @is_translatable(language, name)
     }
 
@@ -219,7 +228,7 @@ fn Slot.text(self) -> Text? {
 // Half of the edits are to English, and many are to both apps, so that pairs often agree.
 fn Model.edit_at_random(edit self, edit rng: random.Rng) {
   language = if rng.below(2) == 0 { Language.english } else { Language.all[rng.below(4)] }
-  name = Name.all[rng.below(Name.all.size)]
+  name = SampleName.all[rng.below(SampleName.all.size)]
   sample = Sample.all.get(rng.below(Sample.all.size + 3))
   sides = rng.below(3)
   if sides != 0 { @set(language, :android, name, sample) }
@@ -229,7 +238,7 @@ fn Model.edit_at_random(edit self, edit rng: random.Rng) {
 // Most marks are on English, where they count.
 fn Model.toggle_a_mark(edit self, edit rng: random.Rng) {
   language = if rng.below(2) == 0 { Language.english } else { Language.all[rng.below(4)] }
-  name = Name.all[rng.below(Name.all.size)]
+  name = SampleName.all[rng.below(SampleName.all.size)]
   if @is_translatable(language, name) {
     _ = @marked.add((language, name))
   } else {
@@ -240,7 +249,7 @@ fn Model.toggle_a_mark(edit self, edit rng: random.Rng) {
 test "any history of edits and runs, in every language, matches a simple model" (seed: u64) {
   set_time_limit(180s)
   var rng = random.new(seed), model = Model {}
-  for name in [Name.pay, :fee, :sent] {
+  for name in [SampleName.pay, :fee, :sent] {
     sample = Sample.all[rng.below(Sample.all.size)]
     for language in Language.all {
       for platform in Platform.all { model.set(language, platform, name, sample) }

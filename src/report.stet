@@ -25,9 +25,9 @@ pub fn conflict_list(language: Language, steps: [Step]) -> Text {
   conflicts = steps.filter(step => step.outcome is :conflict(_))
 
   // The pairs can come in another order on the next run, once some are on record.
-  for step in conflicts.sorted_by(step => step.pair.android[..]) {
+  for step in conflicts.sorted_by(step => (Int(step.pair.kind), step.pair.android[..])) {
     :conflict(conflict) = step.outcome else panic("only conflicts were kept")
-    list.add("\n{step.pair.android} = {spell_key(step.pair.ios)}\n")
+    list.add("\n{step.pair.kind.prefix}{step.pair.android} = {spell_key(step.pair.ios)}\n")
     list.add("  {explanation(conflict)}\n")
     list.add("  Android: {shown(step.standing.slots.android)}\n")
     list.add("  iOS:     {shown(step.standing.slots.ios)}\n")
@@ -75,7 +75,8 @@ pub fn unpaired_list(pairs: Pairs, english: Both<Catalog>) -> Text {
   for side in Platform.all {
     for name in pairs.unpaired(side, english.on(side).translatable_names) {
       list.add("\n# {shown(english.on(side).get(name))}\n")
-      list.add(if side is :android { "{name} =\n" } else { "= {spell_key(name)}\n" })
+      list.add(name.kind.prefix)
+      list.add(if side is :android { "{name.text} =\n" } else { "= {spell_key(name.text)}\n" })
     }
   }
 

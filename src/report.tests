@@ -1,5 +1,6 @@
 import ./agreed { Agreed }
 import ./edition { Edition }
+import ./name { Pair }
 import ./samples { plist, resources }
 
 fn catalogs() -> Both<Catalog> {
@@ -18,8 +19,8 @@ fn catalogs() -> Both<Catalog> {
 
 test "a conflict list shows why, and each side's wording" {
   var agreed = Agreed {}
-  agreed.wordings[Both { android: "pay", ios: "Pay" }] = :wording("Biya")
-  agreed.wordings[Both { android: "fee", ios: "Fee" }] = :wording("Kuɗi")
+  agreed.wordings[Pair { android: "pay", ios: "Pay" }] = :wording("Biya")
+  agreed.wordings[Pair { android: "fee", ios: "Fee" }] = :wording("Kuɗi")
   pairs = Pairs.parse("pay = Pay\nfee = Fee\nto = To\nnews = News")
   steps = Edition { catalogs: catalogs(), agreed }.synced(pairs, none).steps
 
@@ -80,10 +81,10 @@ test "every key is listed on one line, which pairs.txt reads as that key" (picks
   expect unpaired_summary(Pairs.parse(list), english) == ""
 
   line = "name {list.lines()[3]}"
-  expect Pairs.parse(line).list == [Both<Text> { android: "name", ios: key }]
+  expect Pairs.parse(line).list == [Pair { android: "name", ios: key }]
 
   var agreed = Agreed {}
-  agreed.wordings[Both { android: "name", ios: key }] = :wording("A")
+  agreed.wordings[Pair { android: "name", ios: key }] = :wording("A")
   steps = Edition { catalogs: english, agreed }.synced(Pairs.parse(line), none).steps
   expect conflict_list(:english, steps).lines()[2] == line
 }

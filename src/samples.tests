@@ -1,5 +1,6 @@
 // Builds the apps' files for tests.
 import codec
+import ./name { Name }
 
 pub fn resources(lines: [Text]) -> Text {
   body = lines.map(line => "    {line}\n").join("")
@@ -52,3 +53,7 @@ pub fn ios_plural(
 
   lines + ["\t</dict>", "</dict>"]
 }
+
+pub fn string_name(text: Str) -> Name { Name { text } }
+
+pub fn plural_name(text: Str) -> Name { Name { kind: :plural, text } }

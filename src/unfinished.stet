@@ -5,6 +5,7 @@
 import json { Json }
 import system { Stat }
 import ./agreed { Agreed, Damaged }
+import ./name { Pair }
 import ./platform { Both, Platform }
 
 // Tells a file from one that has replaced it, even if that's been edited back to the same bytes.
@@ -14,7 +15,7 @@ pub fn stamp_of(file: Stat?) -> Text {
 }
 
 // `stamp` is that of the app's file before the copies.
-pub data Copies { to: Platform, stamp: Text, pairs: List<Both<Text>> }
+pub data Copies { to: Platform, stamp: Text, pairs: List<Pair> }
 
 pub data Unfinished { copies: List<Copies> = [] }
 pub Unfinished is Json { is_saved = true }
@@ -28,7 +29,7 @@ pub fn Unfinished.file(self) -> Text { "{json.pretty(json.encode(self))}\n" }
 // Whether `trusted` is the record, with unknown wording for just the pairs that may have been
 // copied.
 pub spec fn Unfinished.leaves(self, trusted: Agreed, record: Agreed, stamps: Both<Text>) -> Bool {
-  every pair: Both<Text> {
+  every pair: Pair {
     spec is_in_doubt = any copies in @copies {
       copies.pairs.has(pair) and copies.stamp != stamps.on(copies.to)
     }
@@ -46,7 +47,7 @@ pub fn Unfinished.trusted(self, record: Agreed, stamps: Both<Text>) -> Agreed {
     @copies.filter(copies => copies.stamp != stamps.on(copies.to)).flat_map(copies => copies.pairs)
   var trusted = copy record
   for at, pair in in_doubt {
-    invariant every each: Both<Text> {
+    invariant every each: Pair {
       trusted.wordings.get(each)
         == if in_doubt[..at].has(each) { :unknown } else { record.wordings.get(each) }
     }

@@ -1,12 +1,12 @@
 part of pairs
 
 // Whether a later run has the record and the names that a sync of these pairs could leave.
-pub spec fn Pairs.could_leave(self, earlier: [Both<Text>], later: [Both<Text>]) -> Bool {
+pub spec fn Pairs.could_leave(self, earlier: [Pair], later: [Pair]) -> Bool {
   (every pair in later { @list.has(pair) })
     and every pair in earlier { not @list.has(pair) or later.has(pair) }
 }
 
-pub spec fn Pairs.could_add(self, side: Platform, names: [Text], later: [Text]) -> Bool {
+pub spec fn Pairs.could_add(self, side: Platform, names: [Name], later: [Name]) -> Bool {
   (every name in names { later.has(name) })
     and every name in later { names.has(name) or @list.any(pair => pair.on(side) == name) }
 }
@@ -50,7 +50,7 @@ proof fn are_matched_again(
   require first.could_add(:ios, was.ios, now.ios)
   claim second.are_same_as(first)
 
-  prove every pair: Both<Text> { second.list.has(pair) == first.list.has(pair) } by {
+  prove every pair: Pair { second.list.has(pair) == first.list.has(pair) } by {
     if not kept_again.list.has(pair) {
       if first.list.has(pair) { is_matched_again(kept, first, kept_again, was, now, pair) }
       if second.list.has(pair) { was_matched_before(kept, first, kept_again, was, now, pair) }
@@ -92,7 +92,7 @@ proof fn is_matched_again(
   kept_again: Pairs,
   was: Candidates,
   now: Candidates,
-  pair: Both<Text>,
+  pair: Pair,
 ) {
   require first.has_matched(kept, was.android, was.ios)
   require kept_again.extends(kept) and every each in kept_again.list { first.list.has(each) }
@@ -110,7 +110,7 @@ proof fn was_matched_before(
   kept_again: Pairs,
   was: Candidates,
   now: Candidates,
-  pair: Both<Text>,
+  pair: Pair,
 ) {
   require first.has_matched(kept, was.android, was.ios)
   require kept_again.extends(kept) and every each in kept_again.list { first.list.has(each) }
@@ -120,9 +120,10 @@ proof fn was_matched_before(
   claim kept.is_match(pair, was.android, was.ios)
 
   free_names_stay(kept, first, was, now)
-  prove kept.is_free(:android, pair.android) and was.android.has(pair.android)
+  prove kept.is_free(:android, pair.on(:android)) and was.android.has(pair.on(:android))
   prove every each in kept_again.list {
     kept.list.has(each)
-      or (kept.is_match(each, was.android, was.ios) and stem(each.android) != stem(pair.android))
+      or (kept.is_match(each, was.android, was.ios)
+        and stem(each.on(:android)) != stem(pair.on(:android)))
   }
 }

@@ -18,6 +18,6 @@ proof fn a_translation_does_no_harm(change: Change, pairs: Pairs, english: Editi
   require change.is_sync(english.translated_pairs(pairs), english)
   claim change.adds_only_translations_of(english)
   claim every pair in pairs.list {
-    if english.catalogs.android.marked_names.has(pair.android) { change.leaves_out(pair) }
+    if english.catalogs.android.marked_names.has(pair.on(:android)) { change.leaves_out(pair) }
   }
 }
