@@ -19,6 +19,8 @@ table conversions(platform: Platform, kind: Kind) -> [Str] {
   :ios     | :decimal => ["f", "lf"]
 }
 
+pub fn is_integer_size(size: Str) -> Bool { conversions(:ios, :integer).has(size) }
+
 // What only one platform can say, and so isn't part of the wording: Android's comma for thousands,
 // and the size of an integer on iOS.
 data Spelling { is_grouped: Bool = false, conversion: Text }
@@ -282,6 +284,10 @@ fn arguments_in(parts: [Part]) -> Map<Int, Kind> {
   kinds
 }
 
+pub fn Message.has_lone_percent(self) -> Bool {
+  @parts.any(part => part is :text(text) and text.replace("%%", "").has('%'))
+}
+
 // What a message says, in a form that's the same for both platforms, for comparing and recording.
 // Keyboards type a tone mark either as part of its letter or after it, so this is in NFC.
 pub fn Message.wording(self) -> Text {
@@ -299,19 +305,15 @@ fn Message.unspelled(self) -> List<Part> {
   })
 }
 
-// Returns the message as the platform writes it, with every placeholder numbered. `like` is a
-// message that the app already has for the same arguments. Its spellings are kept, since `%d` in
-// place of `%lld` would cut a large amount short.
-pub fn Message.written_for(self, platform: Platform, like: Message? = none) -> Text {
-  require like is none or like?.platform == platform
+// Returns the message as the platform writes it, with every placeholder numbered. `like` has
+// messages that the app already has for the same arguments. Their spellings are kept, since `%d` in
+// place of `%lld` would cut a large amount short. If they differ, the last counts.
+pub fn Message.written_for(self, platform: Platform, like: [Message] = []) -> Text {
+  require like.all(model => model.platform == platform)
   claim meaning.items(result, platform) == @items()
 
-  var spellings = Map<(Int, Kind), Spelling>()
-  if like is some(model) {
-    spellings =
-      Map.of(placeholders_in(model.parts), each => ((each.position, each.kind), each.spelling))
-  }
-
+  models = like.flat_map(model => placeholders_in(model.parts))
+  spellings = Map.of(models, each => ((each.position, each.kind), each.spelling))
   prove every key, spelling in spellings { spelling.suits(platform, key.1) }
   pieces = @pieces(
     text => text,

@@ -34,7 +34,7 @@ test "a message that could crash an app is refused" {
 
 fn converted(source: Str, from: Platform, like: Str? = none) -> Text {
   to = from.other()
-  model: Message? = if like is some(text) { Message.parse(text, to) } else { none }
+  model: List<Message> = if like is some(text) { [Message.parse(text, to)] } else { [] }
   Message.parse(source, from).written_for(to, model)
 }
 

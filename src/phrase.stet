@@ -48,9 +48,8 @@ pub fn Phrase.skips_an_argument(self) -> Bool {
 
 // Returns the phrase as the platform `to` writes it, with placeholders spelled as they are in
 // `like`.
-pub fn Phrase.converted(self, to: Platform, like: Phrase? = none) -> Phrase {
-  claim result.message.matches(@message) and result.wording == @wording
-  claim result.message.platform == to and meaning_of(result.text, to) == @meaning()
+pub fn Phrase.converted(self, to: Platform, like: [Phrase] = []) -> Phrase {
+  claim result.is_copy_of(self, to)
 
   there = Phrase.parse(@written_for(to, like), to) catch _ {
     panic("a converted message can be read")
@@ -63,19 +62,27 @@ pub fn Phrase.converted(self, to: Platform, like: Phrase? = none) -> Phrase {
   there
 }
 
+// Whether it gives the app `to` the source's very characters and placeholders.
+pub spec fn Phrase.is_copy_of(self, source: Phrase, to: Platform) -> Bool {
+  @message.matches(source.message)
+    and @wording == source.wording
+    and @message.platform == to
+    and meaning_of(@text, to) == source.meaning()
+}
+
 // This is apart from `converted` so that its proof can't lean on the check there.
-fn Phrase.written_for(self, to: Platform, like: Phrase?) -> Text {
+fn Phrase.written_for(self, to: Platform, like: [Phrase]) -> Text {
   claim meaning_of(result, to) == @meaning()
 
-  shown = @message.written_for(to, like?.message)
+  shown = @message.written_for(to, like.map(model => model.message))
   if to is :android { escapes.escape(shown) } else { shown }
 }
 
 // A message that goes there and back has the same characters, and the same arguments between them,
 // whichever spellings the two apps ask for.
-pub proof fn there_and_back(text: Str, from: Platform, like_there: Phrase?, like_back: Phrase?) {
-  require like_there is none or like_there?.message.platform == from.other()
-  require like_back is none or like_back?.message.platform == from
+pub proof fn there_and_back(text: Str, from: Platform, like_there: [Phrase], like_back: [Phrase]) {
+  require every model in like_there { model.message.platform == from.other() }
+  require every model in like_back { model.message.platform == from }
   claim if Phrase.parse(text, from) returns phrase
       and phrase.converted(from.other(), like_there).converted(from, like_back) returns back {
     meaning_of(back.text, from) == meaning_of(text, from)

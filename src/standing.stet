@@ -144,7 +144,7 @@ fn Standing.copy_for(self, to: Platform) -> Phrase {
     fail Obstacle.control_character
   }
 
-  source.converted(to, like: model)
+  source.converted(to, like: if model is some(phrase) { [phrase] } else { [] })
 }
 
 // Returns a message that the app already has for the source's arguments, or none for a new English
