@@ -1,15 +1,25 @@
 // The wording that both apps last shared in one language. It's recorded for a pair and not for a
 // name, so an entry that gets a new partner starts with no history.
 import json { Json }
+import ./content { Wording }
 import ./name { EntryKind, Pair }
 
 pub type LastAgreed =
-  | wording(Text)
+  | wording(Wording)
   | unknown  // A run was interrupted while it copied the pair, so either side could be the newer.
 
 pub data Agreed { wordings: Map<Pair, LastAgreed> = Map() }
 
-data Row { kind: EntryKind = :string, android: Text, ios: Text, wording: Text? }
+// A string's row has `wording`, and a plural's has its forms.
+data Row {
+  kind: EntryKind = :string,
+  android: Text,
+  ios: Text,
+  wording: Text? = none,
+  one: Text? = none,
+  other: Text? = none,
+}
+
 Row is Json { omits_defaults = true }
 
 data Saved { pairs: List<Row> }
@@ -20,12 +30,17 @@ pub data Damaged { reason: Text }
 spec fn Row.pair(self) -> Pair { Pair { kind: @kind, android: @android, ios: @ios } }
 
 fn Row.agreed(self) -> LastAgreed {
-  if @wording is some(text) { :wording(text) } else { :unknown }
+  if @other is some(other) { return :wording(:plural(@one, other)) }
+  if @wording is some(text) { :wording(:string(text)) } else { :unknown }
 }
 
 fn Row.of(pair: Pair, agreed: LastAgreed) -> Row {
-  wording: Text? = if agreed is :wording(text) { text } else { none }
-  Row { kind: pair.kind, android: pair.android, ios: pair.ios, wording }
+  row = Row { kind: pair.kind, android: pair.android, ios: pair.ios }
+  match agreed {
+    :wording(:string(wording)) => Row { ..row, wording }
+    :wording(:plural(one, other)) => Row { ..row, one, other }
+    :unknown => row
+  }
 }
 
 // Whether the rows have each pair on record once, with its wording, and nothing else.

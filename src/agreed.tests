@@ -4,8 +4,8 @@ test "a record reads back" (wordings: Map<Pair, LastAgreed>) {
 
 test "a record is sorted, and easy to read" {
   var agreed = Agreed {}
-  agreed.wordings[Pair { android: "send", ios: "a" }] = :wording("Aika kuɗi")
-  agreed.wordings[Pair { android: "pay", ios: "b" }] = :wording("Biya %1$s")
+  agreed.wordings[Pair { android: "send", ios: "a" }] = :wording(:string("Aika kuɗi"))
+  agreed.wordings[Pair { android: "pay", ios: "b" }] = :wording(:string("Biya %1$s"))
   expect agreed.file().lines().filter(line => line.contains("wording")).map(line => line.trim())
     == [`"wording": "Biya %1$s"`, `"wording": "Aika kuɗi"`]
 }
@@ -25,4 +25,12 @@ test "a string's row is written as it was before there were plurals" {
   row = each(`{"android":"a","ios":"b","wording":""}`, `{"android":"a","ios":"b"}`)
   file = `{"pairs":[` + row + "]}"
   expect Agreed.parse(file).file() == "{json.pretty(file)}\n"
+}
+
+test "a plural's row has its forms" {
+  file = `{"pairs":[{"kind":"plural","android":"a","ios":"b","one":"A","other":""}]}`
+  record = Agreed.parse(file)
+  pair = Pair { kind: :plural, android: "a", ios: "b" }
+  expect record.wordings.get(pair) == :wording(:plural("A", ""))
+  expect record.file() == "{json.pretty(file)}\n"
 }

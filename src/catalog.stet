@@ -1,5 +1,6 @@
 // One app's file for one language. Nothing can be proved about the Python that edits it, so each
 // edited file is read again here, and has to hold exactly the entries that it should.
+import ./content { Content }
 import ./formats { Edit, Entry, Formats }
 import ./name { Name }
 import ./phrase { Phrase }
@@ -8,13 +9,13 @@ import ./platform { Platform }
 // What a file has under a name.
 pub type Slot =
   | absent
-  | plain(Phrase)
-  | annotated(Phrase)  // It can be copied from, but rewriting it would lose the notes inside it.
+  | plain(Content)
+  | annotated(Content)  // It can be copied from, but rewriting it would lose the notes inside it.
   | unusable(text: Text, reason: Text)
 
-pub fn Slot.phrase(self) -> Phrase? {
+pub fn Slot.content(self) -> read Content? {
   match self {
-    :plain(phrase) | :annotated(phrase) => phrase
+    :plain(content) | :annotated(content) => content
     :absent | :unusable(_, _) => none
   }
 }
@@ -29,7 +30,7 @@ pub type Catalog {
 }
   // Each entry was read by its own platform's rules.
   claim every _, slot in @slots {
-    if slot.phrase() is some(phrase) { phrase.message.platform == @platform }
+    if slot.content() is some(content) { content.is_on(@platform) }
   }
 
   claim @translatable_names.all_distinct(name => name)
@@ -68,7 +69,7 @@ fn slot_of(entry: Entry, platform: Platform) -> Slot {
   }
 
   phrase = Phrase.parse(entry.text, platform) catch e { return :unusable(entry.text, e.reason) }
-  if entry.shape is :annotated { :annotated(phrase) } else { :plain(phrase) }
+  if entry.shape is :annotated { :annotated(:string(phrase)) } else { :plain(:string(phrase)) }
 }
 
 // The start of a file for a language that the app doesn't have yet.
@@ -98,7 +99,7 @@ pub fn Catalog.is_binary(self) -> Bool { @file.starts_with("bplist00") }
 
 pub fn Catalog.get(self, name: Name) -> Slot { @slots.get(name) else :absent }
 
-pub fn Catalog.edited(self, changes: Map<Name, Phrase>) -> Catalog {
+pub fn Catalog.edited(self, changes: Map<Name, Content>) -> Catalog {
   // The changes are made, and every other entry is as it was.
   claim if succeeds {
     every name: Name {
@@ -124,7 +125,7 @@ pub fn Catalog.edited(self, changes: Map<Name, Phrase>) -> Catalog {
 
   if changes.is_empty() { return self }
 
-  edits = changes.map((name, new) => Edit { name: name.text, text: new.text })
+  edits = changes.map((name, new) => Edit { name: name.text, text: new.main_phrase().text })
   file = match @platform {
     :android => Formats.edit_resources(@file, edits)
     :ios => Formats.edit_plist(@file, edits)
@@ -142,7 +143,7 @@ pub fn Catalog.edited(self, changes: Map<Name, Phrase>) -> Catalog {
   after
 }
 
-fn with_changes(slots: Map<Name, Slot>, changes: Map<Name, Phrase>) -> Map<Name, Slot> {
+fn with_changes(slots: Map<Name, Slot>, changes: Map<Name, Content>) -> Map<Name, Slot> {
   claim every name: Name {
     result.get(name) == if changes.get(name) is some(new) { :plain(new) } else { slots.get(name) }
   }

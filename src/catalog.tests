@@ -2,9 +2,9 @@ import ./samples { resources, string_name }
 
 fn catalog(lines: [Text]) -> Catalog { Catalog.parse(:android, resources(lines)) }
 
-fn change(name: Str, text: Str, platform: Platform = :android) -> Map<Name, Phrase> {
-  var changes = Map<Name, Phrase>()
-  changes[string_name(name)] = Phrase.parse(text, platform)
+fn change(name: Str, text: Str, platform: Platform = :android) -> Map<Name, Content> {
+  var changes = Map<Name, Content>()
+  changes[string_name(name)] = :string(Phrase.parse(text, platform))
   changes
 }
 
@@ -18,7 +18,8 @@ test "an entry that can't be synced doesn't spoil the others" {
     `<string name="twice" product="tablet">B</string>`,
   ])
 
-  expect strings.get(string_name("plain")) is :plain(phrase) and phrase.wording == "It's %1$s"
+  expect strings.get(string_name("plain")) is :plain(:string(phrase))
+    and phrase.wording == "It's %1$s"
   expect strings.get(string_name("noted")) is :annotated(_)
   expect strings.get(string_name("bold")) == :unusable("Pay", "it has markup, or isn't a string")
   expect strings.get(string_name("link"))
@@ -34,7 +35,7 @@ test "any text survives being written to either file" (picks: List<u8>, to: Plat
   text = picks.map(pick => scraps[Int(pick) % scraps.size]).join("")
   phrase = Phrase.parse(text, :ios).converted(to)
   after = Catalog.parse(to, empty_file(to)).edited(change("a", phrase.text, to))
-  expect after.get(string_name("a")).phrase()?.converted(:ios).text == text
+  expect after.get(string_name("a")).content()?.main_phrase().converted(:ios).text == text
 }
 
 // `answer_next` stands in for a bug in the Python.

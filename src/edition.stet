@@ -1,11 +1,11 @@
 // Syncs one language.
 import ./agreed { Agreed, LastAgreed }
 import ./catalog { Catalog, Slot }
+import ./content { Content }
 import ./name { Name, Pair }
 import ./pairs { Candidates, Pairs, are_chosen_again }
-import ./phrase { Phrase, meaning_of }
 import ./platform { Both, Platform }
-import ./standing { English, Outcome, Standing, can_supply, is_untouched }
+import ./standing { English, Outcome, Standing, can_supply, is_untouched, strands_a_form }
 
 part edition_rules, proofs/edition
 
@@ -23,6 +23,7 @@ pub fn Edition.synced(self, pairs: Pairs, english: read Edition?) -> Synced {
   claim if succeeds { result.keeps_other_entries(self, pairs) }
   claim if succeeds { result.keeps_marks(self) }
   claim if succeeds { result.copies_faithfully(self, pairs, english) }
+  claim if succeeds { result.keeps_further_forms(self, pairs) }
   claim if succeeds { result.waits_for_english(self, pairs, english) }
   claim if succeeds { result.copies_every_edit(self, pairs, english) }
   claim if succeeds { result.reports_conflicts(pairs) }
@@ -124,7 +125,7 @@ pub fn Step.writes_to(self, platform: Platform) -> Bool {
   @outcome is :write(to, _) and to == platform
 }
 
-fn changes(steps: [Step], platform: Platform) -> Map<Name, Phrase> {
+fn changes(steps: [Step], platform: Platform) -> Map<Name, Content> {
   claim every name, new in result {
     steps.any(step => step.outcome == :write(platform, new) and step.pair.on(platform) == name)
   }
@@ -135,7 +136,7 @@ fn changes(steps: [Step], platform: Platform) -> Map<Name, Phrase> {
 
   claim if every step in steps { step.outcome is not :write(_, _) } { result.is_empty() }
 
-  var by_name = Map<Name, Phrase>()
+  var by_name = Map<Name, Content>()
   for step in steps {
     if step.outcome is :write(to, new) and to == platform { by_name[step.pair.on(to)] = new }
   }

@@ -12,6 +12,7 @@ pub spec fn Synced.obeys_rules(
     and @keeps_other_entries(before, pairs)
     and @keeps_marks(before)
     and @copies_faithfully(before, pairs, english)
+    and @keeps_further_forms(before, pairs)
     and @waits_for_english(before, pairs, english)
     and @copies_every_edit(before, pairs, english)
     and @reports_conflicts(pairs)
@@ -44,7 +45,7 @@ spec fn Synced.keeps_marks(self, before: Edition) -> Bool {
 
 // An entry's new text has the other app's characters and placeholders, and takes the arguments
 // that it took before or that its app's English entry takes, unless it's a new English entry. A
-// new one on iOS skips no argument.
+// new one on iOS skips no argument. A plural gets all of the other app's forms, or none.
 spec fn Synced.copies_faithfully(
   self,
   before: Edition,
@@ -56,9 +57,23 @@ spec fn Synced.copies_faithfully(
       spec current = entry(before.catalogs, pair, to)
       entry(@after.catalogs, pair, to) == current
         or (entry(@after.catalogs, pair, to) is :plain(new)
-          and entry(before.catalogs, pair, to.other()).phrase() is some(source)
-          and meaning_of(new.text, to) == source.meaning()
+          and entry(before.catalogs, pair, to.other()).content() is some(source)
+          and new.is_copy_of(source, to)
           and can_supply(to, current, english_entry(english, pair, to), new))
+    }
+  }
+}
+
+// A copy keeps a plural's further forms, the arguments that they use, and its rule on iOS. A new
+// plural has no further form.
+spec fn Synced.keeps_further_forms(self, before: Edition, pairs: Pairs) -> Bool {
+  every to: Platform {
+    every pair in pairs.list {
+      spec current = entry(before.catalogs, pair, to)
+      entry(@after.catalogs, pair, to) == current
+        or (entry(@after.catalogs, pair, to) is :plain(new)
+          and new.keeps_the_rest_of(current.content())
+          and not strands_a_form(current, new))
     }
   }
 }
@@ -93,7 +108,7 @@ spec fn Synced.copies_every_edit(
         @steps.get(at) is some(step)
           and step.outcome is :write(_, new)
           and entry(@after.catalogs, pair, to) == :plain(new)
-          and entry(before.catalogs, pair, to.other()).phrase()?.wording == new.wording
+          and entry(before.catalogs, pair, to.other()).content()?.wording() == new.wording()
       }
     }
   }
@@ -150,7 +165,7 @@ spec fn entry(catalogs: Both<Catalog>, pair: Pair, platform: Platform) -> Slot {
   catalogs.on(platform).get(pair.on(platform))
 }
 
-spec fn as_agreed(slot: Slot) -> LastAgreed? { :wording((try slot.phrase()).wording) }
+spec fn as_agreed(slot: Slot) -> LastAgreed? { :wording((try slot.content()).wording()) }
 
 spec fn english_entry(english: read Edition?, pair: Pair, platform: Platform) -> Slot? {
   if english is some(edition) { entry(edition.catalogs, pair, platform) } else { none }
@@ -178,7 +193,7 @@ spec fn reads_the_same(catalogs: Both<Catalog>, pair: Pair) -> Bool {
   (android, ios) = (entry(catalogs, pair, :android), entry(catalogs, pair, :ios))
   android is not :unusable(_, _)
     and ios is not :unusable(_, _)
-    and android.phrase()?.wording == ios.phrase()?.wording
+    and android.content()?.wording() == ios.content()?.wording()
 }
 
 pub spec fn Edition.chooses(self, listed: Pairs, pairs: Pairs) -> Bool {

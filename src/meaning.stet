@@ -40,10 +40,12 @@ pub spec fn have_same_arguments(first: [Item], second: [Item]) -> Bool {
   }
 }
 
-// Whether a position from 1 up to the highest isn't used.
-pub spec fn has_gap(message: [Item]) -> Bool {
+// Whether a position from `first` up to the highest isn't used.
+pub spec fn has_gap(message: [Item], first: Int) -> Bool {
   any skipped: Int, later: Int {
-    1 <= skipped < later and uses_position(message, later) and not uses_position(message, skipped)
+    first <= skipped < later
+      and uses_position(message, later)
+      and not uses_position(message, skipped)
   }
 }
 

@@ -1,4 +1,5 @@
 // Decides which side changed, by comparing each with the wording that they last agreed on.
+import ./content { Wording }
 import ./platform { Both, Platform }
 
 pub type Disagreement =
@@ -10,7 +11,7 @@ pub type Disagreement =
 pub type Decision = in_step | copy_to(Platform) | conflict(Disagreement)
 
 // A side is none if it has no such entry, and `agreed` is none if the two have never matched.
-pub fn decide(sides: Both<Text?>, agreed: Text?) -> Decision {
+pub fn decide(sides: Both<Wording?>, agreed: Wording?) -> Decision {
   claim (result is :in_step) == (sides.android == sides.ios)
 
   // A side is written to exactly when it's unchanged and the other has new wording.

@@ -1,6 +1,8 @@
-fn decision(take android: Text?, take ios: Text?, agreed: Text?) -> Decision {
-  decide(Both { android, ios }, agreed)
+fn decision(android: Text?, ios: Text?, agreed: Text?) -> Decision {
+  decide(Both { android: wording(android), ios: wording(ios) }, wording(agreed))
 }
+
+fn wording(text: Text?) -> Wording? { :string(try text) }
 
 test "the side that changed is copied to the other" {
   expect decision("Pay now", "Pay", agreed: "Pay") == :copy_to(:ios)

@@ -34,12 +34,12 @@ pub fn Phrase.parse(text: Str, platform: Platform) -> Phrase {
 
 pub fn Phrase.arguments(self) -> Map<Int, Kind> { @message.arguments() }
 
-pub fn Phrase.skips_an_argument(self) -> Bool {
-  claim result == meaning.has_gap(@meaning())
+pub fn Phrase.skips_an_argument(self, first: Int) -> Bool {
+  claim result == meaning.has_gap(@meaning(), first)
 
   arguments = @arguments()
   highest = arguments.keys().max() else return false
-  for position in 1..highest {
+  for position in first..highest {
     if not arguments.has(position) { return true }
   }
 

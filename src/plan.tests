@@ -161,7 +161,7 @@ fn Model.record(self, language: Language) -> Agreed {
   for (of_language, pair), sample in @agreed {
     if of_language == language {
       record.wordings[Pair { android: pair.android.android, ios: pair.ios.ios }] =
-        :wording(sample.android)
+        :wording(:string(sample.android))
     }
   }
 
@@ -220,7 +220,7 @@ fn Model.check_run(edit self) {
 fn Slot.text(self) -> Text? {
   match self {
     :absent => none
-    :plain(phrase) | :annotated(phrase) => phrase.text
+    :plain(content) | :annotated(content) => content.main_phrase().text
     :unusable(text, _) => text
   }
 }

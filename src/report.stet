@@ -2,6 +2,7 @@
 // so that a second run writes the same one.
 import json
 import ./catalog { Catalog, Slot }
+import ./content { Wording }
 import ./edition { Step }
 import ./language { Language }
 import ./pairs { Pairs, spell_key }
@@ -32,7 +33,7 @@ pub fn conflict_list(language: Language, steps: [Step]) -> Text {
     list.add("  Android: {shown(step.standing.slots.android)}\n")
     list.add("  iOS:     {shown(step.standing.slots.ios)}\n")
     if step.standing.agreed is some(:wording(wording)) {
-      list.add("  Agreed:  {json.quote(wording)}\n")
+      list.add("  Agreed:  {quoted(wording)}\n")
     }
   }
 
@@ -52,20 +53,29 @@ fn explanation(conflict: Conflict) -> Text {
   }
 }
 
-table describe(obstacle: Obstacle) -> Str {
-  :english_not_agreed => "its English has no agreed wording, so settle the English first"
-  :other_arguments    => "that app's code passes other arguments"
-  :no_english         => "that app has no English entry to check its arguments against"
-  :skipped_argument   => "it skips an argument, and iOS needs every position from 1 to the highest"
-  :annotations        => "that would lose the notes inside the entry, so edit it by hand"
-  :control_character  => "an XML property list can't hold one of its characters"
+table describe(obstacle: Obstacle) -> Text {
+  :english_not_agreed  => "its English has no agreed wording, so settle the English first"
+  :other_arguments     => "that app's code passes other arguments"
+  :no_english          => "that app has no English entry to check its arguments against"
+  :skipped_argument    => "it skips an argument, and iOS needs every position from 1 to the highest"
+  :stranded_form(form) => "its `{form}` form would be left with an argument that it no longer takes"
+  :annotations         => "that would lose the notes inside the entry, so edit it by hand"
+  :control_character   => "an XML property list can't hold one of its characters"
 }
 
 fn shown(slot: Slot) -> Text {
   match slot {
     :absent => "(no entry)"
-    :plain(phrase) | :annotated(phrase) => json.quote(phrase.wording)
+    :plain(content) | :annotated(content) => quoted(content.wording())
     :unusable(text, _) => json.quote(text)
+  }
+}
+
+fn quoted(wording: Wording) -> Text {
+  match wording {
+    :string(text) => json.quote(text)
+    :plural(none, other) => "other {json.quote(other)}"
+    :plural(some(one), other) => "one {json.quote(one)}, other {json.quote(other)}"
   }
 }
 

@@ -19,8 +19,8 @@ fn catalogs() -> Both<Catalog> {
 
 test "a conflict list shows why, and each side's wording" {
   var agreed = Agreed {}
-  agreed.wordings[Pair { android: "pay", ios: "Pay" }] = :wording("Biya")
-  agreed.wordings[Pair { android: "fee", ios: "Fee" }] = :wording("Kuɗi")
+  agreed.wordings[Pair { android: "pay", ios: "Pay" }] = :wording(:string("Biya"))
+  agreed.wordings[Pair { android: "fee", ios: "Fee" }] = :wording(:string("Kuɗi"))
   pairs = Pairs.parse("pay = Pay\nfee = Fee\nto = To\nnews = News")
   steps = Edition { catalogs: catalogs(), agreed }.synced(pairs, none).steps
 
@@ -84,7 +84,7 @@ test "every key is listed on one line, which pairs.txt reads as that key" (picks
   expect Pairs.parse(line).list == [Pair { android: "name", ios: key }]
 
   var agreed = Agreed {}
-  agreed.wordings[Pair { android: "name", ios: key }] = :wording("A")
+  agreed.wordings[Pair { android: "name", ios: key }] = :wording(:string("A"))
   steps = Edition { catalogs: english, agreed }.synced(Pairs.parse(line), none).steps
   expect conflict_list(:english, steps).lines()[2] == line
 }

@@ -1,9 +1,9 @@
 // What a sync does with one pair of entries in one language.
 import ./agreed { LastAgreed }
 import ./catalog { Slot }
-import ./meaning { has_gap, have_same_arguments }
+import ./content { Content, Wording }
+import ./meaning { have_same_arguments }
 import ./merge { Decision, Disagreement }
-import ./phrase { Phrase, fits_in_xml, meaning_of }
 import ./platform { Both, Platform }
 
 // A pair's English, after its own sync. The entries show what each app's code passes.
@@ -26,36 +26,44 @@ pub type Obstacle =
   | other_arguments
   | no_english
   | skipped_argument
+  | stranded_form(quantity: Text)
   | annotations
   | control_character
 
-pub type Outcome = in_step | write(Platform, Phrase) | conflict(Conflict)
+pub type Outcome = in_step | write(Platform, Content) | conflict(Conflict)
 
-pub fn Standing.wording(self, platform: Platform) -> Text? { @slots.on(platform).phrase()?.wording }
+pub fn Standing.wording(self, platform: Platform) -> Wording? {
+  @slots.on(platform).content()?.wording()
+}
 
 // Whether an entry is just as the last sync left it, so that replacing it loses nobody's work.
 pub spec fn is_untouched(slot: Slot, agreed: LastAgreed?) -> Bool {
   match slot {
     :absent => agreed is none
-    :plain(phrase) => agreed == :wording(phrase.wording)
+    :plain(content) => agreed == :wording(content.wording())
     :annotated(_) | :unusable(_, _) => false
   }
 }
 
 // Whether the app's code already passes a message's arguments. No code uses a new English message
 // yet, so that can have any that the platform allows.
-pub spec fn can_supply(to: Platform, current: Slot, english: Slot?, message: Phrase) -> Bool {
+pub spec fn can_supply(to: Platform, current: Slot, english: Slot?, message: Content) -> Bool {
   has_arguments_of(current, message)
     or if english is some(slot) {
       has_arguments_of(slot, message)
     } else {
-      current is :absent and (to is :android or not has_gap(message.meaning()))
+      current is :absent and (to is :android or not message.has_gap())
     }
 }
 
-spec fn has_arguments_of(slot: Slot, message: Phrase) -> Bool {
-  (slot is :plain(phrase) | :annotated(phrase))
-    and have_same_arguments(phrase.meaning(), message.meaning())
+spec fn has_arguments_of(slot: Slot, message: Content) -> Bool {
+  (slot is :plain(content) | :annotated(content))
+    and have_same_arguments(content.main_phrase().meaning(), message.main_phrase().meaning())
+}
+
+// Whether the message takes away an argument that one of the current entry's further forms may use.
+pub spec fn strands_a_form(current: Slot, message: Content) -> Bool {
+  current.content() is some(:plural(forms)) and forms.is_stranded_by(message.main_phrase())
 }
 
 spec fn Standing.english_on(self, platform: Platform) -> Slot? {
@@ -71,10 +79,11 @@ spec fn Standing.waits_for_english(self, to: Platform) -> Bool {
 pub spec fn Standing.has_edit_for(self, to: Platform) -> Bool {
   is_untouched(@slots.on(to), @agreed)
     and (@slots.on(to.other()) is :plain(source) | :annotated(source))
-    and @agreed != :wording(source.wording)
+    and @agreed != :wording(source.wording())
     and not @waits_for_english(to)
     and can_supply(to, @slots.on(to), @english_on(to), source)
-    and (to is :android or @is_plist_binary or fits_in_xml(source.wording))
+    and not strands_a_form(@slots.on(to), source)
+    and (to is :android or @is_plist_binary or source.wording().fits_in_xml())
 }
 
 pub fn Standing.outcome(self) -> Outcome {
@@ -86,8 +95,8 @@ pub fn Standing.outcome(self) -> Outcome {
   // Only an untouched entry is written, and it gets the other side's new wording.
   claim if result is :write(to, new) {
     is_untouched(@slots.on(to), @agreed)
-      and @wording(to.other()) == new.wording
-      and @agreed != :wording(new.wording)
+      and @wording(to.other()) == new.wording()
+      and @agreed != :wording(new.wording())
   }
 
   // Anything that's neither copied nor a conflict already reads the same in both apps.
@@ -96,11 +105,14 @@ pub fn Standing.outcome(self) -> Outcome {
       and @slots.ios is not :unusable(_, _)
       and @wording(:android) == @wording(:ios))
 
-  // What's written has the other side's very characters and placeholders.
+  // What's written has the other side's very characters and placeholders, in every form.
   claim if result is :write(to, new) {
-    @slots.on(to.other()).phrase() is some(source)
-      and new.message.matches(source.message)
-      and meaning_of(new.text, to) == source.meaning()
+    @slots.on(to.other()).content() is some(source) and new.is_copy_of(source, to)
+  }
+
+  // The rest of a plural is kept, and loses no argument that it uses.
+  claim if result is :write(to, new) {
+    new.keeps_the_rest_of(@slots.on(to).content()) and not strands_a_form(@slots.on(to), new)
   }
 
   // An app's code already passes the arguments of what's written, unless it's a new message.
@@ -126,8 +138,8 @@ fn Standing.decision(self) -> Decision {
   }
 }
 
-fn Standing.copy_for(self, to: Platform) -> Phrase {
-  source = @slots.on(to.other()).phrase() else panic("the side that changed has an entry")
+fn Standing.copy_for(self, to: Platform) -> Content {
+  source = @slots.on(to.other()).content() else panic("the side that changed has an entry")
   if @slots.on(to) is :annotated(_) { fail Obstacle.annotations }
 
   // Until their English has agreed, the two names may belong to different messages.
@@ -137,26 +149,30 @@ fn Standing.copy_for(self, to: Platform) -> Phrase {
     fail Obstacle.english_not_agreed
   }
 
-  model = @model_for(to, source)
+  (current, model) = (@slots.on(to).content(), @model_for(to, source))
+  if current is some(:plural(forms))
+      and forms.stranded_form(source.main_phrase()) is some(quantity) {
+    fail Obstacle.stranded_form(quantity)
+  }
 
   // Android has escapes for the characters that XML can't hold, but a property list has none.
-  if to is :ios and not @is_plist_binary and not fits_in_xml(source.wording) {
+  if to is :ios and not @is_plist_binary and not source.wording().fits_in_xml() {
     fail Obstacle.control_character
   }
 
-  source.converted(to, like: if model is some(phrase) { [phrase] } else { [] })
+  source.converted(to, current, like: model)
 }
 
 // Returns a message that the app already has for the source's arguments, or none for a new English
 // message, which no code uses yet.
-fn Standing.model_for(self, to: Platform, source: Phrase) -> Phrase? {
+fn Standing.model_for(self, to: Platform, source: Content) -> Content? {
   current = @slots.on(to)
-  if takes_same_arguments(current, source) { return current.phrase() }
+  if takes_same_arguments(current, source) { return current.content() }
 
   if @english is some(english) {
     original = english.slots.on(to)
-    if takes_same_arguments(original, source) { return original.phrase() }
-    if original.phrase() is none { fail Obstacle.no_english }
+    if takes_same_arguments(original, source) { return original.content() }
+    if original.content() is none { fail Obstacle.no_english }
   } else if current is :absent {
     if to is :ios and source.skips_an_argument() { fail Obstacle.skipped_argument }
     return none
@@ -165,17 +181,18 @@ fn Standing.model_for(self, to: Platform, source: Phrase) -> Phrase? {
   fail Obstacle.other_arguments
 }
 
-fn takes_same_arguments(slot: Slot, source: Phrase) -> Bool {
+fn takes_same_arguments(slot: Slot, source: Content) -> Bool {
   claim result == has_arguments_of(slot, source)
 
-  slot.phrase() is some(phrase) and phrase.arguments() == source.arguments()
+  slot.content() is some(content)
+    and content.main_phrase().arguments() == source.main_phrase().arguments()
 }
 
 // What the next run compares both sides with.
 pub fn Standing.agreed_after(self, outcome: Outcome) -> LastAgreed? {
   match outcome {
     :in_step => :wording(try @wording(:android))
-    :write(_, new) => :wording(new.wording)
+    :write(_, new) => :wording(new.wording())
     :conflict(_) => @agreed
   }
 }

@@ -1,40 +1,58 @@
+import ./formats { Form, PluralEntry, Rule }
+import ./phrase { Phrase }
+import ./plural { Plural }
+
 fn slots(android: Str?, ios: Str?) -> Both<Slot> {
   Both { android: slot(android, :android), ios: slot(ios, :ios) }
 }
 
 fn slot(text: Str?, platform: Platform) -> Slot {
-  :plain(Phrase.parse(text else return :absent, platform) catch _ { panic("a valid sample") })
+  phrase = Phrase.parse(text else return :absent, platform) catch _ { panic("a valid sample") }
+  :plain(:string(phrase))
 }
 
 fn agreed_english(android: Str?, ios: Str?) -> English {
-  English { slots: slots(android, ios), agreed: :wording("Earlier") }
+  English { slots: slots(android, ios), agreed: :wording(:string("Earlier")) }
 }
 
 fn Standing.written(self) -> (Platform, Text)? {
-  if @outcome() is :write(to, new) { (to, new.text) } else { none }
+  if @outcome() is :write(to, new) { (to, new.main_phrase().text) } else { none }
 }
 
 test "a change is converted, and keeps the app's size of integer" {
-  standing = Standing { slots: slots(`You\'ve %d`, "Got %u"), agreed: :wording("Got %1$d") }
+  standing = Standing {
+    slots: slots(`You\'ve %d`, "Got %u"),
+    agreed: :wording(:string("Got %1$d")),
+  }
+
   expect standing.written() == (:ios, "You've %1$u")
-  expect standing.agreed_after(standing.outcome()) == :wording("You've %1$d")
+  expect standing.agreed_after(standing.outcome()) == :wording(:string("You've %1$d"))
 }
 
 test "arguments may be reordered" {
-  standing = Standing { slots: slots("%s %d", "%2$ld %1$@"), agreed: :wording("%1$s %2$d") }
+  standing = Standing {
+    slots: slots("%s %d", "%2$ld %1$@"),
+    agreed: :wording(:string("%1$s %2$d")),
+  }
+
   expect standing.written() == (:android, "%2$d %1$s")
 }
 
 test "an argument isn't added, dropped or changed behind the code's back" {
   edited = each("To %s, %s", "To you", "To %d", "To %2$s")
-  standing = Standing { slots: slots(edited, "To %@"), agreed: :wording("To %1$s") }
+  standing = Standing { slots: slots(edited, "To %@"), agreed: :wording(:string("To %1$s")) }
   expect standing.outcome() == :conflict(:blocked(:ios, :other_arguments))
-  expect standing.agreed_after(standing.outcome()) == :wording("To %1$s")
+  expect standing.agreed_after(standing.outcome()) == :wording(:string("To %1$s"))
 }
 
 test "a translation may take the arguments that the app's English does" {
   english = agreed_english("%s: %d", "%@: %i")
-  changed = Standing { slots: slots("Ga %s: %d", "Ga %@"), agreed: :wording("Ga %1$s"), english }
+  changed = Standing {
+    slots: slots("Ga %s: %d", "Ga %@"),
+    agreed: :wording(:string("Ga %1$s")),
+    english,
+  }
+
   added = Standing { slots: slots("Ga %s: %d", none), agreed: none, english }
   expect each(changed, added).written() == (:ios, "Ga %1$@: %2$i")
 }
@@ -62,8 +80,11 @@ test "only a translation that one app lacks waits for the English to agree" {
     == :conflict(:blocked(:ios, :english_not_agreed))
   expect Standing { slots: slots(none, "Ga"), agreed: none, english }.outcome()
     == :conflict(:blocked(:android, :english_not_agreed))
-  expect Standing { slots: slots("Ga", "Zuwa"), agreed: :wording("Zuwa"), english }.written()
-    == (:ios, "Ga")
+  expect Standing {
+    slots: slots("Ga", "Zuwa"),
+    agreed: :wording(:string("Zuwa")),
+    english,
+  }.written() == (:ios, "Ga")
 }
 
 type Position = Int where 1 <= it <= 5
@@ -80,7 +101,7 @@ test "iOS only gets a gap in the arguments where it has the same gap already" (
   expect is_whole or new.outcome() == :conflict(:blocked(:ios, :skipped_argument))
   expect Standing { slots: slots(none, ios), agreed: none }.written() == (:android, android)
 
-  edited = Standing { slots: slots("To:{android}", ios), agreed: :wording(android) }
+  edited = Standing { slots: slots("To:{android}", ios), agreed: :wording(:string(android)) }
   translated = Standing {
     ..new,
     slots: slots("To:{android}", none),
@@ -96,9 +117,13 @@ test "a huge position is found to be a gap at once" {
 }
 
 test "an annotated entry is copied from, but not over" {
-  sides = Both<Slot> { ..slots(none, "B"), android: :annotated(Phrase.parse("A", :android)) }
-  expect Standing { slots: sides, agreed: :wording("B") }.written() == (:ios, "A")
-  expect Standing { slots: sides, agreed: :wording("A") }.outcome()
+  sides = Both<Slot> {
+    ..slots(none, "B"),
+    android: :annotated(:string(Phrase.parse("A", :android))),
+  }
+
+  expect Standing { slots: sides, agreed: :wording(:string("B")) }.written() == (:ios, "A")
+  expect Standing { slots: sides, agreed: :wording(:string("A")) }.outcome()
     == :conflict(:blocked(:android, :annotations))
 }
 
@@ -119,9 +144,106 @@ test "nothing is copied while the agreed wording is unknown" {
   standing = Standing { slots: slots(android, ios), agreed: :unknown }
   if android == ios {
     expect standing.outcome() == :in_step
-    expect standing.agreed_after(:in_step) == android.map(text => LastAgreed.wording(text))
+    expect standing.agreed_after(:in_step) == android.map(text => LastAgreed.wording(:string(text)))
   } else {
     expect standing.outcome() == :conflict(:disagreement(:interrupted))
     expect standing.agreed_after(standing.outcome()) == :unknown
   }
+}
+
+fn plural_slot(platform: Platform, one: Text, other: Text, zero: Text = "None") -> Slot {
+  texts: List<(Text, Text)> = [("zero", zero), ("one", one), ("other", other)]
+  entry = PluralEntry {
+    name: "a",
+    forms: texts.map(((quantity, text)) => Form { quantity, text }),
+    rule: if platform is :ios { Rule { format: "%#@n@", variable: "n", size: "d" } } else { none },
+  }
+
+  :plain(:plural(Plural.parse(entry, platform, :english) catch _ { panic("a valid sample") }))
+}
+
+test "a plural's forms are one wording, and its further forms aren't part of it" {
+  (android, ios) = (each(0..4), each(0..4))
+  versions: List<(Text, Text)> = [("A", "B"), ("New", "B"), ("A", "New"), ("New", "New")]
+  standing = Standing {
+    slots: Both {
+      android: plural_slot(:android, versions[android].0, versions[android].1, zero: "Android's"),
+      ios: plural_slot(:ios, versions[ios].0, versions[ios].1, zero: "iOS's"),
+    },
+    agreed: :wording(:plural("A", "B")),
+  }
+
+  (one, other) = versions[max(android, ios)]
+  if android == ios {
+    expect standing.outcome() == :in_step
+  } else if android == 0 or ios == 0 {
+    :write(to, new) = standing.outcome() else panic("one side changed")
+    expect (to is :android) == (android == 0)
+    expect Slot.plain(new) == plural_slot(to, one, other, zero: "{to.title}'s")
+  } else {
+    expect standing.outcome() == :conflict(:disagreement(:both_changed))
+  }
+}
+
+test "a new plural can leave out its count, but no other argument, on its way to iOS" {
+  (text, is_whole) = each(
+    ("Cards", true),
+    ("%2$s", true),
+    ("%3$s %2$s", true),
+    ("%3$s", false),
+    ("%1$d %3$s", false),
+  )
+  standing = Standing {
+    slots: Both { android: plural_slot(:android, text, text), ios: :absent },
+    agreed: none,
+  }
+
+  expect standing.written() == if is_whole { (:ios, text.replace("$s", "$@")) } else { none }
+  expect is_whole or standing.outcome() == :conflict(:blocked(:ios, :skipped_argument))
+}
+
+test "a plural takes the arguments of its `other`, so only `one` can start to show the count" {
+  (was, one, other, is_copied) =
+    each(("%1$d", "%d", "%d", true), ("%1$d", "A", "B", false), ("B", "A", "%d", false))
+  standing = Standing {
+    slots: Both { android: plural_slot(:android, "A", was), ios: plural_slot(:ios, one, other) },
+    agreed: :wording(:plural("A", was)),
+  }
+
+  expect if is_copied {
+    standing.outcome() is :write(:android, _)
+  } else {
+    standing.outcome() == :conflict(:blocked(:android, :other_arguments))
+  }
+}
+
+test "a translation follows its English to other arguments, unless a further form needs the old" {
+  english = English {
+    slots: Both { android: plural_slot(:android, "A", "%d"), ios: plural_slot(:ios, "A", "%d") },
+    agreed: :wording(:plural("A", "%1$d")),
+  }
+
+  zero = each("Babu", "Babu %2$@")
+  standing = Standing {
+    slots: Both {
+      android: plural_slot(:android, "Ga", "Ga %d"),
+      ios: plural_slot(:ios, "%2$@", "%d %@", zero),
+    },
+    agreed: :wording(:plural("%2$s", "%1$d %2$s")),
+    english,
+  }
+
+  expect standing.written() == if zero == "Babu" { (:ios, "Ga %1$d") } else { none }
+  expect zero == "Babu" or standing.outcome() == :conflict(:blocked(:ios, :stranded_form("zero")))
+}
+
+test "a control character in either form stops the whole plural" {
+  (one, other) = each((`\u0007`, "B"), ("A", `\u0007`))
+  standing = Standing {
+    slots: Both { android: plural_slot(:android, one, other), ios: :absent },
+    agreed: none,
+  }
+
+  expect standing.outcome() == :conflict(:blocked(:ios, :control_character))
+  expect Standing { ..standing, is_plist_binary: true }.outcome() is :write(:ios, _)
 }

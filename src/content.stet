@@ -1,0 +1,89 @@
+// What an entry holds: a string, or a plural. A sync compares and copies it as one.
+import ./meaning { has_gap }
+import ./phrase { Phrase, fits_in_xml }
+import ./platform { Platform }
+import ./plural { Plural, count_position }
+
+pub type Content = string(Phrase) | plural(Plural)
+
+// What an entry says, in a form that's the same for both platforms.
+pub type Wording = string(Text) | plural(one: Text?, other: Text)
+
+pub fn Content.wording(self) -> Wording {
+  match self {
+    :string(phrase) => :string(phrase.wording)
+    :plural(forms) => :plural(forms.one?.wording, forms.other.wording)
+  }
+}
+
+pub fn Wording.fits_in_xml(self) -> Bool {
+  match self {
+    :string(text) | :plural(none, text) => fits_in_xml(text)
+    :plural(some(one), other) => fits_in_xml(one) and fits_in_xml(other)
+  }
+}
+
+// The text whose arguments the entry takes.
+pub fn Content.main_phrase(self) -> read Phrase {
+  match self {
+    :string(phrase) => phrase
+    :plural(forms) => forms.other
+  }
+}
+
+pub fn Content.as_plural(self) -> Plural? {
+  if self is :plural(forms) { forms } else { none }
+}
+
+pub spec fn Content.is_on(self, platform: Platform) -> Bool {
+  match self {
+    :string(phrase) => phrase.message.platform == platform
+    :plural(forms) => forms.is_on(platform)
+  }
+}
+
+// A plural that doesn't show its count has skipped nothing.
+pub spec fn Content.has_gap(self) -> Bool {
+  has_gap(@main_phrase().meaning(), if self is :plural(_) { 2 } else { 1 })
+}
+
+pub fn Content.skips_an_argument(self) -> Bool {
+  claim result == @has_gap()
+
+  @main_phrase().skips_an_argument(if self is :plural(_) { count_position + 1 } else { 1 })
+}
+
+// Returns the content as the platform `to` writes it in place of `current`, with placeholders
+// spelled as they are in `like`.
+pub fn Content.converted(self, to: Platform, current: Content?, like: Content?) -> Content {
+  claim result.is_copy_of(self, to) and result.wording() == @wording()
+  claim result.keeps_the_rest_of(current)
+
+  match self {
+    :string(phrase) =>
+      :string(phrase.converted(to, like: if like is some(:string(model)) { [model] } else { [] }))
+    :plural(forms) => :plural(forms.converted(to, current?.as_plural(), like?.as_plural()))
+  }
+}
+
+// Whether all of its wording is the source's, with the very same characters and placeholders.
+pub spec fn Content.is_copy_of(self, source: Content, to: Platform) -> Bool {
+  opaque
+  match (self, source) {
+    (:string(phrase), :string(original)) => phrase.is_copy_of(original, to)
+    (:plural(forms), :plural(original)) => forms.is_copy_of(original, to)
+    else => false
+  }
+}
+
+// Whether a plural has the rule and the further forms of the one that it replaces, if there's one.
+pub spec fn Content.keeps_the_rest_of(self, before: Content?) -> Bool {
+  opaque
+  if self is :plural(forms) {
+    if before is some(:plural(kept)) {
+      forms.keeps_the_rest_of(kept)
+    } else {
+      forms.further.is_empty()
+    }
+  }
+}
