@@ -1,17 +1,22 @@
-// One app's file for one language. Nothing can be proved about the Python that edits it, so each
+// One app's files for one language. Nothing can be proved about the Python that edits them, so each
 // edited file is read again here, and has to hold exactly the entries that it should.
+import json
+import ./app_file { AppFile }
 import ./content { Content }
-import ./formats { Edit, Entry, Formats }
-import ./name { Name }
+import ./formats { Edit, Entries, Entry, Formats, PluralEdit, PluralEntry }
+import ./language { Language }
+import ./name { EntryKind, Name }
+import ./pairs { spell_key }
 import ./phrase { Phrase }
 import ./platform { Platform }
+import ./plural { Plural }
 
 // What a file has under a name.
 pub type Slot =
   | absent
   | plain(Content)
   | annotated(Content)  // It can be copied from, but rewriting it would lose the notes inside it.
-  | unusable(text: Text, reason: Text)
+  | unusable(text: Text, reason: Text)  // A plural's text lists its forms, each in quotes.
 
 pub fn Slot.content(self) -> read Content? {
   match self {
@@ -22,7 +27,9 @@ pub fn Slot.content(self) -> read Content? {
 
 pub type Catalog {
   pub readonly platform: Platform,
+  pub readonly language: Language,
   pub readonly file: List<u8>,
+  pub readonly stringsdict: List<u8>,  // Android has no use for this, so there it has no entries.
   pub readonly translatable_names: List<Name>,
   // The names that have translatable="false", on any of their entries if they're repeated.
   pub readonly marked_names: Set<Name>,
@@ -34,33 +41,78 @@ pub type Catalog {
   }
 
   claim @translatable_names.all_distinct(name => name)
+  claim every name in @translatable_names { @slots.has(name) }
 
 pub data WrongEdit {}
+pub data Unreadable { file: AppFile, message: Text }
 
-pub fn Catalog.parse(platform: Platform, file: [u8]) -> Catalog {
-  claim if succeeds { result.platform == platform and result.file == file }
+pub fn Catalog.parse(
+  platform: Platform,
+  file: [u8],
+  language: Language = :english,
+  stringsdict: [u8] = empty_plist,
+) -> Catalog {
+  claim if succeeds { result.platform == platform and result.language == language }
+  claim if succeeds { result.file == file and result.stringsdict == stringsdict }
 
-  entries = match platform {
-    :android => Formats.read_resources(file).strings
-    :ios => Formats.read_plist(file)
+  entries = read_entries(platform, file, stringsdict)
+  var catalog = Catalog {
+    platform,
+    language,
+    file,
+    stringsdict,
+    translatable_names: [],
+    marked_names: Set(),
+    slots: Map(),
   }
 
-  var slots = Map<Name, Slot>(), translatable_names = List<Name>()
-  for entry in entries {
-    invariant every listed in translatable_names { slots.has(listed) }
+  for entry in entries.strings {
+    name = Name { kind: :string, text: entry.name }
+    catalog.add(name, slot_of(entry, platform), entry.is_translatable, () => entry.text)
+  }
 
-    name = Name { text: entry.name }
-    if slots.has(name) {
-      slots[name] = :unusable(entry.text, "it's in the file more than once")
-    } else {
-      slots[name] = slot_of(entry, platform)
-      if entry.is_translatable { translatable_names.push(name) }
+  for entry in entries.plurals {
+    name = Name { kind: :plural, text: entry.name }
+    slot = plural_slot_of(entry, platform, language)
+    catalog.add(name, slot, entry.is_translatable, () => listed_forms(entry))
+  }
+
+  catalog
+}
+
+fn read_entries(platform: Platform, file: [u8], stringsdict: [u8]) -> Entries {
+  if platform is :android {
+    return Formats.read_resources(file) catch e {
+      fail Unreadable { file: :resources, message: e.message }
     }
   }
 
-  marked = entries.filter(entry => not entry.is_translatable)
-  marked_names = Set.of(marked.map(entry => Name { text: entry.name }))
-  Catalog { platform, file, translatable_names, marked_names, slots }
+  strings = Formats.read_plist(file) catch e {
+    fail Unreadable { file: :strings, message: e.message }
+  }
+
+  plurals = Formats.read_stringsdict(stringsdict) catch e {
+    fail Unreadable { file: :stringsdict, message: e.message }
+  }
+
+  Entries { strings, plurals }
+}
+
+// `text` is what's shown if the name turns out to be repeated.
+inline fn Catalog.add(
+  edit self,
+  name: Name,
+  take slot: Slot,
+  is_translatable: Bool,
+  text: fn() -> Text,
+) {
+  if not is_translatable { _ = @marked_names.add(name) }
+  if @slots.has(name) {
+    @slots[name] = :unusable(text(), "it's in the file more than once")
+  } else {
+    @slots[name] = slot
+    if is_translatable { @translatable_names.push(name) }
+  }
 }
 
 fn slot_of(entry: Entry, platform: Platform) -> Slot {
@@ -70,6 +122,21 @@ fn slot_of(entry: Entry, platform: Platform) -> Slot {
 
   phrase = Phrase.parse(entry.text, platform) catch e { return :unusable(entry.text, e.reason) }
   if entry.shape is :annotated { :annotated(:string(phrase)) } else { :plain(:string(phrase)) }
+}
+
+fn plural_slot_of(entry: PluralEntry, platform: Platform, language: Language) -> Slot {
+  forms = Plural.parse(entry, platform, language) catch e {
+    return :unusable(listed_forms(entry), e.reason)
+  }
+
+  has_notes =
+    entry.forms.any(form => form.shape is :annotated and plural.is_wording(form, language))
+  if has_notes { :annotated(:plural(forms)) } else { :plain(:plural(forms)) }
+}
+
+fn listed_forms(entry: PluralEntry) -> Text {
+  if entry.forms.is_empty() { return "(no forms)" }
+  entry.forms.map(form => "{spell_key(form.quantity)} {json.quote(form.text)}").join(", ")
 }
 
 // The start of a file for a language that the app doesn't have yet.
@@ -95,7 +162,12 @@ const empty_plist = """
 
   """
 
-pub fn Catalog.is_binary(self) -> Bool { @file.starts_with("bplist00") }
+pub fn Catalog.is_binary(self, kind: EntryKind) -> Bool {
+  match kind {
+    :string => @file.starts_with("bplist00")
+    :plural => @stringsdict.starts_with("bplist00")
+  }
+}
 
 pub fn Catalog.get(self, name: Name) -> Slot { @slots.get(name) else :absent }
 
@@ -114,33 +186,64 @@ pub fn Catalog.edited(self, changes: Map<Name, Content>) -> Catalog {
     }
   }
 
-  // The file that's kept is the one that was read back.
+  // The files that are kept are those that were read back.
   claim if succeeds and not changes.is_empty() {
     last Catalog.parse returned read_back and identical(read_back, result)
   }
 
   claim if succeeds { result.marked_names == @marked_names }
-  claim if succeeds { result.is_binary() == @is_binary() }
+  claim if succeeds {
+    every kind: EntryKind { result.is_binary(kind) == @is_binary(kind) }
+  }
+
+  claim if succeeds {
+    result.platform == @platform and result.language == @language
+  }
+
   claim if changes.is_empty() { succeeds and identical(result, self) }
 
   if changes.is_empty() { return self }
 
-  edits = changes.map((name, new) => Edit { name: name.text, text: new.main_phrase().text })
-  file = match @platform {
-    :android => Formats.edit_resources(@file, edits)
-    :ios => Formats.edit_plist(@file, edits)
-  }
+  (file, stringsdict) = @files_with(changes)
+  after = Catalog.parse(@platform, file, @language, stringsdict)
 
-  after = Catalog.parse(@platform, file)
+  // The strings are read first, and then the plurals.
   added = changes.keys().filter(name => @get(name) is :absent)
+  names = (@translatable_names + added).sorted_by(name => Int(name.kind))
   if after.slots != with_changes(@slots, changes)
-      or after.translatable_names != @translatable_names + added
+      or after.translatable_names != names
       or after.marked_names != @marked_names
-      or after.is_binary() != @is_binary() {
+      or EntryKind.all.any(kind => after.is_binary(kind) != @is_binary(kind)) {
     fail WrongEdit {}
   }
 
   after
+}
+
+// Returns the new `file` and `stringsdict`. One that has nothing to change stays byte for byte.
+fn Catalog.files_with(self, changes: Map<Name, Content>) -> (List<u8>, List<u8>) {
+  var strings = List<Edit>(), plurals = List<PluralEdit>()
+  for name, new in changes {
+    match new {
+      :string(phrase) => strings.push(Edit { name: name.text, text: phrase.text })
+      :plural(forms) =>
+        plurals.push(PluralEdit { name: name.text, forms: forms.written(), rule: forms.rule })
+    }
+  }
+
+  var file = copy @file, stringsdict = copy @stringsdict
+  match @platform {
+    :android => {
+      if not strings.is_empty() { file = Formats.edit_resources(file, strings) }
+      if not plurals.is_empty() { file = Formats.edit_plurals(file, plurals) }
+    }
+    :ios => {
+      if not strings.is_empty() { file = Formats.edit_plist(file, strings) }
+      if not plurals.is_empty() { stringsdict = Formats.edit_stringsdict(stringsdict, plurals) }
+    }
+  }
+
+  (file, stringsdict)
 }
 
 fn with_changes(slots: Map<Name, Slot>, changes: Map<Name, Content>) -> Map<Name, Slot> {

@@ -1,4 +1,4 @@
-import ./samples { resources, string_name }
+import ./samples { android_plural, ios_plural, plist, plural_name, resources, string_name }
 
 fn catalog(lines: [Text]) -> Catalog { Catalog.parse(:android, resources(lines)) }
 
@@ -65,4 +65,66 @@ test "an edit that turns a binary property list into XML is refused" {
   binary = Catalog.parse(:ios, samples.empty_binary_plist())
   Formats.edit_plist.answer_next(copy samples.plist(["<key>a</key><string>N</string>"]).bytes)
   expect binary.edited(change("a", "N", :ios)) fails WrongEdit {}
+}
+
+test "a note stops a plural from being rewritten only if it's in one of the language's forms" {
+  (noted, language) = (each("zero", "one", "other"), each(Language.hausa, Language.igbo))
+  forms: List<(Text, Text)> = ["zero", "one", "other"].map(quantity => {
+    (quantity, if quantity == noted { "<xliff:g>%d</xliff:g>" } else { "%d" })
+  })
+
+  file = resources(android_plural("a", forms)).replace("</plurals>", "<!-- between --></plurals>")
+  slot = Catalog.parse(:android, file, language).get(plural_name("a"))
+  is_rewritten = noted == "other" or (noted == "one" and language is :hausa)
+  expect if is_rewritten { slot is :annotated(_) } else { slot is :plain(_) }
+}
+
+test "a plural that's in its file twice can't be synced, but a string of that name can" {
+  lines = android_plural("a", [("one", "A"), ("other", "B")])
+  both = catalog(lines + lines + [`<string name="a">A</string>`])
+  expect both.get(plural_name("a"))
+    == :unusable(`one "A", other "B"`, "it's in the file more than once")
+  expect both.get(string_name("a")) is :plain(_)
+}
+
+fn stringsdict(one: Text, other: Text) -> Text {
+  plist(ios_plural("a", [("zero", "None"), ("one", one), ("other", other)], "ld"))
+}
+
+test "an edit that copies half of a plural, or changes the rest of it, is refused" {
+  right = stringsdict("New one", "New other")
+  [before, after] = [stringsdict("One", "Other"), right].map(file => {
+    Catalog.parse(:ios, plist([]), stringsdict: file)
+  }) else panic("there are two")
+
+  new = after.get(plural_name("a")).content() else panic("it's valid")
+  changes = Map<Name, Content>.of_pairs([(plural_name("a"), new)])
+  expect before.edited(changes) == after
+
+  wrong = each(
+    stringsdict("New one", "Other"),
+    right.replace("None", "Nothing"),
+    right.replace("zero", "few"),
+    right.replace(">ld<", ">lld<"),
+    right.replace("count", "n"),
+    right.replace("%#", "%1$#"),
+  )
+
+  Formats.edit_stringsdict.answer_next(copy wrong.bytes)
+  expect before.edited(changes) fails WrongEdit {}
+}
+
+test "each of iOS's files stays binary or XML, whatever the other is" {
+  source = Catalog.parse(:ios, plist([]), stringsdict: stringsdict("A", "B"))
+  :plain(:plural(forms)) = source.get(plural_name("a")) else panic("it's valid")
+  var changes = change("a", "A", :ios)
+  changes[plural_name("a")] = :plural(forms.converted(:ios, none, none))
+
+  binary_kind = each(EntryKind.all)
+  files = EntryKind.all.map(kind => {
+    if kind == binary_kind { samples.empty_binary_plist() } else { copy plist([]).bytes }
+  })
+
+  after = Catalog.parse(:ios, files[0], stringsdict: files[1]).edited(changes)
+  for kind in EntryKind.all { expect after.is_binary(kind) == (kind == binary_kind) }
 }

@@ -1,5 +1,6 @@
 // Syncs one language.
 import ./agreed { Agreed, LastAgreed }
+import ./app_file { AppFile, file_for }
 import ./catalog { Catalog, Slot }
 import ./content { Content }
 import ./name { Name, Pair }
@@ -11,6 +12,14 @@ part edition_rules, proofs/edition
 
 // Both apps' entries in one language, and what they last agreed on.
 pub data Edition { catalogs: Both<Catalog>, agreed: Agreed }
+
+pub fn Edition.contents(self, file: AppFile) -> [u8] {
+  match file {
+    :resources => @catalogs.android.file
+    :strings => @catalogs.ios.file
+    :stringsdict => @catalogs.ios.stringsdict
+  }
+}
 
 pub data Step { pair: Pair, standing: Standing, outcome: Outcome }
 
@@ -111,7 +120,7 @@ fn Edition.step(self, pair: Pair, english: read Edition?) -> Step {
     english: english.map(edition => {
       English { slots: slots(edition.catalogs, pair), agreed: edition.agreed.wordings.get(pair) }
     }),
-    is_plist_binary: @catalogs.ios.is_binary(),
+    is_plist_binary: @catalogs.ios.is_binary(pair.kind),
   }
 
   Step { pair, outcome: standing.outcome(), standing }
@@ -123,6 +132,10 @@ fn slots(catalogs: Both<Catalog>, pair: Pair) -> Both<Slot> {
 
 pub fn Step.writes_to(self, platform: Platform) -> Bool {
   @outcome is :write(to, _) and to == platform
+}
+
+pub fn Step.writes_in(self, file: AppFile) -> Bool {
+  @outcome is :write(to, _) and file_for(to, @pair.kind) == file
 }
 
 fn changes(steps: [Step], platform: Platform) -> Map<Name, Content> {

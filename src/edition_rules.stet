@@ -181,7 +181,7 @@ spec fn Edition.standing(self, pair: Pair, english: read Edition?) -> Standing {
     } else {
       none
     },
-    is_plist_binary: @catalogs.ios.is_binary(),
+    is_plist_binary: @catalogs.ios.is_binary(pair.kind),
   }
 }
 

@@ -13,11 +13,12 @@ import ./report
 
 // Keeps an Android app's and an iOS app's wording in step.
 data Options {
-  android: cli.File,  // the folder that holds values, values-ha, values-ig and values-yo
-  ios: cli.File,  // the folder that holds en.lproj, ha.lproj, ig.lproj and yo.lproj
-  sync: cli.File,  // the folder that holds pairs.txt, and gets the conflict lists
+  android: cli.File,          // the folder that holds values, values-ha, values-ig and values-yo
+  ios: cli.File,              // the folder that holds en.lproj, ha.lproj, ig.lproj and yo.lproj
+  sync: cli.File,             // the folder that holds pairs.txt, and gets the conflict lists
   xml: Text = "strings.xml",  // the file in each of Android's folders
-  plist: Text = "Localizable.strings",  // the file in each of iOS's folders
+  // the file in each of iOS's folders; NAMEdict has the plurals
+  plist: Text = "Localizable.strings",
 }
 
 Options is cli.Cli {

@@ -628,7 +628,7 @@ test "an edit during a run is noticed, until the last check before the file is r
   })
 }
 
-table AppFile     | path: Str  | is_android: Bool {
+table SampleFile  | path: Str  | is_android: Bool {
   android_english | android_en | true
   android_hausa   | android_ha | true
   ios_english     | ios_en     | false
@@ -645,7 +645,7 @@ table Sample   | text: Str {
 }
 
 // `lookalike` is a third entry, whose name is too like the first's to tell them apart.
-data Rewrite { file: AppFile, pay: Sample?, sent: Sample?, lookalike: Sample? }
+data Rewrite { file: SampleFile, pay: Sample?, sent: Sample?, lookalike: Sample? }
 
 fn Rewrite.write(self) {
   names = if @file.is_android {
@@ -670,7 +670,7 @@ fn Rewrite.write(self) {
 }
 
 fn every_file() -> List<Text?> {
-  var files = AppFile.all.map(file => read_file(file.path))
+  var files = SampleFile.all.map(file => read_file(file.path))
   for name in ["agreed/en.json", "agreed/ha.json", "conflicts/en.txt", "conflicts/ha.txt"] {
     files.push(read_file("sync/{name}"))
   }

@@ -153,6 +153,7 @@ fn change_of(take before: Loaded, pairs: Pairs, english: read Edition?) -> Chang
   synced = before.edition.synced(pairs, english) catch e {
     reason: Text = match e {
       glue.LibraryError(error) => error.message
+      catalog.Unreadable(error) => error.message
       catalog.WrongEdit(_) => "the edited file didn't read back as it should"
     }
 

@@ -2,6 +2,7 @@
 import file_changes { Snapshot }
 import random
 import ./agreed { Agreed }
+import ./app_file { PerFile }
 import ./catalog { Catalog, Slot }
 import ./language { Language }
 import ./platform { Platform }
@@ -170,10 +171,11 @@ fn Model.record(self, language: Language) -> Agreed {
 
 fn loaded(language: Language, android: [u8], ios: [u8], record: Agreed) -> Loaded {
   catalogs = Both { android: Catalog.parse(:android, android), ios: Catalog.parse(:ios, ios) }
+  missing = Snapshot { bytes: none }
   Loaded {
     language,
     edition: Edition { catalogs, agreed: Agreed.parse(record.file()) },
-    snapshots: Both { android: Snapshot { bytes: none }, ios: Snapshot { bytes: none } },
+    snapshots: PerFile { resources: missing, strings: missing, stringsdict: missing },
   }
 }
 

@@ -106,8 +106,14 @@ fn check_count(form: Phrase) {
 }
 
 // The forms that are its wording.
-pub fn Plural.phrases(self) -> List<Phrase> {
+fn Plural.phrases(self) -> List<Phrase> {
   if @one is some(one) { [one, @other] } else { [@other] }
+}
+
+// The same, as they go in a file.
+pub fn Plural.written(self) -> List<Form> {
+  other = Form { quantity: "other", text: @other.text }
+  if @one is some(one) { [Form { quantity: "one", text: one.text }, other] } else { [other] }
 }
 
 // Returns the plural as the platform `to` writes it in place of `current`, with placeholders

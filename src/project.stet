@@ -2,6 +2,7 @@
 import file_changes { Snapshot }
 import io
 import ./agreed { Agreed }
+import ./app_file { AppFile, PerFile }
 import ./catalog { Catalog }
 import ./edition { Edition, Synced }
 import ./language { Language }
@@ -25,8 +26,9 @@ fn Project.app_folder(self, platform: Platform, language: Language) -> Path {
   }
 }
 
-fn Project.app_file(self, platform: Platform, language: Language) -> Path {
-  "{@app_folder(platform, language)}/{@file_names.on(platform)}"
+fn Project.app_file(self, file: AppFile, language: Language) -> Path {
+  name = @file_names.on(file.platform) + if file is :stringsdict { "dict" } else { "" }
+  "{@app_folder(file.platform, language)}/{name}"
 }
 
 fn Project.agreed_file(self, language: Language) -> Path { "{@sync}/agreed/{language.code}.json" }
@@ -35,8 +37,8 @@ fn Project.unfinished_file(self, language: Language) -> Path {
   "{@sync}/agreed/{language.code}.unfinished.json"
 }
 
-fn Project.stamp(self, platform: Platform, language: Language) -> Text {
-  stamp_of(io.stat(@app_file(platform, language)))
+fn Project.stamp(self, file: AppFile, language: Language) -> Text {
+  stamp_of(io.stat(@app_file(file, language)))
 }
 
 // The file has to exist, even if it's empty, so that a mistyped folder isn't taken for a first run.
@@ -61,25 +63,26 @@ pub fn Project.check_folders_differ(self) {
   }
 }
 
-// One language's files as they were read. An app's is none if it has no such file yet.
+// One language's files as they were read. A snapshot has no bytes if there's no such file yet.
 pub data Loaded {
   language: Language,
   edition: Edition,
-  snapshots: Both<Snapshot>,
+  snapshots: PerFile<Snapshot>,
   unfinished: Unfinished = Unfinished {},
 }
 
 pub fn Project.load(self, language: Language) -> Loaded {
   claim if succeeds {
-    result.language == language
-      and every platform: Platform { result.edition.catalogs.on(platform).platform == platform }
+    result.language == language and every platform: Platform {
+      result.edition.catalogs.on(platform).platform == platform
+        and result.edition.catalogs.on(platform).language == language
+    }
   }
 
   // The entries are those of the files that a save checks before it replaces them.
   claim if succeeds {
-    every platform: Platform {
-      result.snapshots.on(platform).bytes is none
-        or result.snapshots.on(platform).bytes == result.edition.catalogs.on(platform).file
+    every file: AppFile {
+      if result.snapshots.on(file).bytes is some(bytes) { bytes == result.edition.contents(file) }
     }
   }
 
@@ -87,33 +90,50 @@ pub fn Project.load(self, language: Language) -> Loaded {
   claim if succeeds {
     last Project.read_agreed(_, language) returned record
       and last Project.read_unfinished(_, language) returned note
-      and last Project.stamp(_, Platform.android, language) returned on_android
-      and last Project.stamp(_, Platform.ios, language) returned on_ios
+      and last Project.stamp(_, AppFile.resources, language) returned resources
+      and last Project.stamp(_, AppFile.strings, language) returned strings
+      and last Project.stamp(_, AppFile.stringsdict, language) returned stringsdict
       and result.unfinished == note
-      and note.leaves(result.edition.agreed, record, Both { android: on_android, ios: on_ios })
+      and note.leaves(result.edition.agreed, record, PerFile { resources, strings, stringsdict })
   }
 
-  (android, android_snapshot) = @read_catalog(:android, language)
-  (ios, ios_snapshot) = @read_catalog(:ios, language)
-  snapshots = Both { android: android_snapshot, ios: ios_snapshot }
+  snapshots = PerFile {
+    resources: @read_app_file(:resources, language),
+    strings: @read_app_file(:strings, language),
+    stringsdict: @read_app_file(:stringsdict, language),
+  }
+
+  catalogs = parse_catalogs(snapshots, language) catch e {
+    fail BadFile { message: "{@app_file(e.file, language)}: {e.message}" }
+  }
 
   unfinished = @read_unfinished(language)
-  stamps = Both { android: @stamp(:android, language), ios: @stamp(:ios, language) }
-  agreed = unfinished.trusted(@read_agreed(language), stamps)
-  edition = Edition { catalogs: Both { android, ios }, agreed }
-  Loaded { language, edition, snapshots, unfinished }
-}
-
-fn Project.read_catalog(self, platform: Platform, language: Language) -> (Catalog, Snapshot) {
-  path = @app_file(platform, language)
-  snapshot = file_changes.snapshot(path)
-  if snapshot.bytes is none and language is :english { fail io.error(path, :missing) }
-
-  parsed = Catalog.parse(platform, snapshot.bytes else catalog.empty_file(platform).bytes) catch e {
-    fail BadFile { message: "{path}: {e.message}" }
+  stamps = PerFile {
+    resources: @stamp(:resources, language),
+    strings: @stamp(:strings, language),
+    stringsdict: @stamp(:stringsdict, language),
   }
 
-  (parsed, snapshot)
+  agreed = unfinished.trusted(@read_agreed(language), stamps)
+  Loaded { language, edition: Edition { catalogs, agreed }, snapshots, unfinished }
+}
+
+fn Project.read_app_file(self, file: AppFile, language: Language) -> Snapshot {
+  path = @app_file(file, language)
+  snapshot = file_changes.snapshot(path)
+  is_required = language is :english and file is not :stringsdict
+  if snapshot.bytes is none and is_required { fail io.error(path, :missing) }
+  snapshot
+}
+
+fn parse_catalogs(snapshots: PerFile<Snapshot>, language: Language) -> Both<Catalog> {
+  resources = snapshots.resources.bytes else catalog.empty_file(:android).bytes
+  strings = snapshots.strings.bytes else catalog.empty_file(:ios).bytes
+  stringsdict = snapshots.stringsdict.bytes else catalog.empty_file(:ios).bytes
+  Both {
+    android: Catalog.parse(:android, resources, language),
+    ios: Catalog.parse(:ios, strings, language, stringsdict),
+  }
 }
 
 fn Project.read_agreed(self, language: Language) -> Agreed {
@@ -130,22 +150,21 @@ fn Project.read_unfinished(self, language: Language) -> Unfinished {
 
 pub fn Project.save(self, before: Loaded, synced: Synced) {
   // An app's file is only replaced by its own new contents, and only if it's still as it was read.
-  claim before Snapshot.replace_if_unchanged(snapshot, path, file) {
-    any platform: Platform {
-      snapshot == before.snapshots.on(platform)
-        and path == @app_file(platform, before.language)
-        and file == synced.after.catalogs.on(platform).file
+  claim before Snapshot.replace_if_unchanged(snapshot, path, contents) {
+    any file: AppFile {
+      snapshot == before.snapshots.on(file)
+        and path == @app_file(file, before.language)
+        and contents == synced.after.contents(file)
     }
   }
 
   // No change is left unsaved.
   claim if succeeds {
     (synced.after.agreed == before.edition.agreed or Project.save_agreed returned _)
-      and every platform: Platform {
-        synced.after.catalogs.on(platform).file == before.edition.catalogs.on(platform).file
-          or any Snapshot.replace_if_unchanged(_, path, file, _) returned _ {
-            path == @app_file(platform, before.language)
-              and file == synced.after.catalogs.on(platform).file
+      and every file: AppFile {
+        synced.after.contents(file) == before.edition.contents(file)
+          or any Snapshot.replace_if_unchanged(_, path, contents, _) returned _ {
+            path == @app_file(file, before.language) and contents == synced.after.contents(file)
           }
       }
   }
@@ -189,9 +208,9 @@ pub fn Project.save(self, before: Loaded, synced: Synced) {
   ]
 
   var unfinished = copy before.unfinished
-  for platform in Platform.all {
-    if synced.after.catalogs.on(platform).file != before.edition.catalogs.on(platform).file {
-      @save_app_file(platform, before, synced, edit unfinished)
+  for file in AppFile.all {
+    if synced.after.contents(file) != before.edition.contents(file) {
+      @save_app_file(file, before, synced, edit unfinished)
     }
   }
 
@@ -204,7 +223,7 @@ pub fn Project.save(self, before: Loaded, synced: Synced) {
 // Notes the copies, and then makes them.
 fn Project.save_app_file(
   self,
-  platform: Platform,
+  file: AppFile,
   before: Loaded,
   synced: Synced,
   edit unfinished: Unfinished,
@@ -214,20 +233,21 @@ fn Project.save_app_file(
     last Project.save_unfinished(_, before.language, noted) returned _
       and noted.copies.starts_with(old unfinished.copies)
       and noted.copies.last() is some(copies)
-      and copies.to == platform
-      and every step in synced.steps { not step.writes_to(platform) or copies.pairs.has(step.pair) }
+      and copies.to == file.platform
+      and every step in synced.steps { not step.writes_in(file) or copies.pairs.has(step.pair) }
   }
 
-  (language, file) = (before.language, synced.after.catalogs.on(platform).file[..])
-  stamp = @stamp(platform, language)
-  pairs = synced.steps.filter(step => step.writes_to(platform)).map(step => step.pair)
+  (platform, language) = (file.platform, before.language)
+  stamp = @stamp(file, language)
+  pairs = synced.steps.filter(step => step.writes_in(file)).map(step => step.pair)
   noted = Unfinished { copies: unfinished.copies + [Copies { to: platform, stamp, pairs }] }
   io.make_folders(@app_folder(platform, language))
   @save_unfinished(language, noted)
 
-  before.snapshots.on(platform).replace_if_unchanged(@app_file(platform, language), file) catch e {
+  (path, contents) = (@app_file(file, language), synced.after.contents(file))
+  before.snapshots.on(file).replace_if_unchanged(path, contents) catch e {
     // If the copies weren't made, a later edit to the file needn't put them in doubt.
-    if e.reason is :changed or @stamp(platform, language) == stamp {
+    if e.reason is :changed or @stamp(file, language) == stamp {
       @save_unfinished(language, unfinished)
     }
 
@@ -247,14 +267,14 @@ fn Project.save_unfinished(self, language: Language, unfinished: Unfinished) {
 // wording for an edit, and copy it over the new. So the apps' files have to be on the disk first,
 // even those that an editor or an interrupted run wrote.
 fn Project.save_agreed(self, language: Language, agreed: Agreed) {
-  claim before io.save(path, file, _) {
-    path == @agreed_file(language) and agreed.is_saved_in(file)
+  claim before io.save(path, contents, _) {
+    path == @agreed_file(language) and agreed.is_saved_in(contents)
   }
 
   claim if succeeds { io.save returned _ }
 
+  for file in AppFile.all { io.sync(@app_file(file, language)) }
   for platform in Platform.all {
-    io.sync(@app_file(platform, language))
     io.sync(@app_folder(platform, language))
     io.sync(if platform is :android { @android } else { @ios })
   }

@@ -5,6 +5,7 @@ import ./catalog { Catalog, Slot }
 import ./content { Wording }
 import ./edition { Step }
 import ./language { Language }
+import ./name { EntryKind }
 import ./pairs { Pairs, spell_key }
 import ./platform { Both, Platform }
 import ./standing { Conflict, Obstacle }
@@ -30,8 +31,8 @@ pub fn conflict_list(language: Language, steps: [Step]) -> Text {
     :conflict(conflict) = step.outcome else panic("only conflicts were kept")
     list.add("\n{step.pair.kind.prefix}{step.pair.android} = {spell_key(step.pair.ios)}\n")
     list.add("  {explanation(conflict)}\n")
-    list.add("  Android: {shown(step.standing.slots.android)}\n")
-    list.add("  iOS:     {shown(step.standing.slots.ios)}\n")
+    list.add("  Android: {shown(step.pair.kind, step.standing.slots.android)}\n")
+    list.add("  iOS:     {shown(step.pair.kind, step.standing.slots.ios)}\n")
     if step.standing.agreed is some(:wording(wording)) {
       list.add("  Agreed:  {quoted(wording)}\n")
     }
@@ -63,11 +64,11 @@ table describe(obstacle: Obstacle) -> Text {
   :control_character   => "an XML property list can't hold one of its characters"
 }
 
-fn shown(slot: Slot) -> Text {
+fn shown(kind: EntryKind, slot: Slot) -> Text {
   match slot {
     :absent => "(no entry)"
     :plain(content) | :annotated(content) => quoted(content.wording())
-    :unusable(text, _) => json.quote(text)
+    :unusable(text, _) => if kind is :plural { text } else { json.quote(text) }
   }
 }
 
@@ -84,7 +85,7 @@ pub fn unpaired_list(pairs: Pairs, english: Both<Catalog>) -> Text {
   var list = "# These entries have no partner, and aren't synced. Give each a line in pairs.txt.\n"
   for side in Platform.all {
     for name in pairs.unpaired(side, english.on(side).translatable_names) {
-      list.add("\n# {shown(english.on(side).get(name))}\n")
+      list.add("\n# {shown(name.kind, english.on(side).get(name))}\n")
       list.add(name.kind.prefix)
       list.add(if side is :android { "{name.text} =\n" } else { "= {spell_key(name.text)}\n" })
     }

@@ -5,8 +5,9 @@
 import json { Json }
 import system { Stat }
 import ./agreed { Agreed, Damaged }
+import ./app_file { PerFile, file_for }
 import ./name { Pair }
-import ./platform { Both, Platform }
+import ./platform { Platform }
 
 // Tells a file from one that has replaced it, even if that's been edited back to the same bytes.
 pub fn stamp_of(file: Stat?) -> Text {
@@ -14,7 +15,7 @@ pub fn stamp_of(file: Stat?) -> Text {
   "{stat.inode} {stat.size} {stat.modified}"
 }
 
-// `stamp` is that of the app's file before the copies.
+// The copies to one of an app's files. `stamp` is that file's, before the copies.
 pub data Copies { to: Platform, stamp: Text, pairs: List<Pair> }
 
 pub data Unfinished { copies: List<Copies> = [] }
@@ -28,10 +29,15 @@ pub fn Unfinished.file(self) -> Text { "{json.pretty(json.encode(self))}\n" }
 
 // Whether `trusted` is the record, with unknown wording for just the pairs that may have been
 // copied.
-pub spec fn Unfinished.leaves(self, trusted: Agreed, record: Agreed, stamps: Both<Text>) -> Bool {
+pub spec fn Unfinished.leaves(
+  self,
+  trusted: Agreed,
+  record: Agreed,
+  stamps: PerFile<Text>,
+) -> Bool {
   every pair: Pair {
     spec is_in_doubt = any copies in @copies {
-      copies.pairs.has(pair) and copies.stamp != stamps.on(copies.to)
+      copies.pairs.has(pair) and copies.stamp != stamps.on(file_for(copies.to, pair.kind))
     }
 
     trusted.wordings.get(pair) == if is_in_doubt { :unknown } else { record.wordings.get(pair) }
@@ -39,12 +45,14 @@ pub spec fn Unfinished.leaves(self, trusted: Agreed, record: Agreed, stamps: Bot
 }
 
 // Returns the record without the wording that's in doubt, given the stamps of the apps' files now.
-pub fn Unfinished.trusted(self, record: Agreed, stamps: Both<Text>) -> Agreed {
+pub fn Unfinished.trusted(self, record: Agreed, stamps: PerFile<Text>) -> Agreed {
   claim @leaves(result, record, stamps)
 
   // Copies to a file that's still the same one were never made.
-  in_doubt =
-    @copies.filter(copies => copies.stamp != stamps.on(copies.to)).flat_map(copies => copies.pairs)
+  in_doubt = @copies.flat_map(copies => {
+    copies.pairs.filter(pair => copies.stamp != stamps.on(file_for(copies.to, pair.kind)))
+  })
+
   var trusted = copy record
   for at, pair in in_doubt {
     invariant every each: Pair {
