@@ -2,28 +2,35 @@
 import file_changes { Snapshot }
 import random
 import ./agreed { Agreed }
-import ./app_file { PerFile }
+import ./app_file { AppFile, PerFile }
 import ./catalog { Catalog, Slot }
 import ./language { Language }
 import ./platform { Platform }
 import ./report
-import ./samples { plist, resources, string_name }
+import ./samples { android_plural, ios_plural, plist, plural_name, resources, string_name }
 
 // `stem` is equal for names that look alike.
-table SampleName | android: Str | ios: Str | stem: Str {
-  pay            | "pay_now"    | "payNow" | "paynow"
-  twin           | "paynow"     | "PAYNOW" | "paynow"
-  fee            | "fee"        | "Fee"    | "fee"
-  sent           | "sent"       | "done"   | ""
+table SampleName | is_plural: Bool | android: Str | ios: Str | stem: Str {
+  pay            | false           | "pay_now"    | "payNow" | "paynow"
+  twin           | false           | "paynow"     | "PAYNOW" | "paynow"
+  fee            | false           | "fee"        | "Fee"    | "fee"
+  sent           | false           | "sent"       | "done"   | ""
+  pays           | true            | "pay_now"    | "payNow" | "plural paynow"
+  sents          | true            | "sent"       | "done"   | ""
+}
+
+fn SampleName.on(self, platform: Platform) -> Name {
+  text = if platform is :android { @android } else { @ios }
+  if @is_plural { plural_name(text) } else { string_name(text) }
 }
 
 data SamplePair { android: SampleName, ios: SampleName }
 
 table Listing | text: Str {
-  usual       | "sent = done"
+  usual       | "sent = done\nplural: sent = done"
   empty       | ""
-  no_twins    | "sent = done\npaynow =\n= PAYNOW"
-  crossed     | "sent = Fee\nfee = done"
+  no_twins    | "sent = done\npaynow =\n= PAYNOW\nplural: pay_now ="
+  crossed     | "sent = Fee\nfee = done\nplural: sent = payNow"
 }
 
 // The same messages, written by hand for each platform. Android's is also the agreed wording.
@@ -42,18 +49,64 @@ table Sample | android: Str     | ios: Str             | arguments: Str {
   unshared   | "%b"             | "%b"                 | ""
 }
 
+fn Sample.on(self, platform: Platform) -> Text {
+  if platform is :android { @android } else { @ios }
+}
+
+fn Sample.taken(self) -> List<Text> {
+  @arguments.split_text(", ").filter(argument => argument != "").map(argument => "{argument}")
+}
+
+// An entry. A string has only `text`, and for a plural that's its `other`.
+data Value { text: Sample, one: Sample? = none, few: Sample? = none }
+
+fn has_one(language: Language) -> Bool { language is :english | :hausa }
+
+fn Value.wording(self, language: Language) -> Value {
+  Value { text: @text, one: if has_one(language) { @one } else { none } }
+}
+
+fn Value.forms(self, platform: Platform) -> List<(Text, Text)> {
+  forms: List<(Text, Sample?)> = [("few", @few), ("one", @one), ("other", @text)]
+  forms.filter_map(((quantity, sample)) => (quantity, (try sample).on(platform)))
+}
+
+fn Value.can_be_synced(self, language: Language, name: SampleName) -> Bool {
+  if @text is :unshared { return false }
+  if not name.is_plural { return true }
+
+  taken = @text.taken()
+  if taken.has("1 text") or taken.has("1 decimal") { return false }
+  if not has_one(language) { return true }
+
+  one = @one else return false
+  one is not :unshared
+    and (one.taken() == taken or one.taken() == taken.filter(each => each != "1 integer"))
+}
+
+// The entry with the source's wording, or none if a further form would lose an argument.
+fn Value.reworded(self, language: Language, source: Value) -> Value? {
+  lost = @text.taken().filter(each => not source.text.taken().has(each))
+  for further in [@few, if has_one(language) { none } else { @one }] {
+    form = further else continue
+    if lost.any(each => form is :unshared or form.taken().has(each)) { return none }
+  }
+
+  Value { ..self, text: source.text, one: if has_one(language) { source.one } else { @one } }
+}
+
 data Model {
   listing: Listing = :usual,
-  entries: Map<(Language, Platform, SampleName), Sample> = Map(),
-  agreed: Map<(Language, SamplePair), Sample> = Map(),
+  entries: Map<(Language, Platform, SampleName), Value> = Map(),
+  agreed: Map<(Language, SamplePair), Value> = Map(),
   marked: Set<(Language, SampleName)> = Set(),  // Android's entries that have translatable="false".
 }
 
-fn Model.get(self, language: Language, platform: Platform, name: SampleName) -> Sample? {
+fn Model.get(self, language: Language, platform: Platform, name: SampleName) -> Value? {
   @entries.get((language, platform, name))
 }
 
-fn Model.set(edit self, language: Language, platform: Platform, name: SampleName, sample: Sample?) {
+fn Model.set(edit self, language: Language, platform: Platform, name: SampleName, sample: Value?) {
   key = (language, platform, name)
   if sample is some(new) { @entries[key] = new } else { _ = @entries.swap_remove(key) }
   if sample is none and platform is :android { _ = @marked.swap_remove((language, name)) }
@@ -65,13 +118,22 @@ fn Model.is_translatable(self, language: Language, name: SampleName) -> Bool {
 
 fn Model.pairs(self) -> List<SamplePair> {
   var pairs: List<SamplePair> = match @listing {
-    :usual | :no_twins => [SamplePair { android: :sent, ios: :sent }]
+    :usual => [
+      SamplePair { android: :sent, ios: :sent },
+      SamplePair { android: :sents, ios: :sents },
+    ]
+    :no_twins => [SamplePair { android: :sent, ios: :sent }]
     :empty => []
-    :crossed => [SamplePair { android: :sent, ios: :fee }, SamplePair { android: :fee, ios: :sent }]
+    :crossed => [
+      SamplePair { android: :sent, ios: :fee },
+      SamplePair { android: :fee, ios: :sent },
+      SamplePair { android: :sents, ios: :pays },
+    ]
   }
 
-  names =
-    SampleName.all.filter(name => name.stem != "" and not (@listing is :no_twins and name is :twin))
+  names = SampleName.all.filter(
+    name => name.stem != "" and not (@listing is :no_twins and name is :twin | :pays)
+  )
   for android in names {
     for ios in names {
       pair = SamplePair { android, ios }
@@ -83,7 +145,7 @@ fn Model.pairs(self) -> List<SamplePair> {
     }
   }
 
-  for stem in ["paynow", "fee"] {
+  for stem in ["paynow", "fee", "plural paynow"] {
     alike = names.filter(name => name.stem == stem)
     android = alike.filter(name => {
       @is_translatable(:english, name) and pairs.all(pair => pair.android != name)
@@ -101,16 +163,27 @@ fn Model.pairs(self) -> List<SamplePair> {
   pairs
 }
 
-fn Model.can_take(
+// What an app's entry becomes when it gets a copy, or none if it can't take one.
+fn Model.copied(
   self,
   language: Language,
   platform: Platform,
   name: SampleName,
-  new: Sample,
-) -> Bool {
+  source: Value,
+) -> Value? {
   (current, english) = (@get(language, platform, name), @get(:english, platform, name))
-  if language is :english and current is none { return platform is :android or new is not :second }
-  [current, english].any(known => known != Sample.unshared and known?.arguments == new.arguments)
+  fits = if language is :english and current is none {
+    platform is :android or name.is_plural or source.text is not :second
+  } else {
+    [(current, language), (english, Language.english)].any(((entry, of_language)) => {
+      entry is some(known)
+        and known.can_be_synced(of_language, name)
+        and known.text.arguments == source.text.arguments
+    })
+  }
+
+  if not fits { return none }
+  if current is some(value) { value.reworded(language, source) } else { source.wording(language) }
 }
 
 // Returns whether the pair is left in conflict.
@@ -121,56 +194,80 @@ fn Model.sync(edit self, language: Language, pair: SamplePair) -> Bool {
   }
 
   var android = @get(language, :android, pair.android), ios = @get(language, :ios, pair.ios)
-  if android == Sample.unshared or ios == Sample.unshared { return true }
+  if [android, ios].any(entry => entry?.can_be_synced(language, pair.android) == false) {
+    return true
+  }
 
   // A translation that one app lacks waits for the English.
   is_waiting = language is not :english and not @agreed.has((:english, pair))
   if is_waiting and (android is none) != (ios is none) { return true }
 
   agreed = @agreed.get((language, pair))
-  if ios == agreed and android is some(new) and @can_take(language, :ios, pair.ios, new) {
-    ios = new
-  } else if android == agreed
+  if ios?.wording(language) == agreed and android is some(new) and new.wording(language) != agreed {
+    ios = @copied(language, :ios, pair.ios, new) else return true
+  } else if android?.wording(language) == agreed
       and ios is some(new)
-      and @can_take(language, :android, pair.android, new) {
-    android = new
+      and new.wording(language) != agreed {
+    android = @copied(language, :android, pair.android, new) else return true
   }
 
-  if android != ios { return true }
+  if android?.wording(language) != ios?.wording(language) { return true }
   @set(language, :android, pair.android, android)
   @set(language, :ios, pair.ios, ios)
   _ = @agreed.swap_remove((language, pair))
-  if android is some(shared) { @agreed[(language, pair)] = shared }
+  if android is some(shared) { @agreed[(language, pair)] = shared.wording(language) }
   false
 }
 
-fn Model.file(self, language: Language, platform: Platform) -> Text {
-  lines = SampleName.all.filter_map(name => {
-    sample = try @get(language, platform, name)
-    mark = if @marked.has((language, name)) { ` translatable="false"` } else { "" }
-    match platform {
-      :android => "<string name=\"{name.android}\"{mark}>{sample.android}</string>"
-      :ios => "<key>{name.ios}</key><string>{sample.ios}</string>"
+fn Model.file(self, language: Language, file: AppFile) -> Text {
+  var lines = List<Text>()
+  for name in SampleName.all {
+    value = @get(language, file.platform, name) else continue
+    entry: List<Text> = match (file, name.is_plural) {
+      (:resources, false) => ["<string name=\"{name.android}\">{value.text.android}</string>"]
+      (:resources, true) => android_plural(name.android, value.forms(:android))
+      (:strings, false) => ["<key>{name.ios}</key><string>{value.text.ios}</string>"]
+      (:stringsdict, true) => ios_plural(name.ios, value.forms(:ios))
+      else => []
     }
-  })
 
-  if platform is :android { resources(lines) } else { plist(lines) }
+    mark = if @marked.has((language, name)) { ` translatable="false"` } else { "" }
+    lines.append(entry.map(line => line.replace(" name=", "{mark} name=")))
+  }
+
+  if file is :resources { resources(lines) } else { plist(lines) }
+}
+
+// An entry's text, or all of its forms.
+fn Model.text(self, language: Language, platform: Platform, name: SampleName) -> Text? {
+  value = try @get(language, platform, name)
+  if not name.is_plural { return value.text.on(platform) }
+  value.forms(platform).map(((quantity, text)) => "{quantity} \"{text}\"").join(", ")
 }
 
 fn Model.record(self, language: Language) -> Agreed {
   var record = Agreed {}
-  for (of_language, pair), sample in @agreed {
-    if of_language == language {
-      record.wordings[Pair { android: pair.android.android, ios: pair.ios.ios }] =
-        :wording(:string(sample.android))
+  for (of_language, pair), value in @agreed {
+    if of_language != language { continue }
+    key = Pair { android: pair.android.android, ios: pair.ios.ios }
+    if pair.android.is_plural {
+      record.wordings[Pair { ..key, kind: :plural }] =
+        :wording(:plural(value.one?.on(:android), value.text.android))
+    } else {
+      record.wordings[key] = :wording(:string(value.text.android))
     }
   }
 
   record
 }
 
-fn loaded(language: Language, android: [u8], ios: [u8], record: Agreed) -> Loaded {
-  catalogs = Both { android: Catalog.parse(:android, android), ios: Catalog.parse(:ios, ios) }
+// `files` has the contents of each AppFile, in order.
+fn loaded(language: Language, files: [List<u8>], record: Agreed) -> Loaded {
+  catalogs = Both {
+    android: Catalog.parse(:android, files[0], language),
+    ios: Catalog.parse(:ios, files[1], language, files[2]),
+  }
+
   missing = Snapshot { bytes: none }
   Loaded {
     language,
@@ -182,12 +279,12 @@ fn loaded(language: Language, android: [u8], ios: [u8], record: Agreed) -> Loade
 fn Model.check_run(edit self) {
   listed = Pairs.parse(@listing.text)
   first = Plan.new(listed, Language.all.map(language => {
-    loaded(language, @file(language, :android), @file(language, :ios), @record(language))
+    loaded(language, AppFile.all.map(file => @file(language, file).into_bytes()), @record(language))
   }))
 
   second = Plan.new(listed, first.changes.map(change => {
-    Edition { catalogs, agreed } = change.synced.after
-    loaded(change.before.language, catalogs.android.file, catalogs.ios.file, agreed)
+    after = change.synced.after
+    loaded(change.before.language, AppFile.all.map(file => copy after.contents(file)), after.agreed)
   }))
 
   pairs = @pairs()
@@ -195,19 +292,23 @@ fn Model.check_run(edit self) {
   for at, language in Language.all {
     var conflicts = List<Text>()
     for pair in pairs {
-      if @sync(language, pair) { conflicts.push("{pair.android.android} = {pair.ios.ios}") }
+      prefix = if pair.android.is_plural { "plural: " } else { "" }
+      if @sync(language, pair) {
+        conflicts.push("{prefix}{pair.android.android} = {pair.ios.ios}")
+      }
     }
 
     Synced { after, steps } = first.changes[at].synced
     list = report.conflict_list(language, steps)
     expect list.lines().filter(line => line.contains(" = ")).join("|")
-      == conflicts.sorted().join("|")
+      == conflicts.sorted_by(line => (line.starts_with("plural: "), line[..])).join("|")
     expect after.agreed == @record(language)
     for name in SampleName.all {
-      expect after.catalogs.android.get(string_name(name.android)).text()
-        == @get(language, :android, name)?.android
-      expect after.catalogs.ios.get(string_name(name.ios)).text() == @get(language, :ios, name)?.ios
-      expect after.catalogs.android.translatable_names.has(string_name(name.android))
+      for side in Platform.all {
+        expect after.catalogs.on(side).get(name.on(side)).text() == @text(language, side, name)
+      }
+
+      expect after.catalogs.android.translatable_names.has(name.on(:android))
         == @is_translatable(language, name)
     }
 
@@ -222,16 +323,42 @@ fn Model.check_run(edit self) {
 fn Slot.text(self) -> Text? {
   match self {
     :absent => none
-    :plain(content) | :annotated(content) => content.main_phrase().text
+    :plain(:string(phrase)) | :annotated(:string(phrase)) => phrase.text
+    :plain(:plural(plural)) | :annotated(:plural(plural)) => {
+      forms = plural.further.map(each => each.form) + plural.written()
+      forms.map(form => "{form.quantity} \"{form.text}\"").join(", ")
+    }
     :unusable(text, _) => text
   }
+}
+
+// Mostly, the first can be a plural's `other`, and the second its `one`.
+const plural_samples: List<(Sample, Sample?)> = [
+  (:plain, :toned),
+  (:count, :plain),
+  (:count, :toned),
+  (:count, :count),
+  (:swapped, :second),
+  (:swapped, :swapped),
+  (:second, :second),
+  (:count, none),
+]
+
+fn any_sample(edit rng: random.Rng) -> Sample? { Sample.all.get(rng.below(Sample.all.size + 3)) }
+
+fn random_value(name: SampleName, edit rng: random.Rng) -> Value {
+  text = Sample.all[rng.below(Sample.all.size)]
+  if not name.is_plural { return Value { text } }
+  if rng.below(6) == 0 { return Value { text, one: any_sample(edit rng) } }
+  (other, one) = plural_samples[rng.below(plural_samples.size)]
+  Value { text: other, one, few: any_sample(edit rng) }
 }
 
 // Half of the edits are to English, and many are to both apps, so that pairs often agree.
 fn Model.edit_at_random(edit self, edit rng: random.Rng) {
   language = if rng.below(2) == 0 { Language.english } else { Language.all[rng.below(4)] }
   name = SampleName.all[rng.below(SampleName.all.size)]
-  sample = Sample.all.get(rng.below(Sample.all.size + 3))
+  sample: Value? = if rng.below(5) == 0 { none } else { random_value(name, edit rng) }
   sides = rng.below(3)
   if sides != 0 { @set(language, :android, name, sample) }
   if sides != 1 { @set(language, :ios, name, sample) }
@@ -251,8 +378,8 @@ fn Model.toggle_a_mark(edit self, edit rng: random.Rng) {
 test "any history of edits and runs, in every language, matches a simple model" (seed: u64) {
   set_time_limit(180s)
   var rng = random.new(seed), model = Model {}
-  for name in [SampleName.pay, :fee, :sent] {
-    sample = Sample.all[rng.below(Sample.all.size)]
+  for name in [SampleName.pay, :fee, :sent, :pays, :sents] {
+    sample = random_value(name, edit rng)
     for language in Language.all {
       for platform in Platform.all { model.set(language, platform, name, sample) }
     }
@@ -260,7 +387,7 @@ test "any history of edits and runs, in every language, matches a simple model" 
 
   for _ in 0..6 {
     model.check_run()
-    for _ in 0..8 { model.edit_at_random(edit rng) }
+    for _ in 0..12 { model.edit_at_random(edit rng) }
     if rng.below(2) == 0 { model.toggle_a_mark(edit rng) }
     if rng.below(4) == 0 { model.listing = Listing.all[rng.below(Listing.all.size)] }
   }
