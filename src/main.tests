@@ -6,9 +6,11 @@ import server/scenarios {
   CommandResult, check_concurrent, main_host, power_loss, read_file, remove_file, run_command,
   write_file,
 }
+import ./app_file { AppFile, file_for }
 import ./catalog
-import ./formats { Entry, Formats }
+import ./formats { Entry, Formats, PluralEntry }
 import ./language { Language }
+import ./name { EntryKind }
 import ./platform { Platform }
 import ./samples { android_plural, ios_plural, plist, resources }
 
@@ -476,15 +478,17 @@ type LaterEdit = no_edit | old_wording | new_wording | own_wording | removal
 
 // One entry's story. It starts as `old_wording`, is changed to "New" in `source`, and gets `later`
 // edits after a run has been killed.
-data Story { old_wording: Text?, source: Platform, later: Both<LaterEdit> }
+data Story { kind: EntryKind, old_wording: Text?, source: Platform, later: Both<LaterEdit> }
 
-fn every_story() -> List<Story> {
+// With plurals, every other story is about one.
+fn every_story(has_plurals: Bool) -> List<Story> {
   var stories = List<Story>()
   for old_wording in [some("Old"), none] {
     for source in Platform.all {
       for android in LaterEdit.all {
         for ios in LaterEdit.all {
-          stories.push(Story { old_wording, source, later: Both { android, ios } })
+          kind: EntryKind = if has_plurals and stories.size % 2 == 1 { :plural } else { :string }
+          stories.push(Story { kind, old_wording, source, later: Both { android, ios } })
         }
       }
     }
@@ -503,31 +507,46 @@ fn Story.edited(self, side: Platform, current: Text?) -> Text? {
   }
 }
 
-// Each entry is named for its place in the list.
-fn write_english(side: Platform, texts: [Text?]) {
+// Each entry is named for its place in the list. A plural has its text in both forms.
+fn write_english(file: AppFile, stories: [Story], texts: [Text?]) {
   var lines = List<Text>()
-  for at, entry in texts {
-    text = entry else continue
-    lines.push(match side {
-      :android => "<string name=\"e{at}\">{text}</string>"
-      :ios => "<key>e{at}</key><string>{text}</string>"
+  for at, story in stories {
+    text = texts[at] else continue
+    if file_for(file.platform, story.kind) != file { continue }
+    lines.append(match (file.platform, story.kind) {
+      (:android, :string) => ["<string name=\"e{at}\">{text}</string>"]
+      (:android, :plural) => two_forms("e{at}", text, text)
+      (:ios, :string) => ["<key>e{at}</key><string>{text}</string>"]
+      (:ios, :plural) => two_ios_forms("e{at}", text, text)
     })
   }
 
-  match side {
-    :android => write_file(android_en, resources(lines))
-    :ios => write_file(ios_en, plist(lines))
+  match file {
+    :resources => write_file(android_en, resources(lines))
+    :strings => write_file(ios_en, plist(lines))
+    :stringsdict => write_file(dict_en, plist(lines))
   }
 }
 
 fn read_english(count: Size) -> Both<List<Text?>> {
-  android = Formats.read_resources(read_file(android_en) else panic("it was written")).strings
+  android = Formats.read_resources(read_file(android_en) else panic("it was written"))
   ios = Formats.read_plist(read_file(ios_en) else panic("it was written"))
-  Both { android: texts_of(android, count), ios: texts_of(ios, count) }
+  dict = Formats.read_stringsdict(read_file(dict_en) else panic("it was written"))
+  Both {
+    android: texts_of(android.strings, android.plurals, count),
+    ios: texts_of(ios, dict, count),
+  }
 }
 
-fn texts_of(entries: [Entry], count: Size) -> List<Text?> {
-  List.filled_by(count, at => entries.first_where(entry => entry.name == "e{at}")?.text)
+fn texts_of(strings: [Entry], plurals: [PluralEntry], count: Size) -> List<Text?> {
+  var texts = Map.of(strings, entry => (entry.name, entry.text))
+  for plural in plurals {
+    // No plural is ever left half copied.
+    expect plural.forms is [one, other] and one.text == other.text
+    texts[plural.name] = plural.forms[0].text
+  }
+
+  List.filled_by(count, at => texts.get("e{at}"))
 }
 
 // Returns false if the run ended before it got that far.
@@ -539,24 +558,38 @@ test "wherever a run is killed, no edit that follows is overwritten or goes unli
     with scenarios {
   set_time_limit(300s)
   scenarios.run(main, autostart: false, () => {
-    stories = every_story()
-    edited_sides = each<List<Platform>>([], [:android], [:ios], [:android, :ios])
-    write_file("sync/pairs.txt", List.filled_by(stories.size, at => "e{at} = e{at}\n").join(""))
+    (has_plurals, edited_files) = each<(Bool, List<AppFile>)>(
+      (false, []),
+      (false, [:resources]),
+      (false, [:strings]),
+      (false, [:resources, :strings]),
+      (true, []),
+      (true, [:stringsdict]),
+      (true, [:resources, :strings, :stringsdict]),
+    )
+
+    stories = every_story(has_plurals)
+    lines = List.filled_by(stories.size, at => "{stories[at].kind.prefix}e{at} = e{at}\n")
+    write_file("sync/pairs.txt", lines.join(""))
     var operation = 1
     loop {
-      for side in Platform.all { write_english(side, stories.map(story => story.old_wording)) }
+      for file in AppFile.all {
+        write_english(file, stories, stories.map(story => story.old_wording))
+      }
+
       expect run_command(sync).exit_code == 0
-      for side in Platform.all {
-        write_english(side, stories.map(story => {
-          if story.source == side { "New" } else { story.old_wording }
+      for file in AppFile.all {
+        write_english(file, stories, stories.map(story => {
+          if story.source == file.platform { "New" } else { story.old_wording }
         }))
       }
 
       if not kill_a_run(operation) { break }
       left = read_english(stories.size)
-      for side in edited_sides {
+      for file in edited_files {
+        side = file.platform
         texts = List.filled_by(stories.size, at => stories[at].edited(side, left.on(side)[at]))
-        write_english(side, texts)
+        write_english(file, stories, texts)
       }
 
       // The run that should finish the job is killed too.
@@ -572,8 +605,8 @@ test "wherever a run is killed, no edit that follows is overwritten or goes unli
           expect edited.on(side)[at] == last_shared or synced.on(side)[at] == edited.on(side)[at]
         }
 
-        expect list.contains("\ne{at} = e{at}\n") == (synced.android[at] != synced.ios[at])
-        if edited_sides.is_empty() { expect synced.android[at] == "New" and exit_code == 0 }
+        expect list.contains("\n{lines[at]}") == (synced.android[at] != synced.ios[at])
+        if edited_files.is_empty() { expect synced.android[at] == "New" and exit_code == 0 }
       }
 
       operation += 1
@@ -994,5 +1027,58 @@ test "a project with no plurals gets no .stringsdict" with scenarios {
     edit_both_apps()
     expect run_command(sync).exit_code == 0
     expect [dict_en, dict_ha, dict_ig, dict_yo].all(path => read_file(path) is none)
+  })
+}
+
+fn edit_all_three_files() {
+  write_file(
+    android_en,
+    resources(
+      [`<string name="tries_left">Tries</string>`]
+        + two_forms("tries_left", "Last try", "%d to go")
+        + two_forms("sent_to", "One transfer to %2$s", "%1$d transfers to %2$s")
+    ),
+  )
+
+  write_file(
+    dict_en,
+    plist(
+      sent_to("None", "Once to %2$@", "%ld times to %@")
+        + two_ios_forms("pin.tries", "One try left", "%lld tries left")
+    ),
+  )
+}
+
+fn expect_all_three_edits() {
+  expect read_file(ios_en) == ios_entries([("triesLeft", "Tries")])
+  expect read_file(android_en) == resources(
+    [`<string name="tries_left">Tries</string>`]
+      + two_forms("tries_left", "Last try", "%d to go")
+      + two_forms("sent_to", "Once to %2$s", "%1$d times to %2$s")
+  )
+
+  expect read_file(dict_en) == plist(
+    sent_to("None", "Once to %2$@", "%ld times to %@")
+      + two_ios_forms("pin.tries", "Last try", "%1$lld to go")
+  )
+}
+
+test "whatever interrupts a run that changes all three files, every edit arrives" with scenarios {
+  set_time_limit(180s)
+  with_plurals(() => {
+    edit_all_three_files()
+    simulate(() => { _ = run_command(sync) })
+    expect run_command(sync).exit_code == 0
+    power_loss()
+    expect run_command(sync).exit_code == 0
+    expect_all_three_edits()
+  })
+}
+
+test "two runs at once take turns with plurals too" with scenarios {
+  set_time_limit(180s)
+  with_plurals(() => {
+    edit_all_three_files()
+    check_concurrent(sync, sync)
   })
 }
