@@ -129,9 +129,10 @@ fn plural_slot_of(entry: PluralEntry, platform: Platform, language: Language) ->
     return :unusable(listed_forms(entry), e.reason)
   }
 
+  content = Content.plural(Frozen.of(forms))
   has_notes =
     entry.forms.any(form => form.shape is :annotated and plural.is_wording(form, language))
-  if has_notes { :annotated(:plural(forms)) } else { :plain(:plural(forms)) }
+  if has_notes { :annotated(content) } else { :plain(content) }
 }
 
 fn listed_forms(entry: PluralEntry) -> Text {

@@ -118,7 +118,7 @@ test "each of iOS's files stays binary or XML, whatever the other is" {
   source = Catalog.parse(:ios, plist([]), stringsdict: stringsdict("A", "B"))
   :plain(:plural(forms)) = source.get(plural_name("a")) else panic("it's valid")
   var changes = change("a", "A", :ios)
-  changes[plural_name("a")] = :plural(forms.converted(:ios, none, none))
+  changes[plural_name("a")] = :plural(Frozen.of(forms.converted(:ios, none, none)))
 
   binary_kind = each(EntryKind.all)
   files = EntryKind.all.map(kind => {

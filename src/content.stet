@@ -4,7 +4,8 @@ import ./phrase { Phrase, fits_in_xml }
 import ./platform { Platform }
 import ./plural { Plural, count_position }
 
-pub type Content = string(Phrase) | plural(Plural)
+// A plural is much larger than a phrase, and each step holds several entries, so it's shared.
+pub type Content = string(Phrase) | plural(Frozen<Plural>)
 
 // What an entry says, in a form that's the same for both platforms.
 pub type Wording = string(Text) | plural(one: Text?, other: Text)
@@ -62,7 +63,8 @@ pub fn Content.converted(self, to: Platform, current: Content?, like: Content?) 
   match self {
     :string(phrase) =>
       :string(phrase.converted(to, like: if like is some(:string(model)) { [model] } else { [] }))
-    :plural(forms) => :plural(forms.converted(to, current?.as_plural(), like?.as_plural()))
+    :plural(forms) =>
+      :plural(Frozen.of(forms.converted(to, current?.as_plural(), like?.as_plural())))
   }
 }
 

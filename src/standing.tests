@@ -159,7 +159,8 @@ fn plural_slot(platform: Platform, one: Text, other: Text, zero: Text = "None") 
     rule: if platform is :ios { Rule { format: "%#@n@", variable: "n", size: "d" } } else { none },
   }
 
-  :plain(:plural(Plural.parse(entry, platform, :english) catch _ { panic("a valid sample") }))
+  forms = Plural.parse(entry, platform, :english) catch _ { panic("a valid sample") }
+  :plain(:plural(Frozen.of(forms)))
 }
 
 test "a plural's forms are one wording, and its further forms aren't part of it" {
