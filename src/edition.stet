@@ -32,6 +32,7 @@ pub fn Edition.synced(self, pairs: Pairs, english: read Edition?) -> Synced {
   claim if succeeds { result.keeps_other_entries(self, pairs) }
   claim if succeeds { result.keeps_marks(self) }
   claim if succeeds { result.copies_faithfully(self, pairs, english) }
+  claim if succeeds { result.mixes_no_wording(self, pairs) }
   claim if succeeds { result.keeps_further_forms(self, pairs) }
   claim if succeeds { result.waits_for_english(self, pairs, english) }
   claim if succeeds { result.copies_every_edit(self, pairs, english) }
@@ -70,6 +71,13 @@ pub fn Edition.synced(self, pairs: Pairs, english: read Edition?) -> Synced {
         } else {
           entry(@catalogs, step.pair, side)
         }
+    }
+  }
+
+  prove every step in steps {
+    if step.outcome is :write(to, new) {
+      new.keeps_the_rest_of(entry(@catalogs, step.pair, to).content())
+        and not strands_a_form(entry(@catalogs, step.pair, to), new)
     }
   }
 

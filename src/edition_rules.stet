@@ -12,6 +12,7 @@ pub spec fn Synced.obeys_rules(
     and @keeps_other_entries(before, pairs)
     and @keeps_marks(before)
     and @copies_faithfully(before, pairs, english)
+    and @mixes_no_wording(before, pairs)
     and @keeps_further_forms(before, pairs)
     and @waits_for_english(before, pairs, english)
     and @copies_every_edit(before, pairs, english)
@@ -60,6 +61,17 @@ spec fn Synced.copies_faithfully(
           and entry(before.catalogs, pair, to.other()).content() is some(source)
           and new.is_copy_of(source, to)
           and can_supply(to, current, english_entry(english, pair, to), new))
+    }
+  }
+}
+
+// Whatever an app ends up saying, one of the two apps said all of it before.
+spec fn Synced.mixes_no_wording(self, before: Edition, pairs: Pairs) -> Bool {
+  every side: Platform {
+    every pair in pairs.list {
+      spec wording = entry(@after.catalogs, pair, side).content()?.wording()
+      wording == entry(before.catalogs, pair, side).content()?.wording()
+        or wording == entry(before.catalogs, pair, side.other()).content()?.wording()
     }
   }
 }

@@ -34,6 +34,12 @@ pub fn Phrase.parse(text: Str, platform: Platform) -> Phrase {
 
 pub fn Phrase.arguments(self) -> Map<Int, Kind> { @message.arguments() }
 
+pub fn Phrase.takes_same_arguments(self, other: Phrase) -> Bool {
+  claim result == meaning.have_same_arguments(@meaning(), other.meaning())
+
+  @arguments() == other.arguments()
+}
+
 pub fn Phrase.skips_an_argument(self, first: Int) -> Bool {
   claim result == meaning.has_gap(@meaning(), first)
 

@@ -26,6 +26,19 @@ pub fn Plural.parse(entry: PluralEntry, platform: Platform, language: Language) 
 
   claim if succeeds { result.has_safe_arguments() }
 
+  // Its forms and its rule are the entry's, and none is left out.
+  claim if succeeds {
+    result.rule == entry.rule and every form in entry.forms {
+      if form.quantity == "other" {
+        result.other.text == form.text
+      } else if form.quantity == "one" and language.has_one {
+        result.one?.text == form.text
+      } else {
+        result.further.any(each => each.form == form)
+      }
+    }
+  }
+
   if platform is :ios and not (entry.rule is some(rule) and message.is_integer_size(rule.size)) {
     fail Untranslatable {
       reason: "it isn't a single plural rule for an integer, whose whole format is %#@name@",

@@ -63,6 +63,7 @@ spec fn has_arguments_of(slot: Slot, message: Content) -> Bool {
 
 // Whether the message takes away an argument that one of the current entry's further forms may use.
 pub spec fn strands_a_form(current: Slot, message: Content) -> Bool {
+  opaque
   current.content() is some(:plural(forms)) and forms.is_stranded_by(message.main_phrase())
 }
 
@@ -185,7 +186,7 @@ fn takes_same_arguments(slot: Slot, source: Content) -> Bool {
   claim result == has_arguments_of(slot, source)
 
   slot.content() is some(content)
-    and content.main_phrase().arguments() == source.main_phrase().arguments()
+    and content.main_phrase().takes_same_arguments(source.main_phrase())
 }
 
 // What the next run compares both sides with.
