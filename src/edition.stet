@@ -51,6 +51,8 @@ pub fn Edition.synced(self, pairs: Pairs, english: read Edition?) -> Synced {
   claim if succeeds { result.after.follows(self, pairs) }
 
   steps = pairs.list.map(pair => @step(pair, english))
+
+  // A settled edition has nothing to write, so its files are left just as they are.
   prove if @is_settled(pairs, english) {
     every step in steps { step.outcome is not :write(_, _) }
   }
@@ -74,6 +76,7 @@ pub fn Edition.synced(self, pairs: Pairs, english: read Edition?) -> Synced {
     }
   }
 
+  // What a step keeps of a plural comes from the entry that it replaces.
   prove every step in steps {
     if step.outcome is :write(to, new) {
       new.keeps_the_rest_of(entry(@catalogs, step.pair, to).content())

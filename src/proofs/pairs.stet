@@ -120,10 +120,4 @@ proof fn was_matched_before(
   claim kept.is_match(pair, was.android, was.ios)
 
   free_names_stay(kept, first, was, now)
-  prove kept.is_free(:android, pair.on(:android)) and was.android.has(pair.on(:android))
-  prove every each in kept_again.list {
-    kept.list.has(each)
-      or (kept.is_match(each, was.android, was.ios)
-        and stem(each.on(:android)) != stem(pair.on(:android)))
-  }
 }
