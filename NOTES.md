@@ -23,7 +23,7 @@
 - Strings and plurals are kept in step, and a rule about an entry holds for both. String arrays are left as they are, and aren't listed as unpaired.
 - A plural only pairs with a plural. A string of the same name is another entry, with its own partner, mark and agreed wording.
 - A plural's wording is `one` and `other` together in English and Hausa, and `other` alone in Igbo and Yoruba. A copy rewrites all of those forms, so a note inside any of them stops it.
-- A further form can hold anything. If its placeholders can't be read, it's taken to use all of the plural's arguments.
+- A further form can hold anything, and isn't shown beside the wording in a list. If its placeholders can't be read, it's taken to use all of the plural's arguments.
 - A plural takes the arguments of its `other`. Position 1 is kept for the count, so a plural that doesn't show it has skipped nothing.
 - Every key in a .stringsdict counts as a plural. One can only be synced if it has just one rule, whose integer size is one that a string's placeholder can have.
 - A tone mark is the same wording whether it's part of its letter or follows it. It's copied just as it was typed.

@@ -1,6 +1,6 @@
 # string-sync
 
-Keeps an Android app's and an iOS app's wording in step, in English, Hausa, Igbo and Yoruba. It pairs their entries, works out which side changed since they last agreed, and copies that side's wording across with its escapes and placeholders converted. What it can't settle goes in a conflict list for each language.
+Keeps an Android app's and an iOS app's wording in step, in English, Hausa, Igbo and Yoruba. It pairs their strings and plurals, works out which side changed since they last agreed, and copies that side's wording across with its escapes and placeholders converted. What it can't settle goes in a conflict list for each language.
 
 ## Running it
 Building needs Python 3.11 or later and a C compiler. The program needs the folder main.foreign beside it.
@@ -11,7 +11,7 @@ Building needs Python 3.11 or later and a C compiler. The program needs the fold
 
 prints
 
-    English: 0 conflicts, 0 copied to Android, 0 copied to iOS
+    English: 0 conflicts, 0 copied to Android, 1 copied to iOS
     Hausa: 1 conflict, 0 copied to Android, 0 copied to iOS
     Igbo: 0 conflicts, 0 copied to Android, 0 copied to iOS
     Yoruba: 0 conflicts, 1 copied to Android, 0 copied to iOS
@@ -30,7 +30,7 @@ To settle a conflict, edit either app so that the two match, and run it again. T
 | Folder | What's in it |
 |-|-|
 | First | strings.xml in values, values-ha, values-ig and values-yo. `--xml NAME` chooses another file |
-| Second | Localizable.strings in en.lproj, ha.lproj, ig.lproj and yo.lproj. `--plist NAME` chooses another file. It has to be an XML or binary property list, and not `"key" = "value";` lines |
+| Second | Localizable.strings in en.lproj, ha.lproj, ig.lproj and yo.lproj. `--plist NAME` chooses another file. It has to be an XML or binary property list, and not `"key" = "value";` lines. Plurals are in a second one, whose name adds `dict`, as in Localizable.stringsdict. That may be missing |
 | Third | Your pairs.txt, which may be empty. The command writes agreed/, conflicts/ and unpaired.txt here. Commit agreed/ along with the apps' files, and use a separate folder for each `--xml` and `--plist` |
 
 It exits with 0 if there are no conflicts, and 1 if there are some. 2 means that it couldn't start, or couldn't read or edit a file, and has saved nothing. 3 means that a write failed.
@@ -69,17 +69,71 @@ They're written with their positions, as in `%1$s`. An entry with any other plac
 
 Placeholders needn't be numbered, so the command has to guess whether a `%` starts one, and it can guess wrong. `50 %discount` is taken to have a `%d`, and reaches iOS as `50 %1$lldiscount` with no conflict. Write `50 % discount` instead.
 
+## Plurals
+Plurals are synced in the same run, by the same rules, and each counts as one in the totals. A plural only pairs with a plural, by a look-alike name or by a line in pairs.txt that starts with `plural:`. The demo has
+
+    plural: tries_left = pin.tries
+
+and, on Android,
+
+    <plurals name="tries_left">
+        <item quantity="one">One try left</item>
+        <item quantity="other">%d tries left</item>
+    </plurals>
+
+so the run above creates en.lproj/Localizable.stringsdict, with
+
+    <key>pin.tries</key>
+    <dict>
+        <key>NSStringLocalizedFormatKey</key>
+        <string>%#@count@</string>
+        <key>count</key>
+        <dict>
+            <key>NSStringFormatSpecTypeKey</key>
+            <string>NSStringPluralRuleType</string>
+            <key>NSStringFormatValueTypeKey</key>
+            <string>lld</string>
+            <key>one</key>
+            <string>One try left</string>
+            <key>other</key>
+            <string>%1$lld tries left</string>
+        </dict>
+    </dict>
+
+A new translation gets the integer size of its English on iOS. An entry that's already there keeps its format, variable name and size.
+
+English and Hausa use `one` and `other`, and Igbo and Yoruba use `other` alone. Those forms together are a plural's wording, and are copied whole or not at all. So if Android then edits `one` and iOS edits `other`, the list says
+
+    plural: tries_left = pin.tries
+      Both apps changed it. Make them match, or undo one change.
+      Android: one "Last try", other "%1$d tries left"
+      iOS:     one "One try left", other "%1$d attempts left"
+      Agreed:  one "One try left", other "%1$d tries left"
+
+### Limits
+- Any further form, such as iOS's `zero`, is never compared, copied or changed. A copy that would leave one with an argument that the plural no longer takes is a conflict.
+- A plural takes the arguments of its `other`, and position 1 is kept for the count. A form needn't show the count, so `One transfer to %2$s` can reach iOS. But adding the count to `other`, or taking it out, is a change of arguments.
+- String arrays are left alone.
+
+A paired plural can't be synced, and is a conflict, if in either app:
+- one of its language's forms is missing, is there twice, couldn't be synced as a string, or has a `%` that isn't doubled, even with no placeholder
+- argument 1 isn't an integer
+- `one` doesn't take just the arguments of `other`, though it may leave out the count
+- on iOS, it isn't a single plural rule for an integer, whose whole format is `%#@name@` or `%1$#@name@`. So `You have %#@cards@` can't be synced
+
 ## What's proved, and what's tested
-The proofs are about runs that finish. They start from the entries that Python read, and take two texts to be the same wording if `Message.wording` says so.
+The proofs are about runs that finish. They start from the entries that Python read, and take two texts to be the same wording if `Message.wording` says so. An entry is a string or a plural.
 
 Proved for every language in a run, where a pair that's marked `translatable="false"` is a pair in English alone:
 - An entry whose wording isn't the last agreed wording is never replaced, so two different edits are never overwritten.
 - No entry is removed, none outside a pair is changed, and none has two partners.
-- An edit to one side is copied to the other if both entries can be read and the other is unchanged, unless that one has notes inside it, the arguments don't fit, its file can't hold a character, or it's a new translation that's waiting for its English.
+- An edit to one side is copied to the other if both entries can be read and the other is unchanged, unless that one has notes inside it, the arguments don't fit, a further form would lose an argument, its file can't hold a character, or it's a new translation that's waiting for its English.
 - A translation is only added to a pair whose English has agreed wording, as the run leaves it.
 - A marked entry keeps its mark. In the other languages its pair's entries aren't added, changed or reported as conflicts, and have no agreed wording. Reading the mark from the file is only tested.
 - Every pair ends with the same wording in both apps, or else is a conflict, and never both.
-- A copy has the other app's very characters and placeholders. It takes the same arguments as the entry that it replaces, or as that app's English entry as the run leaves it, or else is a new English entry. A new English entry on iOS skips no argument.
+- A copy has the other app's very characters and placeholders. It takes the same arguments as the entry that it replaces, or as that app's English entry as the run leaves it, or else is a new English entry. A new English entry on iOS skips no argument, apart from a plural's count.
+- A plural is copied whole: it gets just the other app's `one` and `other`, so no app ends with a mixture of the two apps' wording.
+- A copy keeps a plural's further forms, and on iOS its format, variable name and size. It takes away no argument that a further form uses. A new plural has no further form.
 - The agreed wording becomes what both apps now share. A conflict keeps its old one, and a pair that both apps removed or that's no longer a pair has none. The file that records it reads back the same.
 - The pairs are the listed ones, the look-alikes that were synced before, and the new look-alikes that aren't in doubt.
 - Given the entries and agreed wording that a run left, a second run chooses the same pairs, copies nothing, and writes neither an app's file nor the agreed wording.
@@ -91,15 +145,20 @@ Proved for a message:
 - The reader drops and misreads nothing in a text that it accepts. Both of these are judged by a separate statement of the platforms' rules, in src/meaning.stet and `shown` in src/escapes.stet. It can't tell a placeholder from text that looks like one.
 - Whatever that statement says, an iOS text comes back with the same non-ASCII characters in the same order, and one with no `%` comes back exactly.
 
+Proved for a plural that's accepted when it's read:
+- It has its language's forms, with the entry's texts, and every other form is kept as a further one.
+- Argument 1 is an integer if either form shows it, and `one` takes just the arguments of `other`, though it may leave out the count.
+
 Two things are checked on every call, before anything is saved, and the proofs about a run rest on them:
 - Each converted message is read back, and has to be accepted and have the same wording.
-- Each file that Python edits is read back. It has to hold the intended changes and the same other entries, with the same ones marked as not translatable, and a property list has to stay binary or XML.
+- Each file that Python edits is read back. It has to hold the intended changes, with all of a plural's forms, and the same other entries, with the same ones marked as not translatable, and a property list has to stay binary or XML.
 
 The rest is only tested:
 - That Python reads every letter of a file, and keeps its comments and layout.
 - That valid messages are accepted, that unsafe ones and links or percentages that look like placeholders are refused, and that the two checks above pass.
-- Which texts are the same wording, and that an app keeps its own size of integer or comma.
-- Reading pairs.txt and refusing its bad names, which folder each file is in, that no two languages share one, the lists and the exit code, and that a second run leaves the lists as they are.
+- Which texts are the same wording, that a plural's wording is that of both its forms, and that an app keeps its own size of integer or comma in a placeholder.
+- That valid plurals are accepted, and that one is refused for a lone `%`, a repeated form or an iOS format that isn't a single rule. So are which forms each language uses, a new iOS plural's layout and size, and finding the notes inside a plural.
+- Reading pairs.txt and refusing its bad names, which folder each file is in, which file holds each entry, that no two languages share one, the lists and the exit code, and that a second run leaves the lists as they are.
 - Surviving a crash, a power cut or two runs at once, and keeping the edits that follow a crash.
 
 src/plan.tests also compares whole runs with a simple model. Android's and Apple's own tools weren't used, so nothing shows that the stated rules are just theirs.
