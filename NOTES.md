@@ -1,20 +1,20 @@
 # Notes
 
 ## Open questions
-- Is it a change of arguments when a plural's `other` starts or stops showing the count? It's taken to be one, since a plural takes the arguments of its `other`, and Android's code only passes the count as an argument if it was written to. So that edit is a conflict until the English is changed in both apps, a new translation's `other` shows the count just if its English does, and `one` can't show a count that `other` doesn't.
-- Is a comment between a plural's forms a note inside the entry? It's taken not to be, since a copy keeps it. Only a note inside one of the language's forms stops a copy.
+- Should a run for one translation make the copies that rest on English that hasn't been synced yet? The ticket gives it a full run's copies, but a full run syncs the English first, and this one can't save any. Rules 5 and 8 are taken to come first. So a new translation is a conflict until its English is on record in agreed/en.json, even if both apps' English already matches, and so is a change of arguments in an app that has no English entry yet. `--language en` or a full run clears the way.
 
 ## Rules that must always hold
 1. Wording that was changed differently on both sides is never overwritten.
 2. A message that's converted there and back keeps its letters, tone marks and argument positions.
-3. A second run straight after a sync changes nothing.
-4. An edit to one side of a pair reaches the other, or else is in the conflict list. A pair that's marked as not translatable is a pair in English alone.
+3. A second run straight after a sync changes nothing, whether both are for every language or for the same one.
+4. An edit to one side of a pair reaches the other, or else is in the conflict list, after the next run for its language. Runs for other languages don't lose it. A pair that's marked as not translatable is a pair in English alone.
 5. A sync never changes the arguments that a message takes, except to those of that app's English entry.
 6. A sync removes no entry, and changes no entry but those that it copies to.
 7. A damaged file or an interrupted run loses nobody's wording.
 8. No translation is added to a pair whose English has no agreed wording, or is marked as not translatable.
 9. A plural is copied whole or not at all, so no app gets a mixture of the two apps' wording.
 10. A sync never changes a plural's further forms, or takes away an argument that one of them uses. On iOS it keeps the entry's format, variable name and integer size.
+11. A run for one language changes, creates and removes no file of another, in the apps or in the third folder. unpaired.txt is English's.
 
 ## Other rules
 - With no agreed wording, as on a first run, two entries that differ are a conflict. A pair that's removed or given a new partner loses its agreed wording.
@@ -22,9 +22,9 @@
 - A change of arguments isn't copied, since asking for one that the code doesn't pass can crash the app. It's a conflict until the English is changed by hand in both apps, and the translations then follow.
 - Strings and plurals are kept in step, and a rule about an entry holds for both. String arrays are left as they are, and aren't listed as unpaired.
 - A plural only pairs with a plural. A string of the same name is another entry, with its own partner, mark and agreed wording.
-- A plural's wording is `one` and `other` together in English and Hausa, and `other` alone in Igbo and Yoruba. A copy rewrites all of those forms, so a note inside any of them stops it.
+- A plural's wording is `one` and `other` together in English and Hausa, and `other` alone in Igbo and Yoruba. A copy rewrites all of those forms, so a note inside any of them stops it. A comment between the forms doesn't, and is kept.
 - A further form can hold anything, and isn't shown beside the wording in a list. If its placeholders can't be read, it's taken to use all of the plural's arguments.
-- A plural takes the arguments of its `other`. Position 1 is kept for the count, so a plural that doesn't show it has skipped nothing.
+- A plural takes the arguments of its `other`, so adding the count to `other`, or dropping it, is a change of arguments. A new translation's `other` shows the count just if its English does, and `one` can't show a count that `other` doesn't. Position 1 is kept for the count, so a plural that doesn't show it has skipped nothing.
 - Every key in a .stringsdict counts as a plural. One can only be synced if it has just one rule, whose integer size is one that a string's placeholder can have.
 - A tone mark is the same wording whether it's part of its letter or follows it. It's copied just as it was typed.
 - Android's comma for thousands and iOS's integer sizes aren't wording, so changing one in one app changes nothing in the other. If an entry spells one argument in two ways, a copy to it uses the last for both, and a plural's `other` counts as last. On iOS, a plural's count is always spelled in its entry's size.
@@ -33,7 +33,7 @@
 - A percent sign straight before a letter is taken for a placeholder, and one before a space isn't. But it's a conflict if it has no number and looks like a percentage that runs into a word, as in `5%discount`, or like a link's escape that touches one, as in `send%20funds` or `%2dm`.
 - An entry with `<xliff:g>` or a comment inside can be copied from. A change that would rewrite it is a conflict.
 - A paired entry is a conflict if it has markup such as `<b>`, refers to another resource, isn't a string, or is in its file twice. So is a control character on its way to an XML property list.
-- A translation that one app lacks is a conflict until the pair has agreed English wording, and is added by the run that settles or copies the English. English that agreed earlier holds nothing up, even if it's now a conflict, unless an interrupted run left its wording unknown. A translation that both apps have doesn't wait.
+- A translation that one app lacks is a conflict until the pair has agreed English wording, and is added by the full run that settles or copies the English, or else by the next run for its language. English that agreed earlier holds nothing up, even if it's now a conflict, unless an interrupted run left its wording unknown. A translation that both apps have doesn't wait.
 - A new translation is also a conflict if the app that would get it has no English entry for it.
 - A new English message whose positions aren't all of 1 up to its highest, such as `Sent to %2$s`, is a conflict on its way to iOS, but is copied to Android. A text with such a gap still reaches iOS if its entry there, or its English, takes just those arguments.
 - Look-alike names are found in the English files. If several look alike, none is paired, but a pair whose English has been synced stays paired. pairs.txt overrides both.
@@ -43,6 +43,8 @@
 - New entries go at the end. An XML file keeps its other bytes and its encoding, and a binary property list stays binary.
 - Only the one file in each of Android's folders is read, so a name that pairs.txt adds mustn't be defined in another of its files.
 - pairs.txt refuses an Android name that's one of Java's keywords, which include `_`, or is `true`, `false` or `null`, in that exact case. Words that are only reserved in some places, such as `open` and `record`, are allowed, and so is any of these as an iOS key.
-- A link inside an app's folder can't lead out of that folder, and a file that's a link isn't written. If a link gives two languages one folder, the run stops before it saves anything.
+- A link inside an app's folder can't lead out of that folder, and a file that's a link isn't written. If a link gives two languages one folder, the run stops before it saves anything, whichever language it's for.
 - An interrupted run leaves a note of what it was copying, such as agreed/ha.unfinished.json. If the file that it was copying to has changed since, those pairs are conflicts until both apps match. Their rows in agreed/ have no wording meanwhile.
-- A second run on the same third folder waits for the first.
+- A second run on the same third folder waits for the first, even if they're for different languages.
+- A run for one translation takes the English as it finds it, including English's agreed wording and any note of an interrupted run, so damage to those stops it too. It reads no file of another translation.
+- A language only forgets a pair's agreed wording, or finishes an interrupted run, in a run that includes that language.
