@@ -11,6 +11,7 @@ part proofs/plan
 
 pub data Change { before: Loaded, synced: Synced }
 
+// `english` is as the run leaves it, and `changes` has just the languages that it syncs.
 pub data Plan { pairs: Pairs, english: Edition, changes: List<Change> }
 
 // `languages` has English first.
@@ -91,6 +92,14 @@ pub fn Plan.new(listed: Pairs, take languages: List<Loaded>) -> Plan {
   }
 
   Plan { pairs, english, changes }
+}
+
+// Syncs one translation alone. This run saves no English, so it goes by the English as it was read.
+// With what a sync would make of that, an app could get a translation of a message that it lacks.
+pub fn Plan.for_translation(listed: Pairs, take english: Edition, take loaded: Loaded) -> Plan {
+  pairs = english.chosen_pairs(listed)
+  change = change_of(loaded, english.translated_pairs(pairs), english)
+  Plan { pairs, english, changes: [change] }
 }
 
 // Whether no language has anything to sync, with the pairs that a run would choose.

@@ -276,20 +276,41 @@ fn loaded(language: Language, files: [List<u8>], record: Agreed) -> Loaded {
   }
 }
 
-fn Model.check_run(edit self) {
-  listed = Pairs.parse(@listing.text)
-  first = Plan.new(listed, Language.all.map(language => {
+fn Model.load_all(self) -> List<Loaded> {
+  Language.all.map(language => {
     loaded(language, AppFile.all.map(file => @file(language, file).into_bytes()), @record(language))
-  }))
+  })
+}
 
-  second = Plan.new(listed, first.changes.map(change => {
-    after = change.synced.after
-    loaded(change.before.language, AppFile.all.map(file => copy after.contents(file)), after.agreed)
-  }))
+fn plan_for(chosen: Language?, listed: Pairs, all: [Loaded]) -> Plan {
+  match chosen {
+    none => Plan.new(listed, copy all)
+    some(:english) => Plan.new(listed, [all[0]])
+    some(language) => Plan.for_translation(listed, all[0].edition, all[Int(language)])
+  }
+}
 
+fn Model.check_run(edit self, chosen: Language? = none) {
+  listed = Pairs.parse(@listing.text)
+  var all = @load_all()
+  first = plan_for(chosen, listed, all)
+  if chosen is some(language) {
+    @compare_with_full_run(language, first, Plan.new(listed, all))
+  }
+
+  for change in first.changes {
+    (language, after) = (change.before.language, change.synced.after)
+    all[Int(language)] =
+      loaded(language, AppFile.all.map(file => copy after.contents(file)), after.agreed)
+  }
+
+  second = plan_for(chosen, listed, all)
+
+  languages = Language.all.filter(language => chosen is none or chosen == language)
+  expect first.changes.map(change => change.before.language) == languages
   pairs = @pairs()
-  @agreed.retain((key, _) => pairs.has(key.1))
-  for at, language in Language.all {
+  @agreed.retain((key, _) => pairs.has(key.1) or not languages.has(key.0))
+  for at, language in languages {
     var conflicts = List<Text>()
     for pair in pairs {
       prefix = if pair.android.is_plural { "plural: " } else { "" }
@@ -318,6 +339,23 @@ fn Model.check_run(edit self) {
 
   expect report.unpaired_list(second.pairs, second.english.catalogs)
     == report.unpaired_list(first.pairs, first.english.catalogs)
+}
+
+// A language gets just the copies of a full run, less some translations whose English isn't on
+// record, and those are conflicts.
+fn Model.compare_with_full_run(self, language: Language, alone: Plan, full: Plan) {
+  (steps, full_steps) = (alone.changes[0].synced.steps, full.changes[Int(language)].synced.steps)
+  expect steps.map(step => step.pair) == full_steps.map(step => step.pair)
+
+  english = @record(:english)
+  for at, step in steps {
+    may_wait = language is not :english and not english.wordings.has(step.pair)
+    match (step.outcome, full_steps[at].outcome) {
+      (:conflict(_), :conflict(_)) => {}
+      (:conflict(:blocked(_, :english_not_agreed | :no_english)), :write(_, _)) => expect may_wait
+      (outcome, in_full) => expect outcome == in_full
+    }
+  }
 }
 
 fn Slot.text(self) -> Text? {
@@ -375,9 +413,9 @@ fn Model.toggle_a_mark(edit self, edit rng: random.Rng) {
   }
 }
 
-test "any history of edits and runs, in every language, matches a simple model" (seed: u64) {
-  set_time_limit(180s)
-  var rng = random.new(seed), model = Model {}
+// Both apps match in every language, and have never been synced.
+fn random_model(edit rng: random.Rng) -> Model {
+  var model = Model {}
   for name in [SampleName.pay, :fee, :sent, :pays, :sents] {
     sample = random_value(name, edit rng)
     for language in Language.all {
@@ -385,10 +423,34 @@ test "any history of edits and runs, in every language, matches a simple model" 
     }
   }
 
+  model
+}
+
+fn Model.edit_between_runs(edit self, edit rng: random.Rng) {
+  for _ in 0..12 { @edit_at_random(edit rng) }
+  if rng.below(2) == 0 { @toggle_a_mark(edit rng) }
+  if rng.below(4) == 0 { @listing = Listing.all[rng.below(Listing.all.size)] }
+}
+
+test "any history of edits and runs, in every language, matches a simple model" (seed: u64) {
+  set_time_limit(180s)
+  var rng = random.new(seed)
+  var model = random_model(edit rng)
   for _ in 0..6 {
     model.check_run()
-    for _ in 0..12 { model.edit_at_random(edit rng) }
-    if rng.below(2) == 0 { model.toggle_a_mark(edit rng) }
-    if rng.below(4) == 0 { model.listing = Listing.all[rng.below(Listing.all.size)] }
+    model.edit_between_runs(edit rng)
+  }
+}
+
+test "so does a history in which most runs are for one language" (seed: u64) {
+  set_time_limit(180s)
+  var rng = random.new(seed)
+  var model = random_model(edit rng)
+  for _ in 0..4 {
+    for _ in 0..2 {
+      model.check_run(Language.all.get(rng.below(Language.all.size + 1)))
+    }
+
+    model.edit_between_runs(edit rng)
   }
 }
