@@ -43,8 +43,9 @@
 - New entries go at the end. An XML file keeps its other bytes and its encoding, and a binary property list stays binary.
 - Only the one file in each of Android's folders is read, so a name that pairs.txt adds mustn't be defined in another of its files.
 - pairs.txt refuses an Android name that's one of Java's keywords, which include `_`, or is `true`, `false` or `null`, in that exact case. Words that are only reserved in some places, such as `open` and `record`, are allowed, and so is any of these as an iOS key.
-- A link inside an app's folder can't lead out of that folder, and a file that's a link isn't written. If a link gives two languages one folder, the run stops before it saves anything, whichever language it's for.
+- A link inside an app's folder can't lead out of that folder, and a file that's a link isn't written. If a link gives two languages one folder, the run stops before it saves anything. Every language's folder is checked for these, whichever language the run is for. A file that's a link to another language's file still shows whatever is copied to that one.
 - An interrupted run leaves a note of what it was copying, such as agreed/ha.unfinished.json. If the file that it was copying to has changed since, those pairs are conflicts until both apps match. Their rows in agreed/ have no wording meanwhile.
 - A second run on the same third folder waits for the first, even if they're for different languages.
 - A run for one translation takes the English as it finds it, including English's agreed wording and any note of an interrupted run, so damage to those stops it too. It reads no file of another translation.
 - A language only forgets a pair's agreed wording, or finishes an interrupted run, in a run that includes that language.
+- If `--language` is given twice, only the last value is checked.

@@ -1,7 +1,7 @@
 // string-sync ANDROID_RES IOS_FOLDER SYNC_FOLDER
 //
-// Keeps two phone apps' wording in step. It works out every language's changes before it saves any,
-// so a file that can't be read leaves them all alone.
+// Keeps two phone apps' wording in step, in every language or in just one. It works out all of its
+// changes before it saves any, so a file that can't be read leaves them all alone.
 import cli
 import io
 import system
@@ -19,6 +19,7 @@ data Options {
   xml: Text = "strings.xml",  // the file in each of Android's folders
   // the file in each of iOS's folders; NAMEdict has the plurals
   plist: Text = "Localizable.strings",
+  language: Language?,  // sync only this language
 }
 
 Options is cli.Cli {
@@ -26,10 +27,11 @@ Options is cli.Cli {
   ios as "IOS_FOLDER",
   sync as "SYNC_FOLDER",
   xml as "--xml NAME",
-  plist as "--plist NAME"
+  plist as "--plist NAME",
+  language as "--language CODE"
 }
 
-fn make_plan(project: Project) -> Plan {
+fn make_plan(project: Project, chosen: Language?) -> Plan {
   claim never uses files except [files.read]
   claim before Plan.new(_, languages) {
     languages.size == 4 and every at, loaded in languages {
@@ -51,7 +53,12 @@ fn make_plan(project: Project) -> Plan {
 
   listed = project.read_pairs()
   project.check_folders_differ()
-  Plan.new(listed, Language.all.map(language => project.load(language)))
+  match chosen {
+    none => Plan.new(listed, Language.all.map(language => project.load(language)))
+    some(:english) => Plan.new(listed, [project.load(:english)])
+    some(language) =>
+      Plan.for_translation(listed, project.load(:english).edition, project.load(language))
+  }
 }
 
 fn carry_out(plan: Plan, project: Project) {
@@ -79,8 +86,12 @@ fn carry_out(plan: Plan, project: Project) {
     summary.add(report.summary(language, steps))
   }
 
-  project.save_unpaired(report.unpaired_list(plan.pairs, plan.english.catalogs))
-  io.write_stdout(summary + report.unpaired_summary(plan.pairs, plan.english.catalogs))
+  if plan.changes.any(change => change.before.language is :english) {
+    project.save_unpaired(report.unpaired_list(plan.pairs, plan.english.catalogs))
+    summary.add(report.unpaired_summary(plan.pairs, plan.english.catalogs))
+  }
+
+  io.write_stdout(summary)
 }
 
 fn report_error(exit_code: u8, message: Str) -> u8 {
@@ -88,8 +99,8 @@ fn report_error(exit_code: u8, message: Str) -> u8 {
 }
 
 fn main() -> u8 {
-  // Nothing is saved until the folder is locked and every language has been read and planned.
-  claim before make_plan(_) { io.lock returned _ }
+  // Nothing is saved until the folder is locked and the whole run has been planned.
+  claim before make_plan(_, _) { io.lock returned _ }
   claim before carry_out(plan, _) { last make_plan returned made and identical(made, plan) }
   claim never uses files except [files.read, io.lock, carry_out]
 
@@ -102,7 +113,7 @@ fn main() -> u8 {
   }
 
   _lock = io.lock("{project.sync}/") catch e { return report_error(2, e.unquoted()) }
-  plan = make_plan(project) catch e {
+  plan = make_plan(project, options.language) catch e {
     return match e {
       BadFile(bad) => report_error(2, bad.message)
       io.Error(error) => report_error(2, error.unquoted())

@@ -1082,3 +1082,216 @@ test "two runs at once take turns with plurals too" with scenarios {
     check_concurrent(sync, sync)
   })
 }
+
+fn sync_only(language: Language) -> Text { "{sync} --language {language.code}" }
+
+// Every file that a language has or could have.
+fn files_of(language: Language) -> List<Text?> {
+  code = language.code
+  var paths: List<Text> = [
+    "res/{language.android_folder}/strings.xml",
+    "ios/{code}.lproj/Localizable.strings",
+    "ios/{code}.lproj/Localizable.stringsdict",
+    "sync/agreed/{code}.json",
+    "sync/agreed/{code}.unfinished.json",
+    "sync/conflicts/{code}.txt",
+  ]
+
+  if language is :english { paths.push("sync/unpaired.txt") }
+  paths.map(path => read_file(path))
+}
+
+fn files_except(chosen: Language) -> List<List<Text?>> {
+  Language.all.filter(language => language != chosen).map(files_of)
+}
+
+// Syncs one language, and checks that no other's files change, and that a repeat changes nothing.
+fn run_for(language: Language) -> CommandResult {
+  others = files_except(language)
+  result = run_command(sync_only(language))
+  own = files_of(language)
+  expect run_command(sync_only(language)).exit_code == result.exit_code
+  expect files_of(language) == own and files_except(language) == others
+  result
+}
+
+const to_android = "0 conflicts, 1 copied to Android, 0 copied to iOS"
+const each_way = "0 conflicts, 1 copied to Android, 1 copied to iOS"
+
+fn android_strings_and_tries(strings: [(Str, Str)], one: Text, other: Text) -> Text {
+  lines = strings.map(((name, text)) => "<string name=\"{name}\">{text}</string>")
+  resources(lines + two_forms("tries_left", one, other))
+}
+
+fn write_android_english(send: Str) {
+  strings = [("send_money", send), ("balance", "Balance: %s"), ("widget_title", "Quick pay")]
+  write_file(android_en, android_strings_and_tries(strings, "One try left", "%d tries left"))
+}
+
+test "each language's edits wait for a run that includes it" with scenarios {
+  scenarios.run(main, autostart: false, () => {
+    write_file("sync/pairs.txt", "plural: tries_left = pin.tries\n")
+    write_android_english("Send money")
+    write_file(ios_en, ios_entries([("sendMoney", "Send money"), ("balance", "Balance: %@")]))
+    write_file(dict_en, plist(two_ios_forms("pin.tries", "One try left", "%lld tries left")))
+    aika = [("send_money", "Aika kuɗi")]
+    write_file(android_ha, android_strings_and_tries(aika, "Saura gwaji ɗaya", "Saura gwaji %d"))
+    write_file(ios_ha, ios_entries([("sendMoney", "Aika kuɗi")]))
+    write_file(dict_ha, plist(two_ios_forms("pin.tries", "Saura gwaji ɗaya", "Saura gwaji %lld")))
+    write_file(android_yo, android_entries([("send_money", "Fi owó ránṣẹ́")]))
+    write_file(ios_yo, ios_entries([("sendMoney", "Fi owó ránṣẹ́")]))
+    unpaired = "Unpaired: 1 on Android, 0 on iOS\n"
+    expect run_command(sync) == CommandResult { stdout: summary() + unpaired }
+
+    // Three languages are edited, and Yoruba's edits are a conflict.
+    write_android_english("Send money now")
+    write_file(android_ha, android_strings_and_tries(aika, "Saura dama ɗaya", "Saura dama %d"))
+    write_file(ios_ha, ios_entries([("sendMoney", "Tura kuɗi")]))
+    write_file(android_yo, android_entries([("send_money", "Fi owó ránṣẹ́ báyìí")]))
+    write_file(ios_yo, ios_entries([("sendMoney", "Ṣe ìfiránṣẹ́ owó")]))
+    expect run_for(:hausa) == CommandResult { stdout: "Hausa: {each_way}\n" }
+    tura = [("send_money", "Tura kuɗi")]
+    expect read_file(android_ha)
+      == android_strings_and_tries(tura, "Saura dama ɗaya", "Saura dama %d")
+    expect read_file(dict_ha)
+      == plist(two_ios_forms("pin.tries", "Saura dama ɗaya", "Saura dama %1$lld"))
+    expect run_for(:yoruba) == CommandResult { exit_code: 1, stdout: "Yoruba: {a_conflict}\n" }
+    expect reason(:yoruba, "send_money = sendMoney")
+      == "Both apps changed it. Make them match, or undo one change."
+    expect run_command(sync)
+      == CommandResult { exit_code: 1, stdout: summary(to_ios, yoruba: a_conflict) + unpaired }
+
+    // Neither Yoruba's conflict nor Igbo's damage matters to the other two.
+    write_file(android_ig, "<resources>\n    <string name=\"send_money\">Zipu ego\n")
+    english = [("sendMoney", "Send money now"), ("balance", "Your balance: %@")]
+    write_file(ios_en, ios_entries(english))
+    hausa = [("send_money", "Tura kuɗi"), ("balance", "Ragowar kuɗi: %s")]
+    write_file(android_ha, android_strings_and_tries(hausa, "Saura dama ɗaya", "Saura dama %d"))
+    expect run_for(:english) == CommandResult { stdout: "English: {to_android}\n{unpaired}" }
+    expect run_for(:hausa) == CommandResult { stdout: "Hausa: {to_ios}\n" }
+    expect read_file(ios_ha)
+      == ios_entries([("sendMoney", "Tura kuɗi"), ("balance", "Ragowar kuɗi: %1$@")])
+
+    write_file(ios_en, "<plist version=\"1.0\">\n<dict>\n")
+    result = run_for(:hausa)
+    expect result.exit_code == 2 and result.stdout == "" and result.stderr.contains("en.lproj")
+  })
+}
+
+test "a first run for one language creates only that language's files" with scenarios {
+  scenarios.run(main, autostart: false, () => {
+    chosen = each(Language.all)
+    write_file("sync/pairs.txt", "sent = done\n")
+    for language in Language.all {
+      write_file("res/{language.android_folder}/strings.xml", android_file("Pay", "Sent"))
+      write_file("ios/{language.code}.lproj/Localizable.strings", ios_file("Pay", "Sent"))
+    }
+
+    expect run_for(chosen) == CommandResult { stdout: "{chosen.title}: {no_change}\n" }
+    expect read_file("sync/agreed/{chosen.code}.json") is some(record) and record.contains("payNow")
+    expect read_file("sync/conflicts/{chosen.code}.txt") == "{chosen.title}: 0 conflicts\n"
+    expect (read_file("sync/unpaired.txt") is not none) == (chosen is :english)
+  })
+}
+
+test "--language takes just the four codes, and the last one counts" with scenarios {
+  with_apps(() => {
+    edit_both_apps()
+    before = every_file()
+    stderr = "string-sync: --language has to be one of en, ha, ig, yo (see --help)\n"
+    for value in [" fr", " HA", " hausa", " ha,yo", "=", " ha --language fr"] {
+      expect run_command("{sync} --language{value}") == CommandResult { exit_code: 2, stderr }
+    }
+
+    expect run_command("{sync} --language {each("ha", "fr")} --language yo")
+      == CommandResult { stdout: "Yoruba: {no_change}\n" }
+    expect every_file() == before
+  })
+}
+
+test "damage stops a run for one language only in pairs.txt, English or that language"
+    with scenarios {
+  with_apps(() => {
+    edit_both_apps()
+    damaged = each(Language.all)
+    path = each<Text>(
+      "res/{damaged.android_folder}/strings.xml",
+      "ios/{damaged.code}.lproj/Localizable.strings",
+      "ios/{damaged.code}.lproj/Localizable.stringsdict",
+      "sync/agreed/{damaged.code}.json",
+      "sync/agreed/{damaged.code}.unfinished.json",
+      "sync/pairs.txt",
+    )
+
+    write_file(path, "<<<<<<< HEAD")
+    before = files_of(:hausa)
+    result = run_for(:hausa)
+    if damaged is :english | :hausa or path == "sync/pairs.txt" {
+      expect result.exit_code == 2 and result.stderr.starts_with("string-sync: {path}: ")
+      expect files_of(:hausa) == before
+    } else {
+      expect result == CommandResult { stdout: "Hausa: {each_way}\n" }
+    }
+  })
+}
+
+test "a run for one language doesn't write in a folder that another language shares"
+    with scenarios {
+  with_apps(() => {
+    link("ios/ig.lproj", "ha.lproj")
+    edit_both_apps()
+    result = run_for(each(Language.hausa, Language.igbo))
+    expect result.exit_code == 2 and result.stderr.contains("are the same folder")
+  })
+}
+
+test "a new translation waits for a run that saves its English" with scenarios {
+  with_apps(() => {
+    write_file("sync/pairs.txt", "sent = done\nfee = charge\n")
+    write_file(android_en, android_file("Pay", `Sent to %s</string><string name="fee">Fee`))
+
+    // iOS lacks the English, or has the same. Either way, none is on record.
+    if each(false, true) {
+      write_file(ios_en, ios_file("Pay", "Sent to %@</string><key>charge</key><string>Fee"))
+    }
+
+    write_file(android_ig, android_entries([("fee", "Ụgwọ"), ("pay_now", "Kwụọ")]))
+    stdout = "Igbo: 1 conflict, 0 copied to Android, 1 copied to iOS\n"
+    expect run_for(:igbo) == CommandResult { exit_code: 1, stdout }
+    expect reason(:igbo, "fee = charge") == "It wasn't copied to iOS: {english_first}"
+    expect read_file(ios_ig) is some(file) and not file.contains("charge")
+
+    expect run_for(:english).exit_code == 0
+    expect run_for(:igbo) == CommandResult { stdout: "Igbo: {to_ios}\n" }
+    expect read_file(ios_ig) is some(file) and file.contains("Ụgwọ")
+  })
+}
+
+test "a translation's arguments don't change to those of English that its app has yet to get"
+    with scenarios {
+  with_apps(() => {
+    write_file(android_en, android_entries([("pay_now", "Pay")]))
+    write_file(ios_en, ios_entries([("payNow", "Pay")]))
+    expect run_command(sync) == CommandResult { stdout: summary() }
+
+    write_file(android_en, android_file("Pay", "Sent %d times"))
+    write_file(android_ha, android_file("Biya", "An tura sau %d"))
+    expect run_for(:hausa) == CommandResult { exit_code: 1, stdout: "Hausa: {a_conflict}\n" }
+    expect reason(:hausa, "sent = done")
+      == "It wasn't copied to iOS: that app has no English entry to check its arguments against."
+
+    expect run_command(sync) == CommandResult { stdout: summary(to_ios, hausa: to_ios) }
+    expect read_file(ios_ha) == ios_file("Biya", "An tura sau %1$lld")
+  })
+}
+
+test "English that's waiting to be copied, or is a conflict, holds up no translation"
+    with scenarios {
+  with_apps(() => {
+    write_file(android_en, android_file("Pay now", "Paid %s"))
+    write_file(ios_en, ios_file("Send", "Sent to %@"))
+    write_file(ios_ig, ios_file("Kwụọ", "Ziga %@"))
+    stdout = "Igbo: 0 conflicts, 2 copied to Android, 0 copied to iOS\n"
+    expect run_for(:igbo) == CommandResult { stdout }
+  })
+}
