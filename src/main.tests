@@ -1295,3 +1295,65 @@ test "English that's waiting to be copied, or is a conflict, holds up no transla
     expect run_for(:igbo) == CommandResult { stdout }
   })
 }
+
+test "runs for other languages keep the note of a run that failed halfway" with scenarios {
+  with_apps(() => {
+    edit_both_apps()
+    chmod("ios/ha.lproj", 0o555)
+    expect run_command(each<Text>(sync, sync_only(:hausa))).exit_code == 3
+    chmod("ios/ha.lproj", 0o755)
+    for language in [Language.english, :igbo] { expect run_for(language).exit_code == 0 }
+
+    // Without the note, iOS's return to the old wording would look like no edit.
+    write_file(ios_ha, ios_file("Biya", "An tura wa %@"))
+    stdout = "Hausa: 1 conflict, 0 copied to Android, 1 copied to iOS\n"
+    expect run_for(:hausa) == CommandResult { exit_code: 1, stdout }
+    expect read_file(ios_ha) == ios_file("Biya yanzu", "An tura wa %@")
+  })
+}
+
+test "a run for a translation doesn't finish an interrupted run's English" with scenarios {
+  with_apps(() => {
+    write_file(android_en, android_file("Pay now", "Sent to %s"))
+    write_file(ios_en, ios_file("Pay", "Paid %@"))
+    chmod("ios/en.lproj", 0o555)
+    expect run_command(sync).exit_code == 3
+
+    chmod("ios/en.lproj", 0o755)
+    write_file(android_ig, android_entries([("sent", "Ziga %s")]))
+    expect run_for(:igbo) == CommandResult { exit_code: 1, stdout: "Igbo: {a_conflict}\n" }
+    expect reason(:igbo, "sent = done") == "It wasn't copied to iOS: {english_first}"
+
+    expect run_for(:english) == CommandResult { stdout: "English: {to_ios}\n" }
+    expect run_for(:igbo) == CommandResult { stdout: "Igbo: {to_ios}\n" }
+  })
+}
+
+test "whatever interrupts a run for one language, the others' edits are still waiting"
+    with scenarios {
+  set_time_limit(180s)
+  with_apps(() => {
+    edit_both_apps()
+    write_file(android_en, android_file("Pay now", "Sent to %s"))
+    others = files_except(:hausa)
+    simulate(() => { _ = run_command(sync_only(:hausa)) })
+    expect files_except(:hausa) == others
+    expect run_command(sync_only(:hausa)).exit_code == 0
+
+    power_loss()
+    expect run_command(sync) == CommandResult { stdout: summary(english: to_ios) }
+    expect read_file(android_ha) == android_file("Biya yanzu", "Ga %1$s")
+    expect read_file(ios_ha) == ios_file("Biya yanzu", "Ga %1$@")
+  })
+}
+
+test "a run for one language takes turns with a run for others" with scenarios {
+  set_time_limit(180s)
+  with_apps(() => {
+    // Which of them goes first decides whether the fee's Hausa is added.
+    write_file("sync/pairs.txt", "sent = done\nfee = charge\n")
+    write_file(android_en, android_file("Pay", `Sent to %s</string><string name="fee">Fee`))
+    write_file(android_ha, android_file("Tura", `An tura wa %s</string><string name="fee">Kuɗi`))
+    check_concurrent(sync_only(:hausa), each<Text>(sync_only(:english), sync))
+  })
+}

@@ -2,6 +2,7 @@
 """Runs the built program, $PROGRAM, on large apps, and checks every entry of what it writes."""
 import os
 import plistlib
+import shutil
 import subprocess
 from pathlib import Path
 from xml.etree import ElementTree
@@ -34,8 +35,8 @@ def ios_entries(code, versions):
     return {f"text.{n}": f"{WORDS[code]}'{n}\n%2$lld %1$@ {v}" for n in range(COUNT) if (v := versions[n % 6])}
 
 
-def sync():
-    return subprocess.run([os.environ["PROGRAM"], "res", "ios", "sync"], check=False).returncode
+def sync(*options):
+    return subprocess.run([os.environ["PROGRAM"], "res", "ios", "sync", *options], check=False).returncode
 
 
 def every_file():
@@ -53,6 +54,8 @@ assert sync() == 0
 
 for code in WORDS:
     write_apps(code, ["old", "A", "old", "A", "same", None], ["old", "old", "B", "B", "same", "new"])
+for folder in ["res", "ios", "sync"]:
+    shutil.copytree(folder, Path("by_language", folder))
 assert sync() == 1
 
 for code in WORDS:
@@ -66,3 +69,16 @@ for code in WORDS:
 before = every_file()
 assert sync() == 1
 assert every_file() == before
+
+# One language at a time, the same edits end in the same files. Each run touches only its own.
+os.chdir("by_language")
+for code in WORDS:
+    own = {android_path(code), ios_path(code), Path(f"sync/agreed/{code}.json"), Path(f"sync/conflicts/{code}.txt")}
+    before = every_file()
+    assert sync("--language", code) == 1
+    after = every_file()
+    assert {path for path in before | after if before.get(path) != after.get(path)} == own, code
+    assert sync("--language", code) == 1
+    assert every_file() == after, code
+
+assert all(contents == Path("..", path).read_bytes() for path, (_, contents) in every_file().items())
