@@ -34,9 +34,20 @@ Options is cli.Cli {
 fn make_plan(project: Project, chosen: Language?) -> Plan {
   claim never uses files except [files.read]
   claim before Plan.new(_, languages) {
-    languages.size == 4 and every at, loaded in languages {
+    languages.size == (if chosen is none { 4 } else { 1 }) and every at, loaded in languages {
       Int(loaded.language) == at and (at == 0) == (loaded.language is :english)
     }
+  }
+
+  claim before Plan.for_translation(_, _, loaded) { loaded.language is not :english }
+
+  // A run for one language plans just that one, and loads no other translation.
+  claim if succeeds and chosen is some(language) {
+    result.changes is [change] and change.before.language == language
+  }
+
+  claim before Project.load(_, language) {
+    chosen is none or chosen == language or language is :english
   }
 
   // The plan is made from pairs.txt and the files as they were read, and is returned as it is.
@@ -49,7 +60,23 @@ fn make_plan(project: Project, chosen: Language?) -> Plan {
       }
   }
 
-  claim if succeeds { last Plan.new returned made and identical(made, result) }
+  claim before Plan.for_translation(from_file, english, loaded) {
+    Project.check_folders_differ returned _
+      and last Project.read_pairs returned read_in
+      and identical(read_in, from_file)
+      and (any Project.load(_, _) returned found {
+        found.language is :english and identical(found.edition, english)
+      })
+      and any Project.load(_, _) returned found { identical(found, loaded) }
+  }
+
+  claim if succeeds {
+    if chosen is none | some(:english) {
+      last Plan.new returned made and identical(made, result)
+    } else {
+      last Plan.for_translation returned made and identical(made, result)
+    }
+  }
 
   listed = project.read_pairs()
   project.check_folders_differ()
@@ -78,6 +105,11 @@ fn carry_out(plan: Plan, project: Project) {
     }
   }
 
+  // Nothing is saved for a language that isn't in the plan.
+  claim before Project.save_conflicts(_, language, _) { plan.includes(language) }
+  claim before Project.save_unpaired(_, _) { plan.includes(:english) }
+  claim never uses files except [Project.save, Project.save_conflicts, Project.save_unpaired]
+
   var summary = ""
   for change in plan.changes {
     (language, steps) = (change.before.language, change.synced.steps[..])
@@ -86,7 +118,7 @@ fn carry_out(plan: Plan, project: Project) {
     summary.add(report.summary(language, steps))
   }
 
-  if plan.changes.any(change => change.before.language is :english) {
+  if plan.includes(:english) {
     project.save_unpaired(report.unpaired_list(plan.pairs, plan.english.catalogs))
     summary.add(report.unpaired_summary(plan.pairs, plan.english.catalogs))
   }
@@ -103,6 +135,13 @@ fn main() -> u8 {
   claim before make_plan(_, _) { io.lock returned _ }
   claim before carry_out(plan, _) { last make_plan returned made and identical(made, plan) }
   claim never uses files except [files.read, io.lock, carry_out]
+
+  // With --language, no other language is saved.
+  claim before carry_out(plan, _) {
+    last cli.read<Options> returned given and every change in plan.changes {
+      given.language is none or given.language == change.before.language
+    }
+  }
 
   options = cli.read<Options>("string-sync") catch e { return cli.report(e) }
   project = Project {

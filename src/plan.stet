@@ -2,6 +2,7 @@
 import glue
 import ./catalog
 import ./edition { Edition, Synced, the_same_pairs_are_chosen }
+import ./language { Language }
 import ./name { Name, Pair }
 import ./pairs { Pairs }
 import ./platform { Both, Platform }
@@ -97,9 +98,44 @@ pub fn Plan.new(listed: Pairs, take languages: List<Loaded>) -> Plan {
 // Syncs one translation alone. This run saves no English, so it goes by the English as it was read.
 // With what a sync would make of that, an app could get a translation of a message that it lacks.
 pub fn Plan.for_translation(listed: Pairs, take english: Edition, take loaded: Loaded) -> Plan {
+  // It has the pairs and the rules of a full run, and leaves the English as it is.
+  claim if succeeds {
+    (old english).chooses(listed, result.pairs)
+      and identical(result.english, old english)
+      and result.changes is [change]
+      and identical(change.before, old loaded)
+      and change.is_sync((old english).translated_pairs(result.pairs), old english)
+  }
+
+  // No translation is added unless its English is on record, and a marked entry's are left out.
+  claim if succeeds {
+    result.changes[0].adds_only_translations_of(old english) and every pair in result.pairs.list {
+      if (old english).catalogs.android.marked_names.has(pair.on(:android)) {
+        result.changes[0].leaves_out(pair)
+      }
+    }
+  }
+
+  // A second run straight after this one has the same English, and changes nothing.
+  spec chosen = (old english).translated_pairs((old english).chosen_pairs(listed))
+  claim if succeeds {
+    result.changes[0].synced.after.is_settled(chosen, old english)
+  }
+
+  claim if (old loaded).edition.is_settled(chosen, old english) {
+    succeeds and result.changes[0].synced.changes_nothing_in((old loaded).edition)
+  }
+
   pairs = english.chosen_pairs(listed)
   change = change_of(loaded, english.translated_pairs(pairs), english)
+  proof a_translation_does_no_harm(change, pairs, english)
   Plan { pairs, english, changes: [change] }
+}
+
+pub fn Plan.includes(self, language: Language) -> Bool {
+  claim result == any change in @changes { change.before.language == language }
+
+  @changes.any(change => change.before.language == language)
 }
 
 // Whether no language has anything to sync, with the pairs that a run would choose.

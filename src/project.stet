@@ -183,6 +183,9 @@ pub fn Project.save(self, before: Loaded, synced: Synced) {
     noted.copies.size >= before.unfinished.copies.size or Project.save_agreed returned _
   }
 
+  // No other language's note is touched.
+  claim before Project.save_unfinished(_, language, _) { language == before.language }
+
   // A run that finishes leaves no note.
   claim if succeeds {
     (before.unfinished.copies.is_empty() and Project.save_unfinished never called)

@@ -36,3 +36,24 @@ pub proof fn the_same_pairs_are_chosen(
     are_chosen_again(listed, first, second, was, now)
   }
 }
+
+// A run for one translation goes by `english`, and a full run by what `synced` makes of it. The
+// first copies nothing that the second wouldn't, and copies just the same pairs among those whose
+// English is on record.
+pub proof fn a_translation_is_copied_as_in_a_full_run(
+  translation: Edition,
+  pair: Pair,
+  to: Platform,
+  english: Edition,
+  pairs: Pairs,
+  synced: Synced,
+) {
+  require synced.obeys_rules(english, pairs, none) and pairs.list.has(pair)
+
+  spec is_copied_alone = translation.standing(pair, english).has_edit_for(to)
+  spec is_copied_in_full = translation.standing(pair, synced.after).has_edit_for(to)
+  claim if is_copied_alone { is_copied_in_full }
+  claim if english.agreed.wordings.get(pair) is some(:wording(_)) {
+    is_copied_alone == is_copied_in_full
+  }
+}
