@@ -37,6 +37,21 @@ It exits with 0 if there are no conflicts, and 1 if there are some. 2 means that
 
 After a run that failed or was killed, run it again before you edit anything, and it finishes the job. If you edit first, nothing is lost, but an entry that it was copying may become a conflict.
 
+## One language at a time
+`--language CODE` syncs just `en`, `ha`, `ig` or `yo`. On a fresh copy of the demo,
+
+    tmp/main tmp/demo/res tmp/demo/ios tmp/demo/sync --language ha
+
+prints only
+
+    Hausa: 1 conflict, 0 copied to Android, 0 copied to iOS
+
+It saves that language's files, agreed wording and conflict list, and only its conflicts give exit 1. The other languages' files are left alone, and their edits wait for a later run. unpaired.txt and the `Unpaired:` line belong to English.
+
+The pairs still come from pairs.txt and the English files, so damage there stops any run. A damaged file of a translation that wasn't chosen doesn't.
+
+**Sync a new message's English first,** with `--language en` or a full run. A run for a translation doesn't sync the English, so until then it lists a translation that one app lacks as a conflict, even if both apps' English matches. It does the same with a change of arguments in an app that has no English entry yet. So `--language yo` on a fresh copy of the demo lists the entry that a full run copies. Once the English is on record, a translation gets all the copies of a full run, even while an edit to that English is waiting.
+
 ## Pairs
 Names that differ only in case and in `_ . -` or spaces, such as `send_money` and `sendMoney`, pair by themselves. List the others in pairs.txt:
 
@@ -137,8 +152,12 @@ Proved for every language in a run, where a pair that's marked `translatable="fa
 - The agreed wording becomes what both apps now share. A conflict keeps its old one, and a pair that both apps removed or that's no longer a pair has none. The file that records it reads back the same.
 - The pairs are the listed ones, the look-alikes that were synced before, and the new look-alikes that aren't in doubt.
 - Given the entries and agreed wording that a run left, a second run chooses the same pairs, copies nothing, and writes neither an app's file nor the agreed wording.
-- Nothing is saved until every language has been read and worked out. Then each changed file is saved as planned, and a language's agreed wording comes last, and only if its apps' files were saved.
+- Nothing is saved until every language in the run has been read and worked out. Then each changed file is saved as planned, and a language's agreed wording comes last, and only if its apps' files were saved.
 - A copy is noted before it's made, and the note is kept until the agreed wording is saved. A run that finds a note copies nothing for a noted pair whose file it takes to have changed, and trusts the rest of the agreed wording. Writing and reading the note, and telling whether a file has changed, are only tested.
+
+Proved for a run with `--language`:
+- It keeps all of the rules above, and saves no other language's entries, agreed wording or conflict list. Only a run for English saves unpaired.txt. Which file belongs to which language is only tested.
+- A translation gets no copy that a full run wouldn't give it. Among the pairs whose English is already on record, just the same ones are copied. That their placeholders are spelled the same is only tested.
 
 Proved for a message:
 - Converted there and back, it has the same characters, tone marks included, and the same placeholders in the same places, with the same positions. Only a placeholder's spelling and Android's escapes and quoting can differ.
@@ -161,6 +180,6 @@ The rest is only tested:
 - Reading pairs.txt and refusing its bad names, which folder each file is in, which file holds each entry, that no two languages share one, the lists and the exit code, and that a second run leaves the lists as they are.
 - Surviving a crash, a power cut or two runs at once, and keeping the edits that follow a crash.
 
-src/plan.tests also compares whole runs with a simple model. Android's and Apple's own tools weren't used, so nothing shows that the stated rules are just theirs.
+src/plan.tests also compares runs with a simple model, both full ones and those for one language. Android's and Apple's own tools weren't used, so nothing shows that the stated rules are just theirs.
 
 If someone saves a file during a run, the run stops and doesn't replace it, unless the save comes in the instant between the last check and the replacement.
