@@ -137,32 +137,39 @@ A paired plural can't be synced, and is a conflict, if in either app:
 - on iOS, it isn't a single plural rule for an integer, whose whole format is `%#@name@` or `%1$#@name@`. So `You have %#@cards@` can't be synced
 
 ## What's proved, and what's tested
-The proofs are about runs that finish. They start from the entries that Python read, and take two texts to be the same wording if `Message.wording` says so. An entry is a string or a plural.
+An entry is a string or a plural. The proofs are about runs that finish, and they start from the entries as the command understood them. Reading the files is only tested: that no entry or letter is missed, and that markup, notes, repeated names and `translatable="false"` are noticed. So is telling whether two texts are the same wording.
 
-Proved for every language in a run, where a pair that's marked `translatable="false"` is a pair in English alone:
+Proved for every language in a run:
 - An entry whose wording isn't the last agreed wording is never replaced, so two different edits are never overwritten.
 - No entry is removed, none outside a pair is changed, and none has two partners.
-- An edit to one side is copied to the other if both entries can be read and the other is unchanged, unless that one has notes inside it, the arguments don't fit, a further form would lose an argument, its file can't hold a character, or it's a new translation that's waiting for its English.
+- New wording in one app is copied to the other, if that app's entry is unchanged. A removal isn't copied. Nor is new wording if:
+  - either entry can't be synced, or the one to be replaced has notes inside it
+  - the arguments don't fit, or a further form would lose one
+  - the file can't hold one of its characters (which ones a file can hold is only tested)
+  - it's a new translation that's waiting for its English
 - A translation is only added to a pair whose English has agreed wording, as the run leaves it.
-- A marked entry keeps its mark. In the other languages its pair's entries aren't added, changed or reported as conflicts, and have no agreed wording. Reading the mark from the file is only tested.
-- Every pair ends with the same wording in both apps, or else is a conflict, and never both.
-- A copy has the other app's very characters and placeholders. It takes the same arguments as the entry that it replaces, or as that app's English entry as the run leaves it, or else is a new English entry. A new English entry on iOS skips no argument, apart from a plural's count.
+- An English entry that Android marks `translatable="false"` keeps its mark, and its pair is a pair in English alone. Its translations aren't added, changed or reported as conflicts, and have no agreed wording.
+- A pair is a conflict just when the apps end with different wording, or one of its entries can't be synced.
+- A copy has just the other app's characters and placeholders.
+- A copy takes the same arguments as the entry that it replaces, or as that app's English has after the run. Only a new English entry can bring its own, and on iOS it skips none but a plural's count.
 - A plural is copied whole: it gets just the other app's `one` and `other`, so no app ends with a mixture of the two apps' wording.
-- A copy keeps a plural's further forms, and on iOS its format, variable name and size. It takes away no argument that a further form uses. A new plural has no further form.
+- A copy keeps a plural's further forms, and on iOS its format, variable name and size. It takes away no argument that a further form was found to use. Finding those is only tested. A new plural has no further form.
 - The agreed wording becomes what both apps now share. A conflict keeps its old one, and a pair that both apps removed or that's no longer a pair has none. The file that records it reads back the same.
 - The pairs are the listed ones, the look-alikes that were synced before, and the new look-alikes that aren't in doubt.
 - Given the entries and agreed wording that a run left, a second run chooses the same pairs, copies nothing, and writes neither an app's file nor the agreed wording.
 - Nothing is saved until every language in the run has been read and worked out. Then each changed file is saved as planned, and a language's agreed wording comes last, and only if its apps' files were saved.
-- A copy is noted before it's made, and the note is kept until the agreed wording is saved. A run that finds a note copies nothing for a noted pair whose file it takes to have changed, and trusts the rest of the agreed wording. Writing and reading the note, and telling whether a file has changed, are only tested.
+- A run logs each copy before making it, and keeps the log until the agreed wording is saved. After an interruption, the next run copies nothing for a logged pair if the file that it was copying to has changed, and treats the other pairs as usual. Writing and reading the log, and telling whether a file has changed, are only tested.
 
 Proved for a run with `--language`:
-- It keeps all of the rules above, and saves no other language's entries, agreed wording or conflict list. Only a run for English saves unpaired.txt. Which file belongs to which language is only tested.
+- It keeps all of the rules above, and saves no other language's entries, agreed wording or conflict list. Only a run for English saves unpaired.txt.
 - A translation gets no copy that a full run wouldn't give it. Among the pairs whose English is already on record, just the same ones are copied. That their placeholders are spelled the same is only tested.
 
 Proved for a message:
 - Converted there and back, it has the same characters, tone marks included, and the same placeholders in the same places, with the same positions. Only a placeholder's spelling and Android's escapes and quoting can differ.
-- The reader drops and misreads nothing in a text that it accepts. Both of these are judged by a separate statement of the platforms' rules, in src/meaning.stet and `shown` in src/escapes.stet. It can't tell a placeholder from text that looks like one.
-- Whatever that statement says, an iOS text comes back with the same non-ASCII characters in the same order, and one with no `%` comes back exactly.
+- Nothing is dropped or misread in a text that's accepted.
+- An iOS text comes back with the same non-ASCII characters in the same order, and one with no `%` comes back exactly.
+
+The first two go by the platforms' rules as they're stated in src/meaning.stet and src/escapes.stet. Those rules can take ordinary text for a placeholder, so `50 %discount`, or a link that ends in `=%2f`, can still be garbled.
 
 Proved for a plural that's accepted when it's read:
 - It has its language's forms, with the entry's texts, and every other form is kept as a further one.
@@ -173,11 +180,14 @@ Two things are checked on every call, before anything is saved, and the proofs a
 - Each file that Python edits is read back. It has to hold the intended changes, with all of a plural's forms, and the same other entries, with the same ones marked as not translatable, and a property list has to stay binary or XML.
 
 The rest is only tested:
-- That Python reads every letter of a file, and keeps its comments and layout.
+- That an edit keeps the rest of a file: its comments, layout and string arrays, and the markup and notes in other entries.
 - That valid messages are accepted, that unsafe ones and links or percentages that look like placeholders are refused, and that the two checks above pass.
-- Which texts are the same wording, that a plural's wording is that of both its forms, and that an app keeps its own size of integer or comma in a placeholder.
-- That valid plurals are accepted, and that one is refused for a lone `%`, a repeated form or an iOS format that isn't a single rule. So are which forms each language uses, a new iOS plural's layout and size, and finding the notes inside a plural.
-- Reading pairs.txt and refusing its bad names, which folder each file is in, which file holds each entry, that no two languages share one, the lists and the exit code, and that a second run leaves the lists as they are.
+- That a plural's wording is that of both its forms, and that an app keeps its own size of integer or comma in a placeholder.
+- That valid plurals are accepted, and that one is refused for a lone `%`, a repeated form or an iOS format that isn't a single rule.
+- Which forms each language uses, and a new iOS plural's layout and size.
+- Reading pairs.txt, and refusing its bad names.
+- Which file belongs to which language and holds which entry, and refusing a folder that two languages share.
+- The lists and the exit code, and that a second run leaves the lists as they are.
 - Surviving a crash, a power cut or two runs at once, and keeping the edits that follow a crash.
 
 src/plan.tests also compares runs with a simple model, both full ones and those for one language. Android's and Apple's own tools weren't used, so nothing shows that the stated rules are just theirs.
