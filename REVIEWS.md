@@ -37,3 +37,38 @@ Each of these was seen. They follow README.md or NOTES.md, but could hurt.
   - `50 %discount` is garbled with exit 0. So is a link whose escape touches no word: `https://pay.ng/signin?next=%2f` reaches iOS as `…?next=%1$2f`, replacing a link that worked.
   - A copy to `%1$lld of %1$d` makes both `%1$d`, which would cut a large amount short.
   - A save between the last check and the replacement is lost, with exit 0.
+
+## 2027-01-07, a second look, at 6f4db69
+Three more small bugs. The first can lose an edit, but only after a save during a run. The code is as it was for the review above, so its findings are still open, and aren't repeated. Nothing was compared with Android's or Apple's own tools.
+
+### What was tried, on the built program
+- 3,000 runs with a few random bytes, tags or lines changed in one app's file, XML or binary. None panicked, none saved anything on exit 2, and repeating the others changed nothing.
+- 200 git merges of two branches that edit or remove different entries. In the 120 that git merged by itself, every edit reached both apps.
+- 150 runs that were sent a signal at a random moment, and 60 rounds of two simultaneous runs whose third folders differ but whose property list is the same. Running again always finished the job.
+- Folders that are nested, shared, linked or oddly named, options in any order, an empty environment, few file descriptors, a full output, damaged records, and unpaired.txt used as pairs.txt. Killing Python's process gives a panic and exit 101, with nothing saved.
+- 40,000 conflicts, unpaired names, look-alikes, repeats or binary entries, and texts of 1 MB or more, each in under 3 s. One 3 MB comment in a property list took 15 s.
+
+### Bugs
+1. **A file in agreed/ that's saved during a run is replaced, and a later edit can then be lost.**
+   - Input: Yoruba's `a` is agreed as `Old`, and a Yoruba plural is waiting to be copied to iOS. Pause a full run while it's saving English. As a `git pull` would, change `a` to `New` in Yoruba's strings.xml, Localizable.strings and agreed/yo.json. Let the run go on a second later.
+   - Right answer: the run stops, and keeps agreed/yo.json. README.md says "If someone saves a file during a run, the run stops and doesn't replace it", except in the instant after its last check.
+   - What it did: it exited 0, and put `Old` back in agreed/yo.json. iOS was then edited back to `Old`, and the next run overwrote that edit with `New`, again with exit 0.
+2. **Some links are garbled although their escape touches a word.**
+   - Input: both apps have `See https://pay.ng/m%fcnchen`, and are synced. Change `See` to `Visit` on Android.
+   - Right answer: a conflict. NOTES.md says that a percent sign with no number is one if it looks "like a link's escape that touches" a word. The accepted limit above is for an escape that touches none.
+   - What it did: exit 0, and iOS's link became `https://pay.ng/m%1$fcnchen`. In new messages, `gro%dfe` became `gro%1$lldfe`, and `a%09f` became `a%1$09f`. Such links are rare, and `%dft` could be a real placeholder, so the owner may prefer to narrow the rule.
+3. **A new translation is refused for having "no English entry" when it has one.**
+   - Input: both apps have `send` as `Send`, and are synced. Change Android's English to `<b>Send</b>`, and add the Hausa `Aika` on iOS.
+   - Right answer: the Hausa is copied, since NOTES.md says "English that agreed earlier holds nothing up, even if it's now a conflict". If it's meant to wait, the list has to give the true reason.
+   - What it did: it copied nothing, and conflicts/ha.txt says "that app has no English entry to check its arguments against". English of `Send %x` or `@string/go` gives the same.
+
+### For the owner to decide
+Each of these was seen. None breaks a stated rule, but they could hurt.
+- **Should going back to earlier wording be copied without a warning?** A file that's out of date looks like an edit. One branch syncs `Fee 10` to `Fee 20`, and another edits a different key in a binary property list. Git can't merge that file, and leaves the second branch's in place, with no markers. A run then puts Android back to `Fee 10`, and exits 0. Saving an old copy of an XML file does the same.
+- **Should a translation that doesn't fit its English be listed?** If the English goes from `%1$d` to `%1$s` in both apps and the Hausa doesn't, the run exits 0, and goes on copying Hausa with `%1$d`. Likewise `Kashi 5% kudi` replaces `Kudi` on Android, where the English is `Fee %1$s`. Android would probably crash on formatting either.
+- **Should a new pair add an iOS key while the intended one is unpaired?** With pairs.txt cut short at `a = pay.se`, the run adds `pay.se` beside `pay.send`, and exits 0. So does a no-break space after the key, `a == k`, or a file whose lines end in CR alone. No later run removes the key.
+- **Should one entry or letter that can't be written stop every language?** Both of these exit 2 on every run, and the message names neither the file nor the entry:
+  - a copy of `₦` to a file that declares `encoding='utf8'`, as ElementTree can write it. The message says "not well-formed", of a file that synced until then.
+  - a copy to a `<string>` that's defined inside an XML entity.
+- **Should other ways to mark an entry count?** With `translatable="False"`, or the mark on `<resources>`, Android still gets new translations.
+- **Should the lists' places be checked before anything is saved?** If conflicts/ is a link that leads out of the third folder, every run saves English and exits 3, and the translations are never synced. NOTES.md only rules out such links in an app's folder.
