@@ -1357,3 +1357,23 @@ test "a run for one language takes turns with a run for others" with scenarios {
     check_concurrent(sync_only(:hausa), each<Text>(sync_only(:english), sync))
   })
 }
+
+test "a run with another --plist doesn't take its wording for an edit" with scenarios {
+  scenarios.run(main, autostart: false, () => {
+    write_file("sync/pairs.txt", "")
+    write_file(android_en, android_entries([("title", "Send"), ("fee", "Fee")]))
+    write_file(ios_en, ios_entries([("title", "Send"), ("fee", "Fee")]))
+    write_file("ios/en.lproj/Widget.strings", ios_entries([("title", "Balance")]))
+    expect run_command(sync) == CommandResult { stdout: summary() }
+
+    result = run_command("{sync} --plist Widget.strings")
+    expect read_file(android_en) == android_entries([("title", "Send"), ("fee", "Fee")])
+    expect result.exit_code == 2 and result.stdout == "" and result.stderr.contains("--plist")
+
+    // Both pairs still have their agreed wording, and the defaults can be spelled out.
+    write_file(android_en, android_entries([("title", "Send money"), ("fee", "Charge")]))
+    stdout = summary(english: "0 conflicts, 0 copied to Android, 2 copied to iOS")
+    expect run_command("{sync} --xml strings.xml --plist Localizable.strings")
+      == CommandResult { stdout }
+  })
+}
