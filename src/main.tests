@@ -1377,3 +1377,96 @@ test "a run with another --plist doesn't take its wording for an edit" with scen
       == CommandResult { stdout }
   })
 }
+
+// The files that a run is for. A name that's none is left to its default.
+data Chosen { xml: Text?, plist: Text?, language: Language? }
+
+fn Chosen.command(self) -> Text {
+  var command: Text = sync
+  if @xml is some(name) { command.add(" --xml {name}") }
+  if @plist is some(name) { command.add(" --plist {name}") }
+  if @language is some(language) { command.add(" --language {language.code}") }
+  command
+}
+
+fn Chosen.names(self) -> (Text, Text) {
+  (@xml else "strings.xml", @plist else "Localizable.strings")
+}
+
+// Gives each app a second file, where `title` is another message. Hausa has a copy waiting.
+fn write_two_sets_of_files() {
+  write_file("sync/pairs.txt", "")
+  for (xml_name, plist_name, title) in [
+    ("strings.xml", "Localizable.strings", "Send"),
+    ("widget.xml", "Widget.strings", "Balance"),
+  ] {
+    write_file("res/values/{xml_name}", android_entries([("title", title)]))
+    write_file("ios/en.lproj/{plist_name}", ios_entries([("title", title)]))
+    write_file("res/values-ha/{xml_name}", android_entries([("title", "{title} a Hausa")]))
+  }
+}
+
+fn both_sets_of_files() -> List<Text?> {
+  Language.all.flat_map(language => {
+    files_of(language) + [
+      read_file("res/{language.android_folder}/widget.xml"),
+      read_file("ios/{language.code}.lproj/Widget.strings"),
+    ]
+  })
+}
+
+test "whatever its language, a run goes ahead just if it names the files of the first"
+    with scenarios {
+  set_time_limit(180s)
+  scenarios.run(main, autostart: false, () => {
+    write_two_sets_of_files()
+    first = Chosen {
+      xml: each(none, some("widget.xml")),
+      plist: each(none, some("Widget.strings")),
+      language: each(none, some(Language.english), some(Language.igbo)),
+    }
+
+    expect run_command(first.command()).exit_code is 0 | 1
+    for xml_name in [none, some("strings.xml"), some("widget.xml"), some("missing.xml")] {
+      for plist_name in [none, some("Localizable.strings"), some("Widget.strings")] {
+        for language in [some(Language.hausa), some(Language.english), none] {
+          later = Chosen { xml: xml_name, plist: plist_name, language }
+          before = both_sets_of_files()
+          result = run_command(later.command())
+          expect result.stderr.contains("--xml") == (later.names().0 != first.names().0)
+          expect result.stderr.contains("--plist") == (later.names().1 != first.names().1)
+          if later.names() == first.names() {
+            expect result.exit_code is 0 | 1
+          } else {
+            expect result.exit_code == 2 and result.stdout == "" and both_sets_of_files() == before
+          }
+        }
+      }
+    }
+  })
+}
+
+test "whatever interrupts a first run, nothing that it saved is used for other files"
+    with scenarios {
+  set_time_limit(180s)
+  scenarios.run(main, autostart: false, () => {
+    write_two_sets_of_files()
+    before = both_sets_of_files()
+    simulate(() => { _ = run_command(sync) })
+    power_loss()
+    if both_sets_of_files() != before {
+      expect run_command("{sync} --plist Widget.strings").exit_code == 2
+    }
+
+    expect run_command(sync).exit_code == 0
+  })
+}
+
+test "of two first runs at once for different files, just one goes ahead" with scenarios {
+  set_time_limit(180s)
+  scenarios.run(main, autostart: false, () => {
+    write_two_sets_of_files()
+    check_concurrent(sync, "{sync} --xml widget.xml --plist Widget.strings")
+    expect (read_file(ios_ha) is none) != (read_file("ios/ha.lproj/Widget.strings") is none)
+  })
+}
