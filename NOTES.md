@@ -14,7 +14,8 @@
 8. No translation is added to a pair whose English has no agreed wording, or is marked as not translatable.
 9. A plural is copied whole or not at all, so no app gets a mixture of the two apps' wording.
 10. A sync never changes a plural's further forms, or takes away an argument that one of them uses. On iOS it keeps the entry's format, variable name and integer size.
-11. A run for one language changes, creates and removes no file of another, in the apps or in the third folder. unpaired.txt is English's.
+11. A run for one language changes, creates and removes no file of another, in the apps or in the third folder. unpaired.txt is English's, and agreed/files.json is no language's.
+12. An entry is only replaced if it still has the wording last agreed for those same files.
 
 ## Other rules
 - With no agreed wording, as on a first run, two entries that differ are a conflict. A pair that's removed or given a new partner loses its agreed wording.
@@ -48,4 +49,5 @@
 - A second run on the same third folder waits for the first, even if they're for different languages.
 - A run for one translation takes the English as it finds it, including English's agreed wording and any note of an interrupted run, so damage to those stops it too. It reads no file of another translation.
 - A language only forgets a pair's agreed wording, or finishes an interrupted run, in a run that includes that language.
+- A sync folder takes its `--xml` and `--plist` names just before a run's first save, so a run that exits 3 may have set them. They're compared exactly, and a damaged agreed/files.json stops any run.
 - If `--language` is given twice, only the last value is checked.

@@ -31,11 +31,18 @@ To settle a conflict, edit either app so that the two match, and run it again. T
 |-|-|
 | First | strings.xml in values, values-ha, values-ig and values-yo. `--xml NAME` chooses another file |
 | Second | Localizable.strings in en.lproj, ha.lproj, ig.lproj and yo.lproj. `--plist NAME` chooses another file. It has to be an XML or binary property list, and not `"key" = "value";` lines. Plurals are in a second one, whose name adds `dict`, as in Localizable.stringsdict. That may be missing |
-| Third | Your pairs.txt, which may be empty. The command writes agreed/, conflicts/ and unpaired.txt here. Commit agreed/ along with the apps' files, and use a separate folder for each `--xml` and `--plist` |
+| Third | Your pairs.txt, which may be empty. The command writes agreed/, conflicts/ and unpaired.txt here. Commit agreed/ along with the apps' files |
 
 It exits with 0 if there are no conflicts, and 1 if there are some. 2 means that it couldn't start, or couldn't read or edit a file, and has saved nothing. 3 means that a write failed.
 
 After a run that failed or was killed, run it again before you edit anything, and it finishes the job. If you edit first, nothing is lost, but an entry that it was copying may become a conflict.
+
+## Other files, and renaming one
+A sync folder is for one `--xml` and one `--plist`, and keeps their names in agreed/files.json. A run with other names exits 2 and saves nothing, whatever its language, so give other files a folder of their own. A folder that has no files.json yet keeps its agreed wording, and takes the names of its next run.
+
+If you really rename a file, rename it in every language, along with any .stringsdict. Then put the new name in agreed/files.json, and run with that name. The agreed wording carries on.
+
+Only the names are kept, so the command can't tell if you give it another app's first or second folder.
 
 ## One language at a time
 `--language CODE` syncs just `en`, `ha`, `ig` or `yo`. On a fresh copy of the demo,
@@ -157,6 +164,7 @@ Proved for every language in a run:
 - The agreed wording becomes what both apps now share. A conflict keeps its old one, and a pair that both apps removed or that's no longer a pair has none. The file that records it reads back the same.
 - The pairs are the listed ones, the look-alikes that were synced before, and the new look-alikes that aren't in doubt.
 - Given the entries and agreed wording that a run left, a second run chooses the same pairs, copies nothing, and writes neither an app's file nor the agreed wording.
+- No agreed wording is read if the sync folder has other `--xml` or `--plist` names on record, and no wording is saved until the run's names have been put there. Writing and reading those names are only tested.
 - Nothing is saved until every language in the run has been read and worked out. Then each changed file is saved as planned, and a language's agreed wording comes last, and only if its apps' files were saved.
 - A run logs each copy before making it, and keeps the log until the agreed wording is saved. After an interruption, the next run copies nothing for a logged pair if the file that it was copying to has changed, and treats the other pairs as usual. Writing and reading the log, and telling whether a file has changed, are only tested.
 

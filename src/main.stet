@@ -5,9 +5,9 @@
 import cli
 import io
 import system
+import ./file_names { FileNames }
 import ./language { Language }
 import ./plan { Plan }
-import ./platform { Both }
 import ./project { BadFile, Project }
 import ./report
 
@@ -50,6 +50,9 @@ fn make_plan(project: Project, chosen: Language?) -> Plan {
     chosen is none or chosen == language or language is :english
   }
 
+  // No agreed wording is read unless it's for these files.
+  claim before Project.load(_, _) { Project.check_file_names returned _ }
+
   // The plan is made from pairs.txt and the files as they were read, and is returned as it is.
   claim before Plan.new(from_file, languages) {
     Project.check_folders_differ returned _
@@ -78,6 +81,7 @@ fn make_plan(project: Project, chosen: Language?) -> Plan {
     }
   }
 
+  project.check_file_names()
   listed = project.read_pairs()
   project.check_folders_differ()
   match chosen {
@@ -105,11 +109,20 @@ fn carry_out(plan: Plan, project: Project) {
     }
   }
 
+  // No wording is saved until the folder says which files it's for.
+  claim before Project.save(_, _, _) { Project.save_file_names returned _ }
+
   // Nothing is saved for a language that isn't in the plan.
   claim before Project.save_conflicts(_, language, _) { plan.includes(language) }
   claim before Project.save_unpaired(_, _) { plan.includes(:english) }
-  claim never uses files except [Project.save, Project.save_conflicts, Project.save_unpaired]
+  claim never uses files except [
+    Project.save_file_names,
+    Project.save,
+    Project.save_conflicts,
+    Project.save_unpaired,
+  ]
 
+  project.save_file_names()
   var summary = ""
   for change in plan.changes {
     (language, steps) = (change.before.language, change.synced.steps[..])
@@ -148,7 +161,7 @@ fn main() -> u8 {
     android: options.android.path(),
     ios: options.ios.path(),
     sync: options.sync.path(),
-    file_names: Both { android: options.xml, ios: options.plist },
+    file_names: FileNames { xml: options.xml, plist: options.plist },
   }
 
   _lock = io.lock("{project.sync}/") catch e { return report_error(2, e.unquoted()) }

@@ -11,7 +11,7 @@ import ./catalog
 import ./formats { Entry, Formats, PluralEntry }
 import ./language { Language }
 import ./name { EntryKind }
-import ./platform { Platform }
+import ./platform { Both, Platform }
 import ./samples { android_plural, ios_plural, plist, resources }
 
 const sync = "res ios sync"
@@ -23,6 +23,7 @@ const android_ig = "res/values-ig/strings.xml"
 const ios_ig = "ios/ig.lproj/Localizable.strings"
 const android_yo = "res/values-yo/strings.xml"
 const ios_yo = "ios/yo.lproj/Localizable.strings"
+const names_file = "sync/agreed/files.json"
 
 fn android_file(pay: Str, sent: Str) -> Text {
   resources([
@@ -289,6 +290,7 @@ test "a file that can't be read stops the run before anything is saved" with sce
       android_yo,
       "sync/agreed/ha.json",
       "sync/agreed/ha.unfinished.json",
+      names_file,
       "sync/pairs.txt",
     )
     write_file(path, "<<<<<<< HEAD")
@@ -709,7 +711,7 @@ fn every_file() -> List<Text?> {
     files.push(read_file("sync/{name}"))
   }
 
-  files + [read_file("sync/unpaired.txt")]
+  files + [read_file("sync/unpaired.txt"), read_file(names_file)]
 }
 
 test "after any edits, a second run changes nothing" (rounds: [[Rewrite; 3]; 2]) with scenarios {
@@ -1468,5 +1470,35 @@ test "of two first runs at once for different files, just one goes ahead" with s
     write_two_sets_of_files()
     check_concurrent(sync, "{sync} --xml widget.xml --plist Widget.strings")
     expect (read_file(ios_ha) is none) != (read_file("ios/ha.lproj/Widget.strings") is none)
+  })
+}
+
+test "a folder from before names were kept keeps its wording, and takes its next run's names"
+    with scenarios {
+  with_apps(() => {
+    remove_file(names_file)
+    edit_both_apps()
+
+    // A run that can't start saves nothing, so it doesn't count.
+    expect run_command("{sync} --xml missing.xml").exit_code == 2 and read_file(names_file) is none
+    expect run_for(:hausa) == CommandResult { stdout: "Hausa: {each_way}\n" }
+    why = "sync was synced with --xml strings.xml, and not --xml missing.xml"
+    advice = "Use another sync folder, or if a file was renamed, put its new name in {names_file}"
+    expect run_command("{sync} --xml missing.xml")
+      == CommandResult { exit_code: 2, stderr: "string-sync: {why}. {advice}\n" }
+  })
+}
+
+test "a file that's really renamed keeps its agreed wording, once its new name is on record"
+    with scenarios {
+  with_apps(() => {
+    for path in [android_en, android_ha] { remove_file(path) }
+    write_file("res/values/pay.xml", android_file("Pay now", "Sent to %s"))
+    write_file("res/values-ha/pay.xml", android_file("Biya", "An tura wa %s"))
+    expect run_command("{sync} --xml pay.xml").exit_code == 2
+
+    names = read_file(names_file) else panic("the first sync wrote it")
+    write_file(names_file, names.replace("strings.xml", "pay.xml"))
+    expect run_command("{sync} --xml pay.xml") == CommandResult { stdout: summary(english: to_ios) }
   })
 }

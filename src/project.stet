@@ -5,6 +5,7 @@ import ./agreed { Agreed }
 import ./app_file { AppFile, PerFile }
 import ./catalog { Catalog }
 import ./edition { Edition, Synced }
+import ./file_names { FileNames }
 import ./language { Language }
 import ./pairs { Pairs }
 import ./platform { Both, Platform }
@@ -14,7 +15,7 @@ pub data Project {
   android: Path,
   ios: Path,
   sync: Path,  // The folder for pairs.txt, and for the command's own files.
-  file_names: Both<Text>,
+  file_names: FileNames,
 }
 
 pub data BadFile { message: Text }
@@ -27,9 +28,16 @@ fn Project.app_folder(self, platform: Platform, language: Language) -> Path {
 }
 
 fn Project.app_file(self, file: AppFile, language: Language) -> Path {
-  name = @file_names.on(file.platform) + if file is :stringsdict { "dict" } else { "" }
+  name: Text = match file {
+    :resources => @file_names.xml
+    :strings => @file_names.plist
+    :stringsdict => "{@file_names.plist}dict"
+  }
+
   "{@app_folder(file.platform, language)}/{name}"
 }
+
+fn Project.names_file(self) -> Path { "{@sync}/agreed/files.json" }
 
 fn Project.agreed_file(self, language: Language) -> Path { "{@sync}/agreed/{language.code}.json" }
 
@@ -47,6 +55,27 @@ pub fn Project.read_pairs(self) -> Pairs {
   Pairs.parse(io.read_text(path)) catch pairs.BadLine(bad) {
     fail BadFile { message: "{path}: line {bad.line_number}: {bad.problem.reason}" }
   }
+}
+
+// A folder with no names on record takes this run's.
+pub fn Project.check_file_names(self) {
+  claim if succeeds {
+    last Project.read_file_names returned saved and (saved is none or saved == @file_names)
+  }
+
+  saved = @read_file_names() else return
+  if saved != @file_names {
+    (had, given) = (saved.options_unlike(@file_names), @file_names.options_unlike(saved))
+    advice =
+      "Use another sync folder, or if a file was renamed, put its new name in {@names_file()}"
+    fail BadFile { message: "{@sync} was synced with {had}, and not {given}. {advice}" }
+  }
+}
+
+fn Project.read_file_names(self) -> FileNames? {
+  path = @names_file()
+  file = io.read(path) catch io.Error { reason: :missing, .. } { return none }
+  FileNames.parse(file) catch e { fail BadFile { message: "{path}: {e.reason}" } }
 }
 
 // A link can give two languages one folder, where a copy for one would replace the other's wording.
@@ -146,6 +175,14 @@ fn Project.read_unfinished(self, language: Language) -> Unfinished {
   path = @unfinished_file(language)
   file = io.read(path) catch io.Error { reason: :missing, .. } { return Unfinished {} }
   Unfinished.parse(file) catch e { fail BadFile { message: "{path}: {e.reason}" } }
+}
+
+// Puts the names on record, if they aren't yet. It fails if others have been saved since the check.
+pub fn Project.save_file_names(self) {
+  saved = @read_file_names() catch BadFile(_) { fail io.error(@names_file(), :changed) }
+  if saved == @file_names { return }
+  io.make_folders("{@sync}/agreed")
+  Snapshot { bytes: none }.replace_if_unchanged(@names_file(), @file_names.file())
 }
 
 pub fn Project.save(self, before: Loaded, synced: Synced) {
