@@ -1502,3 +1502,53 @@ test "a file that's really renamed keeps its agreed wording, once its new name i
     expect run_command("{sync} --xml pay.xml") == CommandResult { stdout: summary(english: to_ios) }
   })
 }
+
+test "a translation that doesn't fit its English is listed, and isn't copied" with scenarios {
+  scenarios.run(main, autostart: false, () => {
+    write_file("sync/pairs.txt", "")
+    android = [("fee", "Fee %1$s"), ("paid", "Paid %1$s to %2$s")]
+    ios = [("fee", "Fee %1$@"), ("paid", "Paid %1$@ to %2$@")]
+    write_file(android_en, android_entries([("sent", "Sent %1$d")] + android))
+    write_file(ios_en, ios_entries([("sent", "Sent %1$lld")] + ios))
+    hausa = [("sent", "An aika %1$d"), ("fee", "Kuɗi")]
+    write_file(android_ha, android_entries(hausa + [("paid", "An biya %1$s")]))
+    write_file(ios_ha, ios_entries([
+      ("sent", "An aika %1$lld"),
+      ("fee", "Kuɗi"),
+      ("paid", "An biya %1$@"),
+    ]))
+    write_file(android_ig, android_entries([("sent", "Ezigara %1$d")]))
+    write_file(ios_ig, ios_entries([("sent", "Ezigara %1$lld")]))
+    write_file(android_yo, android_entries([("sent", "A fi %1$d ránṣẹ́")]))
+    write_file(ios_yo, ios_entries([("sent", "A fi %1$lld ránṣẹ́")]))
+    expect run_command(sync) == CommandResult { stdout: summary() }
+
+    // `sent` now takes text. Hausa's is left as it was, Igbo's follows, and Yoruba's is only
+    // reworded.
+    write_file(android_en, android_entries([("sent", "Sent %1$s")] + android))
+    write_file(ios_en, ios_entries([("sent", "Sent %1$@")] + ios))
+    write_file(ios_ha, ios_entries([
+      ("sent", "An aika %1$lld"),
+      ("fee", "Kashi 5% kuɗi"),
+      ("paid", "An tura %1$@"),
+    ]))
+    write_file(android_ig, android_entries([("sent", "Ezigara %1$s")]))
+    write_file(ios_yo, ios_entries([("sent", "A ti fi %1$lld ránṣẹ́")]))
+    stdout = summary(
+      hausa: "2 conflicts, 1 copied to Android, 0 copied to iOS",
+      igbo: to_ios,
+      yoruba: a_conflict,
+    )
+    expect run_command(sync) == CommandResult { exit_code: 1, stdout }
+    expect read_file(android_ha) == android_entries(hausa + [("paid", "An tura %1$s")])
+    expect read_file(ios_ig) == ios_entries([("sent", "Ezigara %1$@")])
+    expect read_file(android_yo) == android_entries([("sent", "A fi %1$d ránṣẹ́")])
+    for (language, pair) in [
+      (Language.hausa, "sent = sent"),
+      (:hausa, "fee = fee"),
+      (:yoruba, "sent = sent"),
+    ] {
+      expect reason(language, pair) is some(why) and why.contains("doesn't fit")
+    }
+  })
+}
