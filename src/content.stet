@@ -1,5 +1,6 @@
 // What an entry holds: a string, or a plural. A sync compares and copies it as one.
-import ./meaning { has_gap }
+import ./meaning { has_gap, takes }
+import ./message { Kind }
 import ./phrase { Phrase, fits_in_xml }
 import ./platform { Platform }
 import ./plural { Plural, count_position }
@@ -52,6 +53,20 @@ pub fn Content.skips_an_argument(self) -> Bool {
   claim result == @has_gap()
 
   @main_phrase().skips_an_argument(if self is :plural(_) { count_position + 1 } else { 1 })
+}
+
+// Whether code that passes the English's arguments can show this translation. A plural's `one`
+// takes no argument that its `other` doesn't.
+pub spec fn Content.fits(self, english: Content) -> Bool {
+  opaque
+  (shown, passed) = (@main_phrase(), english.main_phrase())
+  every position: Int, kind: Kind {
+    if takes(passed.meaning(), position, kind) {
+      not shown.message.has_lone_percent()
+    } else {
+      not takes(shown.meaning(), position, kind)
+    }
+  }
 }
 
 // Returns the content as the platform `to` writes it in place of `current`, with placeholders

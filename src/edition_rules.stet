@@ -15,6 +15,7 @@ pub spec fn Synced.obeys_rules(
     and @mixes_no_wording(before, pairs)
     and @keeps_further_forms(before, pairs)
     and @waits_for_english(before, pairs, english)
+    and @lists_every_misfit(before, english)
     and @copies_every_edit(before, pairs, english)
     and @reports_conflicts(pairs)
     and @leaves_conflicts(before, english)
@@ -102,6 +103,21 @@ spec fn Synced.waits_for_english(
       if english is some(edition) and entry(before.catalogs, pair, to) is :absent {
         entry(@after.catalogs, pair, to) is :absent
           or edition.agreed.wordings.get(pair) is some(:wording(_))
+      }
+    }
+  }
+}
+
+// If an app ends with a translation that either app's code can't show, it had that one before, and
+// the pair is reported as a conflict.
+spec fn Synced.lists_every_misfit(self, before: Edition, english: read Edition?) -> Bool {
+  every step in @steps {
+    every side: Platform, code: Platform {
+      if entry(@after.catalogs, step.pair, side).content() is some(translation)
+          and english_entry(english, step.pair, code)?.content() is some(original)
+          and not translation.fits(original) {
+        step.outcome is :conflict(_)
+          and entry(@after.catalogs, step.pair, side) == entry(before.catalogs, step.pair, side)
       }
     }
   }

@@ -46,6 +46,7 @@ table Sample | android: Str     | ios: Str             | arguments: Str {
   reordered  | "%2$d %1$s %2$d" | "%2$lld %1$@ %2$lld" | "1 text, 2 integer"
   swapped    | "%1$d %2$s"      | "%1$lld %2$@"        | "1 integer, 2 text"
   second     | "Ga %2$s"        | "Ga %2$@"            | "2 text"
+  percent    | "5% ƙ"           | "5% ƙ"               | ""
   unshared   | "%b"             | "%b"                 | ""
 }
 
@@ -76,11 +77,11 @@ fn Value.can_be_synced(self, language: Language, name: SampleName) -> Bool {
   if not name.is_plural { return true }
 
   taken = @text.taken()
-  if taken.has("1 text") or taken.has("1 decimal") { return false }
+  if @text is :percent or taken.has("1 text") or taken.has("1 decimal") { return false }
   if not has_one(language) { return true }
 
   one = @one else return false
-  one is not :unshared
+  one is not :unshared | :percent
     and (one.taken() == taken or one.taken() == taken.filter(each => each != "1 integer"))
 }
 
@@ -186,6 +187,23 @@ fn Model.copied(
   if current is some(value) { value.reworded(language, source) } else { source.wording(language) }
 }
 
+// Whether a translation's wording fits each app's English, where that can be synced.
+fn Model.fits(self, language: Language, pair: SamplePair, value: Value) -> Bool {
+  if language is :english { return true }
+  for original in [@get(:english, :android, pair.android), @get(:english, :ios, pair.ios)] {
+    english = original else continue
+    if not english.can_be_synced(:english, pair.android) { continue }
+    passed = english.text.taken()
+    for form in [some(value.text), value.wording(language).one] {
+      sample = form else continue
+      if sample.taken().any(argument => not passed.has(argument)) { return false }
+      if sample is :percent and not passed.is_empty() { return false }
+    }
+  }
+
+  true
+}
+
 // Returns whether the pair is left in conflict.
 fn Model.sync(edit self, language: Language, pair: SamplePair) -> Bool {
   if language is not :english and @marked.has((:english, pair.android)) {
@@ -212,6 +230,7 @@ fn Model.sync(edit self, language: Language, pair: SamplePair) -> Bool {
   }
 
   if android?.wording(language) != ios?.wording(language) { return true }
+  if android is some(shared) and not @fits(language, pair, shared) { return true }
   @set(language, :android, pair.android, android)
   @set(language, :ios, pair.ios, ios)
   _ = @agreed.swap_remove((language, pair))
