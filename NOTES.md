@@ -1,7 +1,7 @@
 # Notes
 
 ## Open questions
-- Should a run for one translation make the copies that rest on English that hasn't been synced yet? The ticket gives it a full run's copies, but a full run syncs the English first, and this one can't save any. Rules 5 and 8 are taken to come first. So a new translation is a conflict until its English is on record in agreed/en.json, even if both apps' English already matches, and so is a change of arguments in an app that has no English entry yet. `--language en` or a full run clears the way.
+- Should a translation that no longer fits be replaced by an edit that leaves an argument out? If the English is now `Sent %1$s`, and one app changes the agreed `An aika %1$d` to `An aika`, the edit fits, and the ticket says that a fitting edit is still copied. But rule 5 only lets a copy change an entry's arguments to those of its English, and is taken to come first. So it's a conflict until both apps have the edit.
 
 ## Rules that must always hold
 1. Wording that was changed differently on both sides is never overwritten.
@@ -16,16 +16,18 @@
 10. A sync never changes a plural's further forms, or takes away an argument that one of them uses. On iOS it keeps the entry's format, variable name and integer size.
 11. A run for one language changes, creates and removes no file of another, in the apps or in the third folder. unpaired.txt is English's, and agreed/files.json is no language's.
 12. An entry is only replaced if it still has the wording last agreed for those same files.
+13. After a run that exits 0, every paired translation that it synced fits its English.
 
 ## Other rules
 - With no agreed wording, as on a first run, two entries that differ are a conflict. A pair that's removed or given a new partner loses its agreed wording.
 - A removal isn't copied, since the other app's code may still use the entry. It's a conflict until the entry is removed from both, or put back.
 - A change of arguments isn't copied, since asking for one that the code doesn't pass can crash the app. It's a conflict until the English is changed by hand in both apps, and the translations then follow.
+- Wording that doesn't fit its English doesn't become the agreed wording, even if both apps have it. The list names each entry that doesn't fit, beside any other reason for the conflict.
 - Strings and plurals are kept in step, and a rule about an entry holds for both. String arrays are left as they are, and aren't listed as unpaired.
 - A plural only pairs with a plural. A string of the same name is another entry, with its own partner, mark and agreed wording.
 - A plural's wording is `one` and `other` together in English and Hausa, and `other` alone in Igbo and Yoruba. A copy rewrites all of those forms, so a note inside any of them stops it. A comment between the forms doesn't, and is kept.
 - A further form can hold anything, and isn't shown beside the wording in a list. If its placeholders can't be read, it's taken to use all of the plural's arguments.
-- A plural takes the arguments of its `other`, so adding the count to `other`, or dropping it, is a change of arguments. A new translation's `other` shows the count just if its English does, and `one` can't show a count that `other` doesn't. Position 1 is kept for the count, so a plural that doesn't show it has skipped nothing.
+- A plural takes the arguments of its `other`, so adding the count to `other`, or dropping it, is a change of arguments. A new translation's `other` shows the count just if its English does, no translation fits if it shows a count that its English doesn't, and `one` can't show a count that `other` doesn't. Position 1 is kept for the count, so a plural that doesn't show it has skipped nothing.
 - Every key in a .stringsdict counts as a plural. One can only be synced if it has just one rule, whose integer size is one that a string's placeholder can have.
 - A tone mark is the same wording whether it's part of its letter or follows it. It's copied just as it was typed.
 - Android's comma for thousands and iOS's integer sizes aren't wording, so changing one in one app changes nothing in the other. If an entry spells one argument in two ways, a copy to it uses the last for both, and a plural's `other` counts as last. On iOS, a plural's count is always spelled in its entry's size.
@@ -47,6 +49,7 @@
 - A link inside an app's folder can't lead out of that folder, and a file that's a link isn't written. If a link gives two languages one folder, the run stops before it saves anything. Every language's folder is checked for these, whichever language the run is for. A file that's a link to another language's file still shows whatever is copied to that one.
 - An interrupted run leaves a note of what it was copying, such as agreed/ha.unfinished.json. If the file that it was copying to has changed since, those pairs are conflicts until both apps match. Their rows in agreed/ have no wording meanwhile.
 - A second run on the same third folder waits for the first, even if they're for different languages.
+- A run for one translation waits for its English. A new translation is a conflict until its English is on record in agreed/en.json, even if both apps' English already matches, and so is a change of arguments in an app that has no English entry yet.
 - A run for one translation takes the English as it finds it, including English's agreed wording and any note of an interrupted run, so damage to those stops it too. It reads no file of another translation.
 - A language only forgets a pair's agreed wording, or finishes an interrupted run, in a run that includes that language.
 - A sync folder takes its `--xml` and `--plist` names just before a run's first save, so a run that exits 3 may have set them. They're compared exactly, and a damaged agreed/files.json stops any run.

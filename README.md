@@ -25,7 +25,7 @@ and tmp/demo/sync/conflicts/ha.txt says
       Android: "Aika kuɗi"
       iOS:     "Tura kuɗi"
 
-To settle a conflict, edit either app so that the two match, and run it again. The exception is an entry that can't be synced, such as a link with `%20` in it. That stays a conflict even if both apps match, until you reword it or [leave its pair out](#leaving-a-pair-out).
+To settle a conflict, edit either app so that the two match, and run it again. The exceptions are a translation that [doesn't fit its English](#translations-that-dont-fit), and an entry that can't be synced, such as a link with `%20` in it. Such a pair stays a conflict even if both apps match, until you reword it or [leave its pair out](#leaving-a-pair-out).
 
 | Folder | What's in it |
 |-|-|
@@ -91,6 +91,16 @@ They're written with their positions, as in `%1$s`. An entry with any other plac
 
 Placeholders needn't be numbered, so the command has to guess whether a `%` starts one, and it can guess wrong. `50 %discount` is taken to have a `%d`, and reaches iOS as `50 %1$lldiscount` with no conflict. Write `50 % discount` instead.
 
+### Translations that don't fit
+An app passes a translation the arguments of its English. So a translation doesn't fit, and could crash the app, if it:
+- takes an argument that the English doesn't
+- takes one as another type, such as `%1$d` for `%1$s`
+- has a lone `%` where the English has placeholders, as in `Kashi 5% kuɗi` for `Fee %1$s`
+
+Leaving an argument out fits. Wording that doesn't fit one or both apps' English is never copied, and is a conflict even if both apps have it. English that's missing or can't be synced isn't compared, and nor are a plural's further forms.
+
+If that wording was agreed earlier, correct it in one app, and the next run copies it over. But a copy only changes an entry's arguments to just those of its English. So make the correction in both apps if it changes the arguments and leaves one out, or if the wording was never agreed.
+
 ## Plurals
 Plurals are synced in the same run, by the same rules, and each counts as one in the totals. A plural only pairs with a plural, by a look-alike name or by a line in pairs.txt that starts with `plural:`. The demo has
 
@@ -151,12 +161,14 @@ Proved for every language in a run:
 - No entry is removed, none outside a pair is changed, and none has two partners.
 - New wording in one app is copied to the other, if that app's entry is unchanged. A removal isn't copied. Nor is new wording if:
   - either entry can't be synced, or the one to be replaced has notes inside it
-  - the arguments don't fit, or a further form would lose one
+  - it's a translation that doesn't fit its English
+  - it changes the arguments in a way that isn't allowed below, or a further form would lose one
   - the file can't hold one of its characters (which ones a file can hold is only tested)
   - it's a new translation that's waiting for its English
 - A translation is only added to a pair whose English has agreed wording, as the run leaves it.
 - An English entry that Android marks `translatable="false"` keeps its mark, and its pair is a pair in English alone. Its translations aren't added, changed or reported as conflicts, and have no agreed wording.
-- A pair is a conflict just when the apps end with different wording, or one of its entries can't be synced.
+- A pair is a conflict just when the apps end with different wording, one of its entries can't be synced, or a translation doesn't fit its English.
+- No copy gives an app a translation that doesn't fit either app's English, and one that's already there is a conflict unless the run replaces it. Finding a lone `%` is only tested.
 - A copy has just the other app's characters and placeholders.
 - A copy takes the same arguments as the entry that it replaces, or as that app's English has after the run. Only a new English entry can bring its own, and on iOS it skips none but a plural's count.
 - A plural is copied whole: it gets just the other app's `one` and `other`, so no app ends with a mixture of the two apps' wording.

@@ -69,6 +69,21 @@ pub spec fn Content.fits(self, english: Content) -> Bool {
   }
 }
 
+pub type Misfit = extra_argument(position: Int) | other_type(position: Int) | lone_percent
+
+// Returns why it doesn't fit, or none if it does.
+pub fn Content.misfit(self, english: Content) -> Misfit? {
+  claim (result is none) == @fits(english)
+
+  (shown, passed) = (@main_phrase(), english.main_phrase().arguments())
+  for position, kind in shown.arguments() {
+    if not passed.has(position) { return :extra_argument(position) }
+    if passed.get(position) != kind { return :other_type(position) }
+  }
+
+  if not passed.is_empty() and shown.message.has_lone_percent() { :lone_percent } else { none }
+}
+
 // Returns the content as the platform `to` writes it in place of `current`, with placeholders
 // spelled as they are in `like`.
 pub fn Content.converted(self, to: Platform, current: Content?, like: Content?) -> Content {

@@ -37,9 +37,9 @@ pub fn Edition.synced(self, pairs: Pairs, english: read Edition?) -> Synced {
   claim if succeeds { result.waits_for_english(self, pairs, english) }
   claim if succeeds { result.lists_every_misfit(self, english) }
   claim if succeeds { result.copies_every_edit(self, pairs, english) }
-  claim if succeeds { result.reports_conflicts(pairs) }
+  claim if succeeds { result.reports_conflicts(pairs, english) }
   claim if succeeds { result.leaves_conflicts(self, english) }
-  claim if succeeds { result.records_agreement(self, pairs) }
+  claim if succeeds { result.records_agreement(self, pairs, english) }
   claim if succeeds {
     every step in result.steps { step.outcome == step.standing.outcome() }
   }

@@ -17,9 +17,9 @@ pub spec fn Synced.obeys_rules(
     and @waits_for_english(before, pairs, english)
     and @lists_every_misfit(before, english)
     and @copies_every_edit(before, pairs, english)
-    and @reports_conflicts(pairs)
+    and @reports_conflicts(pairs, english)
     and @leaves_conflicts(before, english)
-    and @records_agreement(before, pairs)
+    and @records_agreement(before, pairs, english)
 }
 
 // An entry that has changed since the last sync stays as it is.
@@ -142,11 +142,11 @@ spec fn Synced.copies_every_edit(
   }
 }
 
-// A pair is reported as a conflict exactly when it doesn't end with the same wording in both apps.
-spec fn Synced.reports_conflicts(self, pairs: Pairs) -> Bool {
+// A pair is reported as a conflict exactly when it doesn't end in step.
+spec fn Synced.reports_conflicts(self, pairs: Pairs, english: read Edition?) -> Bool {
   @steps.size == pairs.list.size and every at, step in @steps {
     step.pair == pairs.list[at]
-      and (step.outcome is :conflict(_)) != reads_the_same(@after.catalogs, step.pair)
+      and (step.outcome is :conflict(_)) != @after.is_in_step(step.pair, english)
   }
 }
 
@@ -160,12 +160,17 @@ spec fn Synced.leaves_conflicts(self, before: Edition, english: read Edition?) -
 
 // The record has the wording that both apps now share, and keeps the old one for a conflict. It
 // has nothing for a pair that both have removed, or that's no longer a pair.
-spec fn Synced.records_agreement(self, before: Edition, pairs: Pairs) -> Bool {
+spec fn Synced.records_agreement(
+  self,
+  before: Edition,
+  pairs: Pairs,
+  english: read Edition?,
+) -> Bool {
   every pair: Pair {
     @after.agreed.wordings.get(pair)
       == if not pairs.list.has(pair) {
         none
-      } else if reads_the_same(@after.catalogs, pair) {
+      } else if @after.is_in_step(pair, english) {
         as_agreed(entry(@after.catalogs, pair, :ios))
       } else {
         before.agreed.wordings.get(pair)
@@ -178,7 +183,7 @@ pub spec fn Edition.is_settled(self, pairs: Pairs, english: read Edition?) -> Bo
   (every pair, _ in @agreed.wordings { pairs.list.has(pair) }) and every pair in pairs.list {
     not @standing(pair, english).has_edit_for(:android)
       and not @standing(pair, english).has_edit_for(:ios)
-      and (not reads_the_same(@catalogs, pair)
+      and (not @is_in_step(pair, english)
         or @agreed.wordings.get(pair) == as_agreed(entry(@catalogs, pair, :ios)))
   }
 }
@@ -217,11 +222,14 @@ spec fn entries(catalogs: Both<Catalog>, pair: Pair) -> Both<Slot> {
   Both { android: entry(catalogs, pair, :android), ios: entry(catalogs, pair, :ios) }
 }
 
-spec fn reads_the_same(catalogs: Both<Catalog>, pair: Pair) -> Bool {
-  (android, ios) = (entry(catalogs, pair, :android), entry(catalogs, pair, :ios))
+// Whether both apps have the same wording, and it fits their English.
+spec fn Edition.is_in_step(self, pair: Pair, english: read Edition?) -> Bool {
+  (android, ios) = (entry(@catalogs, pair, :android), entry(@catalogs, pair, :ios))
   android is not :unusable(_, _)
     and ios is not :unusable(_, _)
     and android.content()?.wording() == ios.content()?.wording()
+    and @standing(pair, english).fits(:android)
+    and @standing(pair, english).fits(:ios)
 }
 
 pub spec fn Edition.chooses(self, listed: Pairs, pairs: Pairs) -> Bool {

@@ -2,7 +2,7 @@
 // so that a second run writes the same one.
 import json
 import ./catalog { Catalog, Slot }
-import ./content { Wording }
+import ./content { Misfit, Wording }
 import ./edition { Step }
 import ./language { Language }
 import ./name { EntryKind }
@@ -31,6 +31,13 @@ pub fn conflict_list(language: Language, steps: [Step]) -> Text {
     :conflict(conflict) = step.outcome else panic("only conflicts were kept")
     list.add("\n{step.pair.kind.prefix}{step.pair.android} = {spell_key(step.pair.ios)}\n")
     list.add("  {explanation(conflict)}\n")
+    for side in Platform.all {
+      (code, why) = step.standing.misfit(side) else continue
+      list.add(
+        "  The {side.title} entry doesn't fit {code.title}'s English: {describe_misfit(why)}.\n"
+      )
+    }
+
     list.add("  Android: {shown(step.pair.kind, step.standing.slots.android)}\n")
     list.add("  iOS:     {shown(step.pair.kind, step.standing.slots.ios)}\n")
     if step.standing.agreed is some(:wording(wording)) {
@@ -50,6 +57,7 @@ fn explanation(conflict: Conflict) -> Text {
     :disagreement(:removed_from(side)) =>
       "It was removed from {side.title}. Remove it from {side.other().title} too, or put it back."
     :unusable(side, reason) => "The {side.title} entry can't be synced: {reason}."
+    :misfit => "It doesn't fit the English, and could crash an app. Reword it."
     :blocked(side, obstacle) => "It wasn't copied to {side.title}: {describe(obstacle)}."
   }
 }
@@ -62,6 +70,12 @@ table describe(obstacle: Obstacle) -> Text {
   :stranded_form(form) => "its `{form}` form would be left with an argument that it no longer takes"
   :annotations         => "that would lose the notes inside the entry, so edit it by hand"
   :control_character   => "an XML property list can't hold one of its characters"
+}
+
+table describe_misfit(misfit: Misfit) -> Text {
+  :extra_argument(position) => "it takes argument {position}, and the English doesn't"
+  :other_type(position)     => "it takes argument {position} as another type"
+  :lone_percent             => "it has a % that isn't doubled, and the English has placeholders"
 }
 
 fn shown(kind: EntryKind, slot: Slot) -> Text {

@@ -48,6 +48,45 @@ test "a conflict list shows why, and each side's wording" {
     """
 }
 
+test "a list says which entries don't fit, even if the pair has another conflict" {
+  english = Both {
+    android: Catalog.parse(:android, resources([
+      `<string name="a">%d</string><string name="b">%d %d</string>`,
+    ])),
+    ios: Catalog.parse(:ios, plist(["<key>b</key><string>%d</string>"])),
+  }
+
+  hausa = Both {
+    android: Catalog.parse(:android, resources([
+      `<string name="a">%f</string><string name="b">%2$d</string>`,
+    ])),
+    ios: Catalog.parse(:ios, plist(["<key>b</key><string>5%</string>"])),
+  }
+
+  original = Edition { catalogs: english, agreed: Agreed {} }
+  steps = Edition { catalogs: hausa, agreed: Agreed {} }.synced(
+    Pairs.parse("a = a\nb = b"),
+    original,
+  ).steps
+  expect conflict_list(:hausa, steps) == """
+    Hausa: 2 conflicts
+
+    a = a
+      It doesn't fit the English, and could crash an app. Reword it.
+      The Android entry doesn't fit Android's English: it takes argument 1 as another type.
+      Android: "%1$f"
+      iOS:     (no entry)
+
+    b = b
+      The apps have never agreed on it. Make them match.
+      The Android entry doesn't fit iOS's English: it takes argument 2, and the English doesn't.
+      The iOS entry doesn't fit iOS's English: it has a % that isn't doubled, and the English has placeholders.
+      Android: "%2$d"
+      iOS:     "5%"
+
+    """
+}
+
 test "the unpaired list can be pasted into pairs.txt" {
   listed = "to = To\nfee =\nnews = News\n"
   list = unpaired_list(Pairs.parse(listed), catalogs())

@@ -1,7 +1,7 @@
 // What a sync does with one pair of entries in one language.
 import ./agreed { LastAgreed }
 import ./catalog { Slot }
-import ./content { Content, Wording }
+import ./content { Content, Misfit, Wording }
 import ./meaning { have_same_arguments }
 import ./merge { Decision, Disagreement }
 import ./platform { Both, Platform }
@@ -19,6 +19,7 @@ pub data Standing {
 pub type Conflict =
   | disagreement(Disagreement)
   | unusable(Platform, reason: Text)
+  | misfit  // The wording that both apps have, or would get, doesn't fit the English.
   | blocked(Platform, Obstacle)  // Only the other side changed, but this one can't take the copy.
 
 pub type Obstacle =
@@ -76,11 +77,35 @@ spec fn Standing.waits_for_english(self, to: Platform) -> Bool {
   @slots.on(to) is :absent and @english is some(english) and english.agreed is none | some(:unknown)
 }
 
+// Whether an app's entry fits both apps' English. What's missing or can't be synced isn't compared.
+pub spec fn Standing.fits(self, side: Platform) -> Bool {
+  every code: Platform {
+    if @slots.on(side).content() is some(translation)
+        and @english_on(code)?.content() is some(original) {
+      translation.fits(original)
+    }
+  }
+}
+
+// Returns an app whose English the entry doesn't fit, and why.
+pub fn Standing.misfit(self, side: Platform) -> (Platform, Misfit)? {
+  claim (result is none) == @fits(side)
+
+  (translation, english) = (try @slots.on(side).content(), try @english)
+  for code in [side, side.other()] {
+    original = english.slots.on(code).content() else continue
+    if translation.misfit(original) is some(why) { return (code, why) }
+  }
+
+  none
+}
+
 // Whether only the other app's entry has changed, to a message that `to` can use and can store.
 pub spec fn Standing.has_edit_for(self, to: Platform) -> Bool {
   is_untouched(@slots.on(to), @agreed)
     and (@slots.on(to.other()) is :plain(source) | :annotated(source))
     and @agreed != :wording(source.wording())
+    and @fits(to.other())
     and not @waits_for_english(to)
     and can_supply(to, @slots.on(to), @english_on(to), source)
     and not strands_a_form(@slots.on(to), source)
@@ -100,11 +125,13 @@ pub fn Standing.outcome(self) -> Outcome {
       and @agreed != :wording(new.wording())
   }
 
-  // Anything that's neither copied nor a conflict already reads the same in both apps.
+  // Anything that's neither copied nor a conflict already reads the same in both apps, and fits.
   claim (result is :in_step)
     == (@slots.android is not :unusable(_, _)
       and @slots.ios is not :unusable(_, _)
-      and @wording(:android) == @wording(:ios))
+      and @wording(:android) == @wording(:ios)
+      and @fits(:android)
+      and @fits(:ios))
 
   // What's written has the other side's very characters and placeholders, in every form.
   claim if result is :write(to, new) {
@@ -123,8 +150,10 @@ pub fn Standing.outcome(self) -> Outcome {
   if @slots.ios is :unusable(_, reason) { return :conflict(:unusable(:ios, reason)) }
 
   match @decision() {
+    :in_step if Platform.all.any(side => @misfit(side) is not none) => :conflict(:misfit)
     :in_step => :in_step
     :conflict(why) => :conflict(:disagreement(why))
+    :copy_to(to) if @misfit(to.other()) is not none => :conflict(:misfit)
     :copy_to(to) =>
       :write(to, @copy_for(to) catch obstacle { return :conflict(:blocked(to, obstacle)) })
   }

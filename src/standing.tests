@@ -64,7 +64,9 @@ test "a new translation has to fit the app's English" {
     english: agreed_english("To", "To"),
   }
 
-  expect standing.outcome() == :conflict(:blocked(:android, :other_arguments))
+  expect standing.outcome() == :conflict(:misfit)
+  expect Standing { ..standing, english: agreed_english("%s %d", "%@ %d") }.outcome()
+    == :conflict(:blocked(:android, :other_arguments))
   expect Standing { ..standing, english: agreed_english(none, "To %@") }.outcome()
     == :conflict(:blocked(:android, :no_english))
   expect Standing { ..standing, english: none }.written() == (:android, "Ga %1$s")
@@ -247,4 +249,108 @@ test "a control character in either form stops the whole plural" {
 
   expect standing.outcome() == :conflict(:blocked(:ios, :control_character))
   expect Standing { ..standing, is_plist_binary: true }.outcome() is :write(:ios, _)
+}
+
+test "a translation may leave an argument out, but not add one, change its type or have a lone %" {
+  (english, translation, why) = each<(Str, Str, Misfit?)>(
+    ("%1$d %2$f", "%2$.2f, 5%%", none),
+    ("%1$d %2$f", "Ga 5%%", none),
+    ("Half, 50%", "Rabi, 50%", none),
+    ("Half, 50%%", "Rabi, 50%", none),
+    ("%1$d", "Rabi, 50%", :lone_percent),
+    ("%1$d", "50%%%", :lone_percent),
+    ("%1$d", "%1$f", :other_type(1)),
+    ("%1$d %2$f", "%2$d %1$d", :other_type(2)),
+    ("%2$d", "%d", :extra_argument(1)),
+    ("To", "%d", :extra_argument(1)),
+  )
+
+  standing = Standing {
+    slots: slots(translation, translation),
+    agreed: each(none, some(LastAgreed.unknown), some(LastAgreed.wording(:string("Ga")))),
+    english: agreed_english(english, english),
+  }
+
+  for side in Platform.all {
+    expect standing.misfit(side) == why.map(each => (side, each))
+  }
+
+  expect standing.outcome() == if why is none { :in_step } else { :conflict(:misfit) }
+  expect why is none or standing.agreed_after(standing.outcome()) == standing.agreed
+}
+
+test "a translation has to fit each app's English that can be synced" {
+  (code, to) = (each(Platform.all), each(Platform.all))
+  (other, is_copied) = each<(Slot, Bool)>(
+    (:absent, true),
+    (:unusable("<b>To</b>", "why"), true),
+    (slot("To %d", code), true),
+    (slot("To", code), false),
+    (:annotated(:string(Phrase.parse("To", code))), false),
+  )
+
+  usual = slots("To %d", "To %d")
+  english = English {
+    slots: if code is :android {
+      Both { ..usual, android: other }
+    } else {
+      Both { ..usual, ios: other }
+    },
+    agreed: none,
+  }
+
+  standing = Standing {
+    slots: if to is :android { slots("Ga %d", "Zuwa %d") } else { slots("Zuwa %d", "Ga %d") },
+    agreed: :wording(:string("Ga %1$d")),
+    english,
+  }
+
+  expect if is_copied {
+    standing.written()?.0 == to
+  } else {
+    standing.outcome() == :conflict(:misfit)
+  }
+}
+
+test "an edit is copied over agreed wording that no longer fits, if it has the English's arguments" {
+  (edited, outcome) = each<(Str, Conflict?)>(
+    ("Ga %s", none),
+    ("Zuwa %d", :misfit),
+    ("Ga", :blocked(:ios, :other_arguments)),
+  )
+
+  standing = Standing {
+    slots: slots(edited, "Ga %d"),
+    agreed: :wording(:string("Ga %1$d")),
+    english: agreed_english("To %s", "To %@"),
+  }
+
+  expect if outcome is some(conflict) {
+    standing.outcome() == :conflict(conflict)
+  } else {
+    standing.written() == (:ios, "Ga %1$@")
+  }
+}
+
+test "a plural's wording has to fit, even in its count, and its further forms aren't compared" {
+  (english, translation, fits) = each(
+    ("%1$d %2$f", "%2$f", true),
+    ("%1$d", "%1$d %2$f", false),
+    ("%1$d %2$d", "%1$d %2$f", false),
+    ("Cards", "%1$d", false),
+  )
+
+  both = Both<Slot> {
+    android: plural_slot(:android, translation, translation, zero: "%3$d"),
+    ios: plural_slot(:ios, translation, translation),
+  }
+
+  originals = Both<Slot> { android: plural_slot(:android, english, english), ios: :absent }
+  standing = Standing {
+    slots: both,
+    agreed: none,
+    english: English { slots: originals, agreed: none },
+  }
+
+  expect standing.outcome() == if fits { :in_step } else { :conflict(:misfit) }
 }
