@@ -1552,3 +1552,57 @@ test "a translation that doesn't fit its English is listed, and isn't copied" wi
     }
   })
 }
+
+// Syncs Yoruba's `a` as "Old", and then gives both apps a new Yoruba entry and edits the English.
+// Returns the record that a pull would bring, where `a` is "New".
+fn prepare_for_a_pull() -> Text {
+  write_file("sync/pairs.txt", "")
+  write_file(android_en, android_entries([("a", "A"), ("b", "B")]))
+  write_file(ios_en, ios_entries([("a", "A"), ("b", "B")]))
+  write_file(android_yo, android_entries([("a", "Old")]))
+  write_file(ios_yo, ios_entries([("a", "Old")]))
+  expect run_command(sync).exit_code == 0
+
+  write_file(android_en, android_entries([("a", "A"), ("b", "Edited")]))
+  write_yoruba("Old", "Old")
+  record = read_file(record_yo) else panic("the run wrote it")
+  record.replace("Old", "New")
+}
+
+const record_yo = "sync/agreed/yo.json"
+
+fn write_yoruba(android: Str, ios: Str) {
+  write_file(android_yo, android_entries([("a", android), ("b", "Tuntun")]))
+  write_file(ios_yo, ios_entries([("a", ios), ("b", "Tuntun")]))
+}
+
+test "a record that's pulled while English is being saved is kept, and so is a later edit"
+    with scenarios {
+  scenarios.run(main, autostart: false, () => {
+    for operation in 1..1000 {
+      pulled = prepare_for_a_pull()
+      (result, has_pulled) = sim.pause_at_file_operation(
+        operation,
+        1m,
+        () => run_command(sync),
+        _ => {
+          if read_file("sync/agreed/en.unfinished.json") is none { return false }
+          write_yoruba("New", "New")
+          write_file(record_yo, pulled)
+          true
+        },
+      )
+
+      if has_pulled != true { continue }
+      expect read_file(record_yo) == pulled
+      expect result.exit_code == 3 and result.stderr.contains(record_yo)
+
+      write_yoruba("New", "Old")
+      expect run_command(sync) == CommandResult { stdout: summary(yoruba: to_android) }
+      expect read_file(ios_yo) == ios_entries([("a", "Old"), ("b", "Tuntun")])
+      return
+    }
+
+    panic("English was never being saved")
+  })
+}
