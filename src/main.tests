@@ -1606,3 +1606,64 @@ test "a record that's pulled while English is being saved is kept, and so is a l
     panic("English was never being saved")
   })
 }
+
+const note_yo = "sync/agreed/yo.unfinished.json"
+
+const pulled_note = `{"copies":[{"to":"ios","stamp":"1","pairs":[{"android":"a","ios":"a"}]}]}`
+
+// What a pull brings while Yoruba is being synced. A file can't be checked and replaced in one
+// step, so `blind_spots` of the run's file operations come too late for a check to see it.
+table Pull    | blind_spots: Int {
+  both_edits  | 5  // Both apps have "New", and so does the record.
+  undone_edit | 5  // The record has "New", and iOS has gone back to "Old", where the run would copy.
+  note        | 5  // A run was interrupted while it copied to iOS.
+  other_names | 5  // The folder, which had no names on record, is for other files.
+}
+
+test "whenever something is saved in agreed/, the run sees it or stops, and doesn't undo it"
+    with scenarios {
+  set_time_limit(180s)
+  scenarios.run(main, autostart: false, () => {
+    pull = each(Pull.all)
+    new_record = prepare_for_a_pull()
+    old_record = new_record.replace("New", "Old")
+    other_names = `{"xml":"strings.xml","plist":"Widget.strings"}`
+
+    var undone = 0, stopped = 0
+    for operation in 1..1000 {
+      write_yoruba(if pull is :undone_edit | :note { "New" } else { "Old" }, "Old")
+      write_file(record_yo, old_record)
+      for path in [note_yo, names_file] {
+        if read_file(path) is not none { remove_file(path) }
+      }
+
+      (result, some(_)) = sim.pause_at_file_operation(
+        operation,
+        1m,
+        () => run_command(sync_only(:yoruba)),
+        _ => {
+          match pull {
+            :both_edits | :undone_edit => {
+              write_yoruba("New", if pull is :both_edits { "New" } else { "Old" })
+              write_file(record_yo, new_record)
+            }
+            :note => write_file(note_yo, pulled_note)
+            :other_names => write_file(names_file, other_names)
+          }
+        },
+      ) else break
+
+      is_kept = match pull {
+        :both_edits => read_file(record_yo) is some(record) and not record.contains("Old")
+        :undone_edit => read_file(ios_yo) is some(file) and file.contains("Old")
+        :note => read_file(note_yo) == pulled_note or result.exit_code == 1
+        :other_names => read_file(names_file) == other_names
+      }
+
+      if not is_kept { undone += 1 }
+      if result.exit_code == 3 { stopped += 1 }
+    }
+
+    expect undone == pull.blind_spots and stopped > 0
+  })
+}

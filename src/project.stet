@@ -239,12 +239,13 @@ pub fn Project.save(self, before: Loaded, synced: Synced) {
       and Project.save_unfinished never called
   }
 
+  // No file is replaced or removed without a check that nobody else has saved it.
   claim never uses files except [
     files.read,
     io.make_folders,
+    io.sync,
     Snapshot.replace_if_unchanged,
-    Project.save_agreed,
-    Project.save_unfinished,
+    Snapshot.remove_if_unchanged,
   ]
 
   var unfinished = copy before.unfinished
