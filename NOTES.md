@@ -48,6 +48,7 @@
 - pairs.txt refuses an Android name that's one of Java's keywords, which include `_`, or is `true`, `false` or `null`, in that exact case. Words that are only reserved in some places, such as `open` and `record`, are allowed, and so is any of these as an iOS key.
 - A link inside an app's folder can't lead out of that folder, and a file that's a link isn't written. If a link gives two languages one folder, the run stops before it saves anything. Every language's folder is checked for these, whichever language the run is for. A file that's a link to another language's file still shows whatever is copied to that one.
 - An interrupted run leaves a note of what it was copying, such as agreed/ha.unfinished.json. If the file that it was copying to has changed since, those pairs are conflicts until both apps match. Their rows in agreed/ have no wording meanwhile.
+- A run keeps a record, a note or a files.json that's saved in agreed/ while it's going. That only stops it if it still has to write that file, or in the case of a record, one of that language's app files.
 - A second run on the same third folder waits for the first, even if they're for different languages.
 - A run for one translation waits for its English. A new translation is a conflict until its English is on record in agreed/en.json, even if both apps' English already matches, and so is a change of arguments in an app that has no English entry yet.
 - A run for one translation takes the English as it finds it, including English's agreed wording and any note of an interrupted run, so damage to those stops it too. It reads no file of another translation.

@@ -33,7 +33,7 @@ To settle a conflict, edit either app so that the two match, and run it again. T
 | Second | Localizable.strings in en.lproj, ha.lproj, ig.lproj and yo.lproj. `--plist NAME` chooses another file. It has to be an XML or binary property list, and not `"key" = "value";` lines. Plurals are in a second one, whose name adds `dict`, as in Localizable.stringsdict. That may be missing |
 | Third | Your pairs.txt, which may be empty. The command writes agreed/, conflicts/ and unpaired.txt here. Commit agreed/ along with the apps' files |
 
-It exits with 0 if there are no conflicts, and 1 if there are some. 2 means that it couldn't start, or couldn't read or edit a file, and has saved nothing. 3 means that a write failed.
+It exits with 0 if there are no conflicts, and 1 if there are some. 2 means that it couldn't start, or couldn't read or edit a file, and has saved nothing. 3 means that a write failed, or that someone saved a file during the run.
 
 After a run that failed or was killed, run it again before you edit anything, and it finishes the job. If you edit first, nothing is lost, but an entry that it was copying may become a conflict.
 
@@ -178,6 +178,7 @@ Proved for every language in a run:
 - Given the entries and agreed wording that a run left, a second run chooses the same pairs, copies nothing, and writes neither an app's file nor the agreed wording.
 - No agreed wording is read if the sync folder has other `--xml` or `--plist` names on record, and no wording is saved until the run's names have been put there. Writing and reading those names are only tested.
 - Nothing is saved until every language in the run has been read and worked out. Then each changed file is saved as planned, and a language's agreed wording comes last, and only if its apps' files were saved.
+- An app's file or the agreed wording is only replaced by a call that checks that it's still as it was read, and the agreed wording is also checked before each of the apps' files is replaced.
 - A run logs each copy before making it, and keeps the log until the agreed wording is saved. After an interruption, the next run copies nothing for a logged pair if the file that it was copying to has changed, and treats the other pairs as usual. Writing and reading the log, and telling whether a file has changed, are only tested.
 
 Proved for a run with `--language`:
@@ -212,4 +213,4 @@ The rest is only tested:
 
 src/plan.tests also compares runs with a simple model, both full ones and those for one language. Android's and Apple's own tools weren't used, so nothing shows that the stated rules are just theirs.
 
-If someone saves a file during a run, the run stops and doesn't replace it, unless the save comes in the instant between the last check and the replacement.
+If someone saves an app's file or one in agreed/ during a run, as a `git pull` does, the run doesn't replace it. If it was going to, or was going to copy by agreed wording that has since changed, it stops with exit 3. The exception is a save in the instant between the last check and the replacement. The lists are always replaced.

@@ -1613,11 +1613,12 @@ const pulled_note = `{"copies":[{"to":"ios","stamp":"1","pairs":[{"android":"a",
 
 // What a pull brings while Yoruba is being synced. A file can't be checked and replaced in one
 // step, so `blind_spots` of the run's file operations come too late for a check to see it.
+// There are more where the record is checked and an app's file is then written and replaced.
 table Pull    | blind_spots: Int {
   both_edits  | 5  // Both apps have "New", and so does the record.
-  undone_edit | 5  // The record has "New", and iOS has gone back to "Old", where the run would copy.
+  undone_edit | 13  // The record has "New", and iOS has gone back to "Old", where the run would copy.
   note        | 5  // A run was interrupted while it copied to iOS.
-  other_names | 5  // The folder, which had no names on record, is for other files.
+  other_names | 4  // The folder, which had no names on record, is for other files.
 }
 
 test "whenever something is saved in agreed/, the run sees it or stops, and doesn't undo it"

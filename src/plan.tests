@@ -292,6 +292,8 @@ fn loaded(language: Language, files: [List<u8>], record: Agreed) -> Loaded {
     language,
     edition: Edition { catalogs, agreed: Agreed.parse(record.file()) },
     snapshots: PerFile { resources: missing, strings: missing, stringsdict: missing },
+    record: missing,
+    note: missing,
   }
 }
 

@@ -97,6 +97,8 @@ pub data Loaded {
   language: Language,
   edition: Edition,
   snapshots: PerFile<Snapshot>,
+  record: Snapshot,  // The file of agreed wording.
+  note: Snapshot,    // The file that `unfinished` is from.
   unfinished: Unfinished = Unfinished {},
 }
 
@@ -117,8 +119,14 @@ pub fn Project.load(self, language: Language) -> Loaded {
 
   // The agreed wording is this language's own, less what an interrupted run has put in doubt.
   claim if succeeds {
-    last Project.read_agreed(_, language) returned record
-      and last Project.read_unfinished(_, language) returned note
+    (any file_changes.snapshot(path, _) returned found {
+      path == @agreed_file(language) and found == result.record
+    })
+      and (any file_changes.snapshot(path, _) returned found {
+        path == @unfinished_file(language) and found == result.note
+      })
+      and last Project.parse_agreed(_, language, result.record) returned record
+      and last Project.parse_unfinished(_, language, result.note) returned note
       and last Project.stamp(_, AppFile.resources, language) returned resources
       and last Project.stamp(_, AppFile.strings, language) returned strings
       and last Project.stamp(_, AppFile.stringsdict, language) returned stringsdict
@@ -126,6 +134,10 @@ pub fn Project.load(self, language: Language) -> Loaded {
       and note.leaves(result.edition.agreed, record, PerFile { resources, strings, stringsdict })
   }
 
+  // These are read first. Otherwise a pull could come unnoticed between the two, and the apps'
+  // older wording would replace the record's.
+  record = file_changes.snapshot(@agreed_file(language))
+  note = file_changes.snapshot(@unfinished_file(language))
   snapshots = PerFile {
     resources: @read_app_file(:resources, language),
     strings: @read_app_file(:strings, language),
@@ -136,15 +148,15 @@ pub fn Project.load(self, language: Language) -> Loaded {
     fail BadFile { message: "{@app_file(e.file, language)}: {e.message}" }
   }
 
-  unfinished = @read_unfinished(language)
+  unfinished = @parse_unfinished(language, note)
   stamps = PerFile {
     resources: @stamp(:resources, language),
     strings: @stamp(:strings, language),
     stringsdict: @stamp(:stringsdict, language),
   }
 
-  agreed = unfinished.trusted(@read_agreed(language), stamps)
-  Loaded { language, edition: Edition { catalogs, agreed }, snapshots, unfinished }
+  agreed = unfinished.trusted(@parse_agreed(language, record), stamps)
+  Loaded { language, edition: Edition { catalogs, agreed }, snapshots, record, note, unfinished }
 }
 
 fn Project.read_app_file(self, file: AppFile, language: Language) -> Snapshot {
@@ -165,16 +177,18 @@ fn parse_catalogs(snapshots: PerFile<Snapshot>, language: Language) -> Both<Cata
   }
 }
 
-fn Project.read_agreed(self, language: Language) -> Agreed {
-  path = @agreed_file(language)
-  file = io.read(path) catch io.Error { reason: :missing, .. } { return Agreed {} }
-  Agreed.parse(file) catch e { fail BadFile { message: "{path}: {e.reason}" } }
+fn Project.parse_agreed(self, language: Language, record: Snapshot) -> Agreed {
+  file = record.bytes else return Agreed {}
+  Agreed.parse(file) catch e {
+    fail BadFile { message: "{@agreed_file(language)}: {e.reason}" }
+  }
 }
 
-fn Project.read_unfinished(self, language: Language) -> Unfinished {
-  path = @unfinished_file(language)
-  file = io.read(path) catch io.Error { reason: :missing, .. } { return Unfinished {} }
-  Unfinished.parse(file) catch e { fail BadFile { message: "{path}: {e.reason}" } }
+fn Project.parse_unfinished(self, language: Language, note: Snapshot) -> Unfinished {
+  file = note.bytes else return Unfinished {}
+  Unfinished.parse(file) catch e {
+    fail BadFile { message: "{@unfinished_file(language)}: {e.reason}" }
+  }
 }
 
 // Puts the names on record, if they aren't yet. It fails if others have been saved since the check.
@@ -187,13 +201,20 @@ pub fn Project.save_file_names(self) {
 
 pub fn Project.save(self, before: Loaded, synced: Synced) {
   // An app's file is only replaced by its own new contents, and only if it's still as it was read.
+  // The same goes for the record.
   claim before Snapshot.replace_if_unchanged(snapshot, path, contents) {
-    any file: AppFile {
-      snapshot == before.snapshots.on(file)
-        and path == @app_file(file, before.language)
-        and contents == synced.after.contents(file)
-    }
+    path == @unfinished_file(before.language)
+      or (path == @agreed_file(before.language)
+        and snapshot == before.record
+        and synced.after.agreed.is_saved_in(contents))
+      or any file: AppFile {
+        snapshot == before.snapshots.on(file)
+          and path == @app_file(file, before.language)
+          and contents == synced.after.contents(file)
+      }
   }
+
+  claim before Snapshot.remove_if_unchanged(_, path) { path == @unfinished_file(before.language) }
 
   // No change is left unsaved.
   claim if succeeds {
@@ -213,7 +234,7 @@ pub fn Project.save(self, before: Loaded, synced: Synced) {
       and Snapshot.replace_if_unchanged never failed
   }
 
-  claim before Snapshot.replace_if_unchanged(_, _, _) { Project.save_agreed never called }
+  claim before Project.replace_app_file(_, _, _, _) { Project.save_agreed never called }
 
   // The note of an interrupted run is kept until the record has been saved.
   claim before Project.save_unfinished(_, _, noted) {
@@ -248,16 +269,25 @@ pub fn Project.save(self, before: Loaded, synced: Synced) {
     Snapshot.remove_if_unchanged,
   ]
 
-  var unfinished = copy before.unfinished
-  for file in AppFile.all {
+  var unfinished = copy before.unfinished, note = copy before.note
+  for at, file in AppFile.all {
+    invariant not unfinished.copies.is_empty()
+      or (before.unfinished.copies.is_empty() and Project.save_unfinished never called)
+    invariant every done in AppFile.all[..at] {
+      synced.after.contents(done) == before.edition.contents(done)
+        or any Snapshot.replace_if_unchanged(_, path, contents, _) returned _ {
+          path == @app_file(done, before.language) and contents == synced.after.contents(done)
+        }
+    }
+
     if synced.after.contents(file) != before.edition.contents(file) {
-      @save_app_file(file, before, synced, edit unfinished)
+      @save_app_file(file, before, synced, edit unfinished, edit note)
     }
   }
 
   if synced.after.agreed != before.edition.agreed or not unfinished.copies.is_empty() {
-    @save_agreed(before.language, synced.after.agreed)
-    @save_unfinished(before.language, Unfinished {})
+    @save_agreed(before.language, synced.after.agreed, before.record)
+    @save_unfinished(before.language, Unfinished {}, edit note)
   }
 }
 
@@ -268,9 +298,10 @@ fn Project.save_app_file(
   before: Loaded,
   synced: Synced,
   edit unfinished: Unfinished,
+  edit note: Snapshot,
 ) {
   // No copy is made until it's in the note, and no earlier one drops out of it.
-  claim before Snapshot.replace_if_unchanged(_, _, _) {
+  claim before Project.replace_app_file(_, _, _, _) {
     last Project.save_unfinished(_, before.language, noted) returned _
       and noted.copies.starts_with(old unfinished.copies)
       and noted.copies.last() is some(copies)
@@ -278,18 +309,24 @@ fn Project.save_app_file(
       and every step in synced.steps { not step.writes_in(file) or copies.pairs.has(step.pair) }
   }
 
+  claim if succeeds {
+    not unfinished.copies.is_empty()
+      and any Snapshot.replace_if_unchanged(_, path, contents, _) returned _ {
+        path == @app_file(file, before.language) and contents == synced.after.contents(file)
+      }
+  }
+
   (platform, language) = (file.platform, before.language)
   stamp = @stamp(file, language)
   pairs = synced.steps.filter(step => step.writes_in(file)).map(step => step.pair)
   noted = Unfinished { copies: unfinished.copies + [Copies { to: platform, stamp, pairs }] }
   io.make_folders(@app_folder(platform, language))
-  @save_unfinished(language, noted)
+  @save_unfinished(language, noted, edit note)
 
-  (path, contents) = (@app_file(file, language), synced.after.contents(file))
-  before.snapshots.on(file).replace_if_unchanged(path, contents) catch e {
+  @replace_app_file(file, before, synced.after.contents(file)) catch e {
     // If the copies weren't made, a later edit to the file needn't put them in doubt.
     if e.reason is :changed or @stamp(file, language) == stamp {
-      @save_unfinished(language, unfinished)
+      @save_unfinished(language, unfinished, edit note)
     }
 
     fail e
@@ -298,21 +335,41 @@ fn Project.save_app_file(
   unfinished = noted
 }
 
-fn Project.save_unfinished(self, language: Language, unfinished: Unfinished) {
-  if unfinished.copies.is_empty() { return io.remove(@unfinished_file(language)) }
-  io.make_folders("{@sync}/agreed")
-  io.save(@unfinished_file(language), unfinished.file())
+// By a newer record, an entry that's about to be replaced may be somebody's edit.
+fn Project.replace_app_file(self, file: AppFile, before: Loaded, contents: [u8]) {
+  claim before Snapshot.replace_if_unchanged(_, _, _) {
+    last file_changes.snapshot(@agreed_file(before.language), _) returned found
+      and found == before.record
+  }
+
+  record = @agreed_file(before.language)
+  if file_changes.snapshot(record) != before.record { fail io.error(record, :changed) }
+  before.snapshots.on(file).replace_if_unchanged(@app_file(file, before.language), contents)
+}
+
+// `note` is the file as this run last read or wrote it.
+fn Project.save_unfinished(self, language: Language, unfinished: Unfinished, edit note: Snapshot) {
+  path = @unfinished_file(language)
+  if not unfinished.copies.is_empty() {
+    contents = unfinished.file().into_bytes()
+    io.make_folders("{@sync}/agreed")
+    note.replace_if_unchanged(path, contents)
+    note.bytes = contents
+  } else if note.bytes is not none {
+    note.remove_if_unchanged(path)
+    note.bytes = none
+  }
 }
 
 // If the record had the new wording while an app still had the old, the next run would take the old
 // wording for an edit, and copy it over the new. So the apps' files have to be on the disk first,
 // even those that an editor or an interrupted run wrote.
-fn Project.save_agreed(self, language: Language, agreed: Agreed) {
-  claim before io.save(path, contents, _) {
-    path == @agreed_file(language) and agreed.is_saved_in(contents)
+fn Project.save_agreed(self, language: Language, agreed: Agreed, record: Snapshot) {
+  claim before Snapshot.replace_if_unchanged(snapshot, path, contents) {
+    snapshot == record and path == @agreed_file(language) and agreed.is_saved_in(contents)
   }
 
-  claim if succeeds { io.save returned _ }
+  claim if succeeds { Snapshot.replace_if_unchanged returned _ }
 
   for file in AppFile.all { io.sync(@app_file(file, language)) }
   for platform in Platform.all {
@@ -321,7 +378,7 @@ fn Project.save_agreed(self, language: Language, agreed: Agreed) {
   }
 
   io.make_folders("{@sync}/agreed")
-  io.save(@agreed_file(language), agreed.file())
+  record.replace_if_unchanged(@agreed_file(language), agreed.file())
 }
 
 pub fn Project.save_conflicts(self, language: Language, list: Str) {
