@@ -1668,3 +1668,26 @@ test "whenever something is saved in agreed/, the run sees it or stops, and does
     expect undone == pull.blind_spots and stopped > 0
   })
 }
+
+test "a comment after a pair is refused, and isn't added as a key" with scenarios {
+  scenarios.run(main, autostart: false, () => {
+    android = [("widget_title", "Quick pay"), ("order", "First order"), ("tag", "Second item")]
+    write_file(android_en, android_entries(android))
+    write_file(ios_en, ios_entries([("Order #1", "First order")]))
+    line = each("widget_title =  # Android only", "tag = pay.send  # main button")
+    write_file("sync/pairs.txt", "# Android = iOS\n{line}\n")
+    before = every_file()
+    why = "a comment can't follow a pair. Move the comment to a line of its own, or quote the key"
+    expect run_command(sync)
+      == CommandResult { exit_code: 2, stderr: "string-sync: sync/pairs.txt: line 2: {why}\n" }
+    expect every_file() == before
+
+    write_file(
+      "sync/pairs.txt",
+      "# Android only\nwidget_title =\norder = \"Order #1\"\ntag = item#2\n",
+    )
+    expect run_command(sync) == CommandResult { stdout: summary(english: to_ios) }
+    expect read_file(ios_en)
+      == ios_entries([("Order #1", "First order"), ("item#2", "Second item")])
+  })
+}
