@@ -39,6 +39,14 @@ test "a bad line is reported with its number" {
   expect refusal("pay = Pay\n{line}") == BadLine { line_number: 2, problem }
 }
 
+test "whatever a line says, a comment after it is refused, and never changes what it says" {
+  line = each("a =", "a = k", "a=k#1", "a = two words", `a = "k #1"`, "= k", "=", "plural: a = k")
+  space = each(" ", "  ", "\t", " \t", "\u{a0}", "\u{2009}", "\u{3000}")
+  comment = each("#", "#note", "# a = b", `# "quoted"`, "## x #")
+  expect refusal("pay = Pay\n{line}{space}{comment}")?.line_number == 2
+  expect refusal("a ={comment}")?.line_number == 1
+}
+
 // From the Java Language Specification, section 3.9, in its columns.
 const java_keywords = """
   abstract   continue   for          new         switch

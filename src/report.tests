@@ -1,7 +1,8 @@
 import ./agreed { Agreed }
 import ./edition { Edition }
+import ./formats { Edit, Formats }
 import ./name { Pair }
-import ./samples { plist, resources }
+import ./samples { empty_binary_plist, plist, resources }
 
 fn catalogs() -> Both<Catalog> {
   android = resources([
@@ -126,4 +127,20 @@ test "every key is listed on one line, which pairs.txt reads as that key" (picks
   agreed.wordings[Pair { android: "name", ios: key }] = :wording(:string("A"))
   steps = Edition { catalogs: english, agreed }.synced(Pairs.parse(line), none).steps
   expect conflict_list(:english, steps).lines()[2] == line
+}
+
+test "every line that's offered for a key reads back as it, even if XML can't hold the key" {
+  scraps = key_scraps + ["", "\u{3000}", "\u{2028}", "\u{feff}", "\u{1}", "\u{ffff}"]
+  keys = Set.of(scraps.flat_map(first => {
+    scraps.flat_map(second => scraps.map(third => "{first}{second}{third}"))
+  })).keys()
+
+  file = Formats.edit_plist(empty_binary_plist(), keys.map(key => Edit { name: key, text: "A" }))
+  english = Both { android: Catalog.parse(:android, resources([])), ios: Catalog.parse(:ios, file) }
+  list = unpaired_list(Pairs.parse(""), english)
+  lines = list.lines().filter(line => line.starts_with("="))
+  expect lines.size == keys.size
+  for at, name in english.ios.translatable_names {
+    expect Pairs.parse(lines[at]).unpaired(:ios, [name]).is_empty()
+  }
 }
