@@ -17,6 +17,7 @@
 11. A run for one language changes, creates and removes no file of another, in the apps or in the third folder. unpaired.txt is English's, and agreed/files.json is no language's.
 12. An entry is only replaced if it still has the wording last agreed for those same files.
 13. After a run that exits 0, every paired translation that it synced fits its English.
+14. Every line that unpaired.txt offers for an iOS key reads back as that key.
 
 ## Other rules
 - With no agreed wording, as on a first run, two entries that differ are a conflict. A pair that's removed or given a new partner loses its agreed wording.
@@ -46,6 +47,8 @@
 - New entries go at the end. An XML file keeps its other bytes and its encoding, and a binary property list stays binary.
 - Only the one file in each of Android's folders is read, so a name that pairs.txt adds mustn't be defined in another of its files.
 - pairs.txt refuses an Android name that's one of Java's keywords, which include `_`, or is `true`, `false` or `null`, in that exact case. Words that are only reserved in some places, such as `open` and `record`, are allowed, and so is any of these as an iOS key.
+- The white space before a `#` in pairs.txt is any of Unicode's, such as a no-break space.
+- An iOS key that XML can't hold, such as one with most control characters, can be left out by its quoted line from unpaired.txt, but can't be paired.
 - A link inside an app's folder can't lead out of that folder, and a file that's a link isn't written. If a link gives two languages one folder, the run stops before it saves anything. Every language's folder is checked for these, whichever language the run is for. A file that's a link to another language's file still shows whatever is copied to that one.
 - An interrupted run leaves a note of what it was copying, such as agreed/ha.unfinished.json. If the file that it was copying to has changed since, those pairs are conflicts until both apps match. Their rows in agreed/ have no wording meanwhile.
 - A run keeps a record, a note or a files.json that's saved in agreed/ while it's going. That only stops it if it still has to write that file, or in the case of a record, one of that language's app files.

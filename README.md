@@ -69,6 +69,8 @@ Names that differ only in case and in `_ . -` or spaces, such as `send_money` an
     = siri.hint
     # A key with a space at either end, a line break or an opening quote is a JSON string.
     amount_label = "Amount: "
+    # So is one with a # at its start or after white space. A comment needs a line of its own.
+    first_order = "Order #1"
 
 To add a message, write it in one app and list its pair. Entries with no partner are listed in unpaired.txt. An Android name can't be a word that Java reserves, so pair the iOS key `continue` with a name such as `continue_button`.
 
@@ -206,7 +208,7 @@ The rest is only tested:
 - That a plural's wording is that of both its forms, and that an app keeps its own size of integer or comma in a placeholder.
 - That valid plurals are accepted, and that one is refused for a lone `%`, a repeated form or an iOS format that isn't a single rule.
 - Which forms each language uses, and a new iOS plural's layout and size.
-- Reading pairs.txt, and refusing its bad names.
+- Reading pairs.txt, refusing its bad names and comments after a pair, and that a line in unpaired.txt reads back as its iOS key.
 - Which file belongs to which language and holds which entry, and refusing a folder that two languages share.
 - The lists and the exit code, and that a second run leaves the lists as they are.
 - Surviving a crash, a power cut or two runs at once, and keeping the edits that follow a crash.

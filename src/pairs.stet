@@ -29,6 +29,7 @@ pub table Problem | reason: Str {
   reserved_name   | "an Android name can't be a word that Java reserves"
   bad_key         | "the iOS key has a control character"
   bad_quotes      | "an iOS key that starts with a quote has to be a JSON string"
+  comment         | "a comment can't follow a pair. Move the comment to a line of its own, or quote the key"
   repeated        | "an earlier line has the same name or key"
 }
 
@@ -53,7 +54,10 @@ fn Pairs.add_line(edit self, line: Str) {
   if not is_resource_name(name) { fail Problem.bad_name }
   if reserved_words.words().has(name) { fail Problem.reserved_name }
   key = read_key(spelled)
-  if not phrase.fits_in_xml(key) { fail Problem.bad_key }
+
+  // A binary property list can have any key. One that's left out is never written to XML.
+  is_left_out = name == "" and spelled.starts_with("\"")
+  if not phrase.fits_in_xml(key) and not is_left_out { fail Problem.bad_key }
 
   is_new = match (name, spelled) {
     ("", "") => fail Problem.not_a_pair
@@ -71,14 +75,33 @@ fn read_kind(text: Str) -> (EntryKind, Str) {
 }
 
 fn read_key(spelled: Str) -> Text {
-  if not spelled.starts_with("\"") { return spelled }
-  json.decode_strict<Text>(spelled) catch _ { fail Problem.bad_quotes }
+  if spelled.starts_with("\"") {
+    return json.decode_strict<Text>(spelled) catch _ { fail Problem.bad_quotes }
+  }
+
+  if has_comment(spelled) { fail Problem.comment }
+  spelled
+}
+
+// Whether a # starts the text or follows white space, which includes a no-break space.
+fn has_comment(text: Str) -> Bool {
+  var follows_space = true
+  for char in text.chars {
+    if char == '#' and follows_space { return true }
+    follows_space = char.is_space()
+  }
+
+  false
 }
 
 // An iOS key as pairs.txt needs it. A key can be any text, such as "Amount: ".
 pub fn spell_key(key: Str) -> Text {
-  is_plain =
-    key != "" and key == key.trim() and not key.starts_with("\"") and not key.has_controls()
+  is_plain = key != ""
+    and key == key.trim()
+    and not key.starts_with("\"")
+    and not has_comment(key)
+    and not key.has_controls()
+    and phrase.fits_in_xml(key)
   if is_plain { key } else { json.quote(key) }
 }
 

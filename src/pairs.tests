@@ -24,6 +24,8 @@ test "a bad line is reported with its number" {
     ("2fa = a", Problem.bad_name),
     ("a = \u{1}", Problem.bad_key),
     (`a = "\u0001"`, Problem.bad_key),
+    ("= \u{1}", Problem.bad_key),
+    ("a = Order #1", Problem.comment),
     (`a = "Hi" there`, Problem.bad_quotes),
     (`other = "Pay"`, Problem.repeated),
     ("pay = other", Problem.repeated),
