@@ -1691,3 +1691,37 @@ test "a comment after a pair is refused, and isn't added as a key" with scenario
       == ios_entries([("Order #1", "First order"), ("item#2", "Second item")])
   })
 }
+
+test "a name that Android's code would take for another isn't added to it" with scenarios {
+  scenarios.run(main, autostart: false, () => {
+    write_file(
+      "sync/pairs.txt",
+      "send.money = pay.send\npay.bill = bills.pay\ntop.up = topUp.a\ntop_up = topUp.b\n",
+    )
+    write_file(android_en, android_entries([("send_money", "Send")]))
+    write_file(ios_en, ios_entries([
+      ("pay.send", "Send"),
+      ("bills.pay", "Pay a bill"),
+      ("topUp.a", "Top up"),
+      ("topUp.b", "Add money"),
+    ]))
+    write_file(ios_ha, ios_entries([("pay.send", "Aika"), ("bills.pay", "Biya kuɗi")]))
+    for copied in [1, 0] {
+      copies = "{copied} copied to Android, 0 copied to iOS"
+      stdout = summary("3 conflicts, {copies}", "1 conflict, {copies}")
+        + "Unpaired: 1 on Android, 0 on iOS\n"
+      expect run_command(sync) == CommandResult { exit_code: 1, stdout }
+      expect read_file(android_en)
+        == android_entries([("send_money", "Send"), ("pay.bill", "Pay a bill")])
+      expect is_new_file(android_ha, [`<string name="pay.bill">Biya kuɗi</string>`])
+      for (pair, other) in [
+        ("send.money = pay.send", "send_money"),
+        ("top.up = topUp.a", "top_up"),
+        ("top_up = topUp.b", "top.up"),
+      ] {
+        expect reason(:english, pair)
+          == "It wasn't copied to Android: that app's code would take its name for `{other}`."
+      }
+    }
+  })
+}
