@@ -36,6 +36,7 @@ pub fn Edition.synced(self, pairs: Pairs, english: read Edition?) -> Synced {
   claim if succeeds { result.keeps_further_forms(self, pairs) }
   claim if succeeds { result.waits_for_english(self, pairs, english) }
   claim if succeeds { result.lists_every_misfit(self, english) }
+  claim if succeeds and english is none { result.adds_no_twin(self) }
   claim if succeeds { result.copies_every_edit(self, pairs, english) }
   claim if succeeds { result.reports_conflicts(pairs, english) }
   claim if succeeds { result.leaves_conflicts(self, english) }

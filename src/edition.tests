@@ -1,4 +1,4 @@
-import ./samples { plist, resources }
+import ./samples { android_plural, plist, resources }
 
 table SampleName | android: Str | ios: Str {
   pay            | "pay"        | "button.pay"
@@ -85,4 +85,50 @@ test "an entry with a new partner has no history" {
   first = Edition { catalogs, agreed: Agreed {} }.synced(Pairs.parse("a = x"), none)
   second = first.after.synced(Pairs.parse("a = y"), none)
   expect second.steps[0].outcome == :conflict(:disagreement(:never_agreed))
+}
+
+// How a name that's listed as `NAME = NAME` stands in English.
+type Presence = nowhere | on_android | marked | unusable | as_plural | in_both | on_ios | removed
+
+test "of names that differ only by . for _, one is added just if it's alone" {
+  presences = [each(Presence.all), each(Presence.all), each(Presence.all)]
+  names = ["a_b_c", "a.b_c", "a_b.c"]
+  var android: List<Text> = [`<string name="aXb_c">A</string><string name="A_b_c">A</string>`]
+  var ios = List<Text>(), agreed = Agreed {}
+  for at, name in names {
+    android.append(match presences[at] {
+      :on_android | :in_both => ["<string name=\"{name}\">A</string>"]
+      :marked => ["<string name=\"{name}\" translatable=\"false\">A</string>"]
+      :unusable => ["<string name=\"{name}\"><b>A</b></string>"]
+      :as_plural => android_plural(name, [("one", "A"), ("other", "B")])
+      :nowhere | :on_ios | :removed => []
+    })
+
+    if presences[at] is :in_both | :on_ios | :removed {
+      ios.push("<key>{name}</key><string>A</string>")
+    }
+
+    if presences[at] is :removed {
+      agreed.wordings[Pair { android: name, ios: name }] = :wording(:string("A"))
+    }
+  }
+
+  catalogs = Both {
+    android: Catalog.parse(:android, resources(android)),
+    ios: Catalog.parse(:ios, plist(ios)),
+  }
+
+  pairs = Pairs.parse(names.map(name => "{name} = {name}\n").join(""))
+  synced = Edition { catalogs, agreed }.synced(pairs, none)
+  again = synced.after.synced(pairs, none)
+  expect again.after == synced.after
+
+  rivals = presences.count(presence => presence is not :nowhere | :as_plural | :removed)
+  for at, step in synced.steps {
+    if presences[at] is :on_ios and rivals > 1 {
+      expect step.outcome is :conflict(_) and again.steps[at].outcome == step.outcome
+    } else {
+      expect step.outcome == step.standing.outcome()
+    }
+  }
 }

@@ -16,6 +16,7 @@ pub spec fn Synced.obeys_rules(
     and @keeps_further_forms(before, pairs)
     and @waits_for_english(before, pairs, english)
     and @lists_every_misfit(before, english)
+    and (english is not none or @adds_no_twin(before))
     and @copies_every_edit(before, pairs, english)
     and @reports_conflicts(pairs, english)
     and @leaves_conflicts(before, english)
@@ -119,6 +120,15 @@ spec fn Synced.lists_every_misfit(self, before: Edition, english: read Edition?)
         step.outcome is :conflict(_)
           and entry(@after.catalogs, step.pair, side) == entry(before.catalogs, step.pair, side)
       }
+    }
+  }
+}
+
+// Android's code can tell a new entry from every other that the file ends with.
+spec fn Synced.adds_no_twin(self, before: Edition) -> Bool {
+  every name: Name, other: Name {
+    if before.catalogs.android.get(name) is :absent and name.is_twin_of(other) {
+      @after.catalogs.android.get(name) is :absent or @after.catalogs.android.get(other) is :absent
     }
   }
 }

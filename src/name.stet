@@ -21,3 +21,15 @@ pub fn Pair.on(self, platform: Platform) -> Name {
     :ios => Name { kind: @kind, text: @ios }
   }
 }
+
+// Whether two names of one kind differ, but only by . for _, which Android's code doesn't tell
+// apart.
+pub spec fn Name.is_twin_of(self, other: Name) -> Bool {
+  opaque
+  self != other
+    and @kind == other.kind
+    and @text.size == other.text.size
+    and every at, byte in @text.bytes {
+      byte == other.text[at] or (byte is '.' | '_' and other.text[at] is '.' | '_')
+    }
+}

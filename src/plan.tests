@@ -14,9 +14,10 @@ table SampleName | is_plural: Bool | android: Str | ios: Str | stem: Str {
   pay            | false           | "pay_now"    | "payNow" | "paynow"
   twin           | false           | "paynow"     | "PAYNOW" | "paynow"
   fee            | false           | "fee"        | "Fee"    | "fee"
-  sent           | false           | "sent"       | "done"   | ""
+  sent           | false           | "sent_to"    | "done"   | ""
+  dotted         | false           | "sent.to"    | "gone"   | ""
   pays           | true            | "pay_now"    | "payNow" | "plural paynow"
-  sents          | true            | "sent"       | "done"   | ""
+  sents          | true            | "sent_to"    | "done"   | ""
 }
 
 fn SampleName.on(self, platform: Platform) -> Name {
@@ -27,10 +28,10 @@ fn SampleName.on(self, platform: Platform) -> Name {
 data SamplePair { android: SampleName, ios: SampleName }
 
 table Listing | text: Str {
-  usual       | "sent = done\nplural: sent = done"
+  usual       | "sent_to = done\nsent.to = gone\nplural: sent_to = done"
   empty       | ""
-  no_twins    | "sent = done\npaynow =\n= PAYNOW\nplural: pay_now ="
-  crossed     | "sent = Fee\nfee = done\nplural: sent = payNow"
+  no_twins    | "sent_to = done\npaynow =\n= PAYNOW\nplural: pay_now ="
+  crossed     | "sent_to = Fee\nfee = done\nplural: sent_to = payNow"
 }
 
 // The same messages, written by hand for each platform. Android's is also the agreed wording.
@@ -121,6 +122,7 @@ fn Model.pairs(self) -> List<SamplePair> {
   var pairs: List<SamplePair> = match @listing {
     :usual => [
       SamplePair { android: :sent, ios: :sent },
+      SamplePair { android: :dotted, ios: :dotted },
       SamplePair { android: :sents, ios: :sents },
     ]
     :no_twins => [SamplePair { android: :sent, ios: :sent }]
@@ -202,6 +204,25 @@ fn Model.fits(self, language: Language, pair: SamplePair, value: Value) -> Bool 
   }
 
   true
+}
+
+// The pairs whose English would be new on Android, beside a name that differs only by . for _.
+fn Model.twinned(self, pairs: [SamplePair]) -> List<SamplePair> {
+  new = pairs.filter(pair => {
+    @get(:english, :android, pair.android) is none
+      and not @agreed.has((:english, pair))
+      and @get(:english, :ios, pair.ios)?.can_be_synced(:english, pair.ios) == true
+  })
+
+  new.filter(pair => {
+    twin: SampleName = match pair.android {
+      :sent => :dotted
+      :dotted => :sent
+      else => return false
+    }
+
+    @get(:english, :android, twin) is not none or new.any(other => other.android == twin)
+  })
 }
 
 // Returns whether the pair is left in conflict.
@@ -333,9 +354,10 @@ fn Model.check_run(edit self, chosen: Language? = none) {
   @agreed.retain((key, _) => pairs.has(key.1) or not languages.has(key.0))
   for at, language in languages {
     var conflicts = List<Text>()
+    twinned = if language is :english { @twinned(pairs) } else { [] }
     for pair in pairs {
       prefix = if pair.android.is_plural { "plural: " } else { "" }
-      if @sync(language, pair) {
+      if twinned.has(pair) or @sync(language, pair) {
         conflicts.push("{prefix}{pair.android.android} = {pair.ios.ios}")
       }
     }
