@@ -49,6 +49,7 @@
 - pairs.txt refuses an Android name that's one of Java's keywords, which include `_`, or is `true`, `false` or `null`, in that exact case. Words that are only reserved in some places, such as `open` and `record`, are allowed, and so is any of these as an iOS key.
 - The white space before a `#` in pairs.txt is any of Unicode's, such as a no-break space.
 - An iOS key that XML can't hold, such as one with most control characters, can be left out by its quoted line from unpaired.txt, but can't be paired.
+- Names that differ only by `.` for `_` are only looked for in Android's English file, where an entry counts even if it's marked or can't be synced. If two such are both new, neither is added. Two that the file already has are synced as usual.
 - A link inside an app's folder can't lead out of that folder, and a file that's a link isn't written. If a link gives two languages one folder, the run stops before it saves anything. Every language's folder is checked for these, whichever language the run is for. A file that's a link to another language's file still shows whatever is copied to that one.
 - An interrupted run leaves a note of what it was copying, such as agreed/ha.unfinished.json. If the file that it was copying to has changed since, those pairs are conflicts until both apps match. Their rows in agreed/ have no wording meanwhile.
 - A run keeps a record, a note or a files.json that's saved in agreed/ while it's going. That only stops it if it still has to write that file, or in the case of a record, one of that language's app files.

@@ -74,6 +74,8 @@ Names that differ only in case and in `_ . -` or spaces, such as `send_money` an
 
 To add a message, write it in one app and list its pair. Entries with no partner are listed in unpaired.txt. An Android name can't be a word that Java reserves, so pair the iOS key `continue` with a name such as `continue_button`.
 
+Android's code calls both `send.money` and `send_money` by the second name. So a new English entry isn't added to Android if the file has, or the run would add, another of its kind whose name differs only by `.` for `_`. It's a conflict that names the other.
+
 A translation that one app lacks is only added once the pair's English has agreed, and is a conflict until then. If Android's English entry has `translatable="false"`, only the English is synced.
 
 ### Leaving a pair out
@@ -167,6 +169,8 @@ Proved for every language in a run:
   - it changes the arguments in a way that isn't allowed below, or a further form would lose one
   - the file can't hold one of its characters (which ones a file can hold is only tested)
   - it's a new translation that's waiting for its English
+  - it's new English for Android, whose file has or would get a name that differs only by `.` for `_`
+- No English entry is added to Android if the file then has another of its kind whose name differs only in that way.
 - A translation is only added to a pair whose English has agreed wording, as the run leaves it.
 - An English entry that Android marks `translatable="false"` keeps its mark, and its pair is a pair in English alone. Its translations aren't added, changed or reported as conflicts, and have no agreed wording.
 - A pair is a conflict just when the apps end with different wording, one of its entries can't be synced, or a translation doesn't fit its English.

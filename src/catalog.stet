@@ -40,6 +40,7 @@ pub type Catalog {
     if slot.content() is some(content) { content.is_on(@platform) }
   }
 
+  claim every _, slot in @slots { slot is not :absent }
   claim @translatable_names.all_distinct(name => name)
   claim every name in @translatable_names { @slots.has(name) }
 
@@ -171,6 +172,12 @@ pub fn Catalog.is_binary(self, kind: EntryKind) -> Bool {
 }
 
 pub fn Catalog.get(self, name: Name) -> Slot { @slots.get(name) else :absent }
+
+pub fn Catalog.names(self) -> List<Name> {
+  claim every name: Name { result.has(name) == (@get(name) is not :absent) }
+
+  @slots.keys()
+}
 
 pub fn Catalog.edited(self, changes: Map<Name, Content>) -> Catalog {
   // The changes are made, and every other entry is as it was.

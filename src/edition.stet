@@ -42,7 +42,9 @@ pub fn Edition.synced(self, pairs: Pairs, english: read Edition?) -> Synced {
   claim if succeeds { result.leaves_conflicts(self, english) }
   claim if succeeds { result.records_agreement(self, pairs, english) }
   claim if succeeds {
-    every step in result.steps { step.outcome == step.standing.outcome() }
+    every step in result.steps {
+      step.outcome == step.standing.outcome() or @is_held_back(step.pair, pairs, english)
+    }
   }
 
   // A sync leaves nothing more to do, and one that has nothing to do changes nothing.
@@ -52,7 +54,8 @@ pub fn Edition.synced(self, pairs: Pairs, english: read Edition?) -> Synced {
   // It leaves nothing that would make the next run choose other pairs.
   claim if succeeds { result.after.follows(self, pairs) }
 
-  steps = pairs.list.map(pair => @step(pair, english))
+  var steps = pairs.list.map(pair => @step(pair, english))
+  if english is none { hold_back_twins(edit steps, @catalogs.android) }
 
   // A settled edition has nothing to write, so its files are left just as they are.
   prove if @is_settled(pairs, english) {
@@ -137,6 +140,26 @@ fn Edition.step(self, pair: Pair, english: read Edition?) -> Step {
   }
 
   Step { pair, outcome: standing.outcome(), standing }
+}
+
+// Makes a conflict of each new entry that Android's code would take for another, whether that one
+// is in the file or is new too.
+fn hold_back_twins(edit steps: List<Step>, android: Catalog) {
+  added = steps.filter(step => step.adds_to_android()).map(step => step.pair.on(:android))
+  if added.is_empty() { return }
+
+  by_field = (android.names() + added).group_by(name => name.field())
+  for edit step in steps {
+    name = step.pair.on(:android)
+    if step.adds_to_android()
+        and by_field.get(name.field())?.first_where(other => other != name) is some(twin) {
+      step.outcome = :conflict(:blocked(:android, :twin(twin.text)))
+    }
+  }
+}
+
+fn Step.adds_to_android(self) -> Bool {
+  @writes_to(:android) and @standing.slots.android is :absent
 }
 
 fn slots(catalogs: Both<Catalog>, pair: Pair) -> Both<Slot> {

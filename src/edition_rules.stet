@@ -142,7 +142,8 @@ spec fn Synced.copies_every_edit(
 ) -> Bool {
   every to: Platform {
     every at, pair in pairs.list {
-      if before.standing(pair, english).has_edit_for(to) {
+      if before.standing(pair, english).has_edit_for(to)
+          and not before.is_held_back(pair, pairs, english) {
         @steps.get(at) is some(step)
           and step.outcome is :write(_, new)
           and entry(@after.catalogs, pair, to) == :plain(new)
@@ -191,11 +192,24 @@ spec fn Synced.records_agreement(
 // Whether no edit is waiting to be copied, and the record is up to date.
 pub spec fn Edition.is_settled(self, pairs: Pairs, english: read Edition?) -> Bool {
   (every pair, _ in @agreed.wordings { pairs.list.has(pair) }) and every pair in pairs.list {
-    not @standing(pair, english).has_edit_for(:android)
+    (not @standing(pair, english).has_edit_for(:android) or @is_held_back(pair, pairs, english))
       and not @standing(pair, english).has_edit_for(:ios)
       and (not @is_in_step(pair, english)
         or @agreed.wordings.get(pair) == as_agreed(entry(@catalogs, pair, :ios)))
   }
+}
+
+// Whether it's a new English entry for Android, whose file has or would get a twin of its name.
+spec fn Edition.is_held_back(self, pair: Pair, pairs: Pairs, english: read Edition?) -> Bool {
+  english is none and @is_new_to_android(pair) and any twin: Name {
+    pair.on(:android).is_twin_of(twin)
+      and (@catalogs.android.get(twin) is not :absent
+        or any other in pairs.list { other.on(:android) == twin and @is_new_to_android(other) })
+  }
+}
+
+spec fn Edition.is_new_to_android(self, pair: Pair) -> Bool {
+  entry(@catalogs, pair, :android) is :absent and @standing(pair, none).has_edit_for(:android)
 }
 
 pub spec fn Synced.changes_nothing_in(self, before: Edition) -> Bool {

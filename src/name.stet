@@ -33,3 +33,8 @@ pub spec fn Name.is_twin_of(self, other: Name) -> Bool {
       byte == other.text[at] or (byte is '.' | '_' and other.text[at] is '.' | '_')
     }
 }
+
+// What Android's code calls an entry.
+pub fn Name.field(self) -> (EntryKind, List<u8>) {
+  (@kind, @text.bytes.map(byte => if byte == '.' { '_' } else { byte }))
+}

@@ -70,6 +70,7 @@ table describe(obstacle: Obstacle) -> Text {
   :stranded_form(form) => "its `{form}` form would be left with an argument that it no longer takes"
   :annotations         => "that would lose the notes inside the entry, so edit it by hand"
   :control_character   => "an XML property list can't hold one of its characters"
+  :twin(name)          => "that app's code would take its name for `{name}`"
 }
 
 table describe_misfit(misfit: Misfit) -> Text {

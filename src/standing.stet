@@ -30,6 +30,7 @@ pub type Obstacle =
   | stranded_form(quantity: Text)
   | annotations
   | control_character
+  | twin(name: Text)  // It depends on the other pairs, so it's found by Edition, and not here.
 
 pub type Outcome = in_step | write(Platform, Content) | conflict(Conflict)
 
