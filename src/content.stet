@@ -81,6 +81,10 @@ pub fn Content.misfit(self, english: Content) -> Misfit? {
     if passed.get(position) != kind { return :other_type(position) }
   }
 
+  prove if not passed.is_empty() {
+    takes(english.main_phrase().meaning(), passed.keys()[0], passed.values()[0])
+  }
+
   if not passed.is_empty() and shown.message.has_lone_percent() { :lone_percent } else { none }
 }
 
@@ -89,6 +93,7 @@ pub fn Content.misfit(self, english: Content) -> Misfit? {
 pub fn Content.converted(self, to: Platform, current: Content?, like: Content?) -> Content {
   claim result.is_copy_of(self, to) and result.wording() == @wording()
   claim result.keeps_the_rest_of(current)
+  claim every english: Content { result.fits(english) == @fits(english) }
 
   match self {
     :string(phrase) =>

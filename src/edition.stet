@@ -3,10 +3,12 @@ import ./agreed { Agreed, LastAgreed }
 import ./app_file { AppFile, file_for }
 import ./catalog { Catalog, Slot }
 import ./content { Content }
-import ./name { Name, Pair }
+import ./name { EntryKind, Name, Pair, find_twins }
 import ./pairs { Candidates, Pairs, are_chosen_again }
 import ./platform { Both, Platform }
-import ./standing { English, Outcome, Standing, can_supply, is_untouched, strands_a_form }
+import ./standing {
+  English, Outcome, Standing, can_supply, fits_english, is_untouched, strands_a_form,
+}
 
 part edition_rules, proofs/edition
 
@@ -54,8 +56,7 @@ pub fn Edition.synced(self, pairs: Pairs, english: read Edition?) -> Synced {
   // It leaves nothing that would make the next run choose other pairs.
   claim if succeeds { result.after.follows(self, pairs) }
 
-  var steps = pairs.list.map(pair => @step(pair, english))
-  if english is none { hold_back_twins(edit steps, @catalogs.android) }
+  steps = @steps(pairs, english)
 
   // A settled edition has nothing to write, so its files are left just as they are.
   prove if @is_settled(pairs, english) {
@@ -81,19 +82,21 @@ pub fn Edition.synced(self, pairs: Pairs, english: read Edition?) -> Synced {
     }
   }
 
-  // What a step keeps of a plural comes from the entry that it replaces.
-  prove every step in steps {
-    if step.outcome is :write(to, new) {
-      new.keeps_the_rest_of(entry(@catalogs, step.pair, to).content())
-        and not strands_a_form(entry(@catalogs, step.pair, to), new)
-    }
-  }
-
   prove every step in steps {
     agreed.wordings.get(step.pair) == step.standing.agreed_after(step.outcome)
   }
 
-  Synced { after: Edition { catalogs, agreed }, steps }
+  prove every pair, _ in agreed.wordings { pairs.list.has(pair) }
+  prove every side: Platform, name: Name {
+    if changes(steps, side).has(name) { pairs.list.any(pair => pair.on(side) == name) }
+  }
+
+  synced = Synced { after: Edition { catalogs, agreed }, steps }
+  prove synced.keeps_other_entries(self, pairs)
+  prove synced.takes_its_steps(self, pairs, english)
+  proof steps_keep_the_rules(synced, self, pairs, english)
+  proof steps_settle_everything(synced, self, pairs, english)
+  synced
 }
 
 // The English entries decide which names look alike, for every language.
@@ -129,7 +132,46 @@ fn Edition.surviving_pairs(self) -> List<Pair> {
   })
 }
 
+// Each pair goes by its own standing, unless it would give Android a name that its code takes for
+// another's, whether that one is in the file or is new too.
+fn Edition.steps(self, pairs: Pairs, english: read Edition?) -> List<Step> {
+  claim result.size == pairs.list.size and every at, step in result {
+    step.pair == pairs.list[at]
+      and @calls_for(step, english, @is_held_back(step.pair, pairs, english))
+  }
+
+  claim every step in result {
+    step.outcome == step.standing.outcome() or @is_held_back(step.pair, pairs, english)
+  }
+
+  var steps = pairs.list.map(pair => @step(pair, english))
+  if english is not none { return steps }
+
+  prove every step in steps { step.adds_to_android() == @is_new_to_android(step.pair) }
+  added = steps.filter(step => step.adds_to_android()).map(step => step.pair.on(:android))
+  prove every name: Name {
+    added.has(name)
+      == any pair in pairs.list { pair.on(:android) == name and @is_new_to_android(pair) }
+  }
+
+  twins = find_twins(added, @catalogs.android.names())
+  prove every pair in pairs.list {
+    twins.has(pair.on(:android)) == @is_held_back(pair, pairs, english)
+  }
+
+  for edit step in steps {
+    if twins.get(step.pair.on(:android)) is some(twin) {
+      step.outcome = :conflict(:blocked(:android, :twin(twin.text)))
+    }
+  }
+
+  steps
+}
+
 fn Edition.step(self, pair: Pair, english: read Edition?) -> Step {
+  claim result.pair == pair and @calls_for(result, english, false)
+  claim result.outcome == result.standing.outcome()
+
   standing = Standing {
     slots: slots(@catalogs, pair),
     agreed: @agreed.wordings.get(pair),
@@ -140,22 +182,6 @@ fn Edition.step(self, pair: Pair, english: read Edition?) -> Step {
   }
 
   Step { pair, outcome: standing.outcome(), standing }
-}
-
-// Makes a conflict of each new entry that Android's code would take for another, whether that one
-// is in the file or is new too.
-fn hold_back_twins(edit steps: List<Step>, android: Catalog) {
-  added = steps.filter(step => step.adds_to_android()).map(step => step.pair.on(:android))
-  if added.is_empty() { return }
-
-  by_field = (android.names() + added).group_by(name => name.field())
-  for edit step in steps {
-    name = step.pair.on(:android)
-    if step.adds_to_android()
-        and by_field.get(name.field())?.first_where(other => other != name) is some(twin) {
-      step.outcome = :conflict(:blocked(:android, :twin(twin.text)))
-    }
-  }
 }
 
 fn Step.adds_to_android(self) -> Bool {

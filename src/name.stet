@@ -35,6 +35,43 @@ pub spec fn Name.is_twin_of(self, other: Name) -> Bool {
 }
 
 // What Android's code calls an entry.
-pub fn Name.field(self) -> (EntryKind, List<u8>) {
+fn Name.field(self) -> (EntryKind, List<u8>) {
   (@kind, @text.bytes.map(byte => if byte == '.' { '_' } else { byte }))
+}
+
+proof fn twins_share_a_field(name: Name, other: Name) {
+  claim name.is_twin_of(other) == (name != other and name.field() == other.field())
+}
+
+// Gives each new name that has a twin its first one, among the existing names or else the new.
+pub fn find_twins(new: [Name], existing: [Name]) -> Map<Name, Name> {
+  claim every name: Name {
+    result.has(name)
+      == (new.has(name) and any twin: Name {
+        name.is_twin_of(twin) and (existing.has(twin) or new.has(twin))
+      })
+  }
+
+  by_field = (existing + new).group_by(name => name.field())
+  var twins = Map<Name, Name>()
+  for at, name in new {
+    invariant every each: Name {
+      twins.has(each)
+        == (new[..at].has(each) and any twin: Name {
+          each.is_twin_of(twin) and (existing.has(twin) or new.has(twin))
+        })
+    }
+
+    alike = by_field.get(name.field()) else panic("every name is in a group")
+    prove every twin: Name {
+      (alike.has(twin) and twin != name)
+        == (name.is_twin_of(twin) and (existing.has(twin) or new.has(twin)))
+    } by {
+      twins_share_a_field(name, twin)
+    }
+
+    twins[name] = alike.first_where(other => other != name) else continue
+  }
+
+  twins
 }

@@ -78,15 +78,17 @@ spec fn Standing.waits_for_english(self, to: Platform) -> Bool {
   @slots.on(to) is :absent and @english is some(english) and english.agreed is none | some(:unknown)
 }
 
-// Whether an app's entry fits both apps' English. What's missing or can't be synced isn't compared.
-pub spec fn Standing.fits(self, side: Platform) -> Bool {
+// Whether an entry fits both apps' English. What's missing or can't be synced isn't compared.
+pub spec fn fits_english(slot: Slot, english: English?) -> Bool {
+  opaque
   every code: Platform {
-    if @slots.on(side).content() is some(translation)
-        and @english_on(code)?.content() is some(original) {
+    if slot.content() is some(translation) and english?.slots.on(code).content() is some(original) {
       translation.fits(original)
     }
   }
 }
+
+pub spec fn Standing.fits(self, side: Platform) -> Bool { fits_english(@slots.on(side), @english) }
 
 // Returns an app whose English the entry doesn't fit, and why.
 pub fn Standing.misfit(self, side: Platform) -> (Platform, Misfit)? {
@@ -138,6 +140,9 @@ pub fn Standing.outcome(self) -> Outcome {
   claim if result is :write(to, new) {
     @slots.on(to.other()).content() is some(source) and new.is_copy_of(source, to)
   }
+
+  // No translation is written that either app's code can't show.
+  claim if result is :write(_, new) { fits_english(:plain(new), @english) }
 
   // The rest of a plural is kept, and loses no argument that it uses.
   claim if result is :write(to, new) {

@@ -12,6 +12,181 @@ pub spec fn Edition.follows(self, before: Edition, pairs: Pairs) -> Bool {
     )
 }
 
+// Whether a step has the outcome that its pair should have.
+spec fn Edition.calls_for(self, step: Step, english: read Edition?, is_held_back: Bool) -> Bool {
+  opaque
+  standing = @standing(step.pair, english)
+  step.standing == standing
+    and (every to: Platform {
+      step.writes_to(to) == (standing.has_edit_for(to) and not is_held_back)
+    })
+    and (step.outcome is :in_step) == @is_in_step(step.pair, english)
+    and if step.outcome is :write(to, new) {
+      entry(@catalogs, step.pair, to.other()).content() is some(source)
+        and new.wording() == source.wording()
+        and new.is_copy_of(source, to)
+        and new.keeps_the_rest_of(entry(@catalogs, step.pair, to).content())
+        and not strands_a_form(entry(@catalogs, step.pair, to), new)
+        and can_supply(
+          to,
+          entry(@catalogs, step.pair, to),
+          english_entry(english, step.pair, to),
+          new,
+        )
+        and fits_english(:plain(new), standing.english)
+    }
+}
+
+// Whether the step's outcome is all that has happened to its pair.
+spec fn Edition.results_from(self, step: Step, before: Edition) -> Bool {
+  opaque
+  @agreed.wordings.get(step.pair) == step.standing.agreed_after(step.outcome)
+    and every side: Platform {
+      entry(@catalogs, step.pair, side)
+        == if step.outcome is :write(to, new) and to == side {
+          :plain(new)
+        } else {
+          entry(before.catalogs, step.pair, side)
+        }
+    }
+}
+
+spec fn Synced.takes_its_steps(
+  self,
+  before: Edition,
+  pairs: Pairs,
+  english: read Edition?,
+) -> Bool {
+  opaque
+  @steps.size == pairs.list.size
+    and (every at, step in @steps {
+      step.pair == pairs.list[at]
+        and before.calls_for(step, english, before.is_held_back(step.pair, pairs, english))
+        and @after.results_from(step, before)
+    })
+    and (every pair, _ in @after.agreed.wordings { pairs.list.has(pair) })
+    and (every kind: EntryKind {
+      @after.catalogs.ios.is_binary(kind) == before.catalogs.ios.is_binary(kind)
+    })
+    and @keeps_other_entries(before, pairs)
+}
+
+// Whether the step's pair has nothing left to copy or to record, unless it was held back.
+spec fn Edition.ends_well(
+  self,
+  step: Step,
+  before: Edition,
+  english: read Edition?,
+  is_held_back: Bool,
+) -> Bool {
+  (pair, standing) = (step.pair, @standing(step.pair, english))
+  (step.outcome is :conflict(_)) != @is_in_step(pair, english)
+    and (if step.outcome is :conflict(_) {
+      standing == step.standing and standing == before.standing(pair, english)
+    } else {
+      @agreed.wordings.get(pair) == as_agreed(entry(@catalogs, pair, :ios))
+    })
+    and standing.has_edit_for(:android) == is_held_back
+    and not standing.has_edit_for(:ios)
+    and (@has_surviving(pair) or not before.has_surviving(pair))
+    and if entry(before.catalogs, pair, :android) is :absent {
+      (entry(@catalogs, pair, :android) is not :absent)
+        == (before.standing(pair, english).has_edit_for(:android) and not is_held_back)
+    }
+}
+
+proof fn a_step_ends_well(
+  step: Step,
+  before: Edition,
+  after: Edition,
+  pairs: Pairs,
+  english: read Edition?,
+) {
+  spec is_held_back = before.is_held_back(step.pair, pairs, english)
+
+  require before.calls_for(step, english, is_held_back) and after.results_from(step, before)
+  require after.catalogs.ios.is_binary(step.pair.kind)
+    == before.catalogs.ios.is_binary(step.pair.kind)
+
+  claim after.ends_well(step, before, english, is_held_back)
+}
+
+proof fn steps_keep_the_rules(
+  synced: Synced,
+  before: Edition,
+  pairs: Pairs,
+  english: read Edition?,
+) {
+  require synced.takes_its_steps(before, pairs, english)
+  claim synced.keeps_edits(before, pairs)
+  claim synced.copies_faithfully(before, pairs, english)
+  claim synced.mixes_no_wording(before, pairs)
+  claim synced.keeps_further_forms(before, pairs)
+  claim synced.waits_for_english(before, pairs, english)
+  claim synced.copies_every_edit(before, pairs, english)
+}
+
+proof fn steps_settle_everything(
+  synced: Synced,
+  before: Edition,
+  pairs: Pairs,
+  english: read Edition?,
+) {
+  require synced.takes_its_steps(before, pairs, english)
+  claim if english is none { synced.adds_no_twin(before) }
+  claim synced.reports_conflicts(pairs, english)
+  claim synced.leaves_conflicts(before, english)
+  claim synced.lists_every_misfit(before, english)
+  claim synced.records_agreement(before, pairs, english)
+  claim synced.after.is_settled(pairs, english)
+  claim if before.is_settled(pairs, english) { synced.after.agreed == before.agreed }
+  claim every pair in pairs.list {
+    synced.after.has_surviving(pair) or not before.has_surviving(pair)
+  }
+
+  after = synced.after
+  prove every at, pair in pairs.list {
+    after.ends_well(synced.steps[at], before, english, before.is_held_back(pair, pairs, english))
+  } by {
+    a_step_ends_well(synced.steps[at], before, after, pairs, english)
+  }
+
+  prove every step in synced.steps {
+    every side: Platform {
+      if step.outcome is :conflict(_) {
+        entry(after.catalogs, step.pair, side) == entry(before.catalogs, step.pair, side)
+      } else {
+        after.standing(step.pair, english).fits(side)
+      }
+    }
+  }
+
+  // A new entry is either added or still waiting, so it's a twin for the next run too.
+  prove if english is none {
+    every pair in pairs.list {
+      if before.is_new_to_android(pair) {
+        after.is_new_to_android(pair) or entry(after.catalogs, pair, :android) is not :absent
+      }
+    }
+  }
+
+  prove every pair in pairs.list {
+    if before.is_held_back(pair, pairs, english) { after.is_held_back(pair, pairs, english) }
+  }
+
+  prove every name: Name {
+    if english is none
+        and before.catalogs.android.get(name) is :absent
+        and after.catalogs.android.get(name) is not :absent {
+      any pair in pairs.list {
+        pair.on(:android) == name
+          and before.is_new_to_android(pair)
+          and not before.is_held_back(pair, pairs, english)
+      }
+    }
+  }
+}
+
 // After a sync, the next run chooses the same pairs, though perhaps in another order.
 pub proof fn the_same_pairs_are_chosen(
   listed: Pairs,
@@ -56,4 +231,32 @@ pub proof fn a_translation_is_copied_as_in_a_full_run(
   claim if english.agreed.wordings.get(pair) is some(:wording(_)) {
     is_copied_alone == is_copied_in_full
   }
+
+  // A copy of the English takes the arguments that one of the apps' English took already.
+  prove every slot: Slot {
+    fits_english(slot, translation.standing(pair, english).english)
+      == fits_english(slot, translation.standing(pair, synced.after).english)
+  } by {
+    english_keeps_its_arguments(
+      slot,
+      translation.standing(pair, english).english,
+      translation.standing(pair, synced.after).english,
+    )
+  }
+}
+
+spec fn is_kept_or_copied(before: English, after: English, side: Platform) -> Bool {
+  after.slots.on(side) == before.slots.on(side)
+    or (after.slots.on(side) is :plain(new)
+      and before.slots.on(side.other()).content() is some(source)
+      and new.is_copy_of(source, side)
+      and can_supply(side, before.slots.on(side), none, new))
+}
+
+proof fn english_keeps_its_arguments(slot: Slot, before: English?, after: English?) {
+  require before is some(was)
+    and after is some(now)
+    and is_kept_or_copied(was, now, :android)
+    and is_kept_or_copied(was, now, :ios)
+  claim fits_english(slot, before) == fits_english(slot, after)
 }
