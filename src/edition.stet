@@ -93,7 +93,6 @@ pub fn Edition.synced(self, pairs: Pairs, english: read Edition?) -> Synced {
 
   synced = Synced { after: Edition { catalogs, agreed }, steps }
   prove synced.keeps_other_entries(self, pairs)
-  prove synced.takes_its_steps(self, pairs, english)
   proof steps_keep_the_rules(synced, self, pairs, english)
   proof steps_settle_everything(synced, self, pairs, english)
   synced

@@ -200,7 +200,7 @@ pub spec fn Edition.is_settled(self, pairs: Pairs, english: read Edition?) -> Bo
 }
 
 // Whether it's a new English entry for Android, whose file has or would get a twin of its name.
-spec fn Edition.is_held_back(self, pair: Pair, pairs: Pairs, english: read Edition?) -> Bool {
+pub spec fn Edition.is_held_back(self, pair: Pair, pairs: Pairs, english: read Edition?) -> Bool {
   opaque
   english is none and @is_new_to_android(pair) and any twin: Name {
     pair.on(:android).is_twin_of(twin)

@@ -3,6 +3,13 @@ part of plan
 proof fn order_is_ignored(editions: [Edition], pairs: Pairs, reordered: Pairs) {
   require are_settled(editions, pairs) and reordered.are_same_as(pairs)
   claim are_settled(editions, reordered)
+
+  // Twins are found among all the pairs, wherever they come in the list.
+  prove if editions.size > 0 {
+    every pair: Pair {
+      editions[0].is_held_back(pair, pairs, none) == editions[0].is_held_back(pair, reordered, none)
+    }
+  }
 }
 
 // An English sync that changes nothing may still put the record in another order.
