@@ -260,6 +260,12 @@ pub fn Project.save(self, before: Loaded, synced: Synced) {
       and Project.save_unfinished never called
   }
 
+  claim never uses files except [
+    Project.save_app_file,
+    Project.save_agreed,
+    Project.save_unfinished,
+  ]
+
   // No file is replaced or removed without a check that nobody else has saved it.
   claim never uses files except [
     files.read,
@@ -316,6 +322,13 @@ fn Project.save_app_file(
       }
   }
 
+  claim never uses files except [
+    files.read,
+    io.make_folders,
+    Project.save_unfinished,
+    Project.replace_app_file,
+  ]
+
   (platform, language) = (file.platform, before.language)
   stamp = @stamp(file, language)
   pairs = synced.steps.filter(step => step.writes_in(file)).map(step => step.pair)
@@ -349,6 +362,12 @@ fn Project.replace_app_file(self, file: AppFile, before: Loaded, contents: [u8])
 
 // `note` is the file as this run last read or wrote it.
 fn Project.save_unfinished(self, language: Language, unfinished: Unfinished, edit note: Snapshot) {
+  claim before Snapshot.replace_if_unchanged(snapshot, path, _) {
+    snapshot == old note and path == @unfinished_file(language)
+  }
+
+  claim before Snapshot.remove_if_unchanged(snapshot, _) { snapshot == old note }
+
   path = @unfinished_file(language)
   if not unfinished.copies.is_empty() {
     contents = unfinished.file().into_bytes()
