@@ -25,17 +25,19 @@ and tmp/demo/sync/conflicts/ha.txt says
       Android: "Aika kuɗi"
       iOS:     "Tura kuɗi"
 
-To settle a conflict, edit either app so that the two match, and run it again. The exceptions are a translation that [doesn't fit its English](#translations-that-dont-fit), and an entry that can't be synced, such as a link with `%20` in it. Such a pair stays a conflict even if both apps match, until you reword it or [leave its pair out](#leaving-a-pair-out).
+To settle a conflict, edit either app so that the two match, and run it again. The exceptions are a translation that [doesn't fit its English](#translations-that-dont-fit), and an entry that can't be synced, such as a link with `%20` in it. Those stay conflicts even if both apps match, until you reword them or [leave the pair out](#leaving-a-pair-out).
 
 | Folder | What's in it |
 |-|-|
 | First | strings.xml in values, values-ha, values-ig and values-yo. `--xml NAME` chooses another file |
 | Second | Localizable.strings in en.lproj, ha.lproj, ig.lproj and yo.lproj. `--plist NAME` chooses another file. It has to be an XML or binary property list, and not `"key" = "value";` lines. Plurals are in a second one, whose name adds `dict`, as in Localizable.stringsdict. That may be missing |
-| Third | Your pairs.txt, which may be empty. The command writes agreed/, conflicts/ and unpaired.txt here. Commit agreed/ along with the apps' files |
+| Third | Your pairs.txt, which may be empty. The command writes agreed/, conflicts/ and unpaired.txt here. Commit agreed/ along with the apps' files. The folder's path can't end in `/.` |
 
 It exits with 0 if there are no conflicts, and 1 if there are some. 2 means that it couldn't start, or couldn't read or edit a file, and has saved nothing. 3 means that a write failed, or that someone saved a file during the run.
 
-After a run that failed or was killed, run it again before you edit anything, and it finishes the job. If you edit first, nothing is lost, but an entry that it was copying may become a conflict.
+After a run that failed or was killed, run it again before you edit anything, and it finishes the job. If you edit first, nothing is lost, but an entry that it was copying may become a conflict. If the cause is a link, either a file that it has to write or a conflicts/ that leads out of the third folder, every run exits 3 until you replace the link.
+
+**An out-of-date copy of a file looks like an edit.** If you restore an old file, or a merge leaves one in place, as git does with a binary property list that it can't merge, the next run copies the old wording over the other app's newer wording, and exits 0. So check the apps' files after a merge, and look at what a run changed before you commit it.
 
 ## Other files, and renaming one
 A sync folder is for one `--xml` and one `--plist`, and keeps their names in agreed/files.json. A run with other names exits 2 and saves nothing, whatever its language, so give other files a folder of their own. A folder that has no files.json yet keeps its agreed wording, and takes the names of its next run.
@@ -60,7 +62,7 @@ The pairs still come from pairs.txt and the English files, so damage there stops
 **Sync a new message's English first,** with `--language en` or a full run. A run for a translation doesn't sync the English, so until then it lists a translation that one app lacks as a conflict, even if both apps' English matches. It does the same with a change of arguments in an app that has no English entry yet. So `--language yo` on a fresh copy of the demo lists the entry that a full run copies. Once the English is on record, a translation gets all the copies of a full run, even while an edit to that English is waiting.
 
 ## Pairs
-Names that differ only in case and in `_ . -` or spaces, such as `send_money` and `sendMoney`, pair by themselves. List the others in pairs.txt:
+Names that differ only in case and in `_ . -` or spaces, such as `send_money` and `sendMoney`, pair by themselves. Only the case of A to Z is ignored, so `ɗauka` and `Ɗauka` don't. List the others in pairs.txt:
 
     # Android name = iOS key
     transfer_done = receipt.sent
@@ -72,7 +74,7 @@ Names that differ only in case and in `_ . -` or spaces, such as `send_money` an
     # So is one with a # at its start or after white space. A comment needs a line of its own.
     first_order = "Order #1"
 
-To add a message, write it in one app and list its pair. Entries with no partner are listed in unpaired.txt. An Android name can't be a word that Java reserves, so pair the iOS key `continue` with a name such as `continue_button`.
+To add a message, write it in one app and list its pair. Check the line's spelling, since a mistyped name or key is added as a new entry, and no run removes it. Entries with no partner are listed in unpaired.txt. An Android name in pairs.txt can only have ASCII letters, digits, `_` and `.`, so one such as `ƙara_kuɗi` can't be listed or left out, though unpaired.txt offers it. Nor can it be a word that Java reserves, so pair the iOS key `continue` with a name such as `continue_button`.
 
 Android's code calls both `send.money` and `send_money` by the second name. So a new English entry isn't added to Android if the file has, or the run would add, another of its kind whose name differs only by `.` for `_`. It's a conflict that names the other.
 
@@ -93,7 +95,7 @@ Give each of its entries a line with the other side blank, in place of any line 
 
 They're written with their positions, as in `%1$s`. An entry with any other placeholder is listed as a conflict. So is a new message that skips an argument, such as `Sent to %2$s`, on its way to iOS. NOTES.md has the finer rules.
 
-Placeholders needn't be numbered, so the command has to guess whether a `%` starts one, and it can guess wrong. `50 %discount` is taken to have a `%d`, and reaches iOS as `50 %1$lldiscount` with no conflict. Write `50 % discount` instead.
+Placeholders needn't be numbered, so the command has to guess whether a `%` starts one, and it can guess wrong. `50 %discount` is taken to have a `%d`, and reaches iOS as `50 %1$lldiscount` with no conflict. Write `50 % discount` instead. Some links are garbled in the same way, such as `…/m%fcnchen`, `…/a%09f` and `…?next=%2f`, so leave their pairs out.
 
 ### Translations that don't fit
 An app passes a translation the arguments of its English. So a translation doesn't fit, and could crash the app, if it:
@@ -147,8 +149,9 @@ English and Hausa use `one` and `other`, and Igbo and Yoruba use `other` alone. 
       Agreed:  one "One try left", other "%1$d tries left"
 
 ### Limits
-- Any further form, such as iOS's `zero`, is never compared, copied or changed. A copy that would leave one with an argument that the plural no longer takes is a conflict.
+- Any further form, such as iOS's `zero`, is never compared, copied or changed, so an edit to one is on no list, and a new plural arrives without it. A copy that would leave one with an argument that the plural no longer takes is a conflict.
 - A plural takes the arguments of its `other`, and position 1 is kept for the count. A form needn't show the count, so `One transfer to %2$s` can reach iOS. But adding the count to `other`, or taking it out, is a change of arguments.
+- A new plural isn't refused for having the key of an iOS string, which it may hide.
 - String arrays are left alone.
 
 A paired plural can't be synced, and is a conflict, if in either app:
@@ -174,7 +177,7 @@ Proved for every language in a run:
 - A translation is only added to a pair whose English has agreed wording, as the run leaves it.
 - An English entry that Android marks `translatable="false"` keeps its mark, and its pair is a pair in English alone. Its translations aren't added, changed or reported as conflicts, and have no agreed wording.
 - A pair is a conflict just when the apps end with different wording, one of its entries can't be synced, or a translation doesn't fit its English.
-- No copy gives an app a translation that doesn't fit either app's English, and one that's already there is a conflict unless the run replaces it. Finding a lone `%` is only tested.
+- Every translation that's copied fits both apps' English, where that can be synced. A paired one that doesn't is a conflict, unless the run replaces it. Finding a lone `%` is only tested.
 - A copy has just the other app's characters and placeholders.
 - A copy takes the same arguments as the entry that it replaces, or as that app's English has after the run. Only a new English entry can bring its own, and on iOS it skips none but a plural's count.
 - A plural is copied whole: it gets just the other app's `one` and `other`, so no app ends with a mixture of the two apps' wording.
@@ -196,7 +199,7 @@ Proved for a message:
 - Nothing is dropped or misread in a text that's accepted.
 - An iOS text comes back with the same non-ASCII characters in the same order, and one with no `%` comes back exactly.
 
-The first two go by the platforms' rules as they're stated in src/meaning.stet and src/escapes.stet. Those rules can take ordinary text for a placeholder, so `50 %discount`, or a link that ends in `=%2f`, can still be garbled.
+The first two go by the platforms' rules as they're stated in src/meaning.stet and src/escapes.stet. Those rules can take ordinary text for a placeholder, so `50 %discount`, or a link with `%fc` or `=%2f` in it, can still be garbled.
 
 Proved for a plural that's accepted when it's read:
 - It has its language's forms, with the entry's texts, and every other form is kept as a further one.
@@ -208,13 +211,13 @@ Two things are checked on every call, before anything is saved, and the proofs a
 
 The rest is only tested:
 - That an edit keeps the rest of a file: its comments, layout and string arrays, and the markup and notes in other entries.
-- That valid messages are accepted, that unsafe ones and links or percentages that look like placeholders are refused, and that the two checks above pass.
+- That valid messages are accepted, that unsafe ones are refused, as are the links and percentages that NOTES.md describes, and that the two checks above pass.
 - That a plural's wording is that of both its forms, and that an app keeps its own size of integer or comma in a placeholder.
 - That valid plurals are accepted, and that one is refused for a lone `%`, a repeated form or an iOS format that isn't a single rule.
 - Which forms each language uses, and a new iOS plural's layout and size.
 - Reading pairs.txt, refusing its bad names and comments after a pair, and that a line in unpaired.txt reads back as its iOS key.
-- Which file belongs to which language and holds which entry, and refusing a folder that two languages share.
-- The lists and the exit code, and that a second run leaves the lists as they are.
+- Which file belongs to which language and holds which entry, and refusing a folder that two languages already share.
+- The lists and the reasons that they give, the exit code, and that a second run leaves the lists as they are.
 - Surviving a crash, a power cut or two runs at once, and keeping the edits that follow a crash.
 
 src/plan.tests also compares runs with a simple model, both full ones and those for one language. Android's and Apple's own tools weren't used, so nothing shows that the stated rules are just theirs.
