@@ -6,13 +6,13 @@ import server/scenarios {
   CommandResult, check_concurrent, main_host, power_loss, read_file, remove_file, run_command,
   write_file,
 }
-import ./app_file { AppFile, file_for }
+import ./app_file { AppFile }
 import ./catalog
 import ./formats { Entry, Formats, PluralEntry }
 import ./language { Language }
 import ./name { EntryKind }
 import ./platform { Both, Platform }
-import ./samples { android_plural, ios_plural, plist, resources }
+import ./samples { android_file, android_plural, ios_file, ios_plural, plist, resources }
 
 const sync = "res ios sync"
 const android_en = "res/values/strings.xml"
@@ -25,25 +25,23 @@ const android_yo = "res/values-yo/strings.xml"
 const ios_yo = "ios/yo.lproj/Localizable.strings"
 const names_file = "sync/agreed/files.json"
 
-fn android_file(pay: Str, sent: Str) -> Text {
-  resources([
-    `<string name="pay_now">` + pay + "</string>",
-    `<string name="sent">` + sent + "</string>",
-  ])
+// The sample apps have two messages. `pay` is paired by its name, and `sent` by pairs.txt.
+fn android_sample(pay: Str, sent: Str, more: [(Str, Str)] = []) -> Text {
+  android_file([("pay_now", pay), ("sent", sent)] + more)
 }
 
-fn ios_file(pay: Str, sent: Str) -> Text {
-  plist(["<key>payNow</key><string>{pay}</string>", "<key>done</key><string>{sent}</string>"])
+fn ios_sample(pay: Str, sent: Str, more: [(Str, Str)] = []) -> Text {
+  ios_file([("payNow", pay), ("done", sent)] + more)
 }
 
 // Runs a test on two apps that have English and Hausa, and have just been synced.
 fn with_apps(scene: fn()) {
   scenarios.run(main, autostart: false, () => {
     write_file("sync/pairs.txt", "sent = done\n")
-    write_file(android_en, android_file("Pay", "Sent to %s"))
-    write_file(ios_en, ios_file("Pay", "Sent to %@"))
-    write_file(android_ha, android_file("Biya", "An tura wa %s"))
-    write_file(ios_ha, ios_file("Biya", "An tura wa %@"))
+    write_file(android_en, android_sample("Pay", "Sent to %s"))
+    write_file(ios_en, ios_sample("Pay", "Sent to %@"))
+    write_file(android_ha, android_sample("Biya", "An tura wa %s"))
+    write_file(ios_ha, ios_sample("Biya", "An tura wa %@"))
     expect run_command(sync) == CommandResult { stdout: summary() }
     scene()
   })
@@ -62,32 +60,32 @@ fn summary(
 
 test "edits cross in both directions" with scenarios {
   with_apps(() => {
-    write_file(android_ha, android_file(`Biya jama\'a`, "An tura wa %s"))
-    write_file(ios_ha, ios_file("Biya", "\"%@\" ya karɓa"))
+    write_file(android_ha, android_sample(`Biya jama\'a`, "An tura wa %s"))
+    write_file(ios_ha, ios_sample("Biya", "\"%@\" ya karɓa"))
     expect run_command(sync) == CommandResult {
       stdout: summary(hausa: "0 conflicts, 1 copied to Android, 1 copied to iOS"),
     }
 
-    expect read_file(android_ha) == android_file(`Biya jama\'a`, `\"%1$s\" ya karɓa`)
-    expect read_file(ios_ha) == ios_file("Biya jama'a", "\"%@\" ya karɓa")
+    expect read_file(android_ha) == android_sample(`Biya jama\'a`, `\"%1$s\" ya karɓa`)
+    expect read_file(ios_ha) == ios_sample("Biya jama'a", "\"%@\" ya karɓa")
     expect run_command(sync) == CommandResult { stdout: summary() }
   })
 }
 
 test "a conflict stays listed until the two sides match" with scenarios {
   with_apps(() => {
-    write_file(android_en, android_file("Pay now", "Paid %s"))
-    write_file(ios_en, ios_file("Send", "Sent to %@"))
+    write_file(android_en, android_sample("Pay now", "Paid %s"))
+    write_file(ios_en, ios_sample("Send", "Sent to %@"))
     for copied in [1, 0] {
       stdout = summary(english: "1 conflict, 0 copied to Android, {copied} copied to iOS")
       expect run_command(sync) == CommandResult { exit_code: 1, stdout }
-      expect read_file(android_en) == android_file("Pay now", "Paid %s")
-      expect read_file(ios_en) == ios_file("Send", "Paid %1$@")
+      expect read_file(android_en) == android_sample("Pay now", "Paid %s")
+      expect read_file(ios_en) == ios_sample("Send", "Paid %1$@")
       expect read_file("sync/conflicts/en.txt") is some(list) and list.contains("pay_now = payNow")
       expect read_file("sync/conflicts/ha.txt") == "Hausa: 0 conflicts\n"
     }
 
-    write_file(android_en, android_file("Send", "Paid %s"))
+    write_file(android_en, android_sample("Send", "Paid %s"))
     expect run_command(sync) == CommandResult { stdout: summary() }
     expect read_file("sync/conflicts/en.txt") == "English: 0 conflicts\n"
   })
@@ -96,22 +94,14 @@ test "a conflict stays listed until the two sides match" with scenarios {
 test "a new message reaches a new language in one run" with scenarios {
   with_apps(() => {
     write_file("sync/pairs.txt", "sent = done\nfee = charge\n")
-    write_file(android_en, android_file("Pay", `Sent to %s</string><string name="fee">Fee: %d`))
-    write_file(android_ig, resources([`<string name="fee">Ụgwọ: %d</string>`]))
+    write_file(android_en, android_sample("Pay", "Sent to %s", [("fee", "Fee: %d")]))
+    write_file(android_ig, android_file([("fee", "Ụgwọ: %d")]))
     copied = "0 conflicts, 0 copied to Android, 1 copied to iOS"
     expect run_command(sync) == CommandResult { stdout: summary(english: copied, igbo: copied) }
     expect read_file(ios_ig) is some(file)
       and file.contains("<dict>\n\t<key>charge</key>\n\t<string>Ụgwọ: %1$lld</string>\n</dict>")
     expect read_file(ios_yo) is none
   })
-}
-
-fn android_entries(entries: [(Str, Str)]) -> Text {
-  resources(entries.map(((name, text)) => "<string name=\"{name}\">{text}</string>"))
-}
-
-fn ios_entries(entries: [(Str, Str)]) -> Text {
-  plist(entries.flat_map(((key, text)) => ["<key>{key}</key>", "<string>{text}</string>"]))
 }
 
 // What a language's conflict list says about a pair.
@@ -126,30 +116,30 @@ const english_first = "its English has no agreed wording, so settle the English 
 test "a translation isn't added until the pair's English has agreed" with scenarios {
   scenarios.run(main, autostart: false, () => {
     write_file("sync/pairs.txt", "")
-    write_file(android_en, android_entries([("title", "Send money"), ("fee", "Fee")]))
-    write_file(ios_en, ios_entries([("title", "Settings"), ("fee", "Charge")]))
-    write_file(android_ha, android_entries([("title", "Aika kuɗi"), ("fee", "Kuɗi")]))
-    write_file(ios_ha, ios_entries([("fee", "Kuɗi")]))
+    write_file(android_en, android_file([("title", "Send money"), ("fee", "Fee")]))
+    write_file(ios_en, ios_file([("title", "Settings"), ("fee", "Charge")]))
+    write_file(android_ha, android_file([("title", "Aika kuɗi"), ("fee", "Kuɗi")]))
+    write_file(ios_ha, ios_file([("fee", "Kuɗi")]))
     one_conflict = "1 conflict, 0 copied to Android, 0 copied to iOS"
     two_conflicts = "2 conflicts, 0 copied to Android, 0 copied to iOS"
     expect run_command(sync)
       == CommandResult { exit_code: 1, stdout: summary(two_conflicts, hausa: one_conflict) }
-    expect read_file(ios_ha) == ios_entries([("fee", "Kuɗi")])
+    expect read_file(ios_ha) == ios_file([("fee", "Kuɗi")])
     expect reason(:hausa, "title = title") == "It wasn't copied to iOS: {english_first}"
 
     // The run that settles the title adds its Hausa. Both apps have the fee's, so that doesn't
     // wait.
-    write_file(ios_en, ios_entries([("title", "Send money"), ("fee", "Charge")]))
-    write_file(ios_ha, ios_entries([("fee", "Kuɗin aiki")]))
+    write_file(ios_en, ios_file([("title", "Send money"), ("fee", "Charge")]))
+    write_file(ios_ha, ios_file([("fee", "Kuɗin aiki")]))
     hausa = "0 conflicts, 1 copied to Android, 1 copied to iOS"
     expect run_command(sync) == CommandResult { exit_code: 1, stdout: summary(one_conflict, hausa) }
-    expect read_file(android_ha) == android_entries([("title", "Aika kuɗi"), ("fee", "Kuɗin aiki")])
-    expect read_file(ios_ha) == ios_entries([("fee", "Kuɗin aiki"), ("title", "Aika kuɗi")])
+    expect read_file(android_ha) == android_file([("title", "Aika kuɗi"), ("fee", "Kuɗin aiki")])
+    expect read_file(ios_ha) == ios_file([("fee", "Kuɗin aiki"), ("title", "Aika kuɗi")])
 
     // The title agreed earlier, so its new conflict holds nothing up. The fee never has.
-    write_file(android_en, android_entries([("title", "Send cash"), ("fee", "Fee")]))
-    write_file(ios_en, ios_entries([("title", "Transfer"), ("fee", "Charge")]))
-    write_file(ios_ig, ios_entries([("title", "Zipu ego"), ("fee", "Ụgwọ")]))
+    write_file(android_en, android_file([("title", "Send cash"), ("fee", "Fee")]))
+    write_file(ios_en, ios_file([("title", "Transfer"), ("fee", "Charge")]))
+    write_file(ios_ig, ios_file([("title", "Zipu ego"), ("fee", "Ụgwọ")]))
     stdout = summary(two_conflicts, igbo: "1 conflict, 1 copied to Android, 0 copied to iOS")
     expect run_command(sync) == CommandResult { exit_code: 1, stdout }
     expect read_file(android_ig) is some(file)
@@ -166,30 +156,30 @@ fn marked(file: Str, name: Str) -> Text {
 test "an entry that's marked as not translatable is synced in English alone" with scenarios {
   scenarios.run(main, autostart: false, () => {
     write_file("sync/pairs.txt", "app_name = brand\npay_bill = bills.pay\n")
-    write_file(android_en, marked(android_entries([("app_name", "Kudi")]), "app_name"))
-    write_file(ios_en, ios_entries([("brand", "Kudi"), ("bills.pay", "Pay a bill")]))
-    write_file(ios_yo, ios_entries([("brand", "Kudi"), ("bills.pay", "San owó")]))
+    write_file(android_en, marked(android_file([("app_name", "Kudi")]), "app_name"))
+    write_file(ios_en, ios_file([("brand", "Kudi"), ("bills.pay", "Pay a bill")]))
+    write_file(ios_yo, ios_file([("brand", "Kudi"), ("bills.pay", "San owó")]))
     copied = "0 conflicts, 1 copied to Android, 0 copied to iOS"
     expect run_command(sync) == CommandResult { stdout: summary(english: copied, yoruba: copied) }
 
-    write_file(ios_en, ios_entries([("brand", "Kudi Pay"), ("bills.pay", "Pay a bill")]))
-    write_file(ios_yo, ios_entries([("brand", "Kudi Pay"), ("bills.pay", "San owó")]))
+    write_file(ios_en, ios_file([("brand", "Kudi Pay"), ("bills.pay", "Pay a bill")]))
+    write_file(ios_yo, ios_file([("brand", "Kudi Pay"), ("bills.pay", "San owó")]))
     expect run_command(sync) == CommandResult { stdout: summary(english: copied) }
     expect read_file(android_en)
-      == marked(android_entries([("app_name", "Kudi Pay"), ("pay_bill", "Pay a bill")]), "app_name")
+      == marked(android_file([("app_name", "Kudi Pay"), ("pay_bill", "Pay a bill")]), "app_name")
     expect read_file(android_yo) is some(file) and not file.contains("app_name")
   })
 }
 
 test "marking an entry ends its translations' history" with scenarios {
   with_apps(() => {
-    write_file(android_en, marked(android_file("Pay", "Sent to %s"), "pay_now"))
-    write_file(android_ha, android_file("Biya yanzu", "An tura wa %s"))
+    write_file(android_en, marked(android_sample("Pay", "Sent to %s"), "pay_now"))
+    write_file(android_ha, android_sample("Biya yanzu", "An tura wa %s"))
     expect run_command(sync) == CommandResult { stdout: summary() }
-    expect read_file(ios_ha) == ios_file("Biya", "An tura wa %@")
+    expect read_file(ios_ha) == ios_sample("Biya", "An tura wa %@")
     expect read_file("sync/agreed/ha.json") is some(record) and not record.contains("pay_now")
 
-    write_file(android_en, android_file("Pay", "Sent to %s"))
+    write_file(android_en, android_sample("Pay", "Sent to %s"))
     expect run_command(sync).exit_code == 1
     expect reason(:hausa, "pay_now = payNow")
       == "The apps have never agreed on it. Make them match."
@@ -207,7 +197,7 @@ test "the mark counts on an entry that can't be synced, even if it's on only one
     )
 
     write_file(android_en, resources([pay, `<string name="sent">Sent to %s</string>`]))
-    write_file(android_ig, android_entries([("pay_now", "Kwụọ")]))
+    write_file(android_ig, android_file([("pay_now", "Kwụọ")]))
     stdout = summary(english: "1 conflict, 0 copied to Android, 0 copied to iOS")
     expect run_command(sync) == CommandResult { exit_code: 1, stdout }
     expect read_file(ios_ig) is none
@@ -217,15 +207,15 @@ test "the mark counts on an entry that can't be synced, even if it's on only one
 test "a new message that skips an argument reaches Android, but not iOS" with scenarios {
   scenarios.run(main, autostart: false, () => {
     write_file("sync/pairs.txt", "sent_to = sent.to\npaid_to = paid.to\nswapped = swapped\n")
-    write_file(android_en, android_entries([
+    write_file(android_en, android_file([
       ("sent_to", "Sent to %2$s"),
       ("swapped", "%2$s got %1$s"),
     ]))
-    write_file(ios_en, ios_entries([("paid.to", "Paid to %2$@")]))
+    write_file(ios_en, ios_file([("paid.to", "Paid to %2$@")]))
     stdout = summary(english: "1 conflict, 1 copied to Android, 1 copied to iOS")
     expect run_command(sync) == CommandResult { exit_code: 1, stdout }
     expect read_file(ios_en)
-      == ios_entries([("paid.to", "Paid to %2$@"), ("swapped", "%2$@ got %1$@")])
+      == ios_file([("paid.to", "Paid to %2$@"), ("swapped", "%2$@ got %1$@")])
     expect read_file(android_en) is some(file) and file.contains("Paid to %2$s")
     expect reason(:english, "sent_to = sent.to")
       == "It wasn't copied to iOS: it skips an argument, and iOS needs every position from 1 to the highest."
@@ -237,8 +227,8 @@ test "a link that can't be synced is a conflict even if both apps match, until i
   scenarios.run(main, autostart: false, () => {
     url = "https://kudi.example/send%20funds"
     write_file("sync/pairs.txt", "")
-    write_file(android_en, android_entries([("help_link", url)]))
-    write_file(ios_en, ios_entries([("helpLink", url)]))
+    write_file(android_en, android_file([("help_link", url)]))
+    write_file(ios_en, ios_file([("helpLink", url)]))
     stdout = summary(english: "1 conflict, 0 copied to Android, 0 copied to iOS")
     expect run_command(sync) == CommandResult { exit_code: 1, stdout }
 
@@ -249,15 +239,15 @@ test "a link that can't be synced is a conflict even if both apps match, until i
 
 test "a removal is a conflict until it's made in both apps" with scenarios {
   with_apps(() => {
-    write_file(ios_en, plist(["<key>done</key><string>Sent to %@</string>"]))
+    write_file(ios_en, ios_file([("done", "Sent to %@")]))
     stdout = summary(english: "1 conflict, 0 copied to Android, 0 copied to iOS")
     for _ in 0..2 {
       expect run_command(sync) == CommandResult { exit_code: 1, stdout }
     }
 
-    expect read_file(android_en) == android_file("Pay", "Sent to %s")
+    expect read_file(android_en) == android_sample("Pay", "Sent to %s")
 
-    write_file(android_en, resources([`<string name="sent">Sent to %s</string>`]))
+    write_file(android_en, android_file([("sent", "Sent to %s")]))
     expect run_command(sync) == CommandResult { stdout: summary() }
     expect read_file("sync/agreed/en.json") is some(record) and not record.contains("pay_now")
   })
@@ -266,8 +256,8 @@ test "a removal is a conflict until it's made in both apps" with scenarios {
 test "a name that Android can't build isn't added to it" with scenarios {
   scenarios.run(main, autostart: false, () => {
     write_file("sync/pairs.txt", "# Android = iOS\ncontinue = continue\n")
-    write_file(android_en, android_entries([]))
-    write_file(ios_en, ios_entries([("continue", "Continue"), ("open", "Open")]))
+    write_file(android_en, android_file([]))
+    write_file(ios_en, ios_file([("continue", "Continue"), ("open", "Open")]))
     before = every_file()
     why = "an Android name can't be a word that Java reserves"
     stderr = "string-sync: sync/pairs.txt: line 2: {why}\n"
@@ -278,13 +268,13 @@ test "a name that Android can't build isn't added to it" with scenarios {
     stdout = summary(english: "0 conflicts, 2 copied to Android, 0 copied to iOS")
     expect run_command(sync) == CommandResult { stdout }
     expect read_file(android_en)
-      == android_entries([("continue_button", "Continue"), ("open", "Open")])
+      == android_file([("continue_button", "Continue"), ("open", "Open")])
   })
 }
 
 test "a file that can't be read stops the run before anything is saved" with scenarios {
   with_apps(() => {
-    write_file(android_en, android_file("Pay now", "Sent to %s"))
+    write_file(android_en, android_sample("Pay now", "Sent to %s"))
     path = each(
       ios_ha,
       android_yo,
@@ -296,19 +286,19 @@ test "a file that can't be read stops the run before anything is saved" with sce
     write_file(path, "<<<<<<< HEAD")
     result = run_command(sync)
     expect result.exit_code == 2 and result.stderr.starts_with("string-sync: {path}: ")
-    expect read_file(ios_en) == ios_file("Pay", "Sent to %@")
+    expect read_file(ios_en) == ios_sample("Pay", "Sent to %@")
   })
 }
 
 test "an edit that goes wrong in a later language stops the run before anything is saved"
     with scenarios {
   with_apps(() => {
-    write_file(android_en, android_file("Pay now", "Sent to %s"))
-    write_file(ios_ha, ios_file("Tura", "An tura wa %@"))
+    write_file(android_en, android_sample("Pay now", "Sent to %s"))
+    write_file(ios_ha, ios_sample("Tura", "An tura wa %@"))
     before = every_file()
 
     // This stands in for Python losing a letter.
-    Formats.edit_resources.answer_next(copy android_file("Tur", "An tura wa %s").bytes)
+    Formats.edit_resources.answer_next(copy android_sample("Tur", "An tura wa %s").bytes)
     reason = "the edited file didn't read back as it should"
     stderr = "string-sync: the Hausa files can't be edited: {reason}\n"
     expect run_command(sync) == CommandResult { exit_code: 2, stderr }
@@ -337,9 +327,9 @@ test "Igbo doesn't replace English when its folder is a link to English's" with 
   with_apps(() => {
     link("ios/ig.lproj", "en.lproj")
     _ = run_command(sync)
-    write_file(android_ig, android_file("Kwụọ", "Ziga %s"))
+    write_file(android_ig, android_sample("Kwụọ", "Ziga %s"))
     _ = run_command(sync)
-    expect read_file(ios_en) == ios_file("Pay", "Sent to %@")
+    expect read_file(ios_en) == ios_sample("Pay", "Sent to %@")
   })
 }
 
@@ -365,8 +355,8 @@ test "a language's folder can be a link, unless another language has the same fo
         }
 
         match side {
-          :android => write_file("res/{folder}/strings.xml", android_file("Pay", "Sent"))
-          :ios => write_file("ios/{folder}/Localizable.strings", ios_file("Pay", "Sent"))
+          :android => write_file("res/{folder}/strings.xml", android_sample("Pay", "Sent"))
+          :ios => write_file("ios/{folder}/Localizable.strings", ios_sample("Pay", "Sent"))
         }
       }
     }
@@ -385,7 +375,7 @@ test "a language's folder can be a link, unless another language has the same fo
 
 test "the files can have other names, and unpaired entries are counted" with scenarios {
   with_apps(() => {
-    write_file("res/values/cards.xml", resources([`<string name="card">Card</string>`]))
+    write_file("res/values/cards.xml", android_file([("card", "Card")]))
     write_file("ios/en.lproj/Cards.plist", plist([]))
     write_file("cards/pairs.txt", "")
     expect run_command("res ios cards --xml cards.xml --plist Cards.plist")
@@ -396,8 +386,8 @@ test "the files can have other names, and unpaired entries are counted" with sce
 
 test "a key that ends in a space is paired by finishing its line in unpaired.txt" with scenarios {
   with_apps(() => {
-    write_file(android_en, android_file("Pay", `Sent to %s</string><string name="sum">Amount`))
-    ios = ios_file("Pay", "Sent to %@</string><key>Amount: </key><string>Amount")
+    write_file(android_en, android_sample("Pay", "Sent to %s", [("sum", "Amount")]))
+    ios = ios_sample("Pay", "Sent to %@", [("Amount: ", "Amount")])
     write_file(ios_en, ios)
     expect run_command(sync).exit_code == 0
 
@@ -410,8 +400,8 @@ test "a key that ends in a space is paired by finishing its line in unpaired.txt
 }
 
 fn edit_both_apps() {
-  write_file(android_ha, android_file("Biya yanzu", "An tura wa %s"))
-  write_file(ios_ha, ios_file("Biya", "Ga %1$@"))
+  write_file(android_ha, android_sample("Biya yanzu", "An tura wa %s"))
+  write_file(ios_ha, ios_sample("Biya", "Ga %1$@"))
 }
 
 test "whatever interrupts a run, both edits reach both apps" with scenarios {
@@ -424,8 +414,8 @@ test "whatever interrupts a run, both edits reach both apps" with scenarios {
     // The record mustn't outlast a copy that the interrupted run left unsynced.
     power_loss()
     expect run_command(sync).exit_code == 0
-    expect read_file(android_ha) == android_file("Biya yanzu", "Ga %1$s")
-    expect read_file(ios_ha) == ios_file("Biya yanzu", "Ga %1$@")
+    expect read_file(android_ha) == android_sample("Biya yanzu", "Ga %1$s")
+    expect read_file(ios_ha) == ios_sample("Biya yanzu", "Ga %1$@")
   })
 }
 
@@ -443,34 +433,34 @@ test "two different edits after a run that failed halfway are a conflict" with s
     edit_both_apps()
     chmod("ios/ha.lproj", 0o555)
     expect run_command(sync).exit_code == 3
-    expect read_file(android_ha) == android_file("Biya yanzu", "Ga %1$s")
+    expect read_file(android_ha) == android_sample("Biya yanzu", "Ga %1$s")
 
     // Both apps say "Ga". One engineer goes back to the old wording, and another writes a third.
     chmod("ios/ha.lproj", 0o755)
-    write_file(ios_ha, ios_file("Biya", "An tura wa %@"))
-    write_file(android_ha, android_file("Biya yanzu", "Zuwa %s"))
+    write_file(ios_ha, ios_sample("Biya", "An tura wa %@"))
+    write_file(android_ha, android_sample("Biya yanzu", "Zuwa %s"))
     stdout = summary(hausa: "1 conflict, 0 copied to Android, 1 copied to iOS")
     expect run_command(sync) == CommandResult { exit_code: 1, stdout }
-    expect read_file(android_ha) == android_file("Biya yanzu", "Zuwa %s")
-    expect read_file(ios_ha) == ios_file("Biya yanzu", "An tura wa %@")
+    expect read_file(android_ha) == android_sample("Biya yanzu", "Zuwa %s")
+    expect read_file(ios_ha) == ios_sample("Biya yanzu", "An tura wa %@")
   })
 }
 
 test "a translation waits while an interrupted run has left its English unknown" with scenarios {
   with_apps(() => {
-    write_file(android_en, android_file("Pay now", "Sent to %s"))
-    write_file(ios_en, ios_file("Pay", "Paid %@"))
+    write_file(android_en, android_sample("Pay now", "Sent to %s"))
+    write_file(ios_en, ios_sample("Pay", "Paid %@"))
     chmod("ios/en.lproj", 0o555)
     expect run_command(sync).exit_code == 3
 
     chmod("ios/en.lproj", 0o755)
-    write_file(android_en, android_file("Pay now", "Gave %s"))
-    write_file(android_ig, android_entries([("sent", "Ziga %s")]))
+    write_file(android_en, android_sample("Pay now", "Gave %s"))
+    write_file(android_ig, android_file([("sent", "Ziga %s")]))
     expect run_command(sync).exit_code == 1
     expect read_file(ios_ig) is none
     expect reason(:igbo, "sent = done") == "It wasn't copied to iOS: {english_first}"
 
-    write_file(ios_en, ios_file("Pay now", "Gave %@"))
+    write_file(ios_en, ios_sample("Pay now", "Gave %@"))
     stdout = summary(igbo: "0 conflicts, 0 copied to Android, 1 copied to iOS")
     expect run_command(sync) == CommandResult { stdout }
   })
@@ -511,22 +501,21 @@ fn Story.edited(self, side: Platform, current: Text?) -> Text? {
 
 // Each entry is named for its place in the list. A plural has its text in both forms.
 fn write_english(file: AppFile, stories: [Story], texts: [Text?]) {
-  var lines = List<Text>()
+  names = List.filled_by(stories.size, at => "e{at}")
+  var strings = List<(Str, Str)>(), plurals = List<Text>()
   for at, story in stories {
     text = texts[at] else continue
-    if file_for(file.platform, story.kind) != file { continue }
-    lines.append(match (file.platform, story.kind) {
-      (:android, :string) => ["<string name=\"e{at}\">{text}</string>"]
-      (:android, :plural) => two_forms("e{at}", text, text)
-      (:ios, :string) => ["<key>e{at}</key><string>{text}</string>"]
-      (:ios, :plural) => two_ios_forms("e{at}", text, text)
-    })
+    match (story.kind, file.platform) {
+      (:string, _) => strings.push((names[at], text))
+      (:plural, :android) => plurals.append(two_forms(names[at], text, text))
+      (:plural, :ios) => plurals.append(two_ios_forms(names[at], text, text))
+    }
   }
 
   match file {
-    :resources => write_file(android_en, resources(lines))
-    :strings => write_file(ios_en, plist(lines))
-    :stringsdict => write_file(dict_en, plist(lines))
+    :resources => write_file(android_en, android_file(strings, plurals))
+    :strings => write_file(ios_en, ios_file(strings))
+    :stringsdict => write_file(dict_en, plist(plurals))
   }
 }
 
@@ -629,14 +618,14 @@ type Fate = conflict | run_stopped | overwritten | kept
 test "an edit during a run is noticed, until the last check before the file is replaced"
     with scenarios {
   with_apps(() => {
-    edited = ios_file("Tura", "An tura wa %@")
+    edited = ios_sample("Tura", "An tura wa %@")
     record = read_file("sync/agreed/ha.json") else panic("the first sync wrote it")
-    write_file(android_ha, android_file("Biya yanzu", "An tura wa %s"))
+    write_file(android_ha, android_sample("Biya yanzu", "An tura wa %s"))
 
     // Makes the edit just before each of the run's file operations in turn.
     var fates = List<Fate>()
     loop {
-      write_file(ios_ha, ios_file("Biya", "An tura wa %@"))
+      write_file(ios_ha, ios_sample("Biya", "An tura wa %@"))
       write_file("sync/agreed/ha.json", record)
       (result, some(_)) = sim.pause_at_file_operation(
         fates.size + 1,
@@ -690,19 +679,12 @@ fn Rewrite.write(self) {
     ["payNow", "done", "PAYNOW"]
   }
 
-  var lines = List<Text>()
+  var strings = List<(Str, Str)>()
   for at, sample in [@pay, @sent, @lookalike] {
-    (name, text) = (names[at], sample?.text else continue)
-    lines.push(
-      if @file.is_android {
-        "<string name=\"{name}\">{text}</string>"
-      } else {
-        "<key>{name}</key><string>{text}</string>"
-      }
-    )
+    strings.push((names[at], sample?.text else continue))
   }
 
-  write_file(@file.path, if @file.is_android { resources(lines) } else { plist(lines) })
+  write_file(@file.path, if @file.is_android { android_file(strings) } else { ios_file(strings) })
 }
 
 fn every_file() -> List<Text?> {
@@ -758,7 +740,10 @@ fn is_new_file(path: Str, lines: [Text]) -> Bool {
     .replace(end, lines.map(line => "{indent}{line}\n").join("") + end)
 }
 
-const tries_title: List<Text> = [`<string name="tries_left">Tries left</string>`]
+// Android's English, where a string has the name of a plural.
+fn android_english(plurals: [Text], title: Str = "Tries left") -> Text {
+  android_file([("tries_left", title)], plurals)
+}
 
 // Runs a test on two apps that have each just been given the other's plural.
 fn with_plurals(scene: fn()) {
@@ -766,9 +751,9 @@ fn with_plurals(scene: fn()) {
     write_file("sync/pairs.txt", "plural: tries_left = pin.tries\nplural: sent_to = sentTo\n")
     write_file(
       android_en,
-      resources(tries_title + two_forms("tries_left", "One try left", "%d tries left")),
+      android_english(two_forms("tries_left", "One try left", "%d tries left")),
     )
-    write_file(ios_en, ios_entries([("triesLeft", "Tries left")]))
+    write_file(ios_en, ios_file([("triesLeft", "Tries left")]))
     write_file(
       dict_en,
       plist(sent_to("No transfers", "One transfer to %2$@", "%1$ld transfers to %2$@")),
@@ -801,9 +786,8 @@ fn hausa_sent_to() -> List<Text> {
 test "new plurals cross in both directions, with just their language's forms" with scenarios {
   with_plurals(() => {
     expect run_command(sync) == CommandResult { stdout: summary() }
-    expect read_file(android_en) == resources(
-      tries_title
-        + two_forms("tries_left", "One try left", "%d tries left")
+    expect read_file(android_en) == android_english(
+      two_forms("tries_left", "One try left", "%d tries left")
         + two_forms("sent_to", "One transfer to %2$s", "%1$d transfers to %2$s")
     )
 
@@ -820,9 +804,8 @@ test "new plurals cross in both directions, with just their language's forms" wi
 
 test "a plural is compared as a whole, and its further forms are left alone" with scenarios {
   with_plurals(() => {
-    android = resources(
-      tries_title
-        + two_forms("tries_left", "Last try", "%d tries left")
+    android = android_english(
+      two_forms("tries_left", "Last try", "%d tries left")
         + two_forms("sent_to", "One transfer to %2$s", "%1$d transfers to %2$s")
     )
 
@@ -862,9 +845,8 @@ test "a plural is compared as a whole, and its further forms are left alone" wit
     // Both apps drop the name from their English. Igbo can follow, but Hausa's `zero` still has it.
     write_file(
       android_en,
-      resources(
-        tries_title
-          + two_forms("tries_left", "Last try", "%d attempts left")
+      android_english(
+        two_forms("tries_left", "Last try", "%d attempts left")
           + two_forms("sent_to", "One transfer", "%d transfers")
       ),
     )
@@ -968,7 +950,7 @@ test "plurals pair, wait for their English and are marked as strings are" with s
     )
 
     write_file(android_en, marked(android, "pts"))
-    write_file(ios_en, ios_entries([("cards", "Cards")]))
+    write_file(ios_en, ios_file([("cards", "Cards")]))
     write_file(dict_en, ios.replace("%#@days@", "%1$#@days@"))
     write_file(
       android_ha,
@@ -1005,8 +987,8 @@ test "plurals pair, wait for their English and are marked as strings are" with s
 test "a damaged .stringsdict stops the run, even in a project with no plurals" with scenarios {
   scenarios.run(main, autostart: false, () => {
     write_file("sync/pairs.txt", "")
-    write_file(android_en, android_entries([("pay", "Pay")]))
-    write_file("ios/en.lproj/Pay.strings", ios_entries([("pay", "Pay")]))
+    write_file(android_en, android_file([("pay", "Pay")]))
+    write_file("ios/en.lproj/Pay.strings", ios_file([("pay", "Pay")]))
     path = "ios/ig.lproj/Pay.stringsdict"
     write_file(path, "<plist version=\"1.0\">\n<dict>\n\t<key>days</key>\n")
     before = every_file()
@@ -1035,10 +1017,10 @@ test "a project with no plurals gets no .stringsdict" with scenarios {
 fn edit_all_three_files() {
   write_file(
     android_en,
-    resources(
-      [`<string name="tries_left">Tries</string>`]
-        + two_forms("tries_left", "Last try", "%d to go")
-        + two_forms("sent_to", "One transfer to %2$s", "%1$d transfers to %2$s")
+    android_english(
+      two_forms("tries_left", "Last try", "%d to go")
+        + two_forms("sent_to", "One transfer to %2$s", "%1$d transfers to %2$s"),
+      title: "Tries",
     ),
   )
 
@@ -1052,11 +1034,11 @@ fn edit_all_three_files() {
 }
 
 fn expect_all_three_edits() {
-  expect read_file(ios_en) == ios_entries([("triesLeft", "Tries")])
-  expect read_file(android_en) == resources(
-    [`<string name="tries_left">Tries</string>`]
-      + two_forms("tries_left", "Last try", "%d to go")
-      + two_forms("sent_to", "Once to %2$s", "%1$d times to %2$s")
+  expect read_file(ios_en) == ios_file([("triesLeft", "Tries")])
+  expect read_file(android_en) == android_english(
+    two_forms("tries_left", "Last try", "%d to go")
+      + two_forms("sent_to", "Once to %2$s", "%1$d times to %2$s"),
+    title: "Tries",
   )
 
   expect read_file(dict_en) == plist(
@@ -1120,41 +1102,39 @@ fn run_for(language: Language) -> CommandResult {
 const to_android = "0 conflicts, 1 copied to Android, 0 copied to iOS"
 const each_way = "0 conflicts, 1 copied to Android, 1 copied to iOS"
 
-fn android_strings_and_tries(strings: [(Str, Str)], one: Text, other: Text) -> Text {
-  lines = strings.map(((name, text)) => "<string name=\"{name}\">{text}</string>")
-  resources(lines + two_forms("tries_left", one, other))
+fn android_with_tries(strings: [(Str, Str)], one: Text, other: Text) -> Text {
+  android_file(strings, two_forms("tries_left", one, other))
 }
 
 fn write_android_english(send: Str) {
   strings = [("send_money", send), ("balance", "Balance: %s"), ("widget_title", "Quick pay")]
-  write_file(android_en, android_strings_and_tries(strings, "One try left", "%d tries left"))
+  write_file(android_en, android_with_tries(strings, "One try left", "%d tries left"))
 }
 
 test "each language's edits wait for a run that includes it" with scenarios {
   scenarios.run(main, autostart: false, () => {
     write_file("sync/pairs.txt", "plural: tries_left = pin.tries\n")
     write_android_english("Send money")
-    write_file(ios_en, ios_entries([("sendMoney", "Send money"), ("balance", "Balance: %@")]))
+    write_file(ios_en, ios_file([("sendMoney", "Send money"), ("balance", "Balance: %@")]))
     write_file(dict_en, plist(two_ios_forms("pin.tries", "One try left", "%lld tries left")))
     aika = [("send_money", "Aika kuɗi")]
-    write_file(android_ha, android_strings_and_tries(aika, "Saura gwaji ɗaya", "Saura gwaji %d"))
-    write_file(ios_ha, ios_entries([("sendMoney", "Aika kuɗi")]))
+    write_file(android_ha, android_with_tries(aika, "Saura gwaji ɗaya", "Saura gwaji %d"))
+    write_file(ios_ha, ios_file([("sendMoney", "Aika kuɗi")]))
     write_file(dict_ha, plist(two_ios_forms("pin.tries", "Saura gwaji ɗaya", "Saura gwaji %lld")))
-    write_file(android_yo, android_entries([("send_money", "Fi owó ránṣẹ́")]))
-    write_file(ios_yo, ios_entries([("sendMoney", "Fi owó ránṣẹ́")]))
+    write_file(android_yo, android_file([("send_money", "Fi owó ránṣẹ́")]))
+    write_file(ios_yo, ios_file([("sendMoney", "Fi owó ránṣẹ́")]))
     unpaired = "Unpaired: 1 on Android, 0 on iOS\n"
     expect run_command(sync) == CommandResult { stdout: summary() + unpaired }
 
     // Three languages are edited, and Yoruba's edits are a conflict.
     write_android_english("Send money now")
-    write_file(android_ha, android_strings_and_tries(aika, "Saura dama ɗaya", "Saura dama %d"))
-    write_file(ios_ha, ios_entries([("sendMoney", "Tura kuɗi")]))
-    write_file(android_yo, android_entries([("send_money", "Fi owó ránṣẹ́ báyìí")]))
-    write_file(ios_yo, ios_entries([("sendMoney", "Ṣe ìfiránṣẹ́ owó")]))
+    write_file(android_ha, android_with_tries(aika, "Saura dama ɗaya", "Saura dama %d"))
+    write_file(ios_ha, ios_file([("sendMoney", "Tura kuɗi")]))
+    write_file(android_yo, android_file([("send_money", "Fi owó ránṣẹ́ báyìí")]))
+    write_file(ios_yo, ios_file([("sendMoney", "Ṣe ìfiránṣẹ́ owó")]))
     expect run_for(:hausa) == CommandResult { stdout: "Hausa: {each_way}\n" }
     tura = [("send_money", "Tura kuɗi")]
-    expect read_file(android_ha)
-      == android_strings_and_tries(tura, "Saura dama ɗaya", "Saura dama %d")
+    expect read_file(android_ha) == android_with_tries(tura, "Saura dama ɗaya", "Saura dama %d")
     expect read_file(dict_ha)
       == plist(two_ios_forms("pin.tries", "Saura dama ɗaya", "Saura dama %1$lld"))
     expect run_for(:yoruba) == CommandResult { exit_code: 1, stdout: "Yoruba: {a_conflict}\n" }
@@ -1166,13 +1146,13 @@ test "each language's edits wait for a run that includes it" with scenarios {
     // Neither Yoruba's conflict nor Igbo's damage matters to the other two.
     write_file(android_ig, "<resources>\n    <string name=\"send_money\">Zipu ego\n")
     english = [("sendMoney", "Send money now"), ("balance", "Your balance: %@")]
-    write_file(ios_en, ios_entries(english))
+    write_file(ios_en, ios_file(english))
     hausa = [("send_money", "Tura kuɗi"), ("balance", "Ragowar kuɗi: %s")]
-    write_file(android_ha, android_strings_and_tries(hausa, "Saura dama ɗaya", "Saura dama %d"))
+    write_file(android_ha, android_with_tries(hausa, "Saura dama ɗaya", "Saura dama %d"))
     expect run_for(:english) == CommandResult { stdout: "English: {to_android}\n{unpaired}" }
     expect run_for(:hausa) == CommandResult { stdout: "Hausa: {to_ios}\n" }
     expect read_file(ios_ha)
-      == ios_entries([("sendMoney", "Tura kuɗi"), ("balance", "Ragowar kuɗi: %1$@")])
+      == ios_file([("sendMoney", "Tura kuɗi"), ("balance", "Ragowar kuɗi: %1$@")])
 
     write_file(ios_en, "<plist version=\"1.0\">\n<dict>\n")
     result = run_for(:hausa)
@@ -1185,8 +1165,8 @@ test "a first run for one language creates only that language's files" with scen
     chosen = each(Language.all)
     write_file("sync/pairs.txt", "sent = done\n")
     for language in Language.all {
-      write_file("res/{language.android_folder}/strings.xml", android_file("Pay", "Sent"))
-      write_file("ios/{language.code}.lproj/Localizable.strings", ios_file("Pay", "Sent"))
+      write_file("res/{language.android_folder}/strings.xml", android_sample("Pay", "Sent"))
+      write_file("ios/{language.code}.lproj/Localizable.strings", ios_sample("Pay", "Sent"))
     }
 
     expect run_for(chosen) == CommandResult { stdout: "{chosen.title}: {no_change}\n" }
@@ -1250,14 +1230,14 @@ test "a run for one language doesn't write in a folder that another language sha
 test "a new translation waits for a run that saves its English" with scenarios {
   with_apps(() => {
     write_file("sync/pairs.txt", "sent = done\nfee = charge\n")
-    write_file(android_en, android_file("Pay", `Sent to %s</string><string name="fee">Fee`))
+    write_file(android_en, android_sample("Pay", "Sent to %s", [("fee", "Fee")]))
 
     // iOS lacks the English, or has the same. Either way, none is on record.
     if each(false, true) {
-      write_file(ios_en, ios_file("Pay", "Sent to %@</string><key>charge</key><string>Fee"))
+      write_file(ios_en, ios_sample("Pay", "Sent to %@", [("charge", "Fee")]))
     }
 
-    write_file(android_ig, android_entries([("fee", "Ụgwọ"), ("pay_now", "Kwụọ")]))
+    write_file(android_ig, android_file([("fee", "Ụgwọ"), ("pay_now", "Kwụọ")]))
     stdout = "Igbo: 1 conflict, 0 copied to Android, 1 copied to iOS\n"
     expect run_for(:igbo) == CommandResult { exit_code: 1, stdout }
     expect reason(:igbo, "fee = charge") == "It wasn't copied to iOS: {english_first}"
@@ -1272,27 +1252,27 @@ test "a new translation waits for a run that saves its English" with scenarios {
 test "a translation's arguments don't change to those of English that its app has yet to get"
     with scenarios {
   with_apps(() => {
-    write_file(android_en, android_entries([("pay_now", "Pay")]))
-    write_file(ios_en, ios_entries([("payNow", "Pay")]))
+    write_file(android_en, android_file([("pay_now", "Pay")]))
+    write_file(ios_en, ios_file([("payNow", "Pay")]))
     expect run_command(sync) == CommandResult { stdout: summary() }
 
-    write_file(android_en, android_file("Pay", "Sent %d times"))
-    write_file(android_ha, android_file("Biya", "An tura sau %d"))
+    write_file(android_en, android_sample("Pay", "Sent %d times"))
+    write_file(android_ha, android_sample("Biya", "An tura sau %d"))
     expect run_for(:hausa) == CommandResult { exit_code: 1, stdout: "Hausa: {a_conflict}\n" }
     expect reason(:hausa, "sent = done")
       == "It wasn't copied to iOS: that app has no English entry to check its arguments against."
 
     expect run_command(sync) == CommandResult { stdout: summary(to_ios, hausa: to_ios) }
-    expect read_file(ios_ha) == ios_file("Biya", "An tura sau %1$lld")
+    expect read_file(ios_ha) == ios_sample("Biya", "An tura sau %1$lld")
   })
 }
 
 test "English that's waiting to be copied, or is a conflict, holds up no translation"
     with scenarios {
   with_apps(() => {
-    write_file(android_en, android_file("Pay now", "Paid %s"))
-    write_file(ios_en, ios_file("Send", "Sent to %@"))
-    write_file(ios_ig, ios_file("Kwụọ", "Ziga %@"))
+    write_file(android_en, android_sample("Pay now", "Paid %s"))
+    write_file(ios_en, ios_sample("Send", "Sent to %@"))
+    write_file(ios_ig, ios_sample("Kwụọ", "Ziga %@"))
     stdout = "Igbo: 0 conflicts, 2 copied to Android, 0 copied to iOS\n"
     expect run_for(:igbo) == CommandResult { stdout }
   })
@@ -1307,22 +1287,22 @@ test "runs for other languages keep the note of a run that failed halfway" with 
     for language in [Language.english, :igbo] { expect run_for(language).exit_code == 0 }
 
     // Without the note, iOS's return to the old wording would look like no edit.
-    write_file(ios_ha, ios_file("Biya", "An tura wa %@"))
+    write_file(ios_ha, ios_sample("Biya", "An tura wa %@"))
     stdout = "Hausa: 1 conflict, 0 copied to Android, 1 copied to iOS\n"
     expect run_for(:hausa) == CommandResult { exit_code: 1, stdout }
-    expect read_file(ios_ha) == ios_file("Biya yanzu", "An tura wa %@")
+    expect read_file(ios_ha) == ios_sample("Biya yanzu", "An tura wa %@")
   })
 }
 
 test "a run for a translation doesn't finish an interrupted run's English" with scenarios {
   with_apps(() => {
-    write_file(android_en, android_file("Pay now", "Sent to %s"))
-    write_file(ios_en, ios_file("Pay", "Paid %@"))
+    write_file(android_en, android_sample("Pay now", "Sent to %s"))
+    write_file(ios_en, ios_sample("Pay", "Paid %@"))
     chmod("ios/en.lproj", 0o555)
     expect run_command(sync).exit_code == 3
 
     chmod("ios/en.lproj", 0o755)
-    write_file(android_ig, android_entries([("sent", "Ziga %s")]))
+    write_file(android_ig, android_file([("sent", "Ziga %s")]))
     expect run_for(:igbo) == CommandResult { exit_code: 1, stdout: "Igbo: {a_conflict}\n" }
     expect reason(:igbo, "sent = done") == "It wasn't copied to iOS: {english_first}"
 
@@ -1336,7 +1316,7 @@ test "whatever interrupts a run for one language, the others' edits are still wa
   set_time_limit(180s)
   with_apps(() => {
     edit_both_apps()
-    write_file(android_en, android_file("Pay now", "Sent to %s"))
+    write_file(android_en, android_sample("Pay now", "Sent to %s"))
     others = files_except(:hausa)
     simulate(() => { _ = run_command(sync_only(:hausa)) })
     expect files_except(:hausa) == others
@@ -1344,8 +1324,8 @@ test "whatever interrupts a run for one language, the others' edits are still wa
 
     power_loss()
     expect run_command(sync) == CommandResult { stdout: summary(english: to_ios) }
-    expect read_file(android_ha) == android_file("Biya yanzu", "Ga %1$s")
-    expect read_file(ios_ha) == ios_file("Biya yanzu", "Ga %1$@")
+    expect read_file(android_ha) == android_sample("Biya yanzu", "Ga %1$s")
+    expect read_file(ios_ha) == ios_sample("Biya yanzu", "Ga %1$@")
   })
 }
 
@@ -1354,8 +1334,8 @@ test "a run for one language takes turns with a run for others" with scenarios {
   with_apps(() => {
     // Which of them goes first decides whether the fee's Hausa is added.
     write_file("sync/pairs.txt", "sent = done\nfee = charge\n")
-    write_file(android_en, android_file("Pay", `Sent to %s</string><string name="fee">Fee`))
-    write_file(android_ha, android_file("Tura", `An tura wa %s</string><string name="fee">Kuɗi`))
+    write_file(android_en, android_sample("Pay", "Sent to %s", [("fee", "Fee")]))
+    write_file(android_ha, android_sample("Tura", "An tura wa %s", [("fee", "Kuɗi")]))
     check_concurrent(sync_only(:hausa), each<Text>(sync_only(:english), sync))
   })
 }
@@ -1363,17 +1343,17 @@ test "a run for one language takes turns with a run for others" with scenarios {
 test "a run with another --plist doesn't take its wording for an edit" with scenarios {
   scenarios.run(main, autostart: false, () => {
     write_file("sync/pairs.txt", "")
-    write_file(android_en, android_entries([("title", "Send"), ("fee", "Fee")]))
-    write_file(ios_en, ios_entries([("title", "Send"), ("fee", "Fee")]))
-    write_file("ios/en.lproj/Widget.strings", ios_entries([("title", "Balance")]))
+    write_file(android_en, android_file([("title", "Send"), ("fee", "Fee")]))
+    write_file(ios_en, ios_file([("title", "Send"), ("fee", "Fee")]))
+    write_file("ios/en.lproj/Widget.strings", ios_file([("title", "Balance")]))
     expect run_command(sync) == CommandResult { stdout: summary() }
 
     result = run_command("{sync} --plist Widget.strings")
-    expect read_file(android_en) == android_entries([("title", "Send"), ("fee", "Fee")])
+    expect read_file(android_en) == android_file([("title", "Send"), ("fee", "Fee")])
     expect result.exit_code == 2 and result.stdout == "" and result.stderr.contains("--plist")
 
     // Both pairs still have their agreed wording, and the defaults can be spelled out.
-    write_file(android_en, android_entries([("title", "Send money"), ("fee", "Charge")]))
+    write_file(android_en, android_file([("title", "Send money"), ("fee", "Charge")]))
     stdout = summary(english: "0 conflicts, 0 copied to Android, 2 copied to iOS")
     expect run_command("{sync} --xml strings.xml --plist Localizable.strings")
       == CommandResult { stdout }
@@ -1402,9 +1382,9 @@ fn write_two_sets_of_files() {
     ("strings.xml", "Localizable.strings", "Send"),
     ("widget.xml", "Widget.strings", "Balance"),
   ] {
-    write_file("res/values/{xml_name}", android_entries([("title", title)]))
-    write_file("ios/en.lproj/{plist_name}", ios_entries([("title", title)]))
-    write_file("res/values-ha/{xml_name}", android_entries([("title", "{title} a Hausa")]))
+    write_file("res/values/{xml_name}", android_file([("title", title)]))
+    write_file("ios/en.lproj/{plist_name}", ios_file([("title", title)]))
+    write_file("res/values-ha/{xml_name}", android_file([("title", "{title} a Hausa")]))
   }
 }
 
@@ -1493,8 +1473,8 @@ test "a file that's really renamed keeps its agreed wording, once its new name i
     with scenarios {
   with_apps(() => {
     for path in [android_en, android_ha] { remove_file(path) }
-    write_file("res/values/pay.xml", android_file("Pay now", "Sent to %s"))
-    write_file("res/values-ha/pay.xml", android_file("Biya", "An tura wa %s"))
+    write_file("res/values/pay.xml", android_sample("Pay now", "Sent to %s"))
+    write_file("res/values-ha/pay.xml", android_sample("Biya", "An tura wa %s"))
     expect run_command("{sync} --xml pay.xml").exit_code == 2
 
     names = read_file(names_file) else panic("the first sync wrote it")
@@ -1508,41 +1488,41 @@ test "a translation that doesn't fit its English is listed, and isn't copied" wi
     write_file("sync/pairs.txt", "")
     android = [("fee", "Fee %1$s"), ("paid", "Paid %1$s to %2$s")]
     ios = [("fee", "Fee %1$@"), ("paid", "Paid %1$@ to %2$@")]
-    write_file(android_en, android_entries([("sent", "Sent %1$d")] + android))
-    write_file(ios_en, ios_entries([("sent", "Sent %1$lld")] + ios))
+    write_file(android_en, android_file([("sent", "Sent %1$d")] + android))
+    write_file(ios_en, ios_file([("sent", "Sent %1$lld")] + ios))
     hausa = [("sent", "An aika %1$d"), ("fee", "Kuɗi")]
-    write_file(android_ha, android_entries(hausa + [("paid", "An biya %1$s")]))
-    write_file(ios_ha, ios_entries([
+    write_file(android_ha, android_file(hausa + [("paid", "An biya %1$s")]))
+    write_file(ios_ha, ios_file([
       ("sent", "An aika %1$lld"),
       ("fee", "Kuɗi"),
       ("paid", "An biya %1$@"),
     ]))
-    write_file(android_ig, android_entries([("sent", "Ezigara %1$d")]))
-    write_file(ios_ig, ios_entries([("sent", "Ezigara %1$lld")]))
-    write_file(android_yo, android_entries([("sent", "A fi %1$d ránṣẹ́")]))
-    write_file(ios_yo, ios_entries([("sent", "A fi %1$lld ránṣẹ́")]))
+    write_file(android_ig, android_file([("sent", "Ezigara %1$d")]))
+    write_file(ios_ig, ios_file([("sent", "Ezigara %1$lld")]))
+    write_file(android_yo, android_file([("sent", "A fi %1$d ránṣẹ́")]))
+    write_file(ios_yo, ios_file([("sent", "A fi %1$lld ránṣẹ́")]))
     expect run_command(sync) == CommandResult { stdout: summary() }
 
     // `sent` now takes text. Hausa's is left as it was, Igbo's follows, and Yoruba's is only
     // reworded.
-    write_file(android_en, android_entries([("sent", "Sent %1$s")] + android))
-    write_file(ios_en, ios_entries([("sent", "Sent %1$@")] + ios))
-    write_file(ios_ha, ios_entries([
+    write_file(android_en, android_file([("sent", "Sent %1$s")] + android))
+    write_file(ios_en, ios_file([("sent", "Sent %1$@")] + ios))
+    write_file(ios_ha, ios_file([
       ("sent", "An aika %1$lld"),
       ("fee", "Kashi 5% kuɗi"),
       ("paid", "An tura %1$@"),
     ]))
-    write_file(android_ig, android_entries([("sent", "Ezigara %1$s")]))
-    write_file(ios_yo, ios_entries([("sent", "A ti fi %1$lld ránṣẹ́")]))
+    write_file(android_ig, android_file([("sent", "Ezigara %1$s")]))
+    write_file(ios_yo, ios_file([("sent", "A ti fi %1$lld ránṣẹ́")]))
     stdout = summary(
       hausa: "2 conflicts, 1 copied to Android, 0 copied to iOS",
       igbo: to_ios,
       yoruba: a_conflict,
     )
     expect run_command(sync) == CommandResult { exit_code: 1, stdout }
-    expect read_file(android_ha) == android_entries(hausa + [("paid", "An tura %1$s")])
-    expect read_file(ios_ig) == ios_entries([("sent", "Ezigara %1$@")])
-    expect read_file(android_yo) == android_entries([("sent", "A fi %1$d ránṣẹ́")])
+    expect read_file(android_ha) == android_file(hausa + [("paid", "An tura %1$s")])
+    expect read_file(ios_ig) == ios_file([("sent", "Ezigara %1$@")])
+    expect read_file(android_yo) == android_file([("sent", "A fi %1$d ránṣẹ́")])
     for (language, pair) in [
       (Language.hausa, "sent = sent"),
       (:hausa, "fee = fee"),
@@ -1557,13 +1537,13 @@ test "a translation that doesn't fit its English is listed, and isn't copied" wi
 // Returns the record that a pull would bring, where `a` is "New".
 fn prepare_for_a_pull() -> Text {
   write_file("sync/pairs.txt", "")
-  write_file(android_en, android_entries([("a", "A"), ("b", "B")]))
-  write_file(ios_en, ios_entries([("a", "A"), ("b", "B")]))
-  write_file(android_yo, android_entries([("a", "Old")]))
-  write_file(ios_yo, ios_entries([("a", "Old")]))
+  write_file(android_en, android_file([("a", "A"), ("b", "B")]))
+  write_file(ios_en, ios_file([("a", "A"), ("b", "B")]))
+  write_file(android_yo, android_file([("a", "Old")]))
+  write_file(ios_yo, ios_file([("a", "Old")]))
   expect run_command(sync).exit_code == 0
 
-  write_file(android_en, android_entries([("a", "A"), ("b", "Edited")]))
+  write_file(android_en, android_file([("a", "A"), ("b", "Edited")]))
   write_yoruba("Old", "Old")
   record = read_file(record_yo) else panic("the run wrote it")
   record.replace("Old", "New")
@@ -1572,8 +1552,8 @@ fn prepare_for_a_pull() -> Text {
 const record_yo = "sync/agreed/yo.json"
 
 fn write_yoruba(android: Str, ios: Str) {
-  write_file(android_yo, android_entries([("a", android), ("b", "Tuntun")]))
-  write_file(ios_yo, ios_entries([("a", ios), ("b", "Tuntun")]))
+  write_file(android_yo, android_file([("a", android), ("b", "Tuntun")]))
+  write_file(ios_yo, ios_file([("a", ios), ("b", "Tuntun")]))
 }
 
 test "a record that's pulled while English is being saved is kept, and so is a later edit"
@@ -1599,7 +1579,7 @@ test "a record that's pulled while English is being saved is kept, and so is a l
 
       write_yoruba("New", "Old")
       expect run_command(sync) == CommandResult { stdout: summary(yoruba: to_android) }
-      expect read_file(ios_yo) == ios_entries([("a", "Old"), ("b", "Tuntun")])
+      expect read_file(ios_yo) == ios_file([("a", "Old"), ("b", "Tuntun")])
       return
     }
 
@@ -1672,8 +1652,8 @@ test "whenever something is saved in agreed/, the run sees it or stops, and does
 test "a comment after a pair is refused, and isn't added as a key" with scenarios {
   scenarios.run(main, autostart: false, () => {
     android = [("widget_title", "Quick pay"), ("order", "First order"), ("tag", "Second item")]
-    write_file(android_en, android_entries(android))
-    write_file(ios_en, ios_entries([("Order #1", "First order")]))
+    write_file(android_en, android_file(android))
+    write_file(ios_en, ios_file([("Order #1", "First order")]))
     line = each("widget_title =  # Android only", "tag = pay.send  # main button")
     write_file("sync/pairs.txt", "# Android = iOS\n{line}\n")
     before = every_file()
@@ -1687,8 +1667,7 @@ test "a comment after a pair is refused, and isn't added as a key" with scenario
       "# Android only\nwidget_title =\norder = \"Order #1\"\ntag = item#2\n",
     )
     expect run_command(sync) == CommandResult { stdout: summary(english: to_ios) }
-    expect read_file(ios_en)
-      == ios_entries([("Order #1", "First order"), ("item#2", "Second item")])
+    expect read_file(ios_en) == ios_file([("Order #1", "First order"), ("item#2", "Second item")])
   })
 }
 
@@ -1698,21 +1677,21 @@ test "a name that Android's code would take for another isn't added to it" with 
       "sync/pairs.txt",
       "send.money = pay.send\npay.bill = bills.pay\ntop.up = topUp.a\ntop_up = topUp.b\n",
     )
-    write_file(android_en, android_entries([("send_money", "Send")]))
-    write_file(ios_en, ios_entries([
+    write_file(android_en, android_file([("send_money", "Send")]))
+    write_file(ios_en, ios_file([
       ("pay.send", "Send"),
       ("bills.pay", "Pay a bill"),
       ("topUp.a", "Top up"),
       ("topUp.b", "Add money"),
     ]))
-    write_file(ios_ha, ios_entries([("pay.send", "Aika"), ("bills.pay", "Biya kuɗi")]))
+    write_file(ios_ha, ios_file([("pay.send", "Aika"), ("bills.pay", "Biya kuɗi")]))
     for copied in [1, 0] {
       copies = "{copied} copied to Android, 0 copied to iOS"
       stdout = summary("3 conflicts, {copies}", "1 conflict, {copies}")
         + "Unpaired: 1 on Android, 0 on iOS\n"
       expect run_command(sync) == CommandResult { exit_code: 1, stdout }
       expect read_file(android_en)
-        == android_entries([("send_money", "Send"), ("pay.bill", "Pay a bill")])
+        == android_file([("send_money", "Send"), ("pay.bill", "Pay a bill")])
       expect is_new_file(android_ha, [`<string name="pay.bill">Biya kuɗi</string>`])
       for (pair, other) in [
         ("send.money = pay.send", "send_money"),

@@ -12,6 +12,17 @@ pub fn plist(lines: [Text]) -> Text {
   "<plist version=\"1.0\">\n<dict>\n{body}</dict>\n</plist>\n"
 }
 
+// Android's file, with these strings and then the lines of any plurals. A string is its name and
+// its text.
+pub fn android_file(strings: [(Str, Str)], plurals: [Text] = []) -> Text {
+  resources(strings.map(((name, text)) => "<string name=\"{name}\">{text}</string>") + plurals)
+}
+
+// iOS's file of strings. Its plurals go in another `plist`.
+pub fn ios_file(strings: [(Str, Str)]) -> Text {
+  plist(strings.flat_map(((key, text)) => ["<key>{key}</key>", "<string>{text}</string>"]))
+}
+
 pub fn empty_binary_plist() -> List<u8> {
   hex = "62706c6973743030d0080000000000000101000000000000000100000000000000000000000000000009"
   codec.from_hex(hex) else panic("the sample is hex")
