@@ -48,6 +48,10 @@ fn with_apps(scene: fn()) {
 }
 
 const no_change = "0 conflicts, 0 copied to Android, 0 copied to iOS"
+const to_android = "0 conflicts, 1 copied to Android, 0 copied to iOS"
+const to_ios = "0 conflicts, 0 copied to Android, 1 copied to iOS"
+const each_way = "0 conflicts, 1 copied to Android, 1 copied to iOS"
+const one_conflict = "1 conflict, 0 copied to Android, 0 copied to iOS"
 
 fn summary(
   english: Str = no_change,
@@ -58,13 +62,28 @@ fn summary(
   "English: {english}\nHausa: {hausa}\nIgbo: {igbo}\nYoruba: {yoruba}\n"
 }
 
+// Every file on the machine, by its path. Compare two of these to see that nothing changed.
+fn every_file() -> Map<Text, List<u8>> { main_host().edit_disk(disk => disk.files) }
+
+// The same, but only the files that belong to a language, other than `except`.
+fn language_files(except: Language? = none) -> Map<Text, List<u8>> {
+  var files = every_file()
+  files.retain((path, _) => language_of(path) is some(owner) and owner != except)
+  files
+}
+
+fn language_of(path: Str) -> Language? {
+  if path == "sync/unpaired.txt" { return :english }
+  Language.all.first_where(language => {
+    path.starts_with("res/{language.android_folder}/") or path.contains("/{language.code}.")
+  })
+}
+
 test "edits cross in both directions" with scenarios {
   with_apps(() => {
     write_file(android_ha, android_sample(`Biya jama\'a`, "An tura wa %s"))
     write_file(ios_ha, ios_sample("Biya", "\"%@\" ya karɓa"))
-    expect run_command(sync) == CommandResult {
-      stdout: summary(hausa: "0 conflicts, 1 copied to Android, 1 copied to iOS"),
-    }
+    expect run_command(sync) == CommandResult { stdout: summary(hausa: each_way) }
 
     expect read_file(android_ha) == android_sample(`Biya jama\'a`, `\"%1$s\" ya karɓa`)
     expect read_file(ios_ha) == ios_sample("Biya jama'a", "\"%@\" ya karɓa")
@@ -96,8 +115,7 @@ test "a new message reaches a new language in one run" with scenarios {
     write_file("sync/pairs.txt", "sent = done\nfee = charge\n")
     write_file(android_en, android_sample("Pay", "Sent to %s", [("fee", "Fee: %d")]))
     write_file(android_ig, android_file([("fee", "Ụgwọ: %d")]))
-    copied = "0 conflicts, 0 copied to Android, 1 copied to iOS"
-    expect run_command(sync) == CommandResult { stdout: summary(english: copied, igbo: copied) }
+    expect run_command(sync) == CommandResult { stdout: summary(english: to_ios, igbo: to_ios) }
     expect read_file(ios_ig) is some(file)
       and file.contains("<dict>\n\t<key>charge</key>\n\t<string>Ụgwọ: %1$lld</string>\n</dict>")
     expect read_file(ios_yo) is none
@@ -120,7 +138,6 @@ test "a translation isn't added until the pair's English has agreed" with scenar
     write_file(ios_en, ios_file([("title", "Settings"), ("fee", "Charge")]))
     write_file(android_ha, android_file([("title", "Aika kuɗi"), ("fee", "Kuɗi")]))
     write_file(ios_ha, ios_file([("fee", "Kuɗi")]))
-    one_conflict = "1 conflict, 0 copied to Android, 0 copied to iOS"
     two_conflicts = "2 conflicts, 0 copied to Android, 0 copied to iOS"
     expect run_command(sync)
       == CommandResult { exit_code: 1, stdout: summary(two_conflicts, hausa: one_conflict) }
@@ -131,8 +148,8 @@ test "a translation isn't added until the pair's English has agreed" with scenar
     // wait.
     write_file(ios_en, ios_file([("title", "Send money"), ("fee", "Charge")]))
     write_file(ios_ha, ios_file([("fee", "Kuɗin aiki")]))
-    hausa = "0 conflicts, 1 copied to Android, 1 copied to iOS"
-    expect run_command(sync) == CommandResult { exit_code: 1, stdout: summary(one_conflict, hausa) }
+    expect run_command(sync)
+      == CommandResult { exit_code: 1, stdout: summary(one_conflict, hausa: each_way) }
     expect read_file(android_ha) == android_file([("title", "Aika kuɗi"), ("fee", "Kuɗin aiki")])
     expect read_file(ios_ha) == ios_file([("fee", "Kuɗin aiki"), ("title", "Aika kuɗi")])
 
@@ -159,12 +176,12 @@ test "an entry that's marked as not translatable is synced in English alone" wit
     write_file(android_en, marked(android_file([("app_name", "Kudi")]), "app_name"))
     write_file(ios_en, ios_file([("brand", "Kudi"), ("bills.pay", "Pay a bill")]))
     write_file(ios_yo, ios_file([("brand", "Kudi"), ("bills.pay", "San owó")]))
-    copied = "0 conflicts, 1 copied to Android, 0 copied to iOS"
-    expect run_command(sync) == CommandResult { stdout: summary(english: copied, yoruba: copied) }
+    expect run_command(sync)
+      == CommandResult { stdout: summary(english: to_android, yoruba: to_android) }
 
     write_file(ios_en, ios_file([("brand", "Kudi Pay"), ("bills.pay", "Pay a bill")]))
     write_file(ios_yo, ios_file([("brand", "Kudi Pay"), ("bills.pay", "San owó")]))
-    expect run_command(sync) == CommandResult { stdout: summary(english: copied) }
+    expect run_command(sync) == CommandResult { stdout: summary(english: to_android) }
     expect read_file(android_en)
       == marked(android_file([("app_name", "Kudi Pay"), ("pay_bill", "Pay a bill")]), "app_name")
     expect read_file(android_yo) is some(file) and not file.contains("app_name")
@@ -198,7 +215,7 @@ test "the mark counts on an entry that can't be synced, even if it's on only one
 
     write_file(android_en, resources([pay, `<string name="sent">Sent to %s</string>`]))
     write_file(android_ig, android_file([("pay_now", "Kwụọ")]))
-    stdout = summary(english: "1 conflict, 0 copied to Android, 0 copied to iOS")
+    stdout = summary(english: one_conflict)
     expect run_command(sync) == CommandResult { exit_code: 1, stdout }
     expect read_file(ios_ig) is none
   })
@@ -229,7 +246,7 @@ test "a link that can't be synced is a conflict even if both apps match, until i
     write_file("sync/pairs.txt", "")
     write_file(android_en, android_file([("help_link", url)]))
     write_file(ios_en, ios_file([("helpLink", url)]))
-    stdout = summary(english: "1 conflict, 0 copied to Android, 0 copied to iOS")
+    stdout = summary(english: one_conflict)
     expect run_command(sync) == CommandResult { exit_code: 1, stdout }
 
     write_file("sync/pairs.txt", "help_link =\n= helpLink\n")
@@ -240,7 +257,7 @@ test "a link that can't be synced is a conflict even if both apps match, until i
 test "a removal is a conflict until it's made in both apps" with scenarios {
   with_apps(() => {
     write_file(ios_en, ios_file([("done", "Sent to %@")]))
-    stdout = summary(english: "1 conflict, 0 copied to Android, 0 copied to iOS")
+    stdout = summary(english: one_conflict)
     for _ in 0..2 {
       expect run_command(sync) == CommandResult { exit_code: 1, stdout }
     }
@@ -461,7 +478,7 @@ test "a translation waits while an interrupted run has left its English unknown"
     expect reason(:igbo, "sent = done") == "It wasn't copied to iOS: {english_first}"
 
     write_file(ios_en, ios_sample("Pay now", "Gave %@"))
-    stdout = summary(igbo: "0 conflicts, 0 copied to Android, 1 copied to iOS")
+    stdout = summary(igbo: to_ios)
     expect run_command(sync) == CommandResult { stdout }
   })
 }
@@ -687,15 +704,6 @@ fn Rewrite.write(self) {
   write_file(@file.path, if @file.is_android { android_file(strings) } else { ios_file(strings) })
 }
 
-fn every_file() -> List<Text?> {
-  var files = SampleFile.all.map(file => read_file(file.path))
-  for name in ["agreed/en.json", "agreed/ha.json", "conflicts/en.txt", "conflicts/ha.txt"] {
-    files.push(read_file("sync/{name}"))
-  }
-
-  files + [read_file("sync/unpaired.txt"), read_file(names_file)]
-}
-
 test "after any edits, a second run changes nothing" (rounds: [[Rewrite; 3]; 2]) with scenarios {
   set_time_limit(180s)
   with_apps(() => {
@@ -768,16 +776,11 @@ fn with_plurals(scene: fn()) {
       ("other", "Ìgbìyànjú %d ló kù"),
     ])))
 
-    both_ways = "0 conflicts, 1 copied to Android, 1 copied to iOS"
-    stdout =
-      summary(both_ways, both_ways, "0 conflicts, 1 copied to Android, 0 copied to iOS", to_ios)
+    stdout = summary(each_way, each_way, to_android, to_ios)
     expect run_command(sync) == CommandResult { stdout }
     scene()
   })
 }
-
-const to_ios = "0 conflicts, 0 copied to Android, 1 copied to iOS"
-const a_conflict = "1 conflict, 0 copied to Android, 0 copied to iOS"
 
 fn hausa_sent_to() -> List<Text> {
   sent_to("Babu kuɗi zuwa %2$@", "An tura sau ɗaya zuwa %2$@", "An tura sau %1$ld zuwa %2$@")
@@ -829,7 +832,7 @@ test "a plural is compared as a whole, and its further forms are left alone" wit
       resources(two_forms("tries_left", "Ìgbìyànjú kan ló kù", "Ìgbìyànjú %d ló kù")),
     )
     expect run_command(sync)
-      == CommandResult { exit_code: 1, stdout: summary(a_conflict, hausa: to_ios) }
+      == CommandResult { exit_code: 1, stdout: summary(one_conflict, hausa: to_ios) }
     expect read_file(android_en) == android and read_file(dict_en) == ios
     expect read_file("sync/conflicts/en.txt") == """
       English: 1 conflict
@@ -865,7 +868,7 @@ test "a plural is compared as a whole, and its further forms are left alone" wit
       ("other", "Ezigara ego ugboro %d"),
     ])))
     write_file(android_yo, resources([]))
-    stdout = summary(hausa: a_conflict, igbo: to_ios, yoruba: a_conflict)
+    stdout = summary(hausa: one_conflict, igbo: to_ios, yoruba: one_conflict)
     expect run_command(sync) == CommandResult { exit_code: 1, stdout }
     expect read_file(dict_ha) == plist(
       hausa_sent_to() + two_ios_forms("pin.tries", "Saura gwaji %1$lld", "Saura gwaji %1$lld")
@@ -960,7 +963,7 @@ test "plurals pair, wait for their English and are marked as strings are" with s
       ),
     )
     write_file(dict_yo, plist(ios_plural("points", [("other", "%lld pts")])))
-    stdout = summary(a_conflict, hausa: "1 conflict, 0 copied to Android, 1 copied to iOS")
+    stdout = summary(one_conflict, hausa: "1 conflict, 0 copied to Android, 1 copied to iOS")
       + "Unpaired: 1 on Android, 2 on iOS\n"
     expect run_command(sync) == CommandResult { exit_code: 1, stdout }
     expect is_new_file(
@@ -1069,38 +1072,17 @@ test "two runs at once take turns with plurals too" with scenarios {
 
 fn sync_only(language: Language) -> Text { "{sync} --language {language.code}" }
 
-// Every file that a language has or could have.
-fn files_of(language: Language) -> List<Text?> {
-  code = language.code
-  var paths: List<Text> = [
-    "res/{language.android_folder}/strings.xml",
-    "ios/{code}.lproj/Localizable.strings",
-    "ios/{code}.lproj/Localizable.stringsdict",
-    "sync/agreed/{code}.json",
-    "sync/agreed/{code}.unfinished.json",
-    "sync/conflicts/{code}.txt",
-  ]
-
-  if language is :english { paths.push("sync/unpaired.txt") }
-  paths.map(path => read_file(path))
-}
-
-fn files_except(chosen: Language) -> List<List<Text?>> {
-  Language.all.filter(language => language != chosen).map(files_of)
-}
-
 // Syncs one language, and checks that no other's files change, and that a repeat changes nothing.
 fn run_for(language: Language) -> CommandResult {
-  others = files_except(language)
+  others = language_files(except: language)
   result = run_command(sync_only(language))
-  own = files_of(language)
+  expect language_files(except: language) == others
+
+  after_first = every_file()
   expect run_command(sync_only(language)).exit_code == result.exit_code
-  expect files_of(language) == own and files_except(language) == others
+  expect every_file() == after_first
   result
 }
-
-const to_android = "0 conflicts, 1 copied to Android, 0 copied to iOS"
-const each_way = "0 conflicts, 1 copied to Android, 1 copied to iOS"
 
 fn android_with_tries(strings: [(Str, Str)], one: Text, other: Text) -> Text {
   android_file(strings, two_forms("tries_left", one, other))
@@ -1137,11 +1119,11 @@ test "each language's edits wait for a run that includes it" with scenarios {
     expect read_file(android_ha) == android_with_tries(tura, "Saura dama ɗaya", "Saura dama %d")
     expect read_file(dict_ha)
       == plist(two_ios_forms("pin.tries", "Saura dama ɗaya", "Saura dama %1$lld"))
-    expect run_for(:yoruba) == CommandResult { exit_code: 1, stdout: "Yoruba: {a_conflict}\n" }
+    expect run_for(:yoruba) == CommandResult { exit_code: 1, stdout: "Yoruba: {one_conflict}\n" }
     expect reason(:yoruba, "send_money = sendMoney")
       == "Both apps changed it. Make them match, or undo one change."
     expect run_command(sync)
-      == CommandResult { exit_code: 1, stdout: summary(to_ios, yoruba: a_conflict) + unpaired }
+      == CommandResult { exit_code: 1, stdout: summary(to_ios, yoruba: one_conflict) + unpaired }
 
     // Neither Yoruba's conflict nor Igbo's damage matters to the other two.
     write_file(android_ig, "<resources>\n    <string name=\"send_money\">Zipu ego\n")
@@ -1206,11 +1188,11 @@ test "damage stops a run for one language only in pairs.txt, English or that lan
     )
 
     write_file(path, "<<<<<<< HEAD")
-    before = files_of(:hausa)
+    before = every_file()
     result = run_for(:hausa)
     if damaged is :english | :hausa or path == "sync/pairs.txt" {
       expect result.exit_code == 2 and result.stderr.starts_with("string-sync: {path}: ")
-      expect files_of(:hausa) == before
+      expect every_file() == before
     } else {
       expect result == CommandResult { stdout: "Hausa: {each_way}\n" }
     }
@@ -1258,7 +1240,7 @@ test "a translation's arguments don't change to those of English that its app ha
 
     write_file(android_en, android_sample("Pay", "Sent %d times"))
     write_file(android_ha, android_sample("Biya", "An tura sau %d"))
-    expect run_for(:hausa) == CommandResult { exit_code: 1, stdout: "Hausa: {a_conflict}\n" }
+    expect run_for(:hausa) == CommandResult { exit_code: 1, stdout: "Hausa: {one_conflict}\n" }
     expect reason(:hausa, "sent = done")
       == "It wasn't copied to iOS: that app has no English entry to check its arguments against."
 
@@ -1303,7 +1285,7 @@ test "a run for a translation doesn't finish an interrupted run's English" with 
 
     chmod("ios/en.lproj", 0o755)
     write_file(android_ig, android_file([("sent", "Ziga %s")]))
-    expect run_for(:igbo) == CommandResult { exit_code: 1, stdout: "Igbo: {a_conflict}\n" }
+    expect run_for(:igbo) == CommandResult { exit_code: 1, stdout: "Igbo: {one_conflict}\n" }
     expect reason(:igbo, "sent = done") == "It wasn't copied to iOS: {english_first}"
 
     expect run_for(:english) == CommandResult { stdout: "English: {to_ios}\n" }
@@ -1317,9 +1299,9 @@ test "whatever interrupts a run for one language, the others' edits are still wa
   with_apps(() => {
     edit_both_apps()
     write_file(android_en, android_sample("Pay now", "Sent to %s"))
-    others = files_except(:hausa)
+    others = language_files(except: :hausa)
     simulate(() => { _ = run_command(sync_only(:hausa)) })
-    expect files_except(:hausa) == others
+    expect language_files(except: :hausa) == others
     expect run_command(sync_only(:hausa)).exit_code == 0
 
     power_loss()
@@ -1388,15 +1370,6 @@ fn write_two_sets_of_files() {
   }
 }
 
-fn both_sets_of_files() -> List<Text?> {
-  Language.all.flat_map(language => {
-    files_of(language) + [
-      read_file("res/{language.android_folder}/widget.xml"),
-      read_file("ios/{language.code}.lproj/Widget.strings"),
-    ]
-  })
-}
-
 test "whatever its language, a run goes ahead just if it names the files of the first"
     with scenarios {
   set_time_limit(180s)
@@ -1413,14 +1386,14 @@ test "whatever its language, a run goes ahead just if it names the files of the 
       for plist_name in [none, some("Localizable.strings"), some("Widget.strings")] {
         for language in [some(Language.hausa), some(Language.english), none] {
           later = Chosen { xml: xml_name, plist: plist_name, language }
-          before = both_sets_of_files()
+          before = every_file()
           result = run_command(later.command())
           expect result.stderr.contains("--xml") == (later.names().0 != first.names().0)
           expect result.stderr.contains("--plist") == (later.names().1 != first.names().1)
           if later.names() == first.names() {
             expect result.exit_code is 0 | 1
           } else {
-            expect result.exit_code == 2 and result.stdout == "" and both_sets_of_files() == before
+            expect result.exit_code == 2 and result.stdout == "" and every_file() == before
           }
         }
       }
@@ -1433,10 +1406,10 @@ test "whatever interrupts a first run, nothing that it saved is used for other f
   set_time_limit(180s)
   scenarios.run(main, autostart: false, () => {
     write_two_sets_of_files()
-    before = both_sets_of_files()
+    before = language_files()
     simulate(() => { _ = run_command(sync) })
     power_loss()
-    if both_sets_of_files() != before {
+    if language_files() != before {
       expect run_command("{sync} --plist Widget.strings").exit_code == 2
     }
 
@@ -1517,7 +1490,7 @@ test "a translation that doesn't fit its English is listed, and isn't copied" wi
     stdout = summary(
       hausa: "2 conflicts, 1 copied to Android, 0 copied to iOS",
       igbo: to_ios,
-      yoruba: a_conflict,
+      yoruba: one_conflict,
     )
     expect run_command(sync) == CommandResult { exit_code: 1, stdout }
     expect read_file(android_ha) == android_file(hausa + [("paid", "An tura %1$s")])
