@@ -37,6 +37,16 @@ test "a file that can't be read stops the run before anything is saved" with sce
   })
 }
 
+test "a .strings file that isn't a property list stops the run" with scenarios {
+  on_a_new_machine(() => {
+    write_file("sync/pairs.txt", "")
+    write_file(android_en, android_file([("pay", "Pay")]))
+    write_file(ios_en, `"pay" = "Pay";`)
+    result = run_command(sync)
+    expect result.exit_code == 2 and result.stdout == "" and result.stderr.contains(ios_en)
+  })
+}
+
 test "a damaged .stringsdict stops the run, even in a project with no plurals" with scenarios {
   on_a_new_machine(() => {
     write_file("sync/pairs.txt", "")

@@ -1,8 +1,8 @@
 // Copies, conflicts and removals, and the second run that changes nothing.
 import server/scenarios { CommandResult, read_file, run_command, write_file }
 import ../main {
-  android_en, android_english, android_ha, android_sample, each_way, every_file, ios_en, ios_ha,
-  ios_sample, one_conflict, summary, sync, with_apps,
+  android_en, android_ha, android_sample, android_yo, each_way, every_file, ios_en, ios_ha,
+  ios_sample, ios_yo, on_a_new_machine, one_conflict, reason, summary, sync, to_ios, with_apps,
 }
 import ../samples { android_file, ios_file }
 
@@ -98,5 +98,60 @@ test "after any edits, a second run changes nothing" (rounds: [[Rewrite; 3]; 2])
       expect run_command(sync).exit_code == exit_code
       expect every_file() == after_first
     }
+  })
+}
+
+// Android's English, with notes in `paid`, and two names that look like iOS's `logIn`.
+fn write_mixed_android(total: Str, paid: Str, terms: Str, sent: Str) {
+  noted = "{paid} <xliff:g id=\"who\">%1$s</xliff:g>"
+  write_file(android_en, android_file([
+    ("login", "Log in"),
+    ("log_in", "Sign in"),
+    ("empty", ""),
+    ("total", total),
+    ("paid", noted),
+    ("terms", terms),
+    ("sent", sent),
+  ]))
+}
+
+fn mixed_ios(paid: Str, sent: Str, more: [(Str, Str)] = [("blank", "")]) -> Text {
+  strings = [("logIn", "Log in"), ("total", "It's %lu"), ("paid", paid), ("terms", "Terms")]
+  ios_file(strings + [("sent", sent)] + more)
+}
+
+test "in a file with every kind of entry, each is copied, listed or left by its own rule"
+    with scenarios {
+  on_a_new_machine(() => {
+    write_file("sync/pairs.txt", "empty = blank\n")
+    write_mixed_android(`It\'s %,d`, "Paid", "<b>Terms</b>", "Sent %1$d")
+    write_file(ios_en, mixed_ios("Paid %@", "Sent %lld", more: []))
+    write_file(android_ha, android_file([("sent", "An aika %1$d")]))
+    write_file(ios_ha, ios_file([("sent", "An aika %lld")]))
+    write_file(android_yo, android_file([("paid", "O sanwó fún %s lẹ́ẹ̀kan")]))
+    write_file(ios_yo, ios_file([("paid", "O sanwo\u{301} fu\u{301}n %@ lẹ́ẹ̀kan")]))
+    unpaired = "Unpaired: 2 on Android, 1 on iOS\n"
+    stdout = summary(english: "1 conflict, 0 copied to Android, 1 copied to iOS") + unpaired
+    expect run_command(sync) == CommandResult { exit_code: 1, stdout }
+    expect read_file(ios_en) == mixed_ios("Paid %@", "Sent %lld")
+    expect reason(:english, "terms = terms")
+      == "The Android entry can't be synced: it has markup, or isn't a string."
+
+    // `sent` now takes text, and Android's Hausa leaves that argument out. Its comma isn't wording.
+    write_mixed_android(`It\'s %d`, "Paid", "Terms", "Sent %1$s")
+    write_file(ios_en, mixed_ios("You paid %@", "Sent %@"))
+    write_file(android_ha, android_file([("sent", "An aika")]))
+    expect run_command(sync)
+      == CommandResult { exit_code: 1, stdout: summary(one_conflict, one_conflict) + unpaired }
+    expect reason(:english, "paid = paid")
+      == "It wasn't copied to Android: that would lose the notes inside the entry, so edit it by hand."
+    expect reason(:hausa, "sent = sent")
+      == "It wasn't copied to iOS: that app's code passes other arguments."
+
+    write_mixed_android(`It\'s %d`, "You have paid", "Terms", "Sent %1$s")
+    write_file(ios_en, mixed_ios("Paid %@", "Sent %@"))
+    write_file(ios_ha, ios_file([("sent", "An aika")]))
+    expect run_command(sync) == CommandResult { stdout: summary(english: to_ios) + unpaired }
+    expect read_file(ios_en) == mixed_ios("You have paid %1$@", "Sent %@")
   })
 }

@@ -153,3 +153,34 @@ test "a file that's really renamed keeps its agreed wording, once its new name i
     expect run_command("{sync} --xml pay.xml") == CommandResult { stdout: summary(english: to_ios) }
   })
 }
+
+test "a folder that an earlier version wrote keeps its wording and its note, through a rename"
+    with scenarios {
+  on_a_new_machine(() => {
+    write_file("sync/pairs.txt", "")
+    write_file(android_en, android_file([("pay", "Pay"), ("fee", "Fee")]))
+    write_file(ios_en, ios_file([("pay", "Pay"), ("fee", "Fee")]))
+    write_file(android_ha, android_file([("pay", "Biya yanzu"), ("fee", "Kuɗin aiki")]))
+    write_file(ios_ha, ios_file([("pay", "Biya"), ("fee", "Kuɗi")]))
+    record = `{"pairs": [{"android": "fee", "ios": "fee", "wording": "Fee"}, `
+      + `{"android": "pay", "ios": "pay", "wording": "Pay"}]}`
+    write_file("sync/agreed/en.json", record)
+    write_file("sync/agreed/ha.json", record.replace("Fee", "Kuɗi").replace("Pay", "Biya"))
+    write_file(
+      "sync/agreed/ha.unfinished.json",
+      `{"copies":[{"to":"ios","stamp":"1","pairs":[{"android":"pay","ios":"pay"}]}]}`,
+    )
+    stdout = summary(hausa: "1 conflict, 0 copied to Android, 1 copied to iOS")
+    expect run_command(sync) == CommandResult { exit_code: 1, stdout }
+    expect read_file(ios_ha) == ios_file([("pay", "Biya"), ("fee", "Kuɗin aiki")])
+
+    write_file("res/values/pay.xml", android_file([("pay", "Pay now"), ("fee", "Fee")]))
+    write_file("res/values-ha/pay.xml", android_file([("pay", "Biya"), ("fee", "Kuɗin aiki")]))
+    write_file(names_file, `{"xml":"pay.xml","plist":"Localizable.strings"}`)
+    expect run_command("{sync} --xml pay.xml") == CommandResult { stdout: summary(english: to_ios) }
+
+    write_file(names_file, "<<<<<<< HEAD\n")
+    result = run_command("{sync} --xml pay.xml")
+    expect result.exit_code == 2 and result.stdout == "" and result.stderr.contains(names_file)
+  })
+}

@@ -217,3 +217,25 @@ test "a project with no plurals gets no .stringsdict" with scenarios {
     expect [dict_en, dict_ha, dict_ig, dict_yo].all(path => read_file(path) is none)
   })
 }
+
+test "a plural's name can have a twin, and its translation can fail to fit by its count"
+    with scenarios {
+  on_a_new_machine(() => {
+    write_file("sync/pairs.txt", "plural: new.bills = bills\n")
+    android =
+      two_forms("cards", "Your card", "Your cards") + two_forms("new_bills", "%d bill", "%d bills")
+    ios = two_ios_forms("cards", "Your card", "Your cards")
+      + two_ios_forms("bills", "%lld bill", "%lld bills")
+    write_file(android_en, resources(android))
+    write_file(ios_en, plist([]))
+    write_file(dict_en, plist(ios))
+    write_file(android_ha, resources(two_forms("cards", "Kati ɗaya", "Katuna %d")))
+    write_file(dict_ha, plist(two_ios_forms("cards", "Kati ɗaya", "Katuna %lld")))
+    stdout = summary(one_conflict, one_conflict) + "Unpaired: 1 on Android, 0 on iOS\n"
+    expect run_command(sync) == CommandResult { exit_code: 1, stdout }
+    expect reason(:english, "plural: new.bills = bills")
+      == "It wasn't copied to Android: that app's code would take its name for `new_bills`."
+    expect reason(:hausa, "plural: cards = cards")
+      == "It doesn't fit the English, and could crash an app. Reword it."
+  })
+}
