@@ -242,12 +242,12 @@ fn Catalog.files_with(self, changes: Map<Name, Content>) -> (List<u8>, List<u8>)
   var file = copy @file, stringsdict = copy @stringsdict
   match @platform {
     :android => {
-      if not strings.is_empty() { file = Formats.edit_resources(file, strings) }
-      if not plurals.is_empty() { file = Formats.edit_plurals(file, plurals) }
+      if not strings.is_empty() { file = Formats.edit_android_strings(file, strings) }
+      if not plurals.is_empty() { file = Formats.edit_android_plurals(file, plurals) }
     }
     :ios => {
-      if not strings.is_empty() { file = Formats.edit_plist(file, strings) }
-      if not plurals.is_empty() { stringsdict = Formats.edit_stringsdict(stringsdict, plurals) }
+      if not strings.is_empty() { file = Formats.edit_ios_strings(file, strings) }
+      if not plurals.is_empty() { stringsdict = Formats.edit_ios_plurals(stringsdict, plurals) }
     }
   }
 

@@ -43,27 +43,27 @@ test "an edit that loses, changes or adds an entry is refused" {
   (a, b, new_a) =
     (`<string name="a">A</string>`, `<string name="b">B</string>`, `<string name="a">N</string>`)
   wrong = each(new_a, a + b, new_a + b.replace("B", "C"), new_a + b + `<string name="c"/>`)
-  Formats.edit_resources.answer_next(copy resources([wrong]).bytes)
+  Formats.edit_android_strings.answer_next(copy resources([wrong]).bytes)
   expect catalog([a, b]).edited(change("a", "N")) fails WrongEdit {}
 }
 
 test "an edit that changes which entries can be paired is refused" {
   (a, b) = (`<string name="a">A</string>`, `<string name="b">B</string>`)
   wrong = [a.replace("A", "N"), b.replace(">B", ` translatable="false">B`)]
-  Formats.edit_resources.answer_next(copy resources(wrong).bytes)
+  Formats.edit_android_strings.answer_next(copy resources(wrong).bytes)
   expect catalog([a, b]).edited(change("a", "N")) fails WrongEdit {}
 }
 
 test "an edit that drops the mark from a repeated entry is refused" {
   (a, b) = (`<string name="a">A</string>`, `<string name="b">B</string>`)
-  Formats.edit_resources.answer_next(copy resources([a.replace("A", "N"), b, b]).bytes)
+  Formats.edit_android_strings.answer_next(copy resources([a.replace("A", "N"), b, b]).bytes)
   marked = b.replace(">B", ` translatable="false">B`)
   expect catalog([a, b, marked]).edited(change("a", "N")) fails WrongEdit {}
 }
 
 test "an edit that turns a binary property list into XML is refused" {
   binary = Catalog.parse(:ios, samples.empty_binary_plist())
-  Formats.edit_plist.answer_next(copy samples.plist(["<key>a</key><string>N</string>"]).bytes)
+  Formats.edit_ios_strings.answer_next(copy samples.plist(["<key>a</key><string>N</string>"]).bytes)
   expect binary.edited(change("a", "N", :ios)) fails WrongEdit {}
 }
 
@@ -110,7 +110,7 @@ test "an edit that copies half of a plural, or changes the rest of it, is refuse
     right.replace("%#", "%1$#"),
   )
 
-  Formats.edit_stringsdict.answer_next(copy wrong.bytes)
+  Formats.edit_ios_plurals.answer_next(copy wrong.bytes)
   expect before.edited(changes) fails WrongEdit {}
 }
 

@@ -15,6 +15,10 @@ TYPE_KEY = "NSStringFormatSpecTypeKey"
 SIZE_KEY = "NSStringFormatValueTypeKey"
 PLURAL_TYPE = "NSStringPluralRuleType"
 
+# For a file that has no entry to take its indent from.
+RESOURCES_INDENT = "    "
+PLIST_INDENT = "\t"
+
 
 def read_resources(file):
     root = parse_xml(file)
@@ -96,93 +100,107 @@ def only_text(fields, wanted):
     return None
 
 
-def edit_resources(file, edits):
+def edit_android_strings(file, edits):
+    def index(root):
+        return root, {element.get("name"): element for element in root if is_string_resource(element)}
+
+    def rewrite(editor, element, edit):
+        editor.replace(element, xml_text(edit.text))
+        if needs_formatted_false(edit.text):
+            editor.set_attribute(element, "formatted", "false")
+
+    def new_lines(edit):
+        formatted = ' formatted="false"' if needs_formatted_false(edit.text) else ""
+        return [(0, f"<string name={quoteattr(edit.name)}{formatted}>{xml_text(edit.text)}</string>")]
+
+    return edit_xml(file, edits, index, rewrite, new_lines, RESOURCES_INDENT)
+
+
+def edit_android_plurals(file, edits):
+    def index(root):
+        return root, {element.get("name"): element for element in root.findall("plurals")}
+
+    def rewrite(editor, element, edit):
+        replace_forms(editor, {item.get("quantity"): item for item in element.findall("item")}, edit.forms)
+
+    def new_lines(edit):
+        items = [(1, f"<item quantity={quoteattr(form.quantity)}>{xml_text(form.text)}</item>") for form in edit.forms]
+        return [(0, f"<plurals name={quoteattr(edit.name)}>"), *items, (0, "</plurals>")]
+
+    return edit_xml(file, edits, index, rewrite, new_lines, RESOURCES_INDENT)
+
+
+def edit_ios_strings(file, edits):
+    if is_binary(file):
+        return edit_binary(file, edits, lambda _, edit: edit.text)
+
+    def rewrite(editor, element, edit):
+        editor.replace(element, xml_text(edit.text))
+
+    def new_lines(edit):
+        return plist_lines(edit.name, edit.text)
+
+    return edit_xml(file, edits, index_plist, rewrite, new_lines, PLIST_INDENT)
+
+
+def edit_ios_plurals(file, edits):
+    if is_binary(file):
+        return edit_binary(file, edits, edited_plural)
+
+    def rewrite(editor, element, edit):
+        rule = dict(keyed_elements(element))[edit.rule.variable]
+        replace_forms(editor, dict(keyed_elements(rule)), edit.forms)
+
+    def new_lines(edit):
+        return plist_lines(edit.name, edited_plural(None, edit))
+
+    return edit_xml(file, edits, index_plist, rewrite, new_lines, PLIST_INDENT)
+
+
+def edit_xml(file, edits, index, rewrite, new_lines, default_indent):
+    """Rewrites each entry that the file has, and adds the others at the end.
+
+    `index` takes the root, and returns the entries' parent and their elements by name.
+    """
     root = parse_xml(file)
     editor = XmlEditor(file, root)
-    elements = {element.get("name"): element for element in root if is_string_resource(element)}
+    parent, elements = index(root)
     added = []
-    for name, text in edits:
-        if name in elements:
-            editor.replace(elements[name], xml_text(text))
-            if has_lone_percent(text):
-                editor.set_attribute(elements[name], "formatted", "false")
+    for edit in edits:
+        if edit.name in elements:
+            rewrite(editor, elements[edit.name], edit)
         else:
-            formatted = ' formatted="false"' if has_lone_percent(text) else ""
-            added.append((0, f"<string name={quoteattr(name)}{formatted}>{xml_text(text)}</string>"))
+            added += new_lines(edit)
 
-    editor.append(root, added, default_indent="    ")
+    editor.append(parent, added, default_indent)
     return editor.result()
 
 
-def edit_plist(file, edits):
+def edit_binary(file, edits, new_value):
+    """`new_value` takes an entry's value, or None if it's new, and its edit."""
     values = load_plist(file)
-    if is_binary(file):
-        return plistlib.dumps({**values, **dict(edits)}, fmt=plistlib.FMT_BINARY, sort_keys=False)
+    changed = {edit.name: new_value(values.get(edit.name), edit) for edit in edits}
+    return plistlib.dumps({**values, **changed}, fmt=plistlib.FMT_BINARY, sort_keys=False)
 
-    root = parse_xml(file)
-    editor = XmlEditor(file, root)
+
+def index_plist(root):
     parent = top_dict(root)
-    elements = dict(keyed_elements(parent))
-    added = []
-    for name, text in edits:
-        if name in elements:
-            editor.replace(elements[name], xml_text(text))
-        else:
-            added += plist_lines(name, text)
-
-    editor.append(parent, added, default_indent="\t")
-    return editor.result()
+    return parent, dict(keyed_elements(parent))
 
 
-def edit_plurals(file, edits):
-    root = parse_xml(file)
-    editor = XmlEditor(file, root)
-    elements = {element.get("name"): element for element in root.findall("plurals")}
-    added = []
-    for name, forms, _ in edits:
-        if name in elements:
-            items = {item.get("quantity"): item for item in elements[name].findall("item")}
-            for form in forms:
-                editor.replace(items[form.quantity], xml_text(form.text))
-        else:
-            items = [(1, f"<item quantity={quoteattr(form.quantity)}>{xml_text(form.text)}</item>") for form in forms]
-            added += [(0, f"<plurals name={quoteattr(name)}>"), *items, (0, "</plurals>")]
-
-    editor.append(root, added, default_indent="    ")
-    return editor.result()
-
-
-def edit_stringsdict(file, edits):
-    if is_binary(file):
-        values = load_plist(file)
-        changed = {name: with_forms(values.get(name) or empty_plural(rule), rule, forms) for name, forms, rule in edits}
-        return plistlib.dumps({**values, **changed}, fmt=plistlib.FMT_BINARY, sort_keys=False)
-
-    root = parse_xml(file)
-    editor = XmlEditor(file, root)
-    parent = top_dict(root)
-    elements = dict(keyed_elements(parent))
-    added = []
-    for name, forms, rule in edits:
-        if name in elements:
-            fields = dict(keyed_elements(elements[name]))
-            strings = dict(keyed_elements(fields[rule.variable]))
-            for form in forms:
-                editor.replace(strings[form.quantity], xml_text(form.text))
-        else:
-            added += plist_lines(name, with_forms(empty_plural(rule), rule, forms))
-
-    editor.append(parent, added, default_indent="\t")
-    return editor.result()
+def replace_forms(editor, elements, forms):
+    for form in forms:
+        editor.replace(elements[form.quantity], xml_text(form.text))
 
 
 def empty_plural(rule):
     return {FORMAT_KEY: rule.format, rule.variable: {TYPE_KEY: PLURAL_TYPE, SIZE_KEY: rule.size}}
 
 
-def with_forms(plural, rule, forms):
+def edited_plural(current, edit):
     """Returns a copy, since two keys of a binary property list can refer to one dictionary."""
-    return {**plural, rule.variable: {**plural[rule.variable], **{form.quantity: form.text for form in forms}}}
+    plural, variable = current or empty_plural(edit.rule), edit.rule.variable
+    return {**plural, variable: {**plural[variable], **{form.quantity: form.text for form in edit.forms}}}
 
 
 def plist_lines(key, value, depth=0):
@@ -195,8 +213,12 @@ def plist_lines(key, value, depth=0):
     return [key_line, (depth, "<dict>"), *inside, (depth, "</dict>")]
 
 
-def has_lone_percent(text):
-    """Android's build refuses "5% or 10%" unless it's told that those aren't placeholders."""
+def needs_formatted_false(text):
+    """Android's build refuses "5% or 10%" unless it's told that those aren't placeholders.
+
+    Any % that's neither doubled nor numbered counts, even the one in "%s". That's safe because every text here comes
+    from Message.written_for, which numbers all of its placeholders, as in "%1$s".
+    """
     return re.search(r"%(?![0-9]+\$)", text.replace("%%", "")) is not None
 
 

@@ -37,8 +37,8 @@ pub port Formats {
   read_stringsdict(file: [u8]) readonly -> List<PluralEntry> fails glue.LibraryError
 
   // These return the file's new contents. XML is changed in place, and keeps its other bytes.
-  edit_resources(file: [u8], edits: [Edit]) readonly -> List<u8> fails glue.LibraryError
-  edit_plist(file: [u8], edits: [Edit]) readonly -> List<u8> fails glue.LibraryError
-  edit_plurals(file: [u8], edits: [PluralEdit]) readonly -> List<u8> fails glue.LibraryError
-  edit_stringsdict(file: [u8], edits: [PluralEdit]) readonly -> List<u8> fails glue.LibraryError
+  edit_android_strings(file: [u8], edits: [Edit]) readonly -> List<u8> fails glue.LibraryError
+  edit_android_plurals(file: [u8], edits: [PluralEdit]) readonly -> List<u8> fails glue.LibraryError
+  edit_ios_strings(file: [u8], edits: [Edit]) readonly -> List<u8> fails glue.LibraryError
+  edit_ios_plurals(file: [u8], edits: [PluralEdit]) readonly -> List<u8> fails glue.LibraryError
 }

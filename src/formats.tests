@@ -76,7 +76,7 @@ test "a file of the wrong kind is refused" {
 fn edits(pairs: [(Text, Text)]) -> List<Edit> { pairs.map(((name, text)) => Edit { name, text }) }
 
 fn edited_resources(file: Str, pairs: [(Text, Text)]) -> Text {
-  Formats.edit_resources(file, edits(pairs)).utf8_lossy()
+  Formats.edit_android_strings(file, edits(pairs)).utf8_lossy()
 }
 
 test "an edit keeps the rest of a resource file, byte for byte" {
@@ -120,11 +120,13 @@ test "text with a lone percent sign is marked as having no placeholders" {
 
 test "a file keeps its encoding" {
   latin = `<?xml version="1.0" encoding="ISO-8859-1"?><resources><string name="a">`
-  expect Formats.edit_resources("{latin}A</string></resources>", edits([("a", "óọ")]))
+  expect Formats.edit_android_strings("{latin}A</string></resources>", edits([("a", "óọ")]))
     == concat([latin, [0xf3], "&#7885;</string></resources>"])
 
-  expect Formats.edit_plist(utf16(plist(["<key>a</key><string>A</string>"])), edits([("a", "ọ")]))
-    == utf16(plist(["<key>a</key><string>ọ</string>"]))
+  expect Formats.edit_ios_strings(
+    utf16(plist(["<key>a</key><string>A</string>"])),
+    edits([("a", "ọ")]),
+  ) == utf16(plist(["<key>a</key><string>ọ</string>"]))
 }
 
 fn utf16(text: Str) -> List<u8> {
@@ -136,16 +138,17 @@ fn utf16(text: Str) -> List<u8> {
 test "an edit keeps the rest of a property list" {
   kept = "<!-- a note --><key>in</key><dict><key>a</key><string>inner</string></dict>"
   file = plist(["<key>a</key><string>A</string>", kept])
-  expect Formats.edit_plist(file, edits([("a", "1\r\n2"), ("b & c", "<")])).utf8_lossy() == plist([
-    "<key>a</key><string>1&#13;\n2</string>",
-    kept,
-    "<key>b &amp; c</key>",
-    "<string>&lt;</string>",
-  ])
+  expect Formats.edit_ios_strings(file, edits([("a", "1\r\n2"), ("b & c", "<")])).utf8_lossy()
+    == plist([
+      "<key>a</key><string>1&#13;\n2</string>",
+      kept,
+      "<key>b &amp; c</key>",
+      "<string>&lt;</string>",
+    ])
 }
 
 test "a binary property list stays binary" {
-  file = Formats.edit_plist(binary_plist(), edits([("new", "Tuntun"), ("pay", "San")]))
+  file = Formats.edit_ios_strings(binary_plist(), edits([("new", "Tuntun"), ("pay", "San")]))
   expect file.starts_with("bplist00")
   expect Formats.read_plist(file) == [
     Entry { name: "pay", text: "San" },
@@ -312,7 +315,7 @@ test "an edit to Android's plurals changes just the forms that it names" {
     + android_plural("weeks", [("one", "1 &amp;"), ("other", "ƙ")])
 
   end = each("\n", "\r\n")
-  expect Formats.edit_plurals(resources(before).replace("\n", end), changes).utf8_lossy()
+  expect Formats.edit_android_plurals(resources(before).replace("\n", end), changes).utf8_lossy()
     == resources(after).replace("\n", end)
 }
 
@@ -337,7 +340,7 @@ test "so does an edit to a .stringsdict" {
     plist(lines).replace("\n", line_start).replace("\t", indent)
   }) else panic("there are two")
 
-  expect Formats.edit_stringsdict(file, changes).utf8_lossy() == expected
+  expect Formats.edit_ios_plurals(file, changes).utf8_lossy() == expected
 }
 
 test "a binary .stringsdict stays binary, and a plural that shared an object isn't changed" {
@@ -345,7 +348,7 @@ test "a binary .stringsdict stays binary, and a plural that shared an object isn
     PluralEdit { name, forms: forms([("other", "ƙ")]), rule: binary_plural(name, "").rule }
   })
 
-  file = Formats.edit_stringsdict(binary_stringsdict(), changes)
+  file = Formats.edit_ios_plurals(binary_stringsdict(), changes)
   expect file.starts_with("bplist00")
   expect Formats.read_stringsdict(file) == [
     binary_plural("a", "ƙ"),

@@ -135,7 +135,8 @@ test "every line that's offered for a key reads back as it, even if XML can't ho
     scraps.flat_map(second => scraps.map(third => "{first}{second}{third}"))
   })).keys()
 
-  file = Formats.edit_plist(empty_binary_plist(), keys.map(key => Edit { name: key, text: "A" }))
+  file =
+    Formats.edit_ios_strings(empty_binary_plist(), keys.map(key => Edit { name: key, text: "A" }))
   english = Both { android: Catalog.parse(:android, resources([])), ios: Catalog.parse(:ios, file) }
   list = unpaired_list(Pairs.parse(""), english)
   lines = list.lines().filter(line => line.starts_with("="))

@@ -95,7 +95,7 @@ test "an edit that goes wrong in a later language stops the run before anything 
     before = every_file()
 
     // This stands in for Python losing a letter.
-    Formats.edit_resources.answer_next(copy android_sample("Tur", "An tura wa %s").bytes)
+    Formats.edit_android_strings.answer_next(copy android_sample("Tur", "An tura wa %s").bytes)
     reason = "the edited file didn't read back as it should"
     stderr = "string-sync: the Hausa files can't be edited: {reason}\n"
     expect run_command(sync) == CommandResult { exit_code: 2, stderr }
