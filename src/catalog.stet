@@ -1,12 +1,10 @@
 // One app's files for one language. Nothing can be proved about the Python that edits them, so each
 // edited file is read again here, and has to hold exactly the entries that it should.
-import json
 import ./app_file { AppFile }
 import ./content { Content }
-import ./formats { Edit, Entries, Entry, Formats, PluralEdit, PluralEntry }
+import ./formats { Edit, Entries, Entry, Form, Formats, PluralEdit, PluralEntry }
 import ./language { Language }
 import ./name { EntryKind, Name }
-import ./pairs { spell_key }
 import ./phrase { Phrase }
 import ./platform { Platform }
 import ./plural { Plural }
@@ -16,7 +14,10 @@ pub type Slot =
   | absent
   | plain(Content)
   | annotated(Content)  // It can be copied from, but rewriting it would lose the notes inside it.
-  | unusable(text: Text, reason: Text)  // A plural's text lists its forms, each in quotes.
+  | unusable(RawEntry, reason: Text)
+
+// An entry as its file has it, which is all that there is to show of one that can't be synced.
+pub type RawEntry = string(Text) | plural(List<Form>)
 
 pub fn Slot.content(self) -> read Content? {
   match self {
@@ -69,13 +70,13 @@ pub fn Catalog.parse(
 
   for entry in entries.strings {
     name = Name { kind: :string, text: entry.name }
-    catalog.add(name, slot_of(entry, platform), entry.is_translatable, () => entry.text)
+    catalog.add(name, slot_of(entry, platform), entry.is_translatable, () => :string(entry.text))
   }
 
   for entry in entries.plurals {
     name = Name { kind: :plural, text: entry.name }
     slot = plural_slot_of(entry, platform, language)
-    catalog.add(name, slot, entry.is_translatable, () => listed_forms(entry))
+    catalog.add(name, slot, entry.is_translatable, () => :plural(entry.forms))
   }
 
   catalog
@@ -99,17 +100,17 @@ fn read_entries(platform: Platform, file: [u8], stringsdict: [u8]) -> Entries {
   Entries { strings, plurals }
 }
 
-// `text` is what's shown if the name turns out to be repeated.
+// `raw` is only needed if the name turns out to be repeated.
 inline fn Catalog.add(
   edit self,
   name: Name,
   take slot: Slot,
   is_translatable: Bool,
-  text: fn() -> Text,
+  raw: fn() -> RawEntry,
 ) {
   if not is_translatable { _ = @marked_names.add(name) }
   if @slots.has(name) {
-    @slots[name] = :unusable(text(), "it's in the file more than once")
+    @slots[name] = :unusable(raw(), "it's in the file more than once")
   } else {
     @slots[name] = slot
     if is_translatable { @translatable_names.push(name) }
@@ -118,27 +119,25 @@ inline fn Catalog.add(
 
 fn slot_of(entry: Entry, platform: Platform) -> Slot {
   if entry.shape is :other {
-    return :unusable(entry.text, "it has markup, or isn't a string")
+    return :unusable(:string(entry.text), "it has markup, or isn't a string")
   }
 
-  phrase = Phrase.parse(entry.text, platform) catch e { return :unusable(entry.text, e.reason) }
+  phrase = Phrase.parse(entry.text, platform) catch e {
+    return :unusable(:string(entry.text), e.reason)
+  }
+
   if entry.shape is :annotated { :annotated(:string(phrase)) } else { :plain(:string(phrase)) }
 }
 
 fn plural_slot_of(entry: PluralEntry, platform: Platform, language: Language) -> Slot {
   forms = Plural.parse(entry, platform, language) catch e {
-    return :unusable(listed_forms(entry), e.reason)
+    return :unusable(:plural(entry.forms), e.reason)
   }
 
   content = Content.plural(Frozen.of(forms))
   has_notes =
     entry.forms.any(form => form.shape is :annotated and plural.is_wording(form, language))
   if has_notes { :annotated(content) } else { :plain(content) }
-}
-
-fn listed_forms(entry: PluralEntry) -> Text {
-  if entry.forms.is_empty() { return "(no forms)" }
-  entry.forms.map(form => "{spell_key(form.quantity)} {json.quote(form.text)}").join(", ")
 }
 
 // The start of a file for a language that the app doesn't have yet.

@@ -21,10 +21,12 @@ test "an entry that can't be synced doesn't spoil the others" {
   expect strings.get(string_name("plain")) is :plain(:string(phrase))
     and phrase.wording == "It's %1$s"
   expect strings.get(string_name("noted")) is :annotated(_)
-  expect strings.get(string_name("bold")) == :unusable("Pay", "it has markup, or isn't a string")
+  expect strings.get(string_name("bold"))
+    == :unusable(:string("Pay"), "it has markup, or isn't a string")
   expect strings.get(string_name("link"))
-    == :unusable("@string/plain", "it refers to another resource")
-  expect strings.get(string_name("twice")) == :unusable("B", "it's in the file more than once")
+    == :unusable(:string("@string/plain"), "it refers to another resource")
+  expect strings.get(string_name("twice"))
+    == :unusable(:string("B"), "it's in the file more than once")
   expect strings.get(string_name("other")) == :absent
   expect strings.translatable_names == ["plain", "noted", "bold", "twice"].map(string_name)
 }
@@ -82,8 +84,8 @@ test "a note stops a plural from being rewritten only if it's in one of the lang
 test "a plural that's in its file twice can't be synced, but a string of that name can" {
   lines = android_plural("a", [("one", "A"), ("other", "B")])
   both = catalog(lines + lines + [`<string name="a">A</string>`])
-  expect both.get(plural_name("a"))
-    == :unusable(`one "A", other "B"`, "it's in the file more than once")
+  forms = [Form { quantity: "one", text: "A" }, Form { quantity: "other", text: "B" }]
+  expect both.get(plural_name("a")) == :unusable(:plural(forms), "it's in the file more than once")
   expect both.get(string_name("a")) is :plain(_)
 }
 

@@ -4,6 +4,7 @@ import random
 import ./agreed { Agreed }
 import ./app_file { AppFile, PerFile }
 import ./catalog { Catalog, Slot }
+import ./formats { Form }
 import ./language { Language }
 import ./platform { Platform }
 import ./report
@@ -405,12 +406,15 @@ fn Slot.text(self) -> Text? {
   match self {
     :absent => none
     :plain(:string(phrase)) | :annotated(:string(phrase)) => phrase.text
-    :plain(:plural(plural)) | :annotated(:plural(plural)) => {
-      forms = plural.further.map(each => each.form) + plural.written()
-      forms.map(form => "{form.quantity} \"{form.text}\"").join(", ")
-    }
-    :unusable(text, _) => text
+    :plain(:plural(plural)) | :annotated(:plural(plural)) =>
+      forms_text(plural.further.map(each => each.form) + plural.written())
+    :unusable(:string(text), _) => text
+    :unusable(:plural(forms), _) => forms_text(forms)
   }
+}
+
+fn forms_text(forms: [Form]) -> Text {
+  forms.map(form => "{form.quantity} \"{form.text}\"").join(", ")
 }
 
 // Mostly, the first can be a plural's `other`, and the second its `one`.

@@ -5,7 +5,6 @@ import ./catalog { Catalog, Slot }
 import ./content { Misfit, Wording }
 import ./edition { Step }
 import ./language { Language }
-import ./name { EntryKind }
 import ./pairs { Pairs, spell_key }
 import ./platform { Both, Platform }
 import ./standing { Conflict, Obstacle }
@@ -38,8 +37,8 @@ pub fn conflict_list(language: Language, steps: [Step]) -> Text {
       )
     }
 
-    list.add("  Android: {shown(step.pair.kind, step.standing.slots.android)}\n")
-    list.add("  iOS:     {shown(step.pair.kind, step.standing.slots.ios)}\n")
+    list.add("  Android: {shown(step.standing.slots.android)}\n")
+    list.add("  iOS:     {shown(step.standing.slots.ios)}\n")
     if step.standing.agreed is some(:wording(wording)) {
       list.add("  Agreed:  {quoted(wording)}\n")
     }
@@ -79,11 +78,14 @@ table describe_misfit(misfit: Misfit) -> Text {
   :lone_percent             => "it has a % that isn't doubled, and the English has placeholders"
 }
 
-fn shown(kind: EntryKind, slot: Slot) -> Text {
+fn shown(slot: Slot) -> Text {
   match slot {
     :absent => "(no entry)"
     :plain(content) | :annotated(content) => quoted(content.wording())
-    :unusable(text, _) => if kind is :plural { text } else { json.quote(text) }
+    :unusable(:string(text), _) => json.quote(text)
+    :unusable(:plural([]), _) => "(no forms)"
+    :unusable(:plural(forms), _) =>
+      forms.map(form => "{spell_key(form.quantity)} {json.quote(form.text)}").join(", ")
   }
 }
 
@@ -100,7 +102,7 @@ pub fn unpaired_list(pairs: Pairs, english: Both<Catalog>) -> Text {
   var list = "# These entries have no partner, and aren't synced. Give each a line in pairs.txt.\n"
   for side in Platform.all {
     for name in pairs.unpaired(side, english.on(side).translatable_names) {
-      list.add("\n# {shown(name.kind, english.on(side).get(name))}\n")
+      list.add("\n# {shown(english.on(side).get(name))}\n")
       list.add(name.kind.prefix)
       list.add(if side is :android { "{name.text} =\n" } else { "= {spell_key(name.text)}\n" })
     }

@@ -96,6 +96,17 @@ test "the unpaired list can be pasted into pairs.txt" {
   expect unpaired_summary(Pairs.parse(listed + list), catalogs()) == ""
 }
 
+test "a plural that can't be synced is shown by the forms that its file has" {
+  android = Catalog.parse(:android, resources([
+    `<plurals name="a"/>`,
+    `<plurals name="b"><item quantity="few">"A"</item><item>B</item></plurals>`,
+  ]))
+
+  list = unpaired_list(Pairs.parse(""), Both { android, ios: Catalog.parse(:ios, plist([])) })
+  expect list.lines()[1..]
+    == ["", "# (no forms)", "plural: a =", "", `# few "\"A\"", "" "B"`, "plural: b ="]
+}
+
 const key_scraps: List<Text> = [
   "a",
   "ọ",

@@ -130,7 +130,7 @@ test "an annotated entry is copied from, but not over" {
 }
 
 test "an entry that can't be read isn't taken for a missing one" {
-  sides = Both<Slot> { ..slots("A", none), ios: :unusable("%s", "why") }
+  sides = Both<Slot> { ..slots("A", none), ios: :unusable(:string("%s"), "why") }
   expect Standing { slots: sides, agreed: none }.outcome() == :conflict(:unusable(:ios, "why"))
 }
 
@@ -283,7 +283,7 @@ test "a translation has to fit each app's English that can be synced" {
   (code, to) = (each(Platform.all), each(Platform.all))
   (other, is_copied) = each<(Slot, Bool)>(
     (:absent, true),
-    (:unusable("<b>To</b>", "why"), true),
+    (:unusable(:string("<b>To</b>"), "why"), true),
     (slot("To %d", code), true),
     (slot("To", code), false),
     (:annotated(:string(Phrase.parse("To", code))), false),
