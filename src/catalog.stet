@@ -1,12 +1,13 @@
-// One app's files for one language. Nothing can be proved about the Python that edits them, so each
-// edited file is read again here, and has to hold exactly the entries that it should.
-import ./app_file { AppFile }
+// A language's three files, and each app's entries in them. Nothing can be proved about the Python
+// that edits them, so each edited file is read again here, and has to hold exactly the entries that
+// it should.
+import ./app_file { AppFile, PerFile, file_for }
 import ./content { Content }
 import ./formats { Edit, Entries, Entry, Form, Formats, PluralEdit, PluralEntry }
 import ./language { Language }
 import ./name { EntryKind, Name }
 import ./phrase { Phrase }
-import ./platform { Platform }
+import ./platform { Both, Platform }
 import ./plural { Plural }
 
 // What a file has under a name.
@@ -26,11 +27,10 @@ pub fn Slot.content(self) -> read Content? {
   }
 }
 
+// One app's entries.
 pub type Catalog {
   pub readonly platform: Platform,
   pub readonly language: Language,
-  pub readonly file: List<u8>,
-  pub readonly stringsdict: List<u8>,  // Android has no use for this, so there it has no entries.
   pub readonly translatable_names: List<Name>,
   // The names that have translatable="false", on any of their entries if they're repeated.
   pub readonly marked_names: Set<Name>,
@@ -45,24 +45,101 @@ pub type Catalog {
   claim @translatable_names.all_distinct(name => name)
   claim every name in @translatable_names { @slots.has(name) }
 
+// A language's files, and the entries that were read from them.
+pub type Catalogs {
+  pub readonly files: PerFile<List<u8>>,
+  pub readonly android: Catalog,
+  pub readonly ios: Catalog,
+}
+  claim @android.platform is :android and @ios.platform is :ios
+
 pub data WrongEdit {}
 pub data Unreadable { file: AppFile, message: Text }
 
-pub fn Catalog.parse(
-  platform: Platform,
-  file: [u8],
-  language: Language = :english,
-  stringsdict: [u8] = empty_plist,
-) -> Catalog {
-  claim if succeeds { result.platform == platform and result.language == language }
-  claim if succeeds { result.file == file and result.stringsdict == stringsdict }
+pub fn Catalogs.parse(language: Language, take files: PerFile<List<u8>>) -> Catalogs {
+  claim if succeeds {
+    result.files == old files and every platform: Platform {
+      result.on(platform).platform == platform and result.on(platform).language == language
+    }
+  }
 
-  entries = read_entries(platform, file, stringsdict)
+  android = Catalog.parse(:android, language, files)
+  ios = Catalog.parse(:ios, language, files)
+  Catalogs { files, android, ios }
+}
+
+pub fn Catalogs.on(self, platform: Platform) -> read Catalog {
+  match platform {
+    :android => @android
+    :ios => @ios
+  }
+}
+
+// Whether iOS keeps this kind of entry in a binary property list.
+pub fn Catalogs.is_plist_binary(self, kind: EntryKind) -> Bool {
+  @files.on(file_for(:ios, kind)).starts_with("bplist00")
+}
+
+pub fn Catalogs.edited(self, changes: Both<Map<Name, Content>>) -> Catalogs {
+  claim if succeeds {
+    every side: Platform { result.on(side).has_changes(changes.on(side), @on(side)) }
+  }
+
+  // The files that are kept are those that were read back.
+  claim if succeeds {
+    every file: AppFile {
+      if changes.on(file.platform).is_empty() {
+        result.files.on(file) == @files.on(file)
+      } else {
+        any Catalog.parse(_, _, read_from) returned read_back {
+          identical(read_back, result.on(file.platform))
+            and read_from.on(file) == result.files.on(file)
+        }
+      }
+    }
+  }
+
+  claim if succeeds {
+    every kind: EntryKind { result.is_plist_binary(kind) == @is_plist_binary(kind) }
+  }
+
+  claim if changes.android.is_empty() and changes.ios.is_empty() {
+    succeeds and identical(result, self)
+  }
+
+  var files = copy @files
+  android = @android.edited(changes.android, edit files)
+  ios = @ios.edited(changes.ios, edit files)
+  after = Catalogs { files, android, ios }
+  if EntryKind.all.any(kind => after.is_plist_binary(kind) != @is_plist_binary(kind)) {
+    fail WrongEdit {}
+  }
+
+  after
+}
+
+// Whether the changes have been made to `before`, and everything else is as it was.
+pub spec fn Catalog.has_changes(self, changes: Map<Name, Content>, before: Catalog) -> Bool {
+  @platform == before.platform
+    and @language == before.language
+    and @marked_names == before.marked_names
+    and (every name: Name {
+      @get(name) == if changes.get(name) is some(new) { :plain(new) } else { before.get(name) }
+    })
+    and every name: Name {
+      @translatable_names.has(name)
+        == (before.translatable_names.has(name)
+          or (changes.has(name) and before.get(name) is :absent))
+    }
+}
+
+fn Catalog.parse(platform: Platform, language: Language, files: PerFile<List<u8>>) -> Catalog {
+  claim if succeeds { result.platform == platform and result.language == language }
+
+  entries = read_entries(platform, files)
   var catalog = Catalog {
     platform,
     language,
-    file,
-    stringsdict,
     translatable_names: [],
     marked_names: Set(),
     slots: Map(),
@@ -82,18 +159,18 @@ pub fn Catalog.parse(
   catalog
 }
 
-fn read_entries(platform: Platform, file: [u8], stringsdict: [u8]) -> Entries {
+fn read_entries(platform: Platform, files: PerFile<List<u8>>) -> Entries {
   if platform is :android {
-    return Formats.read_resources(file) catch e {
+    return Formats.read_resources(files.resources) catch e {
       fail Unreadable { file: :resources, message: e.message }
     }
   }
 
-  strings = Formats.read_plist(file) catch e {
+  strings = Formats.read_plist(files.strings) catch e {
     fail Unreadable { file: :strings, message: e.message }
   }
 
-  plurals = Formats.read_stringsdict(stringsdict) catch e {
+  plurals = Formats.read_stringsdict(files.stringsdict) catch e {
     fail Unreadable { file: :stringsdict, message: e.message }
   }
 
@@ -140,36 +217,6 @@ fn plural_slot_of(entry: PluralEntry, platform: Platform, language: Language) ->
   if has_notes { :annotated(content) } else { :plain(content) }
 }
 
-// The start of a file for a language that the app doesn't have yet.
-pub table empty_file(platform: Platform) -> Str {
-  :android => empty_resources
-  :ios     => empty_plist
-}
-
-const empty_resources = """
-  <?xml version="1.0" encoding="utf-8"?>
-  <resources>
-  </resources>
-
-  """
-
-const empty_plist = """
-  <?xml version="1.0" encoding="UTF-8"?>
-  <!DOCTYPE plist PUBLIC "-//Apple//DTD PLIST 1.0//EN" "http://www.apple.com/DTDs/PropertyList-1.0.dtd">
-  <plist version="1.0">
-  <dict>
-  </dict>
-  </plist>
-
-  """
-
-pub fn Catalog.is_binary(self, kind: EntryKind) -> Bool {
-  match kind {
-    :string => @file.starts_with("bplist00")
-    :plural => @stringsdict.starts_with("bplist00")
-  }
-}
-
 pub fn Catalog.get(self, name: Name) -> Slot { @slots.get(name) else :absent }
 
 pub fn Catalog.names(self) -> List<Name> {
@@ -178,57 +225,40 @@ pub fn Catalog.names(self) -> List<Name> {
   @slots.keys()
 }
 
-pub fn Catalog.edited(self, changes: Map<Name, Content>) -> Catalog {
-  // The changes are made, and every other entry is as it was.
-  claim if succeeds {
-    every name: Name {
-      result.get(name) == if changes.get(name) is some(new) { :plain(new) } else { @get(name) }
-    }
-  }
-
-  claim if succeeds {
-    every name: Name {
-      result.translatable_names.has(name)
-        == (@translatable_names.has(name) or (changes.has(name) and @get(name) is :absent))
-    }
-  }
-
-  // The files that are kept are those that were read back.
+// Makes the changes in this app's files, and reads them back.
+fn Catalog.edited(self, changes: Map<Name, Content>, edit files: PerFile<List<u8>>) -> Catalog {
+  claim if succeeds { result.has_changes(changes, self) }
   claim if succeeds and not changes.is_empty() {
-    last Catalog.parse returned read_back and identical(read_back, result)
+    last Catalog.parse(_, _, read_from) returned read_back
+      and identical(read_back, result)
+      and read_from == files
   }
 
-  claim if succeeds { result.marked_names == @marked_names }
-  claim if succeeds {
-    every kind: EntryKind { result.is_binary(kind) == @is_binary(kind) }
+  claim every file: AppFile {
+    if file.platform != @platform { files.on(file) == (old files).on(file) }
   }
 
-  claim if succeeds {
-    result.platform == @platform and result.language == @language
-  }
-
-  claim if changes.is_empty() { succeeds and identical(result, self) }
+  claim if changes.is_empty() { succeeds and identical(result, self) and files == old files }
 
   if changes.is_empty() { return self }
 
-  (file, stringsdict) = @files_with(changes)
-  after = Catalog.parse(@platform, file, @language, stringsdict)
+  write_changes(@platform, changes, edit files)
+  after = Catalog.parse(@platform, @language, files)
 
   // The strings are read first, and then the plurals.
   added = changes.keys().filter(name => @get(name) is :absent)
   names = (@translatable_names + added).sorted_by(name => Int(name.kind))
   if after.slots != with_changes(@slots, changes)
       or after.translatable_names != names
-      or after.marked_names != @marked_names
-      or EntryKind.all.any(kind => after.is_binary(kind) != @is_binary(kind)) {
+      or after.marked_names != @marked_names {
     fail WrongEdit {}
   }
 
   after
 }
 
-// Returns the new `file` and `stringsdict`. One that has nothing to change stays byte for byte.
-fn Catalog.files_with(self, changes: Map<Name, Content>) -> (List<u8>, List<u8>) {
+// A file that has nothing to change stays byte for byte.
+fn write_changes(platform: Platform, changes: Map<Name, Content>, edit files: PerFile<List<u8>>) {
   var strings = List<Edit>(), plurals = List<PluralEdit>()
   for name, new in changes {
     match new {
@@ -238,19 +268,19 @@ fn Catalog.files_with(self, changes: Map<Name, Content>) -> (List<u8>, List<u8>)
     }
   }
 
-  var file = copy @file, stringsdict = copy @stringsdict
-  match @platform {
-    :android => {
-      if not strings.is_empty() { file = Formats.edit_android_strings(file, strings) }
-      if not plurals.is_empty() { file = Formats.edit_android_plurals(file, plurals) }
-    }
-    :ios => {
-      if not strings.is_empty() { file = Formats.edit_ios_strings(file, strings) }
-      if not plurals.is_empty() { stringsdict = Formats.edit_ios_plurals(stringsdict, plurals) }
+  if not strings.is_empty() {
+    match platform {
+      :android => files.resources = Formats.edit_android_strings(files.resources, strings)
+      :ios => files.strings = Formats.edit_ios_strings(files.strings, strings)
     }
   }
 
-  (file, stringsdict)
+  if not plurals.is_empty() {
+    match platform {
+      :android => files.resources = Formats.edit_android_plurals(files.resources, plurals)
+      :ios => files.stringsdict = Formats.edit_ios_plurals(files.stringsdict, plurals)
+    }
+  }
 }
 
 fn with_changes(slots: Map<Name, Slot>, changes: Map<Name, Content>) -> Map<Name, Slot> {

@@ -1,7 +1,7 @@
 // Syncs one language.
 import ./agreed { Agreed, LastAgreed }
 import ./app_file { AppFile, file_for }
-import ./catalog { Catalog, Slot }
+import ./catalog { Catalogs, Slot }
 import ./content { Content }
 import ./name { EntryKind, Name, Pair, find_twins }
 import ./pairs { Candidates, Pairs, are_chosen_again }
@@ -13,15 +13,7 @@ import ./standing {
 part edition_rules, proofs/edition
 
 // Both apps' entries in one language, and what they last agreed on.
-pub data Edition { catalogs: Both<Catalog>, agreed: Agreed }
-
-pub fn Edition.contents(self, file: AppFile) -> [u8] {
-  match file {
-    :resources => @catalogs.android.file
-    :strings => @catalogs.ios.file
-    :stringsdict => @catalogs.ios.stringsdict
-  }
-}
+pub data Edition { catalogs: Catalogs, agreed: Agreed }
 
 pub data Step { pair: Pair, standing: Standing, outcome: Outcome }
 
@@ -63,11 +55,7 @@ pub fn Edition.synced(self, pairs: Pairs, english: read Edition?) -> Synced {
     every step in steps { step.outcome is not :write(_, _) }
   }
 
-  catalogs = Both {
-    android: @catalogs.android.edited(changes(steps, :android)),
-    ios: @catalogs.ios.edited(changes(steps, :ios)),
-  }
-
+  catalogs = @catalogs.edited(Both { android: changes(steps, :android), ios: changes(steps, :ios) })
   agreed = agreed_after(steps)
 
   // A step's outcome is all that happens to its pair, since no other pair has either entry.
@@ -177,7 +165,7 @@ fn Edition.step(self, pair: Pair, english: read Edition?) -> Step {
     english: english.map(edition => {
       English { slots: slots(edition.catalogs, pair), agreed: edition.agreed.wordings.get(pair) }
     }),
-    is_plist_binary: @catalogs.ios.is_binary(pair.kind),
+    is_plist_binary: @catalogs.is_plist_binary(pair.kind),
   }
 
   Step { pair, outcome: standing.outcome(), standing }
@@ -187,7 +175,7 @@ fn Step.adds_to_android(self) -> Bool {
   @writes_to(:android) and @standing.slots.android is :absent
 }
 
-fn slots(catalogs: Both<Catalog>, pair: Pair) -> Both<Slot> {
+fn slots(catalogs: Catalogs, pair: Pair) -> Both<Slot> {
   Both { android: catalogs.android.get(pair.on(:android)), ios: catalogs.ios.get(pair.on(:ios)) }
 }
 

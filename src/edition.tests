@@ -1,4 +1,4 @@
-import ./samples { android_plural, plist, resources }
+import ./samples { android_plural, catalogs_of, plist, resources }
 
 table SampleName | android: Str | ios: Str {
   pay            | "pay"        | "button.pay"
@@ -35,7 +35,7 @@ fn Model.sync(edit self) -> Bool {
   @android != @ios
 }
 
-fn catalogs_of(models: [Model]) -> Both<Catalog> {
+fn modeled_catalogs(models: [Model]) -> Catalogs {
   var android = List<Text>(), ios = List<Text>()
   for name in SampleName.all {
     if models[Int(name)].android is some(sample) {
@@ -47,10 +47,7 @@ fn catalogs_of(models: [Model]) -> Both<Catalog> {
     }
   }
 
-  Both {
-    android: Catalog.parse(:android, resources(android)),
-    ios: Catalog.parse(:ios, plist(ios)),
-  }
+  catalogs_of(resources(android), plist(ios))
 }
 
 test "any history of edits and syncs matches a simple model" (actions: List<Action>) {
@@ -61,10 +58,11 @@ test "any history of edits and syncs matches a simple model" (actions: List<Acti
       :set(:android, name, sample) => models[Int(name)].android = sample
       :set(:ios, name, sample) => models[Int(name)].ios = sample
       :sync => {
-        synced = Edition { catalogs: catalogs_of(models), agreed }.synced(pairs, none)
+        synced = Edition { catalogs: modeled_catalogs(models), agreed }.synced(pairs, none)
         for at, step in synced.steps {
           expect (step.outcome is :conflict(_)) == models[at].sync()
-          expect slots(synced.after.catalogs, step.pair) == slots(catalogs_of(models), step.pair)
+          expect slots(synced.after.catalogs, step.pair)
+            == slots(modeled_catalogs(models), step.pair)
         }
 
         expect synced.after.synced(pairs, none).after == synced.after
@@ -75,12 +73,10 @@ test "any history of edits and syncs matches a simple model" (actions: List<Acti
 }
 
 test "an entry with a new partner has no history" {
-  catalogs = Both {
-    android: Catalog.parse(:android, resources([`<string name="a">A</string>`])),
-    ios: Catalog.parse(:ios, plist([
-      "<key>x</key><string>A</string><key>y</key><string>B</string>",
-    ])),
-  }
+  catalogs = catalogs_of(
+    resources([`<string name="a">A</string>`]),
+    plist(["<key>x</key><string>A</string><key>y</key><string>B</string>"]),
+  )
 
   first = Edition { catalogs, agreed: Agreed {} }.synced(Pairs.parse("a = x"), none)
   second = first.after.synced(Pairs.parse("a = y"), none)
@@ -113,10 +109,7 @@ test "of names that differ only by . for _, one is added just if it's alone" {
     }
   }
 
-  catalogs = Both {
-    android: Catalog.parse(:android, resources(android)),
-    ios: Catalog.parse(:ios, plist(ios)),
-  }
+  catalogs = catalogs_of(resources(android), plist(ios))
 
   pairs = Pairs.parse(names.map(name => "{name} = {name}\n").join(""))
   synced = Edition { catalogs, agreed }.synced(pairs, none)

@@ -219,7 +219,7 @@ pub spec fn Synced.changes_nothing_in(self, before: Edition) -> Bool {
     and every step in @steps { step.outcome is not :write(_, _) }
 }
 
-spec fn entry(catalogs: Both<Catalog>, pair: Pair, platform: Platform) -> Slot {
+spec fn entry(catalogs: Catalogs, pair: Pair, platform: Platform) -> Slot {
   catalogs.on(platform).get(pair.on(platform))
 }
 
@@ -239,11 +239,11 @@ spec fn Edition.standing(self, pair: Pair, english: read Edition?) -> Standing {
     } else {
       none
     },
-    is_plist_binary: @catalogs.ios.is_binary(pair.kind),
+    is_plist_binary: @catalogs.is_plist_binary(pair.kind),
   }
 }
 
-spec fn entries(catalogs: Both<Catalog>, pair: Pair) -> Both<Slot> {
+spec fn entries(catalogs: Catalogs, pair: Pair) -> Both<Slot> {
   Both { android: entry(catalogs, pair, :android), ios: entry(catalogs, pair, :ios) }
 }
 

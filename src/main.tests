@@ -2,7 +2,7 @@
 // machine, and have a file for each subject. A helper that one subject needs stays in its file.
 import file_details
 import server/scenarios { CommandResult, main_host, read_file, run_command, write_file }
-import ./catalog
+import ./app_file { empty_file }
 import ./language { Language }
 import ./platform { Platform }
 import ./samples { android_file, android_plural, ios_file, ios_plural, plist, resources }
@@ -96,8 +96,7 @@ pub fn is_new_file(path: Str, lines: [Text]) -> Bool {
     (Platform.ios, "\t", "</dict>")
   }
 
-  file == catalog.empty_file(platform)
-    .replace(end, lines.map(line => "{indent}{line}\n").join("") + end)
+  file == empty_file(platform).replace(end, lines.map(line => "{indent}{line}\n").join("") + end)
 }
 
 pub fn link(at: Path, target: Path) {

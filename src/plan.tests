@@ -3,7 +3,7 @@ import file_changes { Snapshot }
 import random
 import ./agreed { Agreed }
 import ./app_file { AppFile, PerFile }
-import ./catalog { Catalog, Slot }
+import ./catalog { Catalogs, Slot }
 import ./formats { Form }
 import ./language { Language }
 import ./platform { Platform }
@@ -302,18 +302,13 @@ fn Model.record(self, language: Language) -> Agreed {
   record
 }
 
-// `files` has the contents of each AppFile, in order.
-fn loaded(language: Language, files: [List<u8>], record: Agreed) -> Loaded {
-  catalogs = Both {
-    android: Catalog.parse(:android, files[0], language),
-    ios: Catalog.parse(:ios, files[1], language, files[2]),
-  }
-
+fn loaded(language: Language, files: PerFile<List<u8>>, record: Agreed) -> Loaded {
+  catalogs = Catalogs.parse(language, files)
   missing = Snapshot { bytes: none }
   Loaded {
     language,
     edition: Edition { catalogs, agreed: Agreed.parse(record.file()) },
-    snapshots: PerFile { resources: missing, strings: missing, stringsdict: missing },
+    snapshots: PerFile.of(_ => missing),
     record: missing,
     note: missing,
   }
@@ -321,7 +316,7 @@ fn loaded(language: Language, files: [List<u8>], record: Agreed) -> Loaded {
 
 fn Model.load_all(self) -> List<Loaded> {
   Language.all.map(language => {
-    loaded(language, AppFile.all.map(file => @file(language, file).into_bytes()), @record(language))
+    loaded(language, PerFile.of(file => @file(language, file).into_bytes()), @record(language))
   })
 }
 
@@ -343,8 +338,7 @@ fn Model.check_run(edit self, chosen: Language? = none) {
 
   for change in first.changes {
     (language, after) = (change.before.language, change.synced.after)
-    all[Int(language)] =
-      loaded(language, AppFile.all.map(file => copy after.contents(file)), after.agreed)
+    all[Int(language)] = loaded(language, after.catalogs.files, after.agreed)
   }
 
   second = plan_for(chosen, listed, all)

@@ -2,13 +2,13 @@
 import file_changes { Snapshot }
 import io
 import ./agreed { Agreed }
-import ./app_file { AppFile, PerFile }
-import ./catalog { Catalog }
+import ./app_file { AppFile, PerFile, empty_file }
+import ./catalog { Catalogs }
 import ./edition { Edition, Synced }
 import ./file_names { FileNames }
 import ./language { Language }
 import ./pairs { Pairs }
-import ./platform { Both, Platform }
+import ./platform { Platform }
 import ./unfinished { Copies, Unfinished, stamp_of }
 
 pub data Project {
@@ -113,7 +113,9 @@ pub fn Project.load(self, language: Language) -> Loaded {
   // The entries are those of the files that a save checks before it replaces them.
   claim if succeeds {
     every file: AppFile {
-      if result.snapshots.on(file).bytes is some(bytes) { bytes == result.edition.contents(file) }
+      if result.snapshots.on(file).bytes is some(bytes) {
+        bytes == result.edition.catalogs.files.on(file)
+      }
     }
   }
 
@@ -138,23 +140,15 @@ pub fn Project.load(self, language: Language) -> Loaded {
   // older wording would replace the record's.
   record = file_changes.snapshot(@agreed_file(language))
   note = file_changes.snapshot(@unfinished_file(language))
-  snapshots = PerFile {
-    resources: @read_app_file(:resources, language),
-    strings: @read_app_file(:strings, language),
-    stringsdict: @read_app_file(:stringsdict, language),
-  }
-
-  catalogs = parse_catalogs(snapshots, language) catch e {
+  snapshots = PerFile.of(file => @read_app_file(file, language))
+  contents =
+    PerFile.of(file => copy (snapshots.on(file).bytes else empty_file(file.platform).bytes))
+  catalogs = Catalogs.parse(language, contents) catch e {
     fail BadFile { message: "{@app_file(e.file, language)}: {e.message}" }
   }
 
   unfinished = @parse_unfinished(language, note)
-  stamps = PerFile {
-    resources: @stamp(:resources, language),
-    strings: @stamp(:strings, language),
-    stringsdict: @stamp(:stringsdict, language),
-  }
-
+  stamps = PerFile.of(file => @stamp(file, language))
   agreed = unfinished.trusted(@parse_agreed(language, record), stamps)
   Loaded { language, edition: Edition { catalogs, agreed }, snapshots, record, note, unfinished }
 }
@@ -165,16 +159,6 @@ fn Project.read_app_file(self, file: AppFile, language: Language) -> Snapshot {
   is_required = language is :english and file is not :stringsdict
   if snapshot.bytes is none and is_required { fail io.error(path, :missing) }
   snapshot
-}
-
-fn parse_catalogs(snapshots: PerFile<Snapshot>, language: Language) -> Both<Catalog> {
-  resources = snapshots.resources.bytes else catalog.empty_file(:android).bytes
-  strings = snapshots.strings.bytes else catalog.empty_file(:ios).bytes
-  stringsdict = snapshots.stringsdict.bytes else catalog.empty_file(:ios).bytes
-  Both {
-    android: Catalog.parse(:android, resources, language),
-    ios: Catalog.parse(:ios, strings, language, stringsdict),
-  }
 }
 
 fn Project.parse_agreed(self, language: Language, record: Snapshot) -> Agreed {
@@ -210,7 +194,7 @@ pub fn Project.save(self, before: Loaded, synced: Synced) {
       or any file: AppFile {
         snapshot == before.snapshots.on(file)
           and path == @app_file(file, before.language)
-          and contents == synced.after.contents(file)
+          and contents == synced.after.catalogs.files.on(file)
       }
   }
 
@@ -220,9 +204,10 @@ pub fn Project.save(self, before: Loaded, synced: Synced) {
   claim if succeeds {
     (synced.after.agreed == before.edition.agreed or Project.save_agreed returned _)
       and every file: AppFile {
-        synced.after.contents(file) == before.edition.contents(file)
+        synced.after.catalogs.files.on(file) == before.edition.catalogs.files.on(file)
           or any Snapshot.replace_if_unchanged(_, path, contents, _) returned _ {
-            path == @app_file(file, before.language) and contents == synced.after.contents(file)
+            path == @app_file(file, before.language)
+              and contents == synced.after.catalogs.files.on(file)
           }
       }
   }
@@ -280,13 +265,14 @@ pub fn Project.save(self, before: Loaded, synced: Synced) {
     invariant not unfinished.copies.is_empty()
       or (before.unfinished.copies.is_empty() and Project.save_unfinished never called)
     invariant every done in AppFile.all[..at] {
-      synced.after.contents(done) == before.edition.contents(done)
+      synced.after.catalogs.files.on(done) == before.edition.catalogs.files.on(done)
         or any Snapshot.replace_if_unchanged(_, path, contents, _) returned _ {
-          path == @app_file(done, before.language) and contents == synced.after.contents(done)
+          path == @app_file(done, before.language)
+            and contents == synced.after.catalogs.files.on(done)
         }
     }
 
-    if synced.after.contents(file) != before.edition.contents(file) {
+    if synced.after.catalogs.files.on(file) != before.edition.catalogs.files.on(file) {
       @save_app_file(file, before, synced, edit unfinished, edit note)
     }
   }
@@ -318,7 +304,8 @@ fn Project.save_app_file(
   claim if succeeds {
     not unfinished.copies.is_empty()
       and any Snapshot.replace_if_unchanged(_, path, contents, _) returned _ {
-        path == @app_file(file, before.language) and contents == synced.after.contents(file)
+        path == @app_file(file, before.language)
+          and contents == synced.after.catalogs.files.on(file)
       }
   }
 
@@ -336,7 +323,7 @@ fn Project.save_app_file(
   io.make_folders(@app_folder(platform, language))
   @save_unfinished(language, noted, edit note)
 
-  @replace_app_file(file, before, synced.after.contents(file)) catch e {
+  @replace_app_file(file, before, synced.after.catalogs.files.on(file)) catch e {
     // If the copies weren't made, a later edit to the file needn't put them in doubt.
     if e.reason is :changed or @stamp(file, language) == stamp {
       @save_unfinished(language, unfinished, edit note)

@@ -1,12 +1,12 @@
 // What the engineers read. A list describes only what's left to do, and not the run that wrote it,
 // so that a second run writes the same one.
 import json
-import ./catalog { Catalog, Slot }
+import ./catalog { Catalogs, Slot }
 import ./content { Misfit, Wording }
 import ./edition { Step }
 import ./language { Language }
 import ./pairs { Pairs, spell_key }
-import ./platform { Both, Platform }
+import ./platform { Platform }
 import ./standing { Conflict, Obstacle }
 
 pub fn conflict_count(steps: [Step]) -> Int { steps.count(step => step.outcome is :conflict(_)) }
@@ -98,7 +98,7 @@ fn quoted(wording: Wording) -> Text {
 }
 
 // Lists the English entries that have no partner, as lines that can be finished in pairs.txt.
-pub fn unpaired_list(pairs: Pairs, english: Both<Catalog>) -> Text {
+pub fn unpaired_list(pairs: Pairs, english: Catalogs) -> Text {
   var list = "# These entries have no partner, and aren't synced. Give each a line in pairs.txt.\n"
   for side in Platform.all {
     for name in pairs.unpaired(side, english.on(side).translatable_names) {
@@ -111,7 +111,7 @@ pub fn unpaired_list(pairs: Pairs, english: Both<Catalog>) -> Text {
   list
 }
 
-pub fn unpaired_summary(pairs: Pairs, english: Both<Catalog>) -> Text {
+pub fn unpaired_summary(pairs: Pairs, english: Catalogs) -> Text {
   android = pairs.unpaired(:android, english.android.translatable_names).size
   ios = pairs.unpaired(:ios, english.ios.translatable_names).size
   if android + ios == 0 { return "" }

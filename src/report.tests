@@ -2,9 +2,9 @@ import ./agreed { Agreed }
 import ./edition { Edition }
 import ./formats { Edit, Formats }
 import ./name { Pair }
-import ./samples { empty_binary_plist, plist, resources }
+import ./samples { android_file, catalogs_of, empty_binary_plist, ios_file, plist, resources }
 
-fn catalogs() -> Both<Catalog> {
+fn catalogs() -> Catalogs {
   android = resources([
     `<string name="pay">Biya\nyanzu</string>`,
     `<string name="fee">Kuɗi</string>`,
@@ -15,7 +15,7 @@ fn catalogs() -> Both<Catalog> {
 
   ios = plist([`<key>Pay</key><string>Tura</string>`, `<key>To</key><string>Ga %s</string>`])
 
-  Both { android: Catalog.parse(:android, android), ios: Catalog.parse(:ios, ios) }
+  catalogs_of(android, ios)
 }
 
 test "a conflict list shows why, and each side's wording" {
@@ -50,20 +50,8 @@ test "a conflict list shows why, and each side's wording" {
 }
 
 test "a list says which entries don't fit, even if the pair has another conflict" {
-  english = Both {
-    android: Catalog.parse(:android, resources([
-      `<string name="a">%d</string><string name="b">%d %d</string>`,
-    ])),
-    ios: Catalog.parse(:ios, plist(["<key>b</key><string>%d</string>"])),
-  }
-
-  hausa = Both {
-    android: Catalog.parse(:android, resources([
-      `<string name="a">%f</string><string name="b">%2$d</string>`,
-    ])),
-    ios: Catalog.parse(:ios, plist(["<key>b</key><string>5%</string>"])),
-  }
-
+  english = catalogs_of(android_file([("a", "%d"), ("b", "%d %d")]), ios_file([("b", "%d")]))
+  hausa = catalogs_of(android_file([("a", "%f"), ("b", "%2$d")]), ios_file([("b", "5%")]))
   original = Edition { catalogs: english, agreed: Agreed {} }
   steps = Edition { catalogs: hausa, agreed: Agreed {} }.synced(
     Pairs.parse("a = a\nb = b"),
@@ -97,12 +85,12 @@ test "the unpaired list can be pasted into pairs.txt" {
 }
 
 test "a plural that can't be synced is shown by the forms that its file has" {
-  android = Catalog.parse(:android, resources([
+  english = catalogs_of(resources([
     `<plurals name="a"/>`,
     `<plurals name="b"><item quantity="few">"A"</item><item>B</item></plurals>`,
   ]))
 
-  list = unpaired_list(Pairs.parse(""), Both { android, ios: Catalog.parse(:ios, plist([])) })
+  list = unpaired_list(Pairs.parse(""), english)
   expect list.lines()[1..]
     == ["", "# (no forms)", "plural: a =", "", `# few "\"A\"", "" "B"`, "plural: b ="]
 }
@@ -124,9 +112,7 @@ const key_scraps: List<Text> = [
 
 test "every key is listed on one line, which pairs.txt reads as that key" (picks: List<u8>) {
   key = picks.map(pick => key_scraps[Int(pick) % key_scraps.size]).join("")
-  android = Catalog.parse(:android, resources([]))
-  ios = Catalog.parse(:ios, plist(["<key>{key.replace("\r", "&#13;")}</key><string>A</string>"]))
-  english = Both { android, ios }
+  english = catalogs_of(ios: ios_file([(key.replace("\r", "&#13;"), "A")]))
 
   list = unpaired_list(Pairs.parse(""), english)
   expect unpaired_summary(Pairs.parse(list), english) == ""
@@ -148,7 +134,7 @@ test "every line that's offered for a key reads back as it, even if XML can't ho
 
   file =
     Formats.edit_ios_strings(empty_binary_plist(), keys.map(key => Edit { name: key, text: "A" }))
-  english = Both { android: Catalog.parse(:android, resources([])), ios: Catalog.parse(:ios, file) }
+  english = catalogs_of(ios: file)
   list = unpaired_list(Pairs.parse(""), english)
   lines = list.lines().filter(line => line.starts_with("="))
   expect lines.size == keys.size

@@ -1,5 +1,8 @@
 // Builds the apps' files for tests.
 import codec
+import ./app_file { PerFile }
+import ./catalog { Catalogs }
+import ./language { Language }
 import ./name { Name }
 
 pub fn resources(lines: [Text]) -> Text {
@@ -63,6 +66,16 @@ pub fn ios_plural(
   }
 
   lines + ["\t</dict>", "</dict>"]
+}
+
+// Reads a language's files. One that's left out has no entries.
+pub fn catalogs_of(
+  android: [u8] = "<resources/>",
+  ios: [u8] = "<plist><dict/></plist>",
+  stringsdict: [u8] = "<plist><dict/></plist>",
+  language: Language = :english,
+) -> Catalogs {
+  Catalogs.parse(language, PerFile<List<u8>> { resources: android, strings: ios, stringsdict })
 }
 
 pub fn string_name(text: Str) -> Name { Name { text } }

@@ -66,7 +66,7 @@ spec fn Synced.takes_its_steps(
     })
     and (every pair, _ in @after.agreed.wordings { pairs.list.has(pair) })
     and (every kind: EntryKind {
-      @after.catalogs.ios.is_binary(kind) == before.catalogs.ios.is_binary(kind)
+      @after.catalogs.is_plist_binary(kind) == before.catalogs.is_plist_binary(kind)
     })
     and @keeps_other_entries(before, pairs)
 }
@@ -105,8 +105,8 @@ proof fn a_step_ends_well(
   spec is_held_back = before.is_held_back(step.pair, pairs, english)
 
   require before.calls_for(step, english, is_held_back) and after.results_from(step, before)
-  require after.catalogs.ios.is_binary(step.pair.kind)
-    == before.catalogs.ios.is_binary(step.pair.kind)
+  require after.catalogs.is_plist_binary(step.pair.kind)
+    == before.catalogs.is_plist_binary(step.pair.kind)
 
   claim after.ends_well(step, before, english, is_held_back)
 }
