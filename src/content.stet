@@ -69,10 +69,10 @@ pub spec fn Content.fits(self, english: Content) -> Bool {
   }
 }
 
-pub type Misfit = extra_argument(position: Int) | other_type(position: Int) | lone_percent
+pub type Mismatch = extra_argument(position: Int) | other_type(position: Int) | lone_percent
 
 // Returns why it doesn't fit, or none if it does.
-pub fn Content.misfit(self, english: Content) -> Misfit? {
+pub fn Content.mismatch(self, english: Content) -> Mismatch? {
   claim (result is none) == @fits(english)
 
   (shown, passed) = (@main_phrase(), english.main_phrase().arguments())

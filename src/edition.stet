@@ -7,7 +7,7 @@ import ./name { EntryKind, Name, Pair, find_twins }
 import ./pairs { Candidates, Pairs, are_chosen_again }
 import ./platform { Both, Platform }
 import ./standing {
-  English, Outcome, Standing, can_supply, fits_english, is_untouched, strands_a_form,
+  Conflict, English, Outcome, Standing, can_supply, fits_english, is_untouched, strands_a_form,
 }
 
 part edition_rules, proofs/edition
@@ -148,7 +148,10 @@ fn Edition.steps(self, pairs: Pairs, english: read Edition?) -> List<Step> {
 
   for edit step in steps {
     if twins.get(step.pair.on(:android)) is some(twin) {
-      step.outcome = :conflict(:blocked(:android, :twin(twin.text)))
+      step.outcome = :conflict(Conflict {
+        cause: :blocked(:android, :twin(twin.text)),
+        misfits: Both { android: none, ios: none },
+      })
     }
   }
 

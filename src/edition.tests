@@ -80,7 +80,8 @@ test "an entry with a new partner has no history" {
 
   first = Edition { catalogs, agreed: Agreed {} }.synced(Pairs.parse("a = x"), none)
   second = first.after.synced(Pairs.parse("a = y"), none)
-  expect second.steps[0].outcome == :conflict(:disagreement(:never_agreed))
+  expect second.steps[0].outcome is :conflict(conflict)
+    and conflict.cause == :disagreement(:never_agreed)
 }
 
 // How a name that's listed as `NAME = NAME` stands in English.

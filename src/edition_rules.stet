@@ -113,9 +113,9 @@ spec fn Synced.waits_for_english(
 // the pair is reported as a conflict.
 spec fn Synced.lists_every_misfit(self, before: Edition, english: read Edition?) -> Bool {
   every step in @steps {
-    every side: Platform, code: Platform {
+    every side: Platform, english_side: Platform {
       if entry(@after.catalogs, step.pair, side).content() is some(translation)
-          and english_entry(english, step.pair, code)?.content() is some(original)
+          and english_entry(english, step.pair, english_side)?.content() is some(original)
           and not translation.fits(original) {
         step.outcome is :conflict(_)
           and entry(@after.catalogs, step.pair, side) == entry(before.catalogs, step.pair, side)

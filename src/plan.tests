@@ -176,7 +176,7 @@ fn Model.copied(
   source: Value,
 ) -> Value? {
   (current, english) = (@get(language, platform, name), @get(:english, platform, name))
-  fits = if language is :english and current is none {
+  can_supply_arguments = if language is :english and current is none {
     platform is :android or name.is_plural or source.text is not :second
   } else {
     [(current, language), (english, Language.english)].any(((entry, of_language)) => {
@@ -186,7 +186,7 @@ fn Model.copied(
     })
   }
 
-  if not fits { return none }
+  if not can_supply_arguments { return none }
   if current is some(value) { value.reworded(language, source) } else { source.wording(language) }
 }
 
@@ -390,7 +390,8 @@ fn Model.compare_with_full_run(self, language: Language, alone: Plan, full: Plan
     may_wait = language is not :english and not english.wordings.has(step.pair)
     match (step.outcome, full_steps[at].outcome) {
       (:conflict(_), :conflict(_)) => {}
-      (:conflict(:blocked(_, :english_not_agreed | :no_english)), :write(_, _)) => expect may_wait
+      (:conflict(conflict), :write(_, _)) =>
+        expect may_wait and conflict.cause is :blocked(_, :english_not_agreed | :no_english)
       (outcome, in_full) => expect outcome == in_full
     }
   }

@@ -2,12 +2,12 @@
 // so that a second run writes the same one.
 import json
 import ./catalog { Catalogs, Slot }
-import ./content { Misfit, Wording }
+import ./content { Mismatch, Wording }
 import ./edition { Step }
 import ./language { Language }
 import ./pairs { Pairs, spell_key }
 import ./platform { Platform }
-import ./standing { Conflict, Obstacle }
+import ./standing { Cause, Misfit, Obstacle }
 
 pub fn conflict_count(steps: [Step]) -> Int { steps.count(step => step.outcome is :conflict(_)) }
 
@@ -29,12 +29,10 @@ pub fn conflict_list(language: Language, steps: [Step]) -> Text {
   for step in conflicts.sorted_by(step => (Int(step.pair.kind), step.pair.android[..])) {
     :conflict(conflict) = step.outcome else panic("only conflicts were kept")
     list.add("\n{step.pair.kind.prefix}{step.pair.android} = {spell_key(step.pair.ios)}\n")
-    list.add("  {explanation(conflict)}\n")
+    list.add("  {explanation(conflict.cause)}\n")
     for side in Platform.all {
-      (code, why) = step.standing.misfit(side) else continue
-      list.add(
-        "  The {side.title} entry doesn't fit {code.title}'s English: {describe_misfit(why)}.\n"
-      )
+      misfit = conflict.misfits.on(side) else continue
+      list.add("  {misfit_line(side, misfit)}\n")
     }
 
     list.add("  Android: {shown(step.standing.slots.android)}\n")
@@ -47,8 +45,8 @@ pub fn conflict_list(language: Language, steps: [Step]) -> Text {
   list
 }
 
-fn explanation(conflict: Conflict) -> Text {
-  match conflict {
+fn explanation(cause: Cause) -> Text {
+  match cause {
     :disagreement(:both_changed) => "Both apps changed it. Make them match, or undo one change."
     :disagreement(:never_agreed) => "The apps have never agreed on it. Make them match."
     :disagreement(:interrupted) =>
@@ -72,7 +70,12 @@ table describe(obstacle: Obstacle) -> Text {
   :twin(name)          => "that app's code would take its name for `{name}`"
 }
 
-table describe_misfit(misfit: Misfit) -> Text {
+fn misfit_line(side: Platform, misfit: Misfit) -> Text {
+  why = describe_mismatch(misfit.mismatch)
+  "The {side.title} entry doesn't fit {misfit.english_side.title}'s English: {why}."
+}
+
+table describe_mismatch(mismatch: Mismatch) -> Text {
   :extra_argument(position) => "it takes argument {position}, and the English doesn't"
   :other_type(position)     => "it takes argument {position} as another type"
   :lone_percent             => "it has a % that isn't doubled, and the English has placeholders"

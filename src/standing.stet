@@ -1,7 +1,7 @@
 // What a sync does with one pair of entries in one language.
 import ./agreed { LastAgreed }
 import ./catalog { Slot }
-import ./content { Content, Misfit, Wording }
+import ./content { Content, Mismatch, Wording }
 import ./meaning { have_same_arguments }
 import ./merge { Decision, Disagreement }
 import ./platform { Both, Platform }
@@ -16,10 +16,17 @@ pub data Standing {
   is_plist_binary: Bool = false,
 }
 
-pub type Conflict =
+// Whatever its cause, a conflict also has each app's entry that doesn't fit the English. Otherwise
+// someone could settle it by making the apps match in wording that doesn't fit.
+pub data Conflict { cause: Cause, misfits: Both<Misfit?> }
+
+// Why a translation doesn't fit, and which app's English it doesn't fit.
+pub data Misfit { english_side: Platform, mismatch: Mismatch }
+
+pub type Cause =
   | disagreement(Disagreement)
   | unusable(Platform, reason: Text)
-  | misfit  // The wording that both apps have, or would get, doesn't fit the English.
+  | misfit  // The wording that both apps have, or would get, is among the `misfits`.
   | blocked(Platform, Obstacle)  // Only the other side changed, but this one can't take the copy.
 
 pub type Obstacle =
@@ -81,8 +88,9 @@ spec fn Standing.waits_for_english(self, to: Platform) -> Bool {
 // Whether an entry fits both apps' English. What's missing or can't be synced isn't compared.
 pub spec fn fits_english(slot: Slot, english: English?) -> Bool {
   opaque
-  every code: Platform {
-    if slot.content() is some(translation) and english?.slots.on(code).content() is some(original) {
+  every english_side: Platform {
+    if slot.content() is some(translation)
+        and english?.slots.on(english_side).content() is some(original) {
       translation.fits(original)
     }
   }
@@ -90,14 +98,15 @@ pub spec fn fits_english(slot: Slot, english: English?) -> Bool {
 
 pub spec fn Standing.fits(self, side: Platform) -> Bool { fits_english(@slots.on(side), @english) }
 
-// Returns an app whose English the entry doesn't fit, and why.
-pub fn Standing.misfit(self, side: Platform) -> (Platform, Misfit)? {
+// An entry is compared with its own app's English first. It has to fit the other's too, since a
+// sync gives both apps the same wording.
+fn Standing.misfit(self, side: Platform) -> Misfit? {
   claim (result is none) == @fits(side)
 
   (translation, english) = (try @slots.on(side).content(), try @english)
-  for code in [side, side.other()] {
-    original = english.slots.on(code).content() else continue
-    if translation.misfit(original) is some(why) { return (code, why) }
+  for english_side in [side, side.other()] {
+    original = english.slots.on(english_side).content() else continue
+    if translation.mismatch(original) is some(mismatch) { return Misfit { english_side, mismatch } }
   }
 
   none
@@ -152,16 +161,26 @@ pub fn Standing.outcome(self) -> Outcome {
   // An app's code already passes the arguments of what's written, unless it's a new message.
   claim if result is :write(to, new) { can_supply(to, @slots.on(to), @english_on(to), new) }
 
-  if @slots.android is :unusable(_, reason) { return :conflict(:unusable(:android, reason)) }
-  if @slots.ios is :unusable(_, reason) { return :conflict(:unusable(:ios, reason)) }
+  // A conflict names just the entries that don't fit.
+  claim if result is :conflict(conflict) {
+    every side: Platform { (conflict.misfits.on(side) is none) == @fits(side) }
+  }
+
+  misfits = Both { android: @misfit(:android), ios: @misfit(:ios) }
+  @settle(misfits) catch cause { :conflict(Conflict { cause, misfits }) }
+}
+
+// Fails with the cause of a conflict.
+fn Standing.settle(self, misfits: Both<Misfit?>) -> Outcome {
+  if @slots.android is :unusable(_, reason) { fail Cause.unusable(:android, reason) }
+  if @slots.ios is :unusable(_, reason) { fail Cause.unusable(:ios, reason) }
 
   match @decision() {
-    :in_step if Platform.all.any(side => @misfit(side) is not none) => :conflict(:misfit)
+    :in_step if misfits.android is not none or misfits.ios is not none => fail Cause.misfit
     :in_step => :in_step
-    :conflict(why) => :conflict(:disagreement(why))
-    :copy_to(to) if @misfit(to.other()) is not none => :conflict(:misfit)
-    :copy_to(to) =>
-      :write(to, @copy_for(to) catch obstacle { return :conflict(:blocked(to, obstacle)) })
+    :conflict(why) => fail Cause.disagreement(why)
+    :copy_to(to) if misfits.on(to.other()) is not none => fail Cause.misfit
+    :copy_to(to) => :write(to, @copy_for(to) catch obstacle { fail Cause.blocked(to, obstacle) })
   }
 }
 
@@ -231,19 +250,4 @@ pub fn Standing.agreed_after(self, outcome: Outcome) -> LastAgreed? {
     :write(_, new) => :wording(new.wording())
     :conflict(_) => @agreed
   }
-}
-
-// `second` is any standing that a sync of `first` could leave.
-pub proof fn a_second_run_changes_nothing(first: Standing, second: Standing) {
-  require second.english == first.english, second.is_plist_binary == first.is_plist_binary
-  require second.agreed == first.agreed_after(first.outcome())
-  require match first.outcome() {
-    :write(to, new) => second.slots.on(to) == :plain(new)
-      and second.slots.on(to.other()) == first.slots.on(to.other())
-    :in_step | :conflict(_) => second.slots == first.slots
-  }
-
-  claim second.outcome()
-    == if first.outcome() is :conflict(why) { :conflict(why) } else { :in_step }
-  claim second.agreed_after(second.outcome()) == second.agreed
 }

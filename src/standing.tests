@@ -15,6 +15,10 @@ fn agreed_english(android: Str?, ios: Str?) -> English {
   English { slots: slots(android, ios), agreed: :wording(:string("Earlier")) }
 }
 
+fn Standing.cause(self) -> Cause? {
+  if @outcome() is :conflict(conflict) { conflict.cause } else { none }
+}
+
 fn Standing.written(self) -> (Platform, Text)? {
   if @outcome() is :write(to, new) { (to, new.main_phrase().text) } else { none }
 }
@@ -41,7 +45,7 @@ test "arguments may be reordered" {
 test "an argument isn't added, dropped or changed behind the code's back" {
   edited = each("To %s, %s", "To you", "To %d", "To %2$s")
   standing = Standing { slots: slots(edited, "To %@"), agreed: :wording(:string("To %1$s")) }
-  expect standing.outcome() == :conflict(:blocked(:ios, :other_arguments))
+  expect standing.cause() == :blocked(:ios, :other_arguments)
   expect standing.agreed_after(standing.outcome()) == :wording(:string("To %1$s"))
 }
 
@@ -64,11 +68,11 @@ test "a new translation has to fit the app's English" {
     english: agreed_english("To", "To"),
   }
 
-  expect standing.outcome() == :conflict(:misfit)
-  expect Standing { ..standing, english: agreed_english("%s %d", "%@ %d") }.outcome()
-    == :conflict(:blocked(:android, :other_arguments))
-  expect Standing { ..standing, english: agreed_english(none, "To %@") }.outcome()
-    == :conflict(:blocked(:android, :no_english))
+  expect standing.cause() == :misfit
+  expect Standing { ..standing, english: agreed_english("%s %d", "%@ %d") }.cause()
+    == :blocked(:android, :other_arguments)
+  expect Standing { ..standing, english: agreed_english(none, "To %@") }.cause()
+    == :blocked(:android, :no_english)
   expect Standing { ..standing, english: none }.written() == (:android, "Ga %1$s")
 }
 
@@ -78,10 +82,10 @@ test "only a translation that one app lacks waits for the English to agree" {
     agreed: each(none, some(LastAgreed.unknown)),
   }
 
-  expect Standing { slots: slots("Ga", none), agreed: none, english }.outcome()
-    == :conflict(:blocked(:ios, :english_not_agreed))
-  expect Standing { slots: slots(none, "Ga"), agreed: none, english }.outcome()
-    == :conflict(:blocked(:android, :english_not_agreed))
+  expect Standing { slots: slots("Ga", none), agreed: none, english }.cause()
+    == :blocked(:ios, :english_not_agreed)
+  expect Standing { slots: slots(none, "Ga"), agreed: none, english }.cause()
+    == :blocked(:android, :english_not_agreed)
   expect Standing {
     slots: slots("Ga", "Zuwa"),
     agreed: :wording(:string("Zuwa")),
@@ -100,7 +104,7 @@ test "iOS only gets a gap in the arguments where it has the same gap already" (
 
   new = Standing { slots: slots(android, none), agreed: none }
   expect new.written() == if is_whole { (:ios, ios) } else { none }
-  expect is_whole or new.outcome() == :conflict(:blocked(:ios, :skipped_argument))
+  expect is_whole or new.cause() == :blocked(:ios, :skipped_argument)
   expect Standing { slots: slots(none, ios), agreed: none }.written() == (:android, android)
 
   edited = Standing { slots: slots("To:{android}", ios), agreed: :wording(:string(android)) }
@@ -115,7 +119,7 @@ test "iOS only gets a gap in the arguments where it has the same gap already" (
 
 test "a huge position is found to be a gap at once" {
   standing = Standing { slots: slots("%1$s %9000000000000000000$s", none), agreed: none }
-  expect standing.outcome() == :conflict(:blocked(:ios, :skipped_argument))
+  expect standing.cause() == :blocked(:ios, :skipped_argument)
 }
 
 test "an annotated entry is copied from, but not over" {
@@ -125,19 +129,19 @@ test "an annotated entry is copied from, but not over" {
   }
 
   expect Standing { slots: sides, agreed: :wording(:string("B")) }.written() == (:ios, "A")
-  expect Standing { slots: sides, agreed: :wording(:string("A")) }.outcome()
-    == :conflict(:blocked(:android, :annotations))
+  expect Standing { slots: sides, agreed: :wording(:string("A")) }.cause()
+    == :blocked(:android, :annotations)
 }
 
 test "an entry that can't be read isn't taken for a missing one" {
   sides = Both<Slot> { ..slots("A", none), ios: :unusable(:string("%s"), "why") }
-  expect Standing { slots: sides, agreed: none }.outcome() == :conflict(:unusable(:ios, "why"))
+  expect Standing { slots: sides, agreed: none }.cause() == :unusable(:ios, "why")
 }
 
 test "a control character is a conflict, unless the property list is binary" {
   (source, shown) = each((`a\u0007`, "a\u{7}"), (`\u0000`, "\0"), (`\uffff`, "\u{ffff}"))
   standing = Standing { slots: slots(source, none), agreed: none }
-  expect standing.outcome() == :conflict(:blocked(:ios, :control_character))
+  expect standing.cause() == :blocked(:ios, :control_character)
   expect Standing { ..standing, is_plist_binary: true }.written() == (:ios, shown)
 }
 
@@ -148,7 +152,7 @@ test "nothing is copied while the agreed wording is unknown" {
     expect standing.outcome() == :in_step
     expect standing.agreed_after(:in_step) == android.map(text => LastAgreed.wording(:string(text)))
   } else {
-    expect standing.outcome() == :conflict(:disagreement(:interrupted))
+    expect standing.cause() == :disagreement(:interrupted)
     expect standing.agreed_after(standing.outcome()) == :unknown
   }
 }
@@ -184,7 +188,7 @@ test "a plural's forms are one wording, and its further forms aren't part of it"
     expect (to is :android) == (android == 0)
     expect Slot.plain(new) == plural_slot(to, one, other, zero: "{to.title}'s")
   } else {
-    expect standing.outcome() == :conflict(:disagreement(:both_changed))
+    expect standing.cause() == :disagreement(:both_changed)
   }
 }
 
@@ -202,7 +206,7 @@ test "a new plural can leave out its count, but no other argument, on its way to
   }
 
   expect standing.written() == if is_whole { (:ios, text.replace("$s", "$@")) } else { none }
-  expect is_whole or standing.outcome() == :conflict(:blocked(:ios, :skipped_argument))
+  expect is_whole or standing.cause() == :blocked(:ios, :skipped_argument)
 }
 
 test "a plural takes the arguments of its `other`, so only `one` can start to show the count" {
@@ -216,7 +220,7 @@ test "a plural takes the arguments of its `other`, so only `one` can start to sh
   expect if is_copied {
     standing.outcome() is :write(:android, _)
   } else {
-    standing.outcome() == :conflict(:blocked(:android, :other_arguments))
+    standing.cause() == :blocked(:android, :other_arguments)
   }
 }
 
@@ -237,7 +241,7 @@ test "a translation follows its English to other arguments, unless a further for
   }
 
   expect standing.written() == if zero == "Babu" { (:ios, "Ga %1$d") } else { none }
-  expect zero == "Babu" or standing.outcome() == :conflict(:blocked(:ios, :stranded_form("zero")))
+  expect zero == "Babu" or standing.cause() == :blocked(:ios, :stranded_form("zero"))
 }
 
 test "a control character in either form stops the whole plural" {
@@ -247,12 +251,12 @@ test "a control character in either form stops the whole plural" {
     agreed: none,
   }
 
-  expect standing.outcome() == :conflict(:blocked(:ios, :control_character))
+  expect standing.cause() == :blocked(:ios, :control_character)
   expect Standing { ..standing, is_plist_binary: true }.outcome() is :write(:ios, _)
 }
 
 test "a translation may leave an argument out, but not add one, change its type or have a lone %" {
-  (english, translation, why) = each<(Str, Str, Misfit?)>(
+  (english, translation, why) = each<(Str, Str, Mismatch?)>(
     ("%1$d %2$f", "%2$.2f, 5%%", none),
     ("%1$d %2$f", "Ga 5%%", none),
     ("Half, 50%", "Rabi, 50%", none),
@@ -272,26 +276,26 @@ test "a translation may leave an argument out, but not add one, change its type 
   }
 
   for side in Platform.all {
-    expect standing.misfit(side) == why.map(each => (side, each))
+    expect standing.misfit(side) == why.map(mismatch => Misfit { english_side: side, mismatch })
   }
 
-  expect standing.outcome() == if why is none { :in_step } else { :conflict(:misfit) }
+  expect if why is none { standing.outcome() == :in_step } else { standing.cause() == :misfit }
   expect why is none or standing.agreed_after(standing.outcome()) == standing.agreed
 }
 
 test "a translation has to fit each app's English that can be synced" {
-  (code, to) = (each(Platform.all), each(Platform.all))
+  (english_side, to) = (each(Platform.all), each(Platform.all))
   (other, is_copied) = each<(Slot, Bool)>(
     (:absent, true),
     (:unusable(:string("<b>To</b>"), "why"), true),
-    (slot("To %d", code), true),
-    (slot("To", code), false),
-    (:annotated(:string(Phrase.parse("To", code))), false),
+    (slot("To %d", english_side), true),
+    (slot("To", english_side), false),
+    (:annotated(:string(Phrase.parse("To", english_side))), false),
   )
 
   usual = slots("To %d", "To %d")
   english = English {
-    slots: if code is :android {
+    slots: if english_side is :android {
       Both { ..usual, android: other }
     } else {
       Both { ..usual, ios: other }
@@ -305,15 +309,11 @@ test "a translation has to fit each app's English that can be synced" {
     english,
   }
 
-  expect if is_copied {
-    standing.written()?.0 == to
-  } else {
-    standing.outcome() == :conflict(:misfit)
-  }
+  expect if is_copied { standing.written()?.0 == to } else { standing.cause() == :misfit }
 }
 
 test "an edit is copied over agreed wording that no longer fits, if it has the English's arguments" {
-  (edited, outcome) = each<(Str, Conflict?)>(
+  (edited, cause) = each<(Str, Cause?)>(
     ("Ga %s", none),
     ("Zuwa %d", :misfit),
     ("Ga", :blocked(:ios, :other_arguments)),
@@ -325,8 +325,8 @@ test "an edit is copied over agreed wording that no longer fits, if it has the E
     english: agreed_english("To %s", "To %@"),
   }
 
-  expect if outcome is some(conflict) {
-    standing.outcome() == :conflict(conflict)
+  expect if cause is not none {
+    standing.cause() == cause
   } else {
     standing.written() == (:ios, "Ga %1$@")
   }
@@ -352,5 +352,5 @@ test "a plural's wording has to fit, even in its count, and its further forms ar
     english: English { slots: originals, agreed: none },
   }
 
-  expect standing.outcome() == if fits { :in_step } else { :conflict(:misfit) }
+  expect if fits { standing.outcome() == :in_step } else { standing.cause() == :misfit }
 }
