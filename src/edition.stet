@@ -6,6 +6,7 @@ import ./content { Content }
 import ./name { EntryKind, Name, Pair, find_twins }
 import ./pairs { Candidates, Pairs, are_chosen_again }
 import ./platform { Both, Platform }
+import ./role { Role }
 import ./standing {
   Conflict, English, Outcome, Standing, can_supply, fits_english, is_untouched, strands_a_form,
 }
@@ -19,39 +20,39 @@ pub data Step { pair: Pair, standing: Standing, outcome: Outcome }
 
 pub data Synced { after: Edition, steps: List<Step> }
 
-// For a translation, `english` is the English edition after its own sync. With the one from
+// A translation comes with the English edition from after its own sync. With the one from
 // before it, a second run could accept a translation that the first had refused.
-pub fn Edition.synced(self, pairs: Pairs, english: read Edition?) -> Synced {
+pub fn Edition.synced(self, pairs: Pairs, role: Role<read Edition>) -> Synced {
   claim if succeeds { result.keeps_edits(self, pairs) }
   claim if succeeds { result.keeps_other_entries(self, pairs) }
   claim if succeeds { result.keeps_marks(self) }
-  claim if succeeds { result.copies_faithfully(self, pairs, english) }
+  claim if succeeds { result.copies_faithfully(self, pairs, role) }
   claim if succeeds { result.mixes_no_wording(self, pairs) }
   claim if succeeds { result.keeps_further_forms(self, pairs) }
-  claim if succeeds { result.waits_for_english(self, pairs, english) }
-  claim if succeeds { result.lists_every_misfit(self, english) }
-  claim if succeeds and english is none { result.adds_no_twin(self) }
-  claim if succeeds { result.copies_every_edit(self, pairs, english) }
-  claim if succeeds { result.reports_conflicts(pairs, english) }
-  claim if succeeds { result.leaves_conflicts(self, english) }
-  claim if succeeds { result.records_agreement(self, pairs, english) }
+  claim if succeeds { result.waits_for_english(self, pairs, role) }
+  claim if succeeds { result.lists_every_misfit(self, role) }
+  claim if succeeds and role is :original { result.adds_no_twin(self) }
+  claim if succeeds { result.copies_every_edit(self, pairs, role) }
+  claim if succeeds { result.reports_conflicts(pairs, role) }
+  claim if succeeds { result.leaves_conflicts(self, role) }
+  claim if succeeds { result.records_agreement(self, pairs, role) }
   claim if succeeds {
     every step in result.steps {
-      step.outcome == step.standing.outcome() or @is_held_back(step.pair, pairs, english)
+      step.outcome == step.standing.outcome() or @is_held_back(step.pair, pairs, role)
     }
   }
 
   // A sync leaves nothing more to do, and one that has nothing to do changes nothing.
-  claim if succeeds { result.after.is_settled(pairs, english) }
-  claim if @is_settled(pairs, english) { succeeds and result.changes_nothing_in(self) }
+  claim if succeeds { result.after.is_settled(pairs, role) }
+  claim if @is_settled(pairs, role) { succeeds and result.changes_nothing_in(self) }
 
   // It leaves nothing that would make the next run choose other pairs.
   claim if succeeds { result.after.follows(self, pairs) }
 
-  steps = @steps(pairs, english)
+  steps = @steps(pairs, role)
 
   // A settled edition has nothing to write, so its files are left just as they are.
-  prove if @is_settled(pairs, english) {
+  prove if @is_settled(pairs, role) {
     every step in steps { step.outcome is not :write(_, _) }
   }
 
@@ -81,8 +82,8 @@ pub fn Edition.synced(self, pairs: Pairs, english: read Edition?) -> Synced {
 
   synced = Synced { after: Edition { catalogs, agreed }, steps }
   prove synced.keeps_other_entries(self, pairs)
-  proof steps_keep_the_rules(synced, self, pairs, english)
-  proof steps_settle_everything(synced, self, pairs, english)
+  proof steps_keep_the_rules(synced, self, pairs, role)
+  proof steps_settle_everything(synced, self, pairs, role)
   synced
 }
 
@@ -121,18 +122,17 @@ fn Edition.surviving_pairs(self) -> List<Pair> {
 
 // Each pair goes by its own standing, unless it would give Android a name that its code takes for
 // another's, whether that one is in the file or is new too.
-fn Edition.steps(self, pairs: Pairs, english: read Edition?) -> List<Step> {
+fn Edition.steps(self, pairs: Pairs, role: Role<read Edition>) -> List<Step> {
   claim result.size == pairs.list.size and every at, step in result {
-    step.pair == pairs.list[at]
-      and @calls_for(step, english, @is_held_back(step.pair, pairs, english))
+    step.pair == pairs.list[at] and @calls_for(step, role, @is_held_back(step.pair, pairs, role))
   }
 
   claim every step in result {
-    step.outcome == step.standing.outcome() or @is_held_back(step.pair, pairs, english)
+    step.outcome == step.standing.outcome() or @is_held_back(step.pair, pairs, role)
   }
 
-  var steps = pairs.list.map(pair => @step(pair, english))
-  if english is not none { return steps }
+  var steps = pairs.list.map(pair => @step(pair, role))
+  if role is :translation(_) { return steps }
 
   prove every step in steps { step.adds_to_android() == @is_new_to_android(step.pair) }
   added = steps.filter(step => step.adds_to_android()).map(step => step.pair.on(:android))
@@ -143,7 +143,7 @@ fn Edition.steps(self, pairs: Pairs, english: read Edition?) -> List<Step> {
 
   twins = find_twins(added, @catalogs.android.names())
   prove every pair in pairs.list {
-    twins.has(pair.on(:android)) == @is_held_back(pair, pairs, english)
+    twins.has(pair.on(:android)) == @is_held_back(pair, pairs, role)
   }
 
   for edit step in steps {
@@ -158,16 +158,20 @@ fn Edition.steps(self, pairs: Pairs, english: read Edition?) -> List<Step> {
   steps
 }
 
-fn Edition.step(self, pair: Pair, english: read Edition?) -> Step {
-  claim result.pair == pair and @calls_for(result, english, false)
+fn Edition.step(self, pair: Pair, role: Role<read Edition>) -> Step {
+  claim result.pair == pair and @calls_for(result, role, false)
   claim result.outcome == result.standing.outcome()
 
   standing = Standing {
     slots: slots(@catalogs, pair),
     agreed: @agreed.wordings.get(pair),
-    english: english.map(edition => {
-      English { slots: slots(edition.catalogs, pair), agreed: edition.agreed.wordings.get(pair) }
-    }),
+    role: match role {
+      :original => :original
+      :translation(english) => :translation(English {
+        slots: slots(english.catalogs, pair),
+        agreed: english.agreed.wordings.get(pair),
+      })
+    },
     is_plist_binary: @catalogs.is_plist_binary(pair.kind),
   }
 

@@ -58,14 +58,14 @@ test "any history of edits and syncs matches a simple model" (actions: List<Acti
       :set(:android, name, sample) => models[Int(name)].android = sample
       :set(:ios, name, sample) => models[Int(name)].ios = sample
       :sync => {
-        synced = Edition { catalogs: modeled_catalogs(models), agreed }.synced(pairs, none)
+        synced = Edition { catalogs: modeled_catalogs(models), agreed }.synced(pairs, :original)
         for at, step in synced.steps {
           expect (step.outcome is :conflict(_)) == models[at].sync()
           expect slots(synced.after.catalogs, step.pair)
             == slots(modeled_catalogs(models), step.pair)
         }
 
-        expect synced.after.synced(pairs, none).after == synced.after
+        expect synced.after.synced(pairs, :original).after == synced.after
         agreed = synced.after.agreed
       }
     }
@@ -78,8 +78,8 @@ test "an entry with a new partner has no history" {
     plist(["<key>x</key><string>A</string><key>y</key><string>B</string>"]),
   )
 
-  first = Edition { catalogs, agreed: Agreed {} }.synced(Pairs.parse("a = x"), none)
-  second = first.after.synced(Pairs.parse("a = y"), none)
+  first = Edition { catalogs, agreed: Agreed {} }.synced(Pairs.parse("a = x"), :original)
+  second = first.after.synced(Pairs.parse("a = y"), :original)
   expect second.steps[0].outcome is :conflict(conflict)
     and conflict.cause == :disagreement(:never_agreed)
 }
@@ -113,8 +113,8 @@ test "of names that differ only by . for _, one is added just if it's alone" {
   catalogs = catalogs_of(resources(android), plist(ios))
 
   pairs = Pairs.parse(names.map(name => "{name} = {name}\n").join(""))
-  synced = Edition { catalogs, agreed }.synced(pairs, none)
-  again = synced.after.synced(pairs, none)
+  synced = Edition { catalogs, agreed }.synced(pairs, :original)
+  again = synced.after.synced(pairs, :original)
   expect again.after == synced.after
 
   rivals = presences.count(presence => presence is not :nowhere | :as_plural | :removed)

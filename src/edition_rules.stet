@@ -5,22 +5,22 @@ pub spec fn Synced.obeys_rules(
   self,
   before: Edition,
   pairs: Pairs,
-  english: read Edition?,
+  role: Role<read Edition>,
 ) -> Bool {
   opaque
   @keeps_edits(before, pairs)
     and @keeps_other_entries(before, pairs)
     and @keeps_marks(before)
-    and @copies_faithfully(before, pairs, english)
+    and @copies_faithfully(before, pairs, role)
     and @mixes_no_wording(before, pairs)
     and @keeps_further_forms(before, pairs)
-    and @waits_for_english(before, pairs, english)
-    and @lists_every_misfit(before, english)
-    and (english is not none or @adds_no_twin(before))
-    and @copies_every_edit(before, pairs, english)
-    and @reports_conflicts(pairs, english)
-    and @leaves_conflicts(before, english)
-    and @records_agreement(before, pairs, english)
+    and @waits_for_english(before, pairs, role)
+    and @lists_every_misfit(before, role)
+    and (role is :translation(_) or @adds_no_twin(before))
+    and @copies_every_edit(before, pairs, role)
+    and @reports_conflicts(pairs, role)
+    and @leaves_conflicts(before, role)
+    and @records_agreement(before, pairs, role)
 }
 
 // An entry that has changed since the last sync stays as it is.
@@ -53,7 +53,7 @@ spec fn Synced.copies_faithfully(
   self,
   before: Edition,
   pairs: Pairs,
-  english: read Edition?,
+  role: Role<read Edition>,
 ) -> Bool {
   every to: Platform {
     every pair in pairs.list {
@@ -62,7 +62,7 @@ spec fn Synced.copies_faithfully(
         or (entry(@after.catalogs, pair, to) is :plain(new)
           and entry(before.catalogs, pair, to.other()).content() is some(source)
           and new.is_copy_of(source, to)
-          and can_supply(to, current, english_entry(english, pair, to), new))
+          and can_supply(to, current, role_for(pair, role), new))
     }
   }
 }
@@ -97,13 +97,13 @@ spec fn Synced.waits_for_english(
   self,
   before: Edition,
   pairs: Pairs,
-  english: read Edition?,
+  role: Role<read Edition>,
 ) -> Bool {
   every to: Platform {
     every pair in pairs.list {
-      if english is some(edition) and entry(before.catalogs, pair, to) is :absent {
+      if role is :translation(english) and entry(before.catalogs, pair, to) is :absent {
         entry(@after.catalogs, pair, to) is :absent
-          or edition.agreed.wordings.get(pair) is some(:wording(_))
+          or english.agreed.wordings.get(pair) is some(:wording(_))
       }
     }
   }
@@ -111,11 +111,12 @@ spec fn Synced.waits_for_english(
 
 // If an app ends with a translation that either app's code can't show, it had that one before, and
 // the pair is reported as a conflict.
-spec fn Synced.lists_every_misfit(self, before: Edition, english: read Edition?) -> Bool {
+spec fn Synced.lists_every_misfit(self, before: Edition, role: Role<read Edition>) -> Bool {
   every step in @steps {
     every side: Platform, english_side: Platform {
-      if entry(@after.catalogs, step.pair, side).content() is some(translation)
-          and english_entry(english, step.pair, english_side)?.content() is some(original)
+      if role is :translation(english)
+          and entry(@after.catalogs, step.pair, side).content() is some(translation)
+          and entry(english.catalogs, step.pair, english_side).content() is some(original)
           and not translation.fits(original) {
         step.outcome is :conflict(_)
           and entry(@after.catalogs, step.pair, side) == entry(before.catalogs, step.pair, side)
@@ -138,12 +139,12 @@ spec fn Synced.copies_every_edit(
   self,
   before: Edition,
   pairs: Pairs,
-  english: read Edition?,
+  role: Role<read Edition>,
 ) -> Bool {
   every to: Platform {
     every at, pair in pairs.list {
-      if before.standing(pair, english).has_edit_for(to)
-          and not before.is_held_back(pair, pairs, english) {
+      if before.standing(pair, role).has_edit_for(to)
+          and not before.is_held_back(pair, pairs, role) {
         @steps.get(at) is some(step)
           and step.outcome is :write(_, new)
           and entry(@after.catalogs, pair, to) == :plain(new)
@@ -154,18 +155,18 @@ spec fn Synced.copies_every_edit(
 }
 
 // A pair is reported as a conflict exactly when it doesn't end in step.
-spec fn Synced.reports_conflicts(self, pairs: Pairs, english: read Edition?) -> Bool {
+spec fn Synced.reports_conflicts(self, pairs: Pairs, role: Role<read Edition>) -> Bool {
   @steps.size == pairs.list.size and every at, step in @steps {
     step.pair == pairs.list[at]
-      and (step.outcome is :conflict(_)) != @after.is_in_step(step.pair, english)
+      and (step.outcome is :conflict(_)) != @after.is_in_step(step.pair, role)
   }
 }
 
 // A conflict is left as it was found, so the next sync reports it in the same words.
-spec fn Synced.leaves_conflicts(self, before: Edition, english: read Edition?) -> Bool {
+spec fn Synced.leaves_conflicts(self, before: Edition, role: Role<read Edition>) -> Bool {
   every step in @steps {
-    step.standing == before.standing(step.pair, english)
-      and (step.outcome is not :conflict(_) or @after.standing(step.pair, english) == step.standing)
+    step.standing == before.standing(step.pair, role)
+      and (step.outcome is not :conflict(_) or @after.standing(step.pair, role) == step.standing)
   }
 }
 
@@ -175,13 +176,13 @@ spec fn Synced.records_agreement(
   self,
   before: Edition,
   pairs: Pairs,
-  english: read Edition?,
+  role: Role<read Edition>,
 ) -> Bool {
   every pair: Pair {
     @after.agreed.wordings.get(pair)
       == if not pairs.list.has(pair) {
         none
-      } else if @after.is_in_step(pair, english) {
+      } else if @after.is_in_step(pair, role) {
         as_agreed(entry(@after.catalogs, pair, :ios))
       } else {
         before.agreed.wordings.get(pair)
@@ -190,19 +191,19 @@ spec fn Synced.records_agreement(
 }
 
 // Whether no edit is waiting to be copied, and the record is up to date.
-pub spec fn Edition.is_settled(self, pairs: Pairs, english: read Edition?) -> Bool {
+pub spec fn Edition.is_settled(self, pairs: Pairs, role: Role<read Edition>) -> Bool {
   (every pair, _ in @agreed.wordings { pairs.list.has(pair) }) and every pair in pairs.list {
-    (not @standing(pair, english).has_edit_for(:android) or @is_held_back(pair, pairs, english))
-      and not @standing(pair, english).has_edit_for(:ios)
-      and (not @is_in_step(pair, english)
+    (not @standing(pair, role).has_edit_for(:android) or @is_held_back(pair, pairs, role))
+      and not @standing(pair, role).has_edit_for(:ios)
+      and (not @is_in_step(pair, role)
         or @agreed.wordings.get(pair) == as_agreed(entry(@catalogs, pair, :ios)))
   }
 }
 
 // Whether it's a new English entry for Android, whose file has or would get a twin of its name.
-pub spec fn Edition.is_held_back(self, pair: Pair, pairs: Pairs, english: read Edition?) -> Bool {
+pub spec fn Edition.is_held_back(self, pair: Pair, pairs: Pairs, role: Role<read Edition>) -> Bool {
   opaque
-  english is none and @is_new_to_android(pair) and any twin: Name {
+  role is :original and @is_new_to_android(pair) and any twin: Name {
     pair.on(:android).is_twin_of(twin)
       and (@catalogs.android.get(twin) is not :absent
         or any other in pairs.list { other.on(:android) == twin and @is_new_to_android(other) })
@@ -210,7 +211,7 @@ pub spec fn Edition.is_held_back(self, pair: Pair, pairs: Pairs, english: read E
 }
 
 spec fn Edition.is_new_to_android(self, pair: Pair) -> Bool {
-  entry(@catalogs, pair, :android) is :absent and @standing(pair, none).has_edit_for(:android)
+  entry(@catalogs, pair, :android) is :absent and @standing(pair, :original).has_edit_for(:android)
 }
 
 pub spec fn Synced.changes_nothing_in(self, before: Edition) -> Bool {
@@ -225,20 +226,23 @@ spec fn entry(catalogs: Catalogs, pair: Pair, platform: Platform) -> Slot {
 
 spec fn as_agreed(slot: Slot) -> LastAgreed? { :wording((try slot.content()).wording()) }
 
-spec fn english_entry(english: read Edition?, pair: Pair, platform: Platform) -> Slot? {
-  if english is some(edition) { entry(edition.catalogs, pair, platform) } else { none }
+// The role, with just this pair's English.
+spec fn role_for(pair: Pair, role: Role<read Edition>) -> Role<English> {
+  match role {
+    :original => :original
+    :translation(english) => :translation(English {
+      slots: entries(english.catalogs, pair),
+      agreed: english.agreed.wordings.get(pair),
+    })
+  }
 }
 
 // What a pair's fate should rest on. `step` works this out again, so that a slip there is caught.
-spec fn Edition.standing(self, pair: Pair, english: read Edition?) -> Standing {
+spec fn Edition.standing(self, pair: Pair, role: Role<read Edition>) -> Standing {
   Standing {
     slots: entries(@catalogs, pair),
     agreed: @agreed.wordings.get(pair),
-    english: if english is some(edition) {
-      English { slots: entries(edition.catalogs, pair), agreed: edition.agreed.wordings.get(pair) }
-    } else {
-      none
-    },
+    role: role_for(pair, role),
     is_plist_binary: @catalogs.is_plist_binary(pair.kind),
   }
 }
@@ -248,13 +252,13 @@ spec fn entries(catalogs: Catalogs, pair: Pair) -> Both<Slot> {
 }
 
 // Whether both apps have the same wording, and it fits their English.
-spec fn Edition.is_in_step(self, pair: Pair, english: read Edition?) -> Bool {
+spec fn Edition.is_in_step(self, pair: Pair, role: Role<read Edition>) -> Bool {
   (android, ios) = (entry(@catalogs, pair, :android), entry(@catalogs, pair, :ios))
   android is not :unusable(_, _)
     and ios is not :unusable(_, _)
     and android.content()?.wording() == ios.content()?.wording()
-    and @standing(pair, english).fits(:android)
-    and @standing(pair, english).fits(:ios)
+    and @standing(pair, role).fits(:android)
+    and @standing(pair, role).fits(:ios)
 }
 
 pub spec fn Edition.chooses(self, listed: Pairs, pairs: Pairs) -> Bool {

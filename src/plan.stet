@@ -7,6 +7,7 @@ import ./name { Name, Pair }
 import ./pairs { Pairs }
 import ./platform { Both, Platform }
 import ./project { BadFile, Loaded }
+import ./role { Role }
 
 part proofs/plan
 
@@ -63,16 +64,20 @@ pub fn Plan.new(listed: Pairs, take languages: List<Loaded>) -> Plan {
   spec was_settled = is_settled(listed, all.map(loaded => loaded.edition))
   original = languages.remove(0)
   pairs = original.edition.chosen_pairs(listed)
-  var changes: List<Change> = [change_of(original, pairs, none)]
+  var changes: List<Change> = [change_of(original, pairs, :original)]
   english = changes[0].synced.after
   translated = english.translated_pairs(pairs)
   prove if was_settled {
-    every at in 1..all.size { all[at].edition.is_settled(translated, english) }
+    every at in 1..all.size {
+      all[at].edition.is_settled(translated, :translation(english))
+    }
   } by {
     record_order_is_ignored(all.map(loaded => loaded.edition), pairs, english)
   }
 
-  for loaded in take languages { changes.push(change_of(loaded, translated, english)) }
+  for loaded in take languages {
+    changes.push(change_of(loaded, translated, :translation(english)))
+  }
 
   prove every at in 1..changes.size {
     changes[at].adds_only_translations_of(english) and every pair in pairs.list {
@@ -104,7 +109,7 @@ pub fn Plan.for_translation(listed: Pairs, take english: Edition, take loaded: L
       and identical(result.english, old english)
       and result.changes is [change]
       and identical(change.before, old loaded)
-      and change.is_sync((old english).translated_pairs(result.pairs), old english)
+      and change.is_sync((old english).translated_pairs(result.pairs), :translation(old english))
   }
 
   // No translation is added unless its English is on record, and a marked entry's are left out.
@@ -119,15 +124,15 @@ pub fn Plan.for_translation(listed: Pairs, take english: Edition, take loaded: L
   // A second run straight after this one has the same English, and changes nothing.
   spec chosen = (old english).translated_pairs((old english).chosen_pairs(listed))
   claim if succeeds {
-    result.changes[0].synced.after.is_settled(chosen, old english)
+    result.changes[0].synced.after.is_settled(chosen, :translation(old english))
   }
 
-  claim if (old loaded).edition.is_settled(chosen, old english) {
+  claim if (old loaded).edition.is_settled(chosen, :translation(old english)) {
     succeeds and result.changes[0].synced.changes_nothing_in((old loaded).edition)
   }
 
   pairs = english.chosen_pairs(listed)
-  change = change_of(loaded, english.translated_pairs(pairs), english)
+  change = change_of(loaded, english.translated_pairs(pairs), :translation(english))
   proof a_translation_does_no_harm(change, pairs, english)
   Plan { pairs, english, changes: [change] }
 }
@@ -148,20 +153,24 @@ pub spec fn is_settled(listed: Pairs, editions: [Edition]) -> Bool {
 spec fn are_settled(editions: [Edition], pairs: Pairs) -> Bool {
   every at, edition in editions {
     if at == 0 {
-      edition.is_settled(pairs, none)
+      edition.is_settled(pairs, :original)
     } else {
-      edition.is_settled(editions[0].translated_pairs(pairs), editions[0])
+      edition.is_settled(editions[0].translated_pairs(pairs), :translation(editions[0]))
     }
   }
 }
 
 spec fn Change.is_sync_at(self, at: Int, pairs: Pairs, english: Edition) -> Bool {
-  if at == 0 { @is_sync(pairs, none) } else { @is_sync(english.translated_pairs(pairs), english) }
+  if at == 0 {
+    @is_sync(pairs, :original)
+  } else {
+    @is_sync(english.translated_pairs(pairs), :translation(english))
+  }
 }
 
-spec fn Change.is_sync(self, pairs: Pairs, english: read Edition?) -> Bool {
-  @synced.obeys_rules(@before.edition, pairs, english)
-    and @synced.after.is_settled(pairs, english)
+spec fn Change.is_sync(self, pairs: Pairs, role: Role<read Edition>) -> Bool {
+  @synced.obeys_rules(@before.edition, pairs, role)
+    and @synced.after.is_settled(pairs, role)
     and @synced.after.follows(@before.edition, pairs)
 }
 
@@ -186,16 +195,16 @@ spec fn Change.leaves_out(self, pair: Pair) -> Bool {
     and not @synced.after.agreed.wordings.has(pair)
 }
 
-fn change_of(take before: Loaded, pairs: Pairs, english: read Edition?) -> Change {
+fn change_of(take before: Loaded, pairs: Pairs, role: Role<read Edition>) -> Change {
   claim if succeeds {
-    identical(result.before, old before) and result.is_sync(pairs, english)
+    identical(result.before, old before) and result.is_sync(pairs, role)
   }
 
-  claim if (old before).edition.is_settled(pairs, english) {
+  claim if (old before).edition.is_settled(pairs, role) {
     succeeds and result.synced.changes_nothing_in(result.before.edition)
   }
 
-  synced = before.edition.synced(pairs, english) catch e {
+  synced = before.edition.synced(pairs, role) catch e {
     reason: Text = match e {
       glue.LibraryError(error) => error.message
       catalog.Unreadable(error) => error.message

@@ -23,7 +23,7 @@ test "a conflict list shows why, and each side's wording" {
   agreed.wordings[Pair { android: "pay", ios: "Pay" }] = :wording(:string("Biya"))
   agreed.wordings[Pair { android: "fee", ios: "Fee" }] = :wording(:string("Kuɗi"))
   pairs = Pairs.parse("pay = Pay\nfee = Fee\nto = To\nnews = News")
-  steps = Edition { catalogs: catalogs(), agreed }.synced(pairs, none).steps
+  steps = Edition { catalogs: catalogs(), agreed }.synced(pairs, :original).steps
 
   expect summary(:hausa, steps) == "Hausa: 3 conflicts, 0 copied to Android, 1 copied to iOS\n"
   expect conflict_list(:hausa, steps) == """
@@ -55,7 +55,7 @@ test "a list says which entries don't fit, even if the pair has another conflict
   original = Edition { catalogs: english, agreed: Agreed {} }
   steps = Edition { catalogs: hausa, agreed: Agreed {} }.synced(
     Pairs.parse("a = a\nb = b"),
-    original,
+    :translation(original),
   ).steps
   expect conflict_list(:hausa, steps) == """
     Hausa: 2 conflicts
@@ -122,7 +122,7 @@ test "every key is listed on one line, which pairs.txt reads as that key" (picks
 
   var agreed = Agreed {}
   agreed.wordings[Pair { android: "name", ios: key }] = :wording(:string("A"))
-  steps = Edition { catalogs: english, agreed }.synced(Pairs.parse(line), none).steps
+  steps = Edition { catalogs: english, agreed }.synced(Pairs.parse(line), :original).steps
   expect conflict_list(:english, steps).lines()[2] == line
 }
 

@@ -5,6 +5,7 @@ import ./content { Content, Mismatch, Wording }
 import ./meaning { have_same_arguments }
 import ./merge { Decision, Disagreement }
 import ./platform { Both, Platform }
+import ./role { Role }
 
 // A pair's English, after its own sync. The entries show what each app's code passes.
 pub data English { slots: Both<Slot>, agreed: LastAgreed? }
@@ -12,7 +13,7 @@ pub data English { slots: Both<Slot>, agreed: LastAgreed? }
 pub data Standing {
   slots: Both<Slot>,
   agreed: LastAgreed?,
-  english: English? = none,  // Only a translation has this.
+  role: Role<English> = :original,
   is_plist_binary: Bool = false,
 }
 
@@ -56,13 +57,11 @@ pub spec fn is_untouched(slot: Slot, agreed: LastAgreed?) -> Bool {
 
 // Whether the app's code already passes a message's arguments. No code uses a new English message
 // yet, so that can have any that the platform allows.
-pub spec fn can_supply(to: Platform, current: Slot, english: Slot?, message: Content) -> Bool {
-  has_arguments_of(current, message)
-    or if english is some(slot) {
-      has_arguments_of(slot, message)
-    } else {
-      current is :absent and (to is :android or not message.has_gap())
-    }
+pub spec fn can_supply(to: Platform, current: Slot, role: Role<English>, message: Content) -> Bool {
+  has_arguments_of(current, message) or match role {
+    :original => current is :absent and (to is :android or not message.has_gap())
+    :translation(english) => has_arguments_of(english.slots.on(to), message)
+  }
 }
 
 spec fn has_arguments_of(slot: Slot, message: Content) -> Bool {
@@ -76,34 +75,34 @@ pub spec fn strands_a_form(current: Slot, message: Content) -> Bool {
   current.content() is some(:plural(forms)) and forms.is_stranded_by(message.main_phrase())
 }
 
-spec fn Standing.english_on(self, platform: Platform) -> Slot? {
-  if @english is some(english) { english.slots.on(platform) } else { none }
-}
-
 // Whether `to` lacks a translation of a message that may mean something else there.
 spec fn Standing.waits_for_english(self, to: Platform) -> Bool {
-  @slots.on(to) is :absent and @english is some(english) and english.agreed is none | some(:unknown)
+  @slots.on(to) is :absent
+    and @role is :translation(english)
+    and english.agreed is none | some(:unknown)
 }
 
 // Whether an entry fits both apps' English. What's missing or can't be synced isn't compared.
-pub spec fn fits_english(slot: Slot, english: English?) -> Bool {
+pub spec fn fits_english(slot: Slot, role: Role<English>) -> Bool {
   opaque
   every english_side: Platform {
-    if slot.content() is some(translation)
-        and english?.slots.on(english_side).content() is some(original) {
+    if role is :translation(english)
+        and slot.content() is some(translation)
+        and english.slots.on(english_side).content() is some(original) {
       translation.fits(original)
     }
   }
 }
 
-pub spec fn Standing.fits(self, side: Platform) -> Bool { fits_english(@slots.on(side), @english) }
+pub spec fn Standing.fits(self, side: Platform) -> Bool { fits_english(@slots.on(side), @role) }
 
 // An entry is compared with its own app's English first. It has to fit the other's too, since a
 // sync gives both apps the same wording.
 fn Standing.misfit(self, side: Platform) -> Misfit? {
   claim (result is none) == @fits(side)
 
-  (translation, english) = (try @slots.on(side).content(), try @english)
+  :translation(english) = @role else return none
+  translation = try @slots.on(side).content()
   for english_side in [side, side.other()] {
     original = english.slots.on(english_side).content() else continue
     if translation.mismatch(original) is some(mismatch) { return Misfit { english_side, mismatch } }
@@ -119,7 +118,7 @@ pub spec fn Standing.has_edit_for(self, to: Platform) -> Bool {
     and @agreed != :wording(source.wording())
     and @fits(to.other())
     and not @waits_for_english(to)
-    and can_supply(to, @slots.on(to), @english_on(to), source)
+    and can_supply(to, @slots.on(to), @role, source)
     and not strands_a_form(@slots.on(to), source)
     and (to is :android or @is_plist_binary or source.wording().fits_in_xml())
 }
@@ -151,7 +150,7 @@ pub fn Standing.outcome(self) -> Outcome {
   }
 
   // No translation is written that either app's code can't show.
-  claim if result is :write(_, new) { fits_english(:plain(new), @english) }
+  claim if result is :write(_, new) { fits_english(:plain(new), @role) }
 
   // The rest of a plural is kept, and loses no argument that it uses.
   claim if result is :write(to, new) {
@@ -159,7 +158,7 @@ pub fn Standing.outcome(self) -> Outcome {
   }
 
   // An app's code already passes the arguments of what's written, unless it's a new message.
-  claim if result is :write(to, new) { can_supply(to, @slots.on(to), @english_on(to), new) }
+  claim if result is :write(to, new) { can_supply(to, @slots.on(to), @role, new) }
 
   // A conflict names just the entries that don't fit.
   claim if result is :conflict(conflict) {
@@ -199,7 +198,7 @@ fn Standing.copy_for(self, to: Platform) -> Content {
 
   // Until their English has agreed, the two names may belong to different messages.
   if @slots.on(to) is :absent
-      and @english is some(english)
+      and @role is :translation(english)
       and english.agreed is not some(:wording(_)) {
     fail Obstacle.english_not_agreed
   }
@@ -224,7 +223,7 @@ fn Standing.model_for(self, to: Platform, source: Content) -> Content? {
   current = @slots.on(to)
   if takes_same_arguments(current, source) { return current.content() }
 
-  if @english is some(english) {
+  if @role is :translation(english) {
     original = english.slots.on(to)
     if takes_same_arguments(original, source) { return original.content() }
     if original.content() is none { fail Obstacle.no_english }

@@ -11,8 +11,9 @@ fn slot(text: Str?, platform: Platform) -> Slot {
   :plain(:string(phrase))
 }
 
-fn agreed_english(android: Str?, ios: Str?) -> English {
-  English { slots: slots(android, ios), agreed: :wording(:string("Earlier")) }
+// The English has these entries, and agreed earlier.
+fn translation_of(android: Str?, ios: Str?) -> Role<English> {
+  :translation(English { slots: slots(android, ios), agreed: :wording(:string("Earlier")) })
 }
 
 fn Standing.cause(self) -> Cause? {
@@ -50,14 +51,14 @@ test "an argument isn't added, dropped or changed behind the code's back" {
 }
 
 test "a translation may take the arguments that the app's English does" {
-  english = agreed_english("%s: %d", "%@: %i")
+  role = translation_of("%s: %d", "%@: %i")
   changed = Standing {
     slots: slots("Ga %s: %d", "Ga %@"),
     agreed: :wording(:string("Ga %1$s")),
-    english,
+    role,
   }
 
-  added = Standing { slots: slots("Ga %s: %d", none), agreed: none, english }
+  added = Standing { slots: slots("Ga %s: %d", none), agreed: none, role }
   expect each(changed, added).written() == (:ios, "Ga %1$@: %2$i")
 }
 
@@ -65,15 +66,15 @@ test "a new translation has to fit the app's English" {
   standing = Standing {
     slots: slots(none, "Ga %@"),
     agreed: none,
-    english: agreed_english("To", "To"),
+    role: translation_of("To", "To"),
   }
 
   expect standing.cause() == :misfit
-  expect Standing { ..standing, english: agreed_english("%s %d", "%@ %d") }.cause()
+  expect Standing { ..standing, role: translation_of("%s %d", "%@ %d") }.cause()
     == :blocked(:android, :other_arguments)
-  expect Standing { ..standing, english: agreed_english(none, "To %@") }.cause()
+  expect Standing { ..standing, role: translation_of(none, "To %@") }.cause()
     == :blocked(:android, :no_english)
-  expect Standing { ..standing, english: none }.written() == (:android, "Ga %1$s")
+  expect Standing { ..standing, role: :original }.written() == (:android, "Ga %1$s")
 }
 
 test "only a translation that one app lacks waits for the English to agree" {
@@ -82,14 +83,14 @@ test "only a translation that one app lacks waits for the English to agree" {
     agreed: each(none, some(LastAgreed.unknown)),
   }
 
-  expect Standing { slots: slots("Ga", none), agreed: none, english }.cause()
+  expect Standing { slots: slots("Ga", none), agreed: none, role: :translation(english) }.cause()
     == :blocked(:ios, :english_not_agreed)
-  expect Standing { slots: slots(none, "Ga"), agreed: none, english }.cause()
+  expect Standing { slots: slots(none, "Ga"), agreed: none, role: :translation(english) }.cause()
     == :blocked(:android, :english_not_agreed)
   expect Standing {
     slots: slots("Ga", "Zuwa"),
     agreed: :wording(:string("Zuwa")),
-    english,
+    role: :translation(english),
   }.written() == (:ios, "Ga")
 }
 
@@ -111,7 +112,7 @@ test "iOS only gets a gap in the arguments where it has the same gap already" (
   translated = Standing {
     ..new,
     slots: slots("To:{android}", none),
-    english: agreed_english(android, ios),
+    role: translation_of(android, ios),
   }
 
   expect edited.written() == (:ios, "To:{ios}") and translated.written() == (:ios, "To:{ios}")
@@ -237,7 +238,7 @@ test "a translation follows its English to other arguments, unless a further for
       ios: plural_slot(:ios, "%2$@", "%d %@", zero),
     },
     agreed: :wording(:plural("%2$s", "%1$d %2$s")),
-    english,
+    role: :translation(english),
   }
 
   expect standing.written() == if zero == "Babu" { (:ios, "Ga %1$d") } else { none }
@@ -272,7 +273,7 @@ test "a translation may leave an argument out, but not add one, change its type 
   standing = Standing {
     slots: slots(translation, translation),
     agreed: each(none, some(LastAgreed.unknown), some(LastAgreed.wording(:string("Ga")))),
-    english: agreed_english(english, english),
+    role: translation_of(english, english),
   }
 
   for side in Platform.all {
@@ -306,7 +307,7 @@ test "a translation has to fit each app's English that can be synced" {
   standing = Standing {
     slots: if to is :android { slots("Ga %d", "Zuwa %d") } else { slots("Zuwa %d", "Ga %d") },
     agreed: :wording(:string("Ga %1$d")),
-    english,
+    role: :translation(english),
   }
 
   expect if is_copied { standing.written()?.0 == to } else { standing.cause() == :misfit }
@@ -322,7 +323,7 @@ test "an edit is copied over agreed wording that no longer fits, if it has the E
   standing = Standing {
     slots: slots(edited, "Ga %d"),
     agreed: :wording(:string("Ga %1$d")),
-    english: agreed_english("To %s", "To %@"),
+    role: translation_of("To %s", "To %@"),
   }
 
   expect if cause is not none {
@@ -349,7 +350,7 @@ test "a plural's wording has to fit, even in its count, and its further forms ar
   standing = Standing {
     slots: both,
     agreed: none,
-    english: English { slots: originals, agreed: none },
+    role: :translation(English { slots: originals, agreed: none }),
   }
 
   expect if fits { standing.outcome() == :in_step } else { standing.cause() == :misfit }

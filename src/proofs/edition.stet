@@ -13,27 +13,22 @@ pub spec fn Edition.follows(self, before: Edition, pairs: Pairs) -> Bool {
 }
 
 // Whether a step has the outcome that its pair should have.
-spec fn Edition.calls_for(self, step: Step, english: read Edition?, is_held_back: Bool) -> Bool {
+spec fn Edition.calls_for(self, step: Step, role: Role<read Edition>, is_held_back: Bool) -> Bool {
   opaque
-  standing = @standing(step.pair, english)
+  standing = @standing(step.pair, role)
   step.standing == standing
     and (every to: Platform {
       step.writes_to(to) == (standing.has_edit_for(to) and not is_held_back)
     })
-    and (step.outcome is :in_step) == @is_in_step(step.pair, english)
+    and (step.outcome is :in_step) == @is_in_step(step.pair, role)
     and if step.outcome is :write(to, new) {
       entry(@catalogs, step.pair, to.other()).content() is some(source)
         and new.wording() == source.wording()
         and new.is_copy_of(source, to)
         and new.keeps_the_rest_of(entry(@catalogs, step.pair, to).content())
         and not strands_a_form(entry(@catalogs, step.pair, to), new)
-        and can_supply(
-          to,
-          entry(@catalogs, step.pair, to),
-          english_entry(english, step.pair, to),
-          new,
-        )
-        and fits_english(:plain(new), standing.english)
+        and can_supply(to, entry(@catalogs, step.pair, to), standing.role, new)
+        and fits_english(:plain(new), standing.role)
     }
 }
 
@@ -55,13 +50,13 @@ spec fn Synced.takes_its_steps(
   self,
   before: Edition,
   pairs: Pairs,
-  english: read Edition?,
+  role: Role<read Edition>,
 ) -> Bool {
   opaque
   @steps.size == pairs.list.size
     and (every at, step in @steps {
       step.pair == pairs.list[at]
-        and before.calls_for(step, english, before.is_held_back(step.pair, pairs, english))
+        and before.calls_for(step, role, before.is_held_back(step.pair, pairs, role))
         and @after.results_from(step, before)
     })
     and (every pair, _ in @after.agreed.wordings { pairs.list.has(pair) })
@@ -76,13 +71,13 @@ spec fn Edition.ends_well(
   self,
   step: Step,
   before: Edition,
-  english: read Edition?,
+  role: Role<read Edition>,
   is_held_back: Bool,
 ) -> Bool {
-  (pair, standing) = (step.pair, @standing(step.pair, english))
-  (step.outcome is :conflict(_)) != @is_in_step(pair, english)
+  (pair, standing) = (step.pair, @standing(step.pair, role))
+  (step.outcome is :conflict(_)) != @is_in_step(pair, role)
     and (if step.outcome is :conflict(_) {
-      standing == step.standing and standing == before.standing(pair, english)
+      standing == step.standing and standing == before.standing(pair, role)
     } else {
       @agreed.wordings.get(pair) == as_agreed(entry(@catalogs, pair, :ios))
     })
@@ -91,7 +86,7 @@ spec fn Edition.ends_well(
     and (@has_surviving(pair) or not before.has_surviving(pair))
     and if entry(before.catalogs, pair, :android) is :absent {
       (entry(@catalogs, pair, :android) is not :absent)
-        == (before.standing(pair, english).has_edit_for(:android) and not is_held_back)
+        == (before.standing(pair, role).has_edit_for(:android) and not is_held_back)
     }
 }
 
@@ -100,55 +95,55 @@ proof fn a_step_ends_well(
   before: Edition,
   after: Edition,
   pairs: Pairs,
-  english: read Edition?,
+  role: Role<read Edition>,
 ) {
-  spec is_held_back = before.is_held_back(step.pair, pairs, english)
+  spec is_held_back = before.is_held_back(step.pair, pairs, role)
 
-  require before.calls_for(step, english, is_held_back) and after.results_from(step, before)
+  require before.calls_for(step, role, is_held_back) and after.results_from(step, before)
   require after.catalogs.is_plist_binary(step.pair.kind)
     == before.catalogs.is_plist_binary(step.pair.kind)
 
-  claim after.ends_well(step, before, english, is_held_back)
+  claim after.ends_well(step, before, role, is_held_back)
 }
 
 proof fn steps_keep_the_rules(
   synced: Synced,
   before: Edition,
   pairs: Pairs,
-  english: read Edition?,
+  role: Role<read Edition>,
 ) {
-  require synced.takes_its_steps(before, pairs, english)
+  require synced.takes_its_steps(before, pairs, role)
   claim synced.keeps_edits(before, pairs)
-  claim synced.copies_faithfully(before, pairs, english)
+  claim synced.copies_faithfully(before, pairs, role)
   claim synced.mixes_no_wording(before, pairs)
   claim synced.keeps_further_forms(before, pairs)
-  claim synced.waits_for_english(before, pairs, english)
-  claim synced.copies_every_edit(before, pairs, english)
+  claim synced.waits_for_english(before, pairs, role)
+  claim synced.copies_every_edit(before, pairs, role)
 }
 
 proof fn steps_settle_everything(
   synced: Synced,
   before: Edition,
   pairs: Pairs,
-  english: read Edition?,
+  role: Role<read Edition>,
 ) {
-  require synced.takes_its_steps(before, pairs, english)
-  claim if english is none { synced.adds_no_twin(before) }
-  claim synced.reports_conflicts(pairs, english)
-  claim synced.leaves_conflicts(before, english)
-  claim synced.lists_every_misfit(before, english)
-  claim synced.records_agreement(before, pairs, english)
-  claim synced.after.is_settled(pairs, english)
-  claim if before.is_settled(pairs, english) { synced.after.agreed == before.agreed }
+  require synced.takes_its_steps(before, pairs, role)
+  claim if role is :original { synced.adds_no_twin(before) }
+  claim synced.reports_conflicts(pairs, role)
+  claim synced.leaves_conflicts(before, role)
+  claim synced.lists_every_misfit(before, role)
+  claim synced.records_agreement(before, pairs, role)
+  claim synced.after.is_settled(pairs, role)
+  claim if before.is_settled(pairs, role) { synced.after.agreed == before.agreed }
   claim every pair in pairs.list {
     synced.after.has_surviving(pair) or not before.has_surviving(pair)
   }
 
   after = synced.after
   prove every at, pair in pairs.list {
-    after.ends_well(synced.steps[at], before, english, before.is_held_back(pair, pairs, english))
+    after.ends_well(synced.steps[at], before, role, before.is_held_back(pair, pairs, role))
   } by {
-    a_step_ends_well(synced.steps[at], before, after, pairs, english)
+    a_step_ends_well(synced.steps[at], before, after, pairs, role)
   }
 
   prove every step in synced.steps {
@@ -156,13 +151,13 @@ proof fn steps_settle_everything(
       if step.outcome is :conflict(_) {
         entry(after.catalogs, step.pair, side) == entry(before.catalogs, step.pair, side)
       } else {
-        after.standing(step.pair, english).fits(side)
+        after.standing(step.pair, role).fits(side)
       }
     }
   }
 
   // A new entry is either added or still waiting, so it's a twin for the next run too.
-  prove if english is none {
+  prove if role is :original {
     every pair in pairs.list {
       if before.is_new_to_android(pair) {
         after.is_new_to_android(pair) or entry(after.catalogs, pair, :android) is not :absent
@@ -171,17 +166,17 @@ proof fn steps_settle_everything(
   }
 
   prove every pair in pairs.list {
-    if before.is_held_back(pair, pairs, english) { after.is_held_back(pair, pairs, english) }
+    if before.is_held_back(pair, pairs, role) { after.is_held_back(pair, pairs, role) }
   }
 
   prove every name: Name {
-    if english is none
+    if role is :original
         and before.catalogs.android.get(name) is :absent
         and after.catalogs.android.get(name) is not :absent {
       any pair in pairs.list {
         pair.on(:android) == name
           and before.is_new_to_android(pair)
-          and not before.is_held_back(pair, pairs, english)
+          and not before.is_held_back(pair, pairs, role)
       }
     }
   }
@@ -223,10 +218,12 @@ pub proof fn a_translation_is_copied_as_in_a_full_run(
   pairs: Pairs,
   synced: Synced,
 ) {
-  require synced.obeys_rules(english, pairs, none) and pairs.list.has(pair)
+  require synced.obeys_rules(english, pairs, :original) and pairs.list.has(pair)
 
-  spec is_copied_alone = translation.standing(pair, english).has_edit_for(to)
-  spec is_copied_in_full = translation.standing(pair, synced.after).has_edit_for(to)
+  spec alone = translation.standing(pair, :translation(english))
+  spec in_full = translation.standing(pair, :translation(synced.after))
+  spec is_copied_alone = alone.has_edit_for(to)
+  spec is_copied_in_full = in_full.has_edit_for(to)
   claim if is_copied_alone { is_copied_in_full }
   claim if english.agreed.wordings.get(pair) is some(:wording(_)) {
     is_copied_alone == is_copied_in_full
@@ -234,14 +231,9 @@ pub proof fn a_translation_is_copied_as_in_a_full_run(
 
   // A copy of the English takes the arguments that one of the apps' English took already.
   prove every slot: Slot {
-    fits_english(slot, translation.standing(pair, english).english)
-      == fits_english(slot, translation.standing(pair, synced.after).english)
+    fits_english(slot, alone.role) == fits_english(slot, in_full.role)
   } by {
-    english_keeps_its_arguments(
-      slot,
-      translation.standing(pair, english).english,
-      translation.standing(pair, synced.after).english,
-    )
+    english_keeps_its_arguments(slot, alone.role, in_full.role)
   }
 }
 
@@ -250,12 +242,12 @@ spec fn is_kept_or_copied(before: English, after: English, side: Platform) -> Bo
     or (after.slots.on(side) is :plain(new)
       and before.slots.on(side.other()).content() is some(source)
       and new.is_copy_of(source, side)
-      and can_supply(side, before.slots.on(side), none, new))
+      and can_supply(side, before.slots.on(side), :original, new))
 }
 
-proof fn english_keeps_its_arguments(slot: Slot, before: English?, after: English?) {
-  require before is some(was)
-    and after is some(now)
+proof fn english_keeps_its_arguments(slot: Slot, before: Role<English>, after: Role<English>) {
+  require before is :translation(was)
+    and after is :translation(now)
     and is_kept_or_copied(was, now, :android)
     and is_kept_or_copied(was, now, :ios)
   claim fits_english(slot, before) == fits_english(slot, after)

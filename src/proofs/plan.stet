@@ -7,7 +7,8 @@ proof fn order_is_ignored(editions: [Edition], pairs: Pairs, reordered: Pairs) {
   // Twins are found among all the pairs, wherever they come in the list.
   prove if editions.size > 0 {
     every pair: Pair {
-      editions[0].is_held_back(pair, pairs, none) == editions[0].is_held_back(pair, reordered, none)
+      editions[0].is_held_back(pair, pairs, :original)
+        == editions[0].is_held_back(pair, reordered, :original)
     }
   }
 }
@@ -17,12 +18,12 @@ proof fn record_order_is_ignored(editions: [Edition], pairs: Pairs, english: Edi
   require editions.size > 0 and are_settled(editions, pairs)
   require identical(english.catalogs, editions[0].catalogs) and english.agreed == editions[0].agreed
   claim every at in 1..editions.size {
-    editions[at].is_settled(english.translated_pairs(pairs), english)
+    editions[at].is_settled(english.translated_pairs(pairs), :translation(english))
   }
 }
 
 proof fn a_translation_does_no_harm(change: Change, pairs: Pairs, english: Edition) {
-  require change.is_sync(english.translated_pairs(pairs), english)
+  require change.is_sync(english.translated_pairs(pairs), :translation(english))
   claim change.adds_only_translations_of(english)
   claim every pair in pairs.list {
     if english.catalogs.android.marked_names.has(pair.on(:android)) { change.leaves_out(pair) }
