@@ -219,6 +219,12 @@ fn plural_slot_of(entry: PluralEntry, platform: Platform, language: Language) ->
 
 pub fn Catalog.get(self, name: Name) -> Slot { @slots.get(name) else :absent }
 
+pub fn Catalog.has(self, name: Name) -> Bool {
+  claim result == (@get(name) is not :absent)
+
+  @slots.has(name)
+}
+
 pub fn Catalog.names(self) -> List<Name> {
   claim every name: Name { result.has(name) == (@get(name) is not :absent) }
 

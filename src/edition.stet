@@ -8,7 +8,7 @@ import ./pairs { Candidates, Pairs, are_chosen_again }
 import ./platform { Both, Platform }
 import ./role { Role }
 import ./standing {
-  Conflict, English, Outcome, Standing, can_supply, fits_english, is_untouched, strands_a_form,
+  English, Outcome, Standing, can_supply, fits_english, is_untouched, strands_a_form,
 }
 
 part edition_rules, proofs/edition
@@ -38,7 +38,7 @@ pub fn Edition.synced(self, pairs: Pairs, role: Role<read Edition>) -> Synced {
   claim if succeeds { result.records_agreement(self, pairs, role) }
   claim if succeeds {
     every step in result.steps {
-      step.outcome == step.standing.outcome() or @is_held_back(step.pair, pairs, role)
+      step.outcome == step.standing.outcome(twin: none) or @would_add_a_twin(step.pair, pairs, role)
     }
   }
 
@@ -120,47 +120,52 @@ fn Edition.surviving_pairs(self) -> List<Pair> {
   })
 }
 
-// Each pair goes by its own standing, unless it would give Android a name that its code takes for
-// another's, whether that one is in the file or is new too.
 fn Edition.steps(self, pairs: Pairs, role: Role<read Edition>) -> List<Step> {
   claim result.size == pairs.list.size and every at, step in result {
-    step.pair == pairs.list[at] and @calls_for(step, role, @is_held_back(step.pair, pairs, role))
+    step.pair == pairs.list[at] and @calls_for(step, pairs, role)
   }
 
   claim every step in result {
-    step.outcome == step.standing.outcome() or @is_held_back(step.pair, pairs, role)
+    step.outcome == step.standing.outcome(twin: none) or @would_add_a_twin(step.pair, pairs, role)
   }
 
-  var steps = pairs.list.map(pair => @step(pair, role))
-  if role is :translation(_) { return steps }
+  // A translation is only added after its English, so only English can bring in a new name.
+  twins: Map<Name, Name> = if role is :original { @twins(pairs) } else { Map() }
+  pairs.list.map(pair => @step(pair, role, twins.get(pair.on(:android))?.text))
+}
 
-  prove every step in steps { step.adds_to_android() == @is_new_to_android(step.pair) }
-  added = steps.filter(step => step.adds_to_android()).map(step => step.pair.on(:android))
+// Gives each name that would be new on Android a name that its code would take it for, if there's
+// one in the file or among the new.
+fn Edition.twins(self, pairs: Pairs) -> Map<Name, Name> {
+  claim every pair in pairs.list {
+    result.has(pair.on(:android)) == @would_add_a_twin(pair, pairs, :original)
+  }
+
+  new = pairs.list.filter(pair => @is_only_on_ios(pair)).map(pair => pair.on(:android))
   prove every name: Name {
-    added.has(name)
+    new.has(name)
       == any pair in pairs.list { pair.on(:android) == name and @is_new_to_android(pair) }
   }
 
-  twins = find_twins(added, @catalogs.android.names())
-  prove every pair in pairs.list {
-    twins.has(pair.on(:android)) == @is_held_back(pair, pairs, role)
-  }
-
-  for edit step in steps {
-    if twins.get(step.pair.on(:android)) is some(twin) {
-      step.outcome = :conflict(Conflict {
-        cause: :blocked(:android, :twin(twin.text)),
-        misfits: Both { android: none, ios: none },
-      })
-    }
-  }
-
-  steps
+  find_twins(new, @catalogs.android.names())
 }
 
-fn Edition.step(self, pair: Pair, role: Role<read Edition>) -> Step {
-  claim result.pair == pair and @calls_for(result, role, false)
-  claim result.outcome == result.standing.outcome()
+// Whether iOS has an entry that can be synced, and Android has never had it.
+fn Edition.is_only_on_ios(self, pair: Pair) -> Bool {
+  claim result == @is_new_to_android(pair)
+
+  not @catalogs.android.has(pair.on(:android))
+    and not @agreed.wordings.has(pair)
+    and @catalogs.ios.get(pair.on(:ios)).content() is not none
+}
+
+fn Edition.step(self, pair: Pair, role: Role<read Edition>, twin: Text?) -> Step {
+  claim result.pair == pair and result.outcome == result.standing.outcome(twin)
+  claim every pairs: Pairs {
+    if (twin is not none) == @would_add_a_twin(pair, pairs, role) {
+      @calls_for(result, pairs, role)
+    }
+  }
 
   standing = Standing {
     slots: slots(@catalogs, pair),
@@ -175,11 +180,7 @@ fn Edition.step(self, pair: Pair, role: Role<read Edition>) -> Step {
     is_plist_binary: @catalogs.is_plist_binary(pair.kind),
   }
 
-  Step { pair, outcome: standing.outcome(), standing }
-}
-
-fn Step.adds_to_android(self) -> Bool {
-  @writes_to(:android) and @standing.slots.android is :absent
+  Step { pair, outcome: standing.outcome(twin), standing }
 }
 
 fn slots(catalogs: Catalogs, pair: Pair) -> Both<Slot> {

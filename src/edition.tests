@@ -122,7 +122,7 @@ test "of names that differ only by . for _, one is added just if it's alone" {
     if presences[at] is :on_ios and rivals > 1 {
       expect step.outcome is :conflict(_) and again.steps[at].outcome == step.outcome
     } else {
-      expect step.outcome == step.standing.outcome()
+      expect step.outcome == step.standing.outcome(twin: none)
     }
   }
 }

@@ -143,8 +143,7 @@ spec fn Synced.copies_every_edit(
 ) -> Bool {
   every to: Platform {
     every at, pair in pairs.list {
-      if before.standing(pair, role).has_edit_for(to)
-          and not before.is_held_back(pair, pairs, role) {
+      if before.is_copy_due(pair, to, pairs, role) {
         @steps.get(at) is some(step)
           and step.outcome is :write(_, new)
           and entry(@after.catalogs, pair, to) == :plain(new)
@@ -193,15 +192,32 @@ spec fn Synced.records_agreement(
 // Whether no edit is waiting to be copied, and the record is up to date.
 pub spec fn Edition.is_settled(self, pairs: Pairs, role: Role<read Edition>) -> Bool {
   (every pair, _ in @agreed.wordings { pairs.list.has(pair) }) and every pair in pairs.list {
-    (not @standing(pair, role).has_edit_for(:android) or @is_held_back(pair, pairs, role))
-      and not @standing(pair, role).has_edit_for(:ios)
+    not @is_copy_due(pair, :android, pairs, role)
+      and not @is_copy_due(pair, :ios, pairs, role)
       and (not @is_in_step(pair, role)
         or @agreed.wordings.get(pair) == as_agreed(entry(@catalogs, pair, :ios)))
   }
 }
 
+// Whether the pair has an ordinary edit for `to`, which no twin keeps out.
+spec fn Edition.is_copy_due(
+  self,
+  pair: Pair,
+  to: Platform,
+  pairs: Pairs,
+  role: Role<read Edition>,
+) -> Bool {
+  @standing(pair, role).has_edit_for(to)
+    and (to is :ios or not @would_add_a_twin(pair, pairs, role))
+}
+
 // Whether it's a new English entry for Android, whose file has or would get a twin of its name.
-pub spec fn Edition.is_held_back(self, pair: Pair, pairs: Pairs, role: Role<read Edition>) -> Bool {
+pub spec fn Edition.would_add_a_twin(
+  self,
+  pair: Pair,
+  pairs: Pairs,
+  role: Role<read Edition>,
+) -> Bool {
   opaque
   role is :original and @is_new_to_android(pair) and any twin: Name {
     pair.on(:android).is_twin_of(twin)

@@ -10,10 +10,10 @@ import ./platform { Platform }
 import ./report
 import ./samples { android_plural, ios_plural, plist, plural_name, resources, string_name }
 
-// `stem` is equal for names that look alike.
+// `stem` is equal for names that look alike. On Android, `sent` and `dotted` are twins.
 table SampleName | is_plural: Bool | android: Str | ios: Str | stem: Str {
   pay            | false           | "pay_now"    | "payNow" | "paynow"
-  twin           | false           | "paynow"     | "PAYNOW" | "paynow"
+  lookalike      | false           | "paynow"     | "PAYNOW" | "paynow"
   fee            | false           | "fee"        | "Fee"    | "fee"
   sent           | false           | "sent_to"    | "done"   | ""
   dotted         | false           | "sent.to"    | "gone"   | ""
@@ -28,11 +28,11 @@ fn SampleName.on(self, platform: Platform) -> Name {
 
 data SamplePair { android: SampleName, ios: SampleName }
 
-table Listing | text: Str {
-  usual       | "sent_to = done\nsent.to = gone\nplural: sent_to = done"
-  empty       | ""
-  no_twins    | "sent_to = done\npaynow =\n= PAYNOW\nplural: pay_now ="
-  crossed     | "sent_to = Fee\nfee = done\nplural: sent_to = payNow"
+table Listing   | text: Str {
+  usual         | "sent_to = done\nsent.to = gone\nplural: sent_to = done"
+  empty         | ""
+  no_lookalikes | "sent_to = done\npaynow =\n= PAYNOW\nplural: pay_now ="
+  crossed       | "sent_to = Fee\nfee = done\nplural: sent_to = payNow"
 }
 
 // The same messages, written by hand for each platform. Android's is also the agreed wording.
@@ -126,7 +126,7 @@ fn Model.pairs(self) -> List<SamplePair> {
       SamplePair { android: :dotted, ios: :dotted },
       SamplePair { android: :sents, ios: :sents },
     ]
-    :no_twins => [SamplePair { android: :sent, ios: :sent }]
+    :no_lookalikes => [SamplePair { android: :sent, ios: :sent }]
     :empty => []
     :crossed => [
       SamplePair { android: :sent, ios: :fee },
@@ -136,7 +136,7 @@ fn Model.pairs(self) -> List<SamplePair> {
   }
 
   names = SampleName.all.filter(
-    name => name.stem != "" and not (@listing is :no_twins and name is :twin | :pays)
+    name => name.stem != "" and not (@listing is :no_lookalikes and name is :lookalike | :pays)
   )
   for android in names {
     for ios in names {
@@ -208,7 +208,7 @@ fn Model.fits(self, language: Language, pair: SamplePair, value: Value) -> Bool 
 }
 
 // The pairs whose English would be new on Android, beside a name that differs only by . for _.
-fn Model.twinned(self, pairs: [SamplePair]) -> List<SamplePair> {
+fn Model.pairs_with_twins(self, pairs: [SamplePair]) -> List<SamplePair> {
   new = pairs.filter(pair => {
     @get(:english, :android, pair.android) is none
       and not @agreed.has((:english, pair))
@@ -349,10 +349,10 @@ fn Model.check_run(edit self, chosen: Language? = none) {
   @agreed.retain((key, _) => pairs.has(key.1) or not languages.has(key.0))
   for at, language in languages {
     var conflicts = List<Text>()
-    twinned = if language is :english { @twinned(pairs) } else { [] }
+    with_twins = if language is :english { @pairs_with_twins(pairs) } else { [] }
     for pair in pairs {
       prefix = if pair.android.is_plural { "plural: " } else { "" }
-      if twinned.has(pair) or @sync(language, pair) {
+      if with_twins.has(pair) or @sync(language, pair) {
         conflicts.push("{prefix}{pair.android.android} = {pair.ios.ios}")
       }
     }

@@ -38,7 +38,7 @@ pub type Obstacle =
   | stranded_form(quantity: Text)
   | annotations
   | control_character
-  | twin(name: Text)  // It depends on the other pairs, so it's found by Edition, and not here.
+  | twin(name: Text)  // Android's code would take the new entry's name for this one.
 
 pub type Outcome = in_step | write(Platform, Content) | conflict(Conflict)
 
@@ -123,10 +123,13 @@ pub spec fn Standing.has_edit_for(self, to: Platform) -> Bool {
     and (to is :android or @is_plist_binary or source.wording().fits_in_xml())
 }
 
-pub fn Standing.outcome(self) -> Outcome {
-  // An ordinary edit to one side is always copied, and nothing else is.
+// `twin` is a name that keeps the entry out of Android's file. It's no part of the pair's standing,
+// since it depends on the rest of that file, and on the other pairs.
+pub fn Standing.outcome(self, twin: Text?) -> Outcome {
+  // An ordinary edit to one side is always copied, unless it has a twin, and nothing else is.
   claim every to: Platform {
-    (result is :write(side, _) and side == to) == @has_edit_for(to)
+    (result is :write(side, _) and side == to)
+      == (@has_edit_for(to) and (to is :ios or twin is none))
   }
 
   // Only an untouched entry is written, and it gets the other side's new wording.
@@ -166,11 +169,11 @@ pub fn Standing.outcome(self) -> Outcome {
   }
 
   misfits = Both { android: @misfit(:android), ios: @misfit(:ios) }
-  @settle(misfits) catch cause { :conflict(Conflict { cause, misfits }) }
+  @settle(misfits, twin) catch cause { :conflict(Conflict { cause, misfits }) }
 }
 
 // Fails with the cause of a conflict.
-fn Standing.settle(self, misfits: Both<Misfit?>) -> Outcome {
+fn Standing.settle(self, misfits: Both<Misfit?>, twin: Text?) -> Outcome {
   if @slots.android is :unusable(_, reason) { fail Cause.unusable(:android, reason) }
   if @slots.ios is :unusable(_, reason) { fail Cause.unusable(:ios, reason) }
 
@@ -179,7 +182,8 @@ fn Standing.settle(self, misfits: Both<Misfit?>) -> Outcome {
     :in_step => :in_step
     :conflict(why) => fail Cause.disagreement(why)
     :copy_to(to) if misfits.on(to.other()) is not none => fail Cause.misfit
-    :copy_to(to) => :write(to, @copy_for(to) catch obstacle { fail Cause.blocked(to, obstacle) })
+    :copy_to(to) =>
+      :write(to, @copy_for(to, twin) catch obstacle { fail Cause.blocked(to, obstacle) })
   }
 }
 
@@ -192,9 +196,10 @@ fn Standing.decision(self) -> Decision {
   }
 }
 
-fn Standing.copy_for(self, to: Platform) -> Content {
+fn Standing.copy_for(self, to: Platform, twin: Text?) -> Content {
   source = @slots.on(to.other()).content() else panic("the side that changed has an entry")
   if @slots.on(to) is :annotated(_) { fail Obstacle.annotations }
+  if to is :android and twin is some(name) { fail Obstacle.twin(name) }
 
   // Until their English has agreed, the two names may belong to different messages.
   if @slots.on(to) is :absent

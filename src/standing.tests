@@ -17,11 +17,11 @@ fn translation_of(android: Str?, ios: Str?) -> Role<English> {
 }
 
 fn Standing.cause(self) -> Cause? {
-  if @outcome() is :conflict(conflict) { conflict.cause } else { none }
+  if @outcome(twin: none) is :conflict(conflict) { conflict.cause } else { none }
 }
 
 fn Standing.written(self) -> (Platform, Text)? {
-  if @outcome() is :write(to, new) { (to, new.main_phrase().text) } else { none }
+  if @outcome(twin: none) is :write(to, new) { (to, new.main_phrase().text) } else { none }
 }
 
 test "a change is converted, and keeps the app's size of integer" {
@@ -31,7 +31,7 @@ test "a change is converted, and keeps the app's size of integer" {
   }
 
   expect standing.written() == (:ios, "You've %1$u")
-  expect standing.agreed_after(standing.outcome()) == :wording(:string("You've %1$d"))
+  expect standing.agreed_after(standing.outcome(twin: none)) == :wording(:string("You've %1$d"))
 }
 
 test "arguments may be reordered" {
@@ -47,7 +47,7 @@ test "an argument isn't added, dropped or changed behind the code's back" {
   edited = each("To %s, %s", "To you", "To %d", "To %2$s")
   standing = Standing { slots: slots(edited, "To %@"), agreed: :wording(:string("To %1$s")) }
   expect standing.cause() == :blocked(:ios, :other_arguments)
-  expect standing.agreed_after(standing.outcome()) == :wording(:string("To %1$s"))
+  expect standing.agreed_after(standing.outcome(twin: none)) == :wording(:string("To %1$s"))
 }
 
 test "a translation may take the arguments that the app's English does" {
@@ -92,6 +92,13 @@ test "only a translation that one app lacks waits for the English to agree" {
     agreed: :wording(:string("Zuwa")),
     role: :translation(english),
   }.written() == (:ios, "Ga")
+}
+
+test "a twin keeps a new entry out of Android's file, and doesn't matter to iOS's" {
+  new_to_android = Standing { slots: slots(none, "A"), agreed: none }
+  expect new_to_android.outcome(twin: "a_b") is :conflict(conflict)
+    and conflict.cause == :blocked(:android, :twin("a_b"))
+  expect Standing { slots: slots("A", none), agreed: none }.outcome(twin: "a_b") is :write(:ios, _)
 }
 
 type Position = Int where 1 <= it <= 5
@@ -150,11 +157,11 @@ test "nothing is copied while the agreed wording is unknown" {
   (android, ios) = (each(some("A"), none), each(some("A"), some("B"), none))
   standing = Standing { slots: slots(android, ios), agreed: :unknown }
   if android == ios {
-    expect standing.outcome() == :in_step
+    expect standing.outcome(twin: none) == :in_step
     expect standing.agreed_after(:in_step) == android.map(text => LastAgreed.wording(:string(text)))
   } else {
     expect standing.cause() == :disagreement(:interrupted)
-    expect standing.agreed_after(standing.outcome()) == :unknown
+    expect standing.agreed_after(standing.outcome(twin: none)) == :unknown
   }
 }
 
@@ -183,9 +190,9 @@ test "a plural's forms are one wording, and its further forms aren't part of it"
 
   (one, other) = versions[max(android, ios)]
   if android == ios {
-    expect standing.outcome() == :in_step
+    expect standing.outcome(twin: none) == :in_step
   } else if android == 0 or ios == 0 {
-    :write(to, new) = standing.outcome() else panic("one side changed")
+    :write(to, new) = standing.outcome(twin: none) else panic("one side changed")
     expect (to is :android) == (android == 0)
     expect Slot.plain(new) == plural_slot(to, one, other, zero: "{to.title}'s")
   } else {
@@ -219,7 +226,7 @@ test "a plural takes the arguments of its `other`, so only `one` can start to sh
   }
 
   expect if is_copied {
-    standing.outcome() is :write(:android, _)
+    standing.outcome(twin: none) is :write(:android, _)
   } else {
     standing.cause() == :blocked(:android, :other_arguments)
   }
@@ -253,7 +260,7 @@ test "a control character in either form stops the whole plural" {
   }
 
   expect standing.cause() == :blocked(:ios, :control_character)
-  expect Standing { ..standing, is_plist_binary: true }.outcome() is :write(:ios, _)
+  expect Standing { ..standing, is_plist_binary: true }.outcome(twin: none) is :write(:ios, _)
 }
 
 test "a translation may leave an argument out, but not add one, change its type or have a lone %" {
@@ -280,8 +287,13 @@ test "a translation may leave an argument out, but not add one, change its type 
     expect standing.misfit(side) == why.map(mismatch => Misfit { english_side: side, mismatch })
   }
 
-  expect if why is none { standing.outcome() == :in_step } else { standing.cause() == :misfit }
-  expect why is none or standing.agreed_after(standing.outcome()) == standing.agreed
+  expect if why is none {
+    standing.outcome(twin: none) == :in_step
+  } else {
+    standing.cause() == :misfit
+  }
+
+  expect why is none or standing.agreed_after(standing.outcome(twin: none)) == standing.agreed
 }
 
 test "a translation has to fit each app's English that can be synced" {
@@ -353,5 +365,5 @@ test "a plural's wording has to fit, even in its count, and its further forms ar
     role: :translation(English { slots: originals, agreed: none }),
   }
 
-  expect if fits { standing.outcome() == :in_step } else { standing.cause() == :misfit }
+  expect if fits { standing.outcome(twin: none) == :in_step } else { standing.cause() == :misfit }
 }

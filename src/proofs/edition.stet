@@ -13,12 +13,12 @@ pub spec fn Edition.follows(self, before: Edition, pairs: Pairs) -> Bool {
 }
 
 // Whether a step has the outcome that its pair should have.
-spec fn Edition.calls_for(self, step: Step, role: Role<read Edition>, is_held_back: Bool) -> Bool {
+spec fn Edition.calls_for(self, step: Step, pairs: Pairs, role: Role<read Edition>) -> Bool {
   opaque
   standing = @standing(step.pair, role)
   step.standing == standing
     and (every to: Platform {
-      step.writes_to(to) == (standing.has_edit_for(to) and not is_held_back)
+      step.writes_to(to) == @is_copy_due(step.pair, to, pairs, role)
     })
     and (step.outcome is :in_step) == @is_in_step(step.pair, role)
     and if step.outcome is :write(to, new) {
@@ -56,7 +56,7 @@ spec fn Synced.takes_its_steps(
   @steps.size == pairs.list.size
     and (every at, step in @steps {
       step.pair == pairs.list[at]
-        and before.calls_for(step, role, before.is_held_back(step.pair, pairs, role))
+        and before.calls_for(step, pairs, role)
         and @after.results_from(step, before)
     })
     and (every pair, _ in @after.agreed.wordings { pairs.list.has(pair) })
@@ -66,13 +66,13 @@ spec fn Synced.takes_its_steps(
     and @keeps_other_entries(before, pairs)
 }
 
-// Whether the step's pair has nothing left to copy or to record, unless it was held back.
+// Whether the step's pair has nothing left to copy or to record, unless it would add a twin.
 spec fn Edition.ends_well(
   self,
   step: Step,
   before: Edition,
+  pairs: Pairs,
   role: Role<read Edition>,
-  is_held_back: Bool,
 ) -> Bool {
   (pair, standing) = (step.pair, @standing(step.pair, role))
   (step.outcome is :conflict(_)) != @is_in_step(pair, role)
@@ -81,12 +81,12 @@ spec fn Edition.ends_well(
     } else {
       @agreed.wordings.get(pair) == as_agreed(entry(@catalogs, pair, :ios))
     })
-    and standing.has_edit_for(:android) == is_held_back
+    and standing.has_edit_for(:android) == before.would_add_a_twin(pair, pairs, role)
     and not standing.has_edit_for(:ios)
     and (@has_surviving(pair) or not before.has_surviving(pair))
     and if entry(before.catalogs, pair, :android) is :absent {
       (entry(@catalogs, pair, :android) is not :absent)
-        == (before.standing(pair, role).has_edit_for(:android) and not is_held_back)
+        == before.is_copy_due(pair, :android, pairs, role)
     }
 }
 
@@ -97,13 +97,11 @@ proof fn a_step_ends_well(
   pairs: Pairs,
   role: Role<read Edition>,
 ) {
-  spec is_held_back = before.is_held_back(step.pair, pairs, role)
-
-  require before.calls_for(step, role, is_held_back) and after.results_from(step, before)
+  require before.calls_for(step, pairs, role) and after.results_from(step, before)
   require after.catalogs.is_plist_binary(step.pair.kind)
     == before.catalogs.is_plist_binary(step.pair.kind)
 
-  claim after.ends_well(step, before, role, is_held_back)
+  claim after.ends_well(step, before, pairs, role)
 }
 
 proof fn steps_keep_the_rules(
@@ -140,10 +138,8 @@ proof fn steps_settle_everything(
   }
 
   after = synced.after
-  prove every at, pair in pairs.list {
-    after.ends_well(synced.steps[at], before, role, before.is_held_back(pair, pairs, role))
-  } by {
-    a_step_ends_well(synced.steps[at], before, after, pairs, role)
+  prove every step in synced.steps { after.ends_well(step, before, pairs, role) } by {
+    a_step_ends_well(step, before, after, pairs, role)
   }
 
   prove every step in synced.steps {
@@ -166,7 +162,7 @@ proof fn steps_settle_everything(
   }
 
   prove every pair in pairs.list {
-    if before.is_held_back(pair, pairs, role) { after.is_held_back(pair, pairs, role) }
+    if before.would_add_a_twin(pair, pairs, role) { after.would_add_a_twin(pair, pairs, role) }
   }
 
   prove every name: Name {
@@ -176,7 +172,7 @@ proof fn steps_settle_everything(
       any pair in pairs.list {
         pair.on(:android) == name
           and before.is_new_to_android(pair)
-          and not before.is_held_back(pair, pairs, role)
+          and not before.would_add_a_twin(pair, pairs, role)
       }
     }
   }

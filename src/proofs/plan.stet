@@ -7,8 +7,8 @@ proof fn order_is_ignored(editions: [Edition], pairs: Pairs, reordered: Pairs) {
   // Twins are found among all the pairs, wherever they come in the list.
   prove if editions.size > 0 {
     every pair: Pair {
-      editions[0].is_held_back(pair, pairs, :original)
-        == editions[0].is_held_back(pair, reordered, :original)
+      editions[0].would_add_a_twin(pair, pairs, :original)
+        == editions[0].would_add_a_twin(pair, reordered, :original)
     }
   }
 }
