@@ -5,10 +5,13 @@
 import cli
 import io
 import system
+import ./bad_file { BadFile }
 import ./file_names { FileNames }
 import ./language { Language }
+import ./lists { save_conflicts, save_unpaired }
+import ./load { check_folders_differ, load_language, read_pairs }
 import ./plan { Plan }
-import ./project { BadFile, Project }
+import ./project { Project }
 import ./report
 
 // Keeps an Android app's and an iOS app's wording in step.
@@ -46,31 +49,33 @@ fn make_plan(project: Project, chosen: Language?) -> Plan {
     result.changes is [change] and change.before.language == language
   }
 
-  claim before Project.load(_, language) {
+  claim before load_language(_, language) {
     chosen is none or chosen == language or language is :english
   }
 
   // No agreed wording is read unless it's for these files.
-  claim before Project.load(_, _) { Project.check_file_names returned _ }
+  claim before load_language(_, _) {
+    FileNames.check_on_record(project.file_names, project.sync) returned _
+  }
 
   // The plan is made from pairs.txt and the files as they were read, and is returned as it is.
   claim before Plan.new(from_file, languages) {
-    Project.check_folders_differ returned _
-      and last Project.read_pairs returned read_in
+    check_folders_differ returned _
+      and last read_pairs returned read_in
       and identical(read_in, from_file)
       and every loaded in languages {
-        any Project.load(_, _) returned found { identical(found, loaded) }
+        any load_language(_, _) returned found { identical(found, loaded) }
       }
   }
 
   claim before Plan.for_translation(from_file, english, loaded) {
-    Project.check_folders_differ returned _
-      and last Project.read_pairs returned read_in
+    check_folders_differ returned _
+      and last read_pairs returned read_in
       and identical(read_in, from_file)
-      and (any Project.load(_, _) returned found {
+      and (any load_language(_, _) returned found {
         found.language is :english and identical(found.edition, english)
       })
-      and any Project.load(_, _) returned found { identical(found, loaded) }
+      and any load_language(_, _) returned found { identical(found, loaded) }
   }
 
   claim if succeeds {
@@ -81,14 +86,17 @@ fn make_plan(project: Project, chosen: Language?) -> Plan {
     }
   }
 
-  project.check_file_names()
-  listed = project.read_pairs()
-  project.check_folders_differ()
+  project.file_names.check_on_record(project.sync)
+  listed = read_pairs(project)
+  check_folders_differ(project)
   match chosen {
-    none => Plan.new(listed, Language.all.map(language => project.load(language)))
-    some(:english) => Plan.new(listed, [project.load(:english)])
-    some(language) =>
-      Plan.for_translation(listed, project.load(:english).edition, project.load(language))
+    none => Plan.new(listed, Language.all.map(language => load_language(project, language)))
+    some(:english) => Plan.new(listed, [load_language(project, :english)])
+    some(language) => Plan.for_translation(
+      listed,
+      load_language(project, :english).edition,
+      load_language(project, language),
+    )
   }
 }
 
@@ -110,29 +118,31 @@ fn carry_out(plan: Plan, project: Project) {
   }
 
   // No wording is saved until the folder says which files it's for.
-  claim before Project.save(_, _, _) { Project.save_file_names returned _ }
+  claim before Project.save(_, _, _) {
+    FileNames.put_on_record(project.file_names, project.sync) returned _
+  }
 
   // Nothing is saved for a language that isn't in the plan.
-  claim before Project.save_conflicts(_, language, _) { plan.includes(language) }
-  claim before Project.save_unpaired(_, _) { plan.includes(:english) }
+  claim before save_conflicts(_, language, _) { plan.includes(language) }
+  claim before save_unpaired(_, _) { plan.includes(:english) }
   claim never uses files except [
-    Project.save_file_names,
+    FileNames.put_on_record,
     Project.save,
-    Project.save_conflicts,
-    Project.save_unpaired,
+    save_conflicts,
+    save_unpaired,
   ]
 
-  project.save_file_names()
+  project.file_names.put_on_record(project.sync)
   var summary = ""
   for change in plan.changes {
     (language, steps) = (change.before.language, change.synced.steps[..])
     project.save(change.before, change.synced)
-    project.save_conflicts(language, report.conflict_list(language, steps))
+    save_conflicts(project, language, report.conflict_list(language, steps))
     summary.add(report.summary(language, steps))
   }
 
   if plan.includes(:english) {
-    project.save_unpaired(report.unpaired_list(plan.pairs, plan.english.catalogs))
+    save_unpaired(project, report.unpaired_list(plan.pairs, plan.english.catalogs))
     summary.add(report.unpaired_summary(plan.pairs, plan.english.catalogs))
   }
 

@@ -1,12 +1,13 @@
 // Works out a whole run, from the files as they were read. It saves nothing.
 import glue
+import ./bad_file { BadFile }
 import ./catalog
 import ./edition { Edition, Synced, the_same_pairs_are_chosen }
 import ./language { Language }
+import ./loaded { Loaded }
 import ./name { Name, Pair }
 import ./pairs { Pairs }
 import ./platform { Both, Platform }
-import ./project { BadFile, Loaded }
 import ./role { Role }
 
 part proofs/plan

@@ -302,21 +302,21 @@ fn Model.record(self, language: Language) -> Agreed {
   record
 }
 
-fn loaded(language: Language, files: PerFile<List<u8>>, record: Agreed) -> Loaded {
+fn loaded_from(language: Language, files: PerFile<List<u8>>, record: Agreed) -> Loaded {
   catalogs = Catalogs.parse(language, files)
   missing = Snapshot { bytes: none }
   Loaded {
     language,
     edition: Edition { catalogs, agreed: Agreed.parse(record.file()) },
-    snapshots: PerFile.of(_ => missing),
-    record: missing,
+    app_snapshots: PerFile.of(_ => missing),
+    agreed_snapshot: missing,
     note: missing,
   }
 }
 
 fn Model.load_all(self) -> List<Loaded> {
   Language.all.map(language => {
-    loaded(language, PerFile.of(file => @file(language, file).into_bytes()), @record(language))
+    loaded_from(language, PerFile.of(file => @file(language, file).into_bytes()), @record(language))
   })
 }
 
@@ -338,7 +338,7 @@ fn Model.check_run(edit self, chosen: Language? = none) {
 
   for change in first.changes {
     (language, after) = (change.before.language, change.synced.after)
-    all[Int(language)] = loaded(language, after.catalogs.files, after.agreed)
+    all[Int(language)] = loaded_from(language, after.catalogs.files, after.agreed)
   }
 
   second = plan_for(chosen, listed, all)
