@@ -8,10 +8,10 @@ import ./catalog { Catalogs }
 import ./edition { Edition }
 import ./language { Language }
 import ./loaded { Loaded }
+import ./note { Note }
 import ./pairs { Pairs }
 import ./platform { Platform }
 import ./project { Project }
-import ./unfinished { Unfinished }
 
 // The file has to exist, even if it's empty, so that a mistyped folder isn't taken for a first run.
 pub fn read_pairs(project: Project) -> Pairs {
@@ -58,21 +58,25 @@ pub fn load_language(project: Project, language: Language) -> Loaded {
       path == project.agreed_path(language) and found == result.agreed_snapshot
     })
       and (any file_changes.snapshot(path, _) returned found {
-        path == project.note_path(language) and found == result.note
+        path == project.note_path(language) and found == result.note.snapshot
       })
       and last parse_agreed(_, language, result.agreed_snapshot) returned on_record
-      and last parse_unfinished(_, language, result.note) returned note
+      and last parse_note(_, language, result.note.snapshot) returned note
       and last Project.stamp(_, AppFile.resources, language) returned resources
       and last Project.stamp(_, AppFile.strings, language) returned strings
       and last Project.stamp(_, AppFile.stringsdict, language) returned stringsdict
-      and result.unfinished == note
-      and note.leaves(result.edition.agreed, on_record, PerFile { resources, strings, stringsdict })
+      and result.note == note
+      and note.unfinished.leaves(result.edition.agreed, on_record, PerFile {
+        resources,
+        strings,
+        stringsdict,
+      })
   }
 
   // These are read first. Otherwise a pull could come unnoticed between the two, and the apps'
   // older wording would replace the record's.
   agreed_snapshot = file_changes.snapshot(project.agreed_path(language))
-  note = file_changes.snapshot(project.note_path(language))
+  note_snapshot = file_changes.snapshot(project.note_path(language))
   app_snapshots = PerFile.of(file => read_app_file(project, file, language))
   contents =
     PerFile.of(file => copy (app_snapshots.on(file).bytes else empty_file(file.platform).bytes))
@@ -80,17 +84,10 @@ pub fn load_language(project: Project, language: Language) -> Loaded {
     fail BadFile { message: "{project.app_path(e.file, language)}: {e.message}" }
   }
 
-  unfinished = parse_unfinished(project, language, note)
+  note = parse_note(project, language, note_snapshot)
   stamps = PerFile.of(file => project.stamp(file, language))
-  agreed = unfinished.trusted(parse_agreed(project, language, agreed_snapshot), stamps)
-  Loaded {
-    language,
-    edition: Edition { catalogs, agreed },
-    app_snapshots,
-    agreed_snapshot,
-    note,
-    unfinished,
-  }
+  agreed = note.unfinished.trusted(parse_agreed(project, language, agreed_snapshot), stamps)
+  Loaded { language, edition: Edition { catalogs, agreed }, app_snapshots, agreed_snapshot, note }
 }
 
 fn read_app_file(project: Project, file: AppFile, language: Language) -> Snapshot {
@@ -108,9 +105,8 @@ fn parse_agreed(project: Project, language: Language, snapshot: Snapshot) -> Agr
   }
 }
 
-fn parse_unfinished(project: Project, language: Language, note: Snapshot) -> Unfinished {
-  file = note.bytes else return Unfinished {}
-  Unfinished.parse(file) catch e {
+fn parse_note(project: Project, language: Language, snapshot: Snapshot) -> Note {
+  Note.parse(snapshot) catch e {
     fail BadFile { message: "{project.note_path(language)}: {e.reason}" }
   }
 }

@@ -4,7 +4,7 @@ import file_changes { Snapshot }
 import ./app_file { PerFile }
 import ./edition { Edition }
 import ./language { Language }
-import ./unfinished { Unfinished }
+import ./note { Note }
 
 // A snapshot has no bytes if there's no such file yet.
 pub data Loaded {
@@ -12,6 +12,5 @@ pub data Loaded {
   edition: Edition,
   app_snapshots: PerFile<Snapshot>,
   agreed_snapshot: Snapshot,
-  note: Snapshot,  // The file that `unfinished` is from.
-  unfinished: Unfinished = Unfinished {},
+  note: Note,
 }

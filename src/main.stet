@@ -13,6 +13,7 @@ import ./load { check_folders_differ, load_language, read_pairs }
 import ./plan { Plan }
 import ./project { Project }
 import ./report
+import ./save { save_language }
 
 // Keeps an Android app's and an iOS app's wording in step.
 data Options {
@@ -102,23 +103,23 @@ fn make_plan(project: Project, chosen: Language?) -> Plan {
 
 fn carry_out(plan: Plan, project: Project) {
   // The apps' files and the record are saved just as they were planned.
-  claim before Project.save(_, before, synced) {
+  claim before save_language(_, before, synced) {
     any change in plan.changes {
       identical(change.before, before) and identical(change.synced, synced)
     }
   }
 
-  claim if succeeds { Project.save.calls.size == plan.changes.size }
+  claim if succeeds { save_language.calls.size == plan.changes.size }
   claim if succeeds {
     every change in plan.changes {
-      any Project.save(_, before, synced) returned _ {
+      any save_language(_, before, synced) returned _ {
         identical(change.before, before) and identical(change.synced, synced)
       }
     }
   }
 
   // No wording is saved until the folder says which files it's for.
-  claim before Project.save(_, _, _) {
+  claim before save_language(_, _, _) {
     FileNames.put_on_record(project.file_names, project.sync) returned _
   }
 
@@ -127,7 +128,7 @@ fn carry_out(plan: Plan, project: Project) {
   claim before save_unpaired(_, _) { plan.includes(:english) }
   claim never uses files except [
     FileNames.put_on_record,
-    Project.save,
+    save_language,
     save_conflicts,
     save_unpaired,
   ]
@@ -136,7 +137,7 @@ fn carry_out(plan: Plan, project: Project) {
   var summary = ""
   for change in plan.changes {
     (language, steps) = (change.before.language, change.synced.steps[..])
-    project.save(change.before, change.synced)
+    save_language(project, change.before, change.synced)
     save_conflicts(project, language, report.conflict_list(language, steps))
     summary.add(report.summary(language, steps))
   }

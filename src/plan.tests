@@ -6,6 +6,7 @@ import ./app_file { AppFile, PerFile }
 import ./catalog { Catalogs, Slot }
 import ./formats { Form }
 import ./language { Language }
+import ./note { Note }
 import ./platform { Platform }
 import ./report
 import ./samples { android_plural, ios_plural, plist, plural_name, resources, string_name }
@@ -310,7 +311,7 @@ fn loaded_from(language: Language, files: PerFile<List<u8>>, record: Agreed) -> 
     edition: Edition { catalogs, agreed: Agreed.parse(record.file()) },
     app_snapshots: PerFile.of(_ => missing),
     agreed_snapshot: missing,
-    note: missing,
+    note: Note.parse(missing),
   }
 }
 
