@@ -41,6 +41,7 @@ These are the ones that neither SPEC.md nor README.md gives.
 - A new English message that skips an argument is copied to Android. A text with such a gap also reaches iOS if its entry there, or its English, takes just those arguments.
 
 ### Plurals
+- A plural counts as one in the totals.
 - A string with a plural's name is another entry, with its own partner, mark and agreed wording.
 - A copy rewrites all of the forms that are a plural's wording, so a note inside any of them stops it. A comment between the forms doesn't, and is kept.
 - A further form can hold anything, and isn't shown beside the wording in a list. If its placeholders can't be read, it's taken to use all of the plural's arguments.
@@ -57,6 +58,7 @@ These are the ones that neither SPEC.md nor README.md gives.
 - Names that differ only by `.` for `_` are only looked for in Android's English file, where an entry counts even if it's marked or can't be synced.
 
 ### Files
+- pairs.txt has to exist, even if it's empty, so that a mistyped folder isn't taken for a first run.
 - A translation's file, or any .stringsdict, is created as XML when there's something to put in it.
 - New entries go at the end. An XML file keeps its other bytes and its encoding.
 - Only the one file in each of Android's folders is read, so a name that pairs.txt adds mustn't be defined in another of its files.
