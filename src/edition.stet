@@ -150,7 +150,7 @@ fn Edition.twins(self, pairs: Pairs) -> Map<Name, Name> {
   find_twins(new, @catalogs.android.names())
 }
 
-// Whether iOS has an entry that can be synced, and Android has never had it.
+// Whether iOS has an entry that can be synced, and there's no Android entry or agreed wording.
 fn Edition.is_only_on_ios(self, pair: Pair) -> Bool {
   claim result == @is_new_to_android(pair)
 

@@ -7,7 +7,7 @@ import ./language { Language }
 import ./loaded { Loaded }
 import ./name { Name, Pair }
 import ./pairs { Pairs }
-import ./platform { Both, Platform }
+import ./platform { Platform }
 import ./role { Role }
 
 part proofs/plan
